@@ -1,0 +1,59 @@
+// Holds one character's sliders, and blends its mesh from them.
+
+import vectors { Vec3 }
+import ./rig { Rig, Slider }
+
+// One character's sliders, and all the memory that blending needs. Many faces can share a rig.
+pub type Face {
+  rig: Frozen<Rig>,
+  // Where each slider stands. This is all that one blend passes on to the next.
+  values: List<F32>,
+  // The vertices as of the last blend, in the neutral mesh's order.
+  pub readonly positions: List<Vec3<F32>>,
+}
+
+pub type PoseError = unknown_slider | bad_value(F32)
+
+PoseError is Shown {
+  fn text(self) -> Text {
+    match self {
+      :unknown_slider => "the face's rig has no such slider"
+      :bad_value(value) => "a slider goes from 0 to 1, so it can't be set to {value}"
+    }
+  }
+}
+
+// Makes a face with every slider at zero.
+pub fn Face.new(rig: Frozen<Rig>) -> Face {
+  Face { rig, values: List.filled(rig.slider_count(), F32(0)), positions: rig.neutral }
+}
+
+// Where a slider stands, or none if the rig has no such slider.
+pub fn Face.get(self, slider: Slider) -> F32? { @values.get(slider.index) }
+
+// Moves a slider to a value from 0 to 1. The mesh follows at the next `blend`.
+pub fn Face.set(edit self, slider: Slider, value: F32) fails PoseError {
+  claim succeeds == ((old self).get(slider) is not none and 0.0 <= value <= 1.0)
+  claim if succeeds { identical(@get(slider), some(value)) } else { identical(self, old self) }
+  claim every other: Slider {
+    other == slider or identical(@get(other), (old self).get(other))
+  }
+
+  if slider.index >= @values.size { fail :unknown_slider }
+  if not 0.0 <= value <= 1.0 { fail :bad_value(value) }
+  @values[slider.index] = value
+}
+
+// Works out the mesh for the sliders as they stand.
+pub fn Face.blend(edit self) {
+  claim never allocates
+
+  // Float sums depend on their order. So every blend starts again from the neutral mesh, and adds
+  // the shapes in the rig's order.
+  @positions.copy_from(@rig.neutral)
+  for shape in @rig.shapes {
+    weight = @values[shape.slider.index]
+    if weight == 0.0 { continue }
+    shape.offsets.add_to(edit @positions, weight)
+  }
+}

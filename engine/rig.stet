@@ -1,0 +1,68 @@
+// Checks what the artist sculpted, and turns it into shapes that are quick to blend.
+
+import vectors { Vec3 }
+import ./runs { Runs }
+
+// How far from 0 a coordinate may be. This leaves F32 enough room for sums of many offsets, and for
+// the products of those that a normal needs.
+pub const max_coordinate: F32 = 1e9
+
+// Stands for one of a rig's sliders. It's only a number, so use it with the rig that it came from.
+pub type Slider { internal index: Size }
+
+Slider is Equal
+
+internal data Shape { slider: Slider, offsets: Runs }
+
+// A neutral mesh, and the shapes that were sculpted from it.
+pub type Rig {
+  pub readonly neutral: List<Vec3<F32>>,
+  sliders: Map<Text, Slider> = Map(),
+  internal shapes: List<Shape> = [],
+}
+
+pub type RigError = bad_vertex(Int) | wrong_vertex_count(Int) | duplicate_slider(Text)
+
+RigError is Shown {
+  fn text(self) -> Text {
+    match self {
+      :bad_vertex(i) => "vertex {i} has a coordinate that isn't a number within max_coordinate"
+      :wrong_vertex_count(needed) => "a sculpt needs {needed} vertices, as the neutral mesh has"
+      :duplicate_slider(name) => "there's already a slider named {name}"
+    }
+  }
+}
+
+pub fn Rig.new(neutral: [Vec3<F32>]) -> Rig fails RigError {
+  check_vertices(neutral)
+  Rig { neutral }
+}
+
+// Adds a slider. `sculpt` is the whole mesh as it looks with that slider at 1.
+pub fn Rig.add_slider(edit self, name: Str, sculpt: [Vec3<F32>]) -> Slider fails RigError {
+  claim if fails { identical(self, old self) }
+
+  if @sliders.has(name) { fail :duplicate_slider(name) }
+  offsets = @offsets_to(sculpt)
+
+  slider = Slider { index: @sliders.size }
+  @sliders[name] = slider
+  @shapes.push(Shape { slider, offsets: Runs.of(offsets) })
+  slider
+}
+
+pub fn Rig.slider(self, name: Str) -> Slider? { @sliders.get(name) }
+
+pub fn Rig.slider_count(self) -> Size { @sliders.size }
+
+fn Rig.offsets_to(self, sculpt: [Vec3<F32>]) -> List<Vec3<F32>> fails RigError {
+  if sculpt.size != @neutral.size { fail :wrong_vertex_count(@neutral.size) }
+  check_vertices(sculpt)
+  List.filled_by(sculpt.size, i => sculpt[i] - @neutral[i])
+}
+
+fn check_vertices(vertices: [Vec3<F32>]) fails RigError {
+  for i, vertex in vertices {
+    if not vertex.is_finite() or vertex.max_abs_component() > max_coordinate { fail :bad_vertex(i) }
+  }
+}

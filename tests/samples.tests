@@ -1,0 +1,70 @@
+// Makes rigs and poses for the tests.
+
+import blendshapes { Face, Rig, Slider }
+import random { Rng }
+import vectors { Vec3, vec3 }
+import ./plain { Sculpts }
+
+// A mesh of one vertex.
+pub fn point(x: F32, y: F32, z: F32) -> List<Vec3<F32>> { [vec3(x, y, z)] }
+
+// Comparing these is stricter than ==, which takes -0 for 0.
+pub fn bits(vertices: [Vec3<F32>]) -> List<(u32, u32, u32)> {
+  vertices.map(v => (v.x.bits(), v.y.bits(), v.z.bits()))
+}
+
+pub fn blended(edit face: Face) -> List<Vec3<F32>> {
+  face.blend()
+  face.positions
+}
+
+// A face, with the sculpts that it was built from. `size` is about how far a shape moves a vertex.
+pub data Sample { sculpts: Sculpts, size: F32, face: Face, sliders: List<Slider> }
+
+pub fn Sample.new(edit rng: Rng) -> Sample {
+  size = [F32(1e-12), 0.01, 1.0, 1.0, 100.0, 1e7][rng.below(6)]
+  sculpts = random_sculpts(edit rng, size)
+
+  var rig = Rig(sculpts.neutral), sliders = List<Slider>()
+  for i, sculpt in sculpts.full { sliders.push(rig.add_slider("slider {i}", sculpt)) }
+  Sample { sculpts, size, face: Face(Frozen.of(rig)), sliders }
+}
+
+pub fn Sample.set_all(edit self, values: [F32]) {
+  for i, value in values { @face.set(@sliders[i], value) }
+}
+
+pub fn Sample.random_pose(self, edit rng: Rng) -> List<F32> {
+  List.filled_by(@sliders.size, _ => random_value(edit rng))
+}
+
+fn random_value(edit rng: Rng) -> F32 {
+  match rng.below(5) {
+    0 => 0.0
+    1 => F32(rng.between(1, 8)) / 8.0
+    2 => F32(rng.float().powi(12))
+    else => F32(rng.float())
+  }
+}
+
+fn random_sculpts(edit rng: Rng, size: F32) -> Sculpts {
+  neutral = List.filled_by(rng.between(1, 120), _ => random_vector(edit rng, 10.0 * size))
+  full = List.filled_by(rng.below(7), _ => resculpt(edit rng, neutral, size))
+  Sculpts { neutral, full }
+}
+
+// Moves up to three stretches of a mesh's vertices.
+fn resculpt(edit rng: Rng, mesh: [Vec3<F32>], size: F32) -> List<Vec3<F32>> {
+  var sculpt = copy mesh
+  for _ in 0..rng.below(4) {
+    start = rng.below(mesh.size)
+    end = min(start + rng.between(1, 30), mesh.size)
+    for i in start..end { sculpt[i] += random_vector(edit rng, size) }
+  }
+
+  sculpt
+}
+
+fn random_vector(edit rng: Rng, size: F32) -> Vec3<F32> {
+  vec3(rng.float(), rng.float(), rng.float()).map(x => 2.0 * x - 1.0).to_f32().scale(size)
+}
