@@ -1,6 +1,7 @@
 // Checks what the artist sculpted, and turns it into shapes that are quick to blend.
 
 import vectors { Vec3 }
+import ./drivers { Stop }
 import ./runs { Runs }
 
 // How far from 0 a coordinate may be. This leaves F32 enough room for sums of many offsets, and for
@@ -12,7 +13,7 @@ pub type Slider { internal index: Size }
 
 Slider is Equal
 
-internal data Shape { slider: Slider, offsets: Runs }
+internal data Shape { stop: Stop, offsets: Runs }
 
 // A neutral mesh, and the shapes that were sculpted from it.
 pub type Rig {
@@ -21,7 +22,13 @@ pub type Rig {
   internal shapes: List<Shape> = [],
 }
 
-pub type RigError = bad_vertex(Int) | wrong_vertex_count(Int) | duplicate_slider(Text)
+pub type RigError =
+  | bad_vertex(Int)
+  | wrong_vertex_count(Int)
+  | duplicate_slider(Text)
+  | unknown_slider
+  | not_between(F32)
+  | duplicate_in_between(F32)
 
 RigError is Shown {
   fn text(self) -> Text {
@@ -29,6 +36,9 @@ RigError is Shown {
       :bad_vertex(i) => "vertex {i} has a coordinate that isn't a number within max_coordinate"
       :wrong_vertex_count(needed) => "a sculpt needs {needed} vertices, as the neutral mesh has"
       :duplicate_slider(name) => "there's already a slider named {name}"
+      :unknown_slider => "the rig has no such slider"
+      :not_between(at) => "an in-between has to be above 0 and below 1, so it can't be at {at}"
+      :duplicate_in_between(at) => "the slider already has an in-between at {at}"
     }
   }
 }
@@ -47,13 +57,36 @@ pub fn Rig.add_slider(edit self, name: Str, sculpt: [Vec3<F32>]) -> Slider fails
 
   slider = Slider { index: @sliders.size }
   @sliders[name] = slider
-  @shapes.push(Shape { slider, offsets: Runs.of(offsets) })
+  @shapes.push(Shape { stop: Stop { slider: slider.index, peak: 1.0 }, offsets: Runs.of(offsets) })
   slider
+}
+
+// Adds a pose that a slider passes through on its way, such as an eyelid that's half shut. `sculpt`
+// is the whole mesh as it looks with the slider at `at`.
+pub fn Rig.add_in_between(edit self, slider: Slider, at: F32, sculpt: [Vec3<F32>]) fails RigError {
+  claim if fails { identical(self, old self) }
+
+  if slider.index >= @sliders.size { fail :unknown_slider }
+  if not 0.0 < at < 1.0 { fail :not_between(at) }
+  if @shape_at(slider, at) is not none { fail :duplicate_in_between(at) }
+  offsets = @offsets_to(sculpt)
+
+  var stop = Stop { slider: slider.index, peak: at }
+  for edit shape in @shapes {
+    shape.stop.make_room_for(stop)
+    stop.make_room_for(shape.stop)
+  }
+
+  @shapes.push(Shape { stop, offsets: Runs.of(offsets) })
 }
 
 pub fn Rig.slider(self, name: Str) -> Slider? { @sliders.get(name) }
 
 pub fn Rig.slider_count(self) -> Size { @sliders.size }
+
+fn Rig.shape_at(self, slider: Slider, value: F32) -> read Shape? {
+  @shapes.first_where(shape => shape.stop.slider == slider.index and shape.stop.peak == value)
+}
 
 fn Rig.offsets_to(self, sculpt: [Vec3<F32>]) -> List<Vec3<F32>> fails RigError {
   if sculpt.size != @neutral.size { fail :wrong_vertex_count(@neutral.size) }

@@ -3,10 +3,13 @@
 
 import vectors { Vec3 }
 
+pub data InBetween { slider: Int, at: F32, sculpt: List<Vec3<F32>> }
+
 pub data Sculpts {
   neutral: List<Vec3<F32>>,
   // The mesh with each slider at 1.
   full: List<List<Vec3<F32>>> = [],
+  in_betweens: List<InBetween> = [],
 }
 
 pub fn Sculpts.blend(self, values: [F32]) -> List<Vec3<F64>> {
@@ -16,9 +19,20 @@ pub fn Sculpts.blend(self, values: [F32]) -> List<Vec3<F64>> {
 fn Sculpts.position(self, vertex: Int, values: [F32]) -> Vec3<F64> {
   rest = @neutral[vertex].to_f64()
   var sum = rest
-  for slider, value in values {
-    sum += (@full[slider][vertex].to_f64() - rest).scale(F64(value))
+  for slider, value in values { sum += @position_alone(vertex, slider, value) - rest }
+  sum
+}
+
+// Where one slider puts a vertex, which is on the line between the poses on each side of `value`.
+fn Sculpts.position_alone(self, vertex: Int, slider: Int, value: F64) -> Vec3<F64> {
+  var path: List<(F64, Vec3<F32>)> = [(0.0, @neutral[vertex]), (1.0, @full[slider][vertex])]
+  for pose in @in_betweens {
+    if pose.slider == slider { path.push((F64(pose.at), pose.sculpt[vertex])) }
   }
 
-  sum
+  path.sort_by(((at, _)) => at)
+  leg = path[1..].find_where(((at, _)) => value <= at) else panic("a value is at most 1")
+  (start, from) = path[leg]
+  (end, to) = path[leg + 1]
+  from.to_f64().mix(to.to_f64(), (value - start) / (end - start))
 }

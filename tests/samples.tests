@@ -3,7 +3,7 @@
 import blendshapes { Face, Rig, Slider }
 import random { Rng }
 import vectors { Vec3, vec3 }
-import ./plain { Sculpts }
+import ./plain { InBetween, Sculpts }
 
 // A mesh of one vertex.
 pub fn point(x: F32, y: F32, z: F32) -> List<Vec3<F32>> { [vec3(x, y, z)] }
@@ -27,6 +27,10 @@ pub fn Sample.new(edit rng: Rng) -> Sample {
 
   var rig = Rig(sculpts.neutral), sliders = List<Slider>()
   for i, sculpt in sculpts.full { sliders.push(rig.add_slider("slider {i}", sculpt)) }
+  for pose in sculpts.in_betweens {
+    rig.add_in_between(sliders[pose.slider], pose.at, pose.sculpt)
+  }
+
   Sample { sculpts, size, face: Face(Frozen.of(rig)), sliders }
 }
 
@@ -50,7 +54,15 @@ fn random_value(edit rng: Rng) -> F32 {
 fn random_sculpts(edit rng: Rng, size: F32) -> Sculpts {
   neutral = List.filled_by(rng.between(1, 120), _ => random_vector(edit rng, 10.0 * size))
   full = List.filled_by(rng.below(7), _ => resculpt(edit rng, neutral, size))
-  Sculpts { neutral, full }
+  var sculpts = Sculpts { neutral, full }
+
+  for slider in 0..full.size {
+    for at in rng.sample([F32(0.1), 0.25, 0.5, 0.51, 0.9], rng.below(4)) {
+      sculpts.in_betweens.push(InBetween { slider, at, sculpt: resculpt(edit rng, neutral, size) })
+    }
+  }
+
+  sculpts
 }
 
 // Moves up to three stretches of a mesh's vertices.
