@@ -52,7 +52,7 @@ pub fn Face.blend(edit self) {
   // the shapes in the rig's order.
   @positions.copy_from(@rig.neutral)
   for shape in @rig.shapes {
-    weight = shape.stop.weight(@values)
+    weight = shape.driver.weight(@values)
     if weight == 0.0 { continue }
     shape.offsets.add_to(edit @positions, weight)
   }

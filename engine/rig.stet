@@ -1,7 +1,7 @@
 // Checks what the artist sculpted, and turns it into shapes that are quick to blend.
 
 import vectors { Vec3 }
-import ./drivers { Stop }
+import ./drivers { Driver, Stop }
 import ./runs { Runs }
 
 // How far from 0 a coordinate may be. This leaves F32 enough room for sums of many offsets, and for
@@ -13,7 +13,7 @@ pub type Slider { internal index: Size }
 
 Slider is Equal
 
-internal data Shape { stop: Stop, offsets: Runs }
+internal data Shape { driver: Driver, offsets: Runs }
 
 // A neutral mesh, and the shapes that were sculpted from it.
 pub type Rig {
@@ -29,6 +29,8 @@ pub type RigError =
   | unknown_slider
   | not_between(F32)
   | duplicate_in_between(F32)
+  | same_slider
+  | duplicate_corrective
 
 RigError is Shown {
   fn text(self) -> Text {
@@ -39,6 +41,8 @@ RigError is Shown {
       :unknown_slider => "the rig has no such slider"
       :not_between(at) => "an in-between has to be above 0 and below 1, so it can't be at {at}"
       :duplicate_in_between(at) => "the slider already has an in-between at {at}"
+      :same_slider => "a corrective needs two different sliders"
+      :duplicate_corrective => "those two sliders already have a corrective"
     }
   }
 }
@@ -57,7 +61,11 @@ pub fn Rig.add_slider(edit self, name: Str, sculpt: [Vec3<F32>]) -> Slider fails
 
   slider = Slider { index: @sliders.size }
   @sliders[name] = slider
-  @shapes.push(Shape { stop: Stop { slider: slider.index, peak: 1.0 }, offsets: Runs.of(offsets) })
+  @shapes.push(Shape {
+    driver: :stop(Stop { slider: slider.index, peak: 1.0 }),
+    offsets: Runs.of(offsets),
+  })
+
   slider
 }
 
@@ -68,24 +76,49 @@ pub fn Rig.add_in_between(edit self, slider: Slider, at: F32, sculpt: [Vec3<F32>
 
   if slider.index >= @sliders.size { fail :unknown_slider }
   if not 0.0 < at < 1.0 { fail :not_between(at) }
-  if @shape_at(slider, at) is not none { fail :duplicate_in_between(at) }
+  if @shape_at(slider.index, at) is not none { fail :duplicate_in_between(at) }
   offsets = @offsets_to(sculpt)
 
   var stop = Stop { slider: slider.index, peak: at }
   for edit shape in @shapes {
-    shape.stop.make_room_for(stop)
-    stop.make_room_for(shape.stop)
+    if edit shape.driver is :stop(other) {
+      other.make_room_for(stop)
+      stop.make_room_for(other)
+    }
   }
 
-  @shapes.push(Shape { stop, offsets: Runs.of(offsets) })
+  @shapes.push(Shape { driver: :stop(stop), offsets: Runs.of(offsets) })
+}
+
+// Adds a fix for two sliders that look wrong together. `sculpt` is the whole mesh as it should look
+// with both at 1. The fix applies in proportion to the product of their values.
+pub fn Rig.add_corrective(edit self, a: Slider, b: Slider, sculpt: [Vec3<F32>]) fails RigError {
+  claim if fails { identical(self, old self) }
+
+  (first, second) = (min(a.index, b.index), max(a.index, b.index))
+  driver = Driver.pair(first, second)
+  if second >= @sliders.size { fail :unknown_slider }
+  if first == second { fail :same_slider }
+  if @shapes.any(shape => shape.driver == driver) { fail :duplicate_corrective }
+
+  // Only what the two sliders don't already do is stored.
+  var offsets = @offsets_to(sculpt)
+  for slider in [first, second] {
+    full = @shape_at(slider, 1.0) else panic("every slider has a shape at 1")
+    full.offsets.add_to(edit offsets, -1.0)
+  }
+
+  @shapes.push(Shape { driver, offsets: Runs.of(offsets) })
 }
 
 pub fn Rig.slider(self, name: Str) -> Slider? { @sliders.get(name) }
 
 pub fn Rig.slider_count(self) -> Size { @sliders.size }
 
-fn Rig.shape_at(self, slider: Slider, value: F32) -> read Shape? {
-  @shapes.first_where(shape => shape.stop.slider == slider.index and shape.stop.peak == value)
+fn Rig.shape_at(self, slider: Size, value: F32) -> read Shape? {
+  @shapes.first_where(
+    shape => shape.driver is :stop(stop) and stop.slider == slider and stop.peak == value
+  )
 }
 
 fn Rig.offsets_to(self, sculpt: [Vec3<F32>]) -> List<Vec3<F32>> fails RigError {

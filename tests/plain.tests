@@ -4,12 +4,14 @@
 import vectors { Vec3 }
 
 pub data InBetween { slider: Int, at: F32, sculpt: List<Vec3<F32>> }
+pub data Corrective { a: Int, b: Int, sculpt: List<Vec3<F32>> }
 
 pub data Sculpts {
   neutral: List<Vec3<F32>>,
   // The mesh with each slider at 1.
   full: List<List<Vec3<F32>>> = [],
   in_betweens: List<InBetween> = [],
+  correctives: List<Corrective> = [],
 }
 
 pub fn Sculpts.blend(self, values: [F32]) -> List<Vec3<F64>> {
@@ -20,6 +22,12 @@ fn Sculpts.position(self, vertex: Int, values: [F32]) -> Vec3<F64> {
   rest = @neutral[vertex].to_f64()
   var sum = rest
   for slider, value in values { sum += @position_alone(vertex, slider, value) - rest }
+
+  for fix in @correctives {
+    unfixed = @full[fix.a][vertex].to_f64() + @full[fix.b][vertex].to_f64() - rest
+    sum += (fix.sculpt[vertex].to_f64() - unfixed).scale(F64(values[fix.a]) * F64(values[fix.b]))
+  }
+
   sum
 }
 

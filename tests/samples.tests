@@ -3,7 +3,7 @@
 import blendshapes { Face, Rig, Slider }
 import random { Rng }
 import vectors { Vec3, vec3 }
-import ./plain { InBetween, Sculpts }
+import ./plain { Corrective, InBetween, Sculpts }
 
 // A mesh of one vertex.
 pub fn point(x: F32, y: F32, z: F32) -> List<Vec3<F32>> { [vec3(x, y, z)] }
@@ -29,6 +29,10 @@ pub fn Sample.new(edit rng: Rng) -> Sample {
   for i, sculpt in sculpts.full { sliders.push(rig.add_slider("slider {i}", sculpt)) }
   for pose in sculpts.in_betweens {
     rig.add_in_between(sliders[pose.slider], pose.at, pose.sculpt)
+  }
+
+  for fix in sculpts.correctives {
+    rig.add_corrective(sliders[fix.a], sliders[fix.b], fix.sculpt)
   }
 
   Sample { sculpts, size, face: Face(Frozen.of(rig)), sliders }
@@ -59,6 +63,12 @@ fn random_sculpts(edit rng: Rng, size: F32) -> Sculpts {
   for slider in 0..full.size {
     for at in rng.sample([F32(0.1), 0.25, 0.5, 0.51, 0.9], rng.below(4)) {
       sculpts.in_betweens.push(InBetween { slider, at, sculpt: resculpt(edit rng, neutral, size) })
+    }
+
+    for other in 0..slider {
+      if rng.chance(0.6) { continue }
+      sculpt = resculpt(edit rng, full[slider], size)
+      sculpts.correctives.push(Corrective { a: slider, b: other, sculpt })
     }
   }
 

@@ -1,0 +1,39 @@
+import blendshapes { Face, Rig }
+import ./samples { blended, point }
+
+test "a corrective applies by the product of its sliders" {
+  var rig = Rig(point(0.0, 0.0, 0.0))
+  smile = rig.add_slider("smile", point(4.0, 0.0, 0.0))
+  jaw = rig.add_slider("jaw", point(0.0, 4.0, 0.0))
+  (first, second) = each((smile, jaw), (jaw, smile))
+  rig.add_corrective(first, second, point(3.0, 4.0, 8.0))
+
+  (smile_value, jaw_value, expected) = each(
+    (1.0, 0.0, point(4.0, 0.0, 0.0)),
+    (0.0, 1.0, point(0.0, 4.0, 0.0)),
+    (1.0, 1.0, point(3.0, 4.0, 8.0)),
+    (0.5, 0.25, point(1.875, 1.0, 1.0)),
+  )
+
+  var face = Face(Frozen.of(rig))
+  face.set(smile, F32(smile_value))
+  face.set(jaw, F32(jaw_value))
+  expect blended(edit face) == expected
+}
+
+test "a corrective needs two different sliders that don't have one yet" {
+  sculpt = point(1.0, 0.0, 0.0)
+  var rig = Rig(point(0.0, 0.0, 0.0))
+  smile = rig.add_slider("smile", sculpt)
+  var without_jaw = copy rig
+  jaw = rig.add_slider("jaw", sculpt)
+
+  expect without_jaw.add_corrective(smile, jaw, sculpt) fails :unknown_slider
+  expect without_jaw.add_corrective(jaw, smile, sculpt) fails :unknown_slider
+  expect rig.add_corrective(jaw, jaw, sculpt) fails :same_slider
+  expect rig.add_corrective(smile, jaw, []) fails :wrong_vertex_count(1)
+
+  rig.add_corrective(smile, jaw, sculpt)
+  expect rig.add_corrective(smile, jaw, sculpt) fails :duplicate_corrective
+  expect rig.add_corrective(jaw, smile, sculpt) fails :duplicate_corrective
+}
