@@ -6,9 +6,11 @@
 pub module
 
 import ./engine/face
+import ./engine/patches
 import ./engine/rig
 
 pub type Rig = rig.Rig
+pub type Triangle = patches.Triangle
 pub type Slider = rig.Slider
 pub type RigError = rig.RigError
 pub const max_coordinate: F32 = rig.max_coordinate

@@ -1,6 +1,8 @@
 // Holds one character's sliders, and blends its mesh from them.
 
 import vectors { Vec3 }
+import ./normals
+import ./patches { Patch }
 import ./rig { Rig, Slider }
 
 // One character's sliders, and all the memory that blending needs. Many faces can share a rig.
@@ -10,6 +12,12 @@ pub type Face {
   values: List<F32>,
   // The vertices as of the last blend, in the neutral mesh's order.
   pub readonly positions: List<Vec3<F32>>,
+  // A unit vector for each position, which is the mean direction of its triangles, weighted by
+  // their areas. It's zero where they have no direction, as when they've all collapsed.
+  pub readonly normals: List<Vec3<F32>>,
+  // The rest is scratch space for `blend`.
+  changed: Patch,
+  sums: List<normals.Sum>,
 }
 
 pub type PoseError = unknown_slider | bad_value(F32)
@@ -25,7 +33,14 @@ PoseError is Shown {
 
 // Makes a face with every slider at zero.
 pub fn Face.new(rig: Frozen<Rig>) -> Face {
-  Face { rig, values: List.filled(rig.slider_count(), F32(0)), positions: rig.neutral }
+  Face {
+    rig,
+    values: List.filled(rig.slider_count(), F32(0)),
+    positions: rig.neutral,
+    normals: rig.neutral_normals,
+    changed: Patch.empty(rig.neutral.size, rig.triangles.size),
+    sums: normals.make_sums(rig.neutral.size),
+  }
 }
 
 // Where a slider stands, or none if the rig has no such slider.
@@ -51,9 +66,14 @@ pub fn Face.blend(edit self) {
   // Float sums depend on their order. So every blend starts again from the neutral mesh, and adds
   // the shapes in the rig's order.
   @positions.copy_from(@rig.neutral)
+  @changed.clear()
   for shape in @rig.shapes {
     weight = shape.driver.weight(@values)
     if weight == 0.0 { continue }
     shape.offsets.add_to(edit @positions, weight)
+    @changed.add_all(shape.patch)
   }
+
+  @normals.copy_from(@rig.neutral_normals)
+  normals.refresh(edit @normals, @changed, @positions, @rig.triangles, edit @sums)
 }

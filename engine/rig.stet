@@ -2,6 +2,8 @@
 
 import vectors { Vec3 }
 import ./drivers { Driver, Stop }
+import ./normals
+import ./patches { Patch, Triangle }
 import ./runs { Runs }
 
 // How far from 0 a coordinate may be. This leaves F32 enough room for sums of many offsets, and for
@@ -13,17 +15,20 @@ pub type Slider { internal index: Size }
 
 Slider is Equal
 
-internal data Shape { driver: Driver, offsets: Runs }
+internal data Shape { driver: Driver, offsets: Runs, patch: Patch }
 
 // A neutral mesh, and the shapes that were sculpted from it.
 pub type Rig {
   pub readonly neutral: List<Vec3<F32>>,
+  pub readonly triangles: List<Triangle>,
+  internal neutral_normals: List<Vec3<F32>>,
   sliders: Map<Text, Slider> = Map(),
   internal shapes: List<Shape> = [],
 }
 
 pub type RigError =
   | bad_vertex(Int)
+  | bad_triangle(Int)
   | wrong_vertex_count(Int)
   | duplicate_slider(Text)
   | unknown_slider
@@ -36,6 +41,7 @@ RigError is Shown {
   fn text(self) -> Text {
     match self {
       :bad_vertex(i) => "vertex {i} has a coordinate that isn't a number within max_coordinate"
+      :bad_triangle(i) => "triangle {i} has a corner that isn't one of the mesh's vertices"
       :wrong_vertex_count(needed) => "a sculpt needs {needed} vertices, as the neutral mesh has"
       :duplicate_slider(name) => "there's already a slider named {name}"
       :unknown_slider => "the rig has no such slider"
@@ -47,9 +53,14 @@ RigError is Shown {
   }
 }
 
-pub fn Rig.new(neutral: [Vec3<F32>]) -> Rig fails RigError {
+// The triangles are only used for normals, so pass none if you only want positions.
+pub fn Rig.new(neutral: [Vec3<F32>], triangles: [Triangle]) -> Rig fails RigError {
   check_vertices(neutral)
-  Rig { neutral }
+  for i, corners in triangles {
+    if corners.any(corner => corner >= neutral.size) { fail :bad_triangle(i) }
+  }
+
+  Rig { neutral, triangles, neutral_normals: normals.of(neutral, triangles) }
 }
 
 // Adds a slider. `sculpt` is the whole mesh as it looks with that slider at 1.
@@ -61,11 +72,7 @@ pub fn Rig.add_slider(edit self, name: Str, sculpt: [Vec3<F32>]) -> Slider fails
 
   slider = Slider { index: @sliders.size }
   @sliders[name] = slider
-  @shapes.push(Shape {
-    driver: :stop(Stop { slider: slider.index, peak: 1.0 }),
-    offsets: Runs.of(offsets),
-  })
-
+  @shapes.push(@make_shape(:stop(Stop { slider: slider.index, peak: 1.0 }), offsets))
   slider
 }
 
@@ -87,7 +94,7 @@ pub fn Rig.add_in_between(edit self, slider: Slider, at: F32, sculpt: [Vec3<F32>
     }
   }
 
-  @shapes.push(Shape { driver: :stop(stop), offsets: Runs.of(offsets) })
+  @shapes.push(@make_shape(:stop(stop), offsets))
 }
 
 // Adds a fix for two sliders that look wrong together. `sculpt` is the whole mesh as it should look
@@ -108,12 +115,17 @@ pub fn Rig.add_corrective(edit self, a: Slider, b: Slider, sculpt: [Vec3<F32>]) 
     full.offsets.add_to(edit offsets, -1.0)
   }
 
-  @shapes.push(Shape { driver, offsets: Runs.of(offsets) })
+  @shapes.push(@make_shape(driver, offsets))
 }
 
 pub fn Rig.slider(self, name: Str) -> Slider? { @sliders.get(name) }
 
 pub fn Rig.slider_count(self) -> Size { @sliders.size }
+
+fn Rig.make_shape(self, driver: Driver, offsets: [Vec3<F32>]) -> Shape {
+  is_moved = offsets.map(offset => offset != Vec3.zero())
+  Shape { driver, offsets: Runs.of(offsets), patch: Patch.around(is_moved, @triangles) }
+}
 
 fn Rig.shape_at(self, slider: Size, value: F32) -> read Shape? {
   @shapes.first_where(

@@ -2,7 +2,7 @@ import blendshapes { Face, Rig }
 import ./samples { blended, point }
 
 test "a corrective applies by the product of its sliders" {
-  var rig = Rig(point(0.0, 0.0, 0.0))
+  var rig = Rig(point(0.0, 0.0, 0.0), [])
   smile = rig.add_slider("smile", point(4.0, 0.0, 0.0))
   jaw = rig.add_slider("jaw", point(0.0, 4.0, 0.0))
   (first, second) = each((smile, jaw), (jaw, smile))
@@ -23,7 +23,7 @@ test "a corrective applies by the product of its sliders" {
 
 test "a corrective needs two different sliders that don't have one yet" {
   sculpt = point(1.0, 0.0, 0.0)
-  var rig = Rig(point(0.0, 0.0, 0.0))
+  var rig = Rig(point(0.0, 0.0, 0.0), [])
   smile = rig.add_slider("smile", sculpt)
   var without_jaw = copy rig
   jaw = rig.add_slider("jaw", sculpt)

@@ -2,7 +2,7 @@ import blendshapes { Face, Rig }
 import ./samples { blended, point }
 
 test "a slider passes through its in-betweens, whichever was added first" {
-  var rig = Rig(point(0.0, 0.0, 0.0))
+  var rig = Rig(point(0.0, 0.0, 0.0), [])
   blink = rig.add_slider("blink", point(8.0, 0.0, 0.0))
   poses = [(F32(0.25), F32(2)), (0.5, 6.0), (0.75, 4.0)]
   for i in each([0, 1, 2], [2, 1, 0], [0, 2, 1], [1, 2, 0]) {
@@ -18,7 +18,7 @@ test "a slider passes through its in-betweens, whichever was added first" {
 }
 
 test "an in-between may be as close to an end as a float can get" {
-  var rig = Rig(point(0.0, 0.0, 0.0))
+  var rig = Rig(point(0.0, 0.0, 0.0), [])
   blink = rig.add_slider("blink", point(1.0, 0.0, 0.0))
   at = each(F32(0).nextafter(1.0), F32(1).nextafter(0.0))
   rig.add_in_between(blink, at, point(0.0, 1.0, 0.0))
@@ -33,7 +33,7 @@ test "an in-between may be as close to an end as a float can get" {
 
 test "an in-between needs a free place between its slider's ends" {
   sculpt = point(1.0, 0.0, 0.0)
-  var rig = Rig(point(0.0, 0.0, 0.0)), bare = copy rig
+  var rig = Rig(point(0.0, 0.0, 0.0), []), bare = copy rig
   blink = rig.add_slider("blink", sculpt)
   rig.add_in_between(blink, 0.5, sculpt)
 

@@ -8,6 +8,7 @@ pub data Corrective { a: Int, b: Int, sculpt: List<Vec3<F32>> }
 
 pub data Sculpts {
   neutral: List<Vec3<F32>>,
+  triangles: List<[u32; 3]>,
   // The mesh with each slider at 1.
   full: List<List<Vec3<F32>>> = [],
   in_betweens: List<InBetween> = [],
@@ -43,4 +44,21 @@ fn Sculpts.position_alone(self, vertex: Int, slider: Int, value: F64) -> Vec3<F6
   (start, from) = path[leg]
   (end, to) = path[leg + 1]
   from.to_f64().mix(to.to_f64(), (value - start) / (end - start))
+}
+
+// The sum of the normals of a vertex's triangles, each weighted by its area. `span` is how long it
+// would be if they all had right angles and faced one way.
+pub data Facing { sum: Vec3<F64> = Vec3.zero(), span: F64 = 0.0 }
+
+pub fn facings(positions: [Vec3<F32>], triangles: [[u32; 3]]) -> List<Facing> {
+  var found = List.filled(positions.size, Facing {})
+  for corners in triangles {
+    [a, b, c] = corners.map(corner => positions[corner].to_f64()) else panic("three corners")
+    for corner in corners {
+      found[corner].sum += a.cross(b) + b.cross(c) + c.cross(a)
+      found[corner].span += (b - a).length() * (c - a).length()
+    }
+  }
+
+  found
 }

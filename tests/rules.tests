@@ -1,16 +1,20 @@
 // Tries the rules of NOTES.md on random rigs.
 
 import random
+import vectors { Vec3 }
+import ./plain
 import ./samples { Sample, bits }
 
 test "with all sliders back at zero, the neutral mesh comes back bit for bit" (seed: u32) {
   var rng = random.new(seed), sample = Sample(edit rng)
+  neutral_normals = bits(sample.face.normals)
   sample.set_all(sample.random_pose(edit rng))
   sample.face.blend()
 
   sample.set_all(sample.sliders.map(_ => F32(0)))
   sample.face.blend()
   expect bits(sample.face.positions) == bits(sample.sculpts.neutral)
+  expect bits(sample.face.normals) == neutral_normals
 }
 
 test "neither the order of setting sliders nor earlier blends change a bit" (seed: u32) {
@@ -29,6 +33,7 @@ test "neither the order of setting sliders nor earlier blends change a bit" (see
   direct.face.blend()
   roundabout.face.blend()
   expect bits(roundabout.face.positions) == bits(direct.face.positions)
+  expect bits(roundabout.face.normals) == bits(direct.face.normals)
 }
 
 test "positions match plain blending" (seed: u32) {
@@ -43,5 +48,24 @@ test "positions match plain blending" (seed: u32) {
   expect sample.face.positions.size == expected.size
   for i, position in sample.face.positions {
     expect (position.to_f64() - expected[i]).length() <= tolerance
+  }
+}
+
+test "the normals are those of the blended positions, on every frame" (seed: u32) {
+  var rng = random.new(seed), sample = Sample(edit rng)
+  for _ in 0..3 {
+    sample.set_all(sample.random_pose(edit rng))
+    sample.face.blend()
+
+    for i, facing in plain.facings(sample.face.positions, sample.sculpts.triangles) {
+      normal = sample.face.normals[i].to_f64()
+      if facing.sum.normalize() is some(expected) {
+        // Rounding matters more where triangles are slivers, or nearly cancel out.
+        expect (normal - expected).length() <= 1e-6 * facing.span / facing.sum.length()
+        expect normal.length().is_near(1.0, 1e-6)
+      } else {
+        expect normal == Vec3.zero()
+      }
+    }
   }
 }

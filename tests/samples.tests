@@ -1,6 +1,6 @@
 // Makes rigs and poses for the tests.
 
-import blendshapes { Face, Rig, Slider }
+import blendshapes { Face, Rig, Slider, Triangle }
 import random { Rng }
 import vectors { Vec3, vec3 }
 import ./plain { Corrective, InBetween, Sculpts }
@@ -25,7 +25,7 @@ pub fn Sample.new(edit rng: Rng) -> Sample {
   size = [F32(1e-12), 0.01, 1.0, 1.0, 100.0, 1e7][rng.below(6)]
   sculpts = random_sculpts(edit rng, size)
 
-  var rig = Rig(sculpts.neutral), sliders = List<Slider>()
+  var rig = Rig(sculpts.neutral, sculpts.triangles), sliders = List<Slider>()
   for i, sculpt in sculpts.full { sliders.push(rig.add_slider("slider {i}", sculpt)) }
   for pose in sculpts.in_betweens {
     rig.add_in_between(sliders[pose.slider], pose.at, pose.sculpt)
@@ -58,7 +58,7 @@ fn random_value(edit rng: Rng) -> F32 {
 fn random_sculpts(edit rng: Rng, size: F32) -> Sculpts {
   neutral = List.filled_by(rng.between(1, 120), _ => random_vector(edit rng, 10.0 * size))
   full = List.filled_by(rng.below(7), _ => resculpt(edit rng, neutral, size))
-  var sculpts = Sculpts { neutral, full }
+  var sculpts = Sculpts { neutral, triangles: random_triangles(edit rng, neutral.size), full }
 
   for slider in 0..full.size {
     for at in rng.sample([F32(0.1), 0.25, 0.5, 0.51, 0.9], rng.below(4)) {
@@ -73,6 +73,17 @@ fn random_sculpts(edit rng: Rng, size: F32) -> Sculpts {
   }
 
   sculpts
+}
+
+// Most triangles join vertices with nearby numbers, as a real mesh's do.
+fn random_triangles(edit rng: Rng, vertex_count: Int) -> List<Triangle> {
+  var triangles = List<Triangle>()
+  for i in 2..vertex_count {
+    if rng.chance(0.8) { triangles.push([u32(i - 2), u32(i - 1), u32(i)]) }
+    if rng.chance(0.05) { triangles.push([u32(i), u32(rng.below(i - 1)), u32(i - 1)]) }
+  }
+
+  triangles
 }
 
 // Moves up to three stretches of a mesh's vertices.

@@ -2,7 +2,7 @@ import blendshapes { Face, Rig, max_coordinate }
 import ./samples { bits, blended, point }
 
 test "sliders add their shares of their sculpts" {
-  var rig = Rig(point(1.0, 1.0, 1.0))
+  var rig = Rig(point(1.0, 1.0, 1.0), [])
   smile = rig.add_slider("smile", point(3.0, 1.0, 1.0))
   jaw = rig.add_slider("jaw", point(5.0, -3.0, 1.0))
   expect rig.slider("jaw") == jaw and rig.slider("frown") is none and rig.slider_count() == 2
@@ -16,7 +16,7 @@ test "sliders add their shares of their sculpts" {
 
 test "a neutral mesh keeps its negative zeros and its tiniest numbers" {
   neutral = point(-0.0, 1e-44, max_coordinate)
-  var rig = Rig(neutral)
+  var rig = Rig(neutral, [])
   smile = rig.add_slider("smile", point(1.0, 2.0, 3.0))
 
   var face = Face(Frozen.of(rig))
@@ -25,7 +25,7 @@ test "a neutral mesh keeps its negative zeros and its tiniest numbers" {
 }
 
 test "faces that share a rig have their own sliders" {
-  var rig = Rig(point(0.0, 0.0, 0.0))
+  var rig = Rig(point(0.0, 0.0, 0.0), [])
   smile = rig.add_slider("smile", point(1.0, 0.0, 0.0))
   frozen = Frozen.of(rig)
 
@@ -37,7 +37,7 @@ test "faces that share a rig have their own sliders" {
 }
 
 test "a mesh may be empty" {
-  var rig = Rig([])
+  var rig = Rig([], [])
   smile = rig.add_slider("smile", [])
   var face = Face(Frozen.of(rig))
   face.set(smile, 1.0)
@@ -47,15 +47,15 @@ test "a mesh may be empty" {
 test "a coordinate has to be a number within the limit" {
   bad = each(F32.nan(), F32.infinity(), -max_coordinate.nextafter(F32.infinity()))
   mesh = each(point(bad, 0.0, 0.0), point(0.0, bad, 0.0), point(0.0, 0.0, bad))
-  expect Rig(point(0.0, 0.0, 0.0) + mesh) fails :bad_vertex(1)
+  expect Rig(point(0.0, 0.0, 0.0) + mesh, []) fails :bad_vertex(1)
 
-  var rig = Rig(point(0.0, 0.0, 0.0))
+  var rig = Rig(point(0.0, 0.0, 0.0), [])
   expect rig.add_slider("smile", mesh) fails :bad_vertex(0)
   expect rig.slider("smile") is none
 }
 
 test "a slider needs a new name and a sculpt of the right size" {
-  var rig = Rig(point(0.0, 0.0, 0.0))
+  var rig = Rig(point(0.0, 0.0, 0.0), [])
   _ = rig.add_slider("smile", point(1.0, 0.0, 0.0))
   expect rig.add_slider("smile", point(2.0, 0.0, 0.0)) fails :duplicate_slider("smile")
   expect rig.add_slider("blink", []) fails :wrong_vertex_count(1)
@@ -63,7 +63,7 @@ test "a slider needs a new name and a sculpt of the right size" {
 }
 
 test "a slider only goes from 0 to 1" {
-  var rig = Rig(point(0.0, 0.0, 0.0))
+  var rig = Rig(point(0.0, 0.0, 0.0), [])
   smile = rig.add_slider("smile", point(1.0, 0.0, 0.0))
   var face = Face(Frozen.of(rig))
   face.set(smile, 0.5)
@@ -72,7 +72,7 @@ test "a slider only goes from 0 to 1" {
 }
 
 test "a face doesn't know a slider that was added after its rig was frozen" {
-  var rig = Rig(point(0.0, 0.0, 0.0)), face = Face(Frozen.of(rig))
+  var rig = Rig(point(0.0, 0.0, 0.0), []), face = Face(Frozen.of(rig))
   late = rig.add_slider("late", point(1.0, 0.0, 0.0))
   expect face.set(late, 1.0) fails :unknown_slider
   expect face.get(late) is none
