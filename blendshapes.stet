@@ -16,4 +16,5 @@ pub type RigError = rig.RigError
 pub const max_coordinate: F32 = rig.max_coordinate
 
 pub type Face = face.Face
+pub type BlendCounts = face.BlendCounts
 pub type PoseError = face.PoseError

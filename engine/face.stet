@@ -4,6 +4,7 @@ import vectors { Vec3 }
 import ./normals
 import ./patches { Patch }
 import ./rig { Rig, Slider }
+import ./skipping { Skipper }
 
 // One character's sliders, and all the memory that blending needs. Many faces can share a rig.
 pub type Face {
@@ -16,17 +17,23 @@ pub type Face {
   // their areas. It's zero where they have no direction, as when they've all collapsed.
   pub readonly normals: List<Vec3<F32>>,
   // The rest is scratch space for `blend`.
+  weights: List<F32>,
+  skipper: Skipper,
   changed: Patch,
   sums: List<normals.Sum>,
 }
 
-pub type PoseError = unknown_slider | bad_value(F32)
+// What a blend did with the shapes that the sliders called for.
+pub data BlendCounts { added: Size, skipped: Size }
+
+pub type PoseError = unknown_slider | bad_value(F32) | bad_allowance(F32)
 
 PoseError is Shown {
   fn text(self) -> Text {
     match self {
       :unknown_slider => "the face's rig has no such slider"
       :bad_value(value) => "a slider goes from 0 to 1, so it can't be set to {value}"
+      :bad_allowance(allowance) => "an allowance is 0 or more, so it can't be {allowance}"
     }
   }
 }
@@ -38,6 +45,8 @@ pub fn Face.new(rig: Frozen<Rig>) -> Face {
     values: List.filled(rig.slider_count(), F32(0)),
     positions: rig.neutral,
     normals: rig.neutral_normals,
+    weights: List.filled(rig.shapes.size, F32(0)),
+    skipper: Skipper(rig.extent, rig.shapes.map(shape => shape.reach)),
     changed: Patch.empty(rig.neutral.size, rig.triangles.size),
     sums: normals.make_sums(rig.neutral.size),
   }
@@ -59,21 +68,31 @@ pub fn Face.set(edit self, slider: Slider, value: F32) fails PoseError {
   @values[slider.index] = value
 }
 
-// Works out the mesh for the sliders as they stand.
-pub fn Face.blend(edit self) {
+// Works out `positions` and `normals` for the sliders as they stand.
+//
+// To save time on a distant face, pass an allowance, which is a distance in the mesh's units. Faint
+// shapes are then skipped, but no vertex ends up farther than that from where it would have been.
+pub fn Face.blend(edit self, allowance: F32 = 0.0) -> ignorable BlendCounts fails PoseError {
+  claim succeeds == (allowance >= 0.0)
+  claim if fails { identical(self, old self) }
+  claim every slider: Slider { identical(@get(slider), (old self).get(slider)) }
   claim never allocates
+
+  if not allowance >= 0.0 { fail :bad_allowance(allowance) }
+  for i, shape in @rig.shapes { @weights[i] = shape.driver.weight(@values) }
+  skipped = @skipper.skip(edit @weights, allowance)
 
   // Float sums depend on their order. So every blend starts again from the neutral mesh, and adds
   // the shapes in the rig's order.
   @positions.copy_from(@rig.neutral)
   @changed.clear()
-  for shape in @rig.shapes {
-    weight = shape.driver.weight(@values)
-    if weight == 0.0 { continue }
-    shape.offsets.add_to(edit @positions, weight)
+  for i, shape in @rig.shapes {
+    if @weights[i] == 0.0 { continue }
+    shape.offsets.add_to(edit @positions, @weights[i])
     @changed.add_all(shape.patch)
   }
 
   @normals.copy_from(@rig.neutral_normals)
   normals.refresh(edit @normals, @changed, @positions, @rig.triangles, edit @sums)
+  BlendCounts { added: @weights.count(weight => weight != 0.0), skipped }
 }

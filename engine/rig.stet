@@ -15,13 +15,16 @@ pub type Slider { internal index: Size }
 
 Slider is Equal
 
-internal data Shape { driver: Driver, offsets: Runs, patch: Patch }
+// `reach` is the length of the longest offset.
+internal data Shape { driver: Driver, offsets: Runs, reach: F64, patch: Patch }
 
 // A neutral mesh, and the shapes that were sculpted from it.
 pub type Rig {
   pub readonly neutral: List<Vec3<F32>>,
   pub readonly triangles: List<Triangle>,
   internal neutral_normals: List<Vec3<F32>>,
+  // How far the neutral mesh's farthest vertex is from the origin.
+  internal extent: F64,
   sliders: Map<Text, Slider> = Map(),
   internal shapes: List<Shape> = [],
 }
@@ -60,7 +63,12 @@ pub fn Rig.new(neutral: [Vec3<F32>], triangles: [Triangle]) -> Rig fails RigErro
     if corners.any(corner => corner >= neutral.size) { fail :bad_triangle(i) }
   }
 
-  Rig { neutral, triangles, neutral_normals: normals.of(neutral, triangles) }
+  Rig {
+    neutral,
+    triangles,
+    neutral_normals: normals.of(neutral, triangles),
+    extent: longest(neutral),
+  }
 }
 
 // Adds a slider. `sculpt` is the whole mesh as it looks with that slider at 1.
@@ -124,7 +132,12 @@ pub fn Rig.slider_count(self) -> Size { @sliders.size }
 
 fn Rig.make_shape(self, driver: Driver, offsets: [Vec3<F32>]) -> Shape {
   is_moved = offsets.map(offset => offset != Vec3.zero())
-  Shape { driver, offsets: Runs.of(offsets), patch: Patch.around(is_moved, @triangles) }
+  Shape {
+    driver,
+    offsets: Runs.of(offsets),
+    reach: longest(offsets),
+    patch: Patch.around(is_moved, @triangles),
+  }
 }
 
 fn Rig.shape_at(self, slider: Size, value: F32) -> read Shape? {
@@ -143,4 +156,10 @@ fn check_vertices(vertices: [Vec3<F32>]) fails RigError {
   for i, vertex in vertices {
     if not vertex.is_finite() or vertex.max_abs_component() > max_coordinate { fail :bad_vertex(i) }
   }
+}
+
+fn longest(vectors: [Vec3<F32>]) -> F64 {
+  var squared = 0.0
+  for vector in vectors { squared = max(squared, vector.to_f64().length_squared()) }
+  squared.sqrt()
 }

@@ -12,7 +12,7 @@ test "with all sliders back at zero, the neutral mesh comes back bit for bit" (s
   sample.face.blend()
 
   sample.set_all(sample.sliders.map(_ => F32(0)))
-  sample.face.blend()
+  sample.face.blend(sample.random_allowance(edit rng))
   expect bits(sample.face.positions) == bits(sample.sculpts.neutral)
   expect bits(sample.face.normals) == neutral_normals
 }
@@ -26,12 +26,12 @@ test "neither the order of setting sliders nor earlier blends change a bit" (see
   var order = List.filled_by(pose.size, i => i)
   rng.shuffle(edit order)
   for i in order {
-    roundabout.face.blend()
+    roundabout.face.blend(roundabout.random_allowance(edit rng))
     roundabout.face.set(roundabout.sliders[i], pose[i])
   }
 
-  direct.face.blend()
-  roundabout.face.blend()
+  allowance = direct.random_allowance(edit rng)
+  expect roundabout.face.blend(allowance) == direct.face.blend(allowance)
   expect bits(roundabout.face.positions) == bits(direct.face.positions)
   expect bits(roundabout.face.normals) == bits(direct.face.normals)
 }
@@ -55,7 +55,7 @@ test "the normals are those of the blended positions, on every frame" (seed: u32
   var rng = random.new(seed), sample = Sample(edit rng)
   for _ in 0..3 {
     sample.set_all(sample.random_pose(edit rng))
-    sample.face.blend()
+    sample.face.blend(sample.random_allowance(edit rng))
 
     for i, facing in plain.facings(sample.face.positions, sample.sculpts.triangles) {
       normal = sample.face.normals[i].to_f64()
@@ -66,6 +66,26 @@ test "the normals are those of the blended positions, on every frame" (seed: u32
       } else {
         expect normal == Vec3.zero()
       }
+    }
+  }
+}
+
+test "skipping never moves a vertex by more than the allowance, even by rounding" (seed: u32) {
+  var rng = random.new(seed), sample = Sample(edit rng)
+  sample.set_all(sample.random_pose(edit rng))
+  expect sample.face.blend().skipped == 0
+  exact = copy sample.face.positions
+
+  // The rule is closest to breaking at the smallest allowance that skips a given number of shapes,
+  // so this searches for that float, and checks each allowance on the way.
+  var low: u32 = 0, high = sample.random_allowance(edit rng).bits()
+  wanted = sample.face.blend(F32.from_bits(high)).skipped
+  while low < high {
+    middle = (low + high) / 2
+    allowance = F32.from_bits(middle)
+    if sample.face.blend(allowance).skipped == wanted { high = middle } else { low = middle + 1 }
+    for i, position in sample.face.positions {
+      expect (position.to_f64() - exact[i].to_f64()).length() <= allowance
     }
   }
 }

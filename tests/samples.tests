@@ -46,6 +46,9 @@ pub fn Sample.random_pose(self, edit rng: Rng) -> List<F32> {
   List.filled_by(@sliders.size, _ => random_value(edit rng))
 }
 
+// Returns anything from no allowance to one that skips most shapes.
+pub fn Sample.random_allowance(self, edit rng: Rng) -> F32 { 4.0 * @size * random_value(edit rng) }
+
 fn random_value(edit rng: Rng) -> F32 {
   match rng.below(5) {
     0 => 0.0
