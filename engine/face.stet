@@ -20,7 +20,7 @@ pub type Face {
   weights: List<F32>,
   skipper: Skipper,
   changed: Patch,
-  sums: List<normals.Sum>,
+  scratch: normals.Scratch,
 }
 
 // What a blend did with the shapes that the sliders called for.
@@ -48,7 +48,7 @@ pub fn Face.new(rig: Frozen<Rig>) -> Face {
     weights: List.filled(rig.shapes.size, F32(0)),
     skipper: Skipper(rig.extent, rig.shapes.map(shape => shape.reach)),
     changed: Patch.empty(rig.neutral.size, rig.triangles.size),
-    sums: normals.make_sums(rig.neutral.size),
+    scratch: normals.Scratch(rig.neutral.size),
   }
 }
 
@@ -93,6 +93,6 @@ pub fn Face.blend(edit self, allowance: F32 = 0.0) -> ignorable BlendCounts fail
   }
 
   @normals.copy_from(@rig.neutral_normals)
-  normals.refresh(edit @normals, @changed, @positions, @rig.triangles, edit @sums)
+  normals.refresh(edit @normals, @changed, @positions, @rig.triangles, edit @scratch)
   BlendCounts { added: @weights.count(weight => weight != 0.0), skipped }
 }

@@ -9,11 +9,20 @@ const block_size = 16
 // The indexes of three vertices, counterclockwise as seen from the front.
 pub type Triangle = [u32; 3]
 
-// Some vertices, and at least every triangle that has one of them as a corner.
-pub type Patch { pub readonly vertices: Blocks, pub readonly triangles: Blocks }
+pub type Patch {
+  pub readonly vertices: Blocks,
+  // Has every triangle that touches one of those vertices.
+  pub readonly triangles: Blocks,
+  // Has every corner of those triangles.
+  pub readonly corners: Blocks,
+}
 
 pub fn Patch.empty(vertex_count: Size, triangle_count: Size) -> Patch {
-  Patch { vertices: Blocks(vertex_count), triangles: Blocks(triangle_count) }
+  Patch {
+    vertices: Blocks(vertex_count),
+    triangles: Blocks(triangle_count),
+    corners: Blocks(vertex_count),
+  }
 }
 
 // Moving a vertex tilts its triangles, and so turns the normals at all of their corners.
@@ -28,17 +37,25 @@ pub fn Patch.around(is_moved: [Bool], triangles: [Triangle]) -> Patch {
     if corners.any(corner => patch.vertices.has(corner)) { patch.triangles.add(i) }
   }
 
+  patch.triangles.each((start, end) => {
+    for corners in triangles[start..end] {
+      for corner in corners { patch.corners.add(corner) }
+    }
+  })
+
   patch
 }
 
 pub fn Patch.clear(edit self) {
   @vertices.words.fill(0)
   @triangles.words.fill(0)
+  @corners.words.fill(0)
 }
 
 pub fn Patch.add_all(edit self, other: Patch) {
   @vertices.add_all(other.vertices)
   @triangles.add_all(other.triangles)
+  @corners.add_all(other.corners)
 }
 
 // A bit for each block of a list's items. Unlike a BitSet it never grows, so it never allocates.

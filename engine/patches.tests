@@ -13,6 +13,7 @@ fn around(vertex: Int) -> Patch {
 test "a patch has a moved vertex's neighbors, and all of their triangles" {
   expect spans(around(1030).vertices) == [(1024, 1040)]
   expect spans(around(1030).triangles) == [(1008, 1024), (1024, 1040)]
+  expect spans(around(1030).corners) == [(1008, 1024), (1024, 1040), (1040, 1056)]
   expect spans(around(1038).vertices) == [(1024, 1040), (1040, 1056)]
 }
 
@@ -21,7 +22,8 @@ test "patches can be joined and cleared" {
   patch.add_all(around(2049))
   expect spans(patch.vertices) == [(0, 16), (2032, 2048), (2048, 2050)]
   expect spans(patch.triangles) == [(0, 16), (2016, 2032), (2032, 2048)]
+  expect spans(patch.corners) == [(0, 16), (16, 32), (2016, 2032), (2032, 2048), (2048, 2050)]
 
   patch.clear()
-  expect spans(patch.vertices).is_empty() and spans(patch.triangles).is_empty()
+  expect patch == Patch.empty(2050, 2048)
 }
