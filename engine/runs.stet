@@ -2,9 +2,10 @@
 
 import vectors { Vec3 }
 
-// A run carries on over this many vertices that don't move, since adding a few zeros takes less
-// time than starting another run.
-const max_gap = 3
+// A run is made of groups of this many vertices, which fill three vectors of 32 bytes. Padding it
+// with a few zeros costs less than finishing it one vertex at a time, which is only done where the
+// mesh ends.
+const group_size = 8
 
 // The vertices from `start` up to, but not including, `end`.
 data Run { start: u32, end: u32 }
@@ -19,13 +20,14 @@ pub type Runs {
 pub fn Runs.of(dense: [Vec3<F32>]) -> Runs {
   require dense.size <= u32.max_value()
 
-  var runs = List<Run>()
+  var runs = List<Run>(), covered = 0
   for vertex, offset in dense {
-    if offset == Vec3.zero() { continue }
-    if edit runs.last() is some(run) and vertex - run.end <= max_gap {
-      run.end = u32(vertex + 1)
+    if vertex < covered or offset == Vec3.zero() { continue }
+    covered = min(vertex + group_size, dense.size)
+    if edit runs.last() is some(run) and run.end == vertex {
+      run.end = u32(covered)
     } else {
-      runs.push(Run { start: u32(vertex), end: u32(vertex + 1) })
+      runs.push(Run { start: u32(vertex), end: u32(covered) })
     }
   }
 

@@ -14,18 +14,19 @@ fn spans(picture: Str) -> List<(Int, Int)> {
   runs.runs.map(run => (Int(run.start), Int(run.end)))
 }
 
-test "only the moved stretches are kept, with short gaps bridged" {
+test "only the moved stretches are kept, in groups of eight until the mesh ends" {
   expect spans("").is_empty() and spans("....").is_empty()
-  expect spans("..xxx..") == [(2, 5)]
+  expect spans("..xxx.......") == [(2, 10)]
   expect spans("x...x") == [(0, 5)]
-  expect spans("x....x") == [(0, 1), (5, 6)]
+  expect spans("x.......x.........") == [(0, 16)]
+  expect spans("x........x") == [(0, 8), (9, 10)]
 }
 
 test "a small shape on a large mesh takes little room" {
   var dense = List.filled(10_000, Vec3<F32>.zero())
   dense[17].x = 1e-40
   dense[9_999].z = -1.0
-  expect Runs.of(dense).offsets == [dense[17], dense[9_999]]
+  expect Runs.of(dense).offsets == dense[17..25] + dense[9_999..]
 }
 
 test "adding the runs is the same as adding every offset" (stretches: List<(Bool, u8)>, step: u8) {
