@@ -7,9 +7,11 @@ pub type Driver = stop(Stop) | pair(Size, Size)
 // it, at `low`, and out toward the one after it, at `high`. The last pose has both `peak` and
 // `high` at 1.
 pub data Stop { slider: Size, low: F32 = 0.0, peak: F32, high: F32 = 1.0 }
+  where 0.0 <= low < peak <= high <= 1.0
 
 // `values` says where each slider stands.
 pub fn Driver.weight(self, values: [F32]) -> F32 {
+  claim if values.all(value => value == 0.0) { result == 0.0 }
   claim if self is :pair(a, b) and 0.0 <= values[a] <= 1.0 and 0.0 <= values[b] <= 1.0 {
     if values[a] == 0.0 or values[b] == 0.0 { result == 0.0 }
   }

@@ -73,9 +73,10 @@ pub fn Face.set(edit self, slider: Slider, value: F32) fails PoseError {
 // To save time on a distant face, pass an allowance, which is a distance in the mesh's units. Faint
 // shapes are then skipped, but no vertex ends up farther than that from where it would have been.
 pub fn Face.blend(edit self, allowance: F32 = 0.0) -> ignorable BlendCounts fails PoseError {
+  claim if succeeds and @values.all(value => value == 0.0) { identical(@positions, @rig.neutral) }
   claim succeeds == (allowance >= 0.0)
   claim if fails { identical(self, old self) }
-  claim every slider: Slider { identical(@get(slider), (old self).get(slider)) }
+  claim identical(@values, old @values) and identical(@rig, old @rig)
   claim never allocates
 
   if not allowance >= 0.0 { fail :bad_allowance(allowance) }

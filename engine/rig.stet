@@ -28,6 +28,7 @@ pub type Rig {
   sliders: Map<Text, Slider> = Map(),
   internal shapes: List<Shape> = [],
 }
+  claim every method { identical(@neutral, old @neutral) }
 
 pub type RigError =
   | bad_vertex(Int)
@@ -58,6 +59,8 @@ RigError is Shown {
 
 // The triangles are only used for normals, so pass none if you only want positions.
 pub fn Rig.new(neutral: [Vec3<F32>], triangles: [Triangle]) -> Rig fails RigError {
+  claim if succeeds { identical(result.neutral[..], neutral) }
+
   check_vertices(neutral)
   for i, corners in triangles {
     if corners.any(corner => corner >= neutral.size) { fail :bad_triangle(i) }

@@ -23,6 +23,8 @@ pub fn Skipper.new(extent: F64, take reaches: List<F64>) -> Skipper {
 pub fn Skipper.skip(edit self, edit weights: [F32], allowance: F64) -> Size {
   require weights.size == @reaches.size
 
+  claim every i, weight in weights { weight == 0.0 or identical(weight, (old weights)[i]) }
+
   var count: Size = 0, farthest = @extent
   for shape, weight in weights {
     if weight == 0.0 { continue }
