@@ -40,15 +40,8 @@ test "positions match plain blending" (seed: u32) {
   var rng = random.new(seed), sample = Sample(edit rng)
   pose = sample.random_pose(edit rng)
   sample.set_all(pose)
-
-  // This is a millionth of the mesh's width.
-  tolerance = 20e-6 * F64(sample.size)
-  expected = sample.sculpts.blend(pose)
   sample.face.blend()
-  expect sample.face.positions.size == expected.size
-  for i, position in sample.face.positions {
-    expect (position.to_f64() - expected[i]).length() <= tolerance
-  }
+  expect_plain_positions(sample, pose)
 }
 
 test "the normals are those of the blended positions, on every frame" (seed: u32) {
@@ -56,18 +49,17 @@ test "the normals are those of the blended positions, on every frame" (seed: u32
   for _ in 0..3 {
     sample.set_all(sample.random_pose(edit rng))
     sample.face.blend(sample.random_allowance(edit rng))
-
-    for i, facing in plain.facings(sample.face.positions, sample.sculpts.triangles) {
-      normal = sample.face.normals[i].to_f64()
-      if facing.sum.normalize() is some(expected) {
-        // Rounding matters more where triangles are slivers, or nearly cancel out.
-        expect (normal - expected).length() <= 1e-6 * facing.span / facing.sum.length()
-        expect normal.length().is_near(1.0, 1e-6)
-      } else {
-        expect normal == Vec3.zero()
-      }
-    }
+    expect_plain_normals(sample)
   }
+}
+
+test "a mesh of thousands of vertices matches plain blending too" {
+  var rng = random.new(each(0..8)), sample = Sample(edit rng, min_vertices: 3000)
+  pose = sample.random_pose(edit rng)
+  sample.set_all(pose)
+  sample.face.blend()
+  expect_plain_positions(sample, pose)
+  expect_plain_normals(sample)
 }
 
 test "skipping never moves a vertex by more than the allowance, even by rounding" (seed: u32) {
@@ -86,6 +78,29 @@ test "skipping never moves a vertex by more than the allowance, even by rounding
     if sample.face.blend(allowance).skipped == wanted { high = middle } else { low = middle + 1 }
     for i, position in sample.face.positions {
       expect (position.to_f64() - exact[i].to_f64()).length() <= allowance
+    }
+  }
+}
+
+fn expect_plain_positions(sample: Sample, pose: [F32]) {
+  // This is a millionth of the mesh's width.
+  tolerance = 20e-6 * F64(sample.size)
+  expected = sample.sculpts.blend(pose)
+  expect sample.face.positions.size == expected.size
+  for i, position in sample.face.positions {
+    expect (position.to_f64() - expected[i]).length() <= tolerance
+  }
+}
+
+fn expect_plain_normals(sample: Sample) {
+  for i, facing in plain.facings(sample.face.positions, sample.sculpts.triangles) {
+    normal = sample.face.normals[i].to_f64()
+    if facing.sum.normalize() is some(expected) {
+      // Rounding matters more where triangles are slivers, or nearly cancel out.
+      expect (normal - expected).length() <= 1e-6 * facing.span / facing.sum.length()
+      expect normal.length().is_near(1.0, 1e-6)
+    } else {
+      expect normal == Vec3.zero()
     }
   }
 }

@@ -21,9 +21,10 @@ pub fn blended(edit face: Face) -> List<Vec3<F32>> {
 // A face, with the sculpts that it was built from. `size` is about how far a shape moves a vertex.
 pub data Sample { sculpts: Sculpts, size: F32, face: Face, sliders: List<Slider> }
 
-pub fn Sample.new(edit rng: Rng) -> Sample {
+pub fn Sample.new(edit rng: Rng, min_vertices: Int = 1) -> Sample {
   size = [F32(1e-12), 0.01, 1.0, 1.0, 100.0, 1e7][rng.below(6)]
-  sculpts = random_sculpts(edit rng, size)
+  vertex_count = min_vertices + rng.below(120)
+  sculpts = random_sculpts(edit rng, vertex_count, size)
 
   var rig = Rig(sculpts.neutral, sculpts.triangles), sliders = List<Slider>()
   for i, sculpt in sculpts.full { sliders.push(rig.add_slider("slider {i}", sculpt)) }
@@ -58,8 +59,8 @@ fn random_value(edit rng: Rng) -> F32 {
   }
 }
 
-fn random_sculpts(edit rng: Rng, size: F32) -> Sculpts {
-  neutral = List.filled_by(rng.between(1, 120), _ => random_vector(edit rng, 10.0 * size))
+fn random_sculpts(edit rng: Rng, vertex_count: Int, size: F32) -> Sculpts {
+  neutral = List.filled_by(vertex_count, _ => random_vector(edit rng, 10.0 * size))
   full = List.filled_by(rng.below(7), _ => resculpt(edit rng, neutral, size))
   var sculpts = Sculpts { neutral, triangles: random_triangles(edit rng, neutral.size), full }
 
