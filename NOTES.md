@@ -14,3 +14,21 @@
 5. A corrective does nothing unless both of its sliders are raised.
 6. The normals that I get belong to the positions that I get.
 7. A call that's refused changes nothing.
+
+## Other rules
+- A coordinate has to be a number within `max_coordinate` (1e9) of zero, so that F32 can't overflow.
+- Vertices are numbered by u32. Adding a shape to a mesh of 2^32 or more of them panics.
+- Sliders' names are unique. A slider has at most one in-between at each value, which is above 0
+  and below 1. A pair of sliders has at most one corrective.
+- A corrective is measured against its sliders' full sculpts, so in-betweens don't change it.
+- A Slider from another rig is only refused if this rig has none with that number.
+- A face doesn't see shapes that are added after its rig was frozen.
+- A new face shows the neutral mesh, and `set` changes nothing visible until the next `blend`.
+- A shape's share of the allowance is its weight times its longest offset, and the smallest shares
+  are skipped first. Shares add up even if the shapes move different vertices.
+- A little of the allowance is held back for rounding: about 2.4e-7 of the farthest that a vertex
+  could get from the origin, for each shape in use. So an allowance of 0 skips nothing.
+- The allowance limits how far vertices move, and not how far normals turn.
+- A normal is the mean of its triangles' directions, weighted by area. It's zero if they cancel
+  out, have no area that F32 can hold, or don't exist.
+- Vertices at the same place aren't joined, so a seam with split vertices is shaded as a hard edge.
