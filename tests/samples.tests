@@ -24,8 +24,10 @@ pub data Sample { sculpts: Sculpts, size: F32, face: Face, sliders: List<Slider>
 pub fn Sample.new(edit rng: Rng, min_vertices: Int = 1) -> Sample {
   size = [F32(1e-12), 0.01, 1.0, 1.0, 100.0, 1e7][rng.below(6)]
   vertex_count = min_vertices + rng.below(120)
-  sculpts = random_sculpts(edit rng, vertex_count, size)
+  Sample.of(random_sculpts(edit rng, vertex_count, size), size)
+}
 
+pub fn Sample.of(take sculpts: Sculpts, size: F32) -> Sample {
   var rig = Rig(sculpts.neutral, sculpts.triangles), sliders = List<Slider>()
   for i, sculpt in sculpts.full { sliders.push(rig.add_slider("slider {i}", sculpt)) }
   for pose in sculpts.in_betweens {

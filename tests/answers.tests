@@ -1,0 +1,85 @@
+// Compares every number of a blend with the plain version in F32, with no tolerance.
+
+import blendshapes { BlendCounts, Triangle }
+import random { Rng }
+import vectors { Vec3, vec3 }
+import ./exact
+import ./plain { Corrective, InBetween, Sculpts }
+import ./samples { Sample, bits }
+
+test "small rigs give the plain version's answers" (seed: u32) {
+  var rng = random.new(seed), sample = Sample(edit rng)
+  expect_same_frames(edit rng, edit sample, 3)
+}
+
+test "rigs of thousands of vertices give them too" {
+  var rng = random.new(each(0..4)), sample = Sample(edit rng, min_vertices: 3000)
+  expect_same_frames(edit rng, edit sample, 3)
+}
+
+test "so do smooth sculpts of a grid, whether it's numbered in rows or at random" {
+  var rng = random.new(each(0..2))
+  side = each(5, 32, 47)
+  var numbers = List.filled_by(side * side, i => u32(i))
+  if each(false, true) { rng.shuffle(edit numbers) }
+
+  var neutral = List.filled(numbers.size, Vec3<F32>.zero()), triangles = List<Triangle>()
+  for i, number in numbers {
+    (x, y) = (F32(i % side) / F32(side) - 0.5, F32(i / side) / F32(side) - 0.5)
+    neutral[number] = vec3(x, y, 1.0 - x * x - y * y)
+    if i % side + 1 == side or i / side + 1 == side { continue }
+    triangles.push([number, numbers[i + 1], numbers[i + side]])
+    triangles.push([numbers[i + 1], numbers[i + side + 1], numbers[i + side]])
+  }
+
+  var sample = Sample.of(with_bumps(edit rng, neutral, triangles), 0.02)
+  expect_same_frames(edit rng, edit sample, 4)
+}
+
+test "so does a tangle of triangles, with repeated corners and a vertex that has thousands" {
+  var rng = random.new(1)
+  count = each(3, 1025, 5000)
+  neutral =
+    List.filled_by(count, _ => vec3(rng.float() - 0.5, rng.float() - 0.5, rng.float()).to_f32())
+  triangles = List.filled_by(12_000, i => {
+    [u32(rng.below(count)), u32(rng.below(count)), u32(i % 2 * rng.below(count))]
+  })
+
+  var sample = Sample.of(with_bumps(edit rng, neutral, triangles), 0.02)
+  expect_same_frames(edit rng, edit sample, 3)
+}
+
+fn expect_same_frames(edit rng: Rng, edit sample: Sample, frames: Int) {
+  for frame in 0..frames {
+    pose = sample.random_pose(edit rng)
+    allowance = if frame == 0 { F32(0) } else { sample.random_allowance(edit rng) }
+    expected = exact.blend(sample.sculpts, pose, allowance)
+
+    sample.set_all(pose)
+    counts = sample.face.blend(allowance)
+    expect counts == BlendCounts { added: expected.added, skipped: expected.skipped }
+    expect sample.face.positions == expected.positions
+    expect bits(sample.face.normals) == bits(expected.normals)
+  }
+}
+
+// Each corrective is sculpted on top of its two sliders, so most of what it stores is rounding.
+fn with_bumps(edit rng: Rng, neutral: [Vec3<F32>], triangles: [Triangle]) -> Sculpts {
+  full = List.filled_by(4, _ => bumped(edit rng, neutral))
+  in_betweens = [InBetween { slider: 1, at: 0.5, sculpt: bumped(edit rng, neutral) }]
+  correctives = List.filled_by(3, a => {
+    both = List.filled_by(neutral.size, i => full[a][i] + full[a + 1][i] - neutral[i])
+    Corrective { a, b: a + 1, sculpt: bumped(edit rng, both) }
+  })
+
+  Sculpts { neutral, triangles, full, in_betweens, correctives }
+}
+
+fn bumped(edit rng: Rng, mesh: [Vec3<F32>]) -> List<Vec3<F32>> {
+  center = mesh[rng.below(mesh.size)]
+  radius = F32(0.1 + 0.4 * rng.float())
+  mesh.map(vertex => {
+    closeness = max(0.0, 1.0 - (vertex - center).length() / radius)
+    vertex + vec3(F32(0.05), -0.03, 0.02).scale(closeness * closeness)
+  })
+}
