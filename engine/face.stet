@@ -1,10 +1,9 @@
 // Holds one character's sliders, and blends its mesh from them.
 
 import vectors { Vec3 }
-import ./normals
-import ./patches { Patch }
 import ./rig { Rig, Slider }
 import ./skipping { Skipper }
+import ./tiles { Blocks, tile_count, tile_size }
 
 // One character's sliders, and all the memory that blending needs. Many faces can share a rig.
 pub type Face {
@@ -19,8 +18,7 @@ pub type Face {
   // The rest is scratch space for `blend`.
   weights: List<F32>,
   skipper: Skipper,
-  changed: Patch,
-  scratch: normals.Scratch,
+  changed: List<Blocks>,
 }
 
 // What a blend did with the shapes that the sliders called for.
@@ -47,8 +45,7 @@ pub fn Face.new(rig: Frozen<Rig>) -> Face {
     normals: rig.neutral_normals,
     weights: List.filled(rig.shapes.size, F32(0)),
     skipper: Skipper(rig.extent, rig.shapes.map(shape => shape.reach)),
-    changed: Patch.empty(rig.neutral.size, rig.triangles.size),
-    scratch: normals.Scratch(rig.neutral.size),
+    changed: List.filled(tile_count(rig.neutral.size), u64(0)),
   }
 }
 
@@ -86,14 +83,18 @@ pub fn Face.blend(edit self, allowance: F32 = 0.0) -> ignorable BlendCounts fail
   // Float sums depend on their order. So every blend starts again from the neutral mesh, and adds
   // the shapes in the rig's order.
   @positions.copy_from(@rig.neutral)
-  @changed.clear()
+  @changed.fill(0)
   for i, shape in @rig.shapes {
     if @weights[i] == 0.0 { continue }
     shape.offsets.add_to(edit @positions, @weights[i])
-    @changed.add_all(shape.patch)
+    for tile, blocks in shape.patch { @changed[tile] |= blocks }
   }
 
   @normals.copy_from(@rig.neutral_normals)
-  normals.refresh(edit @normals, @changed, @positions, @rig.triangles, edit @scratch)
+  for tile, blocks in @changed {
+    if blocks == 0 { continue }
+    @rig.surface.refresh(tile, blocks, @positions, edit @normals.chunk_up_to(tile, tile_size))
+  }
+
   BlendCounts { added: @weights.count(weight => weight != 0.0), skipped }
 }

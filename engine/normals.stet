@@ -1,67 +1,187 @@
-// Works out the direction that a mesh's surface faces at each vertex.
+// Works out the direction that a mesh's surface faces at each vertex, a tile at a time.
+//
+// Each tile has its own copy of every triangle that touches it, in the mesh's order, so a vertex's
+// sum rounds just as it would in one pass over the whole mesh.
 
+import hint
 import vectors { Vec3, vec3 }
-import ./patches { Patch, Triangle }
+import ./patches { Triangle }
+import ./tiles { Blocks, block_size, each_bit, each_block, tile_count, tile_size }
 
-// A Vec3 with a spare lane, so that one instruction can load it or add to it.
-type Row = [F32; 4]
+// A tile borrows the corners that lie in other tiles, in loans of this many vertices.
+const loan_size = 8
 
-// Working memory, with a row in each list for each vertex.
-pub type Scratch {
-  points: List<Row>,
-  // The sum of a vertex's triangles' normals, each as long as twice the triangle's area. The lanes
-  // are z, x and y, which is how a cross product comes out with the fewest shuffles.
-  sums: List<Row>,
+// With this many, a vertex's point and its sum are half a page out of step on the stack. In step,
+// a load from one would wait for a store to the other.
+const max_borrowed = 48 * loan_size
+
+// Four lanes for each of a tile's vertices, and then for each that it has borrowed. The spare lane
+// lets one instruction load a vector or add to it.
+const table_size = 4 * (tile_size + max_borrowed)
+type Table = [F32; table_size]
+
+// Where a vertex's lanes begin in a Table.
+type Slot = u16 where it <= table_size - 4
+
+// Triangles are skipped or added in groups of this many.
+const group_size = 16
+type Group = [[Slot; 3]; group_size]
+
+// The blocks and the loans that some triangles have corners in.
+data Corners { blocks: Blocks = 0, loans: u64 = 0 }
+
+// As many of a tile's triangles as can borrow their corners at once, which is usually all of them.
+data Batch {
+  groups: List<Group> = [],
+  corners: List<Corners> = [],
+  loans: List<[u32; loan_size]> = [],
 }
 
-pub fn Scratch.new(vertex_count: Size) -> Scratch {
-  rows = List.filled(vertex_count, [F32(0); 4])
-  Scratch { points: rows, sums: rows }
+// A mesh's triangles, as the batches of each tile.
+pub type Surface { tiles: List<List<Batch>> }
+
+pub fn Surface.new(vertex_count: Size, triangles: [Triangle]) -> Surface {
+  var touching = List.filled(tile_count(vertex_count), List<Triangle>())
+  for corners in triangles {
+    (a, b, c) = (corners[0] / tile_size, corners[1] / tile_size, corners[2] / tile_size)
+    touching[a].push(corners)
+    if b != a { touching[b].push(corners) }
+    if c != a and c != b { touching[c].push(corners) }
+  }
+
+  Surface { tiles: List.filled_by(touching.size, tile => in_batches(tile, touching[tile])) }
+}
+
+fn in_batches(tile: Size, triangles: [Triangle]) -> List<Batch> {
+  var batches = List<Batch>(), borrowed = Map<u32, Size>()
+  for members in triangles.chunks(group_size) {
+    // A triangle borrows two corners at most.
+    if batches.is_empty() or borrowed.size + 2 * group_size > max_borrowed {
+      batches.push(Batch {})
+      borrowed.clear()
+    }
+
+    batches[batches.size - 1].add_group(tile, members, edit borrowed)
+  }
+
+  // A copy has no spare capacity.
+  copy batches
+}
+
+// `borrowed` has the place of each vertex in the batch's loans.
+fn Batch.add_group(edit self, tile: Size, members: [Triangle], edit borrowed: Map<u32, Size>) {
+  // A short group is filled out with triangles that have no area.
+  var group: Group = [[0; 3]; group_size], corners = Corners {}
+  for i in members.size..group_size { group[i] = [u16(4 * i); 3] }
+
+  for i, triangle in members {
+    for k, vertex in triangle {
+      if vertex / tile_size == tile {
+        group[i][k] = u16(4 * (vertex % tile_size))
+        corners.blocks |= u64(1) << (vertex % tile_size / block_size)
+      } else {
+        place = borrowed.get_or_insert(vertex, borrowed.size)
+        @loans.grow_to(place / loan_size + 1, [vertex; loan_size])
+        @loans[place / loan_size][place % loan_size] = vertex
+        group[i][k] = u16(4 * (tile_size + place))
+        corners.loans |= u64(1) << (place / loan_size)
+      }
+    }
+  }
+
+  @groups.push(group)
+  @corners.push(corners)
 }
 
 // The normals of a whole mesh.
-pub fn of(positions: [Vec3<F32>], triangles: [Triangle]) -> List<Vec3<F32>> {
-  whole = Patch.around(List.filled(positions.size, true), triangles)
-  var normals = List.filled(positions.size, Vec3<F32>.zero()), scratch = Scratch(positions.size)
-  refresh(edit normals, whole, positions, triangles, edit scratch)
+pub fn Surface.normals(self, positions: [Vec3<F32>]) -> List<Vec3<F32>> {
+  var normals = List.filled(positions.size, Vec3<F32>.zero())
+  for tile in 0..@tiles.size {
+    edit part = normals.chunk_up_to(tile, tile_size)
+    every_block = u64.max_value() >> (64 - part.size.ceil_div(block_size))
+    @refresh(tile, every_block, positions, edit part)
+  }
+
   normals
 }
 
-// Works out the normals of a patch's vertices, and leaves the others alone.
-pub simd fn refresh(
-  edit normals: [Vec3<F32>],
-  patch: Patch,
+// Works out the normals of some of a tile's blocks, and leaves the others alone. `positions` is the
+// whole mesh's, and `normals` is just the tile's.
+pub simd fn Surface.refresh(
+  self,
+  tile: Size,
+  blocks: Blocks,
   positions: [Vec3<F32>],
-  triangles: [Triangle],
-  edit scratch: Scratch,
+  edit normals: [Vec3<F32>],
 ) {
-  require normals.size == positions.size
+  own = positions.chunk_up_to(tile, tile_size)
+  var points = [F32(0); table_size], sums = [F32(0); table_size], loaded: Blocks = 0
+  for batch in @tiles[tile] {
+    needed = batch.corners_around(blocks)
+    each_block(needed.blocks & ~loaded, own.size, (start, size) => {
+      load(edit points[4 * start..][..4 * size], own[start..][..size])
+    })
 
-  edit points = scratch.points[..positions.size]
-  edit sums = scratch.sums[..positions.size]
-  patch.corners.each((start, end) => {
-    load(edit points[start..end], edit sums[start..end], positions[start..end])
+    loaded |= needed.blocks
+    each_bit(needed.loans, loan => {
+      for i, vertex in batch.loans[loan] {
+        load(edit points[4 * (tile_size + loan * loan_size + i)..][..4], positions[vertex..][..1])
+      }
+    })
+
+    batch.add_areas(blocks, points, edit sums)
+  }
+
+  each_block(blocks, normals.size, (start, size) => {
+    normalize(edit normals[start..][..size], sums[4 * start..][..4 * block_size])
   })
-
-  patch.triangles.each((start, end) => add_triangles(edit sums, points, triangles[start..end]))
-  patch.vertices.each((start, end) => normalize(edit normals[start..end], sums[start..end]))
 }
 
-inline fn load(edit points: [Row], edit sums: [Row], positions: [Vec3<F32>]) {
-  require points.size == positions.size
+// The corners of every group that touches one of the blocks.
+inline fn Batch.corners_around(self, blocks: Blocks) -> Corners {
+  var found = Corners {}
+  for corners in @corners {
+    keep = if (corners.blocks & blocks) != 0 { u64.max_value() } else { 0 }
+    found.blocks |= corners.blocks & keep
+    found.loans |= corners.loans & keep
+  }
 
-  for i, at in positions { points[i] = [at.x, at.y, at.z, 0.0] }
-  sums.fill([F32(0); 4])
+  found
 }
 
-inline fn add_triangles(edit sums: [Row], points: [Row], triangles: [Triangle]) {
-  for corners in triangles {
-    area = area_normal(points[corners[0]], points[corners[1]], points[corners[2]])
-    for corner in corners { add(edit sums[corner], area) }
+inline fn load(edit lanes: [F32], positions: [Vec3<F32>]) {
+  require lanes.size == 4 * positions.size
+
+  for i, position in positions {
+    lanes[4 * i] = position.x
+    lanes[4 * i + 1] = position.y
+    lanes[4 * i + 2] = position.z
+    lanes[4 * i + 3] = 0.0
   }
 }
 
-// Computes (b - a) x (c - a), in the lanes of a Tally's sum.
+// Adds each triangle's normal to its corners' sums, at a length of twice the triangle's area.
+simd fn Batch.add_areas(self, blocks: Blocks, points: Table, edit sums: Table) {
+  hint.no_inline()
+  for i, group in @groups {
+    if (@corners[i].blocks & blocks) == 0 { continue }
+    for slots in group {
+      area =
+        area_normal(row_at(points, slots[0]), row_at(points, slots[1]), row_at(points, slots[2]))
+      for slot in slots { add(edit sums, slot, area) }
+    }
+  }
+}
+
+type Row = [F32; 4]
+
+inline fn row_at(rows: Table, slot: Slot) -> Row {
+  var row = [F32(0); 4]
+  for k in 0..4 { row[k] = rows[Int(slot) + k] }
+  row
+}
+
+// Computes (b - a) x (c - a). The lanes are z, x and y, which takes the fewest shuffles.
 inline fn area_normal(a: Row, b: Row, c: Row) -> Row {
   var u = [F32(0); 4], v = [F32(0); 4], area = [F32(0); 4]
   for k in 0..4 { u[k] = b[k] - a[k] }
@@ -77,16 +197,26 @@ inline fn rotated(row: Row) -> Row {
   turned
 }
 
-inline fn add(edit sum: Row, area: Row) {
+inline fn add(edit sums: Table, slot: Slot, area: Row) {
   var total = [F32(0); 4]
-  for k in 0..4 { total[k] = sum[k] + area[k] }
-  for k in 0..4 { sum[k] = total[k] }
+  for k in 0..4 { total[k] = sums[Int(slot) + k] + area[k] }
+  for k in 0..4 { sums[Int(slot) + k] = total[k] }
 }
 
-inline fn normalize(edit normals: [Vec3<F32>], sums: [Row]) {
-  require normals.size == sums.size
+inline fn normalize(edit normals: [Vec3<F32>], sums: [F32]) {
+  require normals.size <= block_size, sums.size == 4 * block_size
 
-  for i, sum in sums { normals[i] = direction(vec3(sum[1], sum[2], sum[0])) }
+  var x = [F32(0); block_size], y = [F32(0); block_size], z = [F32(0); block_size]
+  for k in 0..block_size {
+    (z[k], x[k], y[k]) = (sums[4 * k], sums[4 * k + 1], sums[4 * k + 2])
+  }
+
+  for k in 0..block_size {
+    unit = direction(vec3(x[k], y[k], z[k]))
+    (x[k], y[k], z[k]) = (unit.x, unit.y, unit.z)
+  }
+
+  for k in 0..normals.size { normals[k] = vec3(x[k], y[k], z[k]) }
 }
 
 // Unlike Vec3.normalize, this scales the vector before it squares it. An area's square would

@@ -1,29 +1,31 @@
-fn spans(blocks: Blocks) -> List<(Int, Int)> {
-  var found = List<(Int, Int)>()
-  blocks.each((start, end) => found.push((start, end)))
+import ./tiles { each_block, tile_size }
+
+// The changed stretches of a strip of 2,050 vertices, when some of them move.
+fn around(vertices: [Int], triangle_count: Size = 2048) -> List<(Int, Int)> {
+  strip = List.filled_by(triangle_count, i => [u32(i), u32(i + 1), u32(i + 2)])
+  var moved = List.filled(129, u16(0)), found = List<(Int, Int)>()
+  for vertex in vertices { moved[vertex / 16] |= u16(1) << (vertex % 16) }
+
+  for tile, blocks in Neighbors(2050, strip).patch_around(moved) {
+    first = tile * tile_size
+    each_block(
+      blocks,
+      2050 - first,
+      (start, size) => found.push((first + start, first + start + size)),
+    )
+  }
+
   found
 }
 
-// The patch around one vertex of a strip that has 2,050 of them.
-fn around(vertex: Int) -> Patch {
-  strip = List.filled_by(2048, i => [u32(i), u32(i + 1), u32(i + 2)])
-  Patch.around(List.filled_by(2050, i => i == vertex), strip)
+test "a patch has a moved vertex and its neighbors" {
+  expect around([]).is_empty()
+  expect around([1030]) == [(1024, 1040)]
+  expect around([1038]) == [(1024, 1040), (1040, 1056)]
+  expect around([1025]) == [(1008, 1024), (1024, 1040)]
+  expect around([0, 2049]) == [(0, 16), (2032, 2048), (2048, 2050)]
 }
 
-test "a patch has a moved vertex's neighbors, and all of their triangles" {
-  expect spans(around(1030).vertices) == [(1024, 1040)]
-  expect spans(around(1030).triangles) == [(1008, 1024), (1024, 1040)]
-  expect spans(around(1030).corners) == [(1008, 1024), (1024, 1040), (1040, 1056)]
-  expect spans(around(1038).vertices) == [(1024, 1040), (1040, 1056)]
-}
-
-test "patches can be joined and cleared" {
-  var patch = around(0)
-  patch.add_all(around(2049))
-  expect spans(patch.vertices) == [(0, 16), (2032, 2048), (2048, 2050)]
-  expect spans(patch.triangles) == [(0, 16), (2016, 2032), (2032, 2048)]
-  expect spans(patch.corners) == [(0, 16), (16, 32), (2016, 2032), (2032, 2048), (2048, 2050)]
-
-  patch.clear()
-  expect patch == Patch.empty(2050, 2048)
+test "a moved vertex is in the patch even if it has no triangles" {
+  expect around([1038], triangle_count: 0) == [(1024, 1040)]
 }

@@ -2,9 +2,10 @@
 
 import vectors { Vec3 }
 import ./drivers { Driver, Stop }
-import ./normals
-import ./patches { Patch, Triangle }
+import ./normals { Surface }
+import ./patches { Neighbors, Triangle }
 import ./runs { Runs }
+import ./tiles { Blocks, block_size }
 
 // How far from 0 a coordinate may be. This leaves F32 enough room for sums of many offsets, and for
 // the products of those that a normal needs.
@@ -16,13 +17,15 @@ pub type Slider { internal index: Size }
 Slider is Equal
 
 // `reach` is the length of the longest offset.
-internal data Shape { driver: Driver, offsets: Runs, reach: F64, patch: Patch }
+internal data Shape { driver: Driver, offsets: Runs, reach: F64, patch: List<Blocks> }
 
 // A neutral mesh, and the shapes that were sculpted from it.
 pub type Rig {
   pub readonly neutral: List<Vec3<F32>>,
   pub readonly triangles: List<Triangle>,
   internal neutral_normals: List<Vec3<F32>>,
+  internal surface: Surface,
+  neighbors: Neighbors,
   // How far the neutral mesh's farthest vertex is from the origin.
   internal extent: F64,
   sliders: Map<Text, Slider> = Map(),
@@ -66,10 +69,13 @@ pub fn Rig.new(neutral: [Vec3<F32>], triangles: [Triangle]) -> Rig fails RigErro
     if corners.any(corner => corner >= neutral.size) { fail :bad_triangle(i) }
   }
 
+  surface = Surface(neutral.size, triangles)
   Rig {
     neutral,
     triangles,
-    neutral_normals: normals.of(neutral, triangles),
+    neutral_normals: surface.normals(neutral),
+    surface,
+    neighbors: Neighbors(neutral.size, triangles),
     extent: longest(neutral),
   }
 }
@@ -134,12 +140,16 @@ pub fn Rig.slider(self, name: Str) -> Slider? { @sliders.get(name) }
 pub fn Rig.slider_count(self) -> Size { @sliders.size }
 
 fn Rig.make_shape(self, driver: Driver, offsets: [Vec3<F32>]) -> Shape {
-  is_moved = offsets.map(offset => offset != Vec3.zero())
+  var moved = List.filled(offsets.size.ceil_div(block_size), u16(0))
+  for i, offset in offsets {
+    if offset != Vec3.zero() { moved[i / block_size] |= u16(1) << (i % block_size) }
+  }
+
   Shape {
     driver,
     offsets: Runs.of(offsets),
     reach: longest(offsets),
-    patch: Patch.around(is_moved, @triangles),
+    patch: @neighbors.patch_around(moved),
   }
 }
 

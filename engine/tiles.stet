@@ -1,0 +1,30 @@
+// Cuts a mesh into tiles, which are blended one at a time so that the work stays in the nearest
+// cache. A tile is a range of vertex numbers, and is cut in turn into 64 blocks.
+
+import masks
+
+pub const block_size = 16
+pub const tile_size = 64 * block_size
+
+// A bit for each of a tile's blocks.
+pub type Blocks = u64
+
+pub fn tile_count(vertex_count: Size) -> Size { vertex_count.ceil_div(tile_size) }
+
+// Calls `visit` with the position of each bit that's set, in rising order.
+pub inline fn each_bit(bits: u64, visit: fn(masks.Lane64)) {
+  var left = bits
+  while left != 0 {
+    visit(masks.first_set_bit(left))
+    left = masks.clear_first_set_bit(left)
+  }
+}
+
+// Calls `visit` with the first vertex and the size of some blocks of a tile that has `size`
+// vertices. There are two calls so that the usual one is compiled for a whole block.
+pub inline fn each_block(blocks: Blocks, size: Size, visit: fn(Size, Size)) {
+  each_bit(blocks, block => {
+    start = block * block_size
+    if start + block_size <= size { visit(start, block_size) } else { visit(start, size - start) }
+  })
+}
