@@ -1,24 +1,28 @@
 // Holds one character's sliders, and blends its mesh from them.
 
+import parallel
 import vectors { Vec3 }
 import ./rig { Rig, Slider }
+import ./runs { Term }
 import ./skipping { Skipper }
-import ./tiles { Blocks, tile_count, tile_size }
+import ./tiles { Blocks, each_block, tile_count, tile_size }
 
 // One character's sliders, and all the memory that blending needs. Many faces can share a rig.
 pub type Face {
   rig: Frozen<Rig>,
-  // Where each slider stands. This is all that one blend passes on to the next.
+  // Where each slider stands.
   values: List<F32>,
   // The vertices as of the last blend, in the neutral mesh's order.
   pub readonly positions: List<Vec3<F32>>,
   // A unit vector for each position, which is the mean direction of its triangles, weighted by
   // their areas. It's zero where they have no direction, as when they've all collapsed.
   pub readonly normals: List<Vec3<F32>>,
+  // The blocks of each tile whose positions or normals may differ from the neutral mesh's.
+  changed: List<Blocks>,
   // The rest is scratch space for `blend`.
   weights: List<F32>,
   skipper: Skipper,
-  changed: List<Blocks>,
+  terms: List<Term>,
 }
 
 // What a blend did with the shapes that the sliders called for.
@@ -44,6 +48,7 @@ pub fn Face.new(rig: Frozen<Rig>) -> Face {
     positions: rig.neutral,
     normals: rig.neutral_normals,
     weights: List.filled(rig.shapes.size, F32(0)),
+    terms: List.filled(rig.shapes.size, Term { shape: 0, weight: 0.0 }),
     skipper: Skipper(rig.extent, rig.shapes.map(shape => shape.reach)),
     changed: List.filled(tile_count(rig.neutral.size), u64(0)),
   }
@@ -69,32 +74,109 @@ pub fn Face.set(edit self, slider: Slider, value: F32) fails PoseError {
 //
 // To save time on a distant face, pass an allowance, which is a distance in the mesh's units. Faint
 // shapes are then skipped, but no vertex ends up farther than that from where it would have been.
+//
+// A large mesh is shared among the cores that are idle, which doesn't change the result.
 pub fn Face.blend(edit self, allowance: F32 = 0.0) -> ignorable BlendCounts fails PoseError {
-  claim if succeeds and @values.all(value => value == 0.0) { identical(@positions, @rig.neutral) }
-  claim succeeds == (allowance >= 0.0)
-  claim if fails { identical(self, old self) }
-  claim identical(@values, old @values) and identical(@rig, old @rig)
+  tested claim if succeeds and @values.all(value => value == 0.0) {
+    identical(@positions, @rig.neutral)
+  }
+
+  tested claim succeeds == (allowance >= 0.0)
+  tested claim if fails { identical(self, old self) }
+  tested claim identical(@values, old @values) and identical(@rig, old @rig)
+
+  if not allowance >= 0.0 { fail :bad_allowance(allowance) }
+  counts = @choose_terms(allowance)
+  if counts.added == 0 { @relax() } else { @deform_in_parallel(counts.added) }
+  counts
+}
+
+// Gives the same result as `blend`, for a caller that mustn't start threads or touch the heap.
+pub fn Face.blend_on_one_core(edit self, allowance: F32 = 0.0) -> ignorable BlendCounts
+    fails PoseError {
   claim never allocates
 
   if not allowance >= 0.0 { fail :bad_allowance(allowance) }
+  counts = @choose_terms(allowance)
+  if counts.added == 0 { @relax() } else { @deform(counts.added) }
+  counts
+}
+
+// Puts the shapes to add at the start of `terms`. Float sums depend on their order, so the shapes
+// are always in the rig's.
+fn Face.choose_terms(edit self, allowance: F32) -> BlendCounts {
   for i, shape in @rig.shapes { @weights[i] = shape.driver.weight(@values) }
   skipped = @skipper.skip(edit @weights, allowance)
 
-  // Float sums depend on their order. So every blend starts again from the neutral mesh, and adds
-  // the shapes in the rig's order.
+  var added: Size = 0
+  for shape, weight in @weights {
+    @terms[added] = Term { shape, weight }
+    added += Int(weight != 0.0)
+  }
+
+  BlendCounts { added, skipped }
+}
+
+fn Face.relax(edit self) {
   @positions.copy_from(@rig.neutral)
-  @changed.fill(0)
-  for i, shape in @rig.shapes {
-    if @weights[i] == 0.0 { continue }
-    shape.offsets.add_to(edit @positions, @weights[i])
-    for tile, blocks in shape.patch { @changed[tile] |= blocks }
-  }
-
   @normals.copy_from(@rig.neutral_normals)
-  for tile, blocks in @changed {
-    if blocks == 0 { continue }
-    @rig.surface.refresh(tile, blocks, @positions, edit @normals.chunk_up_to(tile, tile_size))
+  @changed.fill(0)
+}
+
+// A tile's normals depend on other tiles' positions, so all of the positions come first.
+fn Face.deform(edit self, term_count: Size) {
+  for tile, edit changed in @changed {
+    move_tile(
+      @rig,
+      tile,
+      @terms[..term_count],
+      edit changed,
+      edit @positions.chunk_up_to(tile, tile_size),
+      edit @normals.chunk_up_to(tile, tile_size),
+    )
   }
 
-  BlendCounts { added: @weights.count(weight => weight != 0.0), skipped }
+  for tile, changed in @changed {
+    @rig.surface.refresh(tile, changed, @positions, edit @normals.chunk_up_to(tile, tile_size))
+  }
+}
+
+fn Face.deform_in_parallel(edit self, term_count: Size) {
+  edit positions = @positions[..]
+  edit normals = @normals[..]
+  edit changed = @changed[..]
+  terms = @terms[..term_count]
+  rig = @rig.value
+  parallel.each_index(changed.size, tile => {
+    move_tile(
+      rig,
+      tile,
+      terms,
+      edit changed[tile],
+      edit positions.chunk_up_to(tile, tile_size),
+      edit normals.chunk_up_to(tile, tile_size),
+    )
+  })
+
+  parallel.each_index(changed.size, tile => {
+    rig.surface.refresh(tile, changed[tile], positions, edit normals.chunk_up_to(tile, tile_size))
+  })
+}
+
+// Blends a tile's positions, and puts back the blocks that only the blend before it changed.
+fn move_tile(
+  rig: Rig,
+  tile: Size,
+  terms: [Term],
+  edit changed: Blocks,
+  edit positions: [Vec3<F32>],
+  edit normals: [Vec3<F32>],
+) {
+  neutral = rig.neutral.chunk_up_to(tile, tile_size)
+  neutral_normals = rig.neutral_normals.chunk_up_to(tile, tile_size)
+  before = replace(edit changed, rig.runs.blend(tile, terms, neutral, edit positions))
+  each_block(before & ~changed, neutral.size, (start, size) => {
+    positions[start..][..size].copy_from(neutral[start..][..size])
+    normals[start..][..size].copy_from(neutral_normals[start..][..size])
+  })
 }

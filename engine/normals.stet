@@ -114,6 +114,7 @@ pub simd fn Surface.refresh(
   positions: [Vec3<F32>],
   edit normals: [Vec3<F32>],
 ) {
+  if blocks == 0 { return }
   own = positions.chunk_up_to(tile, tile_size)
   var points = [F32(0); table_size], sums = [F32(0); table_size], loaded: Blocks = 0
   for batch in @tiles[tile] {

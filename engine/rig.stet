@@ -4,8 +4,7 @@ import vectors { Vec3 }
 import ./drivers { Driver, Stop }
 import ./normals { Surface }
 import ./patches { Neighbors, Triangle }
-import ./runs { Runs }
-import ./tiles { Blocks, block_size }
+import ./runs { Runs, Term }
 
 // How far from 0 a coordinate may be. This leaves F32 enough room for sums of many offsets, and for
 // the products of those that a normal needs.
@@ -17,7 +16,7 @@ pub type Slider { internal index: Size }
 Slider is Equal
 
 // `reach` is the length of the longest offset.
-internal data Shape { driver: Driver, offsets: Runs, reach: F64, patch: List<Blocks> }
+internal data Shape { driver: Driver, reach: F64 }
 
 // A neutral mesh, and the shapes that were sculpted from it.
 pub type Rig {
@@ -30,6 +29,8 @@ pub type Rig {
   internal extent: F64,
   sliders: Map<Text, Slider> = Map(),
   internal shapes: List<Shape> = [],
+  // The shapes' offsets, in the same order.
+  internal runs: Runs,
 }
   claim every method { identical(@neutral, old @neutral) }
 
@@ -77,6 +78,7 @@ pub fn Rig.new(neutral: [Vec3<F32>], triangles: [Triangle]) -> Rig fails RigErro
     surface,
     neighbors: Neighbors(neutral.size, triangles),
     extent: longest(neutral),
+    runs: Runs(neutral.size),
   }
 }
 
@@ -85,11 +87,11 @@ pub fn Rig.add_slider(edit self, name: Str, sculpt: [Vec3<F32>]) -> Slider fails
   claim if fails { identical(self, old self) }
 
   if @sliders.has(name) { fail :duplicate_slider(name) }
-  offsets = @offsets_to(sculpt)
+  @check_sculpt(sculpt)
 
   slider = Slider { index: @sliders.size }
   @sliders[name] = slider
-  @shapes.push(@make_shape(:stop(Stop { slider: slider.index, peak: 1.0 }), offsets))
+  @add_shape(:stop(Stop { slider: slider.index, peak: 1.0 }), sculpt, [])
   slider
 }
 
@@ -101,7 +103,7 @@ pub fn Rig.add_in_between(edit self, slider: Slider, at: F32, sculpt: [Vec3<F32>
   if slider.index >= @sliders.size { fail :unknown_slider }
   if not 0.0 < at < 1.0 { fail :not_between(at) }
   if @shape_at(slider.index, at) is not none { fail :duplicate_in_between(at) }
-  offsets = @offsets_to(sculpt)
+  @check_sculpt(sculpt)
 
   var stop = Stop { slider: slider.index, peak: at }
   for edit shape in @shapes {
@@ -111,7 +113,7 @@ pub fn Rig.add_in_between(edit self, slider: Slider, at: F32, sculpt: [Vec3<F32>
     }
   }
 
-  @shapes.push(@make_shape(:stop(stop), offsets))
+  @add_shape(:stop(stop), sculpt, [])
 }
 
 // Adds a fix for two sliders that look wrong together. `sculpt` is the whole mesh as it should look
@@ -124,45 +126,35 @@ pub fn Rig.add_corrective(edit self, a: Slider, b: Slider, sculpt: [Vec3<F32>]) 
   if second >= @sliders.size { fail :unknown_slider }
   if first == second { fail :same_slider }
   if @shapes.any(shape => shape.driver == driver) { fail :duplicate_corrective }
+  @check_sculpt(sculpt)
 
   // Only what the two sliders don't already do is stored.
-  var offsets = @offsets_to(sculpt)
-  for slider in [first, second] {
-    full = @shape_at(slider, 1.0) else panic("every slider has a shape at 1")
-    full.offsets.add_to(edit offsets, -1.0)
-  }
+  undone = [first, second].map(slider => {
+    Term { shape: @shape_at(slider, 1.0) else panic("every slider has a shape at 1"), weight: -1.0 }
+  })
 
-  @shapes.push(@make_shape(driver, offsets))
+  @add_shape(driver, sculpt, undone)
 }
 
 pub fn Rig.slider(self, name: Str) -> Slider? { @sliders.get(name) }
 
 pub fn Rig.slider_count(self) -> Size { @sliders.size }
 
-fn Rig.make_shape(self, driver: Driver, offsets: [Vec3<F32>]) -> Shape {
-  var moved = List.filled(offsets.size.ceil_div(block_size), u16(0))
-  for i, offset in offsets {
-    if offset != Vec3.zero() { moved[i / block_size] |= u16(1) << (i % block_size) }
-  }
-
-  Shape {
-    driver,
-    offsets: Runs.of(offsets),
-    reach: longest(offsets),
-    patch: @neighbors.patch_around(moved),
-  }
+// Stores how far `sculpt` is from the neutral mesh, plus the terms.
+fn Rig.add_shape(edit self, driver: Driver, sculpt: [Vec3<F32>], terms: [Term]) {
+  reach = @runs.store(@neutral, sculpt, terms, @neighbors)
+  @shapes.push(Shape { driver, reach })
 }
 
-fn Rig.shape_at(self, slider: Size, value: F32) -> read Shape? {
-  @shapes.first_where(
+fn Rig.shape_at(self, slider: Size, value: F32) -> Int? {
+  @shapes.find_where(
     shape => shape.driver is :stop(stop) and stop.slider == slider and stop.peak == value
   )
 }
 
-fn Rig.offsets_to(self, sculpt: [Vec3<F32>]) -> List<Vec3<F32>> fails RigError {
+fn Rig.check_sculpt(self, sculpt: [Vec3<F32>]) fails RigError {
   if sculpt.size != @neutral.size { fail :wrong_vertex_count(@neutral.size) }
   check_vertices(sculpt)
-  List.filled_by(sculpt.size, i => sculpt[i] - @neutral[i])
 }
 
 fn check_vertices(vertices: [Vec3<F32>]) fails RigError {

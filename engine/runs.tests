@@ -1,5 +1,3 @@
-import vectors { vec3 }
-
 fn offsets_where(is_moved: [Bool]) -> List<Vec3<F32>> {
   List.filled_by(is_moved.size, i => if is_moved[i] {
     vec3(F32(i), -1.5, 0.25)
@@ -8,33 +6,51 @@ fn offsets_where(is_moved: [Bool]) -> List<Vec3<F32>> {
   })
 }
 
-// In a picture, each x is a vertex that moves.
-fn spans(picture: Str) -> List<(Int, Int)> {
-  runs = Runs.of(offsets_where(picture.bytes.map(mark => mark == 'x')))
-  runs.runs.map(run => (Int(run.start), Int(run.end)))
+fn runs_of(offsets: [Vec3<F32>]) -> Runs {
+  var runs = Runs(offsets.size)
+  _ = runs.store(offsets.map(_ => Vec3<F32>.zero()), offsets, [], Neighbors(offsets.size, []))
+  runs
 }
 
-test "only the moved stretches are kept, in groups of eight until the mesh ends" {
-  expect spans("").is_empty() and spans("....").is_empty()
-  expect spans("..xxx.......") == [(2, 10)]
-  expect spans("x...x") == [(0, 5)]
-  expect spans("x.......x.........") == [(0, 16)]
-  expect spans("x........x") == [(0, 8), (9, 10)]
+// In a picture, each x is a vertex that moves.
+fn row_starts(picture: Str) -> List<Int> {
+  runs_of(offsets_where(picture.bytes.map(mark => mark == 'x'))).starts.map(start => Int(start))
+}
+
+test "only the moved stretches are kept, in rows of 16 coordinates" {
+  expect row_starts("").is_empty() and row_starts("....").is_empty()
+  expect row_starts("..xxx.......") == [6]
+  expect row_starts("x...x") == [0]
+  expect row_starts("x....x") == [0, 16]
+  expect row_starts("x........x") == [0, 27]
 }
 
 test "a small shape on a large mesh takes little room" {
   var dense = List.filled(10_000, Vec3<F32>.zero())
   dense[17].x = 1e-40
   dense[9_999].z = -1.0
-  expect Runs.of(dense).offsets == dense[17..25] + dense[9_999..]
+  expect runs_of(dense).rows.size == 2
+  expect_same_as_dense(dense, 1.0, dense.map(_ => Vec3<F32>.zero()))
 }
 
 test "adding the runs is the same as adding every offset" (stretches: List<(Bool, u8)>, step: u8) {
   dense = offsets_where(stretches.flat_map(((is_moved, size)) => List.filled(size % 40, is_moved)))
-  weight = F32(step) / 255.0
   before = List.filled_by(dense.size, i => vec3(F32(0.1), F32(i), -7.0))
+  expect_same_as_dense(dense, F32(step) / 255.0, before)
+}
 
+fn expect_same_as_dense(dense: [Vec3<F32>], weight: F32, before: [Vec3<F32>]) {
+  runs = runs_of(dense)
   var after = copy before
-  Runs.of(dense).add_to(edit after, weight)
+  for tile in 0..runs.tile_count {
+    neutral = before.chunk_up_to(tile, tile_size)
+    _ = runs.blend(
+      tile,
+      [Term { shape: 0, weight }],
+      neutral,
+      edit after.chunk_up_to(tile, tile_size),
+    )
+  }
+
   expect after == List.filled_by(dense.size, i => before[i] + dense[i].scale(weight))
 }

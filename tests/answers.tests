@@ -56,7 +56,12 @@ fn expect_same_frames(edit rng: Rng, edit sample: Sample, frames: Int) {
     expected = exact.blend(sample.sculpts, pose, allowance)
 
     sample.set_all(pose)
+    var twin = copy sample.face
     counts = sample.face.blend(allowance)
+    expect twin.blend_on_one_core(allowance) == counts
+    expect bits(twin.positions) == bits(sample.face.positions)
+    expect bits(twin.normals) == bits(sample.face.normals)
+
     expect counts == BlendCounts { added: expected.added, skipped: expected.skipped }
     expect sample.face.positions == expected.positions
     expect bits(sample.face.normals) == bits(expected.normals)

@@ -1,6 +1,7 @@
 // Tries the rules of NOTES.md on random rigs.
 
 import random
+import sim
 import vectors { Vec3 }
 import ./plain
 import ./samples { Sample, bits }
@@ -80,6 +81,13 @@ test "skipping never moves a vertex by more than the allowance, even by rounding
       expect (position.to_f64() - exact[i].to_f64()).length() <= allowance
     }
   }
+}
+
+test "a blend allocates nothing of its own" {
+  var rng = random.new(each(0..4)), sample = Sample(edit rng, min_vertices: 3000)
+  sample.set_all(sample.random_pose(edit rng))
+  allowance = sample.random_allowance(edit rng)
+  expect sim.bytes_allocated(() => { sample.face.blend(allowance) }) == 0
 }
 
 fn expect_plain_positions(sample: Sample, pose: [F32]) {
