@@ -158,9 +158,21 @@ fn Rig.check_sculpt(self, sculpt: [Vec3<F32>]) fails RigError {
 }
 
 fn check_vertices(vertices: [Vec3<F32>]) fails RigError {
-  for i, vertex in vertices {
-    if not vertex.is_finite() or vertex.max_abs_component() > max_coordinate { fail :bad_vertex(i) }
-  }
+  if are_all_in_range(vertices) { return }
+  if vertices.find_where(vertex => not is_in_range(vertex)) is some(i) { fail :bad_vertex(i) }
+}
+
+// This has no early exit, so that it's vectorized.
+simd fn are_all_in_range(vertices: [Vec3<F32>]) -> Bool {
+  var faults: u32 = 0
+  for vertex in vertices { faults |= u32(not is_in_range(vertex)) }
+  faults == 0
+}
+
+inline fn is_in_range(vertex: Vec3<F32>) -> Bool {
+  (vertex.x.abs() <= max_coordinate)
+    & (vertex.y.abs() <= max_coordinate)
+    & (vertex.z.abs() <= max_coordinate)
 }
 
 fn longest(vectors: [Vec3<F32>]) -> F64 {

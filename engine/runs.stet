@@ -1,15 +1,14 @@
 // Stores shapes as runs of moved vertices, and adds them to a mesh a tile at a time.
+//
+// A run's coordinates are cut into rows, which each fill a vector or a few. Padding its last row
+// with zeros costs less than finishing it a number at a time.
 
 import hint
 import masks
 import vectors { Vec3, vec3 }
+import ./packing { Format, Streams, row_size }
 import ./patches { Neighbors, Vertices }
-import ./tiles { Blocks, block_size, each_block, tile_count, tile_size }
-
-// A run is cut into rows of this many coordinates, which is one vector or a few. Padding the last
-// row with zeros costs less than finishing it a number at a time.
-const row_size = 16
-type Row = [F32; row_size]
+import ./tiles { Blocks, block_size, each_bit, each_block, tile_count, tile_size }
 
 // The x, y and z of each of a tile's vertices, with room for a row to hang over the end.
 type Coordinates = [F32; 3 * tile_size + row_size]
@@ -17,8 +16,10 @@ type Coordinates = [F32; 3 * tile_size + row_size]
 // Where a row begins among its tile's coordinates.
 type Start = u16 where it < 3 * tile_size
 
+data Header { start: Start, format: Format }
+
 // What one shape does to one tile. Its rows begin where the part before it ends.
-data Part { end: Size = 0, changed: Blocks = 0 }
+data Part { end: Size = 0, end_word: Size = 0, changed: Blocks = 0 }
 
 // A shape, by the order in which it was stored, and how much of it to add.
 pub data Term { shape: Size, weight: F32 }
@@ -29,8 +30,8 @@ pub type Runs {
   // An empty part, and then each shape's part of each tile.
   parts: List<Part> = [Part {}],
   // Each row has its own start, so that one loop adds many runs without a branch between them.
-  starts: List<Start> = [],
-  rows: List<Row> = [],
+  headers: List<Header> = [],
+  streams: Streams = Streams(),
 }
 
 pub fn Runs.new(vertex_count: Size) -> Runs { Runs { tile_count: tile_count(vertex_count) } }
@@ -54,32 +55,22 @@ pub simd fn Runs.store(
     )
     @add_terms(tile, terms, edit offsets)
 
-    var covered = 0
+    var covered: Size = 0
     for block, edit vertices in moved.chunk_up_to(tile, 64) {
-      first = 3 * block_size * block
-      own = offsets[first..][..3 * block_size]
+      own = offsets.chunk(block, 3 * block_size)
       vertices = masks.bitmask_x16(
-        k => own[3 * k].abs() + own[3 * k + 1].abs() + own[3 * k + 2].abs() != 0.0
+        k => (own[3 * k] != 0.0) | (own[3 * k + 1] != 0.0) | (own[3 * k + 2] != 0.0)
       )
-      tiles.each_bit(vertices, k => {
-        squared_reach = max(
-          squared_reach,
-          vec3(own[3 * k], own[3 * k + 1], own[3 * k + 2]).to_f64().length_squared(),
-        )
-        if first + 3 * k + 3 > covered {
-          start = max(covered, first + 3 * k)
-          @push_row(offsets, u16(start))
-          covered = start + row_size
-        }
+      each_bit(vertices, k => {
+        offset = vec3(own[3 * k], own[3 * k + 1], own[3 * k + 2])
+        squared_reach = max(squared_reach, offset.to_f64().length_squared())
 
-        if first + 3 * k + 3 > covered {
-          @push_row(offsets, u16(covered))
-          covered += row_size
-        }
+        first = 3 * (block * block_size + k)
+        if first + 3 > covered { covered = @push_row(offsets, u16(max(covered, first))) }
       })
     }
 
-    @parts.push(Part { end: @rows.size })
+    @parts.push(Part { end: @headers.size, end_word: @streams.end })
   }
 
   edit added = @parts.last_items(@tile_count)
@@ -87,11 +78,12 @@ pub simd fn Runs.store(
   squared_reach.sqrt()
 }
 
-inline fn Runs.push_row(edit self, offsets: Coordinates, start: Start) {
+// Returns where the row ends.
+inline fn Runs.push_row(edit self, offsets: Coordinates, start: Start) -> Size {
   var row = [F32(0); row_size]
   for k in 0..row_size { row[k] = offsets[Int(start) + k] }
-  @starts.push(start)
-  @rows.push(row)
+  while @streams.pack(edit row) is some(format) { @headers.push(Header { start, format }) }
+  Int(start) + row_size
 }
 
 inline fn subtract(edit offsets: Coordinates, sculpt: [Vec3<F32>], neutral: [Vec3<F32>]) {
@@ -137,39 +129,49 @@ pub simd fn Runs.blend(
   changed
 }
 
-// How many rows ahead to ask for memory.
-const lookahead = 24
+// How many words ahead to ask for memory.
+const lookahead = 20
+
+const queue_size = 128
 
 simd fn Runs.add_terms(self, tile: Size, terms: [Term], edit sums: Coordinates) {
   hint.no_inline()
-  var first: Size = 0, end: Size = 0, weight = F32(0)
-  for term in terms {
-    bounds = @parts[term.shape * @tile_count + tile..][..2]
-    if bounds[0].end == bounds[1].end { continue }
-    @starts.prefetch(bounds[0].end)
-    @starts.prefetch(bounds[0].end + 32)
-    @add_rows(first, end, weight, bounds[0].end, edit sums)
-    (first, end, weight) = (bounds[0].end, bounds[1].end, term.weight)
-  }
+  var parts = [Size(0); queue_size + 1], weights = [F32(0); queue_size]
+  for batch in terms.chunks(queue_size) {
+    var count: Size = 0
+    for term in batch {
+      part = term.shape * @tile_count + tile
+      (parts[count], weights[count]) = (part, term.weight)
+      count += Int(@parts[part].end != @parts[part + 1].end)
+    }
 
-  @add_rows(first, end, weight, first, edit sums)
+    for i in 0..count {
+      next = @parts[parts[min(i + 1, count - 1)]]
+      for k in 0..6 { @headers.prefetch(next.end + 10 * k) }
+      for k in 0..lookahead { @streams.prefetch(next.end_word, u8(k)) }
+      (before, part) = (@parts[parts[i]], @parts[parts[i] + 1])
+      @add_rows(@headers[before.end..part.end], before.end_word, weights[i], edit sums)
+    }
+  }
 }
 
-inline fn Runs.add_rows(
+simd fn Runs.add_rows(
   self,
-  first: Size,
-  end: Size,
+  headers: [Header],
+  first_word: Size,
   weight: F32,
-  next: Size,
   edit sums: Coordinates,
 ) {
-  rows = @rows[..end]
-  starts = @starts[..end]
-  for i in first..end {
-    rows.prefetch(i + lookahead + (if i + lookahead >= end { next - end } else { 0 }))
-    start = Int(starts[i])
+  hint.no_inline()
+  var word = first_word
+  for header in headers {
+    @streams.prefetch(word, lookahead)
+    offsets = @streams.unpack(word, header.format)
+    word += header.format.step
+
+    start = Int(header.start)
     var total = [F32(0); row_size]
-    for k in 0..row_size { total[k] = sums[start + k] + rows[i][k] * weight }
+    for k in 0..row_size { total[k] = sums[start + k] + offsets[k] * weight }
     for k in 0..row_size { sums[start + k] = total[k] }
   }
 }

@@ -14,7 +14,8 @@ fn runs_of(offsets: [Vec3<F32>]) -> Runs {
 
 // In a picture, each x is a vertex that moves.
 fn row_starts(picture: Str) -> List<Int> {
-  runs_of(offsets_where(picture.bytes.map(mark => mark == 'x'))).starts.map(start => Int(start))
+  runs_of(offsets_where(picture.bytes.map(mark => mark == 'x'))).headers
+    .map(header => Int(header.start))
 }
 
 test "only the moved stretches are kept, in rows of 16 coordinates" {
@@ -29,7 +30,7 @@ test "a small shape on a large mesh takes little room" {
   var dense = List.filled(10_000, Vec3<F32>.zero())
   dense[17].x = 1e-40
   dense[9_999].z = -1.0
-  expect runs_of(dense).rows.size == 2
+  expect runs_of(dense).headers.size == 2
   expect_same_as_dense(dense, 1.0, dense.map(_ => Vec3<F32>.zero()))
 }
 
