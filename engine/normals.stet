@@ -124,17 +124,12 @@ pub simd fn Surface.refresh(
     })
 
     loaded |= needed.blocks
-    each_bit(needed.loans, loan => {
-      for i, vertex in batch.loans[loan] {
-        load(edit points[4 * (tile_size + loan * loan_size + i)..][..4], positions[vertex..][..1])
-      }
-    })
-
-    batch.add_areas(blocks, points, edit sums)
+    batch.borrow(needed.loans, positions, edit points)
+    batch.add_areas(blocks, points, edit sums, normals)
   }
 
   each_block(blocks, normals.size, (start, size) => {
-    normalize(edit normals[start..][..size], sums[4 * start..][..4 * block_size])
+    normalize(edit normals[start..][..size], sums[4 * start..][..4 * size])
   })
 }
 
@@ -161,63 +156,86 @@ inline fn load(edit lanes: [F32], positions: [Vec3<F32>]) {
   }
 }
 
-// Adds each triangle's normal to its corners' sums, at a length of twice the triangle's area.
-simd fn Batch.add_areas(self, blocks: Blocks, points: Table, edit sums: Table) {
+simd fn Batch.borrow(self, loans: u64, positions: [Vec3<F32>], edit points: Table) {
   hint.no_inline()
+  each_bit(loans, loan => {
+    edit lanes = points[4 * (tile_size + loan * loan_size)..][..4 * loan_size]
+    for i, vertex in @loans[loan] {
+      position = positions[vertex]
+      (lanes[4 * i], lanes[4 * i + 1], lanes[4 * i + 2]) = (position.x, position.y, position.z)
+    }
+  })
+}
+
+// Adds each triangle's normal to its corners' sums, at a length of twice the triangle's area.
+simd fn Batch.add_areas(
+  self,
+  blocks: Blocks,
+  points: Table,
+  edit sums: Table,
+  normals: [Vec3<F32>],
+) {
+  hint.no_inline()
+  var unfetched = blocks
   for i, group in @groups {
     if (@corners[i].blocks & blocks) == 0 { continue }
-    for slots in group {
-      area =
-        area_normal(row_at(points, slots[0]), row_at(points, slots[1]), row_at(points, slots[2]))
-      for slot in slots { add(edit sums, slot, area) }
+    @groups.prefetch(i + 4)
+    if i % 2 == 0 { unfetched = tiles.prefetch_first(unfetched, normals) }
+    for pair in 0..group_size / 2 {
+      (first, second) = (group[2 * pair], group[2 * pair + 1])
+      areas = area_normals(
+        rows_at(points, first[0], second[0]),
+        rows_at(points, first[1], second[1]),
+        rows_at(points, first[2], second[2]),
+      )
+
+      var low = [F32(0); 4], high = [F32(0); 4]
+      for k in 0..4 { low[k] = areas[k] }
+      for k in 0..4 { high[k] = areas[4 + k] }
+      for slot in first { add(edit sums, slot, low) }
+      for slot in second { add(edit sums, slot, high) }
     }
   }
 }
 
-type Row = [F32; 4]
+// The lanes of two vertices, so that two triangles are worked on at once.
+type Pair = [F32; 8]
 
-inline fn row_at(rows: Table, slot: Slot) -> Row {
-  var row = [F32(0); 4]
-  for k in 0..4 { row[k] = rows[Int(slot) + k] }
-  row
+inline fn rows_at(rows: Table, first: Slot, second: Slot) -> Pair {
+  var pair = [F32(0); 8]
+  for k in 0..4 { pair[k] = rows[Int(first) + k] }
+  for k in 0..4 { pair[4 + k] = rows[Int(second) + k] }
+  pair
 }
 
 // Computes (b - a) x (c - a). The lanes are z, x and y, which takes the fewest shuffles.
-inline fn area_normal(a: Row, b: Row, c: Row) -> Row {
-  var u = [F32(0); 4], v = [F32(0); 4], area = [F32(0); 4]
-  for k in 0..4 { u[k] = b[k] - a[k] }
-  for k in 0..4 { v[k] = c[k] - a[k] }
+inline fn area_normals(a: Pair, b: Pair, c: Pair) -> Pair {
+  var u = [F32(0); 8], v = [F32(0); 8], areas = [F32(0); 8]
+  for k in 0..8 { u[k] = b[k] - a[k] }
+  for k in 0..8 { v[k] = c[k] - a[k] }
   (u_next, v_next) = (rotated(u), rotated(v))
-  for k in 0..4 { area[k] = u[k] * v_next[k] - u_next[k] * v[k] }
-  area
+  for k in 0..8 { areas[k] = u[k] * v_next[k] - u_next[k] * v[k] }
+  areas
 }
 
-inline fn rotated(row: Row) -> Row {
-  var turned = [F32(0); 4]
-  for k in 0..4 { turned[k] = row[[1, 2, 0, 3][k]] }
+inline fn rotated(pair: Pair) -> Pair {
+  var turned = [F32(0); 8]
+  for k in 0..8 { turned[k] = pair[[1, 2, 0, 3, 5, 6, 4, 7][k]] }
   turned
 }
 
-inline fn add(edit sums: Table, slot: Slot, area: Row) {
+inline fn add(edit sums: Table, slot: Slot, area: [F32; 4]) {
   var total = [F32(0); 4]
   for k in 0..4 { total[k] = sums[Int(slot) + k] + area[k] }
   for k in 0..4 { sums[Int(slot) + k] = total[k] }
 }
 
 inline fn normalize(edit normals: [Vec3<F32>], sums: [F32]) {
-  require normals.size <= block_size, sums.size == 4 * block_size
+  require sums.size == 4 * normals.size
 
-  var x = [F32(0); block_size], y = [F32(0); block_size], z = [F32(0); block_size]
-  for k in 0..block_size {
-    (z[k], x[k], y[k]) = (sums[4 * k], sums[4 * k + 1], sums[4 * k + 2])
+  for k in 0..normals.size {
+    normals[k] = direction(vec3(sums[4 * k + 1], sums[4 * k + 2], sums[4 * k]))
   }
-
-  for k in 0..block_size {
-    unit = direction(vec3(x[k], y[k], z[k]))
-    (x[k], y[k], z[k]) = (unit.x, unit.y, unit.z)
-  }
-
-  for k in 0..normals.size { normals[k] = vec3(x[k], y[k], z[k]) }
 }
 
 // Unlike Vec3.normalize, this scales the vector before it squares it. An area's square would

@@ -2,6 +2,7 @@
 // cache. A tile is a range of vertex numbers, and is cut in turn into 64 blocks.
 
 import masks
+import vectors { Vec3 }
 
 pub const block_size = 16
 pub const tile_size = 64 * block_size
@@ -27,4 +28,12 @@ pub inline fn each_block(blocks: Blocks, size: Size, visit: fn(Size, Size)) {
     start = block * block_size
     if start + block_size <= size { visit(start, block_size) } else { visit(start, size - start) }
   })
+}
+
+// Asks for the memory of the first of some blocks, and returns the others. A loop that's busy with
+// arithmetic calls this as it goes, so that a later one needn't wait.
+pub inline fn prefetch_first(blocks: Blocks, vertices: [Vec3<F32>]) -> Blocks {
+  start = masks.first_set_bit(blocks) * block_size
+  for i in [0, 7, 15] { vertices.prefetch(start + i) }
+  masks.clear_first_set_bit(blocks)
 }
