@@ -47,9 +47,9 @@ pub fn Face.new(rig: Frozen<Rig>) -> Face {
     values: List.filled(rig.slider_count(), F32(0)),
     positions: rig.neutral,
     normals: rig.neutral_normals,
-    weights: List.filled(rig.shapes.size, F32(0)),
-    terms: List.filled(rig.shapes.size, Term { shape: 0, weight: 0.0 }),
-    skipper: Skipper(rig.extent, rig.shapes.map(shape => shape.reach)),
+    weights: List.filled(rig.drivers.size, F32(0)),
+    terms: List.filled(rig.drivers.size, Term { shape: 0, weight: 0.0 }),
+    skipper: Skipper(rig.drivers.size),
     changed: List.filled(tile_count(rig.neutral.size), u64(0)),
   }
 }
@@ -105,8 +105,8 @@ pub fn Face.blend_on_one_core(edit self, allowance: F32 = 0.0) -> ignorable Blen
 // Puts the shapes to add at the start of `terms`. Float sums depend on their order, so the shapes
 // are always in the rig's.
 fn Face.choose_terms(edit self, allowance: F32) -> BlendCounts {
-  for i, shape in @rig.shapes { @weights[i] = shape.driver.weight(@values) }
-  skipped = @skipper.skip(edit @weights, allowance)
+  for i, driver in @rig.drivers { @weights[i] = driver.weight(@values) }
+  skipped = @skipper.skip(edit @weights, @rig.reaches, @rig.extent, allowance)
 
   var added: Size = 0
   for shape, weight in @weights {

@@ -15,9 +15,6 @@ pub type Slider { internal index: Size }
 
 Slider is Equal
 
-// `reach` is the length of the longest offset.
-internal data Shape { driver: Driver, reach: F64 }
-
 // A neutral mesh, and the shapes that were sculpted from it.
 pub type Rig {
   pub readonly neutral: List<Vec3<F32>>,
@@ -28,8 +25,9 @@ pub type Rig {
   // How far the neutral mesh's farthest vertex is from the origin.
   internal extent: F64,
   sliders: Map<Text, Slider> = Map(),
-  internal shapes: List<Shape> = [],
-  // The shapes' offsets, in the same order.
+  // Each shape has a driver, the length of its longest offset, and its runs of offsets.
+  internal drivers: List<Driver> = [],
+  internal reaches: List<F64> = [],
   internal runs: Runs,
 }
   claim every method { identical(@neutral, old @neutral) }
@@ -106,8 +104,8 @@ pub fn Rig.add_in_between(edit self, slider: Slider, at: F32, sculpt: [Vec3<F32>
   @check_sculpt(sculpt)
 
   var stop = Stop { slider: slider.index, peak: at }
-  for edit shape in @shapes {
-    if edit shape.driver is :stop(other) {
+  for edit driver in @drivers {
+    if edit driver is :stop(other) {
       other.make_room_for(stop)
       stop.make_room_for(other)
     }
@@ -125,7 +123,7 @@ pub fn Rig.add_corrective(edit self, a: Slider, b: Slider, sculpt: [Vec3<F32>]) 
   driver = Driver.pair(first, second)
   if second >= @sliders.size { fail :unknown_slider }
   if first == second { fail :same_slider }
-  if @shapes.any(shape => shape.driver == driver) { fail :duplicate_corrective }
+  if @drivers.has(driver) { fail :duplicate_corrective }
   @check_sculpt(sculpt)
 
   // Only what the two sliders don't already do is stored.
@@ -142,13 +140,13 @@ pub fn Rig.slider_count(self) -> Size { @sliders.size }
 
 // Stores how far `sculpt` is from the neutral mesh, plus the terms.
 fn Rig.add_shape(edit self, driver: Driver, sculpt: [Vec3<F32>], terms: [Term]) {
-  reach = @runs.store(@neutral, sculpt, terms, @neighbors)
-  @shapes.push(Shape { driver, reach })
+  @reaches.push(@runs.store(@neutral, sculpt, terms, @neighbors))
+  @drivers.push(driver)
 }
 
 fn Rig.shape_at(self, slider: Size, value: F32) -> Int? {
-  @shapes.find_where(
-    shape => shape.driver is :stop(stop) and stop.slider == slider and stop.peak == value
+  @drivers.find_where(
+    driver => driver is :stop(stop) and stop.slider == slider and stop.peak == value
   )
 }
 

@@ -26,6 +26,12 @@ test "many faint shapes share one allowance" {
   expect face.positions == point(90.0, 0.0, 0.0)
 }
 
+test "of shapes that are equally faint, the first ones are skipped" {
+  var face = stepping(0.0, [2.0, 2.0, 0.0, -2.0, 1.0, -2.0])
+  expect face.blend(5.5) == BlendCounts { added: 2, skipped: 4 }
+  expect face.positions == point(-4.0, 0.0, 0.0)
+}
+
 test "a shape is as faint as its weight times its longest offset" {
   var rig = Rig(point(0.0, 0.0, 0.0) + point(0.0, 0.0, 0.0), [])
   smile = rig.add_slider("smile", point(0.0, 3.0, -4.0) + point(4.5, 0.0, 0.0))
