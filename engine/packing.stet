@@ -104,6 +104,6 @@ pub inline fn Streams.unpack(self, at: Size, format: Format) -> Row {
 }
 
 // Asks for the memory that's `ahead` words further along each stream than `at`.
-pub inline fn Streams.prefetch(self, at: Size, ahead: u8) {
+pub inline fn Streams.prefetch(self, at: Int, ahead: u8) {
   @words.prefetch(at + Int(ahead) * row_size)
 }

@@ -3,7 +3,6 @@
 // A run's coordinates are cut into rows, which each fill a vector or a few. Padding its last row
 // with zeros costs less than finishing it a number at a time.
 
-import hint
 import masks
 import vectors { Vec3, vec3 }
 import ./packing { Format, Streams, row_size }
@@ -11,15 +10,17 @@ import ./patches { Neighbors, Vertices }
 import ./tiles { Blocks, block_size, each_bit, each_block, tile_count, tile_size }
 
 // The x, y and z of each of a tile's vertices, with room for a row to hang over the end.
-type Coordinates = [F32; 3 * tile_size + row_size]
+const coordinate_count = 3 * tile_size + row_size
+type Coordinates = [F32; coordinate_count]
 
 // Where a row begins among its tile's coordinates.
 type Start = u16 where it < 3 * tile_size
 
 data Header { start: Start, format: Format }
 
-// What one shape does to one tile. Its rows begin where the part before it ends.
-data Part { end: Size = 0, end_word: Size = 0, changed: Blocks = 0 }
+// What one shape does to one tile. Its headers and rows begin where those of the part before
+// it end. `changed` has the blocks whose positions or normals it changes.
+data Part { headers_end: Size = 0, rows_end: Size = 0, changed: Blocks = 0 }
 
 // A shape, by the order in which it was stored, and how much of it to add.
 pub data Term { shape: Size, weight: F32 }
@@ -31,10 +32,12 @@ pub type Runs {
   parts: List<Part> = [Part {}],
   // Each row has its own start, so that one loop adds many runs without a branch between them.
   headers: List<Header> = [],
-  streams: Streams = Streams(),
+  rows: Streams = Streams(),
 }
 
 pub fn Runs.new(vertex_count: Size) -> Runs { Runs { tile_count: tile_count(vertex_count) } }
+
+inline fn Runs.place_of(self, shape: Size, tile: Size) -> Int { 1 + shape * @tile_count + tile }
 
 // Stores the shape that takes `neutral` to `sculpt`, plus the terms. Returns the length of its
 // longest offset.
@@ -45,7 +48,7 @@ pub simd fn Runs.store(
   terms: [Term],
   neighbors: Neighbors,
 ) -> F64 {
-  var offsets = [F32(0); 3 * tile_size + row_size], squared_reach = 0.0
+  var offsets = [F32(0); coordinate_count], squared_reach = 0.0
   var moved = List.filled(neutral.size.ceil_div(block_size), u16(0))
   for tile in 0..@tile_count {
     subtract(
@@ -70,7 +73,7 @@ pub simd fn Runs.store(
       })
     }
 
-    @parts.push(Part { end: @headers.size, end_word: @streams.end })
+    @parts.push(Part { headers_end: @headers.size, rows_end: @rows.end })
   }
 
   edit added = @parts.last_items(@tile_count)
@@ -82,7 +85,13 @@ pub simd fn Runs.store(
 inline fn Runs.push_row(edit self, offsets: Coordinates, start: Start) -> Size {
   var row = [F32(0); row_size]
   for k in 0..row_size { row[k] = offsets[Int(start) + k] }
-  while @streams.pack(edit row) is some(format) { @headers.push(Header { start, format }) }
+
+  // Each call packs at least one number, and the first nearly always packs them all.
+  for _ in 0..row_size {
+    format = @rows.pack(edit row) else break
+    @headers.push(Header { start, format })
+  }
+
   Int(start) + row_size
 }
 
@@ -110,13 +119,11 @@ pub simd fn Runs.blend(
   require positions.size == neutral.size
 
   var changed: Blocks = 0
-  for term in terms {
-    changed |= @parts[term.shape * @tile_count + tile + 1].changed
-  }
+  for term in terms { changed |= @parts[@place_of(term.shape, tile)].changed }
 
   if changed == 0 { return 0 }
 
-  var sums = [F32(0); 3 * tile_size + row_size]
+  var sums = [F32(0); coordinate_count]
   each_block(changed, neutral.size, (start, size) => {
     flatten(edit sums[3 * start..][..3 * size], neutral[start..][..size])
   })
@@ -129,45 +136,55 @@ pub simd fn Runs.blend(
   changed
 }
 
-// How many words ahead to ask for memory.
-const lookahead = 20
-
 const queue_size = 128
 
-simd fn Runs.add_terms(self, tile: Size, terms: [Term], edit sums: Coordinates) {
-  hint.no_inline()
-  var parts = [Size(0); queue_size + 1], weights = [F32(0); queue_size]
+// Many shapes have no rows in a tile. Queuing the others first takes no branch, and lets each one's
+// memory be fetched while the one before it is added.
+inline fn Runs.add_terms(self, tile: Size, terms: [Term], edit sums: Coordinates) {
+  var places = [Size(0); queue_size], weights = [F32(0); queue_size]
   for batch in terms.chunks(queue_size) {
     var count: Size = 0
     for term in batch {
-      part = term.shape * @tile_count + tile
-      (parts[count], weights[count]) = (part, term.weight)
-      count += Int(@parts[part].end != @parts[part + 1].end)
+      place = @place_of(term.shape, tile)
+      (places[count], weights[count]) = (place, term.weight)
+      count += Int(@parts[place - 1].headers_end != @parts[place].headers_end)
     }
 
-    for i in 0..count {
-      next = @parts[parts[min(i + 1, count - 1)]]
-      for k in 0..6 { @headers.prefetch(next.end + 10 * k) }
-      for k in 0..lookahead { @streams.prefetch(next.end_word, u8(k)) }
-      (before, part) = (@parts[parts[i]], @parts[parts[i] + 1])
-      @add_rows(@headers[before.end..part.end], before.end_word, weights[i], edit sums)
+    for i, place in places[..count] {
+      (before, before_next) = (@parts[place - 1], @parts[places[min(i + 1, count - 1)] - 1])
+      for k in 0..3 {
+        @headers.prefetch(before_next.headers_end + k * headers_per_line)
+      }
+
+      for k in 0..head_start { @rows.prefetch(before_next.rows_end, u8(k)) }
+
+      headers = @headers[before.headers_end..@parts[place].headers_end]
+      @add_rows(headers, before.rows_end, before_next.rows_end, weights[i], edit sums)
     }
   }
 }
 
-simd fn Runs.add_rows(
+// These say how many cache lines ahead to ask for a part's own rows, and for the next part's.
+const lookahead = 16
+const head_start = 4
+const headers_per_line = 10
+
+// `first` is where these rows are packed, and `next` is where the next call's are.
+inline fn Runs.add_rows(
   self,
   headers: [Header],
-  first_word: Size,
+  first: Size,
+  next: Size,
   weight: F32,
   edit sums: Coordinates,
 ) {
-  hint.no_inline()
-  var word = first_word
-  for header in headers {
-    @streams.prefetch(word, lookahead)
-    offsets = @streams.unpack(word, header.format)
-    word += header.format.step
+  var at = first
+  for i, header in headers {
+    headers.prefetch(i + 3 * headers_per_line)
+    @rows.prefetch(at, lookahead)
+    @rows.prefetch(at + (next - first), head_start)
+    offsets = @rows.unpack(at, header.format)
+    at += header.format.step
 
     start = Int(header.start)
     var total = [F32(0); row_size]
