@@ -77,13 +77,10 @@ pub fn Face.set(edit self, slider: Slider, value: F32) fails PoseError {
 //
 // A large mesh is shared among the cores that are idle, which doesn't change the result.
 pub fn Face.blend(edit self, allowance: F32 = 0.0) -> ignorable BlendCounts fails PoseError {
-  tested claim if succeeds and @values.all(value => value == 0.0) {
-    identical(@positions, @rig.neutral)
-  }
-
-  tested claim succeeds == (allowance >= 0.0)
-  tested claim if fails { identical(self, old self) }
-  tested claim identical(@values, old @values) and identical(@rig, old @rig)
+  claim if succeeds and @values.all(value => value == 0.0) { identical(@positions, @rig.neutral) }
+  claim succeeds == (allowance >= 0.0)
+  claim if fails { identical(self, old self) }
+  claim identical(@values, old @values) and identical(@rig, old @rig)
 
   if not allowance >= 0.0 { fail :bad_allowance(allowance) }
   counts = @choose_terms(allowance)
@@ -94,6 +91,10 @@ pub fn Face.blend(edit self, allowance: F32 = 0.0) -> ignorable BlendCounts fail
 // Gives the same result as `blend`, for a caller that mustn't start threads or touch the heap.
 pub fn Face.blend_on_one_core(edit self, allowance: F32 = 0.0) -> ignorable BlendCounts
     fails PoseError {
+  claim if succeeds and @values.all(value => value == 0.0) { identical(@positions, @rig.neutral) }
+  claim succeeds == (allowance >= 0.0)
+  claim if fails { identical(self, old self) }
+  claim identical(@values, old @values) and identical(@rig, old @rig)
   claim never allocates
 
   if not allowance >= 0.0 { fail :bad_allowance(allowance) }
@@ -105,11 +106,15 @@ pub fn Face.blend_on_one_core(edit self, allowance: F32 = 0.0) -> ignorable Blen
 // Puts the shapes to add at the start of `terms`. Float sums depend on their order, so the shapes
 // are always in the rig's.
 fn Face.choose_terms(edit self, allowance: F32) -> BlendCounts {
-  for i, driver in @rig.drivers { @weights[i] = driver.weight(@values) }
+  claim if @values.all(value => value == 0.0) { result.added == 0 }
+
+  for i in 0..@weights.size { @weights[i] = @rig.drivers[i].weight(@values) }
   skipped = @skipper.skip(edit @weights, @rig.reaches, @rig.extent, allowance)
 
   var added: Size = 0
   for shape, weight in @weights {
+    invariant if @weights.all(other => other == 0.0) { added == 0 }
+
     @terms[added] = Term { shape, weight }
     added += Int(weight != 0.0)
   }
@@ -117,6 +122,7 @@ fn Face.choose_terms(edit self, allowance: F32) -> BlendCounts {
   BlendCounts { added, skipped }
 }
 
+// With no shapes to add, there's no work to share out.
 fn Face.relax(edit self) {
   @positions.copy_from(@rig.neutral)
   @normals.copy_from(@rig.neutral_normals)

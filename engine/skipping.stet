@@ -22,7 +22,7 @@ pub fn Skipper.skip(
 ) -> Size {
   require weights.size == reaches.size
 
-  tested claim every i, weight in weights { weight == 0.0 or identical(weight, (old weights)[i]) }
+  claim every i, weight in weights { weight == 0.0 or identical(weight, (old weights)[i]) }
 
   // Which weights are zero is hard to predict, so this doesn't branch on it.
   var count: Size = 0, farthest = extent
