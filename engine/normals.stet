@@ -156,6 +156,7 @@ inline fn load(edit lanes: [F32], positions: [Vec3<F32>]) {
   }
 }
 
+// Copies the positions of some loans' vertices into the table.
 simd fn Batch.borrow(self, loans: u64, positions: [Vec3<F32>], edit points: Table) {
   hint.no_inline()
   each_bit(loans, loan => {
@@ -168,6 +169,7 @@ simd fn Batch.borrow(self, loans: u64, positions: [Vec3<F32>], edit points: Tabl
 }
 
 // Adds each triangle's normal to its corners' sums, at a length of twice the triangle's area.
+// Meanwhile it fetches the memory of `normals`, at a block for every two groups.
 simd fn Batch.add_areas(
   self,
   blocks: Blocks,
@@ -184,9 +186,9 @@ simd fn Batch.add_areas(
     for pair in 0..group_size / 2 {
       (first, second) = (group[2 * pair], group[2 * pair + 1])
       areas = area_normals(
-        rows_at(points, first[0], second[0]),
-        rows_at(points, first[1], second[1]),
-        rows_at(points, first[2], second[2]),
+        pair_at(points, first[0], second[0]),
+        pair_at(points, first[1], second[1]),
+        pair_at(points, first[2], second[2]),
       )
 
       var low = [F32(0); 4], high = [F32(0); 4]
@@ -201,10 +203,10 @@ simd fn Batch.add_areas(
 // The lanes of two vertices, so that two triangles are worked on at once.
 type Pair = [F32; 8]
 
-inline fn rows_at(rows: Table, first: Slot, second: Slot) -> Pair {
+inline fn pair_at(points: Table, first: Slot, second: Slot) -> Pair {
   var pair = [F32(0); 8]
-  for k in 0..4 { pair[k] = rows[Int(first) + k] }
-  for k in 0..4 { pair[4 + k] = rows[Int(second) + k] }
+  for k in 0..4 { pair[k] = points[Int(first) + k] }
+  for k in 0..4 { pair[4 + k] = points[Int(second) + k] }
   pair
 }
 

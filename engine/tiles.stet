@@ -34,6 +34,6 @@ pub inline fn each_block(blocks: Blocks, size: Size, visit: fn(Size, Size)) {
 // arithmetic calls this as it goes, so that a later one needn't wait.
 pub inline fn prefetch_first(blocks: Blocks, vertices: [Vec3<F32>]) -> Blocks {
   start = masks.first_set_bit(blocks) * block_size
-  for i in [0, 7, 15] { vertices.prefetch(start + i) }
+  for i in [0, 7, 15] { vertices.prefetch(start + i) }  // One is in each of its cache lines.
   masks.clear_first_set_bit(blocks)
 }

@@ -49,6 +49,16 @@ test "so does a tangle of triangles, with repeated corners and a vertex that has
   expect_same_frames(edit rng, edit sample, 3)
 }
 
+test "so does a rig with hundreds of shapes in use" {
+  var rng = random.new(each(0..3))
+  neutral = List.filled_by(40, i => vec3(F32(i) / 80.0, F32(i % 2) / 10.0, 0.3))
+  triangles = List.filled_by(38, i => [u32(i), u32(i + 1), u32(i + 2)])
+  full = List.filled_by(400, _ => bumped(edit rng, neutral))
+
+  var sample = Sample.of(Sculpts { neutral, triangles, full }, 0.2)
+  expect_same_frames(edit rng, edit sample, 6)
+}
+
 fn expect_same_frames(edit rng: Rng, edit sample: Sample, frames: Int) {
   for frame in 0..frames {
     pose = sample.random_pose(edit rng)
