@@ -5,6 +5,8 @@
   sculpt says what the face should look like there.
 - "Surface directions" are taken to be a unit normal for each vertex, worked out from the blended
   triangles. Should normals that an artist has edited be blended instead? Today they can't be given.
+- Should `blend` use idle cores without being asked? Today it does, since that's over twice as
+  fast. A caller that claims `never allocates` has to call `blend_on_one_core` instead.
 
 ## Rules that must always hold
 1. With all sliders at zero, I get my neutral mesh back exactly, whatever the face did before.
@@ -14,10 +16,11 @@
 5. A corrective does nothing unless both of its sliders are raised.
 6. The normals that I get belong to the positions that I get.
 7. A call that's refused changes nothing.
+8. The number of cores never changes the result.
 
 ## Other rules
 - A coordinate has to be a number within `max_coordinate` (1e9) of zero, so that F32 can't overflow.
-- Vertices are numbered by u32. Adding a shape to a mesh of 2^32 or more of them panics.
+- Triangles number their corners by u32, so only a mesh's first 2^32 vertices can have normals.
 - Sliders' names are unique. A slider has at most one in-between at each value, which is above 0
   and below 1. A pair of sliders has at most one corrective.
 - A corrective is measured against its sliders' full sculpts, so in-betweens don't change it.
@@ -28,6 +31,7 @@
   are skipped first. Shares add up even if the shapes move different vertices.
 - A little of the allowance is held back for rounding: about 2.4e-7 of the farthest that a vertex
   could get from the origin, for each shape in use. So an allowance of 0 skips nothing.
+- While a shape is in use, a coordinate of -0 that it doesn't move may come back as 0.
 - The allowance limits how far vertices move, and not how far normals turn.
 - A normal is the mean of its triangles' directions, weighted by area. It's zero if they cancel
   out, have no area that F32 can hold, or don't exist.

@@ -46,6 +46,7 @@ fn main() {
 | `rig.add_corrective(a, b, sculpt)` | Adds a fix, given the mesh with both sliders at 1. It applies by the product of their values. |
 | `face.set(slider, value)` | Moves a slider, from 0 to 1. `face.get(slider)` reads it. |
 | `face.blend(allowance)` | Updates `face.positions` and `face.normals`, and counts the shapes added and skipped. |
+| `face.blend_on_one_core(allowance)` | Does the same without threads, and never allocates. |
 
 The allowance is a distance in the mesh's units, and is 0 unless you give one. Half of what a pixel
 covers at the face's distance is a good choice. Bad input fails with a `RigError` or a `PoseError`.
@@ -56,25 +57,30 @@ This rigs a cartoon head, and draws it in eight poses:
     stet build demo/main.stet -o tmp/demo && tmp/demo > tmp/faces.svg
 
 ## Speed
-Each shape is stored as runs of moved vertices, which are added in SIMD loops. Normals are only
-reworked around the shapes in use.
+Each shape is stored as runs of moved vertices, packed without loss, which are added in SIMD loops.
+Positions and normals are only reworked around the shapes in use. The mesh is taken in tiles of
+1,024 vertices, which `blend` shares among idle cores. `STET_CORES` limits how many.
+
+    stet build bench/scene/main.stet -o tmp/scene && tmp/scene
+
+That plays 600 frames of 40 talking faces. They share four rigs of 25,000 vertices and 500 shapes,
+and most have an allowance. These times are from a shared Xeon, where they vary by about a quarter.
+
+| Cores | Building a rig | A blend, with normals | A frame, with every mesh read | Peak memory |
+|-:|-:|-:|-:|-:|
+| 4 | 60 ms | 0.17 ms | 9 ms | 65 MB |
+| 1 | 60 ms | 0.39 ms | 17 ms | 65 MB |
+
+A face takes little more memory than its positions and normals. Give neighboring vertices nearby
+numbers if you can. Numbered at random, that scene takes two to four times as long, and 160 MB.
 
     stet build bench/main.stet -o tmp/bench && tmp/bench 160
 
-That rig has 25,600 vertices and 300 shapes, which each move about a tenth of them. These times are
-for one core of a Xeon, with normals. Plain blending is let off the in-betweens and correctives.
-
-| Sliders raised | Shapes in use | Plain blending | `blend()` | Allowing 1% of the mesh's width |
-|-:|-:|-:|-:|-:|
-| 3 | 5 | 0.27 ms | 0.10 ms | 0.05 ms |
-| 40 | 70 | 0.84 ms | 0.32 ms | 0.26 ms |
-| 150 | 261 | 5.7 ms | 0.61 ms | 0.48 ms |
-
-With a million vertices, the last row's `blend()` takes 59 ms. Give neighboring vertices nearby
-numbers if you can, since numbering them at random makes blending two to five times slower.
+That compares one face with plain blending, at any size. With 261 shapes in use on four cores, a
+blend takes 6 µs for 4 vertices, 0.24 ms for 25,600, and 16 ms for a million.
 
 ## What's proved
-These hold for every call that returns.
+These hold for every call that returns, and for both `blend` and `blend_on_one_core`.
 - With all sliders at zero, a blend gives exactly the neutral positions, whatever the allowance and
   whatever the face did before.
 - Setting two different sliders in either order leaves the face exactly the same. Setting one never
@@ -84,17 +90,21 @@ These hold for every call that returns.
 - A corrective's weight is zero if either of its sliders is. Tying it to the right two sliders is
   only tested.
 - The step that counts how many shapes to skip never goes over its budget. Working out that budget
-  and each shape's distance, and skipping just those shapes, are only tested.
+  and each shape's distance, sorting them, and skipping just those shapes, are only tested.
 
-The compiler also checks that `blend` never allocates in a native build.
+The compiler also checks that `blend_on_one_core` never allocates in a native build.
 
 ## What's only tested
-On random rigs, against a plain version in F64 (tests/plain.tests) or another blend:
-- Positions match plain blending, to a millionth of the mesh's width on rigs of up to six sliders.
-  Rounding grows with the number of shapes in use, and with distance from the origin.
+On random rigs, against another blend, or a plain version in F32 (tests/exact.tests) or in F64
+(tests/plain.tests):
+- Positions, normals and counts equal those of plain blending in F32, with no tolerance.
+- Positions match plain blending in F64, to a millionth of the mesh's width on rigs of up to six
+  sliders. Rounding grows with the number of shapes in use, and with distance from the origin.
 - No vertex is farther than the allowance from where a full blend puts it, rounding included.
 - Earlier poses and blends never change a bit of the result.
 - The normals are those of the blended positions, and come back exactly with the neutral mesh.
+- Threads never change the result, even when faces that share a rig are blended at the same time.
+- `blend` allocates nothing of its own, though the runtime may when it starts threads.
 
 Which meshes and sculpts a rig accepts is tested by examples. Indexes are checked at run time where
 the compiler can't prove them, and it isn't proved that no call panics.
