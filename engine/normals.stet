@@ -3,7 +3,6 @@
 // Each tile has its own copy of every triangle that touches it, in the mesh's order, so a vertex's
 // sum rounds just as it would in one pass over the whole mesh.
 
-import hint
 import vectors { Vec3, vec3 }
 import ./patches { Triangle }
 import ./tiles { Blocks, block_size, each_bit, each_block, tile_count, tile_size }
@@ -158,7 +157,6 @@ inline fn load(edit lanes: [F32], positions: [Vec3<F32>]) {
 
 // Copies the positions of some loans' vertices into the table.
 simd fn Batch.borrow(self, loans: u64, positions: [Vec3<F32>], edit points: Table) {
-  hint.no_inline()
   each_bit(loans, loan => {
     edit lanes = points[4 * (tile_size + loan * loan_size)..][..4 * loan_size]
     for i, vertex in @loans[loan] {
@@ -177,7 +175,6 @@ simd fn Batch.add_areas(
   edit sums: Table,
   normals: [Vec3<F32>],
 ) {
-  hint.no_inline()
   var unfetched = blocks
   for i, group in @groups {
     if (@corners[i].blocks & blocks) == 0 { continue }
