@@ -36,3 +36,9 @@ test "a vertex has a zero normal if its triangles collapse, cancel out or don't 
 test "a triangle's corners have to be vertices of the mesh" {
   expect Rig(hinged(vec3(0.0, 1.0, 0.0)), [[0, 1, 2], [0, 1, 3]]) fails :bad_triangle(1)
 }
+
+test "a bad corner is found in the last triangle of a large mesh" {
+  var triangles = List.filled_by(50_000, i => [u32(i / 2), u32(i / 2 + 1), u32(i / 2 + 2)])
+  triangles[49_999][each(0..3)] = 25_002
+  expect Rig(List.filled(25_002, Vec3<F32>.zero()), triangles) fails :bad_triangle(49_999)
+}

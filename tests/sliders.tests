@@ -1,4 +1,5 @@
 import blendshapes { Face, Rig, max_coordinate }
+import vectors { vec3 }
 import ./samples { bits, blended, point }
 
 test "sliders add their shares of their sculpts" {
@@ -52,6 +53,24 @@ test "a coordinate has to be a number within the limit" {
   var rig = Rig(point(0.0, 0.0, 0.0), [])
   expect rig.add_slider("smile", mesh) fails :bad_vertex(0)
   expect rig.slider("smile") is none
+}
+
+test "a bad coordinate is found anywhere in a large mesh, by every call that takes one" {
+  neutral = List.filled_by(25_003, i => vec3(F32(i), max_coordinate, -max_coordinate))
+  var rig = Rig(neutral, [])
+  (smile, jaw) = (rig.add_slider("smile", neutral), rig.add_slider("jaw", neutral))
+
+  // These are at the edges of vectors and tiles, and past the last whole one.
+  for i, at in [0, 7, 8, 1023, 1024, 8192, 24_575, 24_576, 25_002] {
+    bad = [F32.nan(), -F32.infinity(), max_coordinate.nextafter(F32.infinity())][i % 3]
+    var mesh = copy neutral
+    mesh[at] = [vec3(bad, 0.0, 0.0), vec3(0.0, bad, 0.0), vec3(0.0, 0.0, bad)][i / 3]
+
+    expect Rig(mesh, []) fails :bad_vertex(at)
+    expect rig.add_slider("blink", mesh) fails :bad_vertex(at)
+    expect rig.add_in_between(smile, 0.5, mesh) fails :bad_vertex(at)
+    expect rig.add_corrective(smile, jaw, mesh) fails :bad_vertex(at)
+  }
 }
 
 test "a slider needs a new name and a sculpt of the right size" {
