@@ -95,8 +95,8 @@ These hold for every call that returns, and for both `blend` and `blend_on_one_c
 The compiler also checks that `blend_on_one_core` never allocates in a native build.
 
 ## What's only tested
-On random rigs, against another blend, or a plain version in F32 (tests/exact.tests) or in F64
-(tests/plain.tests):
+On random rigs, against another blend, or a plain version in F32 (tests/exact.stet) or in F64
+(tests/plain.stet):
 - Positions, normals and counts equal those of plain blending in F32, with no tolerance.
 - Positions match plain blending in F64, to a millionth of the mesh's width on rigs of up to six
   sliders. Rounding grows with the number of shapes in use, and with distance from the origin.

@@ -29,3 +29,15 @@ test "a patch has a moved vertex and its neighbors" {
 test "a moved vertex is in the patch even if it has no triangles" {
   expect around([1038], triangle_count: 0) == [(1024, 1040)]
 }
+
+test "a patch reaches a neighbor in any block of a large mesh" {
+  count = 1_100_000
+  far = each(1024, 8191, 8192, 65_536, 1_048_576, count - 1)
+  (from, to) = each((0, far), (far, 0))
+  var moved = List.filled(count / 16, u16(0))
+  moved[from / 16] = u16(1) << (from % 16)
+
+  patch = Neighbors(count, [[u32(from), u32(from), u32(to)]]).patch_around(moved)
+  expect patch[to / tile_size] == u64(1) << (to % tile_size / 16)
+  expect patch.sum(blocks => blocks.count_ones()) == 2
+}

@@ -3,7 +3,9 @@
 import blendshapes { BlendCounts, Triangle }
 import random { Rng }
 import vectors { Vec3, vec3 }
+import /bench/scene/head { Head, Numbering }
 import ./exact
+import ./heads
 import ./plain { Corrective, InBetween, Sculpts }
 import ./samples { Sample, bits }
 
@@ -34,6 +36,14 @@ test "so do smooth sculpts of a grid, whether it's numbered in rows or at random
 
   var sample = Sample.of(with_bumps(edit rng, neutral, triangles), 0.02)
   expect_same_frames(edit rng, edit sample, 4)
+}
+
+test "so does a head of 25,000 vertices, however it's numbered" {
+  set_time_limit(120s)
+  var rng = random.new(1)
+  model = Head(edit rng, 158, each(Numbering.all))
+  var sample = Sample.of(heads.sculpted(edit rng, model, 4), 0.1)
+  expect_same_frames(edit rng, edit sample, 3)
 }
 
 test "so does a tangle of triangles, with repeated corners and a vertex that has thousands" {

@@ -1,0 +1,44 @@
+// Compares every number of a blend with the plain version in F32, on heads of real size. This is a
+// script so that the code is optimized and has real threads, as it does for a caller.
+
+import blendshapes { BlendCounts }
+import random
+import /bench/scene/head { Head, Numbering }
+import /tests/exact
+import /tests/heads
+import /tests/samples { Sample, bits }
+
+fn main() -> u8 {
+  // The first has about 500 shapes, and the second has more vertices than 16 bits can count.
+  for (side, slider_count) in [(Size(158), Size(150)), (400, 6)] {
+    for numbering in Numbering.all {
+      if gives_plain_answers(side, slider_count, numbering) { continue }
+      Log.line("a head of {side * side} vertices, numbered by {numbering}, was blended wrongly")
+      return 1
+    }
+  }
+
+  0
+}
+
+fn gives_plain_answers(side: Size, slider_count: Size, numbering: Numbering) -> Bool {
+  var rng = random.new(1)
+  model = Head(edit rng, side, numbering)
+  var sample = Sample.of(heads.sculpted(edit rng, model, slider_count), 0.1)
+
+  // With many sliders raised, nearly every normal is worked out again, which would hide a stale
+  // one.
+  for share in [1.0, 0.02, 0.3, 0.1, 0.0, 0.5] {
+    pose = sample.random_pose(edit rng).map(value => if rng.chance(share) { value } else { 0.0 })
+    allowance = sample.random_allowance(edit rng)
+    expected = exact.blend(sample.sculpts, pose, allowance)
+
+    sample.set_all(pose)
+    counts = sample.face.blend(allowance)
+    if counts != BlendCounts { added: expected.added, skipped: expected.skipped } { return false }
+    if sample.face.positions != expected.positions { return false }
+    if bits(sample.face.normals) != bits(expected.normals) { return false }
+  }
+
+  true
+}
