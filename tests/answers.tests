@@ -14,6 +14,11 @@ test "small rigs give the plain version's answers" (seed: u32) {
   expect_same_frames(edit rng, edit sample, 3)
 }
 
+test "so do rigs of many sliders, far from the origin" (seed: u32) {
+  var rng = random.new(seed), sample = Sample.crowded(edit rng)
+  expect_same_frames(edit rng, edit sample, 3)
+}
+
 test "rigs of thousands of vertices give them too" {
   var rng = random.new(each(0..4)), sample = Sample(edit rng, min_vertices: 3000)
   expect_same_frames(edit rng, edit sample, 3)

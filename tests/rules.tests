@@ -7,7 +7,7 @@ import ./plain
 import ./samples { Sample, bits }
 
 test "with all sliders back at zero, the neutral mesh comes back bit for bit" (seed: u32) {
-  var rng = random.new(seed), sample = Sample(edit rng)
+  var rng = random.new(seed), sample = Sample.any(edit rng)
   neutral_normals = bits(sample.face.normals)
   sample.set_all(sample.random_pose(edit rng))
   sample.face.blend()
@@ -19,7 +19,7 @@ test "with all sliders back at zero, the neutral mesh comes back bit for bit" (s
 }
 
 test "neither the order of setting sliders nor earlier blends change a bit" (seed: u32) {
-  var rng = random.new(seed), direct = Sample(edit rng), roundabout = copy direct
+  var rng = random.new(seed), direct = Sample.any(edit rng), roundabout = copy direct
   pose = direct.random_pose(edit rng)
   direct.set_all(pose)
 
@@ -45,8 +45,21 @@ test "positions match plain blending" (seed: u32) {
   expect_plain_positions(sample, pose)
 }
 
+test "with many shapes far from the origin, each costs at most one rounding" (seed: u32) {
+  var rng = random.new(seed), sample = Sample.crowded(edit rng)
+  pose = sample.random_pose(edit rng)
+  sample.set_all(pose)
+  added = sample.face.blend().added
+
+  // A corrective's offsets can be several sizes long, and are rounded too.
+  for i, expected in sample.sculpts.blend(pose) {
+    rounding = F64(F32.epsilon()) * (expected.length() + 20.0 * F64(sample.size))
+    expect (sample.face.positions[i].to_f64() - expected).length() <= F64(added) * rounding
+  }
+}
+
 test "the normals are those of the blended positions, on every frame" (seed: u32) {
-  var rng = random.new(seed), sample = Sample(edit rng)
+  var rng = random.new(seed), sample = Sample.any(edit rng)
   for _ in 0..3 {
     sample.set_all(sample.random_pose(edit rng))
     sample.face.blend(sample.random_allowance(edit rng))
@@ -64,7 +77,7 @@ test "a mesh of thousands of vertices matches plain blending too" {
 }
 
 test "skipping never moves a vertex by more than the allowance, even by rounding" (seed: u32) {
-  var rng = random.new(seed), sample = Sample(edit rng)
+  var rng = random.new(seed), sample = Sample.any(edit rng)
   sample.set_all(sample.random_pose(edit rng))
   expect sample.face.blend().skipped == 0
   exact = copy sample.face.positions

@@ -21,10 +21,26 @@ pub fn blended(edit face: Face) -> List<Vec3<F32>> {
 // A face, with the sculpts that it was built from. `size` is about how far a shape moves a vertex.
 pub data Sample { sculpts: Sculpts, size: F32, face: Face, sliders: List<Slider> }
 
+// A rig of up to six sliders, whose mesh is 20 sizes wide and centered on the origin.
 pub fn Sample.new(edit rng: Rng, min_vertices: Int = 1) -> Sample {
   size = [F32(1e-12), 0.01, 1.0, 1.0, 100.0, 1e7][rng.below(6)]
-  vertex_count = min_vertices + rng.below(120)
-  Sample.of(random_sculpts(edit rng, vertex_count, size), size)
+  neutral = random_mesh(edit rng, min_vertices + rng.below(120), size)
+  Sample.of(random_sculpts(edit rng, neutral, rng.below(7), size), size)
+}
+
+// A rig of up to 40 sliders and hundreds of shapes. Its mesh stands at a body's height, or so far
+// out that an offset is only a few roundings long.
+pub fn Sample.crowded(edit rng: Rng) -> Sample {
+  size = [F32(1e-12), 0.01, 1.0, 100.0][rng.below(4)]
+  height = size * [F32(0), 170.0, 170.0, 1e4, 1e6][rng.below(5)]
+  center = vec3(F32(rng.float()), 1.0, -0.1).scale(height)
+  neutral = random_mesh(edit rng, 1 + rng.below(50), size).map(vertex => center + vertex)
+  Sample.of(random_sculpts(edit rng, neutral, rng.between(7, 40), size), size)
+}
+
+// One of either kind.
+pub fn Sample.any(edit rng: Rng) -> Sample {
+  if rng.chance(0.5) { Sample(edit rng) } else { Sample.crowded(edit rng) }
 }
 
 pub fn Sample.of(take sculpts: Sculpts, size: F32) -> Sample {
@@ -49,8 +65,12 @@ pub fn Sample.random_pose(self, edit rng: Rng) -> List<F32> {
   List.filled_by(@sliders.size, _ => random_value(edit rng))
 }
 
-// Returns anything from no allowance to one that skips most shapes.
-pub fn Sample.random_allowance(self, edit rng: Rng) -> F32 { 4.0 * @size * random_value(edit rng) }
+// Returns anything from no allowance to one that skips most shapes, even far from the origin.
+pub fn Sample.random_allowance(self, edit rng: Rng) -> F32 {
+  shapes = F32(@sliders.size + @sculpts.correctives.size)
+  rounding = 4.0 * shapes * F32.epsilon() * @sculpts.neutral[0].length()
+  (max(4.0, shapes / 4.0) * @size + rounding) * random_value(edit rng)
+}
 
 fn random_value(edit rng: Rng) -> F32 {
   match rng.below(5) {
@@ -61,9 +81,12 @@ fn random_value(edit rng: Rng) -> F32 {
   }
 }
 
-fn random_sculpts(edit rng: Rng, vertex_count: Int, size: F32) -> Sculpts {
-  neutral = List.filled_by(vertex_count, _ => random_vector(edit rng, 10.0 * size))
-  full = List.filled_by(rng.below(7), _ => resculpt(edit rng, neutral, size))
+fn random_mesh(edit rng: Rng, vertex_count: Int, size: F32) -> List<Vec3<F32>> {
+  List.filled_by(vertex_count, _ => random_vector(edit rng, 10.0 * size))
+}
+
+fn random_sculpts(edit rng: Rng, neutral: [Vec3<F32>], slider_count: Int, size: F32) -> Sculpts {
+  full = List.filled_by(slider_count, _ => resculpt(edit rng, neutral, size))
   var sculpts = Sculpts { neutral, triangles: random_triangles(edit rng, neutral.size), full }
 
   for slider in 0..full.size {
