@@ -24,6 +24,7 @@ pub type Face {
   skipper: Skipper,
   terms: List<Term>,
 }
+  claim @values.size == @rig.drivers.slider_count and @values.all(value => 0.0 <= value <= 1.0)
 
 // What a blend did with the shapes that the sliders called for.
 pub data BlendCounts { added: Size, skipped: Size }
@@ -47,9 +48,9 @@ pub fn Face.new(rig: Frozen<Rig>) -> Face {
     values: List.filled(rig.slider_count(), F32(0)),
     positions: rig.neutral,
     normals: rig.neutral_normals,
-    weights: List.filled(rig.drivers.size, F32(0)),
-    terms: List.filled(rig.drivers.size, Term { shape: 0, weight: 0.0 }),
-    skipper: Skipper(rig.drivers.size),
+    weights: List.filled(rig.drivers.list.size, F32(0)),
+    terms: List.filled(rig.drivers.list.size, Term { shape: 0, weight: 0.0 }),
+    skipper: Skipper(rig.drivers.list.size),
     changed: List.filled(tile_count(rig.neutral.size), u64(0)),
   }
 }
@@ -108,7 +109,7 @@ pub fn Face.blend_on_one_core(edit self, allowance: F32 = 0.0) -> ignorable Blen
 fn Face.choose_terms(edit self, allowance: F32) -> BlendCounts {
   claim if @values.all(value => value == 0.0) { result.added == 0 }
 
-  for i in 0..@weights.size { @weights[i] = @rig.drivers[i].weight(@values) }
+  for i in 0..@weights.size { @weights[i] = @rig.drivers.list[i].weight(@values) }
   skipped = @skipper.skip(edit @weights, @rig.reaches, @rig.extent, allowance)
 
   var added: Size = 0

@@ -1,7 +1,7 @@
 // Checks what the artist sculpted, and turns it into shapes that are quick to blend.
 
 import vectors { Vec3 }
-import ./drivers { Driver, Stop }
+import ./drivers { Driver, Drivers, has_pose }
 import ./normals { Surface }
 import ./patches { Neighbors, Triangle }
 import ./runs { Runs, Term }
@@ -19,17 +19,18 @@ Slider is Equal
 pub type Rig {
   pub readonly neutral: List<Vec3<F32>>,
   pub readonly triangles: List<Triangle>,
-  internal neutral_normals: List<Vec3<F32>>,
-  internal surface: Surface,
+  internal readonly neutral_normals: List<Vec3<F32>>,
+  internal readonly surface: Surface,
   neighbors: Neighbors,
   // How far the neutral mesh's farthest vertex is from the origin.
-  internal extent: F64,
+  internal readonly extent: F64,
   sliders: Map<Text, Slider> = Map(),
   // Each shape has a driver, the length of its longest offset, and its runs of offsets.
-  internal drivers: List<Driver> = [],
-  internal reaches: List<F64> = [],
-  internal runs: Runs,
+  internal readonly drivers: Drivers = Drivers(),
+  internal readonly reaches: List<F64> = [],
+  internal readonly runs: Runs,
 }
+  claim @sliders.size == @drivers.slider_count and @reaches.size == @drivers.list.size
   claim every method { identical(@neutral, old @neutral) }
 
 pub type RigError =
@@ -61,7 +62,16 @@ RigError is Shown {
 
 // The triangles are only used for normals, so pass none if you only want positions.
 pub fn Rig.new(neutral: [Vec3<F32>], triangles: [Triangle]) -> Rig fails RigError {
-  claim if succeeds { identical(result.neutral[..], neutral) }
+  claim succeeds
+    == (are_in_range(neutral) and every corners in triangles {
+      every corner in corners { corner < neutral.size }
+    })
+
+  claim if succeeds {
+    identical(result.neutral[..], neutral) and result.triangles == triangles
+  }
+
+  claim if succeeds { result.drivers.list.size == 0 }
 
   check_vertices(neutral)
   for i, corners in triangles {
@@ -82,72 +92,78 @@ pub fn Rig.new(neutral: [Vec3<F32>], triangles: [Triangle]) -> Rig fails RigErro
 
 // Adds a slider. `sculpt` is the whole mesh as it looks with that slider at 1.
 pub fn Rig.add_slider(edit self, name: Str, sculpt: [Vec3<F32>]) -> Slider fails RigError {
+  claim succeeds == ((old self).slider(name) is none and (old self).accepts(sculpt))
   claim if fails { identical(self, old self) }
+  claim if succeeds {
+    @slider(name) == result and result.index == (old self).slider_count()
+  }
+
+  claim if succeeds {
+    @has_one_more(old self) and @newest().is_pose(result.index, 1.0)
+  }
 
   if @sliders.has(name) { fail :duplicate_slider(name) }
   @check_sculpt(sculpt)
 
   slider = Slider { index: @sliders.size }
   @sliders[name] = slider
-  @add_shape(:stop(Stop { slider: slider.index, peak: 1.0 }), sculpt, [])
+  @drivers.add_slider()
+  @reaches.push(@runs.store(@neutral, sculpt, [], @neighbors))
   slider
 }
 
 // Adds a pose that a slider passes through on its way, such as an eyelid that's half shut. `sculpt`
 // is the whole mesh as it looks with the slider at `at`.
 pub fn Rig.add_in_between(edit self, slider: Slider, at: F32, sculpt: [Vec3<F32>]) fails RigError {
+  spec is_free = 0.0 < at < 1.0 and not has_pose((old @drivers).list, slider.index, at)
+
+  claim succeeds == (slider.index < @slider_count() and is_free and @accepts(sculpt))
   claim if fails { identical(self, old self) }
+  claim if succeeds {
+    @has_one_more(old self) and @newest().is_pose(slider.index, at)
+  }
 
   if slider.index >= @sliders.size { fail :unknown_slider }
   if not 0.0 < at < 1.0 { fail :not_between(at) }
-  if @shape_at(slider.index, at) is not none { fail :duplicate_in_between(at) }
+  if @drivers.shape_at(slider.index, at) is not none { fail :duplicate_in_between(at) }
   @check_sculpt(sculpt)
 
-  var stop = Stop { slider: slider.index, peak: at }
-  for edit driver in @drivers {
-    if edit driver is :stop(other) {
-      other.make_room_for(stop)
-      stop.make_room_for(other)
-    }
-  }
-
-  @add_shape(:stop(stop), sculpt, [])
+  @drivers.add_in_between(slider.index, at)
+  @reaches.push(@runs.store(@neutral, sculpt, [], @neighbors))
 }
 
 // Adds a fix for two sliders that look wrong together. `sculpt` is the whole mesh as it should look
 // with both at 1. The fix applies in proportion to the product of their values.
 pub fn Rig.add_corrective(edit self, a: Slider, b: Slider, sculpt: [Vec3<F32>]) fails RigError {
+  spec pair = Driver.pair(min(a.index, b.index), max(a.index, b.index))
+  spec is_free = a != b and not (old @drivers).list.has(pair)
+
+  claim succeeds == (max(a.index, b.index) < @slider_count() and is_free and @accepts(sculpt))
   claim if fails { identical(self, old self) }
+  claim if succeeds { @has_one_more(old self) and @newest() == pair }
 
   (first, second) = (min(a.index, b.index), max(a.index, b.index))
-  driver = Driver.pair(first, second)
   if second >= @sliders.size { fail :unknown_slider }
   if first == second { fail :same_slider }
-  if @drivers.has(driver) { fail :duplicate_corrective }
+  if @drivers.list.has(:pair(first, second)) { fail :duplicate_corrective }
   @check_sculpt(sculpt)
 
   // Only what the two sliders don't already do is stored.
-  undone = [first, second].map(slider => {
-    Term { shape: @shape_at(slider, 1.0) else panic("every slider has a shape at 1"), weight: -1.0 }
-  })
-
-  @add_shape(driver, sculpt, undone)
+  undone = [@undoing(first), @undoing(second)]
+  @drivers.add_corrective(first, second)
+  @reaches.push(@runs.store(@neutral, sculpt, undone, @neighbors))
 }
 
 pub fn Rig.slider(self, name: Str) -> Slider? { @sliders.get(name) }
 
 pub fn Rig.slider_count(self) -> Size { @sliders.size }
 
-// Stores how far `sculpt` is from the neutral mesh, plus the terms.
-fn Rig.add_shape(edit self, driver: Driver, sculpt: [Vec3<F32>], terms: [Term]) {
-  @reaches.push(@runs.store(@neutral, sculpt, terms, @neighbors))
-  @drivers.push(driver)
-}
-
-fn Rig.shape_at(self, slider: Size, value: F32) -> Int? {
-  @drivers.find_where(
-    driver => driver is :stop(stop) and stop.slider == slider and stop.peak == value
-  )
+// The term that takes a slider's full sculpt away.
+fn Rig.undoing(self, slider: Size) -> Term {
+  Term {
+    shape: @drivers.shape_at(slider, 1.0) else panic("every slider has a shape at 1"),
+    weight: -1.0,
+  }
 }
 
 fn Rig.check_sculpt(self, sculpt: [Vec3<F32>]) fails RigError {
@@ -156,14 +172,23 @@ fn Rig.check_sculpt(self, sculpt: [Vec3<F32>]) fails RigError {
 }
 
 fn check_vertices(vertices: [Vec3<F32>]) fails RigError {
+  claim succeeds == are_in_range(vertices)
+
   if are_all_in_range(vertices) { return }
   if vertices.find_where(vertex => not is_in_range(vertex)) is some(i) { fail :bad_vertex(i) }
 }
 
 // This has no early exit, so that it's vectorized.
 simd fn are_all_in_range(vertices: [Vec3<F32>]) -> Bool {
+  claim result == are_in_range(vertices)
+
   var faults: u32 = 0
-  for vertex in vertices { faults |= u32(not is_in_range(vertex)) }
+  for i, vertex in vertices {
+    invariant (faults == 0) == are_in_range(vertices[..i])
+
+    faults |= u32(not is_in_range(vertex))
+  }
+
   faults == 0
 }
 
@@ -177,4 +202,27 @@ fn longest(vectors: [Vec3<F32>]) -> F64 {
   var squared = 0.0
   for vector in vectors { squared = max(squared, vector.to_f64().length_squared()) }
   squared.sqrt()
+}
+
+pub spec fn are_in_range(vertices: [Vec3<F32>]) -> Bool {
+  every v in vertices {
+    -1e9 <= v.x <= 1e9 and -1e9 <= v.y <= 1e9 and -1e9 <= v.z <= 1e9
+  }
+}
+
+pub spec fn Rig.accepts(self, sculpt: [Vec3<F32>]) -> Bool {
+  sculpt.size == @neutral.size and are_in_range(sculpt)
+}
+
+// Whether this has all of another rig's shapes as they were, and one more.
+pub spec fn Rig.has_one_more(self, before: Rig) -> Bool {
+  @drivers.list.size == before.drivers.list.size + 1
+    and every i, driver in before.drivers.list { @drivers.list[i].has_role_of(driver) }
+}
+
+// The driver of the shape that was added last.
+spec fn Rig.newest(self) -> Driver {
+  require @drivers.list.size > 0
+
+  @drivers.list[@drivers.list.size - 1]
 }
