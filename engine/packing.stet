@@ -4,6 +4,11 @@
 // numbers are stored as whole multiples of one power of two, in as many bits as the largest needs.
 // Each lane has its own stream of bits, so that a few vector shifts unpack a whole row.
 
+import masks
+import ./floats { is_alike }
+
+part proofs/packing
+
 pub const row_size = 16
 pub type Row = [F32; row_size]
 
@@ -38,34 +43,89 @@ pub type Streams {
   // Where the next row will begin, and how many bits of the words there are taken.
   pub readonly end: Size = 0,
   used: Shift = 0,
+  // Every row so far, for proofs to name.
+  pub readonly packed: ProofOnly<List<Packed>> = proof_only([]),
+}
+  claim @end % row_size == 0 and @end <= @words.size
+  // Packing more rows never disturbs an earlier one.
+  claim every row in @packed { is_kept(row, @words, @end, @used) }
+  claim every i, row in @packed { row.at + row.format.step == @place(i + 1) }
+
+pub spec data Packed { at: Int, format: Format, numbers: Row }
+
+// Where the row with this number begins, or will.
+pub spec fn Streams.place(self, number: Int) -> Int {
+  if 0 <= number < @packed.size { @packed[number].at } else { @end }
 }
 
-pub fn Streams.new() -> Streams { Streams {} }
+pub fn Streams.new() -> Streams {
+  claim result.packed.size == 0 and result.end == 0
+
+  Streams {}
+}
 
 // Moves a row's numbers to the streams, and leaves zeros. Any that are too fine to share a format
 // with the largest stay in the row, for another call. Returns none if the row was all zeros.
 pub inline fn Streams.pack(edit self, edit row: Row) -> Format? {
+  claim if result is some(format) {
+    @packed.size == old @packed.size + 1
+      and identical(@packed[..@packed.size - 1], old @packed)
+      and @packed[@packed.size - 1].at == old @end
+      and @packed[@packed.size - 1].format == format
+      and is_split(old row, @packed[@packed.size - 1].numbers, row)
+      and nonzero_count(row) < nonzero_count(old row)
+  } else {
+    identical(self, old self) and identical(row, old row) and row.all(number => number == 0.0)
+  }
+
   var bits = [u32(0); row_size], largest: u32 = 0
   for k in 0..row_size { bits[k] = row[k].bits() }
-  for k in 0..row_size { largest = max(largest, bits[k] & 0x7fff_ffff) }
+  spec var widest = 0
+  for k in 0..row_size {
+    invariant 0 <= widest < row_size and (largest == 0 or largest == bits[widest] & 0x7fff_ffff)
+    invariant every j in 0..k { bits[j] & 0x7fff_ffff <= largest }
+
+    spec widest = if bits[k] & 0x7fff_ffff > largest { k } else { widest }
+    largest = max(largest, bits[k] & 0x7fff_ffff)
+  }
+
   if largest == 0 { return none }
 
   // The largest number's 24 bits go just below the sign, and the others are lined up with it.
   top = exponent_of(largest)
-  var words = [u32(0); row_size], in_use: u32 = 0
+  prove row[widest] != 0.0
+  spec whole = row
+  var words = [u32(0); row_size], taken = [F32(0); row_size], in_use: u32 = 0
   for k in 0..row_size {
-    digits = digits_of(bits[k]) << 7
-    shift = min(top -% exponent_of(bits[k]), 31)
-    lined_up = (digits >> shift) & ~u32(1)
-    kept = if (lined_up <<% shift) == digits { lined_up } else { 0 }
+    invariant is_aligned(in_use, top) and (k <= widest or in_use != 0 and row[widest] == 0.0)
+    invariant every j in 0..row_size {
+      if j < k { is_one_of(whole[j], taken[j], row[j]) } else { identical(row[j], whole[j]) }
+    }
+
+    kept = lined_up(bits[k], largest)
     words[k] = if row[k] < 0.0 { 0 -% kept } else { kept }
+    taken[k] = if kept != 0 { row[k] } else { 0.0 }
     row[k] = if kept != 0 { 0.0 } else { row[k] }
     in_use |= kept
   }
 
-  (skip, spare) = (@used, in_use.trailing_zeros())
-  step = @push(words, 32 - spare)
-  Format { skip: u8(skip), spare: u8(spare), unit: u8(Int(top) + spare - 8), step: u8(step) }
+  proof fewer_are_left(whole, taken, row, widest)
+  spare = in_use.trailing_zeros()
+  prove 1 <= spare < 32 and top + spare >= 8
+  @push(words, u8(spare), u8(Int(top) + spare - 8), taken)
+}
+
+// A number's digits, shifted to line up with the largest's. It's 0 if that would lose some.
+inline fn lined_up(bits: u32, largest: u32) -> u32 {
+  proved require bits & 0x7fff_ffff <= largest <= 0x7fff_ffff
+
+  claim is_aligned(result, exponent_of(largest))
+  claim if bits & 0x7fff_ffff == largest and largest != 0 { result != 0 }
+
+  digits = digits_of(bits) << 7
+  shift = min(exponent_of(largest) -% exponent_of(bits), 31)
+  shifted = (digits >> shift) & ~u32(1)
+  if (shifted <<% shift) == digits { shifted } else { 0 }
 }
 
 inline fn exponent_of(bits: u32) -> u32 { max((bits >> 23) & 0xff, 1) }
@@ -74,29 +134,76 @@ inline fn digits_of(bits: u32) -> u32 {
   (bits & 0x7f_ffff) | (if (bits & 0x7f80_0000) == 0 { 0 } else { 0x80_0000 })
 }
 
-// Adds the top `width` bits of each word to its lane's stream, and returns how far that moved
-// `end`. The other bits have to be zeros.
-inline fn Streams.push(edit self, words: [u32; row_size], width: Size) -> Size {
-  used = @used
-  @words.grow_to(@end + 2 * row_size, 0)
-  edit pair = @words[@end..][..2 * row_size]
+// Adds each word to its lane's stream, apart from its `spare` lowest bits, which have to be zeros.
+// The words stand for `numbers`, in multiples of `unit`.
+inline fn Streams.push(
+  edit self,
+  words: [u32; row_size],
+  spare: u8,
+  unit: u8,
+  numbers: Row,
+) -> Format {
+  proved require 1 <= spare < 32
+
+  claim @packed.size == old @packed.size + 1 and identical(@packed[..@packed.size - 1], old @packed)
+  claim @packed[@packed.size - 1].at == old @end and @packed[@packed.size - 1].format == result
+  claim every k in 0..row_size { @packed[@packed.size - 1].numbers[k] == numbers[k] }
+
+  (at, used) = (@end, @used)
+  spec before = @words
+  write(edit @words, at, used, words)
+
+  filled = Int(used) + 32 - spare
+  format = Format { skip: u8(used), spare, unit, step: u8(filled / 32 * row_size) }
+  (@end, @used) = (at + format.step, u32(filled % 32))
+
+  // The prover can't follow a float through its bits, so each row is read back once.
+  found = unpack(@words, at, format)
+  if masks.bitmask_x16(k => found[k] != numbers[k]) != 0 { packing_lost_bits() }
+
+  prove every row in @packed { is_kept(row, @words, @end, @used) } by {
+    stays_kept(row, before, @words, at, used, words, @end, @used)
+  }
+
+  @packed = proof_only(@packed + [Packed { at, format, numbers: found }])
+  format
+}
+
+pub fn packing_lost_bits() -> never { panic("a row unpacks to the numbers that were packed") }
+
+// Puts a word in each lane's stream, `used` bits into the word at `at`.
+inline fn write(edit streams: List<u32>, at: Size, used: Shift, words: [u32; row_size]) {
+  proved require at <= streams.size
+
+  claim is_written(old streams, streams, at, used, words)
+
+  streams.grow_to(at + 2 * row_size, 0)
+  edit pair = streams[at..][..2 * row_size]
   for k in 0..row_size { pair[k] |= words[k] >> used }
   for k in 0..row_size { pair[row_size + k] = (words[k] <<% 1) <<% (31 - used) }
-
-  step = (used + width) / 32 * row_size
-  (@end, @used) = (@end + step, u32((used + width) % 32))
-  step
 }
 
 // The row that was packed when `end` was `at`.
 pub inline fn Streams.unpack(self, at: Size, format: Format) -> Row {
-  require at <= @words.size - 2 * row_size
+  claim every row in @packed {
+    if row.at == at and row.format == format { identical(result, row.numbers) }
+  }
 
+  unpack(@words, at, format)
+}
+
+inline fn unpack(words: [u32], at: Size, format: Format) -> Row {
+  require at <= words.size - 2 * row_size
+
+  claim every k in 0..row_size { identical(result[k], number_at(words, at + k, format)) }
+
+  proof lookup_has_shifts(format.skip)
+  proof lookup_has_shifts(format.spare)
   (up, down) = (lookup.same[format.skip], lookup.rest[format.skip])
   (spare, unit) = (lookup.same[format.spare], lookup.units[format.unit])
   var row = [F32(0); row_size]
   for k in 0..row_size {
-    word = (@words[at + k] <<% up) | (@words[at + row_size + k] >> down)
+    word = (words[at + k] <<% up) | (words[at + row_size + k] >> down)
     row[k] = F32(i32.wrap(word) >> spare) * unit
   }
 
@@ -107,3 +214,14 @@ pub inline fn Streams.unpack(self, at: Size, format: Format) -> Row {
 pub inline fn Streams.prefetch(self, at: Int, ahead: u8) {
   @words.prefetch(at + Int(ahead) * row_size)
 }
+
+// Whether each of a row's numbers went whole to one of two rows, leaving 0 in the other.
+pub spec fn is_split(whole: Row, taken: Row, left: Row) -> Bool {
+  every k in 0..row_size { is_one_of(whole[k], taken[k], left[k]) }
+}
+
+pub spec fn is_one_of(whole: F32, taken: F32, left: F32) -> Bool {
+  is_alike(taken, whole) and left == 0.0 or taken == 0.0 and identical(left, whole)
+}
+
+pub spec fn nonzero_count(row: [F32]) -> Int { row.count(number => number != 0.0) }
