@@ -2,8 +2,8 @@
 
 import parallel
 import vectors { Vec3 }
+import ./parts { Term }
 import ./rig { Rig, Slider }
-import ./runs { Term }
 import ./skipping { Skipper }
 import ./tiles { Blocks, each_block, tile_count, tile_size }
 

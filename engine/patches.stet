@@ -54,3 +54,7 @@ pub fn Neighbors.patch_around(self, moved: [Vertices]) -> List<Blocks> {
 
   patch
 }
+
+pub spec fn is_marked(moved: [Vertices], vertex: Int) -> Bool {
+  0 <= vertex < block_size * moved.size and has_bit(moved[vertex / block_size], vertex % block_size)
+}

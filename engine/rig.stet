@@ -3,8 +3,9 @@
 import vectors { Vec3 }
 import ./drivers { Driver, Drivers, has_pose }
 import ./normals { Surface }
+import ./parts { Term }
 import ./patches { Neighbors, Triangle }
-import ./runs { Runs, Term }
+import ./runs { Runs }
 
 // How far from 0 a coordinate may be. This leaves F32 enough room for sums of many offsets, and for
 // the products of those that a normal needs.

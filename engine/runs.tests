@@ -14,7 +14,7 @@ fn runs_of(offsets: [Vec3<F32>]) -> Runs {
 
 // In a picture, each x is a vertex that moves.
 fn row_starts(picture: Str) -> List<Int> {
-  runs_of(offsets_where(picture.bytes.map(mark => mark == 'x'))).headers
+  runs_of(offsets_where(picture.bytes.map(mark => mark == 'x'))).parts.headers
     .map(header => Int(header.start))
 }
 
@@ -30,7 +30,7 @@ test "a small shape on a large mesh takes little room" {
   var dense = List.filled(10_000, Vec3<F32>.zero())
   dense[17].x = 1e-40
   dense[9_999].z = -1.0
-  expect runs_of(dense).headers.size == 2
+  expect runs_of(dense).parts.headers.size == 2
   expect_same_as_dense(dense, 1.0, dense.map(_ => Vec3<F32>.zero()))
 }
 
@@ -43,7 +43,7 @@ test "adding the runs is the same as adding every offset" (stretches: List<(Bool
 fn expect_same_as_dense(dense: [Vec3<F32>], weight: F32, before: [Vec3<F32>]) {
   runs = runs_of(dense)
   var after = copy before
-  for tile in 0..runs.tile_count {
+  for tile in 0..runs.parts.tile_count {
     neutral = before.chunk_up_to(tile, tile_size)
     _ = runs.blend(
       tile,
