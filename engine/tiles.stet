@@ -37,3 +37,17 @@ pub inline fn prefetch_first(blocks: Blocks, vertices: [Vec3<F32>]) -> Blocks {
   for i in [0, 7, 15] { vertices.prefetch(start + i) }  // One is in each of its cache lines.
   masks.clear_first_set_bit(blocks)
 }
+
+// A patch is some of a mesh's blocks, as a bit for each in each tile.
+pub spec fn has_block(patch: [Blocks], block: Int) -> Bool {
+  0 <= block < 64 * patch.size and has_bit(patch[block / 64], block % 64)
+}
+
+pub spec fn has_vertex(patch: [Blocks], vertex: Int) -> Bool {
+  vertex >= 0 and has_block(patch, vertex / block_size)
+}
+
+pub spec fn is_patch(patch: [Blocks], block_count: Int) -> Bool {
+  patch.size == block_count.ceil_div(64)
+    and every block in block_count..64 * patch.size { not has_block(patch, block) }
+}
