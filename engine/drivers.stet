@@ -95,10 +95,10 @@ pub fn Driver.weight(self, values: [F32]) -> F32 {
   claim 0.0 <= result <= 1.0
   claim if values.all(value => value == 0.0) { result == 0.0 }
   claim if self is :pair(a, b) {
-    result == values[a] * values[b] and if values[a] == 0.0 or values[b] == 0.0 { result == 0.0 }
+    if values[a] == 0.0 or values[b] == 0.0 { result == 0.0 }
   }
 
-  claim if self is :stop(stop) { result == stop.fade(values[stop.slider]) }
+  claim identical(result, @share(values))
 
   match self {
     :stop(stop) => stop.weight(values[stop.slider])
@@ -127,6 +127,14 @@ fn Stop.make_room_for(edit self, other: Stop) {
   if other.slider != @slider { return }
   if @low < other.peak < @peak { @low = other.peak }
   if @peak < other.peak < @high { @high = other.peak }
+}
+
+// How much of its shape a driver calls for.
+pub spec fn Driver.share(self, values: [F32]) -> F32 {
+  match self {
+    :stop(stop) => stop.fade(values.get(stop.slider) else 0.0)
+    :pair(a, b) => (values.get(a) else 0.0) * (values.get(b) else 0.0)
+  }
 }
 
 // A pose has all of its weight at its peak, and loses it in a straight line on either side.

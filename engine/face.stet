@@ -2,10 +2,15 @@
 
 import parallel
 import vectors { Vec3 }
+import ./floats
 import ./parts { Term }
+import ./plain { are_alike, blended, terms_of }
 import ./rig { Rig, Slider }
+import ./runs
 import ./skipping { Skipper }
-import ./tiles { Blocks, each_block, tile_count, tile_size }
+import ./tiles { Blocks, block_size, each_block, has_vertex, tile_count, tile_size }
+
+part proofs/face
 
 // One character's sliders, and all the memory that blending needs. Many faces can share a rig.
 pub type Face {
@@ -25,6 +30,10 @@ pub type Face {
   terms: List<Term>,
 }
   claim @values.size == @rig.drivers.slider_count and @values.all(value => 0.0 <= value <= 1.0)
+  claim @weights.size == @rig.drivers.list.size and @terms.size == @weights.size
+  claim @normals.size == @positions.size
+    and tiles.is_patch(@changed, @positions.size.ceil_div(block_size))
+  claim is_at_rest_outside(@changed, @positions, @rig.neutral)
 
 // What a blend did with the shapes that the sliders called for.
 pub data BlendCounts { added: Size, skipped: Size }
@@ -78,6 +87,7 @@ pub fn Face.set(edit self, slider: Slider, value: F32) fails PoseError {
 //
 // A large mesh is shared among the cores that are idle, which doesn't change the result.
 pub fn Face.blend(edit self, allowance: F32 = 0.0) -> ignorable BlendCounts fails PoseError {
+  claim if succeeds { @matches_plain_blending() }
   claim if succeeds and @values.all(value => value == 0.0) { identical(@positions, @rig.neutral) }
   claim succeeds == (allowance >= 0.0)
   claim if fails { identical(self, old self) }
@@ -92,6 +102,7 @@ pub fn Face.blend(edit self, allowance: F32 = 0.0) -> ignorable BlendCounts fail
 // Gives the same result as `blend`, for a caller that mustn't start threads or touch the heap.
 pub fn Face.blend_on_one_core(edit self, allowance: F32 = 0.0) -> ignorable BlendCounts
     fails PoseError {
+  claim if succeeds { @matches_plain_blending() }
   claim if succeeds and @values.all(value => value == 0.0) { identical(@positions, @rig.neutral) }
   claim succeeds == (allowance >= 0.0)
   claim if fails { identical(self, old self) }
@@ -108,13 +119,17 @@ pub fn Face.blend_on_one_core(edit self, allowance: F32 = 0.0) -> ignorable Blen
 // are always in the rig's.
 fn Face.choose_terms(edit self, allowance: F32) -> BlendCounts {
   claim if @values.all(value => value == 0.0) { result.added == 0 }
+  claim result.added <= @terms.size and @rig.runs.has_terms(@terms[..result.added])
+  claim identical(@terms[..result.added], terms_of(@weights, @weights.size))
 
   for i in 0..@weights.size { @weights[i] = @rig.drivers.list[i].weight(@values) }
-  skipped = @skipper.skip(edit @weights, @rig.reaches, @rig.extent, allowance)
+  skipped = @skipper.skip(edit @weights, @rig.runs.reaches, @rig.extent, allowance)
 
   var added: Size = 0
   for shape, weight in @weights {
     invariant if @weights.all(other => other == 0.0) { added == 0 }
+    invariant added <= shape and identical(@terms[..added], terms_of(@weights, shape))
+    invariant @rig.runs.has_terms(@terms[..added])
 
     @terms[added] = Term { shape, weight }
     added += Int(weight != 0.0)
@@ -132,15 +147,24 @@ fn Face.relax(edit self) {
 
 // A tile's normals depend on other tiles' positions, so all of the positions come first.
 fn Face.deform(edit self, term_count: Size) {
+  proved require term_count <= @terms.size, @rig.runs.has_terms(@terms[..term_count])
+
+  claim is_blend_of(@terms[..term_count], @rig, @positions, @changed, @changed.size)
+
+  terms = @terms[..term_count]
   for tile, edit changed in @changed {
+    invariant is_blend_of(terms, @rig, @positions, @changed, tile)
+
+    spec (positions_before, changed_before) = (@positions, @changed)
     move_tile(
       @rig,
       tile,
-      @terms[..term_count],
+      terms,
       edit changed,
       edit @positions.chunk_up_to(tile, tile_size),
       edit @normals.chunk_up_to(tile, tile_size),
     )
+    proof moves_next_tile(terms, @rig, @positions, @changed, positions_before, changed_before, tile)
   }
 
   for tile, changed in @changed {
@@ -149,12 +173,19 @@ fn Face.deform(edit self, term_count: Size) {
 }
 
 fn Face.deform_in_parallel(edit self, term_count: Size) {
+  proved require term_count <= @terms.size, @rig.runs.has_terms(@terms[..term_count])
+
+  claim is_blend_of(@terms[..term_count], @rig, @positions, @changed, @changed.size)
+
   edit positions = @positions[..]
   edit normals = @normals[..]
   edit changed = @changed[..]
   terms = @terms[..term_count]
   rig = @rig.value
   parallel.each_index(changed.size, tile => {
+    invariant is_blend_of(terms, rig, positions, changed, tile)
+
+    spec (positions_before, changed_before) = (positions, changed)
     move_tile(
       rig,
       tile,
@@ -163,6 +194,7 @@ fn Face.deform_in_parallel(edit self, term_count: Size) {
       edit positions.chunk_up_to(tile, tile_size),
       edit normals.chunk_up_to(tile, tile_size),
     )
+    proof moves_next_tile(terms, rig, positions, changed, positions_before, changed_before, tile)
   })
 
   parallel.each_index(changed.size, tile => {
@@ -179,11 +211,37 @@ fn move_tile(
   edit positions: [Vec3<F32>],
   edit normals: [Vec3<F32>],
 ) {
+  proved require rig.runs.has_terms(terms), normals.size == positions.size
+  proved require tiles.is_tile(tile, positions.size, rig.neutral.size)
+
+  claim is_moved(terms, rig, tile, positions, changed, old positions, old changed)
+
+  before = replace(edit changed, rig.runs.blend(tile, terms, rig.neutral, edit positions))
   neutral = rig.neutral.chunk_up_to(tile, tile_size)
   neutral_normals = rig.neutral_normals.chunk_up_to(tile, tile_size)
-  before = replace(edit changed, rig.runs.blend(tile, terms, neutral, edit positions))
-  each_block(before & ~changed, neutral.size, (start, size) => {
-    positions[start..][..size].copy_from(neutral[start..][..size])
-    normals[start..][..size].copy_from(neutral_normals[start..][..size])
-  })
+  stale = before & ~changed
+  prove every k in 0..64 {
+    has_bit(stale, k) == (has_bit(before, k) and not has_bit(changed, k))
+  }
+
+  copy_blocks(stale, edit positions, neutral)
+  copy_blocks(stale, edit normals, neutral_normals)
+}
+
+inline fn copy_blocks(blocks: Blocks, edit to: [Vec3<F32>], from: [Vec3<F32>]) {
+  require to.size == from.size, to.size <= tile_size
+
+  claim every i, vertex in to {
+    identical(vertex, if has_bit(blocks, i / block_size) { from[i] } else { (old to)[i] })
+  }
+
+  each_block(blocks, to.size, (start, size) => to[start..][..size].copy_from(from[start..][..size]))
+}
+
+// Whether each position is the neutral one plus every shape's offset, times the weight that the
+// last blend gave that shape.
+pub spec fn Face.matches_plain_blending(self) -> Bool {
+  wanted = blended(@rig.neutral, @rig.runs.shapes, terms_of(@weights, @weights.size))
+  @positions.size == wanted.size
+    and every i, position in @positions { are_alike(position, wanted[i]) }
 }

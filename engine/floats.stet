@@ -13,3 +13,6 @@ pub proof fn alike_steps(sum: F32, other_sum: F32, offset: F32, other_offset: F3
     is_alike(sum + offset * weight, other_sum + other_offset * weight)
   }
 }
+
+// It isn't NaN or negative, or even -0.
+pub spec fn is_distance(x: F64) -> Bool { x > 0.0 or identical(x, 0.0) }

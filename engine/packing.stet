@@ -58,6 +58,9 @@ pub spec fn Streams.place(self, number: Int) -> Int {
   if 0 <= number < @packed.size { @packed[number].at } else { @end }
 }
 
+// Whether a number is small enough to pack, as any sum of a few coordinates is.
+pub spec fn is_packable(number: F32) -> Bool { -1e10 <= number <= 1e10 }
+
 pub fn Streams.new() -> Streams {
   claim result.packed.size == 0 and result.end == 0
 
@@ -67,6 +70,9 @@ pub fn Streams.new() -> Streams {
 // Moves a row's numbers to the streams, and leaves zeros. Any that are too fine to share a format
 // with the largest stay in the row, for another call. Returns none if the row was all zeros.
 pub inline fn Streams.pack(edit self, edit row: Row) -> Format? {
+  proved require row.all(is_packable)
+
+  claim never panics except [packing_lost_bits]
   claim if result is some(format) {
     @packed.size == old @packed.size + 1
       and identical(@packed[..@packed.size - 1], old @packed)
@@ -93,7 +99,8 @@ pub inline fn Streams.pack(edit self, edit row: Row) -> Format? {
 
   // The largest number's 24 bits go just below the sign, and the others are lined up with it.
   top = exponent_of(largest)
-  prove row[widest] != 0.0
+  prove is_packable(row[widest]) and row[widest] != 0.0
+  prove top <= 161
   spec whole = row
   var words = [u32(0); row_size], taken = [F32(0); row_size], in_use: u32 = 0
   for k in 0..row_size {
@@ -145,6 +152,7 @@ inline fn Streams.push(
 ) -> Format {
   proved require 1 <= spare < 32
 
+  claim never panics except [packing_lost_bits]
   claim @packed.size == old @packed.size + 1 and identical(@packed[..@packed.size - 1], old @packed)
   claim @packed[@packed.size - 1].at == old @end and @packed[@packed.size - 1].format == result
   claim every k in 0..row_size { @packed[@packed.size - 1].numbers[k] == numbers[k] }

@@ -5,7 +5,9 @@
 
 import masks
 import ./floats { is_alike }
-import ./packing { Format, Packed, Row, Streams, nonzero_count, row_size }
+import ./packing {
+  Format, Packed, Row, Streams, is_packable, nonzero_count, packing_lost_bits, row_size,
+}
 import ./patches { Vertices, is_marked }
 import ./tiles { Blocks, block_size, tile_size }
 
@@ -67,9 +69,10 @@ pub inline fn Parts.place_of(self, shape: Size, tile: Size) -> Int {
 
 // Stores the next part. `moved` has each vertex with an offset that isn't zero.
 pub inline fn Parts.push(edit self, offsets: Coordinates, moved: [Vertices]) {
-  proved require moved.size <= 64
+  proved require moved.size <= 64, offsets.all(is_packable)
   proved require every c in 0..coordinate_count { offsets[c] == 0.0 or is_marked(moved, c / 3) }
 
+  claim never panics except [packing_lost_bits]
   claim @tile_count == old @tile_count and identical(@offsets, old @offsets + [offsets])
   claim @list.size == old @list.size + 1 and @list[..@list.size - 1] == old @list
 
@@ -129,9 +132,10 @@ inline fn push_runs(
   offsets: Coordinates,
   moved: [Vertices],
 ) -> ProofOnly<List<Int>> {
-  proved require are_paired(headers, rows.packed), moved.size <= 64
+  proved require are_paired(headers, rows.packed), moved.size <= 64, offsets.all(is_packable)
   proved require every c in 0..coordinate_count { offsets[c] == 0.0 or is_marked(moved, c / 3) }
 
+  claim never panics except [packing_lost_bits]
   claim has_grown(headers, rows, old headers, old rows)
   claim is_stored(offsets, result, headers, rows.packed, old headers.size, headers.size)
 
@@ -177,9 +181,10 @@ inline fn push_row(
   start: Start,
   first: ProofOnly<Int>,
 ) {
-  proved require are_paired(headers, rows.packed)
+  proved require are_paired(headers, rows.packed), offsets.all(is_packable)
   proved require is_stored_up_to(start, offsets, owners, headers, rows.packed, first)
 
+  claim never panics except [packing_lost_bits]
   claim has_grown(headers, rows, old headers, old rows)
   claim is_stored_up_to(start + row_size, offsets, owners, headers, rows.packed, first)
 
@@ -192,6 +197,7 @@ inline fn push_row(
     invariant are_owned(offsets, owners, headers, rows.packed, first, headers.size)
     invariant is_left(row, start, offsets, owners) and nonzero_count(row) <= row_size - tries
 
+    prove every k in 0..row_size { row[k] == 0.0 or row[k] == offsets[start + k] }
     spec (whole, before, packed_before) = (row, headers, rows.packed)
     format = rows.pack(edit row) else break
     headers.push(Header { start, format })
@@ -213,6 +219,7 @@ const queue_size = 128
 pub inline fn Parts.add_terms(self, tile: Size, terms: [Term], edit sums: Coordinates) {
   proved require @has_terms(tile, terms)
 
+  claim never panics
   claim @is_sum(sums, old sums, tile, terms, terms.size)
 
   spec start = sums
@@ -280,8 +287,9 @@ const headers_per_line = 10
 
 // `next` is where the next call's rows are packed.
 inline fn Parts.add_part(self, place: Size, next: Size, weight: F32, edit sums: Coordinates) {
-  proved require 0 < place < @list.size, weight.is_finite()
+  proved require 0 < place < @list.size, weight.is_finite(), next <= 1 << 48
 
+  claim never panics
   claim is_added(sums, old sums, @offsets[place], weight)
 
   before = @list[place - 1]

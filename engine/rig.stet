@@ -3,9 +3,12 @@
 import vectors { Vec3 }
 import ./drivers { Driver, Drivers, has_pose }
 import ./normals { Surface }
+import ./packing { packing_lost_bits }
 import ./parts { Term }
 import ./patches { Neighbors, Triangle }
-import ./runs { Runs }
+import ./plain { Shape, blended, is_within, minus }
+import ./runs { Runs, is_patched }
+import ./tiles
 
 // How far from 0 a coordinate may be. This leaves F32 enough room for sums of many offsets, and for
 // the products of those that a normal needs.
@@ -26,12 +29,19 @@ pub type Rig {
   // How far the neutral mesh's farthest vertex is from the origin.
   internal readonly extent: F64,
   sliders: Map<Text, Slider> = Map(),
-  // Each shape has a driver, the length of its longest offset, and its runs of offsets.
+  // Each shape has a driver, and its runs of offsets.
   internal readonly drivers: Drivers = Drivers(),
-  internal readonly reaches: List<F64> = [],
   internal readonly runs: Runs,
 }
-  claim @sliders.size == @drivers.slider_count and @reaches.size == @drivers.list.size
+  claim @sliders.size == @drivers.slider_count and @runs.shapes.size == @drivers.list.size
+  claim are_in_range(@neutral) and @runs.vertex_count == @neutral.size
+  claim @neutral_normals.size == @neutral.size
+  claim @neighbors.links.size == @neutral.size.ceil_div(tiles.block_size)
+  claim @neighbors.triangles == @triangles and patches.are_within(@triangles, @neutral.size)
+  claim every i, shape in @runs.shapes {
+    is_patched(shape, @triangles)
+      and (@drivers.list[i] is :pair(_, _) or is_within(shape.offsets, 2e9))
+  }
   claim every method { identical(@neutral, old @neutral) }
 
 pub type RigError =
@@ -93,6 +103,7 @@ pub fn Rig.new(neutral: [Vec3<F32>], triangles: [Triangle]) -> Rig fails RigErro
 
 // Adds a slider. `sculpt` is the whole mesh as it looks with that slider at 1.
 pub fn Rig.add_slider(edit self, name: Str, sculpt: [Vec3<F32>]) -> Slider fails RigError {
+  claim never panics except [packing_lost_bits]
   claim succeeds == ((old self).slider(name) is none and (old self).accepts(sculpt))
   claim if fails { identical(self, old self) }
   claim if succeeds {
@@ -100,7 +111,9 @@ pub fn Rig.add_slider(edit self, name: Str, sculpt: [Vec3<F32>]) -> Slider fails
   }
 
   claim if succeeds {
-    @has_one_more(old self) and @newest().is_pose(result.index, 1.0)
+    @has_one_more(old self)
+      and @newest().is_pose(result.index, 1.0)
+      and identical(@newest_offsets(), minus(sculpt, @neutral))
   }
 
   if @sliders.has(name) { fail :duplicate_slider(name) }
@@ -109,7 +122,8 @@ pub fn Rig.add_slider(edit self, name: Str, sculpt: [Vec3<F32>]) -> Slider fails
   slider = Slider { index: @sliders.size }
   @sliders[name] = slider
   @drivers.add_slider()
-  @reaches.push(@runs.store(@neutral, sculpt, [], @neighbors))
+  proof offsets_are_small(sculpt, @neutral)
+  @runs.store(@neutral, sculpt, [], @neighbors)
   slider
 }
 
@@ -118,10 +132,13 @@ pub fn Rig.add_slider(edit self, name: Str, sculpt: [Vec3<F32>]) -> Slider fails
 pub fn Rig.add_in_between(edit self, slider: Slider, at: F32, sculpt: [Vec3<F32>]) fails RigError {
   spec is_free = 0.0 < at < 1.0 and not has_pose((old @drivers).list, slider.index, at)
 
+  claim never panics except [packing_lost_bits]
   claim succeeds == (slider.index < @slider_count() and is_free and @accepts(sculpt))
   claim if fails { identical(self, old self) }
   claim if succeeds {
-    @has_one_more(old self) and @newest().is_pose(slider.index, at)
+    @has_one_more(old self)
+      and @newest().is_pose(slider.index, at)
+      and identical(@newest_offsets(), minus(sculpt, @neutral))
   }
 
   if slider.index >= @sliders.size { fail :unknown_slider }
@@ -130,7 +147,8 @@ pub fn Rig.add_in_between(edit self, slider: Slider, at: F32, sculpt: [Vec3<F32>
   @check_sculpt(sculpt)
 
   @drivers.add_in_between(slider.index, at)
-  @reaches.push(@runs.store(@neutral, sculpt, [], @neighbors))
+  proof offsets_are_small(sculpt, @neutral)
+  @runs.store(@neutral, sculpt, [], @neighbors)
 }
 
 // Adds a fix for two sliders that look wrong together. `sculpt` is the whole mesh as it should look
@@ -139,9 +157,14 @@ pub fn Rig.add_corrective(edit self, a: Slider, b: Slider, sculpt: [Vec3<F32>]) 
   spec pair = Driver.pair(min(a.index, b.index), max(a.index, b.index))
   spec is_free = a != b and not (old @drivers).list.has(pair)
 
+  claim never panics except [packing_lost_bits]
   claim succeeds == (max(a.index, b.index) < @slider_count() and is_free and @accepts(sculpt))
   claim if fails { identical(self, old self) }
   claim if succeeds { @has_one_more(old self) and @newest() == pair }
+  claim if succeeds {
+    undone = [(old self).undoing(min(a.index, b.index)), (old self).undoing(max(a.index, b.index))]
+    identical(@newest_offsets(), blended(minus(sculpt, @neutral), (old @runs).shapes, undone))
+  }
 
   (first, second) = (min(a.index, b.index), max(a.index, b.index))
   if second >= @sliders.size { fail :unknown_slider }
@@ -151,8 +174,10 @@ pub fn Rig.add_corrective(edit self, a: Slider, b: Slider, sculpt: [Vec3<F32>]) 
 
   // Only what the two sliders don't already do is stored.
   undone = [@undoing(first), @undoing(second)]
+  proof offsets_are_small(sculpt, @neutral)
+  proof a_fix_is_small(minus(sculpt, @neutral), @runs.shapes, undone)
   @drivers.add_corrective(first, second)
-  @reaches.push(@runs.store(@neutral, sculpt, undone, @neighbors))
+  @runs.store(@neutral, sculpt, undone, @neighbors)
 }
 
 pub fn Rig.slider(self, name: Str) -> Slider? { @sliders.get(name) }
@@ -161,6 +186,12 @@ pub fn Rig.slider_count(self) -> Size { @sliders.size }
 
 // The term that takes a slider's full sculpt away.
 fn Rig.undoing(self, slider: Size) -> Term {
+  proved require slider < @drivers.slider_count
+
+  claim never panics
+  claim result.shape < @drivers.list.size and @drivers.list[result.shape].is_pose(slider, 1.0)
+  claim result.weight == -1.0
+
   Term {
     shape: @drivers.shape_at(slider, 1.0) else panic("every slider has a shape at 1"),
     weight: -1.0,
@@ -219,6 +250,7 @@ pub spec fn Rig.accepts(self, sculpt: [Vec3<F32>]) -> Bool {
 pub spec fn Rig.has_one_more(self, before: Rig) -> Bool {
   @drivers.list.size == before.drivers.list.size + 1
     and every i, driver in before.drivers.list { @drivers.list[i].has_role_of(driver) }
+    and identical(@runs.shapes[..before.runs.shapes.size], before.runs.shapes)
 }
 
 // The driver of the shape that was added last.
@@ -226,4 +258,28 @@ spec fn Rig.newest(self) -> Driver {
   require @drivers.list.size > 0
 
   @drivers.list[@drivers.list.size - 1]
+}
+
+spec fn Rig.newest_offsets(self) -> [Vec3<F32>] {
+  require @runs.shapes.size > 0
+
+  @runs.shapes[@runs.shapes.size - 1].offsets
+}
+
+proof fn offsets_are_small(sculpt: [Vec3<F32>], neutral: [Vec3<F32>]) {
+  require are_in_range(sculpt), are_in_range(neutral)
+
+  claim is_within(minus(sculpt, neutral), 2e9)
+}
+
+proof fn a_fix_is_small(both: [Vec3<F32>], shapes: [Shape], undone: [Term]) {
+  require is_within(both, 2e9), undone.size == 2
+  require every term in undone {
+    term.weight == -1.0 and term.shape < shapes.size and is_within(shapes[term.shape].offsets, 2e9)
+  }
+
+  claim is_within(blended(both, shapes, undone), 1e10)
+
+  prove identical(blended(both, shapes, undone[..1][..0]), both)
+  prove is_within(blended(both, shapes, undone[..1]), 5e9)
 }

@@ -2,71 +2,133 @@
 
 import masks
 import vectors { Vec3, vec3 }
+import ./floats { is_alike, is_distance }
+import ./packing { is_packable, packing_lost_bits }
 import ./parts { Coordinates, Parts, Term, coordinate_count }
-import ./patches { Neighbors, Vertices }
-import ./tiles { Blocks, block_size, each_bit, each_block, tile_count, tile_size }
+import ./patches { Neighbors, Triangle, Vertices, is_marked }
+import ./plain { Shape, are_alike, blended, is_within, is_zero, minus }
+import ./tiles { Blocks, block_size, has_vertex, tile_count, tile_size, visit_first_block }
+
+part proofs/runs
 
 // All of a rig's shapes.
-pub type Runs { parts: Parts }
+pub type Runs {
+  pub readonly vertex_count: Size,
+  parts: Parts,
+  // The length of each shape's longest offset.
+  pub readonly reaches: List<F64> = [],
+  pub readonly shapes: ProofOnly<List<Shape>> = proof_only([]),
+}
+  claim @reaches.size == @shapes.size and @reaches.all(is_distance)
+  // A shape's reach covers all of its offsets.
+  claim every i, shape in @shapes {
+    every offset in shape.offsets { offset.to_f64().length() <= @reaches[i] }
+  }
+  claim @parts.list.size == 1 + @shapes.size * @parts.tile_count
+  claim has_shapes(@parts, @shapes, @vertex_count)
 
-pub fn Runs.new(vertex_count: Size) -> Runs { Runs { parts: Parts(tile_count(vertex_count)) } }
+pub fn Runs.new(vertex_count: Size) -> Runs {
+  claim result.vertex_count == vertex_count and result.shapes.size == 0
 
-// Stores the shape that takes `neutral` to `sculpt`, plus the terms. Returns the length of its
-// longest offset.
+  Runs { vertex_count, parts: Parts(tile_count(vertex_count)) }
+}
+
+// Stores the shape that takes `neutral` to `sculpt`, plus the terms.
 pub simd fn Runs.store(
   edit self,
   neutral: [Vec3<F32>],
   sculpt: [Vec3<F32>],
   terms: [Term],
   neighbors: Neighbors,
-) -> F64 {
+) {
+  spec wanted = blended(minus(sculpt, neutral), old @shapes, terms)
+  proved require neutral.size == sculpt.size == @vertex_count, @has_terms(terms)
+  proved require neighbors.links.size == neutral.size.ceil_div(block_size), is_within(wanted, 1e10)
+
+  claim never panics except [packing_lost_bits]
+  claim @vertex_count == old @vertex_count and @shapes.size == old @shapes.size + 1
+  claim identical(@shapes[..@shapes.size - 1], old @shapes)
+  claim identical(@shapes[@shapes.size - 1].offsets, wanted)
+  claim is_patched(@shapes[@shapes.size - 1], neighbors.triangles)
+
+  spec before = @parts
   var offsets = [F32(0); coordinate_count], squared_reach = 0.0
   var moved = List.filled(neutral.size.ceil_div(block_size), u16(0))
   for tile in 0..@parts.tile_count {
-    subtract(
-      edit offsets,
-      sculpt.chunk_up_to(tile, tile_size),
-      neutral.chunk_up_to(tile, tile_size),
-    )
-    @parts.add_terms(tile, terms, edit offsets)
+    invariant moved.size == neighbors.links.size and is_distance(squared_reach)
+    invariant has_tiles(@parts, before, wanted, tile)
+    invariant every v in 0..min(tile * tile_size, wanted.size) {
+      is_zero(wanted[v])
+        or is_marked(moved, v) and wanted[v].to_f64().length_squared() <= squared_reach
+    }
 
+    proof keeps_shapes(@parts, before, @shapes, @vertex_count)
+    offsets_in(tile, edit offsets, @parts, neutral, sculpt, terms, proof_only(@shapes))
+
+    spec earlier = moved
     edit marks = moved.chunk_up_to(tile, 64)
     mark_moved(edit marks, offsets)
+    proof marks_all(marks, offsets, wanted, tile)
     squared_reach = farthest(squared_reach, offsets, marks)
     @parts.push(offsets, marks)
+    proof covers_tile(moved, earlier, offsets, wanted, tile, squared_reach)
   }
 
-  @parts.set_changed(neighbors.patch_around(moved))
-  squared_reach.sqrt()
+  patch = neighbors.patch_around(moved)
+  spec filled = @parts
+  @parts.set_changed(patch)
+  proof has_new_shape(@parts, filled, before, @shapes, Shape { offsets: wanted, patch })
+  prove every offset in wanted { offset.to_f64().length() <= squared_reach.sqrt() } by {
+    root_covers(offset, squared_reach)
+  }
+
+  @reaches.push(squared_reach.sqrt())
+  @shapes = proof_only(@shapes + [Shape { offsets: wanted, patch }])
 }
 
-inline fn mark_moved(edit moved: [Vertices], offsets: Coordinates) {
-  for block, edit vertices in moved {
-    own = offsets.chunk(block, 3 * block_size)
-    vertices = masks.bitmask_x16(
-      k => (own[3 * k] != 0.0) | (own[3 * k + 1] != 0.0) | (own[3 * k + 2] != 0.0)
-    )
-  }
-}
+// Works out a new shape's offsets in one tile.
+inline fn offsets_in(
+  tile: Size,
+  edit offsets: Coordinates,
+  parts: Parts,
+  neutral: [Vec3<F32>],
+  sculpt: [Vec3<F32>],
+  terms: [Term],
+  shapes: ProofOnly<List<Shape>>,
+) {
+  proved require has_shapes(parts, shapes, neutral.size), are_for(terms, shapes)
+  proved require sculpt.size == neutral.size, tile < parts.tile_count
 
-// The largest squared length among the moved vertices' offsets, if it's more than `so_far`.
-inline fn farthest(so_far: F64, offsets: Coordinates, moved: [Vertices]) -> F64 {
-  var squared = so_far
-  for block, vertices in moved {
-    each_bit(vertices, k => {
-      first = 3 * (block * block_size + k)
-      offset = vec3(offsets[first], offsets[first + 1], offsets[first + 2])
-      squared = max(squared, offset.to_f64().length_squared())
-    })
-  }
+  claim never panics
+  claim is_tile_of(offsets, blended(minus(sculpt, neutral), shapes, terms), tile)
 
-  squared
+  subtract(edit offsets, sculpt.chunk_up_to(tile, tile_size), neutral.chunk_up_to(tile, tile_size))
+  spec start = offsets
+  prove is_tile_of(start, minus(sculpt, neutral), tile)
+  proof has_places(parts, shapes, neutral.size, tile, terms)
+  parts.add_terms(tile, terms, edit offsets)
+  prove every c in 0..coordinate_count {
+    is_alike(offsets[c], coordinate(blended(minus(sculpt, neutral), shapes, terms), tile, c))
+  } by {
+    sum_is_blended(parts, shapes, minus(sculpt, neutral), tile, terms, terms.size, c, start[c])
+  }
 }
 
 inline fn subtract(edit offsets: Coordinates, sculpt: [Vec3<F32>], neutral: [Vec3<F32>]) {
   require sculpt.size == neutral.size, sculpt.size <= tile_size
 
+  claim every c in 0..coordinate_count {
+    identical(
+      offsets[c],
+      if c < 3 * sculpt.size { axis(sculpt[c / 3] - neutral[c / 3], c % 3) } else { 0.0 },
+    )
+  }
+
   for i, target in sculpt {
+    invariant every c in 0..3 * i {
+      identical(offsets[c], axis(sculpt[c / 3] - neutral[c / 3], c % 3))
+    }
+
     offsets[3 * i] = target.x - neutral[i].x
     offsets[3 * i + 1] = target.y - neutral[i].y
     offsets[3 * i + 2] = target.z - neutral[i].z
@@ -75,8 +137,63 @@ inline fn subtract(edit offsets: Coordinates, sculpt: [Vec3<F32>], neutral: [Vec
   offsets[3 * sculpt.size..].fill(0.0)
 }
 
-// Blends the blocks of a tile that the terms change, and returns which those are. `neutral` and
-// `positions` are just the tile's.
+inline fn mark_moved(edit moved: [Vertices], offsets: Coordinates) {
+  proved require moved.size <= 64
+
+  claim never panics
+  claim marks(moved, offsets, moved.size)
+
+  for block, edit vertices in moved {
+    invariant marks(moved, offsets, block)
+
+    own = offsets.chunk(block, 3 * block_size)
+    vertices = masks.bitmask_x16(
+      k => (own[3 * k] != 0.0) | (own[3 * k + 1] != 0.0) | (own[3 * k + 2] != 0.0)
+    )
+    prove every k in 0..block_size {
+      has_bit(vertices, k) != is_zero(vertex_in(offsets, block * block_size + k))
+    }
+  }
+}
+
+// The largest squared length among the moved vertices' offsets, if it's more than `so_far`.
+inline fn farthest(so_far: F64, offsets: Coordinates, moved: [Vertices]) -> F64 {
+  proved require moved.size <= 64, is_distance(so_far), offsets.all(is_packable)
+
+  claim never panics
+  claim is_distance(result)
+    and result >= so_far
+    and reaches_up_to(result, offsets, moved, block_size * moved.size)
+
+  var squared = so_far
+  for block, vertices in moved {
+    invariant is_distance(squared) and squared >= so_far
+    invariant reaches_up_to(squared, offsets, moved, block_size * block)
+
+    var left: u64 = vertices
+    spec var from = 0
+    while left != 0 {
+      invariant is_distance(squared) and squared >= so_far
+      invariant 0 <= from <= block_size
+        and every k in 0..64 { has_bit(left, k) == (k >= from and has_bit(vertices, k)) }
+      invariant reaches_up_to(squared, offsets, moved, block_size * block + from)
+
+      k = masks.first_set_bit(left)
+      prove from <= k < block_size
+      first = 3 * (block * block_size + k)
+      offset = vec3(offsets[first], offsets[first + 1], offsets[first + 2])
+      prove is_distance(offset.to_f64().length_squared())
+      squared = max(squared, offset.to_f64().length_squared())
+      left = masks.clear_first_set_bit(left)
+      spec from = k + 1
+    }
+  }
+
+  squared
+}
+
+// Blends the blocks of a tile that the terms change, and returns which those are. `neutral` is the
+// whole mesh's, and `positions` is just the tile's.
 pub simd fn Runs.blend(
   self,
   tile: Size,
@@ -84,30 +201,92 @@ pub simd fn Runs.blend(
   neutral: [Vec3<F32>],
   edit positions: [Vec3<F32>],
 ) -> Blocks {
-  require positions.size == neutral.size
+  spec wanted = blended(neutral, @shapes, terms)
+  proved require neutral.size == @vertex_count, @has_terms(terms)
+  proved require tiles.is_tile(tile, positions.size, neutral.size)
 
-  var changed: Blocks = 0
-  for term in terms {
-    changed |= @parts.list[@parts.place_of(term.shape, tile)].changed
+  claim never panics
+  claim never allocates
+  claim tiles.are_blocks_of(result, positions.size)
+  claim every k in 0..64 {
+    has_bit(result, k) == is_touched(@shapes, terms, 64 * tile + k)
   }
 
+  claim every i, position in positions {
+    if has_bit(result, i / block_size) {
+      are_alike(position, wanted[tile * tile_size + i])
+    } else {
+      identical(position, (old positions)[i])
+    }
+  }
+
+  proof has_places(@parts, @shapes, neutral.size, tile, terms)
+  var changed: Blocks = 0
+  for i, term in terms {
+    invariant every k in 0..64 {
+      has_bit(changed, k) == is_touched(@shapes, terms[..i], 64 * tile + k)
+    }
+
+    blocks = @parts.list[@parts.place_of(term.shape, tile)].changed
+    prove blocks == @shapes[term.shape].patch[tile]
+    changed |= blocks
+  }
+
+  prove tiles.are_blocks_of(changed, positions.size)
   if changed == 0 { return 0 }
 
   var sums = [F32(0); coordinate_count]
-  each_block(changed, neutral.size, (start, size) => {
-    flatten(edit sums[3 * start..][..3 * size], neutral[start..][..size])
-  })
-
+  flatten(edit sums, changed, neutral.chunk_up_to(tile, tile_size))
+  spec start = sums
   @parts.add_terms(tile, terms, edit sums)
-  each_block(changed, neutral.size, (start, size) => {
-    unflatten(edit positions[start..][..size], sums[3 * start..][..3 * size])
-  })
+  prove every i in 0..positions.size {
+    if has_bit(changed, i / block_size) {
+      are_alike(vertex_in(sums, i), wanted[tile * tile_size + i])
+    }
+  } by {
+    vertex_is_blended(@parts, @shapes, neutral, tile, terms, i, start, sums)
+  }
 
+  unflatten(edit positions, changed, sums)
   changed
 }
 
-inline fn flatten(edit coordinates: [F32], vertices: [Vec3<F32>]) {
+inline fn flatten(edit sums: Coordinates, blocks: Blocks, vertices: [Vec3<F32>]) {
+  proved require vertices.size <= tile_size, tiles.are_blocks_of(blocks, vertices.size)
+
+  claim never panics
+  claim every i, vertex in vertices {
+    if has_bit(blocks, i / block_size) { identical(vertex_in(sums, i), vertex) }
+  }
+
+  var left = blocks
+  while left != 0 {
+    invariant tiles.is_rest_of(left, blocks) and every i, vertex in vertices {
+      if tiles.is_done(i, left, blocks) { identical(vertex_in(sums, i), vertex) }
+    }
+
+    spec (before, first) = (sums, masks.first_set_bit(left))
+    visit_first_block(left, vertices.size, (start, size) => {
+      flatten_block(edit sums[3 * start..][..3 * size], vertices[start..][..size])
+    })
+
+    prove every i, vertex in vertices {
+      identical(
+        vertex_in(sums, i),
+        if i / block_size == first { vertex } else { vertex_in(before, i) },
+      )
+    }
+
+    left = masks.clear_first_set_bit(left)
+  }
+}
+
+inline fn flatten_block(edit coordinates: [F32], vertices: [Vec3<F32>]) {
   require coordinates.size == 3 * vertices.size
+
+  claim every i, vertex in vertices {
+    identical(vertex, vec3(coordinates[3 * i], coordinates[3 * i + 1], coordinates[3 * i + 2]))
+  }
 
   for i, vertex in vertices {
     coordinates[3 * i] = vertex.x
@@ -116,10 +295,72 @@ inline fn flatten(edit coordinates: [F32], vertices: [Vec3<F32>]) {
   }
 }
 
-inline fn unflatten(edit vertices: [Vec3<F32>], coordinates: [F32]) {
+inline fn unflatten(edit vertices: [Vec3<F32>], blocks: Blocks, sums: Coordinates) {
+  proved require vertices.size <= tile_size, tiles.are_blocks_of(blocks, vertices.size)
+
+  claim never panics
+  claim every i, vertex in vertices {
+    identical(
+      vertex,
+      if has_bit(blocks, i / block_size) { vertex_in(sums, i) } else { (old vertices)[i] },
+    )
+  }
+
+  var left = blocks
+  while left != 0 {
+    invariant tiles.is_rest_of(left, blocks) and every i, vertex in vertices {
+      identical(
+        vertex,
+        if tiles.is_done(i, left, blocks) { vertex_in(sums, i) } else { (old vertices)[i] },
+      )
+    }
+
+    spec (before, first) = (vertices, masks.first_set_bit(left))
+    visit_first_block(left, vertices.size, (start, size) => {
+      unflatten_block(edit vertices[start..][..size], sums[3 * start..][..3 * size])
+    })
+
+    prove every i, vertex in vertices {
+      identical(vertex, if i / block_size == first { vertex_in(sums, i) } else { before[i] })
+    }
+
+    left = masks.clear_first_set_bit(left)
+  }
+}
+
+inline fn unflatten_block(edit vertices: [Vec3<F32>], coordinates: [F32]) {
   require coordinates.size == 3 * vertices.size
+
+  claim every i, vertex in vertices {
+    identical(vertex, vec3(coordinates[3 * i], coordinates[3 * i + 1], coordinates[3 * i + 2]))
+  }
 
   for i in 0..vertices.size {
     vertices[i] = vec3(coordinates[3 * i], coordinates[3 * i + 1], coordinates[3 * i + 2])
   }
+}
+
+pub spec fn Runs.has_terms(self, terms: [Term]) -> Bool { are_for(terms, @shapes) }
+
+pub spec fn are_for(terms: [Term], shapes: [Shape]) -> Bool {
+  every term in terms { term.shape < shapes.size and term.weight.is_finite() }
+}
+
+// Whether a block is in the patch of any term's shape.
+pub spec fn is_touched(shapes: [Shape], terms: [Term], block: Int) -> Bool {
+  any term in terms {
+    term.shape < shapes.size and tiles.has_block(shapes[term.shape].patch, block)
+  }
+}
+
+// Whether a shape leaves alone every vertex outside its patch, and every triangle at one of those.
+pub spec fn is_patched(shape: Shape, triangles: [Triangle]) -> Bool {
+  (every i, offset in shape.offsets { has_vertex(shape.patch, i) or is_zero(offset) })
+    and every corners in triangles {
+      every from in corners {
+        every to in corners {
+          has_vertex(shape.patch, to) or is_zero(plain.at(shape.offsets, from))
+        }
+      }
+    }
 }

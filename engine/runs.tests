@@ -8,7 +8,7 @@ fn offsets_where(is_moved: [Bool]) -> List<Vec3<F32>> {
 
 fn runs_of(offsets: [Vec3<F32>]) -> Runs {
   var runs = Runs(offsets.size)
-  _ = runs.store(offsets.map(_ => Vec3<F32>.zero()), offsets, [], Neighbors(offsets.size, []))
+  runs.store(offsets.map(_ => Vec3<F32>.zero()), offsets, [], Neighbors(offsets.size, []))
   runs
 }
 
@@ -44,11 +44,10 @@ fn expect_same_as_dense(dense: [Vec3<F32>], weight: F32, before: [Vec3<F32>]) {
   runs = runs_of(dense)
   var after = copy before
   for tile in 0..runs.parts.tile_count {
-    neutral = before.chunk_up_to(tile, tile_size)
     _ = runs.blend(
       tile,
       [Term { shape: 0, weight }],
-      neutral,
+      before,
       edit after.chunk_up_to(tile, tile_size),
     )
   }

@@ -16,18 +16,29 @@ pub fn tile_count(vertex_count: Size) -> Size { vertex_count.ceil_div(tile_size)
 pub inline fn each_bit(bits: u64, visit: fn(masks.Lane64)) {
   var left = bits
   while left != 0 {
+    invariant is_rest_of(left, bits)
+
     visit(masks.first_set_bit(left))
     left = masks.clear_first_set_bit(left)
   }
 }
 
 // Calls `visit` with the first vertex and the size of some blocks of a tile that has `size`
-// vertices. There are two calls so that the usual one is compiled for a whole block.
+// vertices. If a proof needs to say which blocks are left, write this loop out.
 pub inline fn each_block(blocks: Blocks, size: Size, visit: fn(Size, Size)) {
-  each_bit(blocks, block => {
-    start = block * block_size
-    if start + block_size <= size { visit(start, block_size) } else { visit(start, size - start) }
-  })
+  var left = blocks
+  while left != 0 {
+    invariant is_rest_of(left, blocks)
+
+    visit_first_block(left, size, visit)
+    left = masks.clear_first_set_bit(left)
+  }
+}
+
+// There are two calls so that the usual one is compiled for a whole block.
+pub inline fn visit_first_block(blocks: Blocks, size: Size, visit: fn(Size, Size)) {
+  start = masks.first_set_bit(blocks) * block_size
+  if start + block_size <= size { visit(start, block_size) } else { visit(start, size - start) }
 }
 
 // Asks for the memory of the first of some blocks, and returns the others. A loop that's busy with
@@ -50,4 +61,27 @@ pub spec fn has_vertex(patch: [Blocks], vertex: Int) -> Bool {
 pub spec fn is_patch(patch: [Blocks], block_count: Int) -> Bool {
   patch.size == block_count.ceil_div(64)
     and every block in block_count..64 * patch.size { not has_block(patch, block) }
+}
+
+// Whether a mesh has this tile, and `size` is how many vertices are in it.
+pub spec fn is_tile(tile: Int, size: Int, vertex_count: Int) -> Bool {
+  0 < size and size == min(tile_size, vertex_count - tile * tile_size)
+}
+
+// Whether a tile of `size` vertices has all of these blocks.
+pub spec fn are_blocks_of(blocks: Blocks, size: Int) -> Bool {
+  every k in 0..64 {
+    if has_bit(blocks, k) { k * block_size < size }
+  }
+}
+
+pub spec fn is_rest_of(left: Blocks, blocks: Blocks) -> Bool {
+  every k in 0..64 {
+    if has_bit(left, k) { has_bit(blocks, k) }
+  }
+}
+
+// Whether a loop over some blocks has been to a vertex, given those that are left.
+pub spec fn is_done(vertex: Int, left: Blocks, blocks: Blocks) -> Bool {
+  has_bit(blocks, vertex / block_size) and not has_bit(left, vertex / block_size)
 }

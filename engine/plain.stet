@@ -1,0 +1,59 @@
+// Plain blending in F32, which the claims compare the package with. None of it is compiled.
+
+import vectors { Vec3 }
+import ./floats { is_alike }
+import ./parts { Term }
+import ./tiles { Blocks }
+
+// An offset for every vertex, and the blocks whose positions or normals those may change.
+pub spec data Shape { offsets: List<Vec3<F32>>, patch: List<Blocks> }
+
+// Adds each term's shape to a whole mesh, one after another.
+pub spec fn blended(mesh: [Vec3<F32>], shapes: [Shape], terms: [Term]) -> [Vec3<F32>] {
+  claim result.size == mesh.size
+
+  term = terms.last() else return mesh
+  before = blended(mesh, shapes, terms[..terms.size - 1])
+  range_list(0, mesh.size)
+    .map(i => at(before, i) + offset(shapes, term.shape, i).scale(term.weight))
+}
+
+pub spec fn minus(sculpt: [Vec3<F32>], neutral: [Vec3<F32>]) -> [Vec3<F32>] {
+  range_list(0, sculpt.size).map(i => at(sculpt, i) - at(neutral, i))
+}
+
+pub spec fn offset(shapes: [Shape], shape: Int, vertex: Int) -> Vec3<F32> {
+  if 0 <= shape < shapes.size { at(shapes[shape].offsets, vertex) } else { Vec3.zero() }
+}
+
+pub spec fn at(mesh: [Vec3<F32>], vertex: Int) -> Vec3<F32> { mesh.get(vertex) else Vec3.zero() }
+
+pub spec fn are_alike(a: Vec3<F32>, b: Vec3<F32>) -> Bool {
+  is_alike(a.x, b.x) and is_alike(a.y, b.y) and is_alike(a.z, b.z)
+}
+
+pub spec fn is_zero(vector: Vec3<F32>) -> Bool {
+  vector.x == 0.0 and vector.y == 0.0 and vector.z == 0.0
+}
+
+// Whether every coordinate is a number, and no farther than `limit` from 0.
+pub spec fn is_within(mesh: [Vec3<F32>], limit: F32) -> Bool {
+  every v in mesh {
+    -limit <= v.x <= limit and -limit <= v.y <= limit and -limit <= v.z <= limit
+  }
+}
+
+// A term for each of the first `n` shapes that has a weight.
+pub spec fn terms_of(weights: [F32], n: Int) -> [Term] {
+  require n <= 1 << 48
+
+  claim result.size <= max(n, 0)
+
+  if not 0 < n <= weights.size { return [] }
+  earlier = terms_of(weights, n - 1)
+  if weights[n - 1] == 0.0 {
+    earlier
+  } else {
+    earlier + [Term { shape: n - 1, weight: weights[n - 1] }]
+  }
+}

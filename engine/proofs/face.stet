@@ -1,0 +1,124 @@
+part of face
+
+spec fn is_at_rest_outside(changed: [Blocks], mesh: [Vec3<F32>], neutral: [Vec3<F32>]) -> Bool {
+  mesh.size == neutral.size
+    and every i, vertex in mesh { has_vertex(changed, i) or identical(vertex, neutral[i]) }
+}
+
+// Whether the first few tiles have been blended.
+spec fn is_blend_of(
+  terms: [Term],
+  rig: Rig,
+  positions: [Vec3<F32>],
+  changed: [Blocks],
+  count: Int,
+) -> Bool {
+  wanted = blended(rig.neutral, rig.runs.shapes, terms)
+  is_at_rest_outside(changed, positions, rig.neutral)
+    and tiles.is_patch(changed, positions.size.ceil_div(block_size))
+    and (every block in 0..64 * count {
+      tiles.has_block(changed, block) == runs.is_touched(rig.runs.shapes, terms, block)
+    })
+    and every i in 0..min(count * tile_size, positions.size) { are_alike(positions[i], wanted[i]) }
+}
+
+// What `move_tile` does to one tile's positions.
+spec fn is_moved(
+  terms: [Term],
+  rig: Rig,
+  tile: Int,
+  positions: [Vec3<F32>],
+  changed: Blocks,
+  old_positions: [Vec3<F32>],
+  old_changed: Blocks,
+) -> Bool {
+  wanted = blended(rig.neutral, rig.runs.shapes, terms)
+  positions.size == old_positions.size
+    and tiles.are_blocks_of(changed, positions.size)
+    and (every k in 0..64 {
+      has_bit(changed, k) == runs.is_touched(rig.runs.shapes, terms, 64 * tile + k)
+    })
+    and every i, position in positions {
+      if has_bit(changed, i / block_size) {
+        are_alike(position, plain.at(wanted, tile * tile_size + i))
+      } else if has_bit(old_changed, i / block_size) {
+        identical(position, plain.at(rig.neutral, tile * tile_size + i))
+      } else {
+        identical(position, old_positions[i])
+      }
+    }
+}
+
+proof fn moves_next_tile(
+  terms: [Term],
+  rig: Rig,
+  positions: [Vec3<F32>],
+  changed: [Blocks],
+  old_positions: [Vec3<F32>],
+  old_changed: [Blocks],
+  tile: Int,
+) {
+  spec (start, end) = (tile * tile_size, min((tile + 1) * tile_size, positions.size))
+
+  require rig.runs.has_terms(terms), is_blend_of(terms, rig, old_positions, old_changed, tile)
+  require 0 <= tile < changed.size == old_changed.size, positions.size == old_positions.size
+  require every t in 0..changed.size { t == tile or changed[t] == old_changed[t] }
+  require every i in 0..positions.size {
+    start <= i < end or identical(positions[i], old_positions[i])
+  }
+
+  require is_moved(
+    terms,
+    rig,
+    tile,
+    positions[start..end],
+    changed[tile],
+    old_positions[start..end],
+    old_changed[tile],
+  )
+
+  claim is_blend_of(terms, rig, positions, changed, tile + 1)
+
+  wanted = blended(rig.neutral, rig.runs.shapes, terms)
+  prove every block in 64 * tile..64 * tile + 64 {
+    tiles.has_block(changed, block) == runs.is_touched(rig.runs.shapes, terms, block)
+  } by {
+    prove tiles.has_block(changed, block) == has_bit(changed[tile], block - 64 * tile)
+  }
+
+  prove every i in start..end {
+    are_alike(positions[i], wanted[i])
+      and (has_vertex(changed, i) or identical(positions[i], rig.neutral[i]))
+  } by {
+    prove identical(positions[start..end][i - start], positions[i])
+    prove has_vertex(changed, i) == has_bit(changed[tile], (i - start) / block_size)
+    prove has_vertex(old_changed, i) == has_bit(old_changed[tile], (i - start) / block_size)
+    stays_put(rig, terms, i, i)
+  }
+}
+
+// A vertex stays where it is if no term's patch has it, or has a corner of one of its triangles.
+proof fn stays_put(rig: Rig, terms: [Term], vertex: Int, corner: Int) {
+  require rig.runs.has_terms(terms), 0 <= vertex < rig.neutral.size, corner >= 0
+  require corner == vertex or any corners in rig.triangles {
+    (any a in corners { a == vertex }) and any b in corners { b == corner }
+  }
+
+  decreases terms.size
+
+  claim runs.is_touched(rig.runs.shapes, terms, corner / block_size)
+    or are_alike(blended(rig.neutral, rig.runs.shapes, terms)[vertex], rig.neutral[vertex])
+
+  if terms.size == 0 or runs.is_touched(rig.runs.shapes, terms, corner / block_size) { return }
+  (earlier, term) = (terms[..terms.size - 1], terms[terms.size - 1])
+  stays_put(rig, earlier, vertex, corner)
+  (before, offset) = (
+    blended(rig.neutral, rig.runs.shapes, earlier)[vertex],
+    plain.offset(rig.runs.shapes, term.shape, vertex),
+  )
+  prove not has_vertex(rig.runs.shapes[term.shape].patch, corner)
+  prove plain.is_zero(offset)
+  floats.zero_adds_nothing(before.x, offset.x, term.weight)
+  floats.zero_adds_nothing(before.y, offset.y, term.weight)
+  floats.zero_adds_nothing(before.z, offset.z, term.weight)
+}
