@@ -31,6 +31,7 @@ pub type Face {
 }
   claim @values.size == @rig.drivers.slider_count and @values.all(value => 0.0 <= value <= 1.0)
   claim @weights.size == @rig.drivers.list.size and @terms.size == @weights.size
+  claim @skipper.distances.size == @weights.size
   claim @normals.size == @positions.size
     and tiles.is_patch(@changed, @positions.size.ceil_div(block_size))
   claim is_at_rest_outside(@changed, @positions, @rig.neutral)
@@ -87,7 +88,10 @@ pub fn Face.set(edit self, slider: Slider, value: F32) fails PoseError {
 //
 // A large mesh is shared among the cores that are idle, which doesn't change the result.
 pub fn Face.blend(edit self, allowance: F32 = 0.0) -> ignorable BlendCounts fails PoseError {
-  claim if succeeds { @matches_plain_blending() }
+  claim if succeeds {
+    @matches_plain_blending() and @skipped_within(allowance, result)
+  }
+
   claim if succeeds and @values.all(value => value == 0.0) { identical(@positions, @rig.neutral) }
   claim succeeds == (allowance >= 0.0)
   claim if fails { identical(self, old self) }
@@ -102,7 +106,10 @@ pub fn Face.blend(edit self, allowance: F32 = 0.0) -> ignorable BlendCounts fail
 // Gives the same result as `blend`, for a caller that mustn't start threads or touch the heap.
 pub fn Face.blend_on_one_core(edit self, allowance: F32 = 0.0) -> ignorable BlendCounts
     fails PoseError {
-  claim if succeeds { @matches_plain_blending() }
+  claim if succeeds {
+    @matches_plain_blending() and @skipped_within(allowance, result)
+  }
+
   claim if succeeds and @values.all(value => value == 0.0) { identical(@positions, @rig.neutral) }
   claim succeeds == (allowance >= 0.0)
   claim if fails { identical(self, old self) }
@@ -118,11 +125,27 @@ pub fn Face.blend_on_one_core(edit self, allowance: F32 = 0.0) -> ignorable Blen
 // Puts the shapes to add at the start of `terms`. Float sums depend on their order, so the shapes
 // are always in the rig's.
 fn Face.choose_terms(edit self, allowance: F32) -> BlendCounts {
+  claim never panics
+  claim never allocates
+  claim @skipped_within(allowance, result)
   claim if @values.all(value => value == 0.0) { result.added == 0 }
   claim result.added <= @terms.size and @rig.runs.has_terms(@terms[..result.added])
   claim identical(@terms[..result.added], terms_of(@weights, @weights.size))
 
-  for i in 0..@weights.size { @weights[i] = @rig.drivers.list[i].weight(@values) }
+  spec full = @rig.full_weights(@values)
+  for i in 0..@weights.size {
+    invariant every j in 0..i {
+      identical(@weights[j], full[j]) and 0.0 <= @weights[j] <= 1.0
+    }
+
+    invariant if @values.all(value => value == 0.0) {
+      every j in 0..i { @weights[j] == 0.0 }
+    }
+
+    @weights[i] = @rig.drivers.list[i].weight(@values)
+  }
+
+  prove identical(@weights, full)
   skipped = @skipper.skip(edit @weights, @rig.runs.reaches, @rig.extent, allowance)
 
   var added: Size = 0
@@ -244,4 +267,22 @@ pub spec fn Face.matches_plain_blending(self) -> Bool {
   wanted = blended(@rig.neutral, @rig.runs.shapes, terms_of(@weights, @weights.size))
   @positions.size == wanted.size
     and every i, position in @positions { are_alike(position, wanted[i]) }
+}
+
+// Whether the last blend gave each shape either no weight or all that its sliders call for, and
+// those that it left out could together move no vertex by more than the allowance.
+pub spec fn Face.skipped_within(self, allowance: F32, counts: BlendCounts) -> Bool {
+  (full, reaches) = (@rig.full_weights(@values), @rig.runs.reaches)
+  if not @weights.size == full.size == reaches.size { return false }
+
+  distances = skipping.left_out(full, @weights, reaches, full.size)
+  (every i, weight in @weights { weight == 0.0 or identical(weight, full[i]) })
+    and (if allowance > 0.0 {
+      skipping.fit_within(distances, allowance)
+    } else {
+      identical(@weights, full)
+    })
+    and counts.skipped == distances.size
+    and counts.added == terms_of(@weights, @weights.size).size
+    and identical(@weights, skipping.after_skipping(full, reaches, @rig.extent, allowance))
 }

@@ -35,7 +35,7 @@ pub type Rig {
 }
   claim @sliders.size == @drivers.slider_count and @runs.shapes.size == @drivers.list.size
   claim are_in_range(@neutral) and @runs.vertex_count == @neutral.size
-  claim @neutral_normals.size == @neutral.size
+  claim @neutral_normals.size == @neutral.size and not @extent < 0.0
   claim @neighbors.links.size == @neutral.size.ceil_div(tiles.block_size)
   claim @neighbors.triangles == @triangles and patches.are_within(@triangles, @neutral.size)
   claim every i, shape in @runs.shapes {
@@ -240,6 +240,11 @@ pub spec fn are_in_range(vertices: [Vec3<F32>]) -> Bool {
   every v in vertices {
     -1e9 <= v.x <= 1e9 and -1e9 <= v.y <= 1e9 and -1e9 <= v.z <= 1e9
   }
+}
+
+// The weight of each shape, if none is skipped.
+pub spec fn Rig.full_weights(self, values: [F32]) -> [F32] {
+  @drivers.list.map(driver => driver.share(values))
 }
 
 pub spec fn Rig.accepts(self, sculpt: [Vec3<F32>]) -> Bool {

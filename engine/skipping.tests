@@ -9,3 +9,17 @@ test "distances are sorted, whether they're tied, crowded or far apart" (seed: u
   sort_into(edit rising, distances)
   expect rising == distances.sorted()
 }
+
+test "a hundred thousand distances in one bucket are sorted in time, whatever their order" {
+  var distances = List.filled_by(100_000, i => 1000.0 + F64(i) / 1e5)
+  var rng = random.new(1)
+  match each(0..3) {
+    0 => rng.shuffle(edit distances)
+    1 => distances.reverse()
+    else => {}
+  }
+
+  var rising = List.filled(distances.size, 0.0)
+  sort_into(edit rising, distances)
+  expect rising == distances.sorted()
+}
