@@ -4,8 +4,10 @@
 // sum rounds just as it would in one pass over the whole mesh.
 
 import vectors { Vec3, vec3 }
-import ./patches { Triangle }
+import ./patches { Triangle, are_within }
 import ./tiles { Blocks, block_size, each_bit, each_block, tile_count, tile_size }
+
+part proofs/batches
 
 // A tile borrows the corners that lie in other tiles, in loans of this many vertices.
 const loan_size = 8
@@ -34,33 +36,89 @@ data Batch {
   groups: List<Group> = [],
   corners: List<Corners> = [],
   loans: List<[u32; loan_size]> = [],
+  // How many of the tile's groups come before these, and the vertex at each place in the loans.
+  first: ProofOnly<Size>,
+  lent: ProofOnly<List<u32>> = proof_only([]),
 }
 
 // A mesh's triangles, as the batches of each tile.
-pub type Surface { tiles: List<List<Batch>> }
+pub type Surface {
+  tiles: List<List<Batch>>,
+  pub readonly vertex_count: ProofOnly<Size>,
+  pub readonly triangles: ProofOnly<List<Triangle>>,
+}
+  claim @tiles.size == @vertex_count.ceil_div(tile_size)
+  claim every tile, batches in @tiles {
+    own = Tile {
+      number: tile,
+      vertex_count: @vertex_count,
+      triangles: touching(@triangles, @triangles.size, tile),
+    }
 
-pub fn Surface.new(vertex_count: Size, triangles: [Triangle]) -> Surface {
-  var touching = List.filled(tile_count(vertex_count), List<Triangle>())
-  for corners in triangles {
-    (a, b, c) = (corners[0] / tile_size, corners[1] / tile_size, corners[2] / tile_size)
-    touching[a].push(corners)
-    if b != a { touching[b].push(corners) }
-    if c != a and c != b { touching[c].push(corners) }
+    own.is_valid() and are_batches(batches, own, own.triangles.size.ceil_div(group_size))
   }
 
-  Surface { tiles: List.filled_by(touching.size, tile => in_batches(tile, touching[tile])) }
+pub fn Surface.new(vertex_count: Size, triangles: [Triangle]) -> Surface {
+  proved require are_within(triangles, vertex_count)
+
+  claim never panics
+  claim result.vertex_count == vertex_count and result.triangles == triangles
+
+  var by_tile = List.filled(tile_count(vertex_count), List<Triangle>())
+  for i, corners in triangles {
+    invariant by_tile.size == vertex_count.ceil_div(tile_size)
+    invariant every tile, own in by_tile { own == touching(triangles, i, tile) }
+
+    (a, b, c) = (corners[0] / tile_size, corners[1] / tile_size, corners[2] / tile_size)
+    by_tile[a].push(corners)
+    if b != a { by_tile[b].push(corners) }
+    if c != a and c != b { by_tile[c].push(corners) }
+  }
+
+  var tiles = List<List<Batch>>()
+  for tile, own in by_tile {
+    invariant tiles.size == tile and every number, batches in tiles {
+      are_batches(
+        batches,
+        Tile { number, vertex_count, triangles: by_tile[number] },
+        by_tile[number].size.ceil_div(group_size),
+      )
+    }
+
+    proof touching_is_valid(triangles, triangles.size, vertex_count, tile)
+    tiles.push(in_batches(tile, own, proof_only(vertex_count)))
+  }
+
+  prove every number in 0..tiles.size {
+    Tile { number, vertex_count, triangles: by_tile[number] }.is_valid()
+  } by {
+    touching_is_valid(triangles, triangles.size, vertex_count, number)
+  }
+
+  Surface { tiles, vertex_count: proof_only(vertex_count), triangles: proof_only(triangles) }
 }
 
-fn in_batches(tile: Size, triangles: [Triangle]) -> List<Batch> {
+fn in_batches(tile: Size, triangles: [Triangle], vertex_count: ProofOnly<Size>) -> List<Batch> {
+  spec own = Tile { number: tile, vertex_count, triangles }
+  proved require own.is_valid()
+
+  claim never panics
+  claim are_batches(result, own, triangles.size.ceil_div(group_size))
+
   var batches = List<Batch>(), borrowed = Map<u32, Size>()
-  for members in triangles.chunks(group_size) {
+  for number in 0..triangles.size.ceil_div(group_size) {
+    invariant are_batches(batches, own, number)
+    invariant batches.size == 0 or are_places(borrowed, batches[batches.size - 1].lent)
+
     // A triangle borrows two corners at most.
     if batches.is_empty() or borrowed.size + 2 * group_size > max_borrowed {
-      batches.push(Batch {})
+      batches.push(Batch { first: proof_only(number) })
       borrowed.clear()
     }
 
-    batches[batches.size - 1].add_group(tile, members, edit borrowed)
+    prove are_batches(batches, own, number)
+    members = triangles.chunk_up_to(number, group_size)
+    batches[batches.size - 1].add_group(tile, members, edit borrowed, proof_only(own))
   }
 
   // A copy has no spare capacity.
@@ -68,28 +126,127 @@ fn in_batches(tile: Size, triangles: [Triangle]) -> List<Batch> {
 }
 
 // `borrowed` has the place of each vertex in the batch's loans.
-fn Batch.add_group(edit self, tile: Size, members: [Triangle], edit borrowed: Map<u32, Size>) {
-  // A short group is filled out with triangles that have no area.
+fn Batch.add_group(
+  edit self,
+  tile: Size,
+  members: [Triangle],
+  edit borrowed: Map<u32, Size>,
+  own: ProofOnly<Tile>,
+) {
+  spec start = group_size * (old self).end()
+  proved require own.is_valid(), own.number == tile, @is_of(own), are_places(borrowed, @lent)
+  proved require start < own.triangles.size, borrowed.size + 2 * group_size <= max_borrowed
+  proved require members == own.triangles[start..min(start + group_size, own.triangles.size)]
+
+  claim never panics
+  claim @is_of(own) and are_places(borrowed, @lent)
+  claim @first == old @first and @groups.size == old @groups.size + 1
+
+  // A short group is filled out with triangles whose areas go to sums that are never read.
   var group: Group = [[0; 3]; group_size], corners = Corners {}
-  for i in members.size..group_size { group[i] = [u16(4 * i); 3] }
+  for i in members.size..group_size {
+    invariant every j in members.size..i { is_padding(group[j]) }
+
+    group[i] = [u16(4 * (tile_size + i)); 3]
+  }
 
   for i, triangle in members {
-    for k, vertex in triangle {
-      if vertex / tile_size == tile {
-        group[i][k] = u16(4 * (vertex % tile_size))
-        corners.blocks |= u64(1) << (vertex % tile_size / block_size)
-      } else {
-        place = borrowed.get_or_insert(vertex, borrowed.size)
-        @loans.grow_to(place / loan_size + 1, [vertex; loan_size])
-        @loans[place / loan_size][place % loan_size] = vertex
-        group[i][k] = u16(4 * (tile_size + place))
-        corners.loans |= u64(1) << (place / loan_size)
-      }
+    invariant are_loans(@loans, @lent, own)
+      and are_places(borrowed, @lent)
+      and corners.are_in(own, @lent)
+    invariant (old @lent).is_prefix_of(@lent) and @lent.size <= old @lent.size + 2 * i
+    invariant every j in 0..i { are_slots(group[j], members[j], tile, @lent, corners) }
+    invariant every j in members.size..group_size { is_padding(group[j]) }
+
+    prove triangle == own.triangles[start + i]
+    spec (lent_before, corners_before) = (@lent, corners)
+    group[i] = slots_for(triangle, tile, edit corners, edit @loans, edit borrowed, edit @lent, own)
+    prove every j in 0..i { are_slots(group[j], members[j], tile, @lent, corners) } by {
+      slots_stay(group[j], members[j], tile, lent_before, corners_before, @lent, corners)
     }
+  }
+
+  prove is_group(group, corners, @end(), own, @lent)
+  prove every g in 0..@groups.size {
+    is_group(@groups[g], @corners[g], @first + g, own, @lent)
+  } by {
+    group_stays(@groups[g], @corners[g], @first + g, own, old @lent, @lent)
   }
 
   @groups.push(group)
   @corners.push(corners)
+}
+
+inline fn slots_for(
+  triangle: Triangle,
+  tile: Size,
+  edit corners: Corners,
+  edit loans: List<[u32; loan_size]>,
+  edit borrowed: Map<u32, Size>,
+  edit lent: ProofOnly<List<u32>>,
+  own: ProofOnly<Tile>,
+) -> [Slot; 3] {
+  proved require own.number == tile, own.has(triangle), lent.size + 2 <= max_borrowed
+  proved require are_loans(loans, lent, own), are_places(borrowed, lent), corners.are_in(own, lent)
+
+  claim never panics
+  claim are_loans(loans, lent, own) and are_places(borrowed, lent) and corners.are_in(own, lent)
+  claim (old lent).is_prefix_of(lent)
+    and lent.size <= old lent.size + 2
+    and corners.has_all(old corners)
+  claim are_slots(result, triangle, tile, lent, corners)
+
+  var slots: [Slot; 3] = [0; 3]
+  for k, vertex in triangle {
+    invariant are_loans(loans, lent, own)
+      and are_places(borrowed, lent)
+      and corners.are_in(own, lent)
+    invariant (old lent).is_prefix_of(lent) and corners.has_all(old corners)
+    invariant lent.size <= old lent.size + borrowed_by(triangle, k, tile)
+    invariant every j in 0..k { is_slot(slots[j], triangle[j], tile, lent, corners) }
+
+    if vertex / tile_size == tile {
+      slots[k] = u16(4 * (vertex % tile_size))
+      corners.blocks = with_bit(corners.blocks, vertex % tile_size / block_size)
+    } else {
+      place = lend(vertex, edit loans, edit borrowed, edit lent, own)
+      slots[k] = u16(4 * (tile_size + place))
+      corners.loans = with_bit(corners.loans, place / loan_size)
+    }
+  }
+
+  slots
+}
+
+// Returns a vertex's place in the loans, and adds it if it has none.
+inline fn lend(
+  vertex: u32,
+  edit loans: List<[u32; loan_size]>,
+  edit borrowed: Map<u32, Size>,
+  edit lent: ProofOnly<List<u32>>,
+  own: ProofOnly<Tile>,
+) -> Size {
+  proved require are_loans(loans, lent, own), are_places(borrowed, lent)
+  proved require vertex < own.vertex_count, lent.size < max_borrowed
+
+  claim never panics
+  claim are_loans(loans, lent, own) and are_places(borrowed, lent)
+  claim (old lent).is_prefix_of(lent) and lent.size <= old lent.size + 1
+  claim result < lent.size and lent[result] == vertex
+
+  place = borrowed.get_or_insert(vertex, borrowed.size)
+  loans.grow_to(place / loan_size + 1, [vertex; loan_size])
+  loans[place / loan_size][place % loan_size] = vertex
+  lent = proof_only(if place == lent.size { lent + [vertex] } else { lent })
+  place
+}
+
+inline fn with_bit(bits: u64, k: Size) -> u64 {
+  require k < 64
+
+  claim every j in 0..64 { has_bit(result, j) == (has_bit(bits, j) or j == k) }
+
+  bits | (u64(1) << k)
 }
 
 // The normals of a whole mesh.
