@@ -35,6 +35,11 @@ pub type Face {
   claim @normals.size == @positions.size
     and tiles.is_patch(@changed, @positions.size.ceil_div(block_size))
   claim is_at_rest_outside(@changed, @positions, @rig.neutral)
+  claim is_at_rest_outside(@changed, @normals, @rig.neutral_normals)
+  // The normals always belong to the positions.
+  claim every i, normal in @normals {
+    are_alike(normal, plain.normal(@positions, @rig.triangles, i))
+  }
 
 // What a blend did with the shapes that the sliders called for.
 pub data BlendCounts { added: Size, skipped: Size }
@@ -177,8 +182,9 @@ fn Face.deform(edit self, term_count: Size) {
   terms = @terms[..term_count]
   for tile, edit changed in @changed {
     invariant is_blend_of(terms, @rig, @positions, @changed, tile)
+    invariant is_at_rest_outside(@changed, @normals, @rig.neutral_normals)
 
-    spec (positions_before, changed_before) = (@positions, @changed)
+    spec (positions_before, normals_before, changed_before) = (@positions, @normals, @changed)
     move_tile(
       @rig,
       tile,
@@ -187,12 +193,20 @@ fn Face.deform(edit self, term_count: Size) {
       edit @positions.chunk_up_to(tile, tile_size),
       edit @normals.chunk_up_to(tile, tile_size),
     )
+    proof rests_in_tile(@rig, @normals, @changed, normals_before, changed_before, tile)
     proof moves_next_tile(terms, @rig, @positions, @changed, positions_before, changed_before, tile)
   }
 
   for tile, changed in @changed {
+    invariant are_refreshed(@rig, @positions, @normals, @changed, tile)
+
+    spec before = @normals
+    proof has_own_blocks(@changed, @normals.size, tile)
     @rig.surface.refresh(tile, changed, @positions, edit @normals.chunk_up_to(tile, tile_size))
+    proof refreshes_next_tile(@rig, @positions, @normals, before, @changed, tile)
   }
+
+  proof normals_belong(terms, @rig, @positions, @normals, @changed)
 }
 
 fn Face.deform_in_parallel(edit self, term_count: Size) {
@@ -207,8 +221,9 @@ fn Face.deform_in_parallel(edit self, term_count: Size) {
   rig = @rig.value
   parallel.each_index(changed.size, tile => {
     invariant is_blend_of(terms, rig, positions, changed, tile)
+    invariant is_at_rest_outside(changed, normals, rig.neutral_normals)
 
-    spec (positions_before, changed_before) = (positions, changed)
+    spec (positions_before, normals_before, changed_before) = (positions, normals, changed)
     move_tile(
       rig,
       tile,
@@ -217,12 +232,20 @@ fn Face.deform_in_parallel(edit self, term_count: Size) {
       edit positions.chunk_up_to(tile, tile_size),
       edit normals.chunk_up_to(tile, tile_size),
     )
+    proof rests_in_tile(rig, normals, changed, normals_before, changed_before, tile)
     proof moves_next_tile(terms, rig, positions, changed, positions_before, changed_before, tile)
   })
 
   parallel.each_index(changed.size, tile => {
+    invariant are_refreshed(rig, positions, normals, changed, tile)
+
+    spec before = normals
+    proof has_own_blocks(changed, normals.size, tile)
     rig.surface.refresh(tile, changed[tile], positions, edit normals.chunk_up_to(tile, tile_size))
+    proof refreshes_next_tile(rig, positions, normals, before, changed, tile)
   })
+
+  proof normals_belong(terms, rig, positions, normals, changed)
 }
 
 // Blends a tile's positions, and puts back the blocks that only the blend before it changed.
@@ -238,6 +261,7 @@ fn move_tile(
   proved require tiles.is_tile(tile, positions.size, rig.neutral.size)
 
   claim is_moved(terms, rig, tile, positions, changed, old positions, old changed)
+  claim is_put_back(rig, tile, normals, changed, old normals, old changed)
 
   before = replace(edit changed, rig.runs.blend(tile, terms, rig.neutral, edit positions))
   neutral = rig.neutral.chunk_up_to(tile, tile_size)

@@ -3,11 +3,13 @@
 // Each tile has its own copy of every triangle that touches it, in the mesh's order, so a vertex's
 // sum rounds just as it would in one pass over the whole mesh.
 
+import masks
 import vectors { Vec3, vec3 }
 import ./patches { Triangle, are_within }
-import ./tiles { Blocks, block_size, each_bit, each_block, tile_count, tile_size }
+import ./plain
+import ./tiles { Blocks, block_size, tile_count, tile_size, visit_first_block }
 
-part proofs/batches
+part proofs/batches, proofs/areas
 
 // A tile borrows the corners that lie in other tiles, in loans of this many vertices.
 const loan_size = 8
@@ -251,14 +253,31 @@ inline fn with_bit(bits: u64, k: Size) -> u64 {
 
 // The normals of a whole mesh.
 pub fn Surface.normals(self, positions: [Vec3<F32>]) -> List<Vec3<F32>> {
+  proved require positions.size == @vertex_count
+
+  claim never panics
+  claim result.size == positions.size
+  claim every i, normal in result { identical(normal, plain.normal(positions, @triangles, i)) }
+
   var normals = List.filled(positions.size, Vec3<F32>.zero())
   for tile in 0..@tiles.size {
+    invariant normals.size == positions.size and every i in 0..min(tile * tile_size, normals.size) {
+      identical(normals[i], plain.normal(positions, @triangles, i))
+    }
+
     edit part = normals.chunk_up_to(tile, tile_size)
-    every_block = u64.max_value() >> (64 - part.size.ceil_div(block_size))
-    @refresh(tile, every_block, positions, edit part)
+    @refresh(tile, every_block(part.size), positions, edit part)
   }
 
   normals
+}
+
+fn every_block(size: Size) -> Blocks {
+  require 0 < size <= tile_size
+
+  claim every k in 0..64 { has_bit(result, k) == (k * block_size < size) }
+
+  u64.max_value() >> (64 - size.ceil_div(block_size))
 }
 
 // Works out the normals of some of a tile's blocks, and leaves the others alone. `positions` is the
@@ -270,29 +289,89 @@ pub simd fn Surface.refresh(
   positions: [Vec3<F32>],
   edit normals: [Vec3<F32>],
 ) {
-  if blocks == 0 { return }
-  own = positions.chunk_up_to(tile, tile_size)
-  var points = [F32(0); table_size], sums = [F32(0); table_size], loaded: Blocks = 0
-  for batch in @tiles[tile] {
-    needed = batch.corners_around(blocks)
-    each_block(needed.blocks & ~loaded, own.size, (start, size) => {
-      load(edit points[4 * start..][..4 * size], own[start..][..size])
-    })
+  proved require positions.size == @vertex_count, tiles.is_tile(tile, normals.size, positions.size)
+  proved require tiles.are_blocks_of(blocks, normals.size)
 
-    loaded |= needed.blocks
-    batch.borrow(needed.loans, positions, edit points)
-    batch.add_areas(blocks, points, edit sums, normals)
+  claim never panics
+  claim never allocates
+  claim every i, normal in normals {
+    identical(
+      normal,
+      if has_bit(blocks, i / block_size) {
+        plain.normal(positions, @triangles, tile * tile_size + i)
+      } else {
+        (old normals)[i]
+      },
+    )
   }
 
-  each_block(blocks, normals.size, (start, size) => {
-    normalize(edit normals[start..][..size], sums[4 * start..][..4 * size])
-  })
+  if blocks == 0 { return }
+  own = positions.chunk_up_to(tile, tile_size)
+  spec triangles = touching(@triangles, @triangles.size, tile)
+  spec job = Job {
+    tile: Tile { number: tile, vertex_count: positions.size, triangles },
+    positions,
+    blocks,
+  }
+
+  prove are_batches(@tiles[tile], job.tile, triangles.size.ceil_div(group_size))
+
+  var points = [F32(0); table_size], sums = [F32(0); table_size], loaded: Blocks = 0
+  for i, batch in @tiles[tile] {
+    invariant job.is_summed(sums, group_size * groups_before(@tiles[tile], i))
+    invariant are_loaded(points, loaded, own)
+
+    needed = batch.corners_around(blocks, proof_only(job.tile))
+    missing = needed.blocks & ~loaded
+    prove every k in 0..64 {
+      has_bit(missing, k) == (has_bit(needed.blocks, k) and not has_bit(loaded, k))
+    }
+
+    load(edit points, missing, own)
+    loaded |= needed.blocks
+    prove are_loaded(points, loaded, own)
+
+    batch.borrow(needed.loans, positions, edit points, proof_only(job.tile))
+    prove are_loaded(points, loaded, own)
+    proof points_are_ready(job, batch, needed, loaded, points)
+    batch.add_areas(blocks, points, edit sums, normals, proof_only(job))
+  }
+
+  prove every i in 0..normals.size {
+    if has_bit(blocks, i / block_size) {
+      identical(
+        sum_in(sums, i),
+        plain.area_sum(positions, @triangles, @triangles.size, tile * tile_size + i),
+      )
+    }
+  } by {
+    others_add_nothing(positions, @triangles, @triangles.size, tile * tile_size + i)
+    padding_adds_nothing(
+      positions,
+      triangles,
+      group_size * triangles.size.ceil_div(group_size),
+      tile * tile_size + i,
+    )
+  }
+
+  normalize(edit normals, blocks, sums)
 }
 
 // The corners of every group that touches one of the blocks.
-inline fn Batch.corners_around(self, blocks: Blocks) -> Corners {
+inline fn Batch.corners_around(self, blocks: Blocks, tile: ProofOnly<Tile>) -> Corners {
+  proved require @is_of(tile)
+
+  claim result.are_in(tile, @lent)
+  claim every corners in @corners { corners.blocks & blocks == 0 or result.has_all(corners) }
+
   var found = Corners {}
-  for corners in @corners {
+  for i, corners in @corners {
+    invariant found.are_in(tile, @lent)
+    invariant every j in 0..i {
+      @corners[j].blocks & blocks == 0 or found.has_all(@corners[j])
+    }
+
+    prove is_group(@groups[i], corners, @first + i, tile, @lent)
     keep = if (corners.blocks & blocks) != 0 { u64.max_value() } else { 0 }
     found.blocks |= corners.blocks & keep
     found.loans |= corners.loans & keep
@@ -301,8 +380,49 @@ inline fn Batch.corners_around(self, blocks: Blocks) -> Corners {
   found
 }
 
-inline fn load(edit lanes: [F32], positions: [Vec3<F32>]) {
+// Copies the positions of some of a tile's blocks into the table.
+inline fn load(edit points: Table, blocks: Blocks, own: [Vec3<F32>]) {
+  proved require own.size <= tile_size, tiles.are_blocks_of(blocks, own.size)
+
+  claim never panics
+  claim every i, position in own {
+    identical(
+      point_in(points, i),
+      if has_bit(blocks, i / block_size) { position } else { point_in(old points, i) },
+    )
+  }
+
+  var left = blocks
+  while left != 0 {
+    invariant tiles.is_rest_of(left, blocks) and every i, position in own {
+      identical(
+        point_in(points, i),
+        if tiles.is_done(i, left, blocks) { position } else { point_in(old points, i) },
+      )
+    }
+
+    spec (before, first) = (points, masks.first_set_bit(left))
+    visit_first_block(left, own.size, (start, size) => {
+      load_block(edit points[4 * start..][..4 * size], own[start..][..size])
+    })
+
+    prove every i, position in own {
+      identical(
+        point_in(points, i),
+        if i / block_size == first { position } else { point_in(before, i) },
+      )
+    }
+
+    left = masks.clear_first_set_bit(left)
+  }
+}
+
+inline fn load_block(edit lanes: [F32], positions: [Vec3<F32>]) {
   require lanes.size == 4 * positions.size
+
+  claim every i, position in positions {
+    identical(position, vec3(lanes[4 * i], lanes[4 * i + 1], lanes[4 * i + 2]))
+  }
 
   for i, position in positions {
     lanes[4 * i] = position.x
@@ -313,14 +433,71 @@ inline fn load(edit lanes: [F32], positions: [Vec3<F32>]) {
 }
 
 // Copies the positions of some loans' vertices into the table.
-simd fn Batch.borrow(self, loans: u64, positions: [Vec3<F32>], edit points: Table) {
-  each_bit(loans, loan => {
-    edit lanes = points[4 * (tile_size + loan * loan_size)..][..4 * loan_size]
-    for i, vertex in @loans[loan] {
-      position = positions[vertex]
-      (lanes[4 * i], lanes[4 * i + 1], lanes[4 * i + 2]) = (position.x, position.y, position.z)
+simd fn Batch.borrow(
+  self,
+  loans: u64,
+  positions: [Vec3<F32>],
+  edit points: Table,
+  tile: ProofOnly<Tile>,
+) {
+  proved require are_loans(@loans, @lent, tile), positions.size == tile.vertex_count
+  proved require every k in 0..64 {
+    if has_bit(loans, k) { k < @loans.size }
+  }
+
+  claim never panics
+  claim every i in 0..tile_size { identical(point_in(points, i), point_in(old points, i)) }
+  claim every place, vertex in @lent {
+    if has_bit(loans, place / loan_size) {
+      identical(point_in(points, tile_size + place), plain.at(positions, vertex))
     }
-  })
+  }
+
+  var left = loans
+  while left != 0 {
+    invariant tiles.is_rest_of(left, loans)
+    invariant every i in 0..tile_size { identical(point_in(points, i), point_in(old points, i)) }
+    invariant every place, vertex in @lent {
+      if has_bit(loans, place / loan_size) and not has_bit(left, place / loan_size) {
+        identical(point_in(points, tile_size + place), plain.at(positions, vertex))
+      }
+    }
+
+    loan = masks.first_set_bit(left)
+    spec (before, first) = (points, tile_size + loan * loan_size)
+    load_loan(
+      edit points[4 * (tile_size + loan * loan_size)..][..4 * loan_size],
+      @loans[loan],
+      positions,
+    )
+    prove every i in 0..tile_size + max_borrowed {
+      identical(
+        point_in(points, i),
+        if first <= i < first + loan_size {
+          positions[@loans[loan][i - first]]
+        } else {
+          point_in(before, i)
+        },
+      )
+    }
+
+    left = masks.clear_first_set_bit(left)
+  }
+}
+
+inline fn load_loan(edit lanes: [F32], vertices: [u32; loan_size], positions: [Vec3<F32>]) {
+  require lanes.size == 4 * loan_size
+  proved require every vertex in vertices { vertex < positions.size }
+
+  claim never panics
+  claim every i, vertex in vertices {
+    identical(positions[vertex], vec3(lanes[4 * i], lanes[4 * i + 1], lanes[4 * i + 2]))
+  }
+
+  for i, vertex in vertices {
+    position = positions[vertex]
+    (lanes[4 * i], lanes[4 * i + 1], lanes[4 * i + 2]) = (position.x, position.y, position.z)
+  }
 }
 
 // Adds each triangle's normal to its corners' sums, at a length of twice the triangle's area.
@@ -331,33 +508,79 @@ simd fn Batch.add_areas(
   points: Table,
   edit sums: Table,
   normals: [Vec3<F32>],
+  job: ProofOnly<Job>,
 ) {
+  proved require job.blocks == blocks, @is_of(job.tile), job.is_ready(self, points)
+  proved require job.is_summed(sums, group_size * @first)
+
+  claim never panics
+  claim job.is_summed(sums, group_size * @end())
+
   var unfetched = blocks
   for i, group in @groups {
-    if (@corners[i].blocks & blocks) == 0 { continue }
+    invariant job.is_summed(sums, group_size * (@first + i))
+
+    if (@corners[i].blocks & blocks) == 0 {
+      proof skips_group(job, group, @corners[i], @first + i, @lent, sums, group_size)
+      continue
+    }
+
     @groups.prefetch(i + 4)
     if i % 2 == 0 { unfetched = tiles.prefetch_first(unfetched, normals) }
     for pair in 0..group_size / 2 {
-      (first, second) = (group[2 * pair], group[2 * pair + 1])
-      areas = area_normals(
-        pair_at(points, first[0], second[0]),
-        pair_at(points, first[1], second[1]),
-        pair_at(points, first[2], second[2]),
-      )
+      invariant job.is_summed(sums, group_size * (@first + i) + 2 * pair)
 
-      var low = [F32(0); 4], high = [F32(0); 4]
-      for k in 0..4 { low[k] = areas[k] }
-      for k in 0..4 { high[k] = areas[4 + k] }
-      for slot in first { add(edit sums, slot, low) }
-      for slot in second { add(edit sums, slot, high) }
+      spec number = group_size * (@first + i) + 2 * pair
+      (first, second) = (group[2 * pair], group[2 * pair + 1])
+      prove job.stands_for(number, first, points) and job.stands_for(number + 1, second, points)
+      (low, high) = areas_of(first, second, points)
+
+      spec before = sums
+      add_to_corners(edit sums, first, low)
+      proof adds_triangle(job, number, first, points, before, sums)
+      spec between = sums
+      add_to_corners(edit sums, second, high)
+      proof adds_triangle(job, number + 1, second, points, between, sums)
     }
   }
+}
+
+inline fn areas_of(first: [Slot; 3], second: [Slot; 3], points: Table) -> ([F32; 4], [F32; 4]) {
+  proved require are_aligned(first), are_aligned(second)
+
+  claim identical(vector_of(result.0), area_in(points, first))
+  claim identical(vector_of(result.1), area_in(points, second))
+
+  areas = area_normals(
+    pair_at(points, first[0], second[0]),
+    pair_at(points, first[1], second[1]),
+    pair_at(points, first[2], second[2]),
+  )
+
+  var low = [F32(0); 4], high = [F32(0); 4]
+  for k in 0..4 { low[k] = areas[k] }
+  for k in 0..4 { high[k] = areas[4 + k] }
+  (low, high)
+}
+
+inline fn add_to_corners(edit sums: Table, slots: [Slot; 3], area: [F32; 4]) {
+  proved require are_aligned(slots)
+
+  claim has_area(sums, old sums, slots, vector_of(area))
+
+  add(edit sums, slots[0], area)
+  add(edit sums, slots[1], area)
+  add(edit sums, slots[2], area)
 }
 
 // The lanes of two vertices, so that two triangles are worked on at once.
 type Pair = [F32; 8]
 
 inline fn pair_at(points: Table, first: Slot, second: Slot) -> Pair {
+  claim every k in 0..8 {
+    identical(result[k], if k < 4 { points[first + k] } else { points[second + k - 4] })
+  }
+
   var pair = [F32(0); 8]
   for k in 0..4 { pair[k] = points[Int(first) + k] }
   for k in 0..4 { pair[4 + k] = points[Int(second) + k] }
@@ -366,6 +589,14 @@ inline fn pair_at(points: Table, first: Slot, second: Slot) -> Pair {
 
 // Computes (b - a) x (c - a). The lanes are z, x and y, which takes the fewest shuffles.
 inline fn area_normals(a: Pair, b: Pair, c: Pair) -> Pair {
+  claim every half in 0..2 {
+    (origin, k) = (half_of(a, half), 4 * half)
+    identical(
+      vec3(result[k + 1], result[k + 2], result[k]),
+      (half_of(b, half) - origin).cross(half_of(c, half) - origin),
+    )
+  }
+
   var u = [F32(0); 8], v = [F32(0); 8], areas = [F32(0); 8]
   for k in 0..8 { u[k] = b[k] - a[k] }
   for k in 0..8 { v[k] = c[k] - a[k] }
@@ -381,13 +612,62 @@ inline fn rotated(pair: Pair) -> Pair {
 }
 
 inline fn add(edit sums: Table, slot: Slot, area: [F32; 4]) {
+  proved require slot % 4 == 0
+
+  claim every i in 0..tile_size {
+    identical(
+      sum_in(sums, i),
+      if slot == 4 * i { sum_in(old sums, i) + vector_of(area) } else { sum_in(old sums, i) },
+    )
+  }
+
   var total = [F32(0); 4]
   for k in 0..4 { total[k] = sums[Int(slot) + k] + area[k] }
   for k in 0..4 { sums[Int(slot) + k] = total[k] }
 }
 
-inline fn normalize(edit normals: [Vec3<F32>], sums: [F32]) {
+inline fn normalize(edit normals: [Vec3<F32>], blocks: Blocks, sums: Table) {
+  proved require normals.size <= tile_size, tiles.are_blocks_of(blocks, normals.size)
+
+  claim never panics
+  claim every i, normal in normals {
+    identical(
+      normal,
+      if has_bit(blocks, i / block_size) { plain.unit(sum_in(sums, i)) } else { (old normals)[i] },
+    )
+  }
+
+  var left = blocks
+  while left != 0 {
+    invariant tiles.is_rest_of(left, blocks) and every i, normal in normals {
+      identical(
+        normal,
+        if tiles.is_done(i, left, blocks) { plain.unit(sum_in(sums, i)) } else { (old normals)[i] },
+      )
+    }
+
+    spec (before, first) = (normals, masks.first_set_bit(left))
+    visit_first_block(left, normals.size, (start, size) => {
+      normalize_block(edit normals[start..][..size], sums[4 * start..][..4 * size])
+    })
+
+    prove every i, normal in normals {
+      identical(
+        normal,
+        if i / block_size == first { plain.unit(sum_in(sums, i)) } else { before[i] },
+      )
+    }
+
+    left = masks.clear_first_set_bit(left)
+  }
+}
+
+inline fn normalize_block(edit normals: [Vec3<F32>], sums: [F32]) {
   require sums.size == 4 * normals.size
+
+  claim every k, normal in normals {
+    identical(normal, plain.unit(vec3(sums[4 * k + 1], sums[4 * k + 2], sums[4 * k])))
+  }
 
   for k in 0..normals.size {
     normals[k] = direction(vec3(sums[4 * k + 1], sums[4 * k + 2], sums[4 * k]))
@@ -397,6 +677,8 @@ inline fn normalize(edit normals: [Vec3<F32>], sums: [F32]) {
 // Unlike Vec3.normalize, this scales the vector before it squares it. An area's square would
 // overflow or vanish on a mesh in very small or very large units.
 inline fn direction(vector: Vec3<F32>) -> Vec3<F32> {
+  claim identical(result, plain.unit(vector))
+
   size = vector.x.abs() + vector.y.abs() + vector.z.abs()
   scaled = vector.scale(1.0 / size)
   unit = scaled.scale(1.0 / scaled.length())

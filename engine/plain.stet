@@ -3,7 +3,10 @@
 import vectors { Vec3 }
 import ./floats { is_alike }
 import ./parts { Term }
+import ./patches { Triangle }
 import ./tiles { Blocks }
+
+part proofs/plain
 
 // An offset for every vertex, and the blocks whose positions or normals those may change.
 pub spec data Shape { offsets: List<Vec3<F32>>, patch: List<Blocks> }
@@ -56,4 +59,44 @@ pub spec fn terms_of(weights: [F32], n: Int) -> [Term] {
   } else {
     earlier + [Term { shape: n - 1, weight: weights[n - 1] }]
   }
+}
+
+// The mean direction of a vertex's triangles, weighted by their areas.
+pub spec fn normal(mesh: [Vec3<F32>], triangles: [Triangle], vertex: Int) -> Vec3<F32> {
+  unit(area_sum(mesh, triangles, triangles.size, vertex))
+}
+
+// Adds up the area normals of those of the first `n` triangles that have a corner at the vertex.
+pub spec fn area_sum(mesh: [Vec3<F32>], triangles: [Triangle], n: Int, vertex: Int) -> Vec3<F32> {
+  if n <= 0 { return Vec3.zero() }
+  earlier = area_sum(mesh, triangles, n - 1, vertex)
+  corners = triangles.get(n - 1) else return earlier
+  with_area(
+    earlier,
+    area(mesh, corners),
+    corners[0] == vertex,
+    corners[1] == vertex,
+    corners[2] == vertex,
+  )
+}
+
+// Adds an area to a sum, once for each of the triangle's corners that's at the sum's vertex.
+pub spec fn with_area(sum: Vec3<F32>, area: Vec3<F32>, a: Bool, b: Bool, c: Bool) -> Vec3<F32> {
+  first = if a { sum + area } else { sum }
+  second = if b { first + area } else { first }
+  if c { second + area } else { second }
+}
+
+pub spec fn area(mesh: [Vec3<F32>], corners: Triangle) -> Vec3<F32> {
+  origin = at(mesh, corners[0])
+  (at(mesh, corners[1]) - origin).cross(at(mesh, corners[2]) - origin)
+}
+
+pub spec fn unit(sum: Vec3<F32>) -> Vec3<F32> {
+  opaque
+
+  size = sum.x.abs() + sum.y.abs() + sum.z.abs()
+  if not size >= F32.smallest_normal() { return Vec3.zero() }
+  scaled = sum.scale(1.0 / size)
+  scaled.scale(1.0 / scaled.length())
 }

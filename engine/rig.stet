@@ -37,6 +37,9 @@ pub type Rig {
   claim are_in_range(@neutral) and @runs.vertex_count == @neutral.size
   claim @neutral_normals.size == @neutral.size and not @extent < 0.0
   claim @neighbors.links.size == @neutral.size.ceil_div(tiles.block_size)
+  claim every i, normal in @neutral_normals {
+    identical(normal, plain.normal(@neutral, @triangles, i))
+  }
   claim @surface.vertex_count == @neutral.size and @surface.triangles == @triangles
   claim @neighbors.triangles == @triangles and patches.are_within(@triangles, @neutral.size)
   claim every i, shape in @runs.shapes {

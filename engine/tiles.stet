@@ -12,17 +12,6 @@ pub type Blocks = u64
 
 pub fn tile_count(vertex_count: Size) -> Size { vertex_count.ceil_div(tile_size) }
 
-// Calls `visit` with the position of each bit that's set, in rising order.
-pub inline fn each_bit(bits: u64, visit: fn(masks.Lane64)) {
-  var left = bits
-  while left != 0 {
-    invariant is_rest_of(left, bits)
-
-    visit(masks.first_set_bit(left))
-    left = masks.clear_first_set_bit(left)
-  }
-}
-
 // Calls `visit` with the first vertex and the size of some blocks of a tile that has `size`
 // vertices. If a proof needs to say which blocks are left, write this loop out.
 pub inline fn each_block(blocks: Blocks, size: Size, visit: fn(Size, Size)) {

@@ -122,3 +122,150 @@ proof fn stays_put(rig: Rig, terms: [Term], vertex: Int, corner: Int) {
   floats.zero_adds_nothing(before.y, offset.y, term.weight)
   floats.zero_adds_nothing(before.z, offset.z, term.weight)
 }
+
+// What `move_tile` does to one tile's normals.
+spec fn is_put_back(
+  rig: Rig,
+  tile: Int,
+  normals: [Vec3<F32>],
+  changed: Blocks,
+  old_normals: [Vec3<F32>],
+  old_changed: Blocks,
+) -> Bool {
+  normals.size == old_normals.size and every i, normal in normals {
+    is_stale = has_bit(old_changed, i / block_size) and not has_bit(changed, i / block_size)
+    identical(
+      normal,
+      if is_stale { plain.at(rig.neutral_normals, tile * tile_size + i) } else { old_normals[i] },
+    )
+  }
+}
+
+proof fn rests_in_tile(
+  rig: Rig,
+  normals: [Vec3<F32>],
+  changed: [Blocks],
+  old_normals: [Vec3<F32>],
+  old_changed: [Blocks],
+  tile: Int,
+) {
+  spec (start, end) = (tile * tile_size, min((tile + 1) * tile_size, normals.size))
+
+  require is_at_rest_outside(old_changed, old_normals, rig.neutral_normals)
+  require 0 <= tile < changed.size == old_changed.size, start < normals.size == old_normals.size
+  require every t in 0..changed.size { t == tile or changed[t] == old_changed[t] }
+  require every i in 0..normals.size { start <= i < end or identical(normals[i], old_normals[i]) }
+  require is_put_back(
+    rig,
+    tile,
+    normals[start..end],
+    changed[tile],
+    old_normals[start..end],
+    old_changed[tile],
+  )
+
+  claim is_at_rest_outside(changed, normals, rig.neutral_normals)
+
+  prove every i in start..end {
+    has_vertex(changed, i) or identical(normals[i], rig.neutral_normals[i])
+  } by {
+    prove identical(normals[start..end][i - start], normals[i])
+    prove has_vertex(changed, i) == has_bit(changed[tile], (i - start) / block_size)
+    prove has_vertex(old_changed, i) == has_bit(old_changed[tile], (i - start) / block_size)
+  }
+}
+
+proof fn has_own_blocks(changed: [Blocks], vertex_count: Int, tile: Int) {
+  require tiles.is_patch(changed, vertex_count.ceil_div(block_size)), 0 <= tile < changed.size
+
+  claim tiles.are_blocks_of(changed[tile], min(tile_size, vertex_count - tile * tile_size))
+
+  prove every k in 0..64 {
+    has_bit(changed[tile], k) == tiles.has_block(changed, 64 * tile + k)
+  }
+}
+
+// Whether the changed blocks of the first few tiles have had their normals worked out.
+spec fn are_refreshed(
+  rig: Rig,
+  positions: [Vec3<F32>],
+  normals: [Vec3<F32>],
+  changed: [Blocks],
+  count: Int,
+) -> Bool {
+  is_at_rest_outside(changed, normals, rig.neutral_normals)
+    and every i in 0..min(count * tile_size, normals.size) {
+      if has_vertex(changed, i) {
+        identical(normals[i], plain.normal(positions, rig.triangles, i))
+      }
+    }
+}
+
+proof fn refreshes_next_tile(
+  rig: Rig,
+  positions: [Vec3<F32>],
+  normals: [Vec3<F32>],
+  before: [Vec3<F32>],
+  changed: [Blocks],
+  tile: Int,
+) {
+  spec (start, end) = (tile * tile_size, min((tile + 1) * tile_size, normals.size))
+
+  require are_refreshed(rig, positions, before, changed, tile)
+  require 0 <= tile < changed.size, start < normals.size == before.size
+  require every i in 0..normals.size { start <= i < end or identical(normals[i], before[i]) }
+  require every i, normal in normals[start..end] {
+    identical(
+      normal,
+      if has_bit(changed[tile], i / block_size) {
+        plain.normal(positions, rig.triangles, start + i)
+      } else {
+        before[start + i]
+      },
+    )
+  }
+
+  claim are_refreshed(rig, positions, normals, changed, tile + 1)
+
+  prove every i in start..end {
+    identical(
+      normals[i],
+      if has_vertex(changed, i) { plain.normal(positions, rig.triangles, i) } else { before[i] },
+    )
+  } by {
+    prove identical(normals[start..end][i - start], normals[i])
+    prove has_vertex(changed, i) == has_bit(changed[tile], (i - start) / block_size)
+  }
+}
+
+// Outside the changed blocks, no corner of a vertex's triangles has moved, so its neutral normal is
+// still right.
+proof fn normals_belong(
+  terms: [Term],
+  rig: Rig,
+  positions: [Vec3<F32>],
+  normals: [Vec3<F32>],
+  changed: [Blocks],
+) {
+  require rig.runs.has_terms(terms), is_blend_of(terms, rig, positions, changed, changed.size)
+  require are_refreshed(rig, positions, normals, changed, changed.size)
+
+  claim every i, normal in normals {
+    are_alike(normal, plain.normal(positions, rig.triangles, i))
+  } by {
+    if not has_vertex(changed, i) {
+      prove not runs.is_touched(rig.runs.shapes, terms, i / block_size)
+      prove every corners in rig.triangles {
+        every corner in corners {
+          if corners[0] == i or corners[1] == i or corners[2] == i {
+            are_alike(rig.neutral[corner], positions[corner])
+          }
+        }
+      } by {
+        stays_put(rig, terms, corner, i)
+      }
+
+      plain.same_corners_give_same_normal(rig.neutral, positions, rig.triangles, i)
+    }
+  }
+}

@@ -1,0 +1,91 @@
+part of plain
+
+// A normal only depends on the corners of its own triangles, and not on the signs of their zeros.
+pub proof fn same_corners_give_same_normal(
+  a: [Vec3<F32>],
+  b: [Vec3<F32>],
+  triangles: [Triangle],
+  vertex: Int,
+) {
+  require agree_around(a, b, triangles, vertex)
+
+  claim are_alike(normal(a, triangles, vertex), normal(b, triangles, vertex))
+
+  alike_area_sums(a, b, triangles, triangles.size, vertex)
+  alike_units(
+    area_sum(a, triangles, triangles.size, vertex),
+    area_sum(b, triangles, triangles.size, vertex),
+  )
+}
+
+pub spec fn agree_around(
+  a: [Vec3<F32>],
+  b: [Vec3<F32>],
+  triangles: [Triangle],
+  vertex: Int,
+) -> Bool {
+  every corners in triangles {
+    if corners[0] == vertex or corners[1] == vertex or corners[2] == vertex {
+      every corner in corners { are_alike(at(a, corner), at(b, corner)) }
+    }
+  }
+}
+
+proof fn alike_area_sums(
+  a: [Vec3<F32>],
+  b: [Vec3<F32>],
+  triangles: [Triangle],
+  n: Int,
+  vertex: Int,
+) {
+  require agree_around(a, b, triangles, vertex), 0 <= n <= triangles.size
+  decreases n
+
+  claim are_alike(area_sum(a, triangles, n, vertex), area_sum(b, triangles, n, vertex))
+
+  if n == 0 { return }
+  alike_area_sums(a, b, triangles, n - 1, vertex)
+  corners = triangles[n - 1]
+  if corners[0] != vertex and corners[1] != vertex and corners[2] != vertex { return }
+  alike_vectors(at(a, corners[1]), at(b, corners[1]), at(a, corners[0]), at(b, corners[0]))
+  alike_vectors(at(a, corners[2]), at(b, corners[2]), at(a, corners[0]), at(b, corners[0]))
+  alike_crosses(
+    at(a, corners[1]) - at(a, corners[0]),
+    at(b, corners[1]) - at(b, corners[0]),
+    at(a, corners[2]) - at(a, corners[0]),
+    at(b, corners[2]) - at(b, corners[0]),
+  )
+  (x, y) = (area_sum(a, triangles, n - 1, vertex), area_sum(b, triangles, n - 1, vertex))
+  (u, v) = (area(a, corners), area(b, corners))
+  alike_vectors(x, y, u, v)
+  alike_vectors(x + u, y + v, u, v)
+  alike_vectors(x + u + u, y + v + v, u, v)
+}
+
+proof fn alike_vectors(a: Vec3<F32>, b: Vec3<F32>, u: Vec3<F32>, v: Vec3<F32>) {
+  require are_alike(a, b), are_alike(u, v)
+
+  claim are_alike(a + u, b + v) and are_alike(a - u, b - v)
+}
+
+proof fn alike_crosses(a: Vec3<F32>, b: Vec3<F32>, u: Vec3<F32>, v: Vec3<F32>) {
+  require are_alike(a, b), are_alike(u, v)
+
+  claim are_alike(a.cross(u), b.cross(v))
+}
+
+proof fn alike_units(a: Vec3<F32>, b: Vec3<F32>) {
+  require are_alike(a, b)
+
+  claim are_alike(unit(a), unit(b))
+
+  size = a.x.abs() + a.y.abs() + a.z.abs()
+  prove identical(size, b.x.abs() + b.y.abs() + b.z.abs())
+  (u, v) = (a.scale(1.0 / size), b.scale(1.0 / size))
+  prove are_alike(u, v)
+  prove identical(u.x * u.x, v.x * v.x)
+    and identical(u.y * u.y, v.y * v.y)
+    and identical(u.z * u.z, v.z * v.z)
+  prove identical(u.length(), v.length())
+  prove are_alike(u.scale(1.0 / u.length()), v.scale(1.0 / u.length()))
+}
