@@ -5,6 +5,8 @@
 
 pub module
 
+must only panic explicitly
+
 import ./engine/face
 import ./engine/patches
 import ./engine/rig

@@ -58,6 +58,10 @@ PoseError is Shown {
 
 // Makes a face with every slider at zero.
 pub fn Face.new(rig: Frozen<Rig>) -> Face {
+  claim never panics
+  claim identical(result.rig, rig) and result.values.all(value => value == 0.0)
+  claim identical(result.positions, rig.neutral)
+
   Face {
     rig,
     values: List.filled(rig.slider_count(), F32(0)),
@@ -71,10 +75,15 @@ pub fn Face.new(rig: Frozen<Rig>) -> Face {
 }
 
 // Where a slider stands, or none if the rig has no such slider.
-pub fn Face.get(self, slider: Slider) -> F32? { @values.get(slider.index) }
+pub fn Face.get(self, slider: Slider) -> F32? {
+  claim never panics
+
+  @values.get(slider.index)
+}
 
 // Moves a slider to a value from 0 to 1. The mesh follows at the next `blend`.
 pub fn Face.set(edit self, slider: Slider, value: F32) fails PoseError {
+  claim never panics
   claim succeeds == ((old self).get(slider) is not none and 0.0 <= value <= 1.0)
   claim if succeeds { identical(@get(slider), some(value)) } else { identical(self, old self) }
   claim every other: Slider {
@@ -93,6 +102,8 @@ pub fn Face.set(edit self, slider: Slider, value: F32) fails PoseError {
 //
 // A large mesh is shared among the cores that are idle, which doesn't change the result.
 pub fn Face.blend(edit self, allowance: F32 = 0.0) -> ignorable BlendCounts fails PoseError {
+  claim never panics
+  claim terminates
   claim if succeeds {
     @matches_plain_blending() and @skipped_within(allowance, result)
   }
@@ -111,6 +122,8 @@ pub fn Face.blend(edit self, allowance: F32 = 0.0) -> ignorable BlendCounts fail
 // Gives the same result as `blend`, for a caller that mustn't start threads or touch the heap.
 pub fn Face.blend_on_one_core(edit self, allowance: F32 = 0.0) -> ignorable BlendCounts
     fails PoseError {
+  claim never panics
+  claim terminates
   claim if succeeds {
     @matches_plain_blending() and @skipped_within(allowance, result)
   }
@@ -177,6 +190,7 @@ fn Face.relax(edit self) {
 fn Face.deform(edit self, term_count: Size) {
   proved require term_count <= @terms.size, @rig.runs.has_terms(@terms[..term_count])
 
+  claim never panics
   claim is_blend_of(@terms[..term_count], @rig, @positions, @changed, @changed.size)
 
   terms = @terms[..term_count]
@@ -185,6 +199,7 @@ fn Face.deform(edit self, term_count: Size) {
     invariant is_at_rest_outside(@changed, @normals, @rig.neutral_normals)
 
     spec (positions_before, normals_before, changed_before) = (@positions, @normals, @changed)
+    proof has_own_blocks(@changed, @positions.size, tile)
     move_tile(
       @rig,
       tile,
@@ -212,6 +227,7 @@ fn Face.deform(edit self, term_count: Size) {
 fn Face.deform_in_parallel(edit self, term_count: Size) {
   proved require term_count <= @terms.size, @rig.runs.has_terms(@terms[..term_count])
 
+  claim never panics
   claim is_blend_of(@terms[..term_count], @rig, @positions, @changed, @changed.size)
 
   edit positions = @positions[..]
@@ -224,6 +240,7 @@ fn Face.deform_in_parallel(edit self, term_count: Size) {
     invariant is_at_rest_outside(changed, normals, rig.neutral_normals)
 
     spec (positions_before, normals_before, changed_before) = (positions, normals, changed)
+    proof has_own_blocks(changed, positions.size, tile)
     move_tile(
       rig,
       tile,
@@ -259,7 +276,9 @@ fn move_tile(
 ) {
   proved require rig.runs.has_terms(terms), normals.size == positions.size
   proved require tiles.is_tile(tile, positions.size, rig.neutral.size)
+  proved require tiles.are_blocks_of(changed, positions.size)
 
+  claim never panics
   claim is_moved(terms, rig, tile, positions, changed, old positions, old changed)
   claim is_put_back(rig, tile, normals, changed, old normals, old changed)
 
@@ -277,7 +296,9 @@ fn move_tile(
 
 inline fn copy_blocks(blocks: Blocks, edit to: [Vec3<F32>], from: [Vec3<F32>]) {
   require to.size == from.size, to.size <= tile_size
+  proved require tiles.are_blocks_of(blocks, to.size)
 
+  claim never panics
   claim every i, vertex in to {
     identical(vertex, if has_bit(blocks, i / block_size) { from[i] } else { (old to)[i] })
   }

@@ -193,6 +193,8 @@ inline fn write(edit streams: List<u32>, at: Size, used: Shift, words: [u32; row
 
 // The row that was packed when `end` was `at`.
 pub inline fn Streams.unpack(self, at: Size, format: Format) -> Row {
+  proved require any row in @packed { row.at == at }
+
   claim every row in @packed {
     if row.at == at and row.format == format { identical(result, row.numbers) }
   }
@@ -220,6 +222,8 @@ inline fn unpack(words: [u32], at: Size, format: Format) -> Row {
 
 // Asks for the memory that's `ahead` words further along each stream than `at`.
 pub inline fn Streams.prefetch(self, at: Int, ahead: u8) {
+  proved require at <= 1 << 60
+
   @words.prefetch(at + Int(ahead) * row_size)
 }
 

@@ -64,6 +64,8 @@ pub fn Parts.new(tile_count: Size) -> Parts {
 }
 
 pub inline fn Parts.place_of(self, shape: Size, tile: Size) -> Int {
+  proved require @place(shape, tile) < @list.size
+
   1 + shape * @tile_count + tile
 }
 

@@ -77,6 +77,8 @@ RigError is Shown {
 
 // The triangles are only used for normals, so pass none if you only want positions.
 pub fn Rig.new(neutral: [Vec3<F32>], triangles: [Triangle]) -> Rig fails RigError {
+  claim never panics
+  claim terminates
   claim succeeds
     == (are_in_range(neutral) and every corners in triangles {
       every corner in corners { corner < neutral.size }
@@ -108,6 +110,7 @@ pub fn Rig.new(neutral: [Vec3<F32>], triangles: [Triangle]) -> Rig fails RigErro
 // Adds a slider. `sculpt` is the whole mesh as it looks with that slider at 1.
 pub fn Rig.add_slider(edit self, name: Str, sculpt: [Vec3<F32>]) -> Slider fails RigError {
   claim never panics except [packing_lost_bits]
+  claim terminates
   claim succeeds == ((old self).slider(name) is none and (old self).accepts(sculpt))
   claim if fails { identical(self, old self) }
   claim if succeeds {
@@ -137,6 +140,7 @@ pub fn Rig.add_in_between(edit self, slider: Slider, at: F32, sculpt: [Vec3<F32>
   spec is_free = 0.0 < at < 1.0 and not has_pose((old @drivers).list, slider.index, at)
 
   claim never panics except [packing_lost_bits]
+  claim terminates
   claim succeeds == (slider.index < @slider_count() and is_free and @accepts(sculpt))
   claim if fails { identical(self, old self) }
   claim if succeeds {
@@ -162,6 +166,7 @@ pub fn Rig.add_corrective(edit self, a: Slider, b: Slider, sculpt: [Vec3<F32>]) 
   spec is_free = a != b and not (old @drivers).list.has(pair)
 
   claim never panics except [packing_lost_bits]
+  claim terminates
   claim succeeds == (max(a.index, b.index) < @slider_count() and is_free and @accepts(sculpt))
   claim if fails { identical(self, old self) }
   claim if succeeds { @has_one_more(old self) and @newest() == pair }
@@ -184,7 +189,11 @@ pub fn Rig.add_corrective(edit self, a: Slider, b: Slider, sculpt: [Vec3<F32>]) 
   @runs.store(@neutral, sculpt, undone, @neighbors)
 }
 
-pub fn Rig.slider(self, name: Str) -> Slider? { @sliders.get(name) }
+pub fn Rig.slider(self, name: Str) -> Slider? {
+  claim never panics
+
+  @sliders.get(name)
+}
 
 pub fn Rig.slider_count(self) -> Size { @sliders.size }
 
@@ -196,10 +205,7 @@ fn Rig.undoing(self, slider: Size) -> Term {
   claim result.shape < @drivers.list.size and @drivers.list[result.shape].is_pose(slider, 1.0)
   claim result.weight == -1.0
 
-  Term {
-    shape: @drivers.shape_at(slider, 1.0) else panic("every slider has a shape at 1"),
-    weight: -1.0,
-  }
+  Term { shape: @drivers.shape_at(slider, 1.0) else never, weight: -1.0 }
 }
 
 fn Rig.check_sculpt(self, sculpt: [Vec3<F32>]) fails RigError {

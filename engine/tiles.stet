@@ -15,6 +15,8 @@ pub fn tile_count(vertex_count: Size) -> Size { vertex_count.ceil_div(tile_size)
 // Calls `visit` with the first vertex and the size of some blocks of a tile that has `size`
 // vertices. If a proof needs to say which blocks are left, write this loop out.
 pub inline fn each_block(blocks: Blocks, size: Size, visit: fn(Size, Size)) {
+  proved require are_blocks_of(blocks, size)
+
   var left = blocks
   while left != 0 {
     invariant is_rest_of(left, blocks)
@@ -26,6 +28,8 @@ pub inline fn each_block(blocks: Blocks, size: Size, visit: fn(Size, Size)) {
 
 // There are two calls so that the usual one is compiled for a whole block.
 pub inline fn visit_first_block(blocks: Blocks, size: Size, visit: fn(Size, Size)) {
+  proved require blocks != 0, are_blocks_of(blocks, size)
+
   start = masks.first_set_bit(blocks) * block_size
   if start + block_size <= size { visit(start, block_size) } else { visit(start, size - start) }
 }
