@@ -1,6 +1,7 @@
 // Rules that take more than one call to state.
 
 import ./blendshapes { Face, Slider }
+import ./engine/face { same_positions_give_same_normals }
 
 // Any order of setting different sliders can be reached by swapping neighbors, and each swap leaves
 // the whole face just as it would have been.
@@ -16,4 +17,51 @@ pub fn sets_can_be_swapped(face: Face, a: Slider, x: F32, b: Slider, y: F32) -> 
   backward.set(b, y)
   backward.set(a, x)
   proof_only(identical(forward, backward))
+}
+
+// A blend depends on nothing but the rig, the sliders and the allowance. So earlier poses and
+// blends leave no trace, and it doesn't matter which of the two calls is used.
+pub fn only_the_pose_matters(a: Face, b: Face, allowance: F32) -> ProofOnly<Bool> {
+  require allowance >= 0.0
+  proved require a.is_posed_like(b)
+
+  claim succeeds and result
+
+  var first = copy a, again = copy b, on_one_core = copy b
+  counts = first.blend(allowance)
+  (counts_again, counts_on_one_core) =
+    (again.blend(allowance), on_one_core.blend_on_one_core(allowance))
+  proof same_positions_give_same_normals(first, again)
+  proof same_positions_give_same_normals(first, on_one_core)
+  proof_only(
+    first.looks_like(again)
+      and counts == counts_again
+      and first.looks_like(on_one_core)
+      and counts == counts_on_one_core
+  )
+}
+
+// Swapping two sets leaves the same pose even with a blend between them, so by the rule above the
+// next blend is the same too.
+pub fn sets_can_be_swapped_around_a_blend(
+  face: Face,
+  a: Slider,
+  x: F32,
+  b: Slider,
+  y: F32,
+  allowance: F32,
+) -> ProofOnly<Bool> {
+  require a != b, face.get(a) is not none, face.get(b) is not none
+  require 0.0 <= x <= 1.0, 0.0 <= y <= 1.0, allowance >= 0.0
+
+  claim succeeds and result
+
+  var forward = copy face, backward = copy face
+  forward.set(a, x)
+  forward.blend(allowance)
+  forward.set(b, y)
+  backward.set(b, y)
+  backward.blend(allowance)
+  backward.set(a, x)
+  proof_only(forward.is_posed_like(backward))
 }

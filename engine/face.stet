@@ -36,6 +36,8 @@ pub type Face {
     and tiles.is_patch(@changed, @positions.size.ceil_div(block_size))
   claim is_at_rest_outside(@changed, @positions, @rig.neutral)
   claim is_at_rest_outside(@changed, @normals, @rig.neutral_normals)
+  // No pose makes a position NaN or infinite.
+  claim plain.is_within(@positions, plain.farthest)
   // The normals always belong to the positions.
   claim every i, normal in @normals {
     are_alike(normal, plain.normal(@positions, @rig.triangles, i))
@@ -60,7 +62,7 @@ PoseError is Shown {
 pub fn Face.new(rig: Frozen<Rig>) -> Face {
   claim never panics
   claim identical(result.rig, rig) and result.values.all(value => value == 0.0)
-  claim identical(result.positions, rig.neutral)
+  claim result.looks_new()
 
   Face {
     rig,
@@ -108,7 +110,7 @@ pub fn Face.blend(edit self, allowance: F32 = 0.0) -> ignorable BlendCounts fail
     @matches_plain_blending() and @skipped_within(allowance, result)
   }
 
-  claim if succeeds and @values.all(value => value == 0.0) { identical(@positions, @rig.neutral) }
+  claim if succeeds and @values.all(value => value == 0.0) { @looks_new() }
   claim succeeds == (allowance >= 0.0)
   claim if fails { identical(self, old self) }
   claim identical(@values, old @values) and identical(@rig, old @rig)
@@ -128,7 +130,7 @@ pub fn Face.blend_on_one_core(edit self, allowance: F32 = 0.0) -> ignorable Blen
     @matches_plain_blending() and @skipped_within(allowance, result)
   }
 
-  claim if succeeds and @values.all(value => value == 0.0) { identical(@positions, @rig.neutral) }
+  claim if succeeds and @values.all(value => value == 0.0) { @looks_new() }
   claim succeeds == (allowance >= 0.0)
   claim if fails { identical(self, old self) }
   claim identical(@values, old @values) and identical(@rig, old @rig)
@@ -221,6 +223,7 @@ fn Face.deform(edit self, term_count: Size) {
     proof refreshes_next_tile(@rig, @positions, @normals, before, @changed, tile)
   }
 
+  proof plain.stays_finite(@rig.neutral, @rig.runs.shapes, terms)
   proof normals_belong(terms, @rig, @positions, @normals, @changed)
 }
 
@@ -262,6 +265,7 @@ fn Face.deform_in_parallel(edit self, term_count: Size) {
     proof refreshes_next_tile(rig, positions, normals, before, changed, tile)
   })
 
+  proof plain.stays_finite(rig.neutral, rig.runs.shapes, terms)
   proof normals_belong(terms, rig, positions, normals, changed)
 }
 
@@ -306,12 +310,38 @@ inline fn copy_blocks(blocks: Blocks, edit to: [Vec3<F32>], from: [Vec3<F32>]) {
   each_block(blocks, to.size, (start, size) => to[start..][..size].copy_from(from[start..][..size]))
 }
 
+// Whether it has the neutral mesh and its normals, bit for bit.
+pub spec fn Face.looks_new(self) -> Bool {
+  identical(@positions, @rig.neutral) and identical(@normals, @rig.neutral_normals)
+}
+
+// Whether two faces have the same rig, with the sliders at the same values.
+pub spec fn Face.is_posed_like(self, other: Face) -> Bool {
+  identical(@rig, other.rig) and identical(@values, other.values)
+}
+
+// Whether two faces have equal positions and normals. A zero may differ in its sign.
+pub spec fn Face.looks_like(self, other: Face) -> Bool {
+  @positions.size == other.positions.size and every i, position in @positions {
+    position == other.positions[i] and are_alike(@normals[i], other.normals[i])
+  }
+}
+
+pub proof fn same_positions_give_same_normals(a: Face, b: Face) {
+  require a.is_posed_like(b), every i, position in a.positions { position == b.positions[i] }
+
+  claim a.looks_like(b)
+
+  prove every i, normal in a.normals { are_alike(normal, b.normals[i]) } by {
+    plain.same_corners_give_same_normal(a.positions, b.positions, a.rig.triangles, i)
+  }
+}
+
 // Whether each position is the neutral one plus every shape's offset, times the weight that the
 // last blend gave that shape.
 pub spec fn Face.matches_plain_blending(self) -> Bool {
   wanted = blended(@rig.neutral, @rig.runs.shapes, terms_of(@weights, @weights.size))
-  @positions.size == wanted.size
-    and every i, position in @positions { are_alike(position, wanted[i]) }
+  @positions.size == wanted.size and every i, position in @positions { position == wanted[i] }
 }
 
 // Whether the last blend gave each shape either no weight or all that its sliders call for, and

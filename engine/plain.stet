@@ -100,3 +100,6 @@ pub spec fn unit(sum: Vec3<F32>) -> Vec3<F32> {
   scaled = sum.scale(1.0 / size)
   scaled.scale(1.0 / scaled.length())
 }
+
+// This is 2^60. Next to it, any offset is lost in rounding, so no blend gets past it.
+pub const farthest: F32 = 1_152_921_504_606_846_976.0

@@ -46,7 +46,9 @@ pub type Rig {
     is_patched(shape, @triangles)
       and (@drivers.list[i] is :pair(_, _) or is_within(shape.offsets, 2e9))
   }
-  claim every method { identical(@neutral, old @neutral) }
+  claim every method {
+    identical(@neutral, old @neutral) and @triangles == old @triangles
+  }
 
 pub type RigError =
   | bad_vertex(Int)

@@ -20,6 +20,7 @@ pub type Runs {
   pub readonly shapes: ProofOnly<List<Shape>> = proof_only([]),
 }
   claim @reaches.size == @shapes.size and @reaches.all(is_distance)
+  claim every shape in @shapes { is_within(shape.offsets, 1e10) }
   // A shape's reach covers all of its offsets.
   claim every i, shape in @shapes {
     every offset in shape.offsets { offset.to_f64().length() <= @reaches[i] }
@@ -343,7 +344,7 @@ inline fn unflatten_block(edit vertices: [Vec3<F32>], coordinates: [F32]) {
 pub spec fn Runs.has_terms(self, terms: [Term]) -> Bool { are_for(terms, @shapes) }
 
 pub spec fn are_for(terms: [Term], shapes: [Shape]) -> Bool {
-  every term in terms { term.shape < shapes.size and term.weight.is_finite() }
+  every term in terms { term.shape < shapes.size and -1.0 <= term.weight <= 1.0 }
 }
 
 // Whether a block is in the patch of any term's shape.

@@ -89,3 +89,29 @@ proof fn alike_units(a: Vec3<F32>, b: Vec3<F32>) {
   prove identical(u.length(), v.length())
   prove are_alike(u.scale(1.0 / u.length()), v.scale(1.0 / u.length()))
 }
+
+pub proof fn stays_finite(mesh: [Vec3<F32>], shapes: [Shape], terms: [Term]) {
+  require is_within(mesh, farthest), every shape in shapes { is_within(shape.offsets, 1e10) }
+  require every term in terms { -1.0 <= term.weight <= 1.0 }
+  decreases terms.size
+
+  claim is_within(blended(mesh, shapes, terms), farthest)
+
+  if terms.size == 0 { return }
+  (earlier, term) = (terms[..terms.size - 1], terms[terms.size - 1])
+  stays_finite(mesh, shapes, earlier)
+  prove every i, v in blended(mesh, shapes, terms) {
+    -farthest <= v.x <= farthest and -farthest <= v.y <= farthest and -farthest <= v.z <= farthest
+  } by {
+    (before, step) = (blended(mesh, shapes, earlier)[i], offset(shapes, term.shape, i))
+    step_stays_finite(before.x, step.x, term.weight)
+    step_stays_finite(before.y, step.y, term.weight)
+    step_stays_finite(before.z, step.z, term.weight)
+  }
+}
+
+proof fn step_stays_finite(sum: F32, step: F32, weight: F32) {
+  require -farthest <= sum <= farthest, -1e10 <= step <= 1e10, -1.0 <= weight <= 1.0
+
+  claim -farthest <= sum + step * weight <= farthest
+}
