@@ -79,6 +79,7 @@ pub fn Face.new(rig: Frozen<Rig>) -> Face {
 // Where a slider stands, or none if the rig has no such slider.
 pub fn Face.get(self, slider: Slider) -> F32? {
   claim never panics
+  claim never allocates
 
   @values.get(slider.index)
 }
@@ -86,6 +87,7 @@ pub fn Face.get(self, slider: Slider) -> F32? {
 // Moves a slider to a value from 0 to 1. The mesh follows at the next `blend`.
 pub fn Face.set(edit self, slider: Slider, value: F32) fails PoseError {
   claim never panics
+  claim never allocates
   claim succeeds == ((old self).get(slider) is not none and 0.0 <= value <= 1.0)
   claim if succeeds { identical(@get(slider), some(value)) } else { identical(self, old self) }
   claim every other: Slider {
@@ -183,6 +185,8 @@ fn Face.choose_terms(edit self, allowance: F32) -> BlendCounts {
 
 // With no shapes to add, there's no work to share out.
 fn Face.relax(edit self) {
+  claim never allocates
+
   @positions.copy_from(@rig.neutral)
   @normals.copy_from(@rig.neutral_normals)
   @changed.fill(0)
@@ -283,6 +287,7 @@ fn move_tile(
   proved require tiles.are_blocks_of(changed, positions.size)
 
   claim never panics
+  claim never allocates
   claim is_moved(terms, rig, tile, positions, changed, old positions, old changed)
   claim is_put_back(rig, tile, normals, changed, old normals, old changed)
 
