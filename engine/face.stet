@@ -1,5 +1,6 @@
 // Holds one character's sliders, and blends its mesh from them.
 
+import masks
 import parallel
 import vectors { Vec3 }
 import ./floats
@@ -8,7 +9,7 @@ import ./plain { are_alike, blended, terms_of }
 import ./rig { Rig, Slider }
 import ./runs
 import ./skipping { Skipper }
-import ./tiles { Blocks, block_size, each_block, has_vertex, tile_count, tile_size }
+import ./tiles { Blocks, block_size, has_vertex, tile_count, tile_size, visit_first_block }
 
 part proofs/face
 
@@ -312,7 +313,23 @@ inline fn copy_blocks(blocks: Blocks, edit to: [Vec3<F32>], from: [Vec3<F32>]) {
     identical(vertex, if has_bit(blocks, i / block_size) { from[i] } else { (old to)[i] })
   }
 
-  each_block(blocks, to.size, (start, size) => to[start..][..size].copy_from(from[start..][..size]))
+  var left = blocks
+  while left != 0 {
+    invariant tiles.is_rest_of(left, blocks) and every i, vertex in to {
+      identical(vertex, if tiles.is_done(i, left, blocks) { from[i] } else { (old to)[i] })
+    }
+
+    spec (before, first) = (to, masks.first_set_bit(left))
+    visit_first_block(left, to.size, (start, size) => {
+      to[start..][..size].copy_from(from[start..][..size])
+    })
+
+    prove every i, vertex in to {
+      identical(vertex, if i / block_size == first { from[i] } else { before[i] })
+    }
+
+    left = masks.clear_first_set_bit(left)
+  }
 }
 
 // Whether it has the neutral mesh and its normals, bit for bit.

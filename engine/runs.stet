@@ -271,6 +271,10 @@ inline fn flatten(edit sums: Coordinates, blocks: Blocks, vertices: [Vec3<F32>])
       flatten_block(edit sums[3 * start..][..3 * size], vertices[start..][..size])
     })
 
+    prove every c in 0..coordinate_count {
+      c / 3 / block_size == first or identical(sums[c], before[c])
+    }
+
     prove every i, vertex in vertices {
       identical(
         vertex_in(sums, i),

@@ -12,21 +12,9 @@ pub type Blocks = u64
 
 pub fn tile_count(vertex_count: Size) -> Size { vertex_count.ceil_div(tile_size) }
 
-// Calls `visit` with the first vertex and the size of some blocks of a tile that has `size`
-// vertices. If a proof needs to say which blocks are left, write this loop out.
-pub inline fn each_block(blocks: Blocks, size: Size, visit: fn(Size, Size)) {
-  proved require are_blocks_of(blocks, size)
-
-  var left = blocks
-  while left != 0 {
-    invariant is_rest_of(left, blocks)
-
-    visit_first_block(left, size, visit)
-    left = masks.clear_first_set_bit(left)
-  }
-}
-
-// There are two calls so that the usual one is compiled for a whole block.
+// Calls `visit` with the first vertex and the size of the first of some blocks, in a tile that has
+// `size` vertices. There are two calls so that the usual one is compiled for a whole block. Callers
+// write the loop over the blocks themselves, since its invariant has to say which are left.
 pub inline fn visit_first_block(blocks: Blocks, size: Size, visit: fn(Size, Size)) {
   proved require blocks != 0, are_blocks_of(blocks, size)
 
