@@ -63,9 +63,7 @@ pub fn Drivers.add_in_between(edit self, slider: Size, at: F32) {
   }
 
   @list.push(:stop(stop))
-  prove every j in 0..before.size { @list[j].has_role_of(before[j]) }
   proof poses_are_kept(before, @list)
-  prove @list[before.size].is_pose(slider, at)
 }
 
 pub fn Drivers.add_corrective(edit self, first: Size, second: Size) {

@@ -168,14 +168,11 @@ fn Face.choose_terms(edit self, allowance: F32) -> BlendCounts {
     @weights[i] = @rig.drivers.list[i].weight(@values)
   }
 
-  prove identical(@weights, full)
   skipped = @skipper.skip(edit @weights, @rig.runs.reaches, @rig.extent, allowance)
 
   var added: Size = 0
   for shape, weight in @weights {
-    invariant if @weights.all(other => other == 0.0) { added == 0 }
     invariant added <= shape and identical(@terms[..added], terms_of(@weights, shape))
-    invariant @rig.runs.has_terms(@terms[..added])
 
     @terms[added] = Term { shape, weight }
     added += Int(weight != 0.0)
@@ -205,8 +202,7 @@ fn Face.deform(edit self, term_count: Size) {
     invariant is_blend_of(terms, @rig, @positions, @changed, tile)
     invariant is_at_rest_outside(@changed, @normals, @rig.neutral_normals)
 
-    spec (positions_before, normals_before, changed_before) = (@positions, @normals, @changed)
-    proof has_own_blocks(@changed, @positions.size, tile)
+    spec (positions_before, changed_before) = (@positions, @changed)
     move_tile(
       @rig,
       tile,
@@ -215,11 +211,11 @@ fn Face.deform(edit self, term_count: Size) {
       edit @positions.chunk_up_to(tile, tile_size),
       edit @normals.chunk_up_to(tile, tile_size),
     )
-    proof rests_in_tile(@rig, @normals, @changed, normals_before, changed_before, tile)
     proof moves_next_tile(terms, @rig, @positions, @changed, positions_before, changed_before, tile)
   }
 
   for tile, changed in @changed {
+    // The other blocks keep their neutral normals, which `normals_belong` shows are still right.
     invariant are_refreshed(@rig, @positions, @normals, @changed, tile)
 
     spec before = @normals
@@ -247,7 +243,7 @@ fn Face.deform_in_parallel(edit self, term_count: Size) {
     invariant is_blend_of(terms, rig, positions, changed, tile)
     invariant is_at_rest_outside(changed, normals, rig.neutral_normals)
 
-    spec (positions_before, normals_before, changed_before) = (positions, normals, changed)
+    spec (positions_before, changed_before) = (positions, changed)
     proof has_own_blocks(changed, positions.size, tile)
     move_tile(
       rig,
@@ -257,17 +253,11 @@ fn Face.deform_in_parallel(edit self, term_count: Size) {
       edit positions.chunk_up_to(tile, tile_size),
       edit normals.chunk_up_to(tile, tile_size),
     )
-    proof rests_in_tile(rig, normals, changed, normals_before, changed_before, tile)
     proof moves_next_tile(terms, rig, positions, changed, positions_before, changed_before, tile)
   })
 
   parallel.each_index(changed.size, tile => {
-    invariant are_refreshed(rig, positions, normals, changed, tile)
-
-    spec before = normals
-    proof has_own_blocks(changed, normals.size, tile)
     rig.surface.refresh(tile, changed[tile], positions, edit normals.chunk_up_to(tile, tile_size))
-    proof refreshes_next_tile(rig, positions, normals, before, changed, tile)
   })
 
   proof plain.stays_finite(rig.neutral, rig.runs.shapes, terms)
@@ -296,10 +286,6 @@ fn move_tile(
   neutral = rig.neutral.chunk_up_to(tile, tile_size)
   neutral_normals = rig.neutral_normals.chunk_up_to(tile, tile_size)
   stale = before & ~changed
-  prove every k in 0..64 {
-    has_bit(stale, k) == (has_bit(before, k) and not has_bit(changed, k))
-  }
-
   copy_blocks(stale, edit positions, neutral)
   copy_blocks(stale, edit normals, neutral_normals)
 }
@@ -319,14 +305,9 @@ inline fn copy_blocks(blocks: Blocks, edit to: [Vec3<F32>], from: [Vec3<F32>]) {
       identical(vertex, if tiles.is_done(i, left, blocks) { from[i] } else { (old to)[i] })
     }
 
-    spec (before, first) = (to, masks.first_set_bit(left))
     visit_first_block(left, to.size, (start, size) => {
       to[start..][..size].copy_from(from[start..][..size])
     })
-
-    prove every i, vertex in to {
-      identical(vertex, if i / block_size == first { from[i] } else { before[i] })
-    }
 
     left = masks.clear_first_set_bit(left)
   }

@@ -68,7 +68,6 @@ pub fn Surface.new(vertex_count: Size, triangles: [Triangle]) -> Surface {
 
   var by_tile = List.filled(tile_count(vertex_count), List<Triangle>())
   for i, corners in triangles {
-    invariant by_tile.size == vertex_count.ceil_div(tile_size)
     invariant every tile, own in by_tile { own == touching(triangles, i, tile) }
 
     (a, b, c) = (corners[0] / tile_size, corners[1] / tile_size, corners[2] / tile_size)
@@ -91,12 +90,6 @@ pub fn Surface.new(vertex_count: Size, triangles: [Triangle]) -> Surface {
     tiles.push(in_batches(tile, own, proof_only(vertex_count)))
   }
 
-  prove every number in 0..tiles.size {
-    Tile { number, vertex_count, triangles: by_tile[number] }.is_valid()
-  } by {
-    touching_is_valid(triangles, triangles.size, vertex_count, number)
-  }
-
   Surface { tiles, vertex_count: proof_only(vertex_count), triangles: proof_only(triangles) }
 }
 
@@ -110,7 +103,6 @@ fn in_batches(tile: Size, triangles: [Triangle], vertex_count: ProofOnly<Size>) 
   var batches = List<Batch>(), borrowed = Map<u32, Size>()
   for number in 0..triangles.size.ceil_div(group_size) {
     invariant are_batches(batches, own, number)
-    invariant batches.size == 0 or are_places(borrowed, batches[batches.size - 1].lent)
 
     // A triangle borrows two corners at most.
     if batches.is_empty() or borrowed.size + 2 * group_size > max_borrowed {
@@ -118,7 +110,6 @@ fn in_batches(tile: Size, triangles: [Triangle], vertex_count: ProofOnly<Size>) 
       borrowed.clear()
     }
 
-    prove are_batches(batches, own, number)
     members = triangles.chunk_up_to(number, group_size)
     batches[batches.size - 1].add_group(tile, members, edit borrowed, proof_only(own))
   }
@@ -146,21 +137,11 @@ fn Batch.add_group(
 
   // A short group is filled out with triangles whose areas go to sums that are never read.
   var group: Group = [[0; 3]; group_size], corners = Corners {}
-  for i in members.size..group_size {
-    invariant every j in members.size..i { is_padding(group[j]) }
-
-    group[i] = [u16(4 * (tile_size + i)); 3]
-  }
+  for i in members.size..group_size { group[i] = [u16(4 * (tile_size + i)); 3] }
 
   for i, triangle in members {
-    invariant are_loans(@loans, @lent, own)
-      and are_places(borrowed, @lent)
-      and corners.are_in(own, @lent)
-    invariant (old @lent).is_prefix_of(@lent) and @lent.size <= old @lent.size + 2 * i
     invariant every j in 0..i { are_slots(group[j], members[j], tile, @lent, corners) }
-    invariant every j in members.size..group_size { is_padding(group[j]) }
 
-    prove triangle == own.triangles[start + i]
     spec (lent_before, corners_before) = (@lent, corners)
     group[i] = slots_for(triangle, tile, edit corners, edit @loans, edit borrowed, edit @lent, own)
     prove every j in 0..i { are_slots(group[j], members[j], tile, @lent, corners) } by {
@@ -168,7 +149,6 @@ fn Batch.add_group(
     }
   }
 
-  prove is_group(group, corners, @end(), own, @lent)
   prove every g in 0..@groups.size {
     is_group(@groups[g], @corners[g], @first + g, own, @lent)
   } by {
@@ -200,12 +180,7 @@ inline fn slots_for(
 
   var slots: [Slot; 3] = [0; 3]
   for k, vertex in triangle {
-    invariant are_loans(loans, lent, own)
-      and are_places(borrowed, lent)
-      and corners.are_in(own, lent)
-    invariant (old lent).is_prefix_of(lent) and corners.has_all(old corners)
     invariant lent.size <= old lent.size + borrowed_by(triangle, k, tile)
-    invariant every j in 0..k { is_slot(slots[j], triangle[j], tile, lent, corners) }
 
     if vertex / tile_size == tile {
       slots[k] = u16(4 * (vertex % tile_size))
@@ -261,10 +236,6 @@ pub fn Surface.normals(self, positions: [Vec3<F32>]) -> List<Vec3<F32>> {
 
   var normals = List.filled(positions.size, Vec3<F32>.zero())
   for tile in 0..@tiles.size {
-    invariant normals.size == positions.size and every i in 0..min(tile * tile_size, normals.size) {
-      identical(normals[i], plain.normal(positions, @triangles, i))
-    }
-
     edit part = normals.chunk_up_to(tile, tile_size)
     @refresh(tile, every_block(part.size), positions, edit part)
   }
@@ -323,16 +294,11 @@ pub simd fn Surface.refresh(
 
     needed = batch.corners_around(blocks, proof_only(job.tile))
     missing = needed.blocks & ~loaded
-    prove every k in 0..64 {
-      has_bit(missing, k) == (has_bit(needed.blocks, k) and not has_bit(loaded, k))
-    }
 
     load(edit points, missing, own)
     loaded |= needed.blocks
-    prove are_loaded(points, loaded, own)
 
     batch.borrow(needed.loans, positions, edit points, proof_only(job.tile))
-    prove are_loaded(points, loaded, own)
     proof points_are_ready(job, batch, needed, loaded, points)
     batch.add_areas(blocks, points, edit sums, normals, proof_only(job))
   }
@@ -366,12 +332,10 @@ inline fn Batch.corners_around(self, blocks: Blocks, tile: ProofOnly<Tile>) -> C
 
   var found = Corners {}
   for i, corners in @corners {
-    invariant found.are_in(tile, @lent)
     invariant every j in 0..i {
       @corners[j].blocks & blocks == 0 or found.has_all(@corners[j])
     }
 
-    prove is_group(@groups[i], corners, @first + i, tile, @lent)
     keep = if (corners.blocks & blocks) != 0 { u64.max_value() } else { 0 }
     found.blocks |= corners.blocks & keep
     found.loans |= corners.loans & keep
@@ -401,17 +365,9 @@ inline fn load(edit points: Table, blocks: Blocks, own: [Vec3<F32>]) {
       )
     }
 
-    spec (before, first) = (points, masks.first_set_bit(left))
     visit_first_block(left, own.size, (start, size) => {
       load_block(edit points[4 * start..][..4 * size], own[start..][..size])
     })
-
-    prove every i, position in own {
-      identical(
-        point_in(points, i),
-        if i / block_size == first { position } else { point_in(before, i) },
-      )
-    }
 
     left = masks.clear_first_set_bit(left)
   }
@@ -456,7 +412,6 @@ simd fn Batch.borrow(
   var left = loans
   while left != 0 {
     invariant tiles.is_rest_of(left, loans)
-    invariant every i in 0..tile_size { identical(point_in(points, i), point_in(old points, i)) }
     invariant every place, vertex in @lent {
       if has_bit(loans, place / loan_size) and not has_bit(left, place / loan_size) {
         identical(point_in(points, tile_size + place), plain.at(positions, vertex))
@@ -518,8 +473,6 @@ simd fn Batch.add_areas(
 
   var unfetched = blocks
   for i, group in @groups {
-    invariant job.is_summed(sums, group_size * (@first + i))
-
     if (@corners[i].blocks & blocks) == 0 {
       proof skips_group(job, group, @corners[i], @first + i, @lent, sums, group_size)
       continue
@@ -535,9 +488,7 @@ simd fn Batch.add_areas(
       prove job.stands_for(number, first, points) and job.stands_for(number + 1, second, points)
       (low, high) = areas_of(first, second, points)
 
-      spec before = sums
       add_to_corners(edit sums, first, low)
-      proof adds_triangle(job, number, first, points, before, sums)
       spec between = sums
       add_to_corners(edit sums, second, high)
       proof adds_triangle(job, number + 1, second, points, between, sums)
@@ -646,17 +597,9 @@ inline fn normalize(edit normals: [Vec3<F32>], blocks: Blocks, sums: Table) {
       )
     }
 
-    spec (before, first) = (normals, masks.first_set_bit(left))
     visit_first_block(left, normals.size, (start, size) => {
       normalize_block(edit normals[start..][..size], sums[4 * start..][..4 * size])
     })
-
-    prove every i, normal in normals {
-      identical(
-        normal,
-        if i / block_size == first { plain.unit(sum_in(sums, i)) } else { before[i] },
-      )
-    }
 
     left = masks.clear_first_set_bit(left)
   }

@@ -89,7 +89,6 @@ pub inline fn Streams.pack(edit self, edit row: Row) -> Format? {
   spec var widest = 0
   for k in 0..row_size {
     invariant 0 <= widest < row_size and (largest == 0 or largest == bits[widest] & 0x7fff_ffff)
-    invariant every j in 0..k { bits[j] & 0x7fff_ffff <= largest }
 
     spec widest = if bits[k] & 0x7fff_ffff > largest { k } else { widest }
     largest = max(largest, bits[k] & 0x7fff_ffff)
@@ -99,15 +98,11 @@ pub inline fn Streams.pack(edit self, edit row: Row) -> Format? {
 
   // The largest number's 24 bits go just below the sign, and the others are lined up with it.
   top = exponent_of(largest)
-  prove is_packable(row[widest]) and row[widest] != 0.0
   prove top <= 161
   spec whole = row
   var words = [u32(0); row_size], taken = [F32(0); row_size], in_use: u32 = 0
   for k in 0..row_size {
     invariant is_aligned(in_use, top) and (k <= widest or in_use != 0 and row[widest] == 0.0)
-    invariant every j in 0..row_size {
-      if j < k { is_one_of(whole[j], taken[j], row[j]) } else { identical(row[j], whole[j]) }
-    }
 
     kept = lined_up(bits[k], largest)
     words[k] = if row[k] < 0.0 { 0 -% kept } else { kept }
@@ -118,7 +113,6 @@ pub inline fn Streams.pack(edit self, edit row: Row) -> Format? {
 
   proof fewer_are_left(whole, taken, row, widest)
   spare = in_use.trailing_zeros()
-  prove 1 <= spare < 32 and top + spare >= 8
   @push(words, u8(spare), u8(Int(top) + spare - 8), taken)
 }
 
@@ -207,8 +201,6 @@ inline fn unpack(words: [u32], at: Size, format: Format) -> Row {
 
   claim every k in 0..row_size { identical(result[k], number_at(words, at + k, format)) }
 
-  proof lookup_has_shifts(format.skip)
-  proof lookup_has_shifts(format.spare)
   (up, down) = (lookup.same[format.skip], lookup.rest[format.skip])
   (spare, unit) = (lookup.same[format.spare], lookup.units[format.unit])
   var row = [F32(0); row_size]

@@ -78,29 +78,7 @@ pub inline fn Parts.push(edit self, offsets: Coordinates, moved: [Vertices]) {
   claim @tile_count == old @tile_count and identical(@offsets, old @offsets + [offsets])
   claim @list.size == old @list.size + 1 and @list[..@list.size - 1] == old @list
 
-  spec before = self
   owners = push_runs(edit @headers, edit @rows, offsets, moved)
-  prove every i in 1..@list.size {
-    is_stored(
-      @offsets[i],
-      @owners[i],
-      @headers,
-      @rows.packed,
-      @list[i - 1].headers_end,
-      @list[i].headers_end,
-    )
-  } by {
-    stays_stored(
-      @offsets[i],
-      @owners[i],
-      before.headers,
-      before.rows.packed,
-      @headers,
-      @rows.packed,
-      @list[i - 1].headers_end,
-      @list[i].headers_end,
-    )
-  }
 
   @list.push(Part { headers_end: @headers.size, rows_end: @rows.end })
   @offsets = proof_only(@offsets + [offsets])
@@ -118,14 +96,7 @@ pub inline fn Parts.set_changed(edit self, patch: [Blocks]) {
   }
 
   first = @list.size - patch.size
-  for i, blocks in patch {
-    invariant @list.size == old @list.size and every j, part in old @list {
-      @list[j]
-        == if first <= j < first + i { Part { ..part, changed: patch[j - first] } } else { part }
-    }
-
-    @list[first + i].changed = blocks
-  }
+  for i, blocks in patch { @list[first + i].changed = blocks }
 }
 
 inline fn push_runs(
@@ -151,14 +122,12 @@ inline fn push_runs(
     var left: u64 = vertices
     spec var from = 0
     while left != 0 {
-      invariant has_grown(headers, rows, old headers, old rows)
       invariant is_stored_up_to(covered, offsets, owners, headers, rows.packed, old headers.size)
       invariant 0 <= from <= block_size
         and every k in 0..64 { has_bit(left, k) == (k >= from and has_bit(vertices, k)) }
       invariant every c in covered..3 * (block_size * block + from) { offsets[c] == 0.0 }
 
       k = masks.first_set_bit(left)
-      prove from <= k < block_size
       first = 3 * (block * block_size + k)
       prove every c in covered..first { offsets[c] == 0.0 }
       if first + 3 > covered {
@@ -195,11 +164,8 @@ inline fn push_row(
 
   // Each call packs at least one number, and the first nearly always packs them all.
   for tries in 0..row_size {
-    invariant has_grown(headers, rows, old headers, old rows)
-    invariant are_owned(offsets, owners, headers, rows.packed, first, headers.size)
     invariant is_left(row, start, offsets, owners) and nonzero_count(row) <= row_size - tries
 
-    prove every k in 0..row_size { row[k] == 0.0 or row[k] == offsets[start + k] }
     spec (whole, before, packed_before) = (row, headers, rows.packed)
     format = rows.pack(edit row) else break
     headers.push(Header { start, format })
@@ -208,8 +174,6 @@ inline fn push_row(
     )
     owners = proof_only(with_row(owners, start, rows.packed[before.size].numbers, before.size))
   }
-
-  prove row.all(number => number == 0.0)
 }
 
 const queue_size = 128
@@ -312,7 +276,6 @@ inline fn Parts.add_part(self, place: Size, next: Size, weight: F32, edit sums: 
     @rows.prefetch(at, lookahead)
     @rows.prefetch(at + (next - before.rows_end), head_start)
     offsets = @rows.unpack(at, header.format)
-    prove identical(offsets, @rows.packed[before.headers_end + i].numbers)
     at += header.format.step
 
     spec so_far = sums

@@ -28,9 +28,8 @@ pub fn Neighbors.new(vertex_count: Size, triangles: [Triangle]) -> Neighbors {
   claim result.links.size == vertex_count.ceil_div(block_size) and result.triangles == triangles
 
   var links = List.filled(vertex_count.ceil_div(block_size), List<Link>())
-  for i, corners in triangles {
+  for corners in triangles {
     invariant links.size == vertex_count.ceil_div(block_size) and lead_within(links)
-    invariant every j in 0..i { joins(links, triangles[j]) }
 
     spec before = links
     for a, from in corners {
@@ -40,7 +39,6 @@ pub fn Neighbors.new(vertex_count: Size, triangles: [Triangle]) -> Neighbors {
       }
 
       for b, to in corners {
-        invariant has_all(links, before) and lead_within(links)
         invariant every j in 0..a {
           every other in corners { is_linked(links, corners[j], other) }
         }
@@ -85,18 +83,11 @@ fn merge(edit links: List<Link>, block: u32, vertex: u32) {
   for i in reverse max(links.size - 12, 0)..links.size {
     if links[i].block != block { continue }
     links[i].vertices |= vertices
-    prove has_bit(links[i].vertices, vertex)
-    prove every j, link in old links {
-      links[j].block == link.block and every k in 0..block_size {
-        if has_bit(link.vertices, k) { has_bit(links[j].vertices, k) }
-      }
-    }
 
     return
   }
 
   links.push(Link { block, vertices })
-  prove has_bit(links[links.size - 1].vertices, vertex)
 }
 
 // Takes the moved vertices of each block, and returns the changed blocks of each tile. Moving a
@@ -121,13 +112,14 @@ pub fn Neighbors.patch_around(self, moved: [Vertices]) -> List<Blocks> {
   var patch = List.filled(moved.size.ceil_div(64), u64(0))
   for block, vertices in moved {
     invariant tiles.is_patch(patch, moved.size)
+
+    // Each block so far is in the patch if it moved, and so are those that its moves are linked to.
     invariant every b in 0..block { is_spread(patch, b, moved[b], @links[b]) }
 
     if vertices == 0 { continue }
     spec before = patch
     add_if(true, edit patch, block)
     for i, link in @links[block] {
-      invariant tiles.is_patch(patch, moved.size)
       invariant every b in 0..moved.size {
         if has_block(before, b) { has_block(patch, b) }
       }

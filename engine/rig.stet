@@ -227,12 +227,7 @@ simd fn are_all_in_range(vertices: [Vec3<F32>]) -> Bool {
   claim result == are_in_range(vertices)
 
   var faults: u32 = 0
-  for i, vertex in vertices {
-    invariant (faults == 0) == are_in_range(vertices[..i])
-
-    faults |= u32(not is_in_range(vertex))
-  }
-
+  for vertex in vertices { faults |= u32(not is_in_range(vertex)) }
   faults == 0
 }
 

@@ -105,8 +105,6 @@ inline fn offsets_in(
 
   subtract(edit offsets, sculpt.chunk_up_to(tile, tile_size), neutral.chunk_up_to(tile, tile_size))
   spec start = offsets
-  prove is_tile_of(start, minus(sculpt, neutral), tile)
-  proof has_places(parts, shapes, neutral.size, tile, terms)
   parts.add_terms(tile, terms, edit offsets)
   prove every c in 0..coordinate_count {
     is_alike(offsets[c], coordinate(blended(minus(sculpt, neutral), shapes, terms), tile, c))
@@ -126,10 +124,6 @@ inline fn subtract(edit offsets: Coordinates, sculpt: [Vec3<F32>], neutral: [Vec
   }
 
   for i, target in sculpt {
-    invariant every c in 0..3 * i {
-      identical(offsets[c], axis(sculpt[c / 3] - neutral[c / 3], c % 3))
-    }
-
     offsets[3 * i] = target.x - neutral[i].x
     offsets[3 * i + 1] = target.y - neutral[i].y
     offsets[3 * i + 2] = target.z - neutral[i].z
@@ -145,15 +139,10 @@ inline fn mark_moved(edit moved: [Vertices], offsets: Coordinates) {
   claim marks(moved, offsets, moved.size)
 
   for block, edit vertices in moved {
-    invariant marks(moved, offsets, block)
-
     own = offsets.chunk(block, 3 * block_size)
     vertices = masks.bitmask_x16(
       k => (own[3 * k] != 0.0) | (own[3 * k + 1] != 0.0) | (own[3 * k + 2] != 0.0)
     )
-    prove every k in 0..block_size {
-      has_bit(vertices, k) != is_zero(vertex_in(offsets, block * block_size + k))
-    }
   }
 }
 
@@ -168,7 +157,6 @@ inline fn farthest(so_far: F64, offsets: Coordinates, moved: [Vertices]) -> F64 
 
   var squared = so_far
   for block, vertices in moved {
-    invariant is_distance(squared) and squared >= so_far
     invariant reaches_up_to(squared, offsets, moved, block_size * block)
 
     var left: u64 = vertices
@@ -180,7 +168,6 @@ inline fn farthest(so_far: F64, offsets: Coordinates, moved: [Vertices]) -> F64 
       invariant reaches_up_to(squared, offsets, moved, block_size * block + from)
 
       k = masks.first_set_bit(left)
-      prove from <= k < block_size
       first = 3 * (block * block_size + k)
       offset = vec3(offsets[first], offsets[first + 1], offsets[first + 2])
       prove is_distance(offset.to_f64().length_squared())
@@ -233,7 +220,6 @@ pub simd fn Runs.blend(
     changed |= blocks
   }
 
-  prove tiles.are_blocks_of(changed, positions.size)
   if changed == 0 { return 0 }
 
   var sums = [F32(0); coordinate_count]
@@ -270,10 +256,6 @@ inline fn flatten(edit sums: Coordinates, blocks: Blocks, vertices: [Vec3<F32>])
     visit_first_block(left, vertices.size, (start, size) => {
       flatten_block(edit sums[3 * start..][..3 * size], vertices[start..][..size])
     })
-
-    prove every c in 0..coordinate_count {
-      c / 3 / block_size == first or identical(sums[c], before[c])
-    }
 
     prove every i, vertex in vertices {
       identical(
@@ -320,14 +302,9 @@ inline fn unflatten(edit vertices: [Vec3<F32>], blocks: Blocks, sums: Coordinate
       )
     }
 
-    spec (before, first) = (vertices, masks.first_set_bit(left))
     visit_first_block(left, vertices.size, (start, size) => {
       unflatten_block(edit vertices[start..][..size], sums[3 * start..][..3 * size])
     })
-
-    prove every i, vertex in vertices {
-      identical(vertex, if i / block_size == first { vertex_in(sums, i) } else { before[i] })
-    }
 
     left = masks.clear_first_set_bit(left)
   }

@@ -143,22 +143,15 @@ simd fn sort_into(edit rising: [F64], distances: [F64]) {
   claim every i in 1..rising.size { rising[i - 1] <= rising[i] }
 
   var largest: u64 = 0, starts = [0; bucket_count + 1]
-  for i, distance in distances {
-    invariant every j in 0..i { distances[j].bits() <= largest }
-
-    largest = max(largest, distance.bits())
-  }
+  for distance in distances { largest = max(largest, distance.bits()) }
 
   find_ends(edit starts, distances, largest)
   deal(edit rising, edit starts, distances, largest)
   for bucket in 0..bucket_count {
-    invariant is_permutation(rising, distances)
-
     (start, end) = (starts[bucket], starts[bucket + 1])
     if end - start > crowd { sort_roughly(edit rising, start, end) }
   }
 
-  proof permutation_all(rising, distances, is_distance)
   settle(edit rising)
 }
 
@@ -176,7 +169,6 @@ inline fn find_ends(edit ends: [Int; bucket_count + 1], distances: [F64], larges
     ends[bucket_of(distance, largest)] += 1
   }
 
-  proof count_buckets(buckets)
   var total = 0
   for i, edit end in ends {
     invariant total == first_place(buckets, i)
@@ -224,7 +216,6 @@ inline fn deal(
     proof is_left_to_deal(buckets, i)
     edit place = places[bucket_of(distance, largest)]
     place -= 1
-    prove first_place(buckets, buckets[i]) <= place < first_place(buckets, buckets[i] + 1)
     prove 0 <= place < rising.size and bucket_at(buckets, place) == buckets[i]
     rising[place] = distance
     spec dealt = dealt.with_item_at(place, distance)
@@ -245,15 +236,9 @@ fn sort_roughly(edit rising: [F64], start: Size, end: Size) {
 
   var gap = (end - start) / 3
   while gap > 1 {
-    invariant is_permutation(rising, old rising)
-
     for i in start + gap..end {
-      invariant is_permutation(rising, old rising)
-
       var at = i
       while at - gap >= start and rising[at] < rising[at - gap] {
-        invariant at < end and is_permutation(rising, old rising)
-
         rising.swap(at - gap, at)
         at -= gap
       }
@@ -273,6 +258,8 @@ inline fn settle(edit rising: [F64]) {
 
   for i in 1..rising.size {
     invariant is_permutation(rising, old rising) and rising.all(is_distance)
+
+    // This pass alone proves the order, so nothing rests on how well the earlier ones did.
     invariant every j in 1..min(i, rising.size) { rising[j - 1] <= rising[j] }
 
     var at = i

@@ -109,16 +109,6 @@ proof fn points_are_ready(job: Job, batch: Batch, needed: Corners, loaded: Block
 
   claim job.is_ready(batch, points)
 
-  own = job.positions[start..start + job.tile.size()]
-  prove every vertex in start..start + own.size {
-    if has_bit(loaded, vertex % tile_size / block_size) {
-      identical(point_in(points, vertex % tile_size), job.positions[vertex])
-    }
-  } by {
-    prove identical(own[vertex - start], job.positions[vertex])
-      and vertex % tile_size == vertex - start
-  }
-
   prove every g, group in batch.groups {
     every i, slots in group {
       batch.corners[g].blocks & job.blocks == 0
@@ -126,12 +116,6 @@ proof fn points_are_ready(job: Job, batch: Batch, needed: Corners, loaded: Block
     }
   } by {
     prove is_group(group, batch.corners[g], batch.first + g, job.tile, batch.lent)
-    prove needed.has_all(batch.corners[g])
-    number = group_size * (batch.first + g) + i
-    if number < job.tile.triangles.size {
-      prove job.tile.has(job.tile.triangles[number])
-      prove are_slots(slots, job.tile.triangles[number], job.tile.number, batch.lent, needed)
-    }
   }
 }
 
@@ -149,13 +133,6 @@ proof fn adds_triangle(
   claim job.is_summed(sums, number + 1)
 
   if number >= job.tile.triangles.size { return }
-  corners = job.tile.triangles[number]
-  prove identical(area_in(points, slots), plain.area(job.positions, corners))
-  prove every i in 0..tile_size {
-    every k in 0..3 {
-      (slots[k] == 4 * i) == (corners[k] == job.tile.number * tile_size + i)
-    }
-  }
 }
 
 // A group with no corner in the wanted blocks adds nothing to their sums.
@@ -178,15 +155,6 @@ proof fn skips_group(
   skips_group(job, group, corners, number, lent, sums, n - 1)
   last = group_size * number + n - 1
   if last >= job.tile.triangles.size { return }
-  prove are_slots(group[n - 1], job.tile.triangles[last], job.tile.number, lent, corners)
-  prove every k in 0..64 { not (has_bit(corners.blocks, k) and has_bit(job.blocks, k)) }
-  prove every i in 0..tile_size {
-    every k in 0..3 {
-      if has_bit(job.blocks, i / block_size) {
-        job.tile.triangles[last][k] != job.tile.number * tile_size + i
-      }
-    }
-  }
 }
 
 proof fn others_add_nothing(mesh: [Vec3<F32>], triangles: [Triangle], n: Int, vertex: Int) {

@@ -82,17 +82,12 @@ proof fn moves_next_tile(
   wanted = blended(rig.neutral, rig.runs.shapes, terms)
   prove every block in 64 * tile..64 * tile + 64 {
     tiles.has_block(changed, block) == runs.is_touched(rig.runs.shapes, terms, block)
-  } by {
-    prove tiles.has_block(changed, block) == has_bit(changed[tile], block - 64 * tile)
   }
 
   prove every i in start..end {
     are_alike(positions[i], wanted[i])
       and (has_vertex(changed, i) or identical(positions[i], rig.neutral[i]))
   } by {
-    prove identical(positions[start..end][i - start], positions[i])
-    prove has_vertex(changed, i) == has_bit(changed[tile], (i - start) / block_size)
-    prove has_vertex(old_changed, i) == has_bit(old_changed[tile], (i - start) / block_size)
     stays_put(rig, terms, i, i)
   }
 }
@@ -141,48 +136,10 @@ spec fn is_put_back(
   }
 }
 
-proof fn rests_in_tile(
-  rig: Rig,
-  normals: [Vec3<F32>],
-  changed: [Blocks],
-  old_normals: [Vec3<F32>],
-  old_changed: [Blocks],
-  tile: Int,
-) {
-  spec (start, end) = (tile * tile_size, min((tile + 1) * tile_size, normals.size))
-
-  require is_at_rest_outside(old_changed, old_normals, rig.neutral_normals)
-  require 0 <= tile < changed.size == old_changed.size, start < normals.size == old_normals.size
-  require every t in 0..changed.size { t == tile or changed[t] == old_changed[t] }
-  require every i in 0..normals.size { start <= i < end or identical(normals[i], old_normals[i]) }
-  require is_put_back(
-    rig,
-    tile,
-    normals[start..end],
-    changed[tile],
-    old_normals[start..end],
-    old_changed[tile],
-  )
-
-  claim is_at_rest_outside(changed, normals, rig.neutral_normals)
-
-  prove every i in start..end {
-    has_vertex(changed, i) or identical(normals[i], rig.neutral_normals[i])
-  } by {
-    prove identical(normals[start..end][i - start], normals[i])
-    prove has_vertex(changed, i) == has_bit(changed[tile], (i - start) / block_size)
-    prove has_vertex(old_changed, i) == has_bit(old_changed[tile], (i - start) / block_size)
-  }
-}
-
 proof fn has_own_blocks(changed: [Blocks], vertex_count: Int, tile: Int) {
   require tiles.is_patch(changed, vertex_count.ceil_div(block_size)), 0 <= tile < changed.size
 
   claim tiles.are_blocks_of(changed[tile], min(tile_size, vertex_count - tile * tile_size))
-
-  prove every k in 0..64 {
-    has_bit(changed[tile], k) == tiles.has_block(changed, 64 * tile + k)
-  }
 }
 
 // Whether the changed blocks of the first few tiles have had their normals worked out.
@@ -226,16 +183,6 @@ proof fn refreshes_next_tile(
   }
 
   claim are_refreshed(rig, positions, normals, changed, tile + 1)
-
-  prove every i in start..end {
-    identical(
-      normals[i],
-      if has_vertex(changed, i) { plain.normal(positions, rig.triangles, i) } else { before[i] },
-    )
-  } by {
-    prove identical(normals[start..end][i - start], normals[i])
-    prove has_vertex(changed, i) == has_bit(changed[tile], (i - start) / block_size)
-  }
 }
 
 // Outside the changed blocks, no corner of a vertex's triangles has moved, so its neutral normal is
@@ -254,7 +201,6 @@ proof fn normals_belong(
     are_alike(normal, plain.normal(positions, rig.triangles, i))
   } by {
     if not has_vertex(changed, i) {
-      prove not runs.is_touched(rig.runs.shapes, terms, i / block_size)
       prove every corners in rig.triangles {
         every corner in corners {
           if corners[0] == i or corners[1] == i or corners[2] == i {

@@ -43,12 +43,6 @@ spec fn is_aligned(word: u32, top: u32) -> Bool {
   word & 1 == 0 and (top >= 8 or word & (u32(0xff) >> top) == 0)
 }
 
-proof fn lookup_has_shifts(i: Int) {
-  require 0 <= i < 32
-
-  claim lookup.same[i] == i and lookup.rest[i] == min(32 - i, 31) by { cases i }
-}
-
 proof fn free_bits_are_ignored(
   first: u32,
   second: u32,
@@ -84,7 +78,6 @@ proof fn stays_kept(
 
   claim is_kept(row, after, end, now_used)
 
-  prove row.at == at or row.at == at - row_size or row.at <= at - 2 * row_size
   prove every k in 0..row_size {
     multiple(after[row.at + k], after[row.at + k + row_size], row.format.skip, row.format.spare)
       == multiple(
@@ -110,8 +103,4 @@ proof fn fewer_are_left(whole: Row, taken: Row, left: Row, gone: Int) {
   require is_split(whole, taken, left), 0 <= gone < row_size, whole[gone] != 0.0, left[gone] == 0.0
 
   claim nonzero_count(left) < nonzero_count(whole)
-
-  prove every n in 0..=row_size {
-    nonzero_count(left[..n]) + Int(n > gone) <= nonzero_count(whole[..n])
-  }
 }

@@ -127,32 +127,6 @@ proof fn owns_next_row(
   spec after = with_row(owners, headers[n].start, rows[n].numbers, n)
   claim are_owned(offsets, after, headers, rows, first, n + 1)
   claim is_left(left, headers[n].start, offsets, after)
-
-  prove after.size == coordinate_count
-  prove every c in 0..coordinate_count {
-    after[c] == owners[c] or owners[c] == -1 and after[c] == n
-  }
-
-  prove has_own(n, headers[n].start, rows[n].numbers, offsets, after)
-  prove every i in first..n {
-    has_own(i, headers[i].start, rows[i].numbers, offsets, after)
-  }
-}
-
-proof fn stays_stored(
-  offsets: Coordinates,
-  owners: [Int],
-  old_headers: [Header],
-  old_rows: [Packed],
-  headers: [Header],
-  rows: [Packed],
-  first: Int,
-  end: Int,
-) {
-  require is_longer(headers, rows, old_headers, old_rows)
-  require is_stored(offsets, owners, old_headers, old_rows, first, end)
-
-  claim is_stored(offsets, owners, headers, rows, first, end)
 }
 
 spec fn is_row_added(
@@ -268,7 +242,6 @@ proof fn empty_terms_add_nothing(
   if first == end { return }
   empty_terms_add_nothing(parts, sums, start, tile, terms, first, end - 1)
   (place, weight) = (parts.place(terms[end - 1].shape, tile), terms[end - 1].weight)
-  prove every c in 0..coordinate_count { parts.offset(place, c) == 0.0 }
   prove every c in 0..coordinate_count {
     is_alike(sums[c], parts.sum(tile, terms, end, c, start[c]))
   } by {

@@ -51,9 +51,4 @@ proof fn spreads_along(
   claim if is_marked(moved, from) { has_vertex(patch, to) }
 
   if not is_marked(moved, from) { return }
-  (block, k) = (from / block_size, from % block_size)
-  prove moved[block] != 0
-  prove every link in links[block] {
-    if has_bit(link.vertices, k) { link.vertices & moved[block] != 0 }
-  }
 }

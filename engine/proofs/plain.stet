@@ -80,13 +80,11 @@ proof fn alike_units(a: Vec3<F32>, b: Vec3<F32>) {
   claim are_alike(unit(a), unit(b))
 
   size = a.x.abs() + a.y.abs() + a.z.abs()
-  prove identical(size, b.x.abs() + b.y.abs() + b.z.abs())
   (u, v) = (a.scale(1.0 / size), b.scale(1.0 / size))
   prove are_alike(u, v)
   prove identical(u.x * u.x, v.x * v.x)
     and identical(u.y * u.y, v.y * v.y)
     and identical(u.z * u.z, v.z * v.z)
-  prove identical(u.length(), v.length())
   prove are_alike(u.scale(1.0 / u.length()), v.scale(1.0 / u.length()))
 }
 

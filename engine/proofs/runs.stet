@@ -77,11 +77,6 @@ proof fn has_new_shape(parts: Parts, filled: Parts, before: Parts, shapes: [Shap
   }
 
   claim has_shapes(parts, shapes + [shape], count)
-
-  keeps_shapes(parts, before, shapes, count)
-  prove every tile in 0..parts.tile_count {
-    has_part(parts, parts.place(shapes.size, tile), shape, tile)
-  }
 }
 
 proof fn has_places(parts: Parts, shapes: [Shape], vertex_count: Int, tile: Int, terms: [Term]) {
@@ -119,11 +114,8 @@ proof fn sum_is_blended(
   if n == 0 { return }
   sum_is_blended(parts, shapes, mesh, tile, terms, n - 1, c, start)
   term = terms[n - 1]
-  prove has_part(parts, parts.place(term.shape, tile), shapes[term.shape], tile)
   before = coordinate(blended(mesh, shapes, terms[..n - 1]), tile, c)
   offset = coordinate(shapes[term.shape].offsets, tile, c)
-  prove identical(terms[..n][..n - 1], terms[..n - 1])
-  floats.zero_adds_nothing(before, offset, term.weight)
   prove is_alike(
     coordinate(blended(mesh, shapes, terms[..n]), tile, c),
     before + offset * term.weight,
@@ -202,9 +194,6 @@ proof fn covers_tile(
     is_zero(mesh[v]) or is_marked(moved, v) and mesh[v].to_f64().length_squared() <= squared
   } by {
     i = v - tile * tile_size
-    prove is_alike(offsets[3 * i], mesh[v].x)
-      and is_alike(offsets[3 * i + 1], mesh[v].y)
-      and is_alike(offsets[3 * i + 2], mesh[v].z)
     prove is_marked(moved, v) == is_marked(own, i)
     equal_lengths(vertex_in(offsets, i), mesh[v])
   }

@@ -55,10 +55,7 @@ proof fn has_no_gaps(dealt: [F64], distances: [F64]) {
   claim is_permutation(dealt, distances)
 
   kept = dealt.filter(x => not identical(x, -1.0))
-  count_of_identical(distances, -1.0)
-  prove every x: F64 { kept.count_of(x) == distances.count_of(x) }
   permutation_size(kept, distances)
-  prove identical(kept, dealt)
 }
 
 spec fn farthest_reach(weights: [F32], reaches: [F64], extent: F64, n: Int) -> F64 {
@@ -127,9 +124,4 @@ proof fn count_first(rising: [F64], n: Int, x: F64) {
   claim rising[..n].count_of(x) <= rising.count_of(x)
 
   prove every i in n - 1..rising.size { rising[n - 1] <= rising[i] }
-  prove every k in 0..n { rising[n - 1 - k] <= rising[n - 1] }
-
-  count_of_concat(rising[..n], rising[n..], x)
-  count_of_identical(rising[..n], x)
-  count_of_identical(rising[n..], x)
 }
