@@ -35,7 +35,8 @@ pub type Rig {
 }
   claim @sliders.size == @drivers.slider_count and @runs.shapes.size == @drivers.list.size
   claim are_in_range(@neutral) and @runs.vertex_count == @neutral.size
-  claim @neutral_normals.size == @neutral.size and not @extent < 0.0
+  claim @neutral_normals.size == @neutral.size
+  claim @extent >= 0.0 and every vertex in @neutral { vertex.to_f64().length() <= @extent }
   claim @neighbors.links.size == @neutral.size.ceil_div(tiles.block_size)
   claim every i, normal in @neutral_normals {
     identical(normal, plain.normal(@neutral, @triangles, i))
@@ -119,6 +120,7 @@ pub fn Rig.add_slider(edit self, name: Str, sculpt: [Vec3<F32>]) -> Slider fails
     @slider(name) == result and result.index == (old self).slider_count()
   }
 
+  claim every other: Text { other == name or @slider(other) == (old self).slider(other) }
   claim if succeeds {
     @has_one_more(old self)
       and @newest().is_pose(result.index, 1.0)
@@ -238,8 +240,17 @@ inline fn is_in_range(vertex: Vec3<F32>) -> Bool {
 }
 
 fn longest(vectors: [Vec3<F32>]) -> F64 {
+  proved require are_in_range(vectors)
+
+  claim result >= 0.0 and every vector in vectors { vector.to_f64().length() <= result }
+
   var squared = 0.0
-  for vector in vectors { squared = max(squared, vector.to_f64().length_squared()) }
+  for i, vector in vectors {
+    invariant squared >= 0.0 and every j in 0..i { vectors[j].to_f64().length_squared() <= squared }
+
+    squared = max(squared, vector.to_f64().length_squared())
+  }
+
   squared.sqrt()
 }
 
