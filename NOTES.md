@@ -5,8 +5,10 @@
   sculpt says what the face should look like there.
 - "Surface directions" are taken to be a unit normal for each vertex, worked out from the blended
   triangles. Should normals that an artist has edited be blended instead? Today they can't be given.
-- Should `blend` use idle cores without being asked? Today it does, since that's over twice as
-  fast. A caller that claims `never allocates` has to call `blend_on_one_core` instead.
+- Should `blend` use idle cores without being asked? Today it does, since that's over twice as fast.
+  But no call can both do that and claim `never allocates`, as `blend` did before it was tuned, so a
+  caller with that claim has to call `blend_on_one_core`. If that matters more than the speed,
+  `blend_on_one_core` should become `blend`, and threads should get a call of their own.
 
 ## Rules that must always hold
 1. With all sliders at zero, I get my neutral mesh back exactly, whatever the face did before.
@@ -17,6 +19,8 @@
 6. The normals that I get belong to the positions that I get.
 7. A call that's refused changes nothing.
 8. The number of cores never changes the result.
+9. No mesh, sculpt or pose makes a call panic, or makes a position NaN or infinite.
+10. Setting sliders and blending on one core never touch the heap.
 
 ## Other rules
 - A coordinate has to be a number within `max_coordinate` (1e9) of zero, so that F32 can't overflow.

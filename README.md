@@ -80,31 +80,72 @@ That compares one face with plain blending, at any size. With 261 shapes in use 
 blend takes 6 µs for 4 vertices, 0.24 ms for 25,600, and 16 ms for a million.
 
 ## What's proved
-These hold for every call that returns, and for both `blend` and `blend_on_one_core`.
-- With all sliders at zero, a blend gives exactly the neutral positions, whatever the allowance and
-  whatever the face did before.
-- Setting two different sliders in either order leaves the face exactly the same. Setting one never
-  moves another, and blending moves none.
-- `set` accepts just the values from 0 to 1, and `blend` just the allowances of 0 or more.
-- A call that's refused leaves the rig or the face as it was.
-- A corrective's weight is zero if either of its sliders is. Tying it to the right two sliders is
-  only tested.
-- The step that counts how many shapes to skip never goes over its budget. Working out that budget
-  and each shape's distance, sorting them, and skipping just those shapes, are only tested.
+These hold for meshes of any size, and for both `blend` and `blend_on_one_core`. The claims compare
+the package with the plain blending in engine/plain.stet, and their lemmas are in engine/proofs/.
 
-The compiler also checks that `blend_on_one_core` never allocates in a native build.
+**Positions**
+- Each one equals the neutral vertex plus each shape's offset times its weight, added in F32 in the
+  order that the shapes were. None is ever NaN or infinite.
+- A shape's offsets are its sculpt minus the neutral mesh. A corrective's also have its own two
+  sliders' offsets taken away. Adding a shape never changes an earlier one's offsets.
+- A corrective's weight is the product of the two sliders that it was added for, so it's zero if
+  either is. A pose's weight is 1 at its own value, and falls in a straight line to 0 at the poses
+  on each side, in whatever order they were added.
+- With all sliders at zero, the neutral positions and normals come back bit for bit, whatever the
+  allowance and whatever the face did before.
+
+**The allowance**
+- Each shape gets all of its weight or none. An allowance of 0 skips nothing, and the counts that a
+  blend returns are right.
+- The skipped shapes' distances, added up in F64, come to no more than the allowance. A shape's
+  distance is its weight times a length that none of its offsets exceeds. The last step, from that
+  sum to how far a vertex moves once rounding is counted, is only tested.
+
+**Normals**
+- They're always what one pass over all of the triangles would give for the face's positions, in
+  F32.
+
+**Order and history**
+- Two faces with the same rig, sliders and allowance blend to the same positions, normals and
+  counts, whatever they did before, and whichever of the two calls they use.
+- Two different sliders can be set in either order, even with a blend between them. Setting one
+  never moves another, and blending moves none.
+
+**Calls**
+- Each call accepts just what it should: `set` the values from 0 to 1, `blend` the allowances of 0
+  or more, and a rig the meshes and sculpts that follow NOTES.md, wherever in them a fault lies. A
+  call that's refused leaves the rig or the face as it was.
+- No call panics, apart from the check below, and building a rig and blending always end. Running
+  out of memory isn't covered.
+- In a native build, `set`, `get` and `blend_on_one_core` never allocate, and nor do the steps that
+  `blend` runs. `blend` itself can't claim that, because Stet counts any parallel loop as
+  allocating.
+
+Except for the neutral mesh, "equal" and "the same" take -0 for 0. The proofs take the passes of a
+parallel loop in order, and the compiler sees that each only writes to its own tile.
+
+The first `stet add` of this package takes about a minute, and a program's first `stet prove` takes
+some 20 seconds longer, as they go over part of these proofs.
+
+## What's checked at run time
+As a shape is added, each packed row is read back and compared with its offsets, since the prover
+can't follow a float through its bits. The proofs about positions rest on that check. If it failed,
+the call would panic. That it never fails is only tested, on rows of floats of all sizes.
 
 ## What's only tested
-On random rigs, against another blend, or a plain version in F32 (tests/exact.stet) or in F64
-(tests/plain.stet):
-- Positions, normals and counts equal those of plain blending in F32, with no tolerance.
-- Positions match plain blending in F64, to a millionth of the mesh's width on rigs of up to six
-  sliders. Rounding grows with the number of shapes in use, and with distance from the origin.
+On random rigs of up to 40 sliders, at the origin and far from it:
 - No vertex is farther than the allowance from where a full blend puts it, rounding included.
-- Earlier poses and blends never change a bit of the result.
-- The normals are those of the blended positions, and come back exactly with the neutral mesh.
-- Threads never change the result, even when faces that share a rig are blended at the same time.
-- `blend` allocates nothing of its own, though the runtime may when it starts threads.
+- Positions match plain blending in F64 (tests/plain.stet). On rigs of up to six sliders at the
+  origin, that's to a millionth of the mesh's width. On the others, each shape in use may add 1.2e-7
+  of that width and of the vertex's distance from the origin.
+- Normals have unit length, and point as they would in F64.
+- Earlier poses and blends don't even change the sign of a zero.
 
-Which meshes and sculpts a rig accepts is tested by examples. Indexes are checked at run time where
-the compiler can't prove them, and it isn't proved that no call panics.
+In scripts, with real threads:
+- Every position, normal and count equals that of a second plain version (tests/exact.stet), on
+  heads of 25,000 vertices and about 500 shapes, and of 160,000 vertices.
+- Threads never change the result, even when faces that share a rig are blended at the same time.
+- `blend` doesn't allocate on each call. The heap is sampled, so a rare allocation could be missed,
+  and the runtime may allocate when it starts threads.
+
+Which error a refused call gives is tested by examples.
