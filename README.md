@@ -141,7 +141,7 @@ On random rigs of up to 40 sliders, at the origin and far from it:
 - Normals have unit length, and point as they would in F64.
 - Earlier poses and blends don't even change the sign of a zero.
 
-In scripts, with real threads:
+In scripts, on optimized code with real threads:
 - Every position, normal and count equals that of a second plain version (tests/exact.stet), on
   heads of 25,000 vertices and about 500 shapes, and of 160,000 vertices.
 - Threads never change the result, even when faces that share a rig are blended at the same time.

@@ -1,5 +1,4 @@
-// Checks that threads never change a blend. This is a script because `stet test` runs parallel
-// loops in order.
+// Checks that threads never change a blend. It's run by test/optimized.sh.
 
 import blendshapes { Face, Rig }
 import random

@@ -1,12 +1,12 @@
-// Compares every number of a blend with the plain version in F32, on heads of real size. This is a
-// script so that the code is optimized and has real threads, as it does for a caller.
+// Compares every number of a blend with the plain version in F32, on heads of real size. It's run
+// by test/optimized.sh.
 
 import blendshapes { BlendCounts }
 import random
 import /bench/scene/head { Head, Numbering }
-import /tests/exact
-import /tests/heads
-import /tests/samples { Sample, bits }
+import ./exact
+import ./heads
+import ./samples { Sample, bits }
 
 fn main() -> u8 {
   // The first has about 500 shapes, and the second has more vertices than 16 bits can count.
