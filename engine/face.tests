@@ -1,0 +1,46 @@
+import random
+import vectors { vec3 }
+
+const strip_size = 2500
+
+// No blend gives this, so it shows which vertices have been written.
+const unwritten: Vec3<F32> = vec3(-7.0, -7.0, -7.0)
+
+// A strip of triangles, with a slider that lifts each of some vertices.
+fn strip_face(lifted: [Int]) -> Face {
+  neutral = List.filled_by(strip_size, i => vec3(F32(i), F32(i % 2), 0.0))
+  var rig = Rig(neutral, List.filled_by(strip_size - 2, i => [u32(i), u32(i + 1), u32(i + 2)]))
+  for i, vertex in lifted {
+    var sculpt = copy neutral
+    sculpt[vertex].z = 1.0
+    _ = rig.add_slider("lift {i}", sculpt)
+  }
+
+  Face(Frozen.of(rig))
+}
+
+test "a blend only writes near the shapes that it or the blend before it added" (seed: u32) {
+  var rng = random.new(seed)
+  lifted = List.filled_by(rng.below(4), _ => rng.below(strip_size))
+  var face = strip_face(lifted), moved_before = List<Int>()
+  for _ in 0..4 {
+    for edit value in face.values { value = [F32(0), 0.01, 1.0][rng.below(3)] }
+    allowance = [F32(0), 0.1, 10.0][rng.below(3)]
+
+    var marked = copy face
+    marked.positions.fill(unwritten)
+    marked.normals.fill(unwritten)
+    if rng.chance(0.5) { marked.blend(allowance) } else { marked.blend_on_one_core(allowance) }
+
+    face.blend(allowance)
+    moved = lifted.filter(vertex => face.positions[vertex].z != 0.0)
+    for i in 0..strip_size {
+      if marked.positions[i] == unwritten and marked.normals[i] == unwritten { continue }
+
+      // A vertex shares triangles with two on each side, and blocks are written whole.
+      expect (moved + moved_before).any(vertex => (i - vertex).abs() < 2 + block_size)
+    }
+
+    moved_before = moved
+  }
+}
