@@ -120,7 +120,9 @@ pub fn Face.blend(edit self, allowance: F32 = 0.0) -> ignorable BlendCounts fail
 
   if not allowance >= 0.0 { fail :bad_allowance(allowance) }
   counts = @choose_terms(allowance)
-  if counts.added == 0 { @relax() } else { @deform_in_parallel(counts.added) }
+
+  // With no shapes to add, there's too little work to share out.
+  if counts.added == 0 { @deform(0) } else { @deform_in_parallel(counts.added) }
   counts
 }
 
@@ -141,7 +143,7 @@ pub fn Face.blend_on_one_core(edit self, allowance: F32 = 0.0) -> ignorable Blen
 
   if not allowance >= 0.0 { fail :bad_allowance(allowance) }
   counts = @choose_terms(allowance)
-  if counts.added == 0 { @relax() } else { @deform(counts.added) }
+  @deform(counts.added)
   counts
 }
 
@@ -179,15 +181,6 @@ fn Face.choose_terms(edit self, allowance: F32) -> BlendCounts {
   }
 
   BlendCounts { added, skipped }
-}
-
-// With no shapes to add, there's no work to share out.
-fn Face.relax(edit self) {
-  claim never allocates
-
-  @positions.copy_from(@rig.neutral)
-  @normals.copy_from(@rig.neutral_normals)
-  @changed.fill(0)
 }
 
 // A tile's normals depend on other tiles' positions, so all of the positions come first.
