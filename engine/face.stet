@@ -353,6 +353,7 @@ pub spec fn Face.skipped_within(self, allowance: F32, counts: BlendCounts) -> Bo
     } else {
       identical(@weights, full)
     })
+    and skipping.leaves_room(full, @weights, reaches, @rig.extent, allowance)
     and counts.skipped == distances.size
     and counts.added == terms_of(@weights, @weights.size).size
     and identical(@weights, skipping.after_skipping(full, reaches, @rig.extent, allowance))

@@ -36,7 +36,7 @@ pub type Rig {
   claim @sliders.size == @drivers.slider_count and @runs.shapes.size == @drivers.list.size
   claim are_in_range(@neutral) and @runs.vertex_count == @neutral.size
   claim @neutral_normals.size == @neutral.size
-  claim @extent >= 0.0 and every vertex in @neutral { vertex.to_f64().length() <= @extent }
+  claim 0.0 <= @extent <= 2e9 and every vertex in @neutral { vertex.to_f64().length() <= @extent }
   claim @neighbors.links.size == @neutral.size.ceil_div(tiles.block_size)
   claim every i, normal in @neutral_normals {
     identical(normal, plain.normal(@neutral, @triangles, i))
@@ -242,11 +242,12 @@ inline fn is_in_range(vertex: Vec3<F32>) -> Bool {
 fn longest(vectors: [Vec3<F32>]) -> F64 {
   proved require are_in_range(vectors)
 
-  claim result >= 0.0 and every vector in vectors { vector.to_f64().length() <= result }
+  claim 0.0 <= result <= 2e9 and every vector in vectors { vector.to_f64().length() <= result }
 
   var squared = 0.0
   for i, vector in vectors {
-    invariant squared >= 0.0 and every j in 0..i { vectors[j].to_f64().length_squared() <= squared }
+    invariant 0.0 <= squared <= 3.1e18
+      and every j in 0..i { vectors[j].to_f64().length_squared() <= squared }
 
     squared = max(squared, vector.to_f64().length_squared())
   }

@@ -20,6 +20,7 @@ pub type Runs {
   pub readonly shapes: ProofOnly<List<Shape>> = proof_only([]),
 }
   claim @reaches.size == @shapes.size and @reaches.all(is_distance)
+  claim every reach in @reaches { reach <= 2e10 }
   claim every shape in @shapes { is_within(shape.offsets, 1e10) }
   // A shape's reach covers all of its offsets.
   claim every i, shape in @shapes {
@@ -57,6 +58,7 @@ pub simd fn Runs.store(
   var moved = List.filled(neutral.size.ceil_div(block_size), u16(0))
   for tile in 0..@parts.tile_count {
     invariant moved.size == neighbors.links.size and is_distance(squared_reach)
+    invariant squared_reach <= 3.1e20
     invariant has_tiles(@parts, before, wanted, tile)
     invariant every v in 0..min(tile * tile_size, wanted.size) {
       is_zero(wanted[v])
@@ -151,6 +153,7 @@ inline fn farthest(so_far: F64, offsets: Coordinates, moved: [Vertices]) -> F64 
   proved require moved.size <= 64, is_distance(so_far), offsets.all(is_packable)
 
   claim never panics
+  claim so_far > 3.1e20 or result <= 3.1e20
   claim is_distance(result)
     and result >= so_far
     and reaches_up_to(result, offsets, moved, block_size * moved.size)
@@ -158,11 +161,13 @@ inline fn farthest(so_far: F64, offsets: Coordinates, moved: [Vertices]) -> F64 
   var squared = so_far
   for block, vertices in moved {
     invariant reaches_up_to(squared, offsets, moved, block_size * block)
+    invariant so_far > 3.1e20 or squared <= 3.1e20
 
     var left: u64 = vertices
     spec var from = 0
     while left != 0 {
       invariant is_distance(squared) and squared >= so_far
+      invariant so_far > 3.1e20 or squared <= 3.1e20
       invariant 0 <= from <= block_size
         and every k in 0..64 { has_bit(left, k) == (k >= from and has_bit(vertices, k)) }
       invariant reaches_up_to(squared, offsets, moved, block_size * block + from)
@@ -171,6 +176,7 @@ inline fn farthest(so_far: F64, offsets: Coordinates, moved: [Vertices]) -> F64 
       first = 3 * (block * block_size + k)
       offset = vec3(offsets[first], offsets[first + 1], offsets[first + 2])
       prove is_distance(offset.to_f64().length_squared())
+      prove offset.to_f64().length_squared() <= 3.1e20
       squared = max(squared, offset.to_f64().length_squared())
       left = masks.clear_first_set_bit(left)
       spec from = k + 1

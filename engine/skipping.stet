@@ -40,6 +40,8 @@ pub fn Skipper.skip(
     identical(weights, old weights)
   }
 
+  claim leaves_room(old weights, weights, reaches, extent, allowance)
+
   spec before = weights
 
   // Which weights are zero is hard to predict, so this doesn't branch on it.
@@ -82,6 +84,7 @@ pub fn Skipper.skip(
   }
 
   prove is_order_within(rising[..skipped], dropped, allowance)
+  prove is_order_within(rising[..skipped], dropped, budget)
   skipped
 }
 
@@ -340,16 +343,38 @@ spec fn is_order_within(order: [F64], distances: [F64], allowance: F64) -> Bool 
   is_permutation(order, distances) and total_distance(order) <= allowance
 }
 
+// Whether the shapes that were left out, if any were, leave room in the allowance for rounding.
+pub spec fn leaves_room(
+  before: [F32],
+  after: [F32],
+  reaches: [F64],
+  extent: F64,
+  allowance: F64,
+) -> Bool {
+  require before.size == after.size, after.size == reaches.size <= 1 << 48
+
+  identical(after, before)
+    or fit_within(
+      left_out(before, after, reaches, reaches.size),
+      budget_for(before, reaches, extent, allowance),
+    )
+}
+
+spec fn budget_for(weights: [F32], reaches: [F64], extent: F64, allowance: F64) -> F64 {
+  require weights.size == reaches.size <= 1 << 48
+
+  count = in_use(weights, reaches, weights.size).size
+  allowance - rounding_margin(count, farthest_reach(weights, reaches, extent, weights.size))
+}
+
 // The weights that `skip` leaves. It's a function of these alone, so scratch space can't matter.
 pub spec fn after_skipping(weights: [F32], reaches: [F64], extent: F64, allowance: F64) -> [F32] {
   require weights.size == reaches.size <= 1 << 48
 
-  distances = in_use(weights, reaches, weights.size)
-  budget = allowance
-    - rounding_margin(distances.size, farthest_reach(weights, reaches, extent, weights.size))
+  budget = budget_for(weights, reaches, extent, allowance)
   if not budget > 0.0 { return weights }
 
-  rising = distances.sorted()
+  rising = in_use(weights, reaches, weights.size).sorted()
   skipped = rising[..count_within(rising, budget)]
   last = skipped.last() else return weights
   zeroed_up_to(weights, reaches, last, skipped.count_of(last))
