@@ -315,7 +315,7 @@ fn count_within(distances: [F64], budget: F64) -> Size {
   distances.size
 }
 
-spec fn total_distance(distances: [F64]) -> F64 {
+pub spec fn total_distance(distances: [F64]) -> F64 {
   last = distances.last() else return 0.0
   total_distance(distances[..distances.size - 1]) + last
 }
@@ -339,7 +339,7 @@ pub spec fn fit_within(distances: [F64], allowance: F64) -> Bool {
   any order: List<F64> { is_order_within(order, distances, allowance) }
 }
 
-spec fn is_order_within(order: [F64], distances: [F64], allowance: F64) -> Bool {
+pub spec fn is_order_within(order: [F64], distances: [F64], allowance: F64) -> Bool {
   is_permutation(order, distances) and total_distance(order) <= allowance
 }
 
@@ -360,7 +360,7 @@ pub spec fn leaves_room(
     )
 }
 
-spec fn budget_for(weights: [F32], reaches: [F64], extent: F64, allowance: F64) -> F64 {
+pub spec fn budget_for(weights: [F32], reaches: [F64], extent: F64, allowance: F64) -> F64 {
   require weights.size == reaches.size <= 1 << 48
 
   count = in_use(weights, reaches, weights.size).size

@@ -58,7 +58,7 @@ proof fn has_no_gaps(dealt: [F64], distances: [F64]) {
   permutation_size(kept, distances)
 }
 
-spec fn farthest_reach(weights: [F32], reaches: [F64], extent: F64, n: Int) -> F64 {
+pub spec fn farthest_reach(weights: [F32], reaches: [F64], extent: F64, n: Int) -> F64 {
   require 0 <= n <= weights.size, n <= reaches.size
 
   if n == 0 { return extent }
@@ -66,7 +66,7 @@ spec fn farthest_reach(weights: [F32], reaches: [F64], extent: F64, n: Int) -> F
 }
 
 // The distances of those of the first `n` shapes that are in use.
-spec fn in_use(weights: [F32], reaches: [F64], n: Int) -> [F64] {
+pub spec fn in_use(weights: [F32], reaches: [F64], n: Int) -> [F64] {
   require 0 <= n <= weights.size, n <= reaches.size
 
   claim result.size <= n
