@@ -290,7 +290,7 @@ inline fn bucket_of(distance: F64, largest: u64) -> Int {
 // allowance too. In each blend, every addition is off by less than epsilon times the farthest that
 // a vertex can get from the origin, and so are all of the products together. The smallest normal
 // number covers products that underflow.
-fn rounding_margin(shape_count: Size, farthest: F64) -> F64 {
+pub fn rounding_margin(shape_count: Size, farthest: F64) -> F64 {
   claim farthest < 0.0 or not result < 0.0
 
   one_rounding = F64(F32.epsilon()) * (farthest + F64(F32.smallest_normal()))
