@@ -81,7 +81,8 @@ blend takes 6 µs for 4 vertices, 0.24 ms for 25,600, and 16 ms for a million.
 
 ## What's proved
 These hold for meshes of any size, and for both `blend` and `blend_on_one_core`. The claims compare
-the package with the plain blending in engine/plain.stet, and their lemmas are in engine/proofs/.
+the package with the plain blending in engine/plain.stet, and their lemmas are in engine/proofs/,
+engine/allowance.stet and engine/rounding.stet.
 
 **Positions**
 - Each one equals the neutral vertex plus each shape's offset times its weight, added in F32 in the
@@ -97,9 +98,12 @@ the package with the plain blending in engine/plain.stet, and their lemmas are i
 **The allowance**
 - Each shape gets all of its weight or none. An allowance of 0 skips nothing, and the counts that a
   blend returns are right.
-- The skipped shapes' distances, added up in F64, come to no more than the allowance. A shape's
-  distance is its weight times a length that none of its offsets exceeds. The last step, from that
-  sum to how far a vertex moves once rounding is counted, is only tested.
+- No vertex is farther than the allowance from where a full blend puts it, rounding included, as
+  measured in F64. That's for rigs of up to 500,000 shapes, and an allowance between 0 and 1e-12 is
+  only proved to keep within 1e-12.
+- On any rig, the skipped shapes' distances, added up in F64, come to no more than the allowance. A
+  shape's distance is its weight times a length that none of its offsets exceeds.
+- That the allowance gets used, so that faint shapes really are skipped, is only tested.
 
 **Normals**
 - They're always what one pass over all of the triangles would give for the face's positions, in
@@ -134,7 +138,7 @@ the call would panic. That it never fails is only tested, on rows of floats of a
 
 ## What's only tested
 On random rigs of up to 40 sliders, at the origin and far from it:
-- No vertex is farther than the allowance from where a full blend puts it, rounding included.
+- An allowance under 1e-12 is kept too, down to meshes of the tiniest floats.
 - Positions match plain blending in F64 (tests/plain.stet). On rigs of up to six sliders at the
   origin, that's to a millionth of the mesh's width. On the others, each shape in use may add 1.2e-7
   of that width and of the vertex's distance from the origin.

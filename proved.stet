@@ -1,7 +1,27 @@
 // Rules that take more than one call to state.
 
 import ./blendshapes { Face, Slider }
-import ./engine/face { same_positions_give_same_normals }
+import ./engine/face { same_positions_give_same_normals, skipping_moves_little }
+
+// Skipping never leaves a vertex farther than the allowance from where a full blend puts it. The
+// prover can't follow a length under 1e-12, so a smaller allowance is only held to that.
+pub fn skipping_keeps_to_the_allowance(face: Face, allowance: F32) -> ProofOnly<Bool> {
+  require allowance >= 0.0
+  proved require face.shape_count() <= 500_000
+
+  claim succeeds and result
+
+  var full = copy face, skimmed = copy face
+  full.blend()
+  counts = skimmed.blend(allowance)
+  proof skipping_moves_little(full, skimmed, allowance, counts)
+  proof_only(
+    every i,
+    position in full.positions {
+      (position.to_f64() - skimmed.positions[i].to_f64()).length() <= max(F64(allowance), 1e-12)
+    },
+  )
+}
 
 // Any order of setting different sliders can be reached by swapping neighbors, and each swap leaves
 // the whole face just as it would have been.

@@ -3,6 +3,7 @@
 import masks
 import parallel
 import vectors { Vec3 }
+import ./allowance { Path, distance_between, is_term, most_shapes, path_keeps_to }
 import ./floats
 import ./parts { Term }
 import ./plain { are_alike, blended, terms_of }
@@ -333,6 +334,29 @@ pub proof fn same_positions_give_same_normals(a: Face, b: Face) {
   }
 }
 
+pub spec fn Face.shape_count(self) -> Int { @weights.size }
+
+// `full` has been blended with no allowance, and `skimmed` with one.
+pub proof fn skipping_moves_little(full: Face, skimmed: Face, allowance: F32, counts: BlendCounts) {
+  require full.is_posed_like(skimmed), full.shape_count() <= most_shapes, allowance >= 0.0
+  require full.matches_plain_blending(), identical(full.weights, full.rig.full_weights(full.values))
+  require skimmed.matches_plain_blending(), skimmed.skipped_within(allowance, counts)
+
+  claim every i, position in full.positions {
+    distance_between(position, skimmed.positions[i]) <= max(F64(allowance), 1e-12)
+  } by {
+    vertex_moves_little(
+      full.rig,
+      full.weights,
+      skimmed.weights,
+      allowance,
+      i,
+      position,
+      skimmed.positions[i],
+    )
+  }
+}
+
 // Whether each position is the neutral one plus every shape's offset, times the weight that the
 // last blend gave that shape.
 pub spec fn Face.matches_plain_blending(self) -> Bool {
@@ -353,6 +377,7 @@ pub spec fn Face.skipped_within(self, allowance: F32, counts: BlendCounts) -> Bo
     } else {
       identical(@weights, full)
     })
+    and skipping.are_valid(full, reaches)
     and skipping.leaves_room(full, @weights, reaches, @rig.extent, allowance)
     and counts.skipped == distances.size
     and counts.added == terms_of(@weights, @weights.size).size

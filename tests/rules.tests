@@ -1,6 +1,6 @@
 // Tries the rules of NOTES.md on random rigs.
 
-import random
+import random { Rng }
 import sim
 import vectors { Vec3 }
 import ./plain
@@ -78,6 +78,24 @@ test "a mesh of thousands of vertices matches plain blending too" {
 
 test "skipping never moves a vertex by more than the allowance, even by rounding" (seed: u32) {
   var rng = random.new(seed), sample = Sample.any(edit rng)
+  expect_within_allowance(edit rng, edit sample)
+}
+
+test "nor does it on a mesh that's too small for the proof" (seed: u32) {
+  var rng = random.new(seed)
+  size = [F32(1e-44), 1e-42, 1e-38, 1e-30, 1e-20][rng.below(5)]
+  var sample = Sample.of_size(edit rng, size)
+  expect_within_allowance(edit rng, edit sample)
+}
+
+test "a blend allocates nothing of its own" {
+  var rng = random.new(each(0..4)), sample = Sample(edit rng, min_vertices: 3000)
+  sample.set_all(sample.random_pose(edit rng))
+  allowance = sample.random_allowance(edit rng)
+  expect sim.bytes_allocated(() => { sample.face.blend(allowance) }) == 0
+}
+
+fn expect_within_allowance(edit rng: Rng, edit sample: Sample) {
   sample.set_all(sample.random_pose(edit rng))
   expect sample.face.blend().skipped == 0
   exact = copy sample.face.positions
@@ -94,13 +112,6 @@ test "skipping never moves a vertex by more than the allowance, even by rounding
       expect (position.to_f64() - exact[i].to_f64()).length() <= allowance
     }
   }
-}
-
-test "a blend allocates nothing of its own" {
-  var rng = random.new(each(0..4)), sample = Sample(edit rng, min_vertices: 3000)
-  sample.set_all(sample.random_pose(edit rng))
-  allowance = sample.random_allowance(edit rng)
-  expect sim.bytes_allocated(() => { sample.face.blend(allowance) }) == 0
 }
 
 fn expect_plain_positions(sample: Sample, pose: [F32]) {

@@ -24,6 +24,10 @@ pub data Sample { sculpts: Sculpts, size: F32, face: Face, sliders: List<Slider>
 // A rig of up to six sliders, whose mesh is 20 sizes wide and centered on the origin.
 pub fn Sample.new(edit rng: Rng, min_vertices: Int = 1) -> Sample {
   size = [F32(1e-12), 0.01, 1.0, 1.0, 100.0, 1e7][rng.below(6)]
+  Sample.of_size(edit rng, size, min_vertices)
+}
+
+pub fn Sample.of_size(edit rng: Rng, size: F32, min_vertices: Int = 1) -> Sample {
   neutral = random_mesh(edit rng, min_vertices + rng.below(120), size)
   Sample.of(random_sculpts(edit rng, neutral, rng.below(7), size), size)
 }
