@@ -23,3 +23,26 @@ test "a hundred thousand distances in one bucket are sorted in time, whatever th
   sort_into(edit rising, distances)
   expect rising == distances.sorted()
 }
+
+// The insertion sort that comes next takes a step for each pair that's out of order.
+test "a rough sort leaves few pairs out of order, whatever the size and the pattern" {
+  period = each(2, 3, 4, 6, 13, 1000)
+  var rng = random.new(period)
+  pattern = List.filled_by(period, _ => rng.float())
+  for size in crowd + 1..=700 {
+    var rising = List.filled_by(size, i => pattern[i % period])
+    sort_roughly(edit rising, 0, size)
+    expect pairs_out_of_order(rising) <= 20 * size
+  }
+}
+
+fn pairs_out_of_order(distances: [F64]) -> Int {
+  var earlier = List<F64>(), pairs = 0
+  for distance in distances {
+    place = earlier.partition_point(other => other <= distance)
+    pairs += earlier.size - place
+    earlier.insert(place, distance)
+  }
+
+  pairs
+}
