@@ -237,7 +237,11 @@ fn sort_roughly(edit rising: [F64], start: Size, end: Size) {
   claim never panics
   claim is_permutation(rising, old rising)
 
-  var gap = (end - start) / 3
+  // The gaps are from 4, 13, 40 and so on. Neighbors have no common factor, so no order of the
+  // items can hide from them all.
+  var gap = 4
+  while 3 * gap + 1 < end - start { gap = 3 * gap + 1 }
+
   while gap > 1 {
     for i in start + gap..end {
       var at = i
@@ -247,7 +251,7 @@ fn sort_roughly(edit rising: [F64], start: Size, end: Size) {
       }
     }
 
-    gap = gap * 3 / 7
+    gap /= 3
   }
 }
 
