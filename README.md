@@ -108,6 +108,8 @@ engine/allowance.stet and engine/rounding.stet.
 **Normals**
 - They're always what one pass over all of the triangles would give for the face's positions, in
   F32.
+- That pass scales each vertex's summed areas to a length within 1e-6 of 1, or gives zero if they're
+  too small for F32. Sums past 1e37 aren't covered, and could give NaN.
 
 **Order and history**
 - Two faces with the same rig, sliders and allowance blend to the same positions, normals and
@@ -142,7 +144,7 @@ On random rigs of up to 40 sliders, at the origin and far from it:
 - Positions match plain blending in F64 (tests/plain.stet). On rigs of up to six sliders at the
   origin, that's to a millionth of the mesh's width. On the others, each shape in use may add 1.2e-7
   of that width and of the vertex's distance from the origin.
-- Normals have unit length, and point as they would in F64.
+- Normals point as they would in F64, where their triangles don't nearly cancel out.
 - Earlier poses and blends don't even change the sign of a zero.
 
 In scripts, on optimized code with real threads:

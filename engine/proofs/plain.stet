@@ -113,3 +113,28 @@ proof fn step_stays_finite(sum: F32, step: F32, weight: F32) {
 
   claim -farthest <= sum + step * weight <= farthest
 }
+
+proof fn shares_add_up_to_one(x: F32, y: F32, z: F32) {
+  spec factor = 1.0 / (x + y + z)
+
+  require 0.0 <= x <= 1e37, 0.0 <= y <= 1e37, 0.0 <= z <= 1e37, x + y + z >= F32.smallest_normal()
+
+  claim 0.0 <= factor <= 1e38
+  claim 0.99 <= x * factor + y * factor + z * factor <= 1.01
+}
+
+proof fn share_ignores_sign(x: F32, factor: F32) {
+  require x.abs() <= 1e37, 0.0 <= factor <= 1e38
+
+  claim (x * factor).abs() == x.abs() * factor
+}
+
+proof fn normalizes(v: Vec3<F32>) {
+  require 0.99 <= v.x.abs() + v.y.abs() + v.z.abs() <= 1.01
+
+  claim (v.scale(1.0 / v.length()).to_f64().length() - 1.0).abs() <= 1e-6
+
+  prove v.x.abs() <= 1.01 and v.y.abs() <= 1.01 and v.z.abs() <= 1.01
+  prove v.x.abs() >= 0.25 or v.y.abs() >= 0.25 or v.z.abs() >= 0.25
+  prove v.length() >= 0.2
+}
