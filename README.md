@@ -115,7 +115,8 @@ engine/allowance.stet and engine/rounding.stet.
 - Two faces with the same rig, sliders and allowance blend to the same positions, normals and
   counts, whatever they did before, and whichever of the two calls they use.
 - Two different sliders can be set in either order, even with a blend between them. Setting one
-  never moves another, and blending moves none.
+  never moves another, or changes the mesh before the next blend. Blending moves none.
+- A slider keeps its name, whatever is added to the rig.
 
 **Calls**
 - Each call accepts just what it should: `set` the values from 0 to 1, `blend` the allowances of 0

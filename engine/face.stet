@@ -82,6 +82,7 @@ pub fn Face.new(rig: Frozen<Rig>) -> Face {
 pub fn Face.get(self, slider: Slider) -> F32? {
   claim never panics
   claim never allocates
+  claim identical(result, @values.get(slider.index))
 
   @values.get(slider.index)
 }
@@ -95,6 +96,9 @@ pub fn Face.set(edit self, slider: Slider, value: F32) fails PoseError {
   claim every other: Slider {
     other == slider or identical(@get(other), (old self).get(other))
   }
+
+  claim identical(@rig, old @rig)
+  claim identical(@positions, old @positions) and identical(@normals, old @normals)
 
   if slider.index >= @values.size { fail :unknown_slider }
   if not 0.0 <= value <= 1.0 { fail :bad_value(value) }

@@ -50,6 +50,10 @@ pub type Rig {
   claim every method {
     identical(@neutral, old @neutral) and @triangles == old @triangles
   }
+  // A name stays with its slider.
+  claim every method {
+    every name, slider in old @sliders { @sliders.get(name) == slider }
+  }
 
 pub type RigError =
   | bad_vertex(Int)
