@@ -5,6 +5,14 @@
   sculpt says what the face should look like there.
 - "Surface directions" are taken to be a unit normal for each vertex, worked out from the blended
   triangles. Should normals that an artist has edited be blended instead? Today they can't be given.
+- What should the normal be where triangles cancel out, as on a two-sided eyelash whose sides share
+  vertices? Today it's zero only if they cancel exactly in F32. Otherwise the rounding that's left
+  is scaled up to a unit vector, which can point anywhere. A threshold could make it zero, but that
+  adds work for each triangle, would zero some true slivers, and still gives nothing to shade with.
+- Should a Slider from another rig be refused? Today it moves whichever slider has its number, so
+  one rig's "smile" can open another's jaw with no error. That does let rigs built in the same order
+  share their Sliders. The alternative is for a Slider to carry its name, and be refused if that
+  differs.
 - Should `blend` use idle cores without being asked? Today it does, since that's over twice as fast.
   But no call can both do that and claim `never allocates`, as `blend` did before it was tuned, so a
   caller with that claim has to call `blend_on_one_core`. If that matters more than the speed,
@@ -21,6 +29,7 @@
 8. The number of cores never changes the result.
 9. No mesh, sculpt or pose makes a call panic, or makes a position NaN or infinite.
 10. Setting sliders and blending on one core never touch the heap.
+11. A blend only writes near the shapes that it or the blend before it added.
 
 ## Other rules
 - A coordinate has to be a number within `max_coordinate` (1e9) of zero, so that F32 can't overflow.
@@ -38,5 +47,5 @@
 - While a shape is in use, a coordinate of -0 that it doesn't move may come back as 0.
 - The allowance limits how far vertices move, and not how far normals turn.
 - A normal is the mean of its triangles' directions, weighted by area. It's zero if they cancel
-  out, have no area that F32 can hold, or don't exist.
+  out exactly in F32, have no area that F32 can hold, or don't exist.
 - Vertices at the same place aren't joined, so a seam with split vertices is shaded as a hard edge.

@@ -51,6 +51,9 @@ fn main() {
 The allowance is a distance in the mesh's units, and is 0 unless you give one. Half of what a pixel
 covers at the face's distance is a good choice. Bad input fails with a `RigError` or a `PoseError`.
 
+Use a Slider only with the rig that it came from. Give each side of a two-sided surface its own
+vertices, since triangles that face both ways leave a normal with no true direction.
+
 ## Demo
 This rigs a cartoon head, and draws it in eight poses:
 
@@ -73,6 +76,10 @@ and most have an allowance. These times are from a shared Xeon, where they vary 
 
 A face takes little more memory than its positions and normals. Give neighboring vertices nearby
 numbers if you can. Numbered at random, that scene takes two to four times as long, and 160 MB.
+
+If you ease a slider toward 0, finish at 0 or give an allowance. Weights near 1e-38 make many
+processors slow, and a blend then takes about four times as long. Each in-between or corrective is
+compared with all earlier shapes as it's added, which comes to 4 seconds for a rig of 80,000.
 
     stet build bench/main.stet -o tmp/bench && tmp/bench 160
 
@@ -148,10 +155,14 @@ On random rigs of up to 40 sliders, at the origin and far from it:
 - Normals point as they would in F64, where their triangles don't nearly cancel out.
 - Earlier poses and blends don't even change the sign of a zero.
 
+On a strip of 2,500 vertices, a blend only writes near the shapes that it or the one before it
+added.
+
 In scripts, on optimized code with real threads:
 - Every position, normal and count equals that of a second plain version (tests/exact.stet), on
   heads of 25,000 vertices and about 500 shapes, and of 160,000 vertices.
 - Threads never change the result, even when faces that share a rig are blended at the same time.
+- Skipping a face's only shape takes no longer than adding it.
 - `blend` doesn't allocate on each call. The heap is sampled, so a rare allocation could be missed,
   and the runtime may allocate when it starts threads.
 

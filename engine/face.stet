@@ -22,7 +22,8 @@ pub type Face {
   // The vertices as of the last blend, in the neutral mesh's order.
   pub readonly positions: List<Vec3<F32>>,
   // A unit vector for each position, which is the mean direction of its triangles, weighted by
-  // their areas. It's zero where they have no direction, as when they've all collapsed.
+  // their areas. It's zero where those add up to exactly zero. Where they nearly do, as when they
+  // face both ways or have collapsed, rounding decides its direction.
   pub readonly normals: List<Vec3<F32>>,
   // The blocks of each tile whose positions or normals may differ from the neutral mesh's.
   changed: List<Blocks>,
