@@ -294,7 +294,6 @@ proof fn gap_grows(before: F64, after: F64, distance: F64, count: Int, more: Int
 
   claim after / scale <= F64(count + more + ticks_per_shape) * 1e-10
 
-  prove (before / scale).abs() <= 52.0 and (after / scale).abs() <= 52.0
   prove 0.0 <= distance / scale <= 1.01
   prove after / scale <= before / scale + distance / scale + 2.33e-7
 }
@@ -310,7 +309,6 @@ proof fn total_covers_ticks(order: [F64], scale: F64) {
   last = order.last() else return
   earlier = order[..order.size - 1]
   total_covers_ticks(earlier, scale)
-  prove total_ticks(order, scale) == total_ticks(earlier, scale) + ticks(last / scale)
   total_grows(total_distance(earlier), last, total_ticks(earlier, scale), earlier.size, scale)
 }
 
@@ -329,7 +327,6 @@ proof fn total_grows(total: F64, distance: F64, count: Int, n: Int, scale: F64) 
   claim covers(total + distance, count + ticks(distance / scale), n + 1, scale)
 
   prove 0.0 <= distance / scale <= 1.01 and 0.0 <= total / scale <= 6e5
-  prove ((total + distance) / scale - (total / scale + distance / scale)).abs() <= 5e-10
   prove total <= 7e5 * scale
 }
 

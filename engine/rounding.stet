@@ -99,10 +99,8 @@ proof fn along_is_no_longer(d: Vec3<F64>, v: Vec3<F64>, length: F64) {
 
   claim along(d, v).abs() <= 1.0000000001 * length
 
-  unfold along(d, v)
   length_covers(v, length)
   cosine_is_at_most_one(d, v / length)
-  dot_rescales(d, v, length)
 }
 
 proof fn cosine_is_at_most_one(a: Vec3<F64>, b: Vec3<F64>) {
@@ -110,14 +108,8 @@ proof fn cosine_is_at_most_one(a: Vec3<F64>, b: Vec3<F64>) {
 
   claim a.dot(b).abs() <= 1.000000000002
 
-  prove (a - b).length_squared() >= 0.0
-  prove (a + b).length_squared() >= 0.0
-}
-
-proof fn dot_rescales(d: Vec3<F64>, v: Vec3<F64>, length: F64) {
-  require fits(d, 2.0), fits(v, 2.0 * length), is_length(length)
-
-  claim (d.dot(v) - d.dot(v / length) * length).abs() <= 1e-12 * length
+  // Multiplied out, these squares bound the dot product on each side.
+  prove (a - b).length_squared() >= 0.0 and (a + b).length_squared() >= 0.0
 }
 
 pub proof fn length_covers(v: Vec3<F64>, length: F64) {
@@ -142,7 +134,6 @@ proof fn along_a_diagonal(d: Vec3<F64>, v: Vec3<F64>, limit: F64) {
 
   claim along(d, v).abs() <= 1.7322 * limit
 
-  diagonal(v, limit)
   along_is_no_longer(d, v, 1.7321 * limit)
 }
 
@@ -150,8 +141,6 @@ pub proof fn along_is_bounded(d: Vec3<F64>, v: Vec3<F64>, scale: F64) {
   require is_scale(scale), fits(d, 2.0), fits(v, 4.0 * scale)
 
   claim is_modest(along(d, v), scale)
-
-  unfold along(d, v)
 }
 
 pub spec fn is_modest(x: F64, scale: F64) -> Bool { x.abs() <= 25.0 * scale }
@@ -170,10 +159,6 @@ pub proof fn along_a_difference(d: Vec3<F64>, a: Vec3<F64>, b: Vec3<F64>, scale:
   require is_scale(scale), fits(d, 2.0), fits(a, 4.0 * scale), fits(b, 4.0 * scale)
 
   claim (along(d, a - b) - (along(d, a) - along(d, b))).abs() <= 1e-12 * scale
-
-  unfold along(d, a)
-  unfold along(d, b)
-  unfold along(d, a - b)
 }
 
 proof fn along_a_multiple(d: Vec3<F64>, v: Vec3<F64>, weight: F64, length: F64) {
@@ -223,7 +208,6 @@ proof fn product_rounds(a: F32, weight: F32, reach: F64, scale: F64) {
   claim F64(a * weight).abs() <= 2.0 * scale and (F64(a) * F64(weight)).abs() <= 2.0 * scale
 
   prove F64(a).abs() * F64(weight) <= 1.0000000001 * (F64(weight) * reach) + 1e-30
-  prove F64(a).abs() * F64(weight) <= 1.1 * scale
 }
 
 proof fn gap_errors_add_up(a: F64, b: F64, gap: F64, scale: F64) {

@@ -286,7 +286,4 @@ proof fn squares_agree(a: F32, b: F32, u: F32, v: F32) {
   require a == u, b == v
 
   claim identical(first * first, second * second) or second.is_nan()
-
-  prove F64(a) == F64(u) and F64(b) == F64(v)
-  prove first == second or second.is_nan()
 }

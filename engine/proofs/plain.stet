@@ -135,6 +135,5 @@ proof fn normalizes(v: Vec3<F32>) {
   claim (v.scale(1.0 / v.length()).to_f64().length() - 1.0).abs() <= 1e-6
 
   prove v.x.abs() <= 1.01 and v.y.abs() <= 1.01 and v.z.abs() <= 1.01
-  prove v.x.abs() >= 0.25 or v.y.abs() >= 0.25 or v.z.abs() >= 0.25
   prove v.length() >= 0.2
 }
