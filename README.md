@@ -138,8 +138,8 @@ engine/allowance.stet and engine/rounding.stet.
 Except for the neutral mesh, "equal" and "the same" take -0 for 0. The proofs take the passes of a
 parallel loop in order, and the compiler sees that each only writes to its own tile.
 
-The first `stet add` of this package takes about a minute, and a program's first `stet prove` takes
-some 20 seconds longer, as they go over part of these proofs.
+The first `stet add` of this package takes a minute or more, and a program's first `stet prove`
+takes some 20 seconds longer, as they go over part of these proofs.
 
 ## What's checked at run time
 As a shape is added, each packed row is read back and compared with its offsets, since the prover
