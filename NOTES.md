@@ -1,14 +1,6 @@
 # Notes
 
 ## Open questions
-- Should a slider go below 0 or past 1? The spec gives no range. Today that's refused, since no
-  sculpt says what the face should look like there.
-- "Surface directions" are taken to be a unit normal for each vertex, worked out from the blended
-  triangles. Should normals that an artist has edited be blended instead? Today they can't be given.
-- What should the normal be where triangles cancel out, as on a two-sided eyelash whose sides share
-  vertices? Today it's zero only if they cancel exactly in F32. Otherwise the rounding that's left
-  is scaled up to a unit vector, which can point anywhere. A threshold could make it zero, but that
-  adds work for each triangle, would zero some true slivers, and still gives nothing to shade with.
 - Should a Slider from another rig be refused? Today it moves whichever slider has its number, so
   one rig's "smile" can open another's jaw with no error. That does let rigs built in the same order
   share their Sliders. The alternative is for a Slider to carry its name, and be refused if that
