@@ -1,10 +1,6 @@
 # Notes
 
 ## Open questions
-- Should a Slider from another rig be refused? Today it moves whichever slider has its number, so
-  one rig's "smile" can open another's jaw with no error. That does let rigs built in the same order
-  share their Sliders. The alternative is for a Slider to carry its name, and be refused if that
-  differs.
 - Should `blend` use idle cores without being asked? Today it does, since that's over twice as fast.
   But no call can both do that and claim `never allocates`, as `blend` did before it was tuned, so a
   caller with that claim has to call `blend_on_one_core`. If that matters more than the speed,
@@ -22,6 +18,7 @@
 9. No mesh, sculpt or pose makes a call panic, or makes a position NaN or infinite.
 10. Setting sliders and blending on one core never touch the heap.
 11. A blend only writes near the shapes that it or the blend before it added.
+12. A Slider only ever reads, moves or adds to a slider with its own name.
 
 ## Other rules
 - A coordinate has to be a number within `max_coordinate` (1e9) of zero, so that F32 can't overflow.
@@ -29,7 +26,7 @@
 - Sliders' names are unique. A slider has at most one in-between at each value, which is above 0
   and below 1. A pair of sliders has at most one corrective.
 - A corrective is measured against its sliders' full sculpts, so in-betweens don't change it.
-- A Slider from another rig is only refused if this rig has none with that number.
+- Two Sliders are equal if they have the same name and place, whichever rigs they came from.
 - A face doesn't see shapes that are added after its rig was frozen.
 - A new face shows the neutral mesh, and `set` changes nothing visible until the next `blend`.
 - A shape's share of the allowance is its weight times its longest offset, and the smallest shares

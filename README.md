@@ -51,8 +51,14 @@ fn main() {
 The allowance is a distance in the mesh's units, and is 0 unless you give one. Half of what a pixel
 covers at the face's distance is a good choice. Bad input fails with a `RigError` or a `PoseError`.
 
-Use a Slider only with the rig that it came from. Give each side of a two-sided surface its own
-vertices, since triangles that face both ways leave a normal with no true direction.
+A rig accepts a Slider only if it has a slider of the same name at the same place in its order, so
+rigs that add the same names in the same order share their Sliders. Any other fails with
+`:unknown_slider`, ahead of any other error, and `get` gives none for it. Copying a Slider doesn't
+allocate, but dropping the last copy frees its name. So code that claims `never frees` should be
+passed its Sliders, and not look them up or copy them.
+
+Give each side of a two-sided surface its own vertices, since triangles that face both ways leave a
+normal with no true direction.
 
 ## Demo
 This rigs a cartoon head, and draws it in eight poses:
@@ -123,7 +129,12 @@ engine/allowance.stet and engine/rounding.stet.
   counts, whatever they did before, and whichever of the two calls they use.
 - Two different sliders can be set in either order, even with a blend between them. Setting one
   never moves another, or changes the mesh before the next blend. Blending moves none.
+
+**Sliders**
 - A slider keeps its name, whatever is added to the rig.
+- `get`, `set`, `add_in_between` and `add_corrective` know a Slider just when the rig has one of that
+  name at that place, and then act on that one. Otherwise `get` gives none, and the others fail with
+  `:unknown_slider`.
 
 **Calls**
 - Each call accepts just what it should: `set` the values from 0 to 1, `blend` the allowances of 0
@@ -166,4 +177,4 @@ In scripts, on optimized code with real threads:
 - `blend` doesn't allocate on each call. The heap is sampled, so a rare allocation could be missed,
   and the runtime may allocate when it starts threads.
 
-Which error a refused call gives is tested by examples.
+Apart from `:unknown_slider`, which error a refused call gives is tested by examples.

@@ -83,9 +83,10 @@ pub fn Face.new(rig: Frozen<Rig>) -> Face {
 pub fn Face.get(self, slider: Slider) -> F32? {
   claim never panics
   claim never allocates
-  claim identical(result, @values.get(slider.index))
+  claim identical(result, if @rig.has(slider) { some(@values[slider.index]) } else { none })
 
-  @values.get(slider.index)
+  if not @rig.has(slider) { return none }
+  @values[slider.index]
 }
 
 // Moves a slider to a value from 0 to 1. The mesh follows at the next `blend`.
@@ -93,6 +94,7 @@ pub fn Face.set(edit self, slider: Slider, value: F32) fails PoseError {
   claim never panics
   claim never allocates
   claim succeeds == ((old self).get(slider) is not none and 0.0 <= value <= 1.0)
+  claim if not @rig.has(slider) { fails :unknown_slider }
   claim if succeeds { identical(@get(slider), some(value)) } else { identical(self, old self) }
   claim every other: Slider {
     other == slider or identical(@get(other), (old self).get(other))
@@ -101,7 +103,7 @@ pub fn Face.set(edit self, slider: Slider, value: F32) fails PoseError {
   claim identical(@rig, old @rig)
   claim identical(@positions, old @positions) and identical(@normals, old @normals)
 
-  if slider.index >= @values.size { fail :unknown_slider }
+  if not @rig.has(slider) { fail :unknown_slider }
   if not 0.0 <= value <= 1.0 { fail :bad_value(value) }
   @values[slider.index] = value
 }

@@ -14,8 +14,9 @@ import ./tiles
 // the products of those that a normal needs.
 pub const max_coordinate: F32 = 1e9
 
-// Stands for one of a rig's sliders. It's only a number, so use it with the rig that it came from.
-pub type Slider { internal index: Size }
+// Stands for a slider of any rig that has one with this name at this place in its order. The name
+// is frozen so that copying a Slider doesn't allocate.
+pub type Slider { internal index: Size, internal name: Frozen<Text> }
 
 Slider is Equal
 
@@ -34,6 +35,9 @@ pub type Rig {
   internal readonly runs: Runs,
 }
   claim @sliders.size == @drivers.slider_count and @runs.shapes.size == @drivers.list.size
+  claim every name, slider in @sliders {
+    slider.name.value == name and @sliders.position(name) == slider.index
+  }
   claim are_in_range(@neutral) and @runs.vertex_count == @neutral.size
   claim @neutral_normals.size == @neutral.size
   claim 0.0 <= @extent <= 2e9 and every vertex in @neutral { vertex.to_f64().length() <= @extent }
@@ -134,7 +138,7 @@ pub fn Rig.add_slider(edit self, name: Str, sculpt: [Vec3<F32>]) -> Slider fails
   if @sliders.has(name) { fail :duplicate_slider(name) }
   @check_sculpt(sculpt)
 
-  slider = Slider { index: @sliders.size }
+  slider = Slider { index: @sliders.size, name: Frozen.of(name) }
   @sliders[name] = slider
   @drivers.add_slider()
   proof offsets_are_small(sculpt, @neutral)
@@ -149,7 +153,8 @@ pub fn Rig.add_in_between(edit self, slider: Slider, at: F32, sculpt: [Vec3<F32>
 
   claim never panics except [packing_lost_bits]
   claim terminates
-  claim succeeds == (slider.index < @slider_count() and is_free and @accepts(sculpt))
+  claim succeeds == ((old self).has(slider) and is_free and @accepts(sculpt))
+  claim if not (old self).has(slider) { fails :unknown_slider }
   claim if fails { identical(self, old self) }
   claim if succeeds {
     @has_one_more(old self)
@@ -157,7 +162,7 @@ pub fn Rig.add_in_between(edit self, slider: Slider, at: F32, sculpt: [Vec3<F32>
       and identical(@newest_offsets(), minus(sculpt, @neutral))
   }
 
-  if slider.index >= @sliders.size { fail :unknown_slider }
+  if not @has(slider) { fail :unknown_slider }
   if not 0.0 < at < 1.0 { fail :not_between(at) }
   if @drivers.shape_at(slider.index, at) is not none { fail :duplicate_in_between(at) }
   @check_sculpt(sculpt)
@@ -175,7 +180,8 @@ pub fn Rig.add_corrective(edit self, a: Slider, b: Slider, sculpt: [Vec3<F32>]) 
 
   claim never panics except [packing_lost_bits]
   claim terminates
-  claim succeeds == (max(a.index, b.index) < @slider_count() and is_free and @accepts(sculpt))
+  claim succeeds == ((old self).has(a) and (old self).has(b) and is_free and @accepts(sculpt))
+  claim if not ((old self).has(a) and (old self).has(b)) { fails :unknown_slider }
   claim if fails { identical(self, old self) }
   claim if succeeds { @has_one_more(old self) and @newest() == pair }
   claim if succeeds {
@@ -183,8 +189,8 @@ pub fn Rig.add_corrective(edit self, a: Slider, b: Slider, sculpt: [Vec3<F32>]) 
     identical(@newest_offsets(), blended(minus(sculpt, @neutral), (old @runs).shapes, undone))
   }
 
+  if not (@has(a) and @has(b)) { fail :unknown_slider }
   (first, second) = (min(a.index, b.index), max(a.index, b.index))
-  if second >= @sliders.size { fail :unknown_slider }
   if first == second { fail :same_slider }
   if @drivers.list.has(:pair(first, second)) { fail :duplicate_corrective }
   @check_sculpt(sculpt)
@@ -204,6 +210,17 @@ pub fn Rig.slider(self, name: Str) -> Slider? {
 }
 
 pub fn Rig.slider_count(self) -> Size { @sliders.size }
+
+// Whether this rig has a slider of the same name, at the same place in its order.
+internal fn Rig.has(self, slider: Slider) -> Bool {
+  claim never panics
+  claim result == (@slider(slider.name.value) is some(own) and own.index == slider.index)
+  claim if result {
+    slider.index < @slider_count() and @slider(slider.name.value) == slider
+  }
+
+  slider.index < @sliders.size and @sliders.value_at(slider.index).name == slider.name
+}
 
 // The term that takes a slider's full sculpt away.
 fn Rig.undoing(self, slider: Size) -> Term {
