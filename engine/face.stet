@@ -34,6 +34,8 @@ pub type Face {
 }
   claim @values.size == @rig.drivers.slider_count and @values.all(value => 0.0 <= value <= 1.0)
   claim @weights.size == @rig.drivers.list.size and @terms.size == @weights.size
+  // No pose gives a shape a weight near the bottom of F32's range, where arithmetic is slow.
+  claim @weights.all(weight => weight == 0.0 or weight >= 1e-19)
   claim @skipper.distances.size == @weights.size
   claim @normals.size == @positions.size
     and tiles.is_patch(@changed, @positions.size.ceil_div(block_size))

@@ -1,4 +1,4 @@
-import random
+import random { Rng }
 import vectors { vec3 }
 
 const strip_size = 2500
@@ -42,5 +42,26 @@ test "a blend only writes near the shapes that it or the blend before it added" 
     }
 
     moved_before = moved
+  }
+}
+
+// A float from 0 to 1, which is either of any magnitude or one step from `near`.
+fn any_magnitude(edit rng: Rng, near: F32) -> F32 {
+  if rng.chance(0.5) { return near.nextafter(F32(rng.below(2))) }
+  F32.from_bits(u32(rng.below(F32(1).bits())))
+}
+
+test "no pose gives a shape a weight that's slow to multiply by" (seed: u32) {
+  var rng = random.new(seed), rig = Rig([], [])
+  sliders = [rig.add_slider("smile", []), rig.add_slider("jaw", [])]
+  rig.add_corrective(sliders[0], sliders[1], [])
+  at = F32.from_bits(u32(1 + rng.below(F32(1).bits() - 1)))
+  rig.add_in_between(sliders[0], at, [])
+
+  var face = Face(Frozen.of(rig))
+  for _ in 0..20 {
+    for slider in sliders { face.set(slider, any_magnitude(edit rng, near: at)) }
+    face.blend()
+    for weight in face.weights { expect weight == 0.0 or weight >= 1e-19 }
   }
 }
