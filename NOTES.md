@@ -7,7 +7,8 @@
   `blend_on_one_core` should become `blend`, and threads should get a call of their own.
 
 ## Rules that must always hold
-1. With all sliders at zero, I get my neutral mesh back exactly, whatever the face did before.
+1. What `get` reads is what a blend uses. So when every slider reads 0, I get my neutral mesh back
+   exactly, whatever the face did before.
 2. Skipping shapes never moves any vertex by more than my allowance, all of them taken together.
 3. The order in which I set the sliders never changes the result.
 4. The result matches plain blending, apart from rounding.
@@ -25,6 +26,7 @@
 - Triangles number their corners by u32, so only a mesh's first 2^32 vertices can have normals.
 - Sliders' names are unique. A slider has at most one in-between at each value, which is above 0
   and below 1. A pair of sliders has at most one corrective.
+- An in-between below 1e-9 is accepted, though `set` can't put its slider exactly there.
 - A corrective is measured against its sliders' full sculpts, so in-betweens don't change it.
 - Two Sliders are equal if they have the same name and place, whichever rigs they came from.
 - A face doesn't see shapes that are added after its rig was frozen.

@@ -51,6 +51,10 @@ fn main() {
 The allowance is a distance in the mesh's units, and is 0 unless you give one. Half of what a pixel
 covers at the face's distance is a good choice. Bad input fails with a `RigError` or a `PoseError`.
 
+`set` takes a value above 0 and below 1e-9 as 0, so a slider that you ease toward 0 comes to rest.
+`get` then reads 0, and its shapes count as neither added nor skipped. A value from 1e-9 to 1 is kept
+exactly, and one below 0 is refused, however small.
+
 A rig accepts a Slider only if it has a slider of the same name at the same place in its order, so
 rigs that add the same names in the same order share their Sliders. Any other fails with
 `:unknown_slider`, ahead of any other error, and `get` gives none for it. Copying a Slider doesn't
@@ -83,9 +87,8 @@ and most have an allowance. These times are from a shared Xeon, where they vary 
 A face takes little more memory than its positions and normals. Give neighboring vertices nearby
 numbers if you can. Numbered at random, that scene takes two to four times as long, and 160 MB.
 
-If you ease a slider toward 0, finish at 0 or give an allowance. Weights near 1e-38 make many
-processors slow, and a blend then takes about four times as long. Each in-between or corrective is
-compared with all earlier shapes as it's added, which comes to 4 seconds for a rig of 80,000.
+Each in-between or corrective is compared with all earlier shapes as it's added, which comes to 4
+seconds for a rig of 80,000.
 
     stet build bench/main.stet -o tmp/bench && tmp/bench 160
 
@@ -135,6 +138,8 @@ engine/allowance.stet and engine/rounding.stet.
 - `get`, `set`, `add_in_between` and `add_corrective` know a Slider just when the rig has one of that
   name at that place, and then act on that one. Otherwise `get` gives none, and the others fail with
   `:unknown_slider`.
+- `get` reads the value that a blend uses. That's just what was set, or 0 if it was above 0 and below
+  1e-9. So a corrective's weight is 0 or at least 1e-19, well above the floats that slow a processor.
 
 **Calls**
 - Each call accepts just what it should: `set` the values from 0 to 1, `blend` the allowances of 0
@@ -165,6 +170,9 @@ On random rigs of up to 40 sliders, at the origin and far from it:
   of that width and of the vertex's distance from the origin.
 - Normals point as they would in F64, where their triangles don't nearly cancel out.
 - Earlier poses and blends don't even change the sign of a zero.
+
+No pose gives any shape a weight between 0 and 1e-19, with sliders and an in-between at random
+magnitudes.
 
 On a strip of 2,500 vertices, a blend only writes near the shapes that it or the one before it
 added.

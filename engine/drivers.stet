@@ -96,6 +96,10 @@ pub fn Driver.weight(self, values: [F32]) -> F32 {
     if values[a] == 0.0 or values[b] == 0.0 { result == 0.0 }
   }
 
+  claim if self is :pair(a, b) {
+    if values[a] >= 1e-9 and values[b] >= 1e-9 { result >= 1e-19 }
+  }
+
   claim identical(result, @share(values))
 
   match self {

@@ -14,6 +14,9 @@ import ./tiles { Blocks, block_size, has_vertex, tile_count, tile_size, visit_fi
 
 part proofs/face
 
+// `set` takes anything between 0 and this as 0. Easing toward 0 would otherwise never get there.
+const faintest_value: F32 = 1e-9
+
 // One character's sliders, and all the memory that blending needs. Many faces can share a rig.
 pub type Face {
   rig: Frozen<Rig>,
@@ -33,9 +36,9 @@ pub type Face {
   terms: List<Term>,
 }
   claim @values.size == @rig.drivers.slider_count and @values.all(value => 0.0 <= value <= 1.0)
+  // No slider stands near the bottom of F32's range, where arithmetic is slow.
+  claim @values.all(value => value == 0.0 or value >= 1e-9)
   claim @weights.size == @rig.drivers.list.size and @terms.size == @weights.size
-  // No pose gives a shape a weight near the bottom of F32's range, where arithmetic is slow.
-  claim @weights.all(weight => weight == 0.0 or weight >= 1e-19)
   claim @skipper.distances.size == @weights.size
   claim @normals.size == @positions.size
     and tiles.is_patch(@changed, @positions.size.ceil_div(block_size))
@@ -91,13 +94,16 @@ pub fn Face.get(self, slider: Slider) -> F32? {
   @values[slider.index]
 }
 
-// Moves a slider to a value from 0 to 1. The mesh follows at the next `blend`.
+// Moves a slider to a value from 0 to 1, taking one above 0 and below 1e-9 as 0. The mesh follows
+// at the next `blend`.
 pub fn Face.set(edit self, slider: Slider, value: F32) fails PoseError {
+  spec kept = if 0.0 < value < 1e-9 { F32(0) } else { value }
+
   claim never panics
   claim never allocates
   claim succeeds == ((old self).get(slider) is not none and 0.0 <= value <= 1.0)
   claim if not @rig.has(slider) { fails :unknown_slider }
-  claim if succeeds { identical(@get(slider), some(value)) } else { identical(self, old self) }
+  claim if succeeds { identical(@get(slider), some(kept)) } else { identical(self, old self) }
   claim every other: Slider {
     other == slider or identical(@get(other), (old self).get(other))
   }
@@ -107,7 +113,7 @@ pub fn Face.set(edit self, slider: Slider, value: F32) fails PoseError {
 
   if not @rig.has(slider) { fail :unknown_slider }
   if not 0.0 <= value <= 1.0 { fail :bad_value(value) }
-  @values[slider.index] = value
+  @values[slider.index] = if 0.0 < value < faintest_value { 0.0 } else { value }
 }
 
 // Works out `positions` and `normals` for the sliders as they stand.

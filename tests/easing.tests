@@ -29,6 +29,13 @@ test "1e-9 is kept, and a negative value is refused however small" {
   expect face.get(a.jaw) == F32(1e-9)
 }
 
+test "a slider that's set to -0 still reads -0" {
+  a = Mouth.smile_first()
+  var face = Face(Frozen.of(a.rig))
+  face.set(a.jaw, -0.0)
+  expect face.get(a.jaw)?.bits() == F32(-0.0).bits()
+}
+
 test "a face that eases toward zero comes to rest" {
   var rig = Rig(point(0.0, 0.0, 0.0), [])
   sliders = List.filled_by(52, i => rig.add_slider("{i}", point(1.0, 0.0, 0.0)))

@@ -20,13 +20,15 @@ test "a slider passes through its in-betweens, whichever was added first" {
 test "an in-between may be as close to an end as a float can get" {
   var rig = Rig(point(0.0, 0.0, 0.0), [])
   blink = rig.add_slider("blink", point(1.0, 0.0, 0.0))
-  at = each(F32(0).nextafter(1.0), F32(1).nextafter(0.0))
+  at = each(F32(0).nextafter(1.0), F32(1e-9), F32(1).nextafter(0.0))
   rig.add_in_between(blink, at, point(0.0, 1.0, 0.0))
 
   var face = Face(Frozen.of(rig))
   expect blended(edit face) == point(0.0, 0.0, 0.0)
+
+  // Below 1e-9 the slider is at zero, even if there's an in-between there.
   face.set(blink, at)
-  expect blended(edit face) == point(0.0, 1.0, 0.0)
+  expect blended(edit face) == point(0.0, if at < 1e-9 { 0.0 } else { 1.0 }, 0.0)
   face.set(blink, 1.0)
   expect blended(edit face) == point(1.0, 0.0, 0.0)
 }

@@ -16,7 +16,8 @@ pub data Sculpts {
 }
 
 pub fn Sculpts.blend(self, values: [F32]) -> List<Vec3<F64>> {
-  List.filled_by(@neutral.size, vertex => @position(vertex, values))
+  settled = values.map(value => if value < 1e-9 { 0.0 } else { value })
+  List.filled_by(@neutral.size, vertex => @position(vertex, settled))
 }
 
 fn Sculpts.position(self, vertex: Int, values: [F32]) -> Vec3<F64> {
