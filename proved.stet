@@ -1,19 +1,33 @@
 // Rules that take more than one call to state.
 
-import ./blendshapes { Face, Slider }
+import ./blendshapes { BlendCounts, Face, Slider }
 import ./engine/face { same_positions_give_same_normals, skipping_moves_little }
+
+// Each rule holds whichever call is used for each of its blends.
+pub type Call = on_one_core | in_parallel
+
+fn Call.run(self, edit face: Face, allowance: F32) -> ignorable BlendCounts {
+  match self {
+    :on_one_core => face.blend_on_one_core(allowance)
+    :in_parallel => face.blend(allowance)
+  }
+}
 
 // Skipping never leaves a vertex farther than the allowance from where a full blend puts it. The
 // prover can't follow a length under 1e-12, so a smaller allowance is only held to that.
-pub fn skipping_keeps_to_the_allowance(face: Face, allowance: F32) -> ProofOnly<Bool> {
+pub fn skipping_keeps_to_the_allowance(
+  face: Face,
+  allowance: F32,
+  calls: (Call, Call),
+) -> ProofOnly<Bool> {
   require allowance >= 0.0
   proved require face.shape_count() <= 500_000
 
   claim succeeds and result
 
   var full = copy face, skimmed = copy face
-  full.blend()
-  counts = skimmed.blend(allowance)
+  calls.0.run(edit full, 0.0)
+  counts = calls.1.run(edit skimmed, allowance)
   proof skipping_moves_little(full, skimmed, allowance, counts)
   proof_only(
     every i,
@@ -41,24 +55,22 @@ pub fn sets_can_be_swapped(face: Face, a: Slider, x: F32, b: Slider, y: F32) -> 
 
 // A blend depends on nothing but the rig, the sliders and the allowance. So earlier poses and
 // blends leave no trace, and it doesn't matter which of the two calls is used.
-pub fn only_the_pose_matters(a: Face, b: Face, allowance: F32) -> ProofOnly<Bool> {
+pub fn only_the_pose_matters(
+  a: Face,
+  b: Face,
+  allowance: F32,
+  calls: (Call, Call),
+) -> ProofOnly<Bool> {
   require allowance >= 0.0
   proved require a.is_posed_like(b)
 
   claim succeeds and result
 
-  var first = copy a, again = copy b, on_one_core = copy b
-  counts = first.blend(allowance)
-  (counts_again, counts_on_one_core) =
-    (again.blend(allowance), on_one_core.blend_on_one_core(allowance))
+  var first = copy a, again = copy b
+  counts = calls.0.run(edit first, allowance)
+  counts_again = calls.1.run(edit again, allowance)
   proof same_positions_give_same_normals(first, again)
-  proof same_positions_give_same_normals(first, on_one_core)
-  proof_only(
-    first.looks_like(again)
-      and counts == counts_again
-      and first.looks_like(on_one_core)
-      and counts == counts_on_one_core
-  )
+  proof_only(first.looks_like(again) and counts == counts_again)
 }
 
 // Swapping two sets leaves the same pose even with a blend between them, so by the rule above the
@@ -70,6 +82,7 @@ pub fn sets_can_be_swapped_around_a_blend(
   b: Slider,
   y: F32,
   allowance: F32,
+  calls: (Call, Call),
 ) -> ProofOnly<Bool> {
   require a != b, face.get(a) is not none, face.get(b) is not none
   require 0.0 <= x <= 1.0, 0.0 <= y <= 1.0, allowance >= 0.0
@@ -78,10 +91,10 @@ pub fn sets_can_be_swapped_around_a_blend(
 
   var forward = copy face, backward = copy face
   forward.set(a, x)
-  forward.blend(allowance)
+  calls.0.run(edit forward, allowance)
   forward.set(b, y)
   backward.set(b, y)
-  backward.blend(allowance)
+  calls.1.run(edit backward, allowance)
   backward.set(a, x)
   proof_only(forward.is_posed_like(backward))
 }

@@ -1,4 +1,5 @@
 import blendshapes { BlendCounts, Face, Rig }
+import ./blending { blend_both_ways }
 import ./samples { point }
 
 // A face of one vertex at `start`, with a slider at 1 for each of the steps along x.
@@ -16,19 +17,19 @@ test "the faintest shapes are skipped first" {
   (allowance, skipped, x) =
     each((0.0, 0, 15), (0.9, 0, 15), (1.1, 1, 14), (6.9, 2, 12), (7.1, 3, 8))
   var face = stepping(0.0, [4.0, 1.0, 8.0, 2.0])
-  expect face.blend(F32(allowance)) == BlendCounts { added: 4 - skipped, skipped }
+  expect blend_both_ways(edit face, F32(allowance)) == BlendCounts { added: 4 - skipped, skipped }
   expect face.positions == point(F32(x), 0.0, 0.0)
 }
 
 test "many faint shapes share one allowance" {
   var face = stepping(0.0, List.filled(100, F32(1)))
-  expect face.blend(10.5) == BlendCounts { added: 90, skipped: 10 }
+  expect blend_both_ways(edit face, 10.5) == BlendCounts { added: 90, skipped: 10 }
   expect face.positions == point(90.0, 0.0, 0.0)
 }
 
 test "of shapes that are equally faint, the first ones are skipped" {
   var face = stepping(0.0, [2.0, 2.0, 0.0, -2.0, 1.0, -2.0])
-  expect face.blend(5.5) == BlendCounts { added: 2, skipped: 4 }
+  expect blend_both_ways(edit face, 5.5) == BlendCounts { added: 2, skipped: 4 }
   expect face.positions == point(-4.0, 0.0, 0.0)
 }
 
@@ -36,11 +37,11 @@ test "a shape is as faint as its weight times its longest offset" {
   var rig = Rig(point(0.0, 0.0, 0.0) + point(0.0, 0.0, 0.0), [])
   smile = rig.add_slider("smile", point(0.0, 3.0, -4.0) + point(4.5, 0.0, 0.0))
   var face = Face(Frozen.of(rig))
-  expect face.blend(1.0) == BlendCounts { added: 0, skipped: 0 }
+  expect blend_both_ways(edit face, 1.0) == BlendCounts { added: 0, skipped: 0 }
 
   face.set(smile, 0.1)
-  expect face.blend(0.499).skipped == 0
-  expect face.blend(0.501).skipped == 1
+  expect blend_both_ways(edit face, 0.499).skipped == 0
+  expect blend_both_ways(edit face, 0.501).skipped == 1
 }
 
 test "a shape is kept if rounding would carry it past the allowance" {
@@ -49,21 +50,23 @@ test "a shape is kept if rounding would carry it past the allowance" {
   nudge = rig.add_slider("nudge", point(8_388_609.0, 0.0, 0.0))
   var face = Face(Frozen.of(rig))
   face.set(nudge, 0.6)
-  face.blend(0.9)
+  blend_both_ways(edit face, 0.9)
   expect face.positions == point(8_388_609.0, 0.0, 0.0)
 }
 
 test "an endless allowance skips everything, and only for that blend" {
   var face = stepping(1.0, [4.0, 1000.0])
-  face.blend(F32.infinity())
+  blend_both_ways(edit face, F32.infinity())
   expect face.positions == point(1.0, 0.0, 0.0)
-  face.blend()
+  blend_both_ways(edit face)
   expect face.positions == point(1005.0, 0.0, 0.0)
 }
 
 test "an allowance can't be negative or NaN" {
   var face = stepping(0.0, [1.0])
-  face.blend()
-  expect face.blend(each(-1e-30, F32.nan())) fails :bad_allowance(_)
+  blend_both_ways(edit face)
+  bad: F32 = each(-1e-30, F32.nan())
+  expect face.blend(bad) fails :bad_allowance(_)
+  expect face.blend_on_one_core(bad) fails :bad_allowance(_)
   expect face.positions == point(1.0, 0.0, 0.0)
 }

@@ -4,6 +4,7 @@ import blendshapes { BlendCounts, Triangle }
 import random { Rng }
 import vectors { Vec3, vec3 }
 import /bench/scene/head { Head, Numbering }
+import ./blending { blend_both_ways }
 import ./exact
 import ./heads
 import ./plain { Corrective, InBetween, Sculpts }
@@ -81,12 +82,7 @@ fn expect_same_frames(edit rng: Rng, edit sample: Sample, frames: Int) {
     expected = exact.blend(sample.sculpts, pose, allowance)
 
     sample.set_all(pose)
-    var twin = copy sample.face
-    counts = sample.face.blend(allowance)
-    expect twin.blend_on_one_core(allowance) == counts
-    expect bits(twin.positions) == bits(sample.face.positions)
-    expect bits(twin.normals) == bits(sample.face.normals)
-
+    counts = blend_both_ways(edit sample.face, allowance)
     expect counts == BlendCounts { added: expected.added, skipped: expected.skipped }
     expect sample.face.positions == expected.positions
     expect bits(sample.face.normals) == bits(expected.normals)

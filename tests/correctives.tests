@@ -1,5 +1,6 @@
 import blendshapes { Face, Rig }
-import ./samples { blended, point }
+import ./blending { blended }
+import ./samples { point }
 
 test "a corrective applies by the product of its sliders" {
   var rig = Rig(point(0.0, 0.0, 0.0), [])

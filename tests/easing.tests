@@ -1,6 +1,7 @@
 // Eases sliders toward zero, as a game does to relax a face.
 
 import blendshapes { BlendCounts, Face, Rig }
+import ./blending { blend_both_ways }
 import ./mouths { Mouth, mouth }
 import ./samples { bits, point }
 
@@ -9,11 +10,11 @@ test "a slider that's set below 1e-9 is at rest" {
   var face = Face(Frozen.of(a.rig))
   neutral_normals = bits(face.normals)
   face.set(a.jaw, 1.0)
-  face.blend()
+  blend_both_ways(edit face)
 
   face.set(a.jaw, each(9e-10, F32(1e-9).nextafter(0.0), F32(0).nextafter(1.0)))
   expect face.get(a.jaw) == 0.0
-  expect face.blend() == BlendCounts { added: 0, skipped: 0 }
+  expect blend_both_ways(edit face) == BlendCounts { added: 0, skipped: 0 }
   expect bits(face.positions) == bits(mouth())
   expect bits(face.normals) == neutral_normals
 }
@@ -23,7 +24,7 @@ test "1e-9 is kept, and a negative value is refused however small" {
   var face = Face(Frozen.of(a.rig))
   face.set(a.jaw, 1e-9)
   expect face.get(a.jaw) == F32(1e-9)
-  expect face.blend().added == 1
+  expect blend_both_ways(edit face).added == 1
 
   expect face.set(a.jaw, each(-1e-30, F32(0).nextafter(-1.0))) fails :bad_value(_)
   expect face.get(a.jaw) == F32(1e-9)
@@ -43,6 +44,7 @@ test "a face that eases toward zero comes to rest" {
   for frame in 1..=1200 {
     value *= 0.9
     for slider in sliders { face.set(slider, value) }
-    expect face.blend() == BlendCounts { added: if frame <= 196 { 52 } else { 0 }, skipped: 0 }
+    expect blend_both_ways(edit face)
+      == BlendCounts { added: if frame <= 196 { 52 } else { 0 }, skipped: 0 }
   }
 }

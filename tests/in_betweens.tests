@@ -1,5 +1,6 @@
 import blendshapes { Face, Rig }
-import ./samples { blended, point }
+import ./blending { blended }
+import ./samples { point }
 
 test "a slider passes through its in-betweens, whichever was added first" {
   var rig = Rig(point(0.0, 0.0, 0.0), [])

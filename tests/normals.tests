@@ -1,5 +1,6 @@
 import blendshapes { Face, Rig, max_coordinate }
 import vectors { Vec3, vec3 }
+import ./blending { blend_both_ways }
 import ./samples { point }
 
 // A triangle with two corners on the x axis.
@@ -15,7 +16,7 @@ test "normals face the front and turn with the surface, at any scale" {
   var face = Face(Frozen.of(rig))
   expect face.normals.all(normal => (normal.to_f64() - vec3(0.0, 0.0, 1.0)).length() < 1e-6)
   face.set(lift, 1.0)
-  face.blend()
+  blend_both_ways(edit face)
   expect face.normals.all(normal => (normal.to_f64() - vec3(0.0, -1.0, 0.0)).length() < 1e-6)
 }
 
@@ -25,7 +26,7 @@ test "a vertex has a zero normal if its triangles collapse, cancel out or don't 
   shut = rig.add_slider("shut", hinged(vec3(0.5, 0.0, 0.0)))
   var collapsed = Face(Frozen.of(rig))
   collapsed.set(shut, 1.0)
-  collapsed.blend()
+  blend_both_ways(edit collapsed)
 
   zeros = List.filled(3, Vec3<F32>.zero())
   expect collapsed.normals == zeros

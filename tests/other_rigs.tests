@@ -2,8 +2,9 @@
 
 import blendshapes { Face, Rig, Slider }
 import random { Rng }
+import ./blending { blend_both_ways, blended }
 import ./mouths { Mouth, mouth }
-import ./samples { blended, point }
+import ./samples { point }
 
 test "a face refuses a slider that its rig has at another place" {
   (a, b) = (Mouth.smile_first(), Mouth.jaw_first())
@@ -27,7 +28,7 @@ test "a rig refuses a shape for a slider that it has at another place" {
   var face = Face(Frozen.of(rig))
   face.set(b.smile, 0.5)
   face.set(b.jaw, 0.5)
-  expect face.blend().added == 2
+  expect blend_both_ways(edit face).added == 2
   expect face.positions == mouth(2.5, 3.0)
 }
 

@@ -3,6 +3,7 @@
 import random { Rng }
 import sim
 import vectors { Vec3 }
+import ./blending { blend_both_ways }
 import ./plain
 import ./samples { Sample, bits }
 
@@ -10,10 +11,10 @@ test "with all sliders back at zero, the neutral mesh comes back bit for bit" (s
   var rng = random.new(seed), sample = Sample.any(edit rng)
   neutral_normals = bits(sample.face.normals)
   sample.set_all(sample.random_pose(edit rng))
-  sample.face.blend()
+  blend_both_ways(edit sample.face)
 
   sample.set_all(sample.sliders.map(_ => F32(0)))
-  sample.face.blend(sample.random_allowance(edit rng))
+  blend_both_ways(edit sample.face, sample.random_allowance(edit rng))
   expect bits(sample.face.positions) == bits(sample.sculpts.neutral)
   expect bits(sample.face.normals) == neutral_normals
 }
@@ -27,12 +28,13 @@ test "neither the order of setting sliders nor earlier blends change a bit" (see
   var order = List.filled_by(pose.size, i => i)
   rng.shuffle(edit order)
   for i in order {
-    roundabout.face.blend(roundabout.random_allowance(edit rng))
+    blend_both_ways(edit roundabout.face, roundabout.random_allowance(edit rng))
     roundabout.face.set(roundabout.sliders[i], pose[i])
   }
 
   allowance = direct.random_allowance(edit rng)
-  expect roundabout.face.blend(allowance) == direct.face.blend(allowance)
+  expect blend_both_ways(edit roundabout.face, allowance)
+    == blend_both_ways(edit direct.face, allowance)
   expect bits(roundabout.face.positions) == bits(direct.face.positions)
   expect bits(roundabout.face.normals) == bits(direct.face.normals)
 }
@@ -41,7 +43,7 @@ test "positions match plain blending" (seed: u32) {
   var rng = random.new(seed), sample = Sample(edit rng)
   pose = sample.random_pose(edit rng)
   sample.set_all(pose)
-  sample.face.blend()
+  blend_both_ways(edit sample.face)
   expect_plain_positions(sample, pose)
 }
 
@@ -49,7 +51,7 @@ test "with many shapes far from the origin, each costs at most one rounding" (se
   var rng = random.new(seed), sample = Sample.crowded(edit rng)
   pose = sample.random_pose(edit rng)
   sample.set_all(pose)
-  added = sample.face.blend().added
+  added = blend_both_ways(edit sample.face).added
 
   // A corrective's offsets can be several sizes long, and are rounded too.
   for i, expected in sample.sculpts.blend(pose) {
@@ -62,7 +64,7 @@ test "the normals are those of the blended positions, on every frame" (seed: u32
   var rng = random.new(seed), sample = Sample.any(edit rng)
   for _ in 0..3 {
     sample.set_all(sample.random_pose(edit rng))
-    sample.face.blend(sample.random_allowance(edit rng))
+    blend_both_ways(edit sample.face, sample.random_allowance(edit rng))
     expect_plain_normals(sample)
   }
 }
@@ -71,7 +73,7 @@ test "a mesh of thousands of vertices matches plain blending too" {
   var rng = random.new(each(0..8)), sample = Sample(edit rng, min_vertices: 3000)
   pose = sample.random_pose(edit rng)
   sample.set_all(pose)
-  sample.face.blend()
+  blend_both_ways(edit sample.face)
   expect_plain_positions(sample, pose)
   expect_plain_normals(sample)
 }
@@ -92,22 +94,29 @@ test "a blend allocates nothing of its own" {
   var rng = random.new(each(0..4)), sample = Sample(edit rng, min_vertices: 3000)
   sample.set_all(sample.random_pose(edit rng))
   allowance = sample.random_allowance(edit rng)
+  var twin = copy sample.face
   expect sim.bytes_allocated(() => { sample.face.blend(allowance) }) == 0
+  expect sim.bytes_allocated(() => { twin.blend_on_one_core(allowance) }) == 0
 }
 
 fn expect_within_allowance(edit rng: Rng, edit sample: Sample) {
   sample.set_all(sample.random_pose(edit rng))
-  expect sample.face.blend().skipped == 0
+  expect blend_both_ways(edit sample.face).skipped == 0
   exact = copy sample.face.positions
 
   // The rule is closest to breaking at the smallest allowance that skips a given number of shapes,
   // so this searches for that float, and checks each allowance on the way.
   var low: u32 = 0, high = sample.random_allowance(edit rng).bits()
-  wanted = sample.face.blend(F32.from_bits(high)).skipped
+  wanted = blend_both_ways(edit sample.face, F32.from_bits(high)).skipped
   while low < high {
     middle = (low + high) / 2
     allowance = F32.from_bits(middle)
-    if sample.face.blend(allowance).skipped == wanted { high = middle } else { low = middle + 1 }
+    if blend_both_ways(edit sample.face, allowance).skipped == wanted {
+      high = middle
+    } else {
+      low = middle + 1
+    }
+
     for i, position in sample.face.positions {
       expect (position.to_f64() - exact[i].to_f64()).length() <= allowance
     }

@@ -13,11 +13,6 @@ pub fn bits(vertices: [Vec3<F32>]) -> List<(u32, u32, u32)> {
   vertices.map(v => (v.x.bits(), v.y.bits(), v.z.bits()))
 }
 
-pub fn blended(edit face: Face) -> List<Vec3<F32>> {
-  face.blend()
-  face.positions
-}
-
 // A face, with the sculpts that it was built from. `size` is about how far a shape moves a vertex.
 pub data Sample { sculpts: Sculpts, size: F32, face: Face, sliders: List<Slider> }
 

@@ -1,6 +1,7 @@
 import blendshapes { Face, Rig, max_coordinate }
 import vectors { vec3 }
-import ./samples { bits, blended, point }
+import ./blending { blend_both_ways, blended }
+import ./samples { bits, point }
 
 test "sliders add their shares of their sculpts" {
   var rig = Rig(point(1.0, 1.0, 1.0), [])
@@ -32,7 +33,7 @@ test "faces that share a rig have their own sliders" {
 
   var happy = Face(frozen), calm = Face(frozen)
   happy.set(smile, 1.0)
-  happy.blend()
+  blend_both_ways(edit happy)
   expect blended(edit calm) == point(0.0, 0.0, 0.0)
   expect happy.positions == point(1.0, 0.0, 0.0)
 }
