@@ -88,6 +88,7 @@ pub fn Face.new(rig: Frozen<Rig>) -> Face {
 pub fn Face.get(self, slider: Slider) -> F32? {
   claim never panics
   claim never allocates
+  claim never frees
   claim identical(result, if @rig.has(slider) { some(@values[slider.index]) } else { none })
 
   if not @rig.has(slider) { return none }
@@ -101,6 +102,7 @@ pub fn Face.set(edit self, slider: Slider, value: F32) fails PoseError {
 
   claim never panics
   claim never allocates
+  claim never frees
   claim succeeds == ((old self).get(slider) is not none and 0.0 <= value <= 1.0)
   claim if not @rig.has(slider) { fails :unknown_slider }
   claim if succeeds { identical(@get(slider), some(kept)) } else { identical(self, old self) }
@@ -133,6 +135,8 @@ pub fn Face.blend(edit self, allowance: F32 = 0.0) -> ignorable BlendCounts fail
   claim succeeds == (allowance >= 0.0)
   claim if fails { identical(self, old self) }
   claim identical(@values, old @values) and identical(@rig, old @rig)
+  claim never allocates
+  claim never frees
 
   if not allowance >= 0.0 { fail :bad_allowance(allowance) }
   counts = @choose_terms(allowance)
