@@ -1,10 +1,7 @@
 # Notes
 
 ## Open questions
-- Should `blend` use idle cores without being asked? Today it does, since that's over twice as fast.
-  But no call can both do that and claim `never allocates`, as `blend` did before it was tuned, so a
-  caller with that claim has to call `blend_on_one_core`. If that matters more than the speed,
-  `blend_on_one_core` should become `blend`, and threads should get a call of their own.
+None.
 
 ## Rules that must always hold
 1. What `get` reads is what a blend uses. So when every slider reads 0, I get my neutral mesh back
@@ -17,7 +14,7 @@
 7. A call that's refused changes nothing.
 8. The number of cores never changes the result.
 9. No mesh, sculpt or pose makes a call panic, or makes a position NaN or infinite.
-10. Setting sliders and blending on one core never touch the heap.
+10. `set`, `get` and `blend` never touch the heap.
 11. A blend only writes near the shapes that it or the blend before it added.
 12. A Slider only ever reads, moves or adds to a slider with its own name.
 

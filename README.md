@@ -46,10 +46,14 @@ fn main() {
 | `rig.add_corrective(a, b, sculpt)` | Adds a fix, given the mesh with both sliders at 1. It applies by the product of their values. |
 | `face.set(slider, value)` | Moves a slider, from 0 to 1. `face.get(slider)` reads it. |
 | `face.blend(allowance)` | Updates `face.positions` and `face.normals`, and counts the shapes added and skipped. |
-| `face.blend_on_one_core(allowance)` | Does the same without threads, and never allocates. |
+| `face.blend_in_parallel(allowance)` | Gives the same result, with the help of idle cores. |
 
 The allowance is a distance in the mesh's units, and is 0 unless you give one. Half of what a pixel
 covers at the face's distance is a good choice. Bad input fails with a `RigError` or a `PoseError`.
+
+`set`, `get` and `blend` start no threads and never touch the heap, so your function for a frame can
+claim `never allocates`. Choose `blend_in_parallel` if you don't need that claim, your meshes have
+thousands of vertices, and there are cores to spare. On four, it's over twice as fast.
 
 `set` takes a value above 0 and below 1e-9 as 0, so a slider that you ease toward 0 comes to rest.
 `get` then reads 0, and its shapes count as neither added nor skipped. A value from 1e-9 to 1 is kept
@@ -72,12 +76,13 @@ This rigs a cartoon head, and draws it in eight poses:
 ## Speed
 Each shape is stored as runs of moved vertices, packed without loss, which are added in SIMD loops.
 Positions and normals are only reworked around the shapes in use. The mesh is taken in tiles of
-1,024 vertices, which `blend` shares among idle cores. `STET_CORES` limits how many.
+1,024 vertices, which `blend_in_parallel` shares among idle cores. `STET_CORES` limits how many.
 
     stet build bench/scene/main.stet -o tmp/scene && tmp/scene
 
 That plays 600 frames of 40 talking faces. They share four rigs of 25,000 vertices and 500 shapes,
 and most have an allowance. These times are from a shared Xeon, where they vary by about a quarter.
+Those for four cores come from `blend_in_parallel`, and those for one are what `blend` takes.
 
 | Cores | Building a rig | A blend, with normals | A frame, with every mesh read | Peak memory |
 |-:|-:|-:|-:|-:|
@@ -92,11 +97,11 @@ seconds for a rig of 80,000.
 
     stet build bench/main.stet -o tmp/bench && tmp/bench 160
 
-That compares one face with plain blending, at any size. With 261 shapes in use on four cores, a
-blend takes 6 µs for 4 vertices, 0.24 ms for 25,600, and 16 ms for a million.
+That compares one face with plain blending, at any size. With 261 shapes in use on four cores,
+`blend_in_parallel` takes 6 µs for 4 vertices, 0.24 ms for 25,600, and 16 ms for a million.
 
 ## What's proved
-These hold for meshes of any size, and for both `blend` and `blend_on_one_core`. The claims compare
+These hold for meshes of any size, and for both `blend` and `blend_in_parallel`. The claims compare
 the package with the plain blending in engine/plain.stet, and their lemmas are in engine/proofs/,
 engine/allowance.stet and engine/rounding.stet.
 
@@ -147,9 +152,9 @@ engine/allowance.stet and engine/rounding.stet.
   call that's refused leaves the rig or the face as it was.
 - No call panics, apart from the check below, and building a rig and blending always end. Running
   out of memory isn't covered.
-- In a native build, `set`, `get` and `blend_on_one_core` never allocate, and nor do the steps that
-  `blend` runs. `blend` itself can't claim that, because Stet counts any parallel loop as
-  allocating.
+- In a native build, `set`, `get` and `blend` never allocate or free, as the caller in
+  tests/frame.stet shows. The steps that `blend_in_parallel` runs don't allocate either, but it can't
+  claim that itself, because Stet counts any parallel loop as allocating.
 
 Except for the neutral mesh, "equal" and "the same" take -0 for 0. The proofs take the passes of a
 parallel loop in order, and the compiler sees that each only writes to its own tile.
@@ -182,7 +187,7 @@ In scripts, on optimized code with real threads:
   heads of 25,000 vertices and about 500 shapes, and of 160,000 vertices.
 - Threads never change the result, even when faces that share a rig are blended at the same time.
 - Skipping a face's only shape takes no longer than adding it.
-- `blend` doesn't allocate on each call. The heap is sampled, so a rare allocation could be missed,
-  and the runtime may allocate when it starts threads.
+- `blend_in_parallel` doesn't allocate on each call. The heap is sampled, so a rare allocation could
+  be missed, and the runtime may allocate when it starts threads.
 
 Apart from `:unknown_slider`, which error a refused call gives is tested by examples.

@@ -8,8 +8,8 @@ pub type Call = on_one_core | in_parallel
 
 fn Call.run(self, edit face: Face, allowance: F32) -> ignorable BlendCounts {
   match self {
-    :on_one_core => face.blend_on_one_core(allowance)
-    :in_parallel => face.blend(allowance)
+    :on_one_core => face.blend(allowance)
+    :in_parallel => face.blend_in_parallel(allowance)
   }
 }
 

@@ -29,7 +29,7 @@ fn main() -> u8 {
     Console.print("{raised} sliders raised")
     report(() => "plain, with the sliders' own sculpts only ({plain_blend(rig, sculpts, values)})")
     for allowance in [F32(0), 0.01] {
-      report(() => "allowance {allowance}: {face.blend(allowance)}")
+      report(() => "allowance {allowance}: {face.blend_in_parallel(allowance)}")
     }
   }
 

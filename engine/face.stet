@@ -122,8 +122,6 @@ pub fn Face.set(edit self, slider: Slider, value: F32) fails PoseError {
 //
 // To save time on a distant face, pass an allowance, which is a distance in the mesh's units. Faint
 // shapes are then skipped, but no vertex ends up farther than that from where it would have been.
-//
-// A large mesh is shared among the cores that are idle, which doesn't change the result.
 pub fn Face.blend(edit self, allowance: F32 = 0.0) -> ignorable BlendCounts fails PoseError {
   claim never panics
   claim terminates
@@ -140,14 +138,13 @@ pub fn Face.blend(edit self, allowance: F32 = 0.0) -> ignorable BlendCounts fail
 
   if not allowance >= 0.0 { fail :bad_allowance(allowance) }
   counts = @choose_terms(allowance)
-
-  // With no shapes to add, there's too little work to share out.
-  if counts.added == 0 { @deform(0) } else { @deform_in_parallel(counts.added) }
+  @deform(counts.added)
   counts
 }
 
-// Gives the same result as `blend`, for a caller that mustn't start threads or touch the heap.
-pub fn Face.blend_on_one_core(edit self, allowance: F32 = 0.0) -> ignorable BlendCounts
+// Gives the same result as `blend`, but shares a large mesh among the cores that are idle. Starting
+// threads may allocate, so a caller can't claim `never allocates`.
+pub fn Face.blend_in_parallel(edit self, allowance: F32 = 0.0) -> ignorable BlendCounts
     fails PoseError {
   claim never panics
   claim terminates
@@ -159,11 +156,12 @@ pub fn Face.blend_on_one_core(edit self, allowance: F32 = 0.0) -> ignorable Blen
   claim succeeds == (allowance >= 0.0)
   claim if fails { identical(self, old self) }
   claim identical(@values, old @values) and identical(@rig, old @rig)
-  claim never allocates
 
   if not allowance >= 0.0 { fail :bad_allowance(allowance) }
   counts = @choose_terms(allowance)
-  @deform(counts.added)
+
+  // With no shapes to add, there's too little work to share out.
+  if counts.added == 0 { @deform(0) } else { @deform_in_parallel(counts.added) }
   counts
 }
 

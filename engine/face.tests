@@ -30,7 +30,7 @@ test "a blend only writes near the shapes that it or the blend before it added" 
     var marked = copy face
     marked.positions.fill(unwritten)
     marked.normals.fill(unwritten)
-    if rng.chance(0.5) { marked.blend(allowance) } else { marked.blend_on_one_core(allowance) }
+    if rng.chance(0.5) { marked.blend_in_parallel(allowance) } else { marked.blend(allowance) }
 
     face.blend(allowance)
     moved = lifted.filter(vertex => face.positions[vertex].z != 0.0)

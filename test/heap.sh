@@ -1,7 +1,7 @@
 #!/bin/sh
-# Checks that `blend` doesn't allocate on every call when it has real threads, which no claim and no
-# Stet test can see. A heap log gets a line for about each 128 KB that's allocated, so this compares
-# its growth with that of a run which allocates 16 bytes a blend on purpose.
+# Checks that `blend_in_parallel` doesn't allocate on every call when it has real threads, which no
+# claim and no Stet test can see. A heap log gets a line for about each 128 KB that's allocated, so
+# this compares its growth with that of a run which allocates 16 bytes a blend on purpose.
 set -eu
 
 work=$(mktemp -d)

@@ -66,7 +66,7 @@ test "an allowance can't be negative or NaN" {
   var face = stepping(0.0, [1.0])
   blend_both_ways(edit face)
   bad: F32 = each(-1e-30, F32.nan())
+  expect face.blend_in_parallel(bad) fails :bad_allowance(_)
   expect face.blend(bad) fails :bad_allowance(_)
-  expect face.blend_on_one_core(bad) fails :bad_allowance(_)
   expect face.positions == point(1.0, 0.0, 0.0)
 }

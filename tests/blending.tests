@@ -6,8 +6,8 @@ import ./samples { bits }
 
 pub fn blend_both_ways(edit face: Face, allowance: F32 = 0.0) -> ignorable BlendCounts {
   var twin = copy face
-  counts = face.blend(allowance)
-  expect twin.blend_on_one_core(allowance) == counts
+  counts = face.blend_in_parallel(allowance)
+  expect twin.blend(allowance) == counts
   expect bits(twin.positions) == bits(face.positions)
   expect bits(twin.normals) == bits(face.normals)
   counts

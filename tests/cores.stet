@@ -35,9 +35,9 @@ fn agrees_on_any_cores(numbering: Numbering) -> Bool {
       }
     }
 
-    for edit face in alone { face.blend_on_one_core(0.1) }
-    for edit face in in_turn { face.blend(0.1) }
-    at_once.parallel_each((_, edit face) => { face.blend(0.1) })
+    for edit face in alone { face.blend(0.1) }
+    for edit face in in_turn { face.blend_in_parallel(0.1) }
+    at_once.parallel_each((_, edit face) => { face.blend_in_parallel(0.1) })
     if not (look_alike(alone, in_turn) and look_alike(alone, at_once)) { return false }
   }
 

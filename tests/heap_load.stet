@@ -18,7 +18,7 @@ fn main() -> u8 {
   var face = Face(Frozen.of(rig)), total = 0
   for i in 0..blends {
     face.set(sliders[i % 3], F32(i % 4) / 4.0)
-    face.blend(0.3)
+    face.blend_in_parallel(0.3)
     if waste > 0 { total += List.filled(waste, i % 2).sum() }
   }
 

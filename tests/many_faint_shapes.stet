@@ -21,7 +21,7 @@ fn best_time(shape_count: Size) -> Duration {
 
   for _ in 0..10 {
     start = Clock.monotonic()
-    face.blend_on_one_core(1000.0)
+    face.blend(1000.0)
     best = min(best, Clock.monotonic() - start)
   }
 

@@ -34,7 +34,7 @@ fn gives_plain_answers(side: Size, slider_count: Size, numbering: Numbering) -> 
     expected = exact.blend(sample.sculpts, pose, allowance)
 
     sample.set_all(pose)
-    counts = sample.face.blend(allowance)
+    counts = sample.face.blend_in_parallel(allowance)
     if counts != BlendCounts { added: expected.added, skipped: expected.skipped } { return false }
     if sample.face.positions != expected.positions { return false }
     if bits(sample.face.normals) != bits(expected.normals) { return false }

@@ -95,8 +95,8 @@ test "a blend allocates nothing of its own" {
   sample.set_all(sample.random_pose(edit rng))
   allowance = sample.random_allowance(edit rng)
   var twin = copy sample.face
-  expect sim.bytes_allocated(() => { sample.face.blend(allowance) }) == 0
-  expect sim.bytes_allocated(() => { twin.blend_on_one_core(allowance) }) == 0
+  expect sim.bytes_allocated(() => { sample.face.blend_in_parallel(allowance) }) == 0
+  expect sim.bytes_allocated(() => { twin.blend(allowance) }) == 0
 }
 
 fn expect_within_allowance(edit rng: Rng, edit sample: Sample) {

@@ -23,7 +23,7 @@ fn best_time(edit face: Face, allowance: F32) -> Duration {
   var best = 1h
   for _ in 0..200 {
     start = Clock.monotonic()
-    face.blend_on_one_core(allowance)
+    face.blend(allowance)
     best = min(best, Clock.monotonic() - start)
   }
 

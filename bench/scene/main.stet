@@ -44,7 +44,7 @@ fn main() -> u8 {
     for edit character in cast {
       for channel in character.channels { character.face.set(channel.slider, channel.value(frame)) }
       before = Clock.monotonic()
-      counts = character.face.blend(character.allowance)
+      counts = character.face.blend_in_parallel(character.allowance)
       blending += Clock.monotonic() - before
 
       added += counts.added
