@@ -82,7 +82,7 @@ Positions and normals are only reworked around the shapes in use. The mesh is ta
 
 That plays 600 frames of 40 talking faces. They share four rigs of 25,000 vertices and 500 shapes,
 and most have an allowance. These times are from a shared Xeon, where they vary by about a quarter.
-Those for four cores come from `blend_in_parallel`, and those for one are what `blend` takes.
+Those for four cores come from `blend_in_parallel`. `tmp/scene one-core` times `blend` instead.
 
 | Cores | Building a rig | A blend, with normals | A frame, with every mesh read | Peak memory |
 |-:|-:|-:|-:|-:|
@@ -186,6 +186,7 @@ In scripts, on optimized code with real threads:
 - Every position, normal and count equals that of a second plain version (tests/exact.stet), on
   heads of 25,000 vertices and about 500 shapes, and of 160,000 vertices.
 - Threads never change the result, even when faces that share a rig are blended at the same time.
+- The scene in bench/ gives the same counts and checksum by either call.
 - Skipping a face's only shape takes no longer than adding it.
 - `blend_in_parallel` doesn't allocate on each call. The heap is sampled, so a rare allocation could
   be missed, and the runtime may allocate when it starts threads.

@@ -1,7 +1,8 @@
 // Times a scene of 40 talking characters, who share four rigs and are played from facial capture.
 //
 // The arguments are the number of frames, how many vertices there are along a side of a head's
-// grid, and how they're numbered. Times go to standard error, so that two builds print the same.
+// grid, and how they're numbered. With `one-core` before them, it calls `blend` in place of
+// `blend_in_parallel`. Times go to standard error, so that two builds print the same.
 
 import blendshapes { Face, Rig, Slider }
 import random { Rng }
@@ -24,8 +25,9 @@ data Channel { slider: Slider, phase: F64, speed: F64 }
 data Character { face: Face, channels: List<Channel>, allowance: F32 }
 
 fn main() -> u8 {
-  (frames, side, numbering) = parse_arguments() else {
-    Log.line("usage: scene [FRAMES [SIDE patches|rows|shuffled]]")
+  is_on_one_core = Env.args() is ["one-core", ..]
+  (frames, side, numbering) = parse_arguments(from: Int(is_on_one_core)) else {
+    Log.line("usage: scene [one-core] [FRAMES [SIDE patches|rows|shuffled]]")
     return 2
   }
 
@@ -44,7 +46,12 @@ fn main() -> u8 {
     for edit character in cast {
       for channel in character.channels { character.face.set(channel.slider, channel.value(frame)) }
       before = Clock.monotonic()
-      counts = character.face.blend_in_parallel(character.allowance)
+      counts = if is_on_one_core {
+        character.face.blend(character.allowance)
+      } else {
+        character.face.blend_in_parallel(character.allowance)
+      }
+
       blending += Clock.monotonic() - before
 
       added += counts.added
@@ -60,8 +67,8 @@ fn main() -> u8 {
   0
 }
 
-fn parse_arguments() -> (Size, u16, Numbering)? {
-  match Env.args() {
+fn parse_arguments(from: Int) -> (Size, u16, Numbering)? {
+  match Env.args()[from..] {
     [] => (600, 158, :patches)
     [frames] => (try Size.of(try frames.to_int()), 158, :patches)
     [frames, side, name] => (
