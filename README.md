@@ -53,11 +53,12 @@ covers at the face's distance is a good choice. Bad input fails with a `RigError
 
 `set`, `get` and `blend` start no threads and never touch the heap, so your function for a frame can
 claim `never allocates`. Choose `blend_in_parallel` if you don't need that claim, your meshes have
-thousands of vertices, and there are cores to spare. On four, it's over twice as fast.
+thousands of vertices, and there are cores to spare. With four, it plays the scene below over twice
+as fast.
 
 `set` takes a value above 0 and below 1e-9 as 0, so a slider that you ease toward 0 comes to rest.
-`get` then reads 0, and its shapes count as neither added nor skipped. A value from 1e-9 to 1 is kept
-exactly, and one below 0 is refused, however small.
+`get` then reads 0, and its shapes count as neither added nor skipped. A value from 1e-9 to 1 is
+kept exactly, and one below 0 is refused, however small.
 
 A rig accepts a Slider only if it has a slider of the same name at the same place in its order, so
 rigs that add the same names in the same order share their Sliders. Any other fails with
@@ -140,11 +141,11 @@ engine/allowance.stet and engine/rounding.stet.
 
 **Sliders**
 - A slider keeps its name, whatever is added to the rig.
-- `get`, `set`, `add_in_between` and `add_corrective` know a Slider just when the rig has one of that
-  name at that place, and then act on that one. Otherwise `get` gives none, and the others fail with
-  `:unknown_slider`.
-- `get` reads the value that a blend uses. That's just what was set, or 0 if it was above 0 and below
-  1e-9. So a corrective's weight is 0 or at least 1e-19, well above the floats that slow a processor.
+- `get`, `set`, `add_in_between` and `add_corrective` know a Slider just when the rig has one of
+  that name at that place, and then act on that one. Otherwise `get` gives none, and the others fail
+  with `:unknown_slider`.
+- `get` reads the value that a blend uses. That's just what was set, or 0 if it was above 0 and
+  below 1e-9. So a corrective's weight is 0 or at least 1e-19.
 
 **Calls**
 - Each call accepts just what it should: `set` the values from 0 to 1, `blend` the allowances of 0
@@ -152,8 +153,8 @@ engine/allowance.stet and engine/rounding.stet.
   call that's refused leaves the rig or the face as it was.
 - No call panics, apart from the check below, and building a rig and blending always end. Running
   out of memory isn't covered.
-- In a native build, `set`, `get` and `blend` never allocate or free, as the caller in
-  tests/frame.stet shows. The steps that `blend_in_parallel` runs don't allocate either, but it can't
+- In a native build, `set`, `get` and `blend` never allocate or free, and nor does their caller in
+  tests/frame.stet. The steps that `blend_in_parallel` runs don't allocate either, but it can't
   claim that itself, because Stet counts any parallel loop as allocating.
 
 Except for the neutral mesh, "equal" and "the same" take -0 for 0. The proofs take the passes of a
@@ -176,8 +177,8 @@ On random rigs of up to 40 sliders, at the origin and far from it:
 - Normals point as they would in F64, where their triangles don't nearly cancel out.
 - Earlier poses and blends don't even change the sign of a zero.
 
-No pose gives any shape a weight between 0 and 1e-19, with sliders and an in-between at random
-magnitudes.
+With sliders and an in-between at random magnitudes, no shape gets a weight between 0 and 1e-19.
+That keeps weights well above 1e-38, near which many processors are slow.
 
 On a strip of 2,500 vertices, a blend only writes near the shapes that it or the one before it
 added.
