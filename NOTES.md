@@ -1,9 +1,12 @@
 # Notes
 
 ## Open questions
-None.
+- Should a triangle count twice toward a direction if two of its corners are joined to each other?
+  It has no area until a sculpt pulls them apart. For now it counts once, like any other.
 
 ## Rules that must always hold
+These cover rigs with given normals too. README.md says what a normal is on those.
+
 1. What `get` reads is what a blend uses. So when every slider reads 0, I get my neutral mesh back
    exactly, whatever the face did before.
 2. Skipping shapes never moves any vertex by more than my allowance, all of them taken together.
@@ -17,10 +20,15 @@ None.
 10. `set`, `get` and `blend` never touch the heap.
 11. A blend only writes near the shapes that it or the blend before it added.
 12. A Slider only ever reads, moves or adds to a slider with its own name.
+13. Joined vertices always have equal normals, in every pose and at any allowance.
+14. A vertex keeps its given normal exactly while none of the triangles that make its direction has
+    moved. So at rest I get all of my normals back, bit for bit.
+15. Giving normals never changes a position, or which shapes are skipped.
+16. Time and memory stay in proportion to the mesh, however many vertices are joined at one place.
 
 ## Other rules
 - A coordinate has to be a number within `max_coordinate` (1e9) of zero, so that F32 can't overflow.
-- Triangles number their corners by u32, so only a mesh's first 2^32 vertices can have normals.
+- Triangles number their corners by u32, so only a mesh's first 2^32 vertices can be in one.
 - Sliders' names are unique. A slider has at most one in-between at each value, which is above 0
   and below 1. A pair of sliders has at most one corrective.
 - An in-between below 1e-9 is accepted, though `set` can't put its slider exactly there.
@@ -34,6 +42,13 @@ None.
   could get from the origin, for each shape in use. So an allowance of 0 skips nothing.
 - While a shape is in use, a coordinate of -0 that it doesn't move may come back as 0.
 - The allowance limits how far vertices move, and not how far normals turn.
-- A normal is the mean of its triangles' directions, weighted by area. It's zero if they cancel
-  out exactly in F32, have no area that F32 can hold, or don't exist.
-- Vertices at the same place aren't joined, so a seam with split vertices is shaded as a hard edge.
+- A vertex's direction is the mean of its triangles' directions, weighted by area. It's zero if they
+  cancel out exactly in F32, have no area that F32 can hold, or don't exist.
+- On a rig that's given no normals, a vertex's normal is its direction. None are joined, so a seam
+  with split vertices is shaded as a hard edge.
+- A given normal's length is measured in F64. So (0, 0, 1.001) is refused, since the nearest F32 is
+  a little above 1.001.
+- An empty list of normals is a wrong count, unless the mesh is empty too.
+- Rest and present directions are compared as F32 gives them. So skin that has moved without turning
+  may get its given normal scaled to unit length and rounded, and not bit for bit.
+- A vertex that's joined to one near a shape is near that shape too, whatever its number.
