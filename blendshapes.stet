@@ -15,6 +15,7 @@ pub type Rig = rig.Rig
 pub type Triangle = patches.Triangle
 pub type Slider = rig.Slider
 pub type RigError = rig.RigError
+pub type NormalError = rig.NormalError
 pub const max_coordinate: F32 = rig.max_coordinate
 
 pub type Face = face.Face

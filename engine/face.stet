@@ -27,6 +27,8 @@ pub type Face {
   // A unit vector for each position, which is the mean direction of its triangles, weighted by
   // their areas. It's zero where those add up to exactly zero. Where they nearly do, as when they
   // face both ways or have collapsed, rounding decides its direction.
+  //
+  // If the rig was given normals, these are those, each turned as that direction has turned.
   pub readonly normals: List<Vec3<F32>>,
   // The blocks of each tile whose positions or normals may differ from the neutral mesh's.
   changed: List<Blocks>,
@@ -231,7 +233,7 @@ fn Face.deform(edit self, term_count: Size) {
 
     spec before = @normals
     proof has_own_blocks(@changed, @normals.size, tile)
-    @rig.surface.refresh(tile, changed, @positions, edit @normals.chunk_up_to(tile, tile_size))
+    shade_tile(@rig, tile, changed, @positions, edit @normals.chunk_up_to(tile, tile_size))
     proof refreshes_next_tile(@rig, @positions, @normals, before, @changed, tile)
   }
 
@@ -268,7 +270,7 @@ fn Face.deform_in_parallel(edit self, term_count: Size) {
   })
 
   parallel.each_index(changed.size, tile => {
-    rig.surface.refresh(tile, changed[tile], positions, edit normals.chunk_up_to(tile, tile_size))
+    shade_tile(rig, tile, changed[tile], positions, edit normals.chunk_up_to(tile, tile_size))
   })
 
   proof plain.stays_finite(rig.neutral, rig.runs.shapes, terms)
@@ -299,6 +301,21 @@ fn move_tile(
   stale = before & ~changed
   copy_blocks(stale, edit positions, neutral)
   copy_blocks(stale, edit normals, neutral_normals)
+}
+
+// Works out the normals of a tile's changed blocks. `positions` is the whole mesh's, and `normals`
+// is just the tile's.
+fn shade_tile(
+  rig: Rig,
+  tile: Size,
+  changed: Blocks,
+  positions: [Vec3<F32>],
+  edit normals: [Vec3<F32>],
+) {
+  rig.surface.refresh(tile, changed, positions, edit normals)
+  if rig.shading is some(shading) {
+    shading.shade(tile, changed, rig.neutral_normals, edit normals)
+  }
 }
 
 inline fn copy_blocks(blocks: Blocks, edit to: [Vec3<F32>], from: [Vec3<F32>]) {

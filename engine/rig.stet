@@ -8,6 +8,7 @@ import ./parts { Term }
 import ./patches { Neighbors, Triangle }
 import ./plain { Shape, blended, is_within, minus }
 import ./runs { Runs, is_patched }
+import ./shading { Shading }
 import ./tiles
 
 // How far from 0 a coordinate may be. This leaves F32 enough room for sums of many offsets, and for
@@ -27,6 +28,8 @@ pub type Rig {
   internal readonly neutral_normals: List<Vec3<F32>>,
   internal readonly surface: Surface,
   neighbors: Neighbors,
+  // A rig only has this if its neutral normals were given.
+  internal readonly shading: Shading? = none,
   // How far the neutral mesh's farthest vertex is from the origin.
   internal readonly extent: F64,
   sliders: Map<Text, Slider> = Map(),
@@ -86,6 +89,18 @@ RigError is Shown {
   }
 }
 
+// These aren't cases of RigError, so that a `match` on one needn't know about normals.
+pub type NormalError = wrong_normal_count(Int) | bad_normal(Int)
+
+NormalError is Shown {
+  fn text(self) -> Text {
+    match self {
+      :wrong_normal_count(needed) => "the mesh needs {needed} normals, one for each vertex"
+      :bad_normal(i) => "vertex {i} has a normal whose length isn't within 0.001 of 1"
+    }
+  }
+}
+
 // The triangles are only used for normals, so pass none if you only want positions.
 pub fn Rig.new(neutral: [Vec3<F32>], triangles: [Triangle]) -> Rig fails RigError {
   claim never panics
@@ -116,6 +131,18 @@ pub fn Rig.new(neutral: [Vec3<F32>], triangles: [Triangle]) -> Rig fails RigErro
     extent: longest(neutral),
     runs: Runs(neutral.size),
   }
+}
+
+// Starts a rig with the artist's normal for each neutral vertex. A face shows those at rest, and
+// turns them as its skin turns.
+pub fn Rig.with_normals(neutral: [Vec3<F32>], triangles: [Triangle], normals: [Vec3<F32>]) -> Rig
+    fails RigError | NormalError {
+  rig = Rig(neutral, triangles)
+  if normals.size != neutral.size { fail :wrong_normal_count(neutral.size) }
+  if normals.find_where(normal => not is_unit(normal)) is some(i) { fail :bad_normal(i) }
+
+  shading = Shading(neutral, rig.surface)
+  Rig { ..rig, neutral_normals: normals, shading }
 }
 
 // Adds a slider. `sculpt` is the whole mesh as it looks with that slider at 1.
@@ -259,6 +286,8 @@ inline fn is_in_range(vertex: Vec3<F32>) -> Bool {
     & (vertex.y.abs() <= max_coordinate)
     & (vertex.z.abs() <= max_coordinate)
 }
+
+fn is_unit(normal: Vec3<F32>) -> Bool { (normal.to_f64().length() - 1.0).abs() <= 0.001 }
 
 fn longest(vectors: [Vec3<F32>]) -> F64 {
   proved require are_in_range(vectors)
