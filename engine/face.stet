@@ -237,6 +237,7 @@ fn Face.deform(edit self, term_count: Size) {
     proof refreshes_next_tile(@rig, @positions, @normals, before, @changed, tile)
   }
 
+  share_normals(@rig, @changed, edit @normals)
   proof plain.stays_finite(@rig.neutral, @rig.runs.shapes, terms)
   proof normals_belong(terms, @rig, @positions, @normals, @changed)
 }
@@ -273,6 +274,7 @@ fn Face.deform_in_parallel(edit self, term_count: Size) {
     shade_tile(rig, tile, changed[tile], positions, edit normals.chunk_up_to(tile, tile_size))
   })
 
+  share_normals(rig, changed, edit normals)
   proof plain.stays_finite(rig.neutral, rig.runs.shapes, terms)
   proof normals_belong(terms, rig, positions, normals, changed)
 }
@@ -314,8 +316,13 @@ fn shade_tile(
 ) {
   rig.surface.refresh(tile, changed, positions, edit normals)
   if rig.shading is some(shading) {
-    shading.shade(tile, changed, rig.neutral_normals, edit normals)
+    shading.shade(tile, changed, positions, rig.neutral_normals, edit normals)
   }
+}
+
+// Joined vertices may be in any tiles, so this comes after all of those.
+fn share_normals(rig: Rig, changed: [Blocks], edit normals: [Vec3<F32>]) {
+  if rig.shading is some(shading) { shading.share(changed, rig.neutral_normals, edit normals) }
 }
 
 inline fn copy_blocks(blocks: Blocks, edit to: [Vec3<F32>], from: [Vec3<F32>]) {

@@ -619,7 +619,7 @@ inline fn normalize_block(edit normals: [Vec3<F32>], sums: [F32]) {
 
 // Unlike Vec3.normalize, this scales the vector before it squares it. An area's square would
 // overflow or vanish on a mesh in very small or very large units.
-inline fn direction(vector: Vec3<F32>) -> Vec3<F32> {
+pub inline fn direction(vector: Vec3<F32>) -> Vec3<F32> {
   claim identical(result, plain.unit(vector))
 
   size = vector.x.abs() + vector.y.abs() + vector.z.abs()

@@ -143,7 +143,7 @@ pub fn Neighbors.patch_around(self, moved: [Vertices]) -> List<Blocks> {
   patch
 }
 
-inline fn add_if(is_wanted: Bool, edit patch: [Blocks], block: Size) {
+pub inline fn add_if(is_wanted: Bool, edit patch: [Blocks], block: Size) {
   proved require block < 64 * patch.size
 
   claim never panics

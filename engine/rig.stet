@@ -134,14 +134,15 @@ pub fn Rig.new(neutral: [Vec3<F32>], triangles: [Triangle]) -> Rig fails RigErro
 }
 
 // Starts a rig with the artist's normal for each neutral vertex. A face shows those at rest, and
-// turns them as its skin turns.
+// turns them as its skin turns. Vertices with equal positions and equal normals are joined, and
+// always share a normal.
 pub fn Rig.with_normals(neutral: [Vec3<F32>], triangles: [Triangle], normals: [Vec3<F32>]) -> Rig
     fails RigError | NormalError {
   rig = Rig(neutral, triangles)
   if normals.size != neutral.size { fail :wrong_normal_count(neutral.size) }
   if normals.find_where(normal => not is_unit(normal)) is some(i) { fail :bad_normal(i) }
 
-  shading = Shading(neutral, rig.surface)
+  shading = Shading(neutral, triangles, normals, rig.neutral_normals)
   Rig { ..rig, neutral_normals: normals, shading }
 }
 
@@ -169,7 +170,7 @@ pub fn Rig.add_slider(edit self, name: Str, sculpt: [Vec3<F32>]) -> Slider fails
   @sliders[name] = slider
   @drivers.add_slider()
   proof offsets_are_small(sculpt, @neutral)
-  @runs.store(@neutral, sculpt, [], @neighbors)
+  @runs.store(@neutral, sculpt, [], @neighbors, @shading)
   slider
 }
 
@@ -196,7 +197,7 @@ pub fn Rig.add_in_between(edit self, slider: Slider, at: F32, sculpt: [Vec3<F32>
 
   @drivers.add_in_between(slider.index, at)
   proof offsets_are_small(sculpt, @neutral)
-  @runs.store(@neutral, sculpt, [], @neighbors)
+  @runs.store(@neutral, sculpt, [], @neighbors, @shading)
 }
 
 // Adds a fix for two sliders that look wrong together. `sculpt` is the whole mesh as it should look
@@ -227,7 +228,7 @@ pub fn Rig.add_corrective(edit self, a: Slider, b: Slider, sculpt: [Vec3<F32>]) 
   proof offsets_are_small(sculpt, @neutral)
   proof a_fix_is_small(minus(sculpt, @neutral), @runs.shapes, undone)
   @drivers.add_corrective(first, second)
-  @runs.store(@neutral, sculpt, undone, @neighbors)
+  @runs.store(@neutral, sculpt, undone, @neighbors, @shading)
 }
 
 pub fn Rig.slider(self, name: Str) -> Slider? {

@@ -7,6 +7,7 @@ import ./packing { is_packable, packing_lost_bits }
 import ./parts { Coordinates, Parts, Term, coordinate_count }
 import ./patches { Neighbors, Triangle, Vertices, is_marked }
 import ./plain { Shape, are_alike, blended, is_within, is_zero, minus }
+import ./shading { Shading }
 import ./tiles { Blocks, block_size, has_vertex, tile_count, tile_size, visit_first_block }
 
 part proofs/runs
@@ -42,6 +43,7 @@ pub simd fn Runs.store(
   sculpt: [Vec3<F32>],
   terms: [Term],
   neighbors: Neighbors,
+  shading: Shading? = none,
 ) {
   spec wanted = blended(minus(sculpt, neutral), old @shapes, terms)
   proved require neutral.size == sculpt.size == @vertex_count, @has_terms(terms)
@@ -77,7 +79,8 @@ pub simd fn Runs.store(
     proof covers_tile(moved, earlier, offsets, wanted, tile, squared_reach)
   }
 
-  patch = neighbors.patch_around(moved)
+  var patch = neighbors.patch_around(moved)
+  if shading is some(given) { given.seams.widen(edit patch, moved) }
   spec filled = @parts
   @parts.set_changed(patch)
   proof has_new_shape(@parts, filled, before, @shapes, Shape { offsets: wanted, patch })

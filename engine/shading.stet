@@ -2,31 +2,57 @@
 
 import masks
 import vectors { Vec3 }
-import ./normals { Surface }
-import ./tiles { Blocks, tile_size, visit_first_block }
+import ./patches { Triangle }
+import ./seams { Seams }
+import ./tiles { Blocks, block_size, tile_size, visit_first_block }
 
 // The squared length of the sum of two unit vectors that are 179 degrees apart.
 const least_span: F32 = 3.046097e-4
 
 // What a rig with given normals has to know about its neutral mesh.
 pub type Shading {
-  // Each vertex's direction at rest.
+  pub readonly seams: Seams,
+  // Each vertex's direction at rest. A follower's is left at zero, so that `shade` gives it its
+  // given normal, and `share` only has to visit the joins that have turned.
   rest: List<Vec3<F32>>,
 }
 
-pub fn Shading.new(neutral: [Vec3<F32>], surface: Surface) -> Shading {
-  Shading { rest: surface.normals(neutral) }
+// `directions` has each vertex's direction over just its own triangles.
+pub fn Shading.new(
+  neutral: [Vec3<F32>],
+  triangles: [Triangle],
+  given: [Vec3<F32>],
+  directions: [Vec3<F32>],
+) -> Shading {
+  seams = Seams(neutral, triangles, given)
+  var rest = copy directions
+  for joins in seams.tiles {
+    for join in joins {
+      rest[join.leader] = join.direction(neutral)
+      for follower in join.followers { rest[follower] = Vec3.zero() }
+    }
+  }
+
+  Shading { seams, rest }
 }
 
-// Takes the directions in some of a tile's blocks, and leaves normals in their place. `given` is
+// Takes the directions in some of a tile's blocks, over each vertex's own triangles, and leaves
+// normals in their place. Those of followers have to wait for `share`. `positions` and `given` are
 // the whole mesh's, and `normals` is just the tile's.
 pub simd fn Shading.shade(
   self,
   tile: Size,
   blocks: Blocks,
+  positions: [Vec3<F32>],
   given: [Vec3<F32>],
   edit normals: [Vec3<F32>],
 ) {
+  if blocks == 0 { return }
+  for join in @seams.tiles[tile] {
+    place = join.leader % tile_size
+    if has_place(blocks, place) { normals[place] = join.direction(positions) }
+  }
+
   (own, rest) = (given.chunk_up_to(tile, tile_size), @rest.chunk_up_to(tile, tile_size))
   var left = blocks
   while left != 0 {
@@ -36,6 +62,25 @@ pub simd fn Shading.shade(
 
     left = masks.clear_first_set_bit(left)
   }
+}
+
+// Copies each turned leader's normal to its followers, which may be in any tile.
+pub fn Shading.share(self, changed: [Blocks], given: [Vec3<F32>], edit normals: [Vec3<F32>]) {
+  for tile, blocks in changed {
+    if blocks == 0 { continue }
+    for join in @seams.tiles[tile] {
+      if not has_place(blocks, join.leader % tile_size) { continue }
+      normal = normals[join.leader]
+      if normal == given[join.leader] { continue }
+      for follower in join.followers { normals[follower] = normal }
+    }
+  }
+}
+
+inline fn has_place(blocks: Blocks, place: Size) -> Bool {
+  require place < tile_size
+
+  (blocks >> (place / block_size)) & 1 != 0
 }
 
 inline fn turn_block(edit normals: [Vec3<F32>], given: [Vec3<F32>], rest: [Vec3<F32>]) {
