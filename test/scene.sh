@@ -14,3 +14,11 @@ expect_known_answer() {
 
 expect_known_answer
 expect_known_answer one-core
+
+# Seams and given normals change the checksum, but not which shapes are skipped.
+plain=$("$work/scene" 50)
+seamed=$("$work/scene" seams 50)
+echo "$seamed"
+[ "$seamed" != "$plain" ]
+[ "${seamed%checksum*}" = "${plain%checksum*}" ]
+[ "$("$work/scene" one-core seams 50)" = "$seamed" ]

@@ -16,10 +16,12 @@ fn main() -> u8 {
 
   tips = List.filled(rim_size, up)
   triangles = List.filled_by(rim_size, i => [u32(i), u32((i + 1) % rim_size), u32(rim_size + i)])
+  (neutral, normals) = (rim + tips, List.filled(2 * rim_size, up))
+  sculpt = rim.map(vertex => vec3(vertex.x, vertex.y, vertex.x)) + tips
   for is_parallel in [false, true] {
     started = Clock.monotonic()
-    var rig = Rig.with_normals(rim + tips, triangles, tips + tips)
-    tilt = rig.add_slider("tilt", rim.map(vertex => vec3(vertex.x, vertex.y, vertex.x)) + tips)
+    var rig = Rig.with_normals(neutral, triangles, normals)
+    tilt = rig.add_slider("tilt", sculpt)
     var face = Face(Frozen.of(rig))
     face.set(tilt, 1.0)
     if is_parallel { face.blend_in_parallel() } else { face.blend() }

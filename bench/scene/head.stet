@@ -18,6 +18,8 @@ pub type Head {
   numbers: List<u32>,
   pub readonly neutral: List<Vec3<F32>>,
   pub readonly triangles: List<Triangle>,
+  // The copies that seams need come after the grid's vertices. This has what each is a copy of.
+  originals: List<u32> = [],
 }
 
 pub const width = 16.0
@@ -45,6 +47,29 @@ pub fn Head.new(edit rng: Rng, side: Size, numbering: Numbering) -> Head {
   neutral = order.map(((x, y)) => skin(spot_at(x, y, side), height))
   Head { side, numbers, neutral, triangles }
 }
+
+// Cuts the skin into square islands of `size` cells a side, as a texture does. Each island has its
+// own copy of the vertices on its border.
+pub fn Head.cut_seams(edit self, size: Size) {
+  var cells = List.filled(@numbers.size, 0)
+  for cell, number in @numbers { cells[number] = cell }
+  islands = cells.map(cell => (cell % @side / size, cell / @side / size))
+
+  var copies = Map<(u32, (Int, Int)), u32>()
+  for edit corners in @triangles {
+    island = islands[corners[0]]
+    for edit corner in corners {
+      if islands[corner] == island { continue }
+      corner = copies.get_or_insert((corner, island), u32(@numbers.size + copies.size))
+    }
+  }
+
+  @originals = copies.keys().map(((original, _)) => original)
+  for original in @originals { @neutral.push(@neutral[original]) }
+}
+
+// What an artist might give: normals that shade the head as a ball, whatever its triangles do.
+pub fn Head.normals(self) -> List<Vec3<F32>> { @neutral.map(vertex => vertex.normalize_or_zero()) }
 
 fn spot_at(x: Int, y: Int, side: Size) -> Spot {
   Spot { across: (F64(x) + 0.5) / F64(side), up: (F64(y) + 0.5) / F64(side) }
@@ -105,6 +130,8 @@ pub fn Head.pull(
       sculpt[vertex] += offset.scale(reach * closeness * closeness).to_f32()
     }
   }
+
+  for i, original in @originals { sculpt[@numbers.size + i] = sculpt[original] }
 }
 
 fn Head.line_at(self, fraction: F64) -> Int {

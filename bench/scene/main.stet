@@ -2,7 +2,8 @@
 //
 // The arguments are the number of frames, how many vertices there are along a side of a head's
 // grid, and how they're numbered. With `one-core` before them, it calls `blend` in place of
-// `blend_in_parallel`. Times go to standard error, so that two builds print the same.
+// `blend_in_parallel`. With `seams`, the heads have seams and given normals. Times go to standard
+// error, so that two builds print the same.
 
 import blendshapes { Face, Rig, Slider }
 import random { Rng }
@@ -14,6 +15,7 @@ const face_count = 40
 const close_count = 8
 const slider_count = 150
 const corrective_count = 300
+const island_size = 32
 
 // Half of the shapes are around the mouth, and a quarter around each eye.
 const mouth = Spot { across: 0.5, up: 0.34 }
@@ -25,17 +27,19 @@ data Channel { slider: Slider, phase: F64, speed: F64 }
 data Character { face: Face, channels: List<Channel>, allowance: F32 }
 
 fn main() -> u8 {
-  is_on_one_core = Env.args() is ["one-core", ..]
-  (frames, side, numbering) = parse_arguments(from: Int(is_on_one_core)) else {
-    Log.line("usage: scene [one-core] [FRAMES [SIDE patches|rows|shuffled]]")
+  is_on_one_core = Env.args().any(arg => arg == "one-core")
+  has_seams = Env.args().any(arg => arg == "seams")
+  (frames, side, numbering) = parse_arguments(from: Int(is_on_one_core) + Int(has_seams)) else {
+    Log.line("usage: scene [one-core] [seams] [FRAMES [SIDE patches|rows|shuffled]]")
     return 2
   }
 
   started = Clock.monotonic()
   var rng = random.new(1)
   rigs = List.filled_by(rig_count, _ => {
-    model = Head(edit rng, side, numbering)
-    Frozen.of(rigged(edit rng, model))
+    var model = Head(edit rng, side, numbering)
+    if has_seams { model.cut_seams(island_size) }
+    Frozen.of(rigged(edit rng, model, has_seams))
   })
 
   var cast = List.filled_by(face_count, i => Character(edit rng, rigs[i % rig_count], i))
@@ -80,8 +84,14 @@ fn parse_arguments(from: Int) -> (Size, u16, Numbering)? {
   }
 }
 
-fn rigged(edit rng: Rng, model: Head) -> Rig {
-  var rig = Rig(model.neutral, model.triangles), sliders = List<Slider>()
+fn rigged(edit rng: Rng, model: Head, has_normals: Bool) -> Rig {
+  var rig = if has_normals {
+    Rig.with_normals(model.neutral, model.triangles, model.normals())
+  } else {
+    Rig(model.neutral, model.triangles)
+  }
+
+  var sliders = List<Slider>()
   seeds = List.filled_by(slider_count, _ => rng.below(1 << 30))
   for i in 0..slider_count {
     var sculpt = copy model.neutral
