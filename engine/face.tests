@@ -6,10 +6,17 @@ const strip_size = 2500
 // No blend gives this, so it shows which vertices have been written.
 const unwritten: Vec3<F32> = vec3(-7.0, -7.0, -7.0)
 
-// A strip of triangles, with a slider that lifts each of some vertices.
-fn strip_face(lifted: [Int]) -> Face {
-  neutral = List.filled_by(strip_size, i => vec3(F32(i), F32(i % 2), 0.0))
-  var rig = Rig(neutral, List.filled_by(strip_size - 2, i => [u32(i), u32(i + 1), u32(i + 2)]))
+// A strip of triangles, with a slider that lifts each of some vertices. It starts again from the
+// same place after each `lap` vertices, and is given normals to join those if there are any.
+fn strip_face(lifted: [Int], lap: Size) -> Face {
+  neutral = List.filled_by(strip_size, i => vec3(F32(i % lap), F32(i % 2), 0.0))
+  triangles = List.filled_by(strip_size - 2, i => [u32(i), u32(i + 1), u32(i + 2)])
+  var rig = if lap < strip_size {
+    Rig.with_normals(neutral, triangles, List.filled(strip_size, vec3(F32(0), 0.0, 1.0)))
+  } else {
+    Rig(neutral, triangles)
+  }
+
   for i, vertex in lifted {
     var sculpt = copy neutral
     sculpt[vertex].z = 1.0
@@ -20,9 +27,17 @@ fn strip_face(lifted: [Int]) -> Face {
 }
 
 test "a blend only writes near the shapes that it or the blend before it added" (seed: u32) {
+  expect_nearby_writes(seed, lap: strip_size)
+}
+
+test "or near the vertices that are joined to those" (seed: u32) {
+  expect_nearby_writes(seed, lap: 1100)
+}
+
+fn expect_nearby_writes(seed: u32, lap: Size) {
   var rng = random.new(seed)
   lifted = List.filled_by(rng.below(4), _ => rng.below(strip_size))
-  var face = strip_face(lifted), moved_before = List<Int>()
+  var face = strip_face(lifted, lap), moved_before = List<Int>()
   for _ in 0..4 {
     for edit value in face.values { value = [F32(0), 0.01, 1.0][rng.below(3)] }
     allowance = [F32(0), 0.1, 10.0][rng.below(3)]
@@ -38,7 +53,11 @@ test "a blend only writes near the shapes that it or the blend before it added" 
       if marked.positions[i] == unwritten and marked.normals[i] == unwritten { continue }
 
       // A vertex shares triangles with two on each side, and blocks are written whole.
-      expect (moved + moved_before).any(vertex => (i - vertex).abs() < 2 + block_size)
+      expect (moved + moved_before).any(vertex => {
+        apart = (i - vertex).abs()
+        (if lap < strip_size { min(apart % lap, lap - apart % lap) } else { apart })
+          < 2 + block_size
+      })
     }
 
     moved_before = moved

@@ -6,7 +6,7 @@ import /bench/scene/head { Head, Numbering, Spot }
 
 fn main() -> u8 {
   for numbering in Numbering.all {
-    if agrees_on_any_cores(numbering) { continue }
+    if [false, true].all(has_seams => agrees_on_any_cores(numbering, has_seams)) { continue }
     Log.line("threads changed a blend of a head whose numbering is {numbering}")
     return 1
   }
@@ -14,10 +14,15 @@ fn main() -> u8 {
   0
 }
 
-fn agrees_on_any_cores(numbering: Numbering) -> Bool {
-  var rng = random.new(1)
-  model = Head(edit rng, 100, numbering)
-  var rig = Rig(model.neutral, model.triangles)
+fn agrees_on_any_cores(numbering: Numbering, has_seams: Bool) -> Bool {
+  var rng = random.new(1), model = Head(edit rng, 100, numbering)
+  if has_seams { model.cut_seams(8) }
+  var rig = if has_seams {
+    Rig.with_normals(model.neutral, model.triangles, model.normals())
+  } else {
+    Rig(model.neutral, model.triangles)
+  }
+
   sliders = List.filled_by(12, i => {
     var sculpt = copy model.neutral
     model.pull(edit rng, edit sculpt, Spot { across: F64(i) / 12.0, up: 0.5 }, 0.2, 1.0)

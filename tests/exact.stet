@@ -83,11 +83,13 @@ fn normals(positions: [Vec3<F32>], triangles: [[u32; 3]]) -> List<Vec3<F32>> {
     for corner in corners { sums[corner] += area }
   }
 
-  sums.map(sum => {
-    size = sum.x.abs() + sum.y.abs() + sum.z.abs()
-    scaled = sum.scale(1.0 / size)
-    if size >= F32.smallest_normal() { scaled.scale(1.0 / scaled.length()) } else { Vec3.zero() }
-  })
+  sums.map(unit)
+}
+
+pub fn unit(sum: Vec3<F32>) -> Vec3<F32> {
+  size = sum.x.abs() + sum.y.abs() + sum.z.abs()
+  scaled = sum.scale(1.0 / size)
+  if size >= F32.smallest_normal() { scaled.scale(1.0 / scaled.length()) } else { Vec3.zero() }
 }
 
 fn minus(a: [Vec3<F32>], b: [Vec3<F32>]) -> List<Vec3<F32>> {

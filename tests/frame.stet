@@ -1,7 +1,8 @@
 // A caller whose function for a frame promises to leave the heap alone. `stet prove` checks that.
 
 import blendshapes { Face, Rig, Slider }
-import ./mouths { Mouth }
+import vectors { vec3 }
+import ./mouths { Mouth, mouth }
 
 fn main() {
   Mouth { rig, smile, jaw } = Mouth.smile_first()
@@ -9,6 +10,11 @@ fn main() {
   face.set(smile, 1.0)
   relax(edit face, [smile, jaw])
   relax_by_name(edit face, rig, "smile")
+
+  var shaded = Rig.with_normals(mouth(), [[0, 1, 2]], List.filled(3, vec3(F32(0), 0.6, 0.8)))
+  grin = shaded.add_slider("grin", mouth(width: 4.0))
+  var shaded_face = Face(Frozen.of(shaded))
+  relax(edit shaded_face, [grin])
 }
 
 fn relax(edit face: Face, sliders: [Slider]) {

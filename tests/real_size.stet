@@ -7,6 +7,7 @@ import /bench/scene/head { Head, Numbering }
 import ./exact
 import ./heads
 import ./samples { Sample, bits }
+import ./shaded { Skin }
 
 fn main() -> u8 {
   // The first has about 500 shapes, and the second has more vertices than 16 bits can count.
@@ -16,6 +17,12 @@ fn main() -> u8 {
       Log.line("a head of {side * side} vertices, numbered by {numbering}, was blended wrongly")
       return 1
     }
+  }
+
+  for numbering in Numbering.all {
+    if is_shaded_plainly(numbering) { continue }
+    Log.line("a head with seams, numbered by {numbering}, was shaded wrongly")
+    return 1
   }
 
   0
@@ -38,6 +45,26 @@ fn gives_plain_answers(side: Size, slider_count: Size, numbering: Numbering) -> 
     if counts != BlendCounts { added: expected.added, skipped: expected.skipped } { return false }
     if sample.face.positions != expected.positions { return false }
     if bits(sample.face.normals) != bits(expected.normals) { return false }
+  }
+
+  true
+}
+
+fn is_shaded_plainly(numbering: Numbering) -> Bool {
+  var rng = random.new(1), model = Head(edit rng, 158, numbering)
+  model.cut_seams(16)
+  skin = Skin(model.neutral, model.triangles, model.normals())
+  var sample = Sample.of(heads.sculpted(edit rng, model, 30), 0.1).with_normals(model.normals())
+
+  for share in [1.0, 0.05, 0.3, 0.1, 0.0, 0.5] {
+    pose = sample.random_pose(edit rng).map(value => if rng.chance(share) { value } else { 0.0 })
+    allowance = sample.random_allowance(edit rng)
+    expected = exact.blend(sample.sculpts, pose, allowance)
+
+    sample.set_all(pose)
+    sample.face.blend_in_parallel(allowance)
+    if sample.face.positions != expected.positions { return false }
+    if skin.first_wrong(expected.positions, sample.face.normals) is not none { return false }
   }
 
   true

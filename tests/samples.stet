@@ -43,7 +43,16 @@ pub fn Sample.any(edit rng: Rng) -> Sample {
 }
 
 pub fn Sample.of(take sculpts: Sculpts, size: F32) -> Sample {
-  var rig = Rig(sculpts.neutral, sculpts.triangles), sliders = List<Slider>()
+  Sample.on(Rig(sculpts.neutral, sculpts.triangles), sculpts, size)
+}
+
+// The same sculpts, on a rig that's given these normals.
+pub fn Sample.with_normals(self, normals: [Vec3<F32>]) -> Sample {
+  Sample.on(Rig.with_normals(@sculpts.neutral, @sculpts.triangles, normals), @sculpts, @size)
+}
+
+fn Sample.on(take rig: Rig, take sculpts: Sculpts, size: F32) -> Sample {
+  var sliders = List<Slider>()
   for i, sculpt in sculpts.full { sliders.push(rig.add_slider("slider {i}", sculpt)) }
   for pose in sculpts.in_betweens {
     rig.add_in_between(sliders[pose.slider], pose.at, pose.sculpt)
