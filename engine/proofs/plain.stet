@@ -47,6 +47,19 @@ proof fn alike_area_sums(
   alike_area_sums(a, b, triangles, n - 1, vertex)
   corners = triangles[n - 1]
   if corners[0] != vertex and corners[1] != vertex and corners[2] != vertex { return }
+  alike_areas(a, b, corners)
+  (x, y) = (area_sum(a, triangles, n - 1, vertex), area_sum(b, triangles, n - 1, vertex))
+  (u, v) = (area(a, corners), area(b, corners))
+  alike_vectors(x, y, u, v)
+  alike_vectors(x + u, y + v, u, v)
+  alike_vectors(x + u + u, y + v + v, u, v)
+}
+
+pub proof fn alike_areas(a: [Vec3<F32>], b: [Vec3<F32>], corners: Triangle) {
+  require every corner in corners { are_alike(at(a, corner), at(b, corner)) }
+
+  claim are_alike(area(a, corners), area(b, corners))
+
   alike_vectors(at(a, corners[1]), at(b, corners[1]), at(a, corners[0]), at(b, corners[0]))
   alike_vectors(at(a, corners[2]), at(b, corners[2]), at(a, corners[0]), at(b, corners[0]))
   alike_crosses(
@@ -55,14 +68,9 @@ proof fn alike_area_sums(
     at(a, corners[2]) - at(a, corners[0]),
     at(b, corners[2]) - at(b, corners[0]),
   )
-  (x, y) = (area_sum(a, triangles, n - 1, vertex), area_sum(b, triangles, n - 1, vertex))
-  (u, v) = (area(a, corners), area(b, corners))
-  alike_vectors(x, y, u, v)
-  alike_vectors(x + u, y + v, u, v)
-  alike_vectors(x + u + u, y + v + v, u, v)
 }
 
-proof fn alike_vectors(a: Vec3<F32>, b: Vec3<F32>, u: Vec3<F32>, v: Vec3<F32>) {
+pub proof fn alike_vectors(a: Vec3<F32>, b: Vec3<F32>, u: Vec3<F32>, v: Vec3<F32>) {
   require are_alike(a, b), are_alike(u, v)
 
   claim are_alike(a + u, b + v) and are_alike(a - u, b - v)
@@ -74,7 +82,7 @@ proof fn alike_crosses(a: Vec3<F32>, b: Vec3<F32>, u: Vec3<F32>, v: Vec3<F32>) {
   claim are_alike(a.cross(u), b.cross(v))
 }
 
-proof fn alike_units(a: Vec3<F32>, b: Vec3<F32>) {
+pub proof fn alike_units(a: Vec3<F32>, b: Vec3<F32>) {
   require are_alike(a, b)
 
   claim are_alike(unit(a), unit(b))

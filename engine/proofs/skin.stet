@@ -1,0 +1,181 @@
+part of skin
+
+// The signs of zeros make no difference to a normal that follows the skin.
+pub proof fn alike_directions_turn_alike(
+  normal: Vec3<F32>,
+  given: Vec3<F32>,
+  rest: Vec3<F32>,
+  present: Vec3<F32>,
+  other_rest: Vec3<F32>,
+  other_present: Vec3<F32>,
+) {
+  require are_alike(rest, other_rest), are_alike(present, other_present)
+  require follows(normal, given, rest, present)
+
+  claim follows(normal, given, other_rest, other_present)
+
+  alike_turns(given, given, rest, other_rest, present, other_present)
+}
+
+pub proof fn alike_turns(
+  given: Vec3<F32>,
+  other_given: Vec3<F32>,
+  rest: Vec3<F32>,
+  other_rest: Vec3<F32>,
+  present: Vec3<F32>,
+  other_present: Vec3<F32>,
+) {
+  require are_alike(given, other_given), are_alike(rest, other_rest)
+  require are_alike(present, other_present)
+
+  claim has_turned(rest, present) == has_turned(other_rest, other_present)
+  claim is_reversed(rest, present) == is_reversed(other_rest, other_present)
+  claim are_alike(turned(given, rest, present), turned(other_given, other_rest, other_present))
+
+  alike_sizes(rest, other_rest)
+  alike_sizes(present, other_present)
+  plain.alike_vectors(rest, other_rest, present, other_present)
+  alike_sizes(rest + present, other_rest + other_present)
+  alike_mirrors(given, other_given, rest + present, other_rest + other_present)
+  (a, b) = (mirrored(given, rest + present), mirrored(other_given, other_rest + other_present))
+  alike_mirrors(a, b, present, other_present)
+  (u, v) = (flipped(a, present), flipped(b, other_present))
+  alike_sizes(u, v)
+  alike_scales(u, v, 1.0 / u.length(), 1.0 / v.length())
+  unfold turned(given, rest, present)
+  unfold turned(other_given, other_rest, other_present)
+}
+
+proof fn alike_sizes(a: Vec3<F32>, b: Vec3<F32>) {
+  require are_alike(a, b)
+
+  claim identical(a.length_squared(), b.length_squared()) and is_direction(a) == is_direction(b)
+
+  prove identical(a.x * a.x, b.x * b.x)
+    and identical(a.y * a.y, b.y * b.y)
+    and identical(a.z * a.z, b.z * b.z)
+}
+
+proof fn alike_scales(a: Vec3<F32>, b: Vec3<F32>, x: F32, y: F32) {
+  require are_alike(a, b), is_alike(x, y)
+
+  claim are_alike(a.scale(x), b.scale(y))
+}
+
+proof fn alike_mirrors(a: Vec3<F32>, b: Vec3<F32>, u: Vec3<F32>, v: Vec3<F32>) {
+  require are_alike(a, b), are_alike(u, v)
+
+  claim are_alike(mirrored(a, u), mirrored(b, v)) and are_alike(flipped(a, u), flipped(b, v))
+
+  alike_sizes(u, v)
+  prove is_alike(2.0 * u.dot(a), 2.0 * v.dot(b))
+  alike_scales(u, v, 2.0 * u.dot(a), 2.0 * v.dot(b))
+  plain.alike_vectors(a, b, u.scale(2.0 * u.dot(a)), v.scale(2.0 * v.dot(b)))
+  (x, y) = (2.0 * u.dot(a) / u.length_squared(), 2.0 * v.dot(b) / v.length_squared())
+  alike_scales(u, v, x, y)
+  plain.alike_vectors(a, b, u.scale(x), v.scale(y))
+}
+
+// A direction only depends on the corners of its own triangles.
+pub proof fn same_corners_give_same_direction(
+  skin: Skin,
+  a: [Vec3<F32>],
+  b: [Vec3<F32>],
+  vertex: Int,
+) {
+  spec own = skin.around(vertex)
+
+  require every corners in own {
+    every corner in corners { are_alike(at(a, corner), at(b, corner)) }
+  }
+
+  claim are_alike(skin.direction(a, vertex), skin.direction(b, vertex))
+
+  alike_totals(a, b, own, own.size)
+  plain.alike_units(total_area(a, own, own.size), total_area(b, own, own.size))
+}
+
+proof fn alike_totals(a: [Vec3<F32>], b: [Vec3<F32>], triangles: [Triangle], n: Int) {
+  require 0 <= n <= triangles.size,
+    every corners in triangles {
+      every corner in corners { are_alike(at(a, corner), at(b, corner)) }
+    }
+
+  decreases n
+
+  claim are_alike(total_area(a, triangles, n), total_area(b, triangles, n))
+
+  if n == 0 { return }
+  alike_totals(a, b, triangles, n - 1)
+  corners = triangles[n - 1]
+  plain.alike_areas(a, b, corners)
+  (x, y) = (total_area(a, triangles, n - 1), total_area(b, triangles, n - 1))
+  plain.alike_vectors(x, y, area(a, corners), area(b, corners))
+}
+
+pub spec fn Skin.is_alone(self, vertex: Int) -> Bool {
+  @leader(vertex) == vertex
+    and every other, leader in @leaders { leader != vertex or other == vertex }
+}
+
+// A vertex that's joined to no other has the direction that it would have as a normal.
+pub proof fn a_lone_vertex_faces_its_own_way(skin: Skin, mesh: [Vec3<F32>], vertex: Int) {
+  spec own = skin.around(vertex)
+
+  require skin.is_alone(vertex), is_within(mesh, plain.farthest)
+
+  claim are_alike(plain.normal(mesh, skin.triangles, vertex), skin.direction(mesh, vertex))
+
+  lone_sums_agree(skin, mesh, vertex, skin.triangles.size)
+  plain.alike_units(
+    plain.area_sum(mesh, skin.triangles, skin.triangles.size, vertex),
+    total_area(mesh, own, own.size),
+  )
+}
+
+proof fn lone_sums_agree(skin: Skin, mesh: [Vec3<F32>], vertex: Int, n: Int) {
+  spec own = skin.led_by(vertex, n)
+
+  require skin.is_alone(vertex), is_within(mesh, plain.farthest), 0 <= n <= skin.triangles.size
+  decreases n
+
+  claim are_alike(plain.area_sum(mesh, skin.triangles, n, vertex), total_area(mesh, own, own.size))
+
+  if n == 0 { return }
+  lone_sums_agree(skin, mesh, vertex, n - 1)
+  (corners, earlier) = (skin.triangles[n - 1], skin.led_by(vertex, n - 1))
+  (a, b, c) = (corners[0] == vertex, corners[1] == vertex, corners[2] == vertex)
+  prove skin.has_corner(corners, vertex) == (a or b or c)
+  if not (a or b or c) { return }
+  prove every m in 0..=earlier.size {
+    identical(total_area(mesh, own, m), total_area(mesh, earlier, m))
+  }
+
+  if a and b or b and c or a and c {
+    a_line_has_no_area(at(mesh, corners[0]), at(mesh, corners[1]), at(mesh, corners[2]))
+  }
+
+  once_is_enough(
+    plain.area_sum(mesh, skin.triangles, n - 1, vertex),
+    total_area(mesh, earlier, earlier.size),
+    area(mesh, corners),
+    a,
+    b,
+    c,
+  )
+}
+
+proof fn once_is_enough(x: Vec3<F32>, y: Vec3<F32>, u: Vec3<F32>, a: Bool, b: Bool, c: Bool) {
+  require are_alike(x, y), a or b or c, Int(a) + Int(b) + Int(c) == 1 or is_zero(u)
+
+  claim are_alike(plain.with_area(x, u, a, b, c), y + u)
+}
+
+proof fn a_line_has_no_area(a: Vec3<F32>, b: Vec3<F32>, c: Vec3<F32>) {
+  require is_within([a, b, c], plain.farthest)
+  require identical(a, b) or identical(b, c) or identical(a, c)
+
+  claim is_zero((b - a).cross(c - a))
+
+  prove is_within([b - a, c - a], 3e18)
+}
