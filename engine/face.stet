@@ -9,6 +9,8 @@ import ./parts { Term }
 import ./plain { are_alike, blended, terms_of }
 import ./rig { Rig, Slider }
 import ./runs
+import ./shading { is_draft, shared, sharing_finishes_drafts }
+import ./skin { Skin, a_still_vertex_keeps_its_normal, same_corners_give_same_given_normal }
 import ./skipping { Skipper }
 import ./tiles { Blocks, block_size, has_vertex, tile_count, tile_size, visit_first_block }
 
@@ -49,9 +51,7 @@ pub type Face {
   // No pose makes a position NaN or infinite.
   claim plain.is_within(@positions, plain.farthest)
   // The normals always belong to the positions.
-  claim every i, normal in @normals {
-    are_alike(normal, plain.normal(@positions, @rig.triangles, i))
-  }
+  claim every i, normal in @normals { @rig.is_normal(normal, @positions, i) }
 
 // What a blend did with the shapes that the sliders called for.
 pub data BlendCounts { added: Size, skipped: Size }
@@ -227,6 +227,7 @@ fn Face.deform(edit self, term_count: Size) {
     proof moves_next_tile(terms, @rig, @positions, @changed, positions_before, changed_before, tile)
   }
 
+  proof positions_stay_finite(terms, @rig, @positions, @changed)
   for tile, changed in @changed {
     // The other blocks keep their neutral normals, which `normals_belong` shows are still right.
     invariant are_refreshed(@rig, @positions, @normals, @changed, tile)
@@ -237,9 +238,9 @@ fn Face.deform(edit self, term_count: Size) {
     proof refreshes_next_tile(@rig, @positions, @normals, before, @changed, tile)
   }
 
+  spec drafts = @normals
   share_normals(@rig, @changed, edit @normals)
-  proof plain.stays_finite(@rig.neutral, @rig.runs.shapes, terms)
-  proof normals_belong(terms, @rig, @positions, @normals, @changed)
+  proof normals_belong(terms, @rig, @positions, drafts, @normals, @changed)
 }
 
 fn Face.deform_in_parallel(edit self, term_count: Size) {
@@ -270,13 +271,19 @@ fn Face.deform_in_parallel(edit self, term_count: Size) {
     proof moves_next_tile(terms, rig, positions, changed, positions_before, changed_before, tile)
   })
 
+  proof positions_stay_finite(terms, rig, positions, changed)
   parallel.each_index(changed.size, tile => {
+    invariant are_refreshed(rig, positions, normals, changed, tile)
+
+    spec before = normals
+    proof has_own_blocks(changed, normals.size, tile)
     shade_tile(rig, tile, changed[tile], positions, edit normals.chunk_up_to(tile, tile_size))
+    proof refreshes_next_tile(rig, positions, normals, before, changed, tile)
   })
 
+  spec drafts = normals
   share_normals(rig, changed, edit normals)
-  proof plain.stays_finite(rig.neutral, rig.runs.shapes, terms)
-  proof normals_belong(terms, rig, positions, normals, changed)
+  proof normals_belong(terms, rig, positions, drafts, normals, changed)
 }
 
 // Blends a tile's positions, and puts back the blocks that only the blend before it changed.
@@ -314,6 +321,14 @@ fn shade_tile(
   positions: [Vec3<F32>],
   edit normals: [Vec3<F32>],
 ) {
+  proved require positions.size == rig.neutral.size, plain.is_within(positions, plain.farthest)
+  proved require tiles.is_tile(tile, normals.size, positions.size)
+  proved require tiles.are_blocks_of(changed, normals.size)
+
+  claim never panics
+  claim never allocates
+  claim is_shaded(rig, tile, changed, positions, normals, old normals)
+
   rig.surface.refresh(tile, changed, positions, edit normals)
   if rig.shading is some(shading) {
     shading.shade(tile, changed, positions, rig.neutral_normals, edit normals)
@@ -322,6 +337,12 @@ fn shade_tile(
 
 // Joined vertices may be in any tiles, so this comes after all of those.
 fn share_normals(rig: Rig, changed: [Blocks], edit normals: [Vec3<F32>]) {
+  proved require normals.size == rig.neutral.size, changed.size == normals.size.ceil_div(tile_size)
+
+  claim never panics
+  claim never allocates
+  claim is_shared(rig, changed, normals, old normals)
+
   if rig.shading is some(shading) { shading.share(changed, rig.neutral_normals, edit normals) }
 }
 
@@ -371,7 +392,18 @@ pub proof fn same_positions_give_same_normals(a: Face, b: Face) {
   claim a.looks_like(b)
 
   prove every i, normal in a.normals { are_alike(normal, b.normals[i]) } by {
-    plain.same_corners_give_same_normal(a.positions, b.positions, a.rig.triangles, i)
+    if a.rig.shading is some(shading) {
+      same_corners_give_same_given_normal(
+        shading.seams.skin,
+        a.positions,
+        b.positions,
+        i,
+        normal,
+        b.normals[i],
+      )
+    } else {
+      plain.same_corners_give_same_normal(a.positions, b.positions, a.rig.triangles, i)
+    }
   }
 }
 

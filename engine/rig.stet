@@ -7,8 +7,9 @@ import ./packing { packing_lost_bits }
 import ./parts { Term }
 import ./patches { Neighbors, Triangle }
 import ./plain { Shape, blended, is_within, minus }
-import ./runs { Runs, is_patched }
+import ./runs { Runs, has_joins, is_patched }
 import ./shading { Shading }
+import ./skin { are_given }
 import ./tiles
 
 // How far from 0 a coordinate may be. This leaves F32 enough room for sums of many offsets, and for
@@ -45,8 +46,11 @@ pub type Rig {
   claim @neutral_normals.size == @neutral.size
   claim 0.0 <= @extent <= 2e9 and every vertex in @neutral { vertex.to_f64().length() <= @extent }
   claim @neighbors.links.size == @neutral.size.ceil_div(tiles.block_size)
-  claim every i, normal in @neutral_normals {
-    identical(normal, plain.normal(@neutral, @triangles, i))
+  claim if @shading is some(shading) {
+    shading.seams.skin.is_of(@neutral, @triangles, @neutral_normals)
+      and every shape in @runs.shapes { has_joins(shape, shading.seams.skin) }
+  } else {
+    every i, normal in @neutral_normals { identical(normal, plain.normal(@neutral, @triangles, i)) }
   }
   claim @surface.vertex_count == @neutral.size and @surface.triangles == @triangles
   claim @neighbors.triangles == @triangles and patches.are_within(@triangles, @neutral.size)
@@ -56,6 +60,9 @@ pub type Rig {
   }
   claim every method {
     identical(@neutral, old @neutral) and @triangles == old @triangles
+  }
+  claim every method {
+    identical(@neutral_normals, old @neutral_normals) and identical(@shading, old @shading)
   }
   // A name stays with its slider.
   claim every method {
@@ -114,7 +121,7 @@ pub fn Rig.new(neutral: [Vec3<F32>], triangles: [Triangle]) -> Rig fails RigErro
     identical(result.neutral[..], neutral) and result.triangles == triangles
   }
 
-  claim if succeeds { result.drivers.list.size == 0 }
+  claim if succeeds { result.drivers.list.size == 0 and result.shading is none }
 
   check_vertices(neutral)
   for i, corners in triangles {
@@ -138,6 +145,25 @@ pub fn Rig.new(neutral: [Vec3<F32>], triangles: [Triangle]) -> Rig fails RigErro
 // always share a normal.
 pub fn Rig.with_normals(neutral: [Vec3<F32>], triangles: [Triangle], normals: [Vec3<F32>]) -> Rig
     fails RigError | NormalError {
+  spec is_mesh = are_in_range(neutral) and patches.are_within(triangles, neutral.size)
+
+  claim never panics
+  claim terminates
+  claim succeeds == (is_mesh and normals.size == neutral.size and are_given(normals))
+  claim if not is_mesh { fails RigError(_) }
+  claim if is_mesh and normals.size != neutral.size { fails :wrong_normal_count(neutral.size) }
+  claim if fails :bad_normal(i) {
+    0 <= i < normals.size and are_given(normals[..i]) and not skin.is_unit(normals[i], 0.001)
+  }
+
+  claim if succeeds {
+    identical(result.neutral[..], neutral)
+      and result.triangles == triangles
+      and identical(result.neutral_normals[..], normals)
+  }
+
+  claim if succeeds { result.drivers.list.size == 0 and result.shading is not none }
+
   rig = Rig(neutral, triangles)
   if normals.size != neutral.size { fail :wrong_normal_count(neutral.size) }
   if normals.find_where(normal => not is_unit(normal)) is some(i) { fail :bad_normal(i) }
@@ -309,6 +335,15 @@ fn longest(vectors: [Vec3<F32>]) -> F64 {
 pub spec fn are_in_range(vertices: [Vec3<F32>]) -> Bool {
   every v in vertices {
     -1e9 <= v.x <= 1e9 and -1e9 <= v.y <= 1e9 and -1e9 <= v.z <= 1e9
+  }
+}
+
+// Whether this is the normal that a vertex should have when the mesh is at these positions.
+pub spec fn Rig.is_normal(self, normal: Vec3<F32>, positions: [Vec3<F32>], vertex: Int) -> Bool {
+  if @shading is some(shading) {
+    shading.seams.skin.is_normal(normal, positions, vertex)
+  } else {
+    plain.are_alike(normal, plain.normal(positions, @triangles, vertex))
   }
 }
 

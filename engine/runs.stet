@@ -8,6 +8,7 @@ import ./parts { Coordinates, Parts, Term, coordinate_count }
 import ./patches { Neighbors, Triangle, Vertices, is_marked }
 import ./plain { Shape, are_alike, blended, is_within, is_zero, minus }
 import ./shading { Shading }
+import ./skin { Skin }
 import ./tiles { Blocks, block_size, has_vertex, tile_count, tile_size, visit_first_block }
 
 part proofs/runs
@@ -48,12 +49,17 @@ pub simd fn Runs.store(
   spec wanted = blended(minus(sculpt, neutral), old @shapes, terms)
   proved require neutral.size == sculpt.size == @vertex_count, @has_terms(terms)
   proved require neighbors.links.size == neutral.size.ceil_div(block_size), is_within(wanted, 1e10)
+  proved require if shading is some(given) {
+    given.seams.skin.neutral.size == neutral.size
+      and given.seams.skin.triangles == neighbors.triangles
+  }
 
   claim never panics except [packing_lost_bits]
   claim @vertex_count == old @vertex_count and @shapes.size == old @shapes.size + 1
   claim identical(@shapes[..@shapes.size - 1], old @shapes)
   claim identical(@shapes[@shapes.size - 1].offsets, wanted)
   claim is_patched(@shapes[@shapes.size - 1], neighbors.triangles)
+  claim if shading is some(given) { has_joins(@shapes[@shapes.size - 1], given.seams.skin) }
 
   spec before = @parts
   var offsets = [F32(0); coordinate_count], squared_reach = 0.0
@@ -79,8 +85,7 @@ pub simd fn Runs.store(
     proof covers_tile(moved, earlier, offsets, wanted, tile, squared_reach)
   }
 
-  var patch = neighbors.patch_around(moved)
-  if shading is some(given) { given.seams.widen(edit patch, moved) }
+  patch = patch_of(moved, neighbors, shading, proof_only(wanted))
   spec filled = @parts
   @parts.set_changed(patch)
   proof has_new_shape(@parts, filled, before, @shapes, Shape { offsets: wanted, patch })
@@ -90,6 +95,32 @@ pub simd fn Runs.store(
 
   @reaches.push(squared_reach.sqrt())
   @shapes = proof_only(@shapes + [Shape { offsets: wanted, patch }])
+}
+
+// The blocks whose positions or normals a new shape may change.
+fn patch_of(
+  moved: [Vertices],
+  neighbors: Neighbors,
+  shading: Shading?,
+  offsets: ProofOnly<List<Vec3<F32>>>,
+) -> List<Blocks> {
+  proved require moved.size == neighbors.links.size == offsets.size.ceil_div(block_size)
+  proved require every v, offset in offsets { is_zero(offset) or is_marked(moved, v) }
+  proved require if shading is some(given) {
+    given.seams.skin.neutral.size == offsets.size
+      and given.seams.skin.triangles == neighbors.triangles
+  }
+
+  claim never panics
+  claim tiles.is_patch(result, moved.size)
+  claim is_patched(Shape { offsets, patch: result }, neighbors.triangles)
+  claim if shading is some(given) {
+    has_joins(Shape { offsets, patch: result }, given.seams.skin)
+  }
+
+  var patch = neighbors.patch_around(moved)
+  if shading is some(given) { given.seams.widen(edit patch, moved) }
+  patch
 }
 
 // Works out a new shape's offsets in one tile.
@@ -354,4 +385,14 @@ pub spec fn is_patched(shape: Shape, triangles: [Triangle]) -> Bool {
         }
       }
     }
+}
+
+// Whether it also leaves alone the triangles of every vertex that's joined to one outside its
+// patch.
+pub spec fn has_joins(shape: Shape, skin: Skin) -> Bool {
+  every vertex in 0..skin.neutral.size {
+    has_vertex(shape.patch, vertex) or every corners in skin.around(vertex) {
+      every corner in corners { is_zero(plain.at(shape.offsets, corner)) }
+    }
+  }
 }

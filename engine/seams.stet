@@ -2,38 +2,72 @@
 
 import vectors { Vec3 }
 import ./normals { direction }
-import ./patches { Triangle, Vertices, add_if }
-import ./tiles { Blocks, block_size, tile_count, tile_size }
+import ./patches { Triangle, Vertices, add_if, are_within, is_marked }
+import ./plain { are_alike, is_within }
+import ./skin { Skin, a_lone_vertex_faces_its_own_way, are_given, are_leaders, total_area }
+import ./tiles { Blocks, block_size, has_block, has_vertex, tile_count, tile_size }
+
+part proofs/seams
 
 // Some vertices that are joined, and each triangle that has a corner at any of them. The one with
 // the lowest number leads, and the others take its normal.
-pub data Join { leader: Size, followers: List<Size> = [], triangles: List<Triangle> = [] }
+pub data Join { leader: Size, followers: List<Size>, triangles: List<Triangle> }
 
 // A mesh's joins, by the tile that each one's leader is in.
-pub type Seams { pub readonly tiles: List<List<Join>> }
+pub type Seams { pub readonly tiles: List<List<Join>>, pub readonly skin: ProofOnly<Skin> }
+  claim @skin.is_valid() and are_joins(@tiles, @skin, @skin.leaders.size)
 
 pub fn Seams.new(neutral: [Vec3<F32>], triangles: [Triangle], given: [Vec3<F32>]) -> Seams {
-  leaders = leaders_of(neutral, given)
-  var followers = List.filled(leaders.size, List<Size>())
-  for vertex, leader in leaders {
-    if leader != vertex { followers[leader].push(vertex) }
-  }
+  proved require is_within(neutral, 1e9), are_within(triangles, neutral.size)
+  proved require given.size == neutral.size, are_given(given)
 
-  around = triangles_by_leader(triangles, leaders)
+  claim never panics
+  claim result.skin.is_of(neutral, triangles, given)
+
+  leaders = leaders_of(neutral, given)
+  spec skin = Skin { neutral, triangles, given, leaders }
+  followers = followers_by_leader(leaders)
+  around = triangles_by_leader(triangles, leaders, proof_only(skin))
+
   var tiles = List.filled(tile_count(leaders.size), List<Join>())
   for leader, own in followers {
+    invariant are_joins(tiles, skin, leader)
+
     if own.is_empty() { continue }
-    tiles[leader / tile_size].push(Join { leader, followers: own, triangles: around[leader] })
+    join = Join { leader, followers: own, triangles: around[leader] }
+    prove join.is_of(skin)
+    spec (before, added) = (tiles, join)
+    tiles[leader / tile_size].push(join)
+    proof adds_join(tiles, before, skin, added)
   }
 
-  Seams { tiles }
+  Seams { tiles, skin: proof_only(skin) }
 }
 
 // For each vertex, the first one that has an equal position and an equal normal.
 fn leaders_of(neutral: [Vec3<F32>], given: [Vec3<F32>]) -> List<Size> {
+  proved require is_within(neutral, 1e9), given.size == neutral.size, are_given(given)
+
+  claim never panics
+  claim are_leaders(result, neutral, given)
+
+  spec keys = range_list(0, neutral.size).map(i => (key_of(neutral[i]), key_of(given[i])))
   var firsts = Map<(Key, Key), Size>(), leaders = List<Size>()
   for vertex, position in neutral {
+    invariant leaders.size == vertex
+      and every i, leader in leaders { firsts.get(keys[i]) == leader }
+    invariant every key, first in firsts { first < vertex and keys[first] == key }
+
     leaders.push(firsts.get_or_insert((key_of(position), key_of(given[vertex])), vertex))
+  }
+
+  prove every a in 0..keys.size {
+    every b in 0..keys.size {
+      (keys[a] == keys[b]) == (neutral[a] == neutral[b] and given[a] == given[b])
+    }
+  } by {
+    keys_are_exact(neutral[a], neutral[b])
+    keys_are_exact(given[a], given[b])
   }
 
   leaders
@@ -46,9 +80,38 @@ fn key_of(vector: Vec3<F32>) -> Key {
   ((vector.x + 0.0).bits(), (vector.y + 0.0).bits(), (vector.z + 0.0).bits())
 }
 
-fn triangles_by_leader(triangles: [Triangle], leaders: [Size]) -> List<List<Triangle>> {
+fn followers_by_leader(leaders: [Size]) -> List<List<Size>> {
+  proved require every leader in leaders { leader < leaders.size }
+
+  claim never panics
+  claim result.size == leaders.size
+    and every leader, own in result { are_followers(own, leader, leaders, leaders.size) }
+
+  var followers = List.filled(leaders.size, List<Size>())
+  for vertex, leader in leaders {
+    invariant every other, own in followers { are_followers(own, other, leaders, vertex) }
+
+    if leader != vertex { followers[leader].push(vertex) }
+  }
+
+  followers
+}
+
+fn triangles_by_leader(
+  triangles: [Triangle],
+  leaders: [Size],
+  skin: ProofOnly<Skin>,
+) -> List<List<Triangle>> {
+  proved require skin.is_valid(), skin.triangles == triangles, skin.leaders == leaders
+
+  claim never panics
+  claim result.size == leaders.size
+    and every leader, own in result { own == skin.led_by(leader, triangles.size) }
+
   var around = List.filled(leaders.size, List<Triangle>())
-  for corners in triangles {
+  for i, corners in triangles {
+    invariant every leader, own in around { own == skin.led_by(leader, i) }
+
     (a, b, c) = (leaders[corners[0]], leaders[corners[1]], leaders[corners[2]])
     around[a].push(corners)
     if b != a { around[b].push(corners) }
@@ -60,8 +123,15 @@ fn triangles_by_leader(triangles: [Triangle], leaders: [Size]) -> List<List<Tria
 
 // The mean direction of the join's triangles, weighted by their areas.
 pub inline fn Join.direction(self, positions: [Vec3<F32>]) -> Vec3<F32> {
+  proved require are_within(@triangles, positions.size)
+
+  claim never panics
+  claim identical(result, plain.unit(total_area(positions, @triangles, @triangles.size)))
+
   var sum = Vec3<F32>.zero()
-  for corners in @triangles {
+  for i, corners in @triangles {
+    invariant identical(sum, total_area(positions, @triangles, i))
+
     origin = positions[corners[0]]
     sum += (positions[corners[1]] - origin).cross(positions[corners[2]] - origin)
   }
@@ -71,17 +141,56 @@ pub inline fn Join.direction(self, positions: [Vec3<F32>]) -> Vec3<F32> {
 
 // Adds to a shape's patch all the vertices of each join whose triangles it moves.
 pub fn Seams.widen(self, edit patch: [Blocks], moved: [Vertices]) {
-  for joins in @tiles {
-    for join in joins {
-      if not join.is_tilted_by(moved) { continue }
-      add_if(true, edit patch, join.leader / block_size)
-      for follower in join.followers { add_if(true, edit patch, follower / block_size) }
+  proved require moved.size == @skin.neutral.size.ceil_div(block_size)
+  proved require tiles.is_patch(patch, moved.size), has_triangles(patch, moved, @skin.triangles)
+
+  claim never panics
+  claim is_wider(patch, old patch, moved.size)
+  claim every vertex in 0..@skin.neutral.size {
+    has_vertex(patch, vertex) or are_unmarked(@skin.around(vertex), moved)
+  } by {
+    covers_vertex(self, patch, moved, vertex)
+  }
+
+  for tile, joins in @tiles {
+    invariant is_wider(patch, old patch, moved.size)
+    invariant every t in 0..tile {
+      every join in @tiles[t] { join.is_covered(patch, moved) }
+    }
+
+    spec before = patch
+    for i, join in joins {
+      invariant is_wider(patch, before, moved.size)
+      invariant every j in 0..i { joins[j].is_covered(patch, moved) }
+
+      if join.is_tilted_by(moved) { join.add_to(edit patch, proof_only(moved.size)) }
     }
   }
 }
 
 fn Join.is_tilted_by(self, moved: [Vertices]) -> Bool {
+  proved require are_within(@triangles, block_size * moved.size)
+
+  claim never panics
+  claim result or are_unmarked(@triangles, moved)
+
   @triangles.any(corners => corners.any(corner => {
     (moved[corner / block_size] >> (corner % block_size)) & 1 != 0
   }))
+}
+
+fn Join.add_to(self, edit patch: [Blocks], block_count: ProofOnly<Size>) {
+  proved require tiles.is_patch(patch, block_count), @leader < block_size * block_count
+  proved require every follower in @followers { follower < block_size * block_count }
+
+  claim never panics
+  claim is_wider(patch, old patch, block_count) and @is_in(patch)
+
+  add_if(true, edit patch, @leader / block_size)
+  for i, follower in @followers {
+    invariant is_wider(patch, old patch, block_count) and has_vertex(patch, @leader)
+    invariant every j in 0..i { has_vertex(patch, @followers[j]) }
+
+    add_if(true, edit patch, follower / block_size)
+  }
 }

@@ -2,9 +2,13 @@
 
 import masks
 import vectors { Vec3 }
-import ./patches { Triangle }
-import ./seams { Seams }
-import ./tiles { Blocks, block_size, tile_size, visit_first_block }
+import ./patches { Triangle, are_within }
+import ./plain { are_alike, at, is_within, is_zero }
+import ./seams { Join, Seams, faces_right, has_join }
+import ./skin { Skin, alike_directions_turn_alike, alike_turns, are_given, follows }
+import ./tiles { Blocks, block_size, has_vertex, tile_size, visit_first_block }
+
+part proofs/shading
 
 // The squared length of the sum of two unit vectors that are 179 degrees apart.
 const least_span: F32 = 3.046097e-4
@@ -13,9 +17,11 @@ const least_span: F32 = 3.046097e-4
 pub type Shading {
   pub readonly seams: Seams,
   // Each vertex's direction at rest. A follower's is left at zero, so that `shade` gives it its
-  // given normal, and `share` only has to visit the joins that have turned.
+  // given normal, and `share` only has to write to the joins that have turned.
   rest: List<Vec3<F32>>,
 }
+  claim @rest.size == @seams.skin.neutral.size
+    and every vertex, direction in @rest { is_rest_direction(direction, @seams.skin, vertex) }
 
 // `directions` has each vertex's direction over just its own triangles.
 pub fn Shading.new(
@@ -24,13 +30,42 @@ pub fn Shading.new(
   given: [Vec3<F32>],
   directions: [Vec3<F32>],
 ) -> Shading {
+  proved require is_within(neutral, 1e9), are_within(triangles, neutral.size)
+  proved require given.size == neutral.size, are_given(given), directions.size == neutral.size
+  proved require every i, direction in directions {
+    identical(direction, plain.normal(neutral, triangles, i))
+  }
+
+  claim never panics
+  claim result.seams.skin.is_of(neutral, triangles, given)
+
   seams = Seams(neutral, triangles, given)
   var rest = copy directions
-  for joins in seams.tiles {
-    for join in joins {
-      rest[join.leader] = join.direction(neutral)
-      for follower in join.followers { rest[follower] = Vec3.zero() }
+  for tile, joins in seams.tiles {
+    invariant rest.size == directions.size and every vertex, direction in rest {
+      if is_before(seams, seams.skin.leader(vertex), tile, 0) {
+        is_settled(direction, seams.skin, vertex)
+      } else {
+        identical(direction, directions[vertex])
+      }
     }
+
+    for i, join in joins {
+      invariant rest.size == directions.size and every vertex, direction in rest {
+        if is_before(seams, seams.skin.leader(vertex), tile, i) {
+          is_settled(direction, seams.skin, vertex)
+        } else {
+          identical(direction, directions[vertex])
+        }
+      }
+
+      rest[join.leader] = join.direction(neutral)
+      spread(edit rest, join.followers, Vec3.zero())
+    }
+  }
+
+  prove every vertex, direction in rest { is_rest_direction(direction, seams.skin, vertex) } by {
+    if seams.skin.leader(vertex) == vertex { faces_right(seams, neutral, vertex, direction) }
   }
 
   Shading { seams, rest }
@@ -47,44 +82,196 @@ pub simd fn Shading.shade(
   given: [Vec3<F32>],
   edit normals: [Vec3<F32>],
 ) {
-  if blocks == 0 { return }
-  for join in @seams.tiles[tile] {
-    place = join.leader % tile_size
-    if has_place(blocks, place) { normals[place] = join.direction(positions) }
+  spec skin = @seams.skin
+  spec first = tile * tile_size
+  proved require identical(given, skin.given[..]), positions.size == given.size
+  proved require is_within(positions, plain.farthest)
+  proved require tiles.is_tile(tile, normals.size, given.size)
+  proved require tiles.are_blocks_of(blocks, normals.size),
+    every i, normal in normals {
+      if has_bit(blocks, i / block_size) {
+        identical(normal, plain.normal(positions, skin.triangles, first + i))
+      }
+    }
+
+  claim never panics
+  claim never allocates
+  claim every i, normal in normals {
+    if has_bit(blocks, i / block_size) {
+      is_draft(normal, skin, positions, first + i)
+    } else {
+      identical(normal, (old normals)[i])
+    }
   }
 
-  (own, rest) = (given.chunk_up_to(tile, tile_size), @rest.chunk_up_to(tile, tile_size))
-  var left = blocks
-  while left != 0 {
-    visit_first_block(left, normals.size, (start, size) => {
-      turn_block(edit normals[start..][..size], own[start..][..size], rest[start..][..size])
-    })
+  if blocks == 0 { return }
+  direct_leaders(@seams, tile, blocks, positions, edit normals)
 
-    left = masks.clear_first_set_bit(left)
+  spec directions = normals
+  (own, rest) = (given.chunk_up_to(tile, tile_size), @rest.chunk_up_to(tile, tile_size))
+  turn_blocks(edit normals, blocks, own, rest)
+  prove every i, normal in normals {
+    if has_bit(blocks, i / block_size) { is_draft(normal, skin, positions, first + i) }
+  } by {
+    turns_into_draft(normal, skin, positions, first + i, rest[i], directions[i])
+  }
+}
+
+// Gives each leader in the blocks the direction of its whole join.
+inline fn direct_leaders(
+  seams: Seams,
+  tile: Size,
+  blocks: Blocks,
+  positions: [Vec3<F32>],
+  edit directions: [Vec3<F32>],
+) {
+  spec skin = seams.skin
+  spec first = tile * tile_size
+  proved require positions.size == skin.neutral.size, is_within(positions, plain.farthest)
+  proved require tiles.is_tile(tile, directions.size, positions.size)
+  proved require every i, direction in directions {
+    if has_bit(blocks, i / block_size) {
+      identical(direction, plain.normal(positions, skin.triangles, first + i))
+    }
+  }
+
+  claim never panics
+  claim every i, direction in directions {
+    if has_bit(blocks, i / block_size) {
+      skin.leader(first + i) != first + i
+        or are_alike(direction, skin.direction(positions, first + i))
+    } else {
+      identical(direction, (old directions)[i])
+    }
+  } by {
+    if has_bit(blocks, i / block_size) and skin.leader(first + i) == first + i {
+      faces_right(seams, positions, first + i, direction)
+    }
+  }
+
+  for number, join in seams.tiles[tile] {
+    invariant every i, direction in directions {
+      if has_bit(blocks, i / block_size) and is_led(seams.tiles[tile], number, first + i) {
+        identical(direction, skin.direction(positions, first + i))
+      } else {
+        identical(direction, (old directions)[i])
+      }
+    }
+
+    place = join.leader % tile_size
+    if has_place(blocks, place) { directions[place] = join.direction(positions) }
   }
 }
 
 // Copies each turned leader's normal to its followers, which may be in any tile.
 pub fn Shading.share(self, changed: [Blocks], given: [Vec3<F32>], edit normals: [Vec3<F32>]) {
+  spec skin = @seams.skin
+  proved require identical(given, skin.given[..]), normals.size == given.size
+  proved require changed.size == given.size.ceil_div(tile_size)
+
+  claim never panics
+  claim never allocates
+  claim every vertex, normal in normals {
+    identical(normal, shared(skin, changed, old normals, vertex))
+  }
+
   for tile, blocks in changed {
+    invariant every vertex, normal in normals {
+      identical(
+        normal,
+        if is_before(@seams, skin.leader(vertex), tile, 0) {
+          shared(skin, changed, old normals, vertex)
+        } else {
+          (old normals)[vertex]
+        },
+      )
+    }
+
     if blocks == 0 { continue }
-    for join in @seams.tiles[tile] {
+    for i, join in @seams.tiles[tile] {
+      invariant every vertex, normal in normals {
+        identical(
+          normal,
+          if is_before(@seams, skin.leader(vertex), tile, i) {
+            shared(skin, changed, old normals, vertex)
+          } else {
+            (old normals)[vertex]
+          },
+        )
+      }
+
       if not has_place(blocks, join.leader % tile_size) { continue }
       normal = normals[join.leader]
-      if normal == given[join.leader] { continue }
-      for follower in join.followers { normals[follower] = normal }
+      if normal != given[join.leader] { spread(edit normals, join.followers, normal) }
     }
+  }
+}
+
+inline fn spread(edit vectors: [Vec3<F32>], vertices: [Size], value: Vec3<F32>) {
+  proved require every vertex in vertices { vertex < vectors.size }
+
+  claim never panics
+  claim every i, vector in vectors {
+    identical(vector, if vertices.has(i) { value } else { (old vectors)[i] })
+  }
+
+  for k, vertex in vertices {
+    invariant every i, vector in vectors {
+      identical(vector, if vertices[..k].has(i) { value } else { (old vectors)[i] })
+    }
+
+    vectors[vertex] = value
   }
 }
 
 inline fn has_place(blocks: Blocks, place: Size) -> Bool {
   require place < tile_size
 
+  claim result == has_bit(blocks, place / block_size)
+
   (blocks >> (place / block_size)) & 1 != 0
+}
+
+inline fn turn_blocks(
+  edit normals: [Vec3<F32>],
+  blocks: Blocks,
+  given: [Vec3<F32>],
+  rest: [Vec3<F32>],
+) {
+  require given.size == normals.size, rest.size == normals.size, normals.size <= tile_size
+  proved require tiles.are_blocks_of(blocks, normals.size)
+
+  claim never panics
+  claim every i, normal in normals {
+    if has_bit(blocks, i / block_size) {
+      follows(normal, given[i], rest[i], (old normals)[i])
+    } else {
+      identical(normal, (old normals)[i])
+    }
+  }
+
+  var left = blocks
+  while left != 0 {
+    invariant tiles.is_rest_of(left, blocks) and every i, normal in normals {
+      if tiles.is_done(i, left, blocks) {
+        follows(normal, given[i], rest[i], (old normals)[i])
+      } else {
+        identical(normal, (old normals)[i])
+      }
+    }
+
+    visit_first_block(left, normals.size, (start, size) => {
+      turn_block(edit normals[start..][..size], given[start..][..size], rest[start..][..size])
+    })
+
+    left = masks.clear_first_set_bit(left)
+  }
 }
 
 inline fn turn_block(edit normals: [Vec3<F32>], given: [Vec3<F32>], rest: [Vec3<F32>]) {
   require given.size == normals.size, rest.size == normals.size
+
+  claim every k, normal in normals { follows(normal, given[k], rest[k], (old normals)[k]) }
 
   for k in 0..normals.size { normals[k] = turn(given[k], rest[k], normals[k]) }
 }
@@ -93,6 +280,8 @@ inline fn turn_block(edit normals: [Vec3<F32>], given: [Vec3<F32>], rest: [Vec3<
 // opposite of `present`, and the second flips that. Near 179 degrees, this rounds far less than
 // dividing by 1 plus the cosine would. It has no early exit, so that it's vectorized.
 inline fn turn(given: Vec3<F32>, rest: Vec3<F32>, present: Vec3<F32>) -> Vec3<F32> {
+  claim follows(result, given, rest, present)
+
   halfway = rest + present
   span = halfway.length_squared()
   mirrored = given - halfway.scale(2.0 * halfway.dot(given) / span)

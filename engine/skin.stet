@@ -20,7 +20,16 @@ pub spec fn Skin.is_valid(self) -> Bool {
   are_leaders(@leaders, @neutral, @given)
     and are_within(@triangles, @neutral.size)
     and is_within(@neutral, 1e9)
-    and every normal in @given { is_unit(normal, 0.001) }
+    and are_given(@given)
+}
+
+pub spec fn Skin.is_of(
+  self,
+  neutral: [Vec3<F32>],
+  triangles: [Triangle],
+  given: [Vec3<F32>],
+) -> Bool {
+  identical(@neutral[..], neutral) and @triangles == triangles and identical(@given[..], given)
 }
 
 // Whether two vertices have the same leader just when their positions and normals are equal.
@@ -32,6 +41,10 @@ pub spec fn are_leaders(leaders: [Size], neutral: [Vec3<F32>], given: [Vec3<F32>
         (leaders[a] == leaders[b]) == (neutral[a] == neutral[b] and given[a] == given[b])
       }
     }
+}
+
+pub spec fn are_given(normals: [Vec3<F32>]) -> Bool {
+  every normal in normals { is_unit(normal, 0.001) }
 }
 
 pub spec fn is_unit(vector: Vec3<F32>, tolerance: F64) -> Bool {

@@ -99,23 +99,12 @@ proof fn stays_put(rig: Rig, terms: [Term], vertex: Int, corner: Int) {
     (any a in corners { a == vertex }) and any b in corners { b == corner }
   }
 
-  decreases terms.size
-
   claim runs.is_touched(rig.runs.shapes, terms, corner / block_size)
     or are_alike(blended(rig.neutral, rig.runs.shapes, terms)[vertex], rig.neutral[vertex])
 
-  if terms.size == 0 or runs.is_touched(rig.runs.shapes, terms, corner / block_size) { return }
-  (earlier, term) = (terms[..terms.size - 1], terms[terms.size - 1])
-  stays_put(rig, earlier, vertex, corner)
-  (before, offset) = (
-    blended(rig.neutral, rig.runs.shapes, earlier)[vertex],
-    plain.offset(rig.runs.shapes, term.shape, vertex),
-  )
-  prove not has_vertex(rig.runs.shapes[term.shape].patch, corner)
-  prove plain.is_zero(offset)
-  floats.zero_adds_nothing(before.x, offset.x, term.weight)
-  floats.zero_adds_nothing(before.y, offset.y, term.weight)
-  floats.zero_adds_nothing(before.z, offset.z, term.weight)
+  if runs.is_touched(rig.runs.shapes, terms, corner / block_size) { return }
+  prove every term in terms { not has_vertex(rig.runs.shapes[term.shape].patch, corner) }
+  no_offsets_move_nothing(rig.neutral, rig.runs.shapes, terms, vertex)
 }
 
 // What `move_tile` does to one tile's normals.
@@ -152,10 +141,42 @@ spec fn are_refreshed(
 ) -> Bool {
   is_at_rest_outside(changed, normals, rig.neutral_normals)
     and every i in 0..min(count * tile_size, normals.size) {
-      if has_vertex(changed, i) {
-        identical(normals[i], plain.normal(positions, rig.triangles, i))
-      }
+      if has_vertex(changed, i) { is_refreshed(rig, normals[i], positions, i) }
     }
+}
+
+spec fn is_refreshed(rig: Rig, normal: Vec3<F32>, positions: [Vec3<F32>], vertex: Int) -> Bool {
+  if rig.shading is some(shading) {
+    is_draft(normal, shading.seams.skin, positions, vertex)
+  } else {
+    identical(normal, plain.normal(positions, rig.triangles, vertex))
+  }
+}
+
+// What `shade_tile` does to one tile's normals.
+spec fn is_shaded(
+  rig: Rig,
+  tile: Int,
+  changed: Blocks,
+  positions: [Vec3<F32>],
+  normals: [Vec3<F32>],
+  old_normals: [Vec3<F32>],
+) -> Bool {
+  normals.size == old_normals.size and every i, normal in normals {
+    if has_bit(changed, i / block_size) {
+      is_refreshed(rig, normal, positions, tile * tile_size + i)
+    } else {
+      identical(normal, old_normals[i])
+    }
+  }
+}
+
+proof fn positions_stay_finite(terms: [Term], rig: Rig, positions: [Vec3<F32>], changed: [Blocks]) {
+  require rig.runs.has_terms(terms), is_blend_of(terms, rig, positions, changed, changed.size)
+
+  claim plain.is_within(positions, plain.farthest)
+
+  plain.stays_finite(rig.neutral, rig.runs.shapes, terms)
 }
 
 proof fn refreshes_next_tile(
@@ -171,23 +192,47 @@ proof fn refreshes_next_tile(
   require are_refreshed(rig, positions, before, changed, tile)
   require 0 <= tile < changed.size, start < normals.size == before.size
   require every i in 0..normals.size { start <= i < end or identical(normals[i], before[i]) }
-  require every i, normal in normals[start..end] {
-    identical(
-      normal,
-      if has_bit(changed[tile], i / block_size) {
-        plain.normal(positions, rig.triangles, start + i)
-      } else {
-        before[start + i]
-      },
-    )
-  }
+  require is_shaded(rig, tile, changed[tile], positions, normals[start..end], before[start..end])
 
   claim are_refreshed(rig, positions, normals, changed, tile + 1)
 }
 
+// What `share_normals` does.
+spec fn is_shared(rig: Rig, changed: [Blocks], normals: [Vec3<F32>], drafts: [Vec3<F32>]) -> Bool {
+  if rig.shading is some(shading) {
+    normals.size == drafts.size and every i, normal in normals {
+      identical(normal, shared(shading.seams.skin, changed, drafts, i))
+    }
+  } else {
+    identical(normals, drafts)
+  }
+}
+
+proof fn normals_belong(
+  terms: [Term],
+  rig: Rig,
+  positions: [Vec3<F32>],
+  drafts: [Vec3<F32>],
+  normals: [Vec3<F32>],
+  changed: [Blocks],
+) {
+  require rig.runs.has_terms(terms), is_blend_of(terms, rig, positions, changed, changed.size)
+  require are_refreshed(rig, positions, drafts, changed, changed.size)
+  require is_shared(rig, changed, normals, drafts)
+
+  claim every i, normal in normals { rig.is_normal(normal, positions, i) }
+  claim is_at_rest_outside(changed, normals, rig.neutral_normals)
+
+  if rig.shading is some(shading) {
+    given_normals_belong(terms, rig, shading.seams.skin, positions, drafts, normals, changed)
+  } else {
+    own_normals_belong(terms, rig, positions, normals, changed)
+  }
+}
+
 // Outside the changed blocks, no corner of a vertex's triangles has moved, so its neutral normal is
 // still right.
-proof fn normals_belong(
+proof fn own_normals_belong(
   terms: [Term],
   rig: Rig,
   positions: [Vec3<F32>],
@@ -195,7 +240,7 @@ proof fn normals_belong(
   changed: [Blocks],
 ) {
   require rig.runs.has_terms(terms), is_blend_of(terms, rig, positions, changed, changed.size)
-  require are_refreshed(rig, positions, normals, changed, changed.size)
+  require are_refreshed(rig, positions, normals, changed, changed.size), rig.shading is none
 
   claim every i, normal in normals {
     are_alike(normal, plain.normal(positions, rig.triangles, i))
@@ -214,6 +259,94 @@ proof fn normals_belong(
       plain.same_corners_give_same_normal(rig.neutral, positions, rig.triangles, i)
     }
   }
+}
+
+// The same goes for given normals, and the triangles of all the vertices that are joined to one.
+proof fn given_normals_belong(
+  terms: [Term],
+  rig: Rig,
+  skin: Skin,
+  positions: [Vec3<F32>],
+  drafts: [Vec3<F32>],
+  normals: [Vec3<F32>],
+  changed: [Blocks],
+) {
+  require rig.shading is some(shading) and identical(shading.seams.skin, skin)
+  require rig.runs.has_terms(terms), is_blend_of(terms, rig, positions, changed, changed.size)
+  require are_refreshed(rig, positions, drafts, changed, changed.size), normals.size == drafts.size
+  require every i, normal in normals { identical(normal, shared(skin, changed, drafts, i)) }
+
+  claim every i, normal in normals { skin.is_normal(normal, positions, i) }
+  claim is_at_rest_outside(changed, normals, rig.neutral_normals)
+
+  prove every i in 0..normals.size { has_vertex(changed, i) or skin.is_still(positions, i) } by {
+    if not has_vertex(changed, i) { stays_still(terms, rig, skin, positions, changed, i) }
+  }
+
+  prove every i, draft in drafts { is_draft(draft, skin, positions, i) } by {
+    if not has_vertex(changed, i) { a_still_vertex_keeps_its_normal(skin, positions, i, draft) }
+  }
+
+  prove every i, normal in normals { skin.is_normal(normal, positions, i) } by {
+    sharing_finishes_drafts(skin, changed, drafts, positions, i)
+  }
+
+  prove every i, normal in normals {
+    has_vertex(changed, i) or identical(normal, rig.neutral_normals[i])
+  } by {
+    if not has_vertex(changed, i) { a_still_vertex_keeps_its_normal(skin, positions, i, normal) }
+  }
+}
+
+proof fn stays_still(
+  terms: [Term],
+  rig: Rig,
+  skin: Skin,
+  positions: [Vec3<F32>],
+  changed: [Blocks],
+  vertex: Int,
+) {
+  require rig.shading is some(shading) and identical(shading.seams.skin, skin)
+  require rig.runs.has_terms(terms), is_blend_of(terms, rig, positions, changed, changed.size)
+  require 0 <= vertex < positions.size, not has_vertex(changed, vertex)
+
+  claim skin.is_still(positions, vertex)
+
+  prove not runs.is_touched(rig.runs.shapes, terms, vertex / block_size)
+  prove every term in terms {
+    runs.has_joins(rig.runs.shapes[term.shape], skin)
+      and not has_vertex(rig.runs.shapes[term.shape].patch, vertex)
+  }
+
+  prove every corners in skin.around(vertex) {
+    every corner in corners {
+      are_alike(plain.at(skin.neutral, corner), plain.at(positions, corner))
+    }
+  } by {
+    no_offsets_move_nothing(rig.neutral, rig.runs.shapes, terms, corner)
+  }
+}
+
+proof fn no_offsets_move_nothing(
+  mesh: [Vec3<F32>],
+  shapes: [plain.Shape],
+  terms: [Term],
+  vertex: Int,
+) {
+  require runs.are_for(terms, shapes), 0 <= vertex < mesh.size
+  require every term in terms { plain.is_zero(plain.offset(shapes, term.shape, vertex)) }
+  decreases terms.size
+
+  claim are_alike(blended(mesh, shapes, terms)[vertex], mesh[vertex])
+
+  if terms.size == 0 { return }
+  (earlier, term) = (terms[..terms.size - 1], terms[terms.size - 1])
+  no_offsets_move_nothing(mesh, shapes, earlier, vertex)
+  (before, offset) =
+    (blended(mesh, shapes, earlier)[vertex], plain.offset(shapes, term.shape, vertex))
+  floats.zero_adds_nothing(before.x, offset.x, term.weight)
+  floats.zero_adds_nothing(before.y, offset.y, term.weight)
+  floats.zero_adds_nothing(before.z, offset.z, term.weight)
 }
 
 spec fn path_of(rig: Rig, full: [F32], kept: [F32], vertex: Int) -> Path {

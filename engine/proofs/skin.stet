@@ -76,13 +76,40 @@ proof fn alike_mirrors(a: Vec3<F32>, b: Vec3<F32>, u: Vec3<F32>, v: Vec3<F32>) {
   plain.alike_vectors(a, b, u.scale(x), v.scale(y))
 }
 
-// A direction only depends on the corners of its own triangles.
-pub proof fn same_corners_give_same_direction(
+pub proof fn a_still_vertex_keeps_its_normal(
+  skin: Skin,
+  mesh: [Vec3<F32>],
+  vertex: Int,
+  normal: Vec3<F32>,
+) {
+  require skin.is_still(mesh, vertex)
+
+  claim skin.is_normal(normal, mesh, vertex) == identical(normal, at(skin.given, vertex))
+
+  same_corners_give_same_direction(skin, skin.neutral, mesh, vertex)
+  prove not has_turned(skin.direction(skin.neutral, vertex), skin.direction(mesh, vertex))
+}
+
+pub proof fn same_corners_give_same_given_normal(
   skin: Skin,
   a: [Vec3<F32>],
   b: [Vec3<F32>],
   vertex: Int,
+  in_a: Vec3<F32>,
+  in_b: Vec3<F32>,
 ) {
+  require a.size == b.size, every i, position in a { position == b[i] }
+  require skin.is_normal(in_a, a, vertex), skin.is_normal(in_b, b, vertex)
+
+  claim are_alike(in_a, in_b)
+
+  same_corners_give_same_direction(skin, a, b, vertex)
+  (given, rest) = (at(skin.given, vertex), skin.direction(skin.neutral, vertex))
+  alike_turns(given, given, rest, rest, skin.direction(a, vertex), skin.direction(b, vertex))
+}
+
+// A direction only depends on the corners of its own triangles.
+proof fn same_corners_give_same_direction(skin: Skin, a: [Vec3<F32>], b: [Vec3<F32>], vertex: Int) {
   spec own = skin.around(vertex)
 
   require every corners in own {
