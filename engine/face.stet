@@ -10,7 +10,10 @@ import ./plain { are_alike, blended, terms_of }
 import ./rig { Rig, Slider }
 import ./runs
 import ./shading { is_draft, shared, sharing_finishes_drafts }
-import ./skin { Skin, a_still_vertex_keeps_its_normal, same_corners_give_same_given_normal }
+import ./skin {
+  Skin, a_unit_is_small, a_given_normal_stays_a_unit, is_unit, joined_vertices_turn_alike,
+  a_still_vertex_keeps_its_normal, same_corners_give_same_given_normal,
+}
 import ./skipping { Skipper }
 import ./tiles { Blocks, block_size, has_vertex, tile_count, tile_size, visit_first_block }
 
@@ -405,6 +408,63 @@ pub proof fn same_positions_give_same_normals(a: Face, b: Face) {
       plain.same_corners_give_same_normal(a.positions, b.positions, a.rig.triangles, i)
     }
   }
+}
+
+pub spec fn Face.has_given_normals(self) -> Bool { @rig.shading is not none }
+
+// Whether two of the mesh's vertices have equal neutral positions and equal given normals.
+pub spec fn Face.joins(self, a: Int, b: Int) -> Bool {
+  0 <= a < @positions.size
+    and 0 <= b < @positions.size
+    and plain.at(@rig.neutral, a) == plain.at(@rig.neutral, b)
+    and plain.at(@rig.neutral_normals, a) == plain.at(@rig.neutral_normals, b)
+}
+
+// The next three hold of any face, so in every pose and at any allowance.
+pub proof fn joined_vertices_have_equal_normals(face: Face, a: Int, b: Int) {
+  require face.has_given_normals(), face.joins(a, b)
+
+  claim face.normals[a] == face.normals[b]
+
+  shading = face.rig.shading else return
+  joined_vertices_turn_alike(
+    shading.seams.skin,
+    face.positions,
+    a,
+    b,
+    face.normals[a],
+    face.normals[b],
+  )
+  no_normal_goes_dark(face, a)
+  prove are_alike(face.normals[a], face.normals[b])
+  a_unit_is_small(face.normals[a])
+}
+
+pub proof fn unmoved_skin_keeps_its_given_normal(face: Face, vertex: Int) {
+  require face.has_given_normals(), 0 <= vertex < face.normals.size
+  require every corners in face.rig.triangles {
+    if any corner in corners { face.joins(corner, vertex) } {
+      every corner in corners { face.positions[corner] == face.rig.neutral[corner] }
+    }
+  }
+
+  claim identical(face.normals[vertex], face.rig.neutral_normals[vertex])
+
+  shading = face.rig.shading else return
+  a_still_vertex_keeps_its_normal(shading.seams.skin, face.positions, vertex, face.normals[vertex])
+}
+
+// Whatever collapses, a normal is never zero or NaN.
+pub proof fn no_normal_goes_dark(face: Face, vertex: Int) {
+  spec normal = plain.at(face.normals, vertex)
+
+  require face.has_given_normals(), 0 <= vertex < face.normals.size
+
+  claim is_unit(normal, 0.001)
+  claim identical(normal, face.rig.neutral_normals[vertex]) or is_unit(normal, 1e-6)
+
+  shading = face.rig.shading else return
+  a_given_normal_stays_a_unit(shading.seams.skin, face.positions, vertex, normal)
 }
 
 pub spec fn Face.shape_count(self) -> Int { @weights.size }

@@ -105,7 +105,7 @@ pub spec fn unit(sum: Vec3<F32>) -> Vec3<F32> {
 pub proof fn a_normal_has_unit_length(sum: Vec3<F32>) {
   spec size = sum.x.abs() + sum.y.abs() + sum.z.abs()
 
-  require sum.x.abs() <= 1e37, sum.y.abs() <= 1e37, sum.z.abs() <= 1e37
+  require size <= F32.max_value()
 
   claim if size < F32.smallest_normal() {
     is_zero(unit(sum))

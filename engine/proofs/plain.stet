@@ -125,14 +125,19 @@ proof fn step_stays_finite(sum: F32, step: F32, weight: F32) {
 proof fn shares_add_up_to_one(x: F32, y: F32, z: F32) {
   spec factor = 1.0 / (x + y + z)
 
-  require 0.0 <= x <= 1e37, 0.0 <= y <= 1e37, 0.0 <= z <= 1e37, x + y + z >= F32.smallest_normal()
+  require x >= 0.0, y >= 0.0, z >= 0.0, F32.smallest_normal() <= x + y + z <= F32.max_value()
 
   claim 0.0 <= factor <= 1e38
   claim 0.99 <= x * factor + y * factor + z * factor <= 1.01
+
+  prove x <= x + y + z and y <= x + y + z and z <= x + y + z
+  prove x <= F32.max_value() and y <= F32.max_value() and z <= F32.max_value()
+  prove 0.999 <= (x + y + z) * factor <= 1.001
+  prove 0.998 <= (F64(x) + F64(y) + F64(z)) / F64(x + y + z) <= 1.002
 }
 
 proof fn share_ignores_sign(x: F32, factor: F32) {
-  require x.abs() <= 1e37, 0.0 <= factor <= 1e38
+  require x.abs() <= F32.max_value(), 0.0 <= factor <= 1e38
 
   claim (x * factor).abs() == x.abs() * factor
 }

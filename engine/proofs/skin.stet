@@ -108,6 +108,23 @@ pub proof fn same_corners_give_same_given_normal(
   alike_turns(given, given, rest, rest, skin.direction(a, vertex), skin.direction(b, vertex))
 }
 
+pub proof fn joined_vertices_turn_alike(
+  skin: Skin,
+  mesh: [Vec3<F32>],
+  a: Int,
+  b: Int,
+  at_a: Vec3<F32>,
+  at_b: Vec3<F32>,
+) {
+  require skin.leader(a) == skin.leader(b), at(skin.given, a) == at(skin.given, b)
+  require skin.is_normal(at_a, mesh, a), skin.is_normal(at_b, mesh, b)
+
+  claim are_alike(at_a, at_b)
+
+  (rest, present) = (skin.direction(skin.neutral, a), skin.direction(mesh, a))
+  alike_turns(at(skin.given, a), at(skin.given, b), rest, rest, present, present)
+}
+
 // A direction only depends on the corners of its own triangles.
 proof fn same_corners_give_same_direction(skin: Skin, a: [Vec3<F32>], b: [Vec3<F32>], vertex: Int) {
   spec own = skin.around(vertex)
@@ -205,4 +222,87 @@ proof fn a_line_has_no_area(a: Vec3<F32>, b: Vec3<F32>, c: Vec3<F32>) {
   claim is_zero((b - a).cross(c - a))
 
   prove is_within([b - a, c - a], 3e18)
+}
+
+proof fn alike_lengths(a: Vec3<F32>, b: Vec3<F32>) {
+  require are_alike(a, b)
+
+  claim identical(a.to_f64().length_squared(), b.to_f64().length_squared())
+}
+
+proof fn a_direction_is_a_unit(sum: Vec3<F32>) {
+  require is_direction(unit(sum))
+
+  claim is_unit(unit(sum), 1e-6)
+
+  unfold unit(sum)
+  size = sum.x.abs() + sum.y.abs() + sum.z.abs()
+  if not size <= F32.max_value() {
+    overflow_gives_no_direction(sum, size)
+    return
+  }
+
+  plain.a_normal_has_unit_length(sum)
+}
+
+proof fn overflow_gives_no_direction(sum: Vec3<F32>, size: F32) {
+  spec scaled = sum.scale(1.0 / size)
+
+  require not size <= F32.max_value()
+
+  claim not is_direction(scaled.scale(1.0 / scaled.length()))
+
+  prove scaled.x == 0.0 or scaled.x.is_nan()
+  prove scaled.y == 0.0 or scaled.y.is_nan()
+  prove scaled.z == 0.0 or scaled.z.is_nan()
+}
+
+proof fn turning_gives_a_unit(given: Vec3<F32>, rest: Vec3<F32>, present: Vec3<F32>) {
+  require is_unit(given, 0.001), is_unit(rest, 1e-6), is_unit(present, 1e-6)
+  require not is_reversed(rest, present)
+
+  claim is_unit(turned(given, rest, present), 1e-6)
+
+  unfold turned(given, rest, present)
+  a_unit_is_small(given)
+  a_unit_is_small(rest)
+  a_unit_is_small(present)
+  mirroring_keeps_length(given, rest + present)
+  flipping_keeps_length(mirrored(given, rest + present), present)
+  rescaling_gives_a_unit(flipped(mirrored(given, rest + present), present))
+}
+
+pub spec fn is_below(v: Vec3<F32>, limit: F32) -> Bool {
+  v.x.abs() <= limit and v.y.abs() <= limit and v.z.abs() <= limit
+}
+
+pub proof fn a_unit_is_small(v: Vec3<F32>) {
+  require is_unit(v, 0.001)
+
+  claim is_below(v, 1.01) and 0.99 <= v.length_squared() <= 1.01
+
+  prove v.to_f64().length_squared() <= 1.01
+  prove is_below(v, 1.01)
+}
+
+proof fn mirroring_keeps_length(v: Vec3<F32>, axis: Vec3<F32>) {
+  require is_below(v, 1.01), is_below(axis, 2.1), axis.length_squared() >= 3e-4
+
+  claim (mirrored(v, axis).length_squared() - v.length_squared()).abs() <= 0.05
+}
+
+proof fn flipping_keeps_length(v: Vec3<F32>, axis: Vec3<F32>) {
+  require v.length_squared() <= 1.1, is_below(axis, 1.01), is_unit(axis, 1e-6)
+
+  claim (flipped(v, axis).length_squared() - v.length_squared()).abs() <= 0.001
+
+  prove is_below(v, 1.1)
+}
+
+proof fn rescaling_gives_a_unit(v: Vec3<F32>) {
+  require 0.9 <= v.length_squared() <= 1.1
+
+  claim is_unit(rescaled(v), 1e-6)
+
+  prove is_below(v, 1.1)
 }
