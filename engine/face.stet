@@ -276,6 +276,7 @@ fn Face.deform_in_parallel(edit self, term_count: Size) {
 
   proof positions_stay_finite(terms, rig, positions, changed)
   parallel.each_index(changed.size, tile => {
+    // The other blocks keep their neutral normals, just as in `deform`.
     invariant are_refreshed(rig, positions, normals, changed, tile)
 
     spec before = normals
@@ -436,7 +437,6 @@ pub proof fn joined_vertices_have_equal_normals(face: Face, a: Int, b: Int) {
     face.normals[b],
   )
   no_normal_goes_dark(face, a)
-  prove are_alike(face.normals[a], face.normals[b])
   a_unit_is_small(face.normals[a])
 }
 

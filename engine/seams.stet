@@ -36,9 +36,7 @@ pub fn Seams.new(neutral: [Vec3<F32>], triangles: [Triangle], given: [Vec3<F32>]
     if own.is_empty() { continue }
     join = Join { leader, followers: own, triangles: around[leader] }
     prove join.is_of(skin)
-    spec (before, added) = (tiles, join)
     tiles[leader / tile_size].push(join)
-    proof adds_join(tiles, before, skin, added)
   }
 
   Seams { tiles, skin: proof_only(skin) }
@@ -89,8 +87,6 @@ fn followers_by_leader(leaders: [Size]) -> List<List<Size>> {
 
   var followers = List.filled(leaders.size, List<Size>())
   for vertex, leader in leaders {
-    invariant every other, own in followers { are_followers(own, other, leaders, vertex) }
-
     if leader != vertex { followers[leader].push(vertex) }
   }
 
@@ -158,9 +154,7 @@ pub fn Seams.widen(self, edit patch: [Blocks], moved: [Vertices]) {
       every join in @tiles[t] { join.is_covered(patch, moved) }
     }
 
-    spec before = patch
     for i, join in joins {
-      invariant is_wider(patch, before, moved.size)
       invariant every j in 0..i { joins[j].is_covered(patch, moved) }
 
       if join.is_tilted_by(moved) { join.add_to(edit patch, proof_only(moved.size)) }
@@ -187,10 +181,5 @@ fn Join.add_to(self, edit patch: [Blocks], block_count: ProofOnly<Size>) {
   claim is_wider(patch, old patch, block_count) and @is_in(patch)
 
   add_if(true, edit patch, @leader / block_size)
-  for i, follower in @followers {
-    invariant is_wider(patch, old patch, block_count) and has_vertex(patch, @leader)
-    invariant every j in 0..i { has_vertex(patch, @followers[j]) }
-
-    add_if(true, edit patch, follower / block_size)
-  }
+  for follower in @followers { add_if(true, edit patch, follower / block_size) }
 }

@@ -42,22 +42,10 @@ pub fn Shading.new(
   seams = Seams(neutral, triangles, given)
   var rest = copy directions
   for tile, joins in seams.tiles {
-    invariant rest.size == directions.size and every vertex, direction in rest {
-      if is_before(seams, seams.skin.leader(vertex), tile, 0) {
-        is_settled(direction, seams.skin, vertex)
-      } else {
-        identical(direction, directions[vertex])
-      }
-    }
+    invariant are_settled(rest, directions, seams, tile, 0)
 
     for i, join in joins {
-      invariant rest.size == directions.size and every vertex, direction in rest {
-        if is_before(seams, seams.skin.leader(vertex), tile, i) {
-          is_settled(direction, seams.skin, vertex)
-        } else {
-          identical(direction, directions[vertex])
-        }
-      }
+      invariant are_settled(rest, directions, seams, tile, i)
 
       rest[join.leader] = join.direction(neutral)
       spread(edit rest, join.followers, Vec3.zero())
@@ -176,29 +164,11 @@ pub fn Shading.share(self, changed: [Blocks], given: [Vec3<F32>], edit normals: 
   }
 
   for tile, blocks in changed {
-    invariant every vertex, normal in normals {
-      identical(
-        normal,
-        if is_before(@seams, skin.leader(vertex), tile, 0) {
-          shared(skin, changed, old normals, vertex)
-        } else {
-          (old normals)[vertex]
-        },
-      )
-    }
+    invariant are_shared(normals, old normals, changed, @seams, tile, 0)
 
     if blocks == 0 { continue }
     for i, join in @seams.tiles[tile] {
-      invariant every vertex, normal in normals {
-        identical(
-          normal,
-          if is_before(@seams, skin.leader(vertex), tile, i) {
-            shared(skin, changed, old normals, vertex)
-          } else {
-            (old normals)[vertex]
-          },
-        )
-      }
+      invariant are_shared(normals, old normals, changed, @seams, tile, i)
 
       if not has_place(blocks, join.leader % tile_size) { continue }
       normal = normals[join.leader]
@@ -215,13 +185,7 @@ inline fn spread(edit vectors: [Vec3<F32>], vertices: [Size], value: Vec3<F32>) 
     identical(vector, if vertices.has(i) { value } else { (old vectors)[i] })
   }
 
-  for k, vertex in vertices {
-    invariant every i, vector in vectors {
-      identical(vector, if vertices[..k].has(i) { value } else { (old vectors)[i] })
-    }
-
-    vectors[vertex] = value
-  }
+  for vertex in vertices { vectors[vertex] = value }
 }
 
 inline fn has_place(blocks: Blocks, place: Size) -> Bool {

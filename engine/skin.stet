@@ -154,6 +154,8 @@ pub proof fn a_given_normal_stays_a_unit(
   (own, rest, present) =
     (skin.around(vertex), skin.direction(skin.neutral, vertex), skin.direction(mesh, vertex))
   if not has_turned(rest, present) { return }
+
+  // Turning only keeps a length if both directions are unit vectors.
   a_direction_is_a_unit(total_area(skin.neutral, own, own.size))
   a_direction_is_a_unit(total_area(mesh, own, own.size))
   if is_reversed(rest, present) {

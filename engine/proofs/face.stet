@@ -312,7 +312,6 @@ proof fn stays_still(
 
   claim skin.is_still(positions, vertex)
 
-  prove not runs.is_touched(rig.runs.shapes, terms, vertex / block_size)
   prove every term in terms {
     runs.has_joins(rig.runs.shapes[term.shape], skin)
       and not has_vertex(rig.runs.shapes[term.shape].patch, vertex)

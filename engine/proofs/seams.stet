@@ -94,6 +94,7 @@ proof fn covers_vertex(seams: Seams, patch: [Blocks], moved: [Vertices], vertex:
 
   claim has_vertex(patch, vertex) or are_unmarked(seams.skin.around(vertex), moved)
 
+  // The vertex is in its leader's join, or else only has its own triangles.
   leader = seams.skin.leader(vertex)
   if seams.tiles[leader / tile_size].first_where(join => join.leader == leader) is some(join) {
     prove join.is_of(seams.skin) and join.is_covered(patch, moved)
@@ -115,20 +116,4 @@ pub proof fn faces_right(seams: Seams, mesh: [Vec3<F32>], vertex: Int, found: Ve
   claim are_alike(found, skin.direction(mesh, vertex))
 
   if not has_join(seams.tiles, vertex) { a_lone_vertex_faces_its_own_way(skin, mesh, vertex) }
-}
-
-proof fn adds_join(tiles: [List<Join>], before: [List<Join>], skin: Skin, join: Join) {
-  spec own = join.leader / tile_size
-
-  require are_joins(before, skin, join.leader), join.is_of(skin), tiles.size == before.size
-  require every tile, joins in tiles {
-    joins == if tile == own { before[tile] + [join] } else { before[tile] }
-  }
-
-  claim are_joins(tiles, skin, join.leader + 1)
-
-  prove tiles[own][before[own].size].leader == join.leader
-  prove every leader in skin.leaders {
-    if has_join(before, leader) { has_join(tiles, leader) }
-  }
 }

@@ -8,14 +8,6 @@ spec fn is_rest_direction(direction: Vec3<F32>, skin: Skin, vertex: Int) -> Bool
   }
 }
 
-spec fn is_settled(direction: Vec3<F32>, skin: Skin, vertex: Int) -> Bool {
-  if skin.leader(vertex) == vertex {
-    identical(direction, skin.direction(skin.neutral, vertex))
-  } else {
-    is_zero(direction)
-  }
-}
-
 // Whether one of the first `n` joins has this leader.
 spec fn is_led(joins: [Join], n: Int, leader: Int) -> Bool {
   any i in 0..min(n, joins.size) { joins[i].leader == leader }
@@ -27,6 +19,19 @@ spec fn is_before(seams: Seams, leader: Int, tile: Int, n: Int) -> Bool {
     is_led(seams.tiles[tile], n, leader)
   } else {
     leader / tile_size < tile and has_join(seams.tiles, leader)
+  }
+}
+
+// Whether the joins that such a walk has passed have their rest directions.
+spec fn are_settled(rest: [Vec3<F32>], own: [Vec3<F32>], seams: Seams, tile: Int, n: Int) -> Bool {
+  rest.size == own.size and every vertex, direction in rest {
+    if not is_before(seams, seams.skin.leader(vertex), tile, n) {
+      identical(direction, own[vertex])
+    } else if seams.skin.leader(vertex) == vertex {
+      identical(direction, seams.skin.direction(seams.skin.neutral, vertex))
+    } else {
+      is_zero(direction)
+    }
   }
 }
 
@@ -63,6 +68,23 @@ pub spec fn shared(skin: Skin, changed: [Blocks], drafts: [Vec3<F32>], vertex: I
   leader = skin.leader(vertex)
   is_turned = has_vertex(changed, leader) and at(drafts, leader) != at(skin.given, leader)
   at(drafts, if is_turned { leader } else { vertex })
+}
+
+spec fn are_shared(
+  normals: [Vec3<F32>],
+  drafts: [Vec3<F32>],
+  changed: [Blocks],
+  seams: Seams,
+  tile: Int,
+  n: Int,
+) -> Bool {
+  normals.size == drafts.size and every vertex, normal in normals {
+    is_done = is_before(seams, seams.skin.leader(vertex), tile, n)
+    identical(
+      normal,
+      if is_done { shared(seams.skin, changed, drafts, vertex) } else { drafts[vertex] },
+    )
+  }
 }
 
 pub proof fn sharing_finishes_drafts(

@@ -42,8 +42,6 @@ pub proof fn alike_turns(
   (u, v) = (flipped(a, present), flipped(b, other_present))
   alike_sizes(u, v)
   alike_scales(u, v, 1.0 / u.length(), 1.0 / v.length())
-  unfold turned(given, rest, present)
-  unfold turned(other_given, other_rest, other_present)
 }
 
 proof fn alike_sizes(a: Vec3<F32>, b: Vec3<F32>) {
@@ -68,7 +66,6 @@ proof fn alike_mirrors(a: Vec3<F32>, b: Vec3<F32>, u: Vec3<F32>, v: Vec3<F32>) {
   claim are_alike(mirrored(a, u), mirrored(b, v)) and are_alike(flipped(a, u), flipped(b, v))
 
   alike_sizes(u, v)
-  prove is_alike(2.0 * u.dot(a), 2.0 * v.dot(b))
   alike_scales(u, v, 2.0 * u.dot(a), 2.0 * v.dot(b))
   plain.alike_vectors(a, b, u.scale(2.0 * u.dot(a)), v.scale(2.0 * v.dot(b)))
   (x, y) = (2.0 * u.dot(a) / u.length_squared(), 2.0 * v.dot(b) / v.length_squared())
@@ -189,7 +186,6 @@ proof fn lone_sums_agree(skin: Skin, mesh: [Vec3<F32>], vertex: Int, n: Int) {
   lone_sums_agree(skin, mesh, vertex, n - 1)
   (corners, earlier) = (skin.triangles[n - 1], skin.led_by(vertex, n - 1))
   (a, b, c) = (corners[0] == vertex, corners[1] == vertex, corners[2] == vertex)
-  prove skin.has_corner(corners, vertex) == (a or b or c)
   if not (a or b or c) { return }
   prove every m in 0..=earlier.size {
     identical(total_area(mesh, own, m), total_area(mesh, earlier, m))
@@ -235,7 +231,6 @@ proof fn a_direction_is_a_unit(sum: Vec3<F32>) {
 
   claim is_unit(unit(sum), 1e-6)
 
-  unfold unit(sum)
   size = sum.x.abs() + sum.y.abs() + sum.z.abs()
   if not size <= F32.max_value() {
     overflow_gives_no_direction(sum, size)
@@ -263,7 +258,6 @@ proof fn turning_gives_a_unit(given: Vec3<F32>, rest: Vec3<F32>, present: Vec3<F
 
   claim is_unit(turned(given, rest, present), 1e-6)
 
-  unfold turned(given, rest, present)
   a_unit_is_small(given)
   a_unit_is_small(rest)
   a_unit_is_small(present)
@@ -281,7 +275,6 @@ pub proof fn a_unit_is_small(v: Vec3<F32>) {
 
   claim is_below(v, 1.01) and 0.99 <= v.length_squared() <= 1.01
 
-  prove v.to_f64().length_squared() <= 1.01
   prove is_below(v, 1.01)
 }
 
@@ -303,6 +296,4 @@ proof fn rescaling_gives_a_unit(v: Vec3<F32>) {
   require 0.9 <= v.length_squared() <= 1.1
 
   claim is_unit(rescaled(v), 1e-6)
-
-  prove is_below(v, 1.1)
 }
