@@ -152,6 +152,7 @@ pub fn Rig.with_normals(neutral: [Vec3<F32>], triangles: [Triangle], normals: [V
   claim succeeds == (is_mesh and normals.size == neutral.size and are_given(normals))
   claim if not is_mesh { fails RigError(_) }
   claim if is_mesh and normals.size != neutral.size { fails :wrong_normal_count(neutral.size) }
+  claim if is_mesh and normals.size == neutral.size { succeeds or fails :bad_normal(_) }
   claim if fails :bad_normal(i) {
     0 <= i < normals.size and are_given(normals[..i]) and not skin.is_unit(normals[i], 0.001)
   }
