@@ -41,6 +41,7 @@ fn main() {
 | Call | What it does |
 |-|-|
 | `Rig(neutral, triangles)` | Starts a rig. Triangles go counterclockwise. Pass none if you don't need normals. |
+| `Rig.with_normals(neutral, triangles, normals)` | Starts a rig with the artist's normal for each vertex. |
 | `rig.add_slider(name, sculpt)` | Adds a slider, given the mesh with it at 1. `rig.slider(name)` finds it again. |
 | `rig.add_in_between(slider, at, sculpt)` | Adds a pose on the slider's way. Vertices go in straight lines from pose to pose. |
 | `rig.add_corrective(a, b, sculpt)` | Adds a fix, given the mesh with both sliders at 1. It applies by the product of their values. |
@@ -49,7 +50,8 @@ fn main() {
 | `face.blend_in_parallel(allowance)` | Gives the same result, with the help of idle cores. |
 
 The allowance is a distance in the mesh's units, and is 0 unless you give one. Half of what a pixel
-covers at the face's distance is a good choice. Bad input fails with a `RigError` or a `PoseError`.
+covers at the face's distance is a good choice. Bad input fails with a `RigError`, a `NormalError`
+or a `PoseError`.
 
 `set`, `get` and `blend` start no threads and never touch the heap, so your function for a frame can
 claim `never allocates`. Choose `blend_in_parallel` if you don't need that claim, your meshes have
@@ -68,6 +70,56 @@ passed its Sliders, and not look them up or copy them.
 
 Give each side of a two-sided surface its own vertices, since triangles that face both ways leave a
 normal with no true direction.
+
+## The artist's normals
+A textured head has seams, where one point of the skin is stored as several vertices. Give the rig
+the artist's normals to hide those, and to keep hard edges hard. Sculpts carry no normals.
+
+```stet
+import faces/blendshapes { Face, Rig }
+import vectors { Vec3, vec3 }
+
+// Two triangles that meet at a seam, where vertices 3 and 5 are copies of 0 and 1.
+fn sheet(tip: Vec3<F32>) -> List<Vec3<F32>> {
+  (bottom, top) = (vec3(F32(0), 0.0, 0.0), vec3(F32(0), 1.0, 0.0))
+  [bottom, top, vec3(-1.0, 0.0, 0.0), bottom, tip, top]
+}
+
+fn main() {
+  normals = List.filled(6, vec3(F32(0), 0.0, 1.0))
+  var rig = Rig.with_normals(sheet(vec3(1.0, 0.0, 0.0)), [[0, 1, 2], [3, 4, 5]], normals)
+  fold = rig.add_slider("fold", sheet(vec3(0.0, 0.0, 1.0)))
+
+  var face = Face(Frozen.of(rig))
+  face.set(fold, 1.0)
+  face.blend()
+
+  // Both sides of the seam face (-0.707, 0, 0.707).
+  Console.print("{face.normals[0]} and {face.normals[3]}")
+}
+```
+
+Faults in the mesh or its triangles are reported first. Then a wrong count fails with
+`:wrong_normal_count(needed)`, and the first normal whose length isn't within 0.001 of 1 fails with
+`:bad_normal(vertex)`. Those two are a `NormalError`.
+
+Vertices are joined if their neutral positions are equal and their given normals are too, taking -0
+for 0. That's settled when the rig is started, and only affects normals. If a sculpt pulls joined
+vertices apart, each goes where it was sculpted, and they still share a normal.
+
+A vertex's direction is the mean direction, weighted by area, of its own triangles and those of the
+vertices joined to it. It has one at rest, and one on the positions that the blend gave. A new face
+shows the given normals, and after a blend each is the first of these that applies:
+
+1. If the two directions are equal, or either is zero, it's the given normal, bit for bit.
+2. If they're more than 179 degrees apart, it's the present direction.
+3. Otherwise it's the given normal, turned by the smallest rotation from the rest direction to the
+   present one, and scaled to unit length.
+
+That has three limits:
+- Joining needs exact equality. Copies that differ by one rounding still show a seam.
+- A twist of the skin about its own direction isn't followed.
+- A normal may jump at 179 degrees, and rounding decides right at that limit.
 
 ## Demo
 This rigs a cartoon head, and draws it in eight poses:
@@ -93,6 +145,19 @@ Those for four cores come from `blend_in_parallel`. `tmp/scene one-core` times `
 A face takes little more memory than its positions and normals. Give neighboring vertices nearby
 numbers if you can. Numbered at random, that scene takes two to four times as long, and 160 MB.
 
+`tmp/scene seams` plays it with given normals, on heads whose seams add 6% more vertices. These
+times were taken side by side, on a day when the machine was slower:
+
+| Cores | Scene | Building a rig | A blend | A frame | Peak memory |
+|-:|-|-:|-:|-:|-:|
+| 4 | Plain | 90 ms | 0.21 ms | 11 ms | 65 MB |
+| 4 | With seams and given normals | 120 ms | 0.28 ms | 14 ms | 72 MB |
+| 1 | Plain | 90 ms | 0.73 ms | 33 ms | 65 MB |
+| 1 | With seams and given normals | 120 ms | 0.94 ms | 42 ms | 72 MB |
+
+On one and the same mesh, the normals add about a fifth to a blend. If every quad has its own four
+vertices, they add about 60%. They take no memory in a face, only in its rig.
+
 Each in-between or corrective is compared with all earlier shapes as it's added, which comes to 4
 seconds for a rig of 80,000.
 
@@ -102,9 +167,10 @@ That compares one face with plain blending, at any size. With 261 shapes in use 
 `blend_in_parallel` takes 6 µs for 4 vertices, 0.24 ms for 25,600, and 16 ms for a million.
 
 ## What's proved
-These hold for meshes of any size, and for both `blend` and `blend_in_parallel`. The claims compare
-the package with the plain blending in engine/plain.stet, and their lemmas are in engine/proofs/,
-engine/allowance.stet and engine/rounding.stet.
+These hold for meshes of any size, and for both `blend` and `blend_in_parallel`, with given normals
+or without. The claims compare the package with the plain blending in engine/plain.stet and
+engine/skin.stet, and their lemmas are in engine/proofs/, engine/allowance.stet and
+engine/rounding.stet.
 
 **Positions**
 - Each one equals the neutral vertex plus each shape's offset times its weight, added in F32 in the
@@ -127,11 +193,20 @@ engine/allowance.stet and engine/rounding.stet.
   shape's distance is its weight times a length that none of its offsets exceeds.
 - That the allowance gets used, so that faint shapes really are skipped, is only tested.
 
-**Normals**
+**Normals, if none were given**
 - They're always what one pass over all of the triangles would give for the face's positions, in
   F32.
 - That pass scales each vertex's summed areas to a length within 1e-6 of 1, or gives zero if they're
-  too small for F32. Sums past 1e37 aren't covered, and could give NaN.
+  too small for F32. Sums that overflow it aren't covered, and could give NaN.
+
+**Given normals**
+- Two vertices are joined just when their neutral positions and their given normals are equal, and
+  joined vertices always have equal normals.
+- A vertex keeps its given normal bit for bit while no triangle of its own, or of a vertex joined to
+  it, has moved.
+- Every normal follows the three rules above for the face's positions, as engine/skin.stet writes
+  them in F32. That its formulas are the smallest rotation and 179 degrees is only tested.
+- Every normal is either the given one or has a length within 1e-6 of 1. So none is zero or NaN.
 
 **Order and history**
 - Two faces with the same rig, sliders and allowance blend to the same positions, normals and
@@ -151,14 +226,17 @@ engine/allowance.stet and engine/rounding.stet.
 - Each call accepts just what it should: `set` the values from 0 to 1, `blend` the allowances of 0
   or more, and a rig the meshes and sculpts that follow NOTES.md, wherever in them a fault lies. A
   call that's refused leaves the rig or the face as it was.
+- `Rig.with_normals` accepts just a good mesh with a normal for each vertex, of a length within
+  0.001 of 1. A fault in the mesh comes first, and then a wrong count. `:bad_normal` names the first
+  bad one.
 - No call panics, apart from the check below, and building a rig and blending always end. Running
   out of memory isn't covered.
 - In a native build, `set`, `get` and `blend` never allocate or free, and nor does their caller in
   tests/frame.stet. The steps that `blend_in_parallel` runs don't allocate either, but it can't
   claim that itself, because Stet counts any parallel loop as allocating.
 
-Except for the neutral mesh, "equal" and "the same" take -0 for 0. The proofs take the passes of a
-parallel loop in order, and the compiler sees that each only writes to its own tile.
+Except where it says "bit for bit", "equal" and "the same" take -0 for 0. The proofs take the passes
+of a parallel loop in order, and the compiler sees that each only writes to its own tile.
 
 The first `stet add` of this package takes a minute or more, and a program's first `stet prove`
 takes some 20 seconds longer, as they go over part of these proofs.
@@ -177,19 +255,28 @@ On random rigs of up to 40 sliders, at the origin and far from it:
 - Normals point as they would in F64, where their triangles don't nearly cancel out.
 - Earlier poses and blends don't even change the sign of a zero.
 
+On those rigs with seams and given normals added:
+- Positions and counts are bit for bit those of the same rig without normals.
+- Normals match a turn by axis and angle in F64 (tests/shaded.stet). That's to 1e-6 for a small
+  turn, growing to about 1e-4 at 179 degrees.
+
 With sliders and an in-between at random magnitudes, no shape gets a weight between 0 and 1e-19.
 That keeps weights well above 1e-38, near which many processors are slow.
 
 On a strip of 2,500 vertices, a blend only writes near the shapes that it or the one before it
-added.
+added, or near the vertices joined to those.
 
 In scripts, on optimized code with real threads:
 - Every position, normal and count equals that of a second plain version (tests/exact.stet), on
   heads of 25,000 vertices and about 500 shapes, and of 160,000 vertices.
+- On heads of 28,000 vertices with seams, given normals match tests/shaded.stet.
+- A cone with 50,000 vertices joined at its tip is rigged and blended in under a second.
 - Threads never change the result, even when faces that share a rig are blended at the same time.
-- The scene in bench/ gives the same counts and checksum by either call.
+- The scene in bench/ gives the same counts and checksum by either call. With seams and given
+  normals, its first 50 frames do too, and their counts are those of the plain scene.
 - Skipping a face's only shape takes no longer than adding it.
 - `blend_in_parallel` doesn't allocate on each call. The heap is sampled, so a rare allocation could
   be missed, and the runtime may allocate when it starts threads.
 
-Apart from `:unknown_slider`, which error a refused call gives is tested by examples.
+Apart from `:unknown_slider` and a `NormalError`, which error a refused call gives is tested by
+examples.
