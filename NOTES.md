@@ -1,11 +1,10 @@
 # Notes
 
 ## Open questions
-- Should a triangle count twice toward a direction if two of its corners are joined to each other?
-  It has no area until a sculpt pulls them apart. For now it counts once, like any other.
+None.
 
 ## Rules that must always hold
-These cover rigs with given normals too. README.md says what a normal is on those.
+These cover rigs with given normals or groups too. README.md says what those do.
 
 1. What `get` reads is what a blend uses. So when every slider reads 0, I get my neutral mesh back
    exactly, whatever the face did before.
@@ -19,12 +18,14 @@ These cover rigs with given normals too. README.md says what a normal is on thos
 9. No mesh, sculpt or pose makes a call panic, or makes a position NaN or infinite.
 10. `set`, `get` and `blend` never touch the heap.
 11. A blend only writes near the shapes that it or the blend before it added.
-12. A Slider only ever reads, moves or adds to a slider with its own name.
+12. A Slider only ever reads, sets, groups or adds to a slider with its own name.
 13. Joined vertices always have equal normals, in every pose and at any allowance.
 14. A vertex keeps its given normal exactly while none of the triangles that make its direction has
     moved. So at rest I get all of my normals back, bit for bit.
 15. Giving normals never changes a position, or which shapes are skipped.
 16. Time and memory stay in proportion to the mesh, however many vertices are joined at one place.
+17. The values that I read from a group never come to more than 1, apart from rounding.
+18. No slider ever reads more than I set it to, and a group never affects a slider outside it.
 
 ## Other rules
 - A coordinate has to be a number within `max_coordinate` (1e9) of zero, so that F32 can't overflow.
@@ -34,7 +35,12 @@ These cover rigs with given normals too. README.md says what a normal is on thos
 - An in-between below 1e-9 is accepted, though `set` can't put its slider exactly there.
 - A corrective is measured against its sliders' full sculpts, so in-betweens don't change it.
 - Two Sliders are equal if they have the same name and place, whichever rigs they came from.
-- A face doesn't see shapes that are added after its rig was frozen.
+- A face doesn't see shapes or groups that are added after its rig was frozen.
+- A group's faults are reported in this order: an unknown slider anywhere in the list, a list of
+  fewer than two, and then the first slider that's repeated or is already in a group.
+- A group's total is added up in F64 and then rounded to F32. So values such as 0.6 and 0.4, which
+  only come to more than 1 because F32 can't hold them, aren't scaled.
+- Values that are scaled to below 1e-9 still count toward the total, and come back when it falls.
 - A new face shows the neutral mesh, and `set` changes nothing visible until the next `blend`.
 - A shape's share of the allowance is its weight times its longest offset, and the smallest shares
   are skipped first. Shares add up even if the shapes move different vertices.
@@ -44,6 +50,7 @@ These cover rigs with given normals too. README.md says what a normal is on thos
 - The allowance limits how far vertices move, and not how far normals turn.
 - A vertex's direction is the mean of its triangles' directions, weighted by area. It's zero if they
   cancel out exactly in F32, have no area that F32 can hold, or don't exist.
+- A triangle counts once toward a direction, even if two of its corners are joined.
 - On a rig that's given no normals, a vertex's normal is its direction. None are joined, so a seam
   with split vertices is shaded as a hard edge.
 - A given normal's length is measured in F64. So (0, 0, 1.001) is refused, since the nearest F32 is
