@@ -64,6 +64,12 @@ test "a triangle counts once, even if two of its corners are joined" {
   expect_near(posed(rig, folded), [0, 1, 3, 4, 5], half_folded)
 }
 
+test "and so does one that opens beside another triangle of the same vertex" {
+  square = [sheet[0], sheet[4], sheet[1], sheet[0]]
+  rig = Rig.with_normals(square, [[0, 1, 2], [0, 2, 3]], List.filled(4, up))
+  expect_near(posed(rig, with_vertex(square, 3, up)), [0, 3], vec3(0.70711, 0.0, 0.70711))
+}
+
 test "a vertex in no triangle follows those that it's joined to, and comes back to rest" {
   // Each end is in a tile of its own, which the sculpt doesn't move.
   ends = List.filled(1500, sheet[4])
