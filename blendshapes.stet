@@ -16,6 +16,7 @@ pub type Triangle = patches.Triangle
 pub type Slider = rig.Slider
 pub type RigError = rig.RigError
 pub type NormalError = rig.NormalError
+pub type GroupError = rig.GroupError
 pub const max_coordinate: F32 = rig.max_coordinate
 
 pub type Face = face.Face

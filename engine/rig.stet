@@ -2,6 +2,7 @@
 
 import vectors { Vec3 }
 import ./drivers { Driver, Drivers, has_pose }
+import ./groups { Groups }
 import ./normals { Surface }
 import ./packing { packing_lost_bits }
 import ./parts { Term }
@@ -34,6 +35,7 @@ pub type Rig {
   // How far the neutral mesh's farthest vertex is from the origin.
   internal readonly extent: F64,
   sliders: Map<Text, Slider> = Map(),
+  internal readonly groups: Groups = Groups(),
   // Each shape has a driver, and its runs of offsets.
   internal readonly drivers: Drivers = Drivers(),
   internal readonly runs: Runs,
@@ -104,6 +106,19 @@ NormalError is Shown {
     match self {
       :wrong_normal_count(needed) => "the mesh needs {needed} normals, one for each vertex"
       :bad_normal(i) => "vertex {i} has a normal whose length isn't within 0.001 of 1"
+    }
+  }
+}
+
+// Nor are these, for the same reason.
+pub type GroupError = too_few_sliders(Int) | repeated_slider(Text) | already_grouped(Text)
+
+GroupError is Shown {
+  fn text(self) -> Text {
+    match self {
+      :too_few_sliders(count) => "a group needs at least two sliders, so it can't have {count}"
+      :repeated_slider(name) => "the slider named {name} is listed more than once"
+      :already_grouped(name) => "the slider named {name} is already in a group"
     }
   }
 }
@@ -195,6 +210,7 @@ pub fn Rig.add_slider(edit self, name: Str, sculpt: [Vec3<F32>]) -> Slider fails
 
   slider = Slider { index: @sliders.size, name: Frozen.of(name) }
   @sliders[name] = slider
+  @groups.add_slider()
   @drivers.add_slider()
   proof offsets_are_small(sculpt, @neutral)
   @runs.store(@neutral, sculpt, [], @neighbors, @shading)
@@ -256,6 +272,22 @@ pub fn Rig.add_corrective(edit self, a: Slider, b: Slider, sculpt: [Vec3<F32>]) 
   proof a_fix_is_small(minus(sculpt, @neutral), @runs.shapes, undone)
   @drivers.add_corrective(first, second)
   @runs.store(@neutral, sculpt, undone, @neighbors, @shading)
+}
+
+// Puts two or more sliders in a group, such as mouth shapes that were each sculpted as a whole
+// mouth. When a face's values for them come to more than 1, it scales them down to come to 1.
+pub fn Rig.add_group(edit self, sliders: [Slider]) fails RigError | GroupError {
+  if sliders.any(slider => not @has(slider)) { fail RigError.unknown_slider }
+  if sliders.size < 2 { fail :too_few_sliders(sliders.size) }
+
+  var listed = Set<Size>()
+  for slider in sliders {
+    if @groups.group_of[slider.index] is not none { fail :already_grouped(slider.name.value) }
+    if listed.has(slider.index) { fail :repeated_slider(slider.name.value) }
+    listed.add(slider.index)
+  }
+
+  @groups.add(sliders.map(slider => slider.index))
 }
 
 pub fn Rig.slider(self, name: Str) -> Slider? {
