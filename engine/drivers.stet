@@ -1,5 +1,8 @@
 // Says how much of each shape the sliders call for.
 
+// A slider takes anything between 0 and this as 0. Easing toward 0 would otherwise never get there.
+const faintest_value: F32 = 1e-9
+
 // What brings a shape in: one slider, or for a corrective a pair of them.
 pub type Driver = stop(Stop) | pair(Size, Size)
 
@@ -83,6 +86,10 @@ pub fn Drivers.shape_at(self, slider: Size, value: F32) -> Int? {
   }
 
   @list.find_where(driver => driver is :stop(stop) and stop.slider == slider and stop.peak == value)
+}
+
+pub fn zero_if_faint(value: F32) -> F32 {
+  if 0.0 < value < faintest_value { 0.0 } else { value }
 }
 
 // `values` says where each slider stands.

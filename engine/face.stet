@@ -4,6 +4,7 @@ import masks
 import parallel
 import vectors { Vec3 }
 import ./allowance { Path, distance_between, is_term, most_shapes, path_keeps_to }
+import ./drivers { zero_if_faint }
 import ./floats
 import ./parts { Term }
 import ./plain { are_alike, blended, terms_of }
@@ -19,13 +20,12 @@ import ./tiles { Blocks, block_size, has_vertex, tile_count, tile_size, visit_fi
 
 part proofs/face
 
-// `set` takes anything between 0 and this as 0. Easing toward 0 would otherwise never get there.
-const faintest_value: F32 = 1e-9
-
 // One character's sliders, and all the memory that blending needs. Many faces can share a rig.
 pub type Face {
   rig: Frozen<Rig>,
-  // Where each slider stands.
+  // What each slider was last set to.
+  settings: List<F32>,
+  // Where each slider stands, which is its setting unless its group has scaled that down.
   values: List<F32>,
   // The vertices as of the last blend, in the neutral mesh's order.
   pub readonly positions: List<Vec3<F32>>,
@@ -79,6 +79,7 @@ pub fn Face.new(rig: Frozen<Rig>) -> Face {
 
   Face {
     rig,
+    settings: List.filled(rig.slider_count(), F32(0)),
     values: List.filled(rig.slider_count(), F32(0)),
     positions: rig.neutral,
     normals: rig.neutral_normals,
@@ -89,7 +90,7 @@ pub fn Face.new(rig: Frozen<Rig>) -> Face {
   }
 }
 
-// Where a slider stands, or none if the rig has no such slider.
+// Where a slider stands after any scaling by its group, or none if the rig has no such slider.
 pub fn Face.get(self, slider: Slider) -> F32? {
   claim never panics
   claim never allocates
@@ -100,8 +101,9 @@ pub fn Face.get(self, slider: Slider) -> F32? {
   @values[slider.index]
 }
 
-// Moves a slider to a value from 0 to 1, taking one above 0 and below 1e-9 as 0. The mesh follows
-// at the next `blend`.
+// Sets a slider to a value from 0 to 1, taking one above 0 and below 1e-9 as 0. If it's in a group,
+// that's scaled again at once, from what its sliders were set to. The mesh follows at the next
+// `blend`.
 pub fn Face.set(edit self, slider: Slider, value: F32) fails PoseError {
   spec kept = if 0.0 < value < 1e-9 { F32(0) } else { value }
 
@@ -120,7 +122,8 @@ pub fn Face.set(edit self, slider: Slider, value: F32) fails PoseError {
 
   if not @rig.has(slider) { fail :unknown_slider }
   if not 0.0 <= value <= 1.0 { fail :bad_value(value) }
-  @values[slider.index] = if 0.0 < value < faintest_value { 0.0 } else { value }
+  @settings[slider.index] = zero_if_faint(value)
+  @rig.groups.update(slider.index, @settings, edit @values)
 }
 
 // Works out `positions` and `normals` for the sliders as they stand.

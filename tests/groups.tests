@@ -1,4 +1,6 @@
-import blendshapes { GroupError, Rig, Slider }
+import blendshapes { BlendCounts, Face, GroupError, Rig, Slider }
+import vectors { vec3 }
+import ./blending { blend_both_ways, blended }
 import ./samples { point }
 
 // One vertex, with three mouth shapes and two other sliders.
@@ -19,6 +21,109 @@ fn Talker.new() -> Talker {
   var talker = Talker.ungrouped()
   talker.rig.add_group([talker.ah, talker.oo, talker.ee])
   talker
+}
+
+fn Talker.face(self, settings: [(Slider, F32)]) -> Face {
+  var face = Face(Frozen.of(@rig))
+  for (slider, value) in settings { face.set(slider, value) }
+  face
+}
+
+fn expect_near(face: Face, readings: [(Slider, F32)]) {
+  for (slider, value) in readings {
+    expect face.get(slider) is some(reading) and (reading - value).abs() <= 1e-5
+  }
+}
+
+fn expect_vertex(edit face: Face, x: F32, y: F32, z: F32) {
+  expect (blended(edit face)[0] - vec3(x, y, z)).length() <= 1e-5
+}
+
+test "a group that comes to no more than 1 is left alone" {
+  t = Talker()
+  settings: List<(Slider, F32)> = [(t.ah, 0.25), (t.oo, 0.5), (t.ee, 0.25), (t.brow, 1.0)]
+  var face = t.face(settings)
+  for (slider, value) in settings { expect face.get(slider) == value }
+  expect blended(edit face) == point(2.0, 4.0, 0.0)
+}
+
+test "so is one that only passes 1 because F32 can't hold its values" {
+  t = Talker()
+  for percent in 0..=100 {
+    (a, b) = (F32(F64(percent) / 100.0), F32(F64(100 - percent) / 100.0))
+    face = t.face([(t.ah, a), (t.oo, b)])
+    expect face.get(t.ah) == a and face.get(t.oo) == b
+  }
+}
+
+test "one that comes to more is scaled down, before any blend" {
+  t = Talker()
+  var face = t.face([(t.ah, 1.0), (t.oo, 1.0)])
+  expect face.get(t.ah) == 0.5 and face.get(t.oo) == 0.5 and face.get(t.ee) == 0.0
+  expect face.positions == point(0.0, 0.0, 0.0)
+  expect_vertex(edit face, 4.0, 4.0, 0.0)
+}
+
+test "a face doesn't see a group that was added after its rig was frozen" {
+  var t = Talker.ungrouped(), face = t.face([])
+  t.rig.add_group([t.ah, t.oo, t.ee])
+  face.set(t.ah, 1.0)
+  face.set(t.oo, 1.0)
+  expect face.get(t.ah) == 1.0 and face.get(t.oo) == 1.0
+  expect_vertex(edit face, 8.0, 8.0, 0.0)
+}
+
+test "a group is scaled by one factor, and other sliders aren't" {
+  t = Talker()
+  var face = t.face([(t.ah, 0.5), (t.oo, 0.5), (t.ee, 0.25), (t.brow, 1.0)])
+  expect_near(face, [(t.ah, 0.4), (t.oo, 0.4), (t.ee, 0.2)])
+  expect face.get(t.brow) == 1.0
+  expect_vertex(edit face, 3.2, 3.2, -0.4)
+}
+
+test "in-betweens and correctives go by the scaled values" {
+  var t = Talker()
+  t.rig.add_in_between(t.ah, 0.5, point(4.0, 0.0, 1.0))
+  t.rig.add_corrective(t.ah, t.oo, point(8.0, 8.0, 4.0))
+  var face = t.face([(t.ah, 1.0), (t.oo, 1.0)])
+  expect_vertex(edit face, 4.0, 4.0, 2.0)
+}
+
+test "each group has its own factor" {
+  var t = Talker()
+  t.rig.add_group([t.brow, t.frown])
+  var face = t.face([(t.ah, 1.0), (t.brow, 1.0), (t.frown, 0.25)])
+  expect face.get(t.ah) == 1.0
+  expect_near(face, [(t.brow, 0.8), (t.frown, 0.2)])
+  expect_vertex(edit face, 7.8, 0.0, -1.6)
+}
+
+test "a value that's scaled to below 1e-9 is at rest, until its group falls back" {
+  t = Talker()
+  var face = t.face([(t.ah, 1.2e-9), (t.oo, 0.75), (t.ee, 0.75)])
+  expect face.get(t.ah) == 0.0 and face.get(t.oo) == 0.5 and face.get(t.ee) == 0.5
+  expect blend_both_ways(edit face) == BlendCounts { added: 2, skipped: 0 }
+  expect face.positions == point(0.0, 4.0, 4.0)
+
+  face.set(t.ee, 0.0)
+  expect face.get(t.ah) == F32(1.2e-9) and face.get(t.oo) == 0.75
+}
+
+test "a slider in a group accepts the same values as any other" {
+  t = Talker()
+  var face = t.face([(t.ah, 1.0), (t.oo, 1.0), (t.ee, -0.0)])
+  expect face.set(t.ah, each(F32.nan(), F32.infinity(), -1e-30, 1.001)) fails :bad_value(_)
+  expect face.get(t.ah) == 0.5 and face.get(t.ee)?.bits() == F32(-0.0).bits()
+
+  face.set(t.oo, 9e-10)
+  expect face.get(t.ah) == 1.0 and face.get(t.oo) == 0.0
+}
+
+test "a slider that's added after a group isn't in it" {
+  var t = Talker()
+  late = t.rig.add_slider("late", point(1.0, 0.0, 0.0))
+  face = t.face([(t.ah, 1.0), (late, 1.0)])
+  expect face.get(t.ah) == 1.0 and face.get(late) == 1.0
 }
 
 test "a group needs two sliders that aren't in one yet, once each" {
