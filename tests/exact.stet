@@ -10,8 +10,7 @@ data Shape { offsets: List<Vec3<F32>>, weight: F32 }
 
 // The shapes are added in the order of the sliders, then the in-betweens, then the correctives.
 pub fn blend(sculpts: Sculpts, values: [F32], allowance: F32) -> Blend {
-  settled = values.map(value => if value < 1e-9 { 0.0 } else { value })
-  in_use = shapes(sculpts, settled).filter(shape => shape.weight != 0.0)
+  in_use = shapes(sculpts, sculpts.readings(values)).filter(shape => shape.weight != 0.0)
   skipped = faintest(in_use, longest(sculpts.neutral), allowance)
 
   var positions = copy sculpts.neutral

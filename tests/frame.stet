@@ -15,6 +15,11 @@ fn main() {
   grin = shaded.add_slider("grin", mouth(width: 4.0))
   var shaded_face = Face(Frozen.of(shaded))
   relax(edit shaded_face, [grin])
+
+  var grouped = copy rig
+  grouped.add_group([smile, jaw])
+  var grouped_face = Face(Frozen.of(grouped))
+  relax(edit grouped_face, [smile, jaw])
 }
 
 fn relax(edit face: Face, sliders: [Slider]) {

@@ -92,6 +92,28 @@ test "a Slider only adds shapes to one with its own name and place" (seed: u32) 
   }
 }
 
+test "a Slider only groups one with its own name and place" (seed: u32) {
+  var rng = random.new(seed)
+  (ours, theirs) = (Named(edit rng), Named(edit rng))
+  for place, slider in theirs.sliders {
+    for i, own in ours.sliders {
+      var rig = copy ours.rig
+      if not ours.shares(theirs, place) {
+        expect rig.add_group([own, slider]) fails :unknown_slider
+      } else if i == place {
+        expect rig.add_group([own, slider]) fails :repeated_slider(_)
+      } else {
+        rig.add_group([own, slider])
+        var face = Face(Frozen.of(rig))
+        for raised in ours.sliders { face.set(raised, 1.0) }
+        for j, other in ours.sliders {
+          expect face.get(other) == if j == i or j == place { 0.5 } else { 1.0 }
+        }
+      }
+    }
+  }
+}
+
 // Names that a loose comparison would mix up.
 const alike_names: List<Text> = [
   "",

@@ -13,10 +13,27 @@ pub data Sculpts {
   full: List<List<Vec3<F32>>> = [],
   in_betweens: List<InBetween> = [],
   correctives: List<Corrective> = [],
+  groups: List<List<Int>> = [],
+}
+
+// What the sliders read once they've been set to these values. A reading is an F32, and so is a
+// group's total.
+pub fn Sculpts.readings(self, values: [F32]) -> List<F32> {
+  var found = values.map(value => if value < 1e-9 { F32(0) } else { value })
+  for group in @groups {
+    total = F32(group.sum(slider => F64(found[slider])))
+    if total <= 1.0 { continue }
+    for slider in group {
+      found[slider] /= total
+      if found[slider] < 1e-9 { found[slider] = 0.0 }
+    }
+  }
+
+  found
 }
 
 pub fn Sculpts.blend(self, values: [F32]) -> List<Vec3<F64>> {
-  settled = values.map(value => if value < 1e-9 { 0.0 } else { value })
+  settled = @readings(values)
   List.filled_by(@neutral.size, vertex => @position(vertex, settled))
 }
 

@@ -4,8 +4,8 @@ import random { Rng }
 import sim
 import vectors { Vec3 }
 import ./blending { blend_both_ways }
-import ./plain
-import ./samples { Sample, bits }
+import ./plain { Sculpts }
+import ./samples { Sample, bits, random_groups }
 
 test "with all sliders back at zero, the neutral mesh comes back bit for bit" (seed: u32) {
   var rng = random.new(seed), sample = Sample.any(edit rng)
@@ -88,6 +88,32 @@ test "nor does it on a mesh that's too small for the proof" (seed: u32) {
   size = [F32(1e-44), 1e-42, 1e-38, 1e-30, 1e-20][rng.below(5)]
   var sample = Sample.of_size(edit rng, size)
   expect_within_allowance(edit rng, edit sample)
+}
+
+test "groups stay within 1, only ever lower a slider, and leave the others alone" (seed: u32) {
+  var rng = random.new(seed)
+  count = rng.between(2, 40)
+  groups = random_groups(edit rng, count)
+  sculpts = Sculpts { neutral: [], triangles: [], full: List.filled(count, []), groups }
+  var sample = Sample.of(sculpts, 1.0), pose = List.filled(count, F32(0))
+  for _ in 0..3 * count {
+    (moved, value) = (rng.below(count), F32(rng.float().powi([0, 1, 1, 30][rng.below(4)])))
+    pose[moved] = value
+    sample.face.set(sample.sliders[moved], value)
+
+    readings = sample.sliders.map(slider => sample.face.get(slider) else panic("it's the rig's"))
+    expect readings == sculpts.readings(pose)
+    for i, reading in readings {
+      expect reading <= pose[i]
+      expect reading == pose[i] or pose[i] < 1e-9 or groups.any(group => group.has(i))
+    }
+
+    for group in groups {
+      total = group.sum(i => F64(readings[i]))
+      expect total <= 1.0 + 1.3e-7
+      expect total >= min(group.sum(i => F64(pose[i])), 1.0) - 1.3e-7 - 1e-9 * F64(group.size)
+    }
+  }
 }
 
 test "a blend allocates nothing of its own" {

@@ -62,6 +62,8 @@ fn Sample.on(take rig: Rig, take sculpts: Sculpts, size: F32) -> Sample {
     rig.add_corrective(sliders[fix.a], sliders[fix.b], fix.sculpt)
   }
 
+  for group in sculpts.groups { rig.add_group(group.map(slider => sliders[slider])) }
+
   Sample { sculpts, size, face: Face(Frozen.of(rig)), sliders }
 }
 
@@ -109,7 +111,19 @@ fn random_sculpts(edit rng: Rng, neutral: [Vec3<F32>], slider_count: Int, size: 
     }
   }
 
+  if rng.chance(0.5) { sculpts.groups = random_groups(edit rng, slider_count) }
   sculpts
+}
+
+// Puts most of the sliders in up to three groups, which list them in any order.
+pub fn random_groups(edit rng: Rng, slider_count: Int) -> List<List<Int>> {
+  var groups = List.filled(rng.between(1, 3), List<Int>())
+  for slider in 0..slider_count {
+    if rng.chance(0.8) { groups[rng.below(groups.size)].push(slider) }
+  }
+
+  for edit group in groups { rng.shuffle(edit group) }
+  groups.filter(group => group.size >= 2)
 }
 
 // Most triangles join vertices with nearby numbers, as a real mesh's do.
