@@ -23,10 +23,10 @@ part proofs/face
 // One character's sliders, and all the memory that blending needs. Many faces can share a rig.
 pub type Face {
   rig: Frozen<Rig>,
-  // What each slider was last set to.
-  settings: List<F32>,
-  // Where each slider stands, which is its setting unless its group has scaled that down.
+  // Where each slider stands, after any scaling by its group.
   values: List<F32>,
+  // What each slider that's in a group was last set to. The others' places aren't used.
+  settings: List<F32>,
   // The vertices as of the last blend, in the neutral mesh's order.
   pub readonly positions: List<Vec3<F32>>,
   // A unit vector for each position, which is the mean direction of its triangles, weighted by
@@ -79,8 +79,8 @@ pub fn Face.new(rig: Frozen<Rig>) -> Face {
 
   Face {
     rig,
-    settings: List.filled(rig.slider_count(), F32(0)),
     values: List.filled(rig.slider_count(), F32(0)),
+    settings: List.filled(rig.groups.group_of.size, F32(0)),
     positions: rig.neutral,
     normals: rig.neutral_normals,
     weights: List.filled(rig.drivers.list.size, F32(0)),
@@ -122,8 +122,12 @@ pub fn Face.set(edit self, slider: Slider, value: F32) fails PoseError {
 
   if not @rig.has(slider) { fail :unknown_slider }
   if not 0.0 <= value <= 1.0 { fail :bad_value(value) }
-  @settings[slider.index] = zero_if_faint(value)
-  @rig.groups.update(slider.index, @settings, edit @values)
+  if @rig.groups.has(slider.index) {
+    @settings[slider.index] = zero_if_faint(value)
+    @rig.groups.scale(slider.index, @settings, edit @values)
+  } else {
+    @values[slider.index] = zero_if_faint(value)
+  }
 }
 
 // Works out `positions` and `normals` for the sliders as they stand.

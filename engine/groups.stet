@@ -6,33 +6,36 @@ import ./drivers { zero_if_faint }
 pub type Groups {
   // Each group's sliders, as they were listed.
   pub readonly members: List<List<Size>> = [],
-  // The group that each slider is in.
+  // The group that each slider is in. This stops at the last slider that's in one, so that a rig
+  // with no groups pays nothing for them.
   pub readonly group_of: List<Size?> = [],
 }
 
 pub fn Groups.new() -> Groups { Groups {} }
 
-pub fn Groups.add_slider(edit self) { @group_of.push(none) }
-
 pub fn Groups.add(edit self, take sliders: List<Size>) {
-  for slider in sliders { @group_of[slider] = @members.size }
+  for slider in sliders {
+    @group_of.grow_to(slider + 1, none)
+    @group_of[slider] = @members.size
+  }
+
   @members.push(sliders)
 }
 
-// Brings `values` up to date after one slider's setting has changed.
-pub fn Groups.update(self, slider: Size, settings: [F32], edit values: [F32]) {
-  if @group_of[slider] is some(group) {
-    scale(@members[group], settings, edit values)
-  } else {
-    values[slider] = settings[slider]
-  }
+pub fn Groups.has(self, slider: Size) -> Bool {
+  slider < @group_of.size and @group_of[slider] is not none
 }
 
-// The total is added up afresh each time, since a running one would round by the order of the sets.
-fn scale(sliders: [Size], settings: [F32], edit values: [F32]) {
+// Works out the values of a slider's whole group from their settings. The total is added up afresh
+// each time, since a running one would round by the order of the sets.
+pub fn Groups.scale(self, slider: Size, settings: [F32], edit values: [F32]) {
+  proved require @has(slider)
+
+  sliders = @members[@group_of[slider] else never]
+
   var total = 0.0
-  for slider in sliders { total += F64(settings[slider]) }
+  for member in sliders { total += F64(settings[member]) }
 
   divisor = max(F32(total), 1.0)
-  for slider in sliders { values[slider] = zero_if_faint(settings[slider] / divisor) }
+  for member in sliders { values[member] = zero_if_faint(settings[member] / divisor) }
 }

@@ -210,7 +210,6 @@ pub fn Rig.add_slider(edit self, name: Str, sculpt: [Vec3<F32>]) -> Slider fails
 
   slider = Slider { index: @sliders.size, name: Frozen.of(name) }
   @sliders[name] = slider
-  @groups.add_slider()
   @drivers.add_slider()
   proof offsets_are_small(sculpt, @neutral)
   @runs.store(@neutral, sculpt, [], @neighbors, @shading)
@@ -282,7 +281,7 @@ pub fn Rig.add_group(edit self, sliders: [Slider]) fails RigError | GroupError {
 
   var listed = Set<Size>()
   for slider in sliders {
-    if @groups.group_of[slider.index] is not none { fail :already_grouped(slider.name.value) }
+    if @groups.has(slider.index) { fail :already_grouped(slider.name.value) }
     if listed.has(slider.index) { fail :repeated_slider(slider.name.value) }
     listed.add(slider.index)
   }
