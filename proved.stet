@@ -1,7 +1,9 @@
 // Rules that take more than one call to state.
 
 import ./blendshapes { BlendCounts, Face, Slider }
-import ./engine/face { same_positions_give_same_normals, skipping_moves_little }
+import ./engine/face {
+  same_positions_give_same_normals, same_settings_give_same_pose, skipping_moves_little,
+}
 
 // Each rule holds whichever call is used for each of its blends.
 pub type Call = on_one_core | in_parallel
@@ -96,5 +98,6 @@ pub fn sets_can_be_swapped_around_a_blend(
   backward.set(b, y)
   calls.1.run(edit backward, allowance)
   backward.set(a, x)
-  proof_only(forward.is_posed_like(backward))
+  proof same_settings_give_same_pose(forward, backward)
+  proof_only(forward.is_set_like(backward) and forward.is_posed_like(backward))
 }

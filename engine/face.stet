@@ -6,6 +6,7 @@ import vectors { Vec3 }
 import ./allowance { Path, distance_between, is_term, most_shapes, path_keeps_to }
 import ./drivers { zero_if_faint }
 import ./floats
+import ./groups { a_total_only_depends_on_its_own, is_value, one_group_is_enough, total_of }
 import ./parts { Term }
 import ./plain { are_alike, blended, terms_of }
 import ./rig { Rig, Slider }
@@ -45,6 +46,8 @@ pub type Face {
   claim @values.size == @rig.drivers.slider_count and @values.all(value => 0.0 <= value <= 1.0)
   // No slider stands near the bottom of F32's range, where arithmetic is slow.
   claim @values.all(value => value == 0.0 or value >= 1e-9)
+  // Where a group's sliders stand depends only on what each of them was last set to.
+  claim @settings.all(is_value) and @rig.groups.are_scaled(@values, @settings)
   claim @weights.size == @rig.drivers.list.size and @terms.size == @weights.size
   claim @skipper.distances.size == @weights.size
   claim @normals.size == @positions.size
@@ -75,6 +78,7 @@ PoseError is Shown {
 pub fn Face.new(rig: Frozen<Rig>) -> Face {
   claim never panics
   claim identical(result.rig, rig) and result.values.all(value => value == 0.0)
+  claim result.settings.all(setting => setting == 0.0)
   claim result.looks_new()
 
   Face {
@@ -112,9 +116,16 @@ pub fn Face.set(edit self, slider: Slider, value: F32) fails PoseError {
   claim never frees
   claim succeeds == ((old self).get(slider) is not none and 0.0 <= value <= 1.0)
   claim if not @rig.has(slider) { fails :unknown_slider }
-  claim if succeeds { identical(@get(slider), some(kept)) } else { identical(self, old self) }
+  claim if succeeds { identical(@setting(slider.index), kept) } else { identical(self, old self) }
+  claim every i in 0..@values.size {
+    i == slider.index or identical(@setting(i), (old self).setting(i))
+  }
+
+  claim if succeeds and not @rig.groups.has(slider.index) { identical(@get(slider), some(kept)) }
   claim every other: Slider {
-    other == slider or identical(@get(other), (old self).get(other))
+    other == slider
+      or @rig.groups.group_with(slider.index).has(other.index)
+      or identical(@get(other), (old self).get(other))
   }
 
   claim identical(@rig, old @rig)
@@ -125,6 +136,14 @@ pub fn Face.set(edit self, slider: Slider, value: F32) fails PoseError {
   if @rig.groups.has(slider.index) {
     @settings[slider.index] = zero_if_faint(value)
     @rig.groups.scale(slider.index, @settings, edit @values)
+    proof one_group_is_enough(
+      @rig.groups,
+      slider.index,
+      @values,
+      @settings,
+      old @values,
+      old @settings,
+    )
   } else {
     @values[slider.index] = zero_if_faint(value)
   }
@@ -145,6 +164,7 @@ pub fn Face.blend(edit self, allowance: F32 = 0.0) -> ignorable BlendCounts fail
   claim succeeds == (allowance >= 0.0)
   claim if fails { identical(self, old self) }
   claim identical(@values, old @values) and identical(@rig, old @rig)
+  claim identical(@settings, old @settings)
   claim never allocates
   claim never frees
 
@@ -168,6 +188,7 @@ pub fn Face.blend_in_parallel(edit self, allowance: F32 = 0.0) -> ignorable Blen
   claim succeeds == (allowance >= 0.0)
   claim if fails { identical(self, old self) }
   claim identical(@values, old @values) and identical(@rig, old @rig)
+  claim identical(@settings, old @settings)
 
   if not allowance >= 0.0 { fail :bad_allowance(allowance) }
   counts = @choose_terms(allowance)
@@ -388,6 +409,36 @@ pub spec fn Face.looks_new(self) -> Bool {
 // Whether two faces have the same rig, with the sliders at the same values.
 pub spec fn Face.is_posed_like(self, other: Face) -> Bool {
   identical(@rig, other.rig) and identical(@values, other.values)
+}
+
+// What the slider at this place was last set to.
+pub spec fn Face.setting(self, slider: Int) -> F32 {
+  if not 0 <= slider < @values.size { return 0.0 }
+  if @rig.groups.has(slider) { @settings[slider] } else { @values[slider] }
+}
+
+// Whether two faces have the same rig, and each slider was last set to the same value on both.
+pub spec fn Face.is_set_like(self, other: Face) -> Bool {
+  identical(@rig, other.rig)
+    and every i in 0..@values.size { identical(@setting(i), other.setting(i)) }
+}
+
+// So neither the order of the sets nor any earlier ones can matter, even in a group.
+pub proof fn same_settings_give_same_pose(a: Face, b: Face) {
+  require a.is_set_like(b)
+
+  claim a.is_posed_like(b)
+
+  prove every sliders in a.rig.groups.members {
+    identical(total_of(sliders, a.settings), total_of(sliders, b.settings))
+  } by {
+    prove every slider in sliders { identical(a.setting(slider), b.setting(slider)) }
+    a_total_only_depends_on_its_own(sliders, a.settings, b.settings)
+  }
+
+  prove every i, value in a.values { identical(value, b.values[i]) } by {
+    prove identical(a.setting(i), b.setting(i))
+  }
 }
 
 // Whether two faces have equal positions and normals. A zero may differ in its sign.

@@ -41,6 +41,7 @@ pub type Rig {
   internal readonly runs: Runs,
 }
   claim @sliders.size == @drivers.slider_count and @runs.shapes.size == @drivers.list.size
+  claim @groups.group_of.size <= @sliders.size
   claim every name, slider in @sliders {
     slider.name.value == name and @sliders.position(name) == slider.index
   }
@@ -66,6 +67,7 @@ pub type Rig {
   claim every method {
     identical(@neutral_normals, old @neutral_normals) and identical(@shading, old @shading)
   }
+  claim every method except [add_group] { identical(@groups, old @groups) }
   // A name stays with its slider.
   claim every method {
     every name, slider in old @sliders { @sliders.get(name) == slider }
@@ -137,6 +139,7 @@ pub fn Rig.new(neutral: [Vec3<F32>], triangles: [Triangle]) -> Rig fails RigErro
   }
 
   claim if succeeds { result.drivers.list.size == 0 and result.shading is none }
+  claim if succeeds { result.groups.members.size == 0 }
 
   check_vertices(neutral)
   for i, corners in triangles {
@@ -179,6 +182,7 @@ pub fn Rig.with_normals(neutral: [Vec3<F32>], triangles: [Triangle], normals: [V
   }
 
   claim if succeeds { result.drivers.list.size == 0 and result.shading is not none }
+  claim if succeeds { result.groups.members.size == 0 }
 
   rig = Rig(neutral, triangles)
   if normals.size != neutral.size { fail :wrong_normal_count(neutral.size) }
@@ -276,11 +280,37 @@ pub fn Rig.add_corrective(edit self, a: Slider, b: Slider, sculpt: [Vec3<F32>]) 
 // Puts two or more sliders in a group, such as mouth shapes that were each sculpted as a whole
 // mouth. When a face's values for them come to more than 1, it scales them down to come to 1.
 pub fn Rig.add_group(edit self, sliders: [Slider]) fails RigError | GroupError {
+  spec are_known = every slider in sliders { (old self).has(slider) }
+  spec are_free = every i, slider in sliders {
+    not (old @groups).has(slider.index) and every j in 0..i { sliders[j].index != slider.index }
+  }
+
+  claim never panics
+  claim terminates
+  claim succeeds == (are_known and sliders.size >= 2 and are_free)
+  claim if not are_known { fails :unknown_slider }
+  claim if fails { identical(self, old self) }
+  claim if succeeds {
+    @groups.members == old @groups.members + [sliders.map(slider => slider.index)]
+  }
+
+  claim identical(self, Rig { ..old self, groups: @groups })
+
   if sliders.any(slider => not @has(slider)) { fail RigError.unknown_slider }
   if sliders.size < 2 { fail :too_few_sliders(sliders.size) }
 
   var listed = Set<Size>()
-  for slider in sliders {
+  for i, slider in sliders {
+    invariant every j in 0..i {
+      listed.has(sliders[j].index)
+        and not @groups.has(sliders[j].index)
+        and every k in 0..j { sliders[k].index != sliders[j].index }
+    }
+
+    invariant every index in listed {
+      any j in 0..i { sliders[j].index == index }
+    }
+
     if @groups.has(slider.index) { fail :already_grouped(slider.name.value) }
     if listed.has(slider.index) { fail :repeated_slider(slider.name.value) }
     listed.add(slider.index)
