@@ -441,6 +441,30 @@ pub proof fn same_settings_give_same_pose(a: Face, b: Face) {
   }
 }
 
+// The next two hold of any face, so after any sets and blends.
+pub proof fn no_slider_reads_more_than_it_was_set_to(face: Face, slider: Slider) {
+  claim if face.get(slider) is some(value) { 0.0 <= value <= face.setting(slider.index) }
+
+  if face.rig.groups.has(slider.index) {
+    whole = total_of(face.rig.groups.group_with(slider.index), face.settings)
+    groups.scaling_only_lowers(face.settings[slider.index], whole)
+  }
+}
+
+pub proof fn a_group_never_piles_up(face: Face, slider: Slider) {
+  spec sliders = face.rig.groups.group_with(slider.index)
+  spec sum = total_of(sliders, face.values)
+
+  require sliders.size <= groups.largest_proved_group
+
+  claim sum <= 1.000001
+  claim if F32(total_of(sliders, face.settings)) > 1.0 {
+    sum >= 0.999999 - 1.1e-9 * F64(sliders.size)
+  }
+
+  groups.scaled_values_add_up(sliders, face.values, face.settings)
+}
+
 // Whether two faces have equal positions and normals. A zero may differ in its sign.
 pub spec fn Face.looks_like(self, other: Face) -> Bool {
   @positions.size == other.positions.size and every i, position in @positions {
