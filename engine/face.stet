@@ -432,12 +432,7 @@ pub proof fn same_settings_give_same_pose(a: Face, b: Face) {
   prove every sliders in a.rig.groups.members {
     identical(total_of(sliders, a.settings), total_of(sliders, b.settings))
   } by {
-    prove every slider in sliders { identical(a.setting(slider), b.setting(slider)) }
     a_total_only_depends_on_its_own(sliders, a.settings, b.settings)
-  }
-
-  prove every i, value in a.values { identical(value, b.values[i]) } by {
-    prove identical(a.setting(i), b.setting(i))
   }
 }
 

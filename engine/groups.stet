@@ -37,7 +37,6 @@ pub fn Groups.add(edit self, take sliders: List<Size>) {
 
   spec before = @group_of
   for i, slider in sliders {
-    invariant @group_of.size == before.size or sliders[..i].has(@group_of.size - 1)
     invariant @group_of.size >= before.size and every j in 0..i { sliders[j] < @group_of.size }
     invariant every j, own in @group_of {
       if sliders[..i].has(j) {

@@ -44,6 +44,7 @@ pub proof fn one_group_is_enough(
 
   claim groups.are_scaled(values, settings) and values.all(is_value)
 
+  // No other group has the slider, so their totals are as they were.
   prove every group, others in groups.members {
     groups.group_of[slider] == group
       or identical(total_of(others, settings), total_of(others, old_settings))
@@ -175,7 +176,4 @@ proof fn all_shares_make_one(sum: F64, whole: F64, count: Int) {
   require is_share(sum, whole, F32(whole), F64(count))
 
   claim 0.999999 - 1.1e-9 * F64(count) <= sum <= 1.000001
-
-  unfold is_share(sum, whole, F32(whole), F64(count))
-  prove 0.9999999 <= whole / F64(F32(whole)) <= 1.0000001
 }
