@@ -45,13 +45,14 @@ fn main() {
 | `rig.add_slider(name, sculpt)` | Adds a slider, given the mesh with it at 1. `rig.slider(name)` finds it again. |
 | `rig.add_in_between(slider, at, sculpt)` | Adds a pose on the slider's way. Vertices go in straight lines from pose to pose. |
 | `rig.add_corrective(a, b, sculpt)` | Adds a fix, given the mesh with both sliders at 1. It applies by the product of their values. |
+| `rig.add_group(sliders)` | Puts sliders in a group, whose values never come to more than 1. |
 | `face.set(slider, value)` | Moves a slider, from 0 to 1. `face.get(slider)` reads it. |
 | `face.blend(allowance)` | Updates `face.positions` and `face.normals`, and counts the shapes added and skipped. |
 | `face.blend_in_parallel(allowance)` | Gives the same result, with the help of idle cores. |
 
 The allowance is a distance in the mesh's units, and is 0 unless you give one. Half of what a pixel
-covers at the face's distance is a good choice. Bad input fails with a `RigError`, a `NormalError`
-or a `PoseError`.
+covers at the face's distance is a good choice. Bad input fails with a `RigError`, a `NormalError`,
+a `GroupError` or a `PoseError`.
 
 `set`, `get` and `blend` start no threads and never touch the heap, so your function for a frame can
 claim `never allocates`. Choose `blend_in_parallel` if you don't need that claim, your meshes have
@@ -60,7 +61,7 @@ as fast.
 
 `set` takes a value above 0 and below 1e-9 as 0, so a slider that you ease toward 0 comes to rest.
 `get` then reads 0, and its shapes count as neither added nor skipped. A value from 1e-9 to 1 is
-kept exactly, and one below 0 is refused, however small.
+kept exactly, unless its group scales it, and one below 0 is refused, however small.
 
 A rig accepts a Slider only if it has a slider of the same name at the same place in its order, so
 rigs that add the same names in the same order share their Sliders. Any other fails with
@@ -70,6 +71,20 @@ passed its Sliders, and not look them up or copy them.
 
 Give each side of a two-sided surface its own vertices, since triangles that face both ways leave a
 normal with no true direction.
+
+## Groups
+Mouth shapes that were each sculpted as a whole mouth stretch the lips if they overlap, so group
+them with `rig.add_group([ah, oo, ee])`. When a group's values come to more than 1, they're all
+scaled down by one factor to come to 1, and any that falls below 1e-9 is taken as 0. `get` reads the
+scaled value at once, and in-betweens and correctives go by it too.
+
+A face remembers what you set. With `ah` and `oo` at 1 both read 0.5, and once `oo` is set to 0,
+`ah` reads 1 again. So fade your own copy of a value, since setting a slider to what it reads can
+lower it.
+
+A group has at least two sliders, and a slider is in at most one group, once. After
+`:unknown_slider`, any other list fails with a `GroupError`: `:too_few_sliders(count)`,
+`:repeated_slider(name)` or `:already_grouped(name)`.
 
 ## The artist's normals
 A textured head has seams, where one point of the skin is stored as several vertices. Give the rig
@@ -161,6 +176,9 @@ vertices, they add about 60%. They take no memory in a face, only in its rig.
 Each in-between or corrective is compared with all earlier shapes as it's added, which comes to 4
 seconds for a rig of 80,000.
 
+Setting a slider in a group goes over that whole group. So setting every one takes under a
+microsecond in a group of 15, 1.5 ms in one of 1,000, and 10 seconds in one of 80,000.
+
     stet build bench/main.stet -o tmp/bench && tmp/bench 160
 
 That compares one face with plain blending, at any size. With 261 shapes in use on four cores,
@@ -168,8 +186,8 @@ That compares one face with plain blending, at any size. With 261 shapes in use 
 
 ## What's proved
 These hold for meshes of any size, and for both `blend` and `blend_in_parallel`, with given normals
-or without. The claims compare the package with the plain blending in engine/plain.stet and
-engine/skin.stet, and their lemmas are in engine/proofs/, engine/allowance.stet and
+and groups or without. The claims compare the package with the plain blending in engine/plain.stet
+and engine/skin.stet, and their lemmas are in engine/proofs/, engine/allowance.stet and
 engine/rounding.stet.
 
 **Positions**
@@ -212,15 +230,26 @@ engine/rounding.stet.
 - Two faces with the same rig, sliders and allowance blend to the same positions, normals and
   counts, whatever they did before, and whichever of the two calls they use.
 - Two different sliders can be set in either order, even with a blend between them. Setting one
-  never moves another, or changes the mesh before the next blend. Blending moves none.
+  never moves another outside its group, or changes the mesh before the next blend. Blending moves
+  none.
 
 **Sliders**
 - A slider keeps its name, whatever is added to the rig.
-- `get`, `set`, `add_in_between` and `add_corrective` know a Slider just when the rig has one of
-  that name at that place, and then act on that one. Otherwise `get` gives none, and the others fail
-  with `:unknown_slider`.
-- `get` reads the value that a blend uses. That's just what was set, or 0 if it was above 0 and
-  below 1e-9. So a corrective's weight is 0 or at least 1e-19.
+- `get`, `set`, `add_in_between`, `add_corrective` and `add_group` know a Slider just when the rig
+  has one of that name at that place, and then act on that one. Otherwise `get` gives none, and the
+  others fail with `:unknown_slider`.
+- `get` reads the value that a blend uses. Outside a group, that's just what was set, or 0 if it was
+  above 0 and below 1e-9. None is ever between those, so a corrective's weight is 0 or at least
+  1e-19.
+
+**Groups**
+- A group's sliders read what they were last set to, divided by its total if that's above 1 as an
+  F32, and taken as 0 below 1e-9. So nothing else that a face did before can change them.
+- No slider ever reads more than it was set to.
+- What a group's sliders read never comes to more than 1.000001, as added up in F64. If they were
+  scaled, it comes to at least 0.999999, less 1.1e-9 for each slider. Both are for groups of up to
+  100 million.
+- `add_group` accepts just the lists that it should, and changes nothing of a rig but its groups.
 
 **Calls**
 - Each call accepts just what it should: `set` the values from 0 to 1, `blend` the allowances of 0
@@ -247,7 +276,7 @@ can't follow a float through its bits. The proofs about positions rest on that c
 the call would panic. That it never fails is only tested, on rows of floats of all sizes.
 
 ## What's only tested
-On random rigs of up to 40 sliders, at the origin and far from it:
+On random rigs of up to 40 sliders, with groups and without, at the origin and far from it:
 - An allowance under 1e-12 is kept too, down to meshes of the tiniest floats.
 - Positions match plain blending in F64 (tests/plain.stet). On rigs of up to six sliders at the
   origin, that's to a millionth of the mesh's width. On the others, each shape in use may add 1.2e-7
