@@ -186,18 +186,21 @@ That compares one face with plain blending, at any size. With 261 shapes in use 
 
 ## What's proved
 These hold for meshes of any size, and for both `blend` and `blend_in_parallel`, with given normals
-and groups or without. The claims compare the package with the plain blending in engine/plain.stet
-and engine/skin.stet, and their lemmas are in engine/proofs/, engine/allowance.stet and
-engine/rounding.stet.
+and groups or without. A shape is a slider's full sculpt, an in-between or a corrective.
+
+The claims compare the package with the plain versions in engine/plain.stet and engine/skin.stet,
+which round in F32 too. How close those come to exact arithmetic is only tested. That matters most
+for normals: where a vertex's triangles nearly cancel out or have almost no area, rounding can point
+its normal anywhere, even a given one on skin that has only slid.
 
 **Positions**
-- Each one equals the neutral vertex plus each shape's offset times its weight, added in F32 in the
-  order that the shapes were. None is ever NaN or infinite.
-- A shape's offsets are its sculpt minus the neutral mesh. A corrective's also have its own two
-  sliders' offsets taken away. Adding a shape never changes an earlier one's offsets.
-- A corrective's weight is the product of the two sliders that it was added for, so it's zero if
-  either is. A pose's weight is 1 at its own value, and falls in a straight line to 0 at the poses
-  on each side, in whatever order they were added.
+- A position is the neutral vertex plus each shape's offset times its weight. The sum is in F32, in
+  the order that you added the shapes to the rig. No position is ever NaN or infinite.
+- A shape's offsets are its sculpt minus the neutral mesh. For a corrective, the offsets of its two
+  sliders' full sculpts are taken away too. Adding a shape never changes an earlier one's offsets.
+- A corrective's weight is the product of what its two sliders read, so it's zero if either is.
+- A full sculpt or an in-between has a weight of 1 when its slider reads that pose's value. The
+  weight falls in a straight line to 0 at the next pose on each side, whichever was added first.
 - With all sliders at zero, the neutral positions and normals come back bit for bit, whatever the
   allowance and whatever the face did before.
 
@@ -205,56 +208,57 @@ engine/rounding.stet.
 - Each shape gets all of its weight or none. An allowance of 0 skips nothing, and the counts that a
   blend returns are right.
 - No vertex is farther than the allowance from where a full blend puts it, rounding included, as
-  measured in F64. That's for rigs of up to 500,000 shapes, and an allowance between 0 and 1e-12 is
-  only proved to keep within 1e-12.
+  measured in F64. That's for rigs of up to 500,000 shapes. With an allowance between 0 and 1e-12,
+  the proved limit is 1e-12. Nothing limits how far skipping turns a normal.
 - On any rig, the skipped shapes' distances, added up in F64, come to no more than the allowance. A
   shape's distance is its weight times a length that none of its offsets exceeds.
-- That the allowance gets used, so that faint shapes really are skipped, is only tested.
+- It's only tested that faint shapes really do get skipped.
 
 **Normals, if none were given**
-- They're always what one pass over all of the triangles would give for the face's positions, in
-  F32.
-- That pass scales each vertex's summed areas to a length within 1e-6 of 1, or gives zero if they're
-  too small for F32. Sums that overflow it aren't covered, and could give NaN.
+- They're always what you'd get by working them all out afresh from the face's positions.
+- Each has a length within 1e-6 of 1, or is zero if its triangles' areas cancel out exactly or are
+  too small for F32. Areas that add up to more than F32 can hold aren't covered, and can give NaN.
 
 **Given normals**
 - Two vertices are joined just when their neutral positions and their given normals are equal, and
   joined vertices always have equal normals.
 - A vertex keeps its given normal bit for bit while no triangle of its own, or of a vertex joined to
   it, has moved.
-- Every normal follows the three rules above for the face's positions, as engine/skin.stet writes
-  them in F32. That its formulas are the smallest rotation and 179 degrees is only tested.
+- Every normal follows the three rules under "The artist's normals", by the formulas in
+  engine/skin.stet. It's only tested that those give the smallest rotation, and switch at 179
+  degrees.
 - Every normal is either the given one or has a length within 1e-6 of 1. So none is zero or NaN.
 
 **Order and history**
 - Two faces with the same rig, sliders and allowance blend to the same positions, normals and
   counts, whatever they did before, and whichever of the two calls they use.
-- Two different sliders can be set in either order, even with a blend between them. Setting one
-  never moves another outside its group, or changes the mesh before the next blend. Blending moves
-  none.
+- Setting two different sliders gives the same pose in either order, even with a blend between.
+- Setting a slider never moves another outside its group, or changes the mesh before the next blend.
+  Blending never moves a slider.
 
 **Sliders**
 - A slider keeps its name, whatever is added to the rig.
-- `get`, `set`, `add_in_between`, `add_corrective` and `add_group` know a Slider just when the rig
-  has one of that name at that place, and then act on that one. Otherwise `get` gives none, and the
-  others fail with `:unknown_slider`.
+- A Slider only acts on the rig's slider with the same name and the same place in its order. If the
+  rig has none, `get` gives none, and `set`, `add_in_between`, `add_corrective` and `add_group` fail
+  with `:unknown_slider`.
 - `get` reads the value that a blend uses. Outside a group, that's just what was set, or 0 if it was
-  above 0 and below 1e-9. None is ever between those, so a corrective's weight is 0 or at least
-  1e-19.
+  above 0 and below 1e-9.
+- No slider ever reads above 0 and below 1e-9, so a corrective's weight is 0 or at least 1e-19.
 
 **Groups**
-- A group's sliders read what they were last set to, divided by its total if that's above 1 as an
-  F32, and taken as 0 below 1e-9. So nothing else that a face did before can change them.
+- A group's sliders read what they were last set to. If those settings come to more than 1, once
+  their total is rounded to F32, each is divided by that total. Anything below 1e-9 reads 0. Nothing
+  else that the face did before makes a difference.
 - No slider ever reads more than it was set to.
-- What a group's sliders read never comes to more than 1.000001, as added up in F64. If they were
-  scaled, it comes to at least 0.999999, less 1.1e-9 for each slider. Both are for groups of up to
-  100 million.
-- `add_group` accepts just the lists that it should, and changes nothing of a rig but its groups.
+- A group's readings never come to more than 1.000001, as added up in F64. If they were scaled, they
+  come to at least 0.999999, less 1.1e-9 for each slider. Both hold for up to 100 million sliders.
+- `add_group` accepts any list of two or more of the rig's sliders, if none is repeated or already
+  in a group, and refuses any other. It changes nothing of a rig but its groups.
 
 **Calls**
-- Each call accepts just what it should: `set` the values from 0 to 1, `blend` the allowances of 0
-  or more, and a rig the meshes and sculpts that follow NOTES.md, wherever in them a fault lies. A
-  call that's refused leaves the rig or the face as it was.
+- `set` accepts just the values from 0 to 1, and `blend` just the allowances of 0 or more. A rig
+  accepts just the meshes and sculpts that follow NOTES.md.
+- A call that's refused leaves the rig or the face as it was.
 - `Rig.with_normals` accepts just a good mesh with a normal for each vertex, of a length within
   0.001 of 1. A fault in the mesh comes first, and then a wrong count. `:bad_normal` names the first
   bad one.
@@ -264,8 +268,9 @@ engine/rounding.stet.
   tests/frame.stet. The steps that `blend_in_parallel` runs don't allocate either, but it can't
   claim that itself, because Stet counts any parallel loop as allocating.
 
-Except where it says "bit for bit", "equal" and "the same" take -0 for 0. The proofs take the passes
-of a parallel loop in order, and the compiler sees that each only writes to its own tile.
+In these rules -0 counts as equal to 0, except where one says "bit for bit". The proofs take the
+passes of a parallel loop in order, and the compiler checks that each only writes to its own tile.
+The lemmas are in engine/proofs/, engine/allowance.stet and engine/rounding.stet.
 
 The first `stet add` of this package takes a minute or more, and a program's first `stet prove`
 takes some 20 seconds longer, as they go over part of these proofs.
