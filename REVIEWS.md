@@ -44,3 +44,52 @@ README.md or NOTES.md allows each of these, but a user could be hurt by one, and
 
 The NaN normals that README.md warns of are real, but no real rig is near them. They were seen with
 4 million sliders that each move a vertex by 2e9, and 2 million triangles at that vertex.
+
+## 2027-01-08, at 0ee5633
+**No bug was found.** This review looked where the one above didn't.
+
+### What was tried
+- 2,000 awkward rigs and 12,000 blends, against a new model in F64. They had fans, triangles with a
+  repeated corner or with corners in three tiles, mirrored and collapsed sculpts, subnormal offsets,
+  in-betweens one float apart, and infinite allowances. Meshes ended at the edges of blocks and
+  tiles, and were from 1e-12 to 1e8 wide. Normals weren't compared where triangles nearly cancel, or
+  past about 177 degrees.
+- Those rigs gave the same bits in plain, `--dev`, `--min` and `--no-avx512` builds, with
+  `STET_CORES` at 1, 2, 3 and 64, and with the package as it was before groups (54e2ca6). The first
+  60 did in JavaScript and Wasm too, and under valgrind, which reported nothing.
+- The project's own tests, with `--js` and with `--wasm`. arm64 couldn't be built here.
+- 600 jobs that share a rig and look up its Sliders, by `parallel.map` and `cores.map`, while a
+  third of them add a group to their copy. A used face matched a new one, down to the signs of zeros.
+- A C host that flushes subnormals to zero, as game engines do. The packing check didn't panic.
+- Times: the scene before and after groups, 200,000 tied or ordered shapes under an allowance, and a
+  million triangles at one vertex. The scene's were the same within noise, and no step of the others
+  took a second.
+
+### More gaps, for the owner to decide
+I saw each of these. None counts as a bug, since the documents allow it or the ticket implies it.
+
+1. **Grouping two sliders spoils their corrective.** One vertex is at x = 0, and ah, oo and their
+   corrective each put it at 8. With both at 1, it's at 8 with just the group or just the corrective,
+   and at 6 with both. So a rig that cured a pile-up with a corrective gets a weaker mouth once it's
+   grouped. The ticket's case 4 asks for this sum. Should README.md warn of it?
+2. **An in-between can push past a corrective.** Blink, squint and their corrective each put a lid
+   at 8. With squint at 1 and blink at 0.5, it's at 8. Give blink an in-between at 0.5 that puts it
+   at 7, and it's at 11, past every sculpt. NOTES.md says that in-betweens don't change a corrective.
+3. **A caller's claim that `get` reads what was set now stops its release,** even if it has no
+   groups. A program with this function releases against 54e2ca6. Now it builds and runs as before,
+   but `stet release` says that the claim isn't proved:
+
+       fn shut(edit face: Face, blink: Slider) {
+         claim if succeeds { face.get(blink) == some(F32(1)) }
+         face.set(blink, 1.0)
+       }
+
+   That's right, since the face might have groups. But the ticket says that today's programs work
+   unchanged, and the caller has no public way to require that a slider is in no group.
+4. **A normal pops when its triangle collapses,** as a lid's may at the end of a blink. Take
+   (0, 0, 0), (1, 0, 0) and (0, 1, 0), and a slider that puts the last at (0, 0, 1) at 0.5, and at
+   (0, 0, 0) at 1. The normal is (0, -1, 0) at 0.999. At 1 it's zero, or if (0, 0, 1) was given, it
+   snaps back to that.
+5. **Sculpts that never quite fade to zero are slow.** On a flat grid of 160 by 160 vertices, 1 wide
+   at z = 0, take 100 Gaussian bumps in z with a height and a sigma of 0.05, all at 0.5. A blend takes
+   8 ms, against 0.5 ms once offsets under 1e-6 are cut to 0. It only costs time.
