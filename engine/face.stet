@@ -498,7 +498,7 @@ pub spec fn Face.joins(self, a: Int, b: Int) -> Bool {
     and plain.at(@rig.neutral_normals, a) == plain.at(@rig.neutral_normals, b)
 }
 
-// The next three hold of any face, so in every pose and at any allowance.
+// The next four hold of any face, so in every pose and at any allowance.
 pub proof fn joined_vertices_have_equal_normals(face: Face, a: Int, b: Int) {
   require face.has_given_normals(), face.joins(a, b)
 
@@ -529,6 +529,13 @@ pub proof fn unmoved_skin_keeps_its_given_normal(face: Face, vertex: Int) {
 
   shading = face.rig.shading else return
   a_still_vertex_keeps_its_normal(shading.seams.skin, face.positions, vertex, face.normals[vertex])
+}
+
+pub proof fn cancelled_skin_keeps_its_given_normal(face: Face, vertex: Int) {
+  require 0 <= vertex < face.normals.size
+  require face.rig.shading is some(shading) and shading.seams.skin.cancels(vertex)
+
+  claim identical(face.normals[vertex], face.rig.neutral_normals[vertex])
 }
 
 // Whatever collapses, a normal is never zero or NaN.

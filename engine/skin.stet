@@ -82,6 +82,30 @@ pub spec fn total_area(mesh: [Vec3<F32>], triangles: [Triangle], n: Int) -> Vec3
   total_area(mesh, triangles, n - 1) + area(mesh, triangles[n - 1])
 }
 
+// Whether the triangles that make a vertex's direction cancel out at rest, or have no real area.
+pub spec fn Skin.cancels(self, vertex: Int) -> Bool {
+  own = @around(vertex)
+  net_area(@neutral, own, own.size).length() <= 1e-5 * longest_side_squared(@neutral, own, own.size)
+}
+
+// These two go over the first `n` triangles, in F64.
+pub spec fn net_area(mesh: [Vec3<F32>], triangles: [Triangle], n: Int) -> Vec3<F64> {
+  if not 0 < n <= triangles.size { return Vec3.zero() }
+  (a, b, c) = corners_of(mesh, triangles[n - 1])
+  net_area(mesh, triangles, n - 1) + (b - a).cross(c - a).scale(0.5)
+}
+
+pub spec fn longest_side_squared(mesh: [Vec3<F32>], triangles: [Triangle], n: Int) -> F64 {
+  if not 0 < n <= triangles.size { return 0.0 }
+  (a, b, c) = corners_of(mesh, triangles[n - 1])
+  own = max((b - a).length_squared(), max((c - a).length_squared(), (c - b).length_squared()))
+  max(longest_side_squared(mesh, triangles, n - 1), own)
+}
+
+spec fn corners_of(mesh: [Vec3<F32>], corners: Triangle) -> (Vec3<F64>, Vec3<F64>, Vec3<F64>) {
+  (at(mesh, corners[0]).to_f64(), at(mesh, corners[1]).to_f64(), at(mesh, corners[2]).to_f64())
+}
+
 // Whether every corner of the triangles that make a vertex's direction is in its neutral place.
 pub spec fn Skin.is_still(self, mesh: [Vec3<F32>], vertex: Int) -> Bool {
   every corners in @around(vertex) {

@@ -149,6 +149,6 @@ fn resculpt(edit rng: Rng, mesh: [Vec3<F32>], size: F32) -> List<Vec3<F32>> {
   sculpt
 }
 
-fn random_vector(edit rng: Rng, size: F32) -> Vec3<F32> {
+pub fn random_vector(edit rng: Rng, size: F32) -> Vec3<F32> {
   vec3(rng.float(), rng.float(), rng.float()).map(x => 2.0 * x - 1.0).to_f32().scale(size)
 }

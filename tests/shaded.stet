@@ -28,11 +28,30 @@ pub fn Skin.new(neutral: [Vec3<F32>], triangles: [[u32; 3]], given: [Vec3<F32>])
 // The first vertex whose normal isn't the one that these positions call for.
 pub fn Skin.first_wrong(self, positions: [Vec3<F32>], normals: [Vec3<F32>]) -> Int? {
   (rest, present) = (@directions(@neutral), @directions(positions))
+  cancelled = @cancelled()
   for i, given in @given {
-    if not is_right(normals[i], given, rest[i], present[i]) { return i }
+    if cancelled[i] {
+      if bits([normals[i]]) != bits([given]) { return i }
+    } else if not is_right(normals[i], given, rest[i], present[i]) {
+      return i
+    }
   }
 
   none
+}
+
+// Whether each vertex's triangles cancel out or have no real area at rest.
+fn Skin.cancelled(self) -> List<Bool> {
+  var areas = List.filled(@neutral.size, Vec3<F64>.zero()), sides = List.filled(@neutral.size, 0.0)
+  for corners in @triangles {
+    [a, b, c] = corners.map(corner => @neutral[corner].to_f64()) else panic("three corners")
+    for first in Set.of(corners.map(corner => @firsts[corner])) {
+      areas[first] += (b - a).cross(c - b) / 2.0
+      for side in [b - a, c - b, a - c] { sides[first] = max(sides[first], side.length()) }
+    }
+  }
+
+  @firsts.map(first => areas[first].length() <= 1e-5 * sides[first].powi(2))
 }
 
 fn Skin.directions(self, positions: [Vec3<F32>]) -> List<Vec3<F32>> {
