@@ -26,6 +26,8 @@ These cover rigs with given normals or groups too. README.md says what those do.
 16. Time and memory stay in proportion to the mesh, however many vertices are joined at one place.
 17. The values that I read from a group never come to more than 1, apart from rounding.
 18. No slider ever reads more than I set it to, and a group never affects a slider outside it.
+19. A vertex whose triangles cancel or have no real area at rest keeps its given normal, bit for bit,
+    in every pose.
 
 ## Other rules
 - A coordinate has to be a number within `max_coordinate` (1e9) of zero, so that F32 can't overflow.
@@ -51,6 +53,7 @@ These cover rigs with given normals or groups too. README.md says what those do.
 - A vertex's direction is the mean of its triangles' directions, weighted by area. It's zero if they
   cancel out exactly in F32, have no area that F32 can hold, or don't exist.
 - A triangle counts once toward a direction, even if two of its corners are joined.
+- A triangle with no area still counts toward the longest side that areas are compared with.
 - On a rig that's given no normals, a vertex's normal is its direction. None are joined, so a seam
   with split vertices is shaded as a hard edge.
 - A given normal's length is measured in F64. So (0, 0, 1.001) is refused, since the nearest F32 is

@@ -126,12 +126,18 @@ A vertex's direction is the mean direction, weighted by area, of its own triangl
 vertices joined to it. It has one at rest, and one on the positions that the blend gave. A new face
 shows the given normals, and after a blend each is the first of these that applies:
 
-1. If the two directions are equal, or either is zero, it's the given normal, bit for bit.
-2. If they're more than 179 degrees apart, it's the present direction.
-3. Otherwise it's the given normal, turned by the smallest rotation from the rest direction to the
+1. If the vertex's triangles cancel out or have no real area at rest, it's the given normal, bit for
+   bit, in every pose. Add up the areas of the triangles that make its direction, as vectors, so that
+   opposite faces cancel. This applies if what's left is no more than 1e-5 times the square of the
+   longest side among them. Rounding may decide right at that limit.
+2. If the two directions are equal, or either is zero, it's the given normal, bit for bit.
+3. If they're more than 179 degrees apart, it's the present direction.
+4. Otherwise it's the given normal, turned by the smallest rotation from the rest direction to the
    present one, and scaled to unit length.
 
-That has three limits:
+That has four limits:
+- Triangles that only come to cancel in a pose aren't covered by the first rule, so rounding can
+  point their normals anywhere.
 - Joining needs exact equality. Copies that differ by one rounding still show a seam.
 - A twist of the skin about its own direction isn't followed.
 - A normal may jump at 179 degrees, and rounding decides right at that limit.
@@ -191,7 +197,8 @@ and groups or without. A shape is a slider's full sculpt, an in-between or a cor
 The claims compare the package with the plain versions in engine/plain.stet and engine/skin.stet,
 which round in F32 too. How close those come to exact arithmetic is only tested. That matters most
 for normals: where a vertex's triangles nearly cancel out or have almost no area, rounding can point
-its normal anywhere, even a given one on skin that has only slid.
+its normal anywhere. A given normal is only safe from that if they do so at rest, by the first rule
+under "The artist's normals".
 
 **Positions**
 - A position is the neutral vertex plus each shape's offset times its weight. The sum is in F32, in
@@ -224,7 +231,9 @@ its normal anywhere, even a given one on skin that has only slid.
   joined vertices always have equal normals.
 - A vertex keeps its given normal bit for bit while no triangle of its own, or of a vertex joined to
   it, has moved.
-- Every normal follows the three rules under "The artist's normals", by the formulas in
+- A vertex whose triangles cancel out or have no real area at rest, as measured in F64, keeps its
+  given normal bit for bit in every pose.
+- Every normal follows the four rules under "The artist's normals", by the formulas in
   engine/skin.stet. It's only tested that those give the smallest rotation, and switch at 179
   degrees.
 - Every normal is either the given one or has a length within 1e-6 of 1. So none is zero or NaN.
@@ -293,6 +302,9 @@ On those rigs with seams and given normals added:
 - Positions and counts are bit for bit those of the same rig without normals.
 - Normals match a turn by axis and angle in F64 (tests/shaded.stet). That's to 1e-6 for a small
   turn, growing to about 1e-4 at 179 degrees.
+
+On random thin and two-sided fans of triangles near the origin, a slide turns no given normal by more
+than 10 degrees.
 
 With sliders and an in-between at random magnitudes, no shape gets a weight between 0 and 1e-19.
 That keeps weights well above 1e-38, near which many processors are slow.

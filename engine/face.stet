@@ -34,7 +34,8 @@ pub type Face {
   // their areas. It's zero where those add up to exactly zero. Where they nearly do, as when they
   // face both ways or have collapsed, rounding decides its direction.
   //
-  // If the rig was given normals, these are those, each turned as that direction has turned.
+  // If the rig was given normals, these are those, each turned as that direction has turned. One
+  // whose triangles cancel out or have no real area at rest is never turned.
   pub readonly normals: List<Vec3<F32>>,
   // The blocks of each tile whose positions or normals may differ from the neutral mesh's.
   changed: List<Blocks>,

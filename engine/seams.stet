@@ -4,7 +4,10 @@ import vectors { Vec3 }
 import ./normals { direction }
 import ./patches { Triangle, Vertices, add_if, are_within, is_marked }
 import ./plain { are_alike, is_within }
-import ./skin { Skin, a_lone_vertex_faces_its_own_way, are_given, are_leaders, total_area }
+import ./skin {
+  Skin, a_lone_vertex_faces_its_own_way, are_given, are_leaders, have_no_area, longest_side_squared,
+  net_area, total_area,
+}
 import ./tiles { Blocks, block_size, has_block, has_vertex, tile_count, tile_size }
 
 part proofs/seams
@@ -14,8 +17,16 @@ part proofs/seams
 pub data Join { leader: Size, followers: List<Size>, triangles: List<Triangle> }
 
 // A mesh's joins, by the tile that each one's leader is in.
-pub type Seams { pub readonly tiles: List<List<Join>>, pub readonly skin: ProofOnly<Skin> }
+pub type Seams {
+  pub readonly tiles: List<List<Join>>,
+  // Whether the triangles that each vertex leads cancel out at rest, or have no real area.
+  pub readonly cancelled: List<Bool>,
+  pub readonly skin: ProofOnly<Skin>,
+}
   claim @skin.is_valid() and are_joins(@tiles, @skin, @skin.leaders.size)
+  claim @cancelled.size == @skin.leaders.size and every vertex, is_cancelled in @cancelled {
+    if @skin.leader(vertex) == vertex { is_cancelled == @skin.cancels(vertex) }
+  }
 
 pub fn Seams.new(neutral: [Vec3<F32>], triangles: [Triangle], given: [Vec3<F32>]) -> Seams {
   proved require is_within(neutral, 1e9), are_within(triangles, neutral.size)
@@ -27,7 +38,7 @@ pub fn Seams.new(neutral: [Vec3<F32>], triangles: [Triangle], given: [Vec3<F32>]
   leaders = leaders_of(neutral, given)
   spec skin = Skin { neutral, triangles, given, leaders }
   followers = followers_by_leader(leaders)
-  around = triangles_by_leader(triangles, leaders, proof_only(skin))
+  around = triangles_by_leader(triangles, leaders, followers, proof_only(skin))
 
   var tiles = List.filled(tile_count(leaders.size), List<Join>())
   for leader, own in followers {
@@ -39,7 +50,8 @@ pub fn Seams.new(neutral: [Vec3<F32>], triangles: [Triangle], given: [Vec3<F32>]
     tiles[leader / tile_size].push(join)
   }
 
-  Seams { tiles, skin: proof_only(skin) }
+  cancelled = cancelled_by_leader(neutral, triangles, leaders, proof_only(skin))
+  Seams { tiles, cancelled, skin: proof_only(skin) }
 }
 
 // For each vertex, the first one that has an equal position and an equal normal.
@@ -93,28 +105,82 @@ fn followers_by_leader(leaders: [Size]) -> List<List<Size>> {
   followers
 }
 
+// Most vertices have no followers, and so need no list.
 fn triangles_by_leader(
   triangles: [Triangle],
   leaders: [Size],
+  followers: [List<Size>],
   skin: ProofOnly<Skin>,
 ) -> List<List<Triangle>> {
   proved require skin.is_valid(), skin.triangles == triangles, skin.leaders == leaders
+  proved require followers.size == leaders.size
 
   claim never panics
-  claim result.size == leaders.size
-    and every leader, own in result { own == skin.led_by(leader, triangles.size) }
+  claim result.size == leaders.size and every leader, own in result {
+    followers[leader].is_empty() or own == skin.led_by(leader, triangles.size)
+  }
 
   var around = List.filled(leaders.size, List<Triangle>())
   for i, corners in triangles {
-    invariant every leader, own in around { own == skin.led_by(leader, i) }
+    invariant every leader, own in around {
+      followers[leader].is_empty() or own == skin.led_by(leader, i)
+    }
 
-    (a, b, c) = (leaders[corners[0]], leaders[corners[1]], leaders[corners[2]])
-    around[a].push(corners)
-    if b != a { around[b].push(corners) }
-    if c != a and c != b { around[c].push(corners) }
+    visit_leaders(corners, leaders, leader => {
+      if not followers[leader].is_empty() { around[leader].push(corners) }
+    })
   }
 
   around
+}
+
+// Whether so little is left of each leader's areas that rounding would decide its direction. This
+// is in F64, so that its own rounding doesn't add up, however many triangles there are.
+fn cancelled_by_leader(
+  neutral: [Vec3<F32>],
+  triangles: [Triangle],
+  leaders: [Size],
+  skin: ProofOnly<Skin>,
+) -> List<Bool> {
+  proved require skin.is_valid(), skin.triangles == triangles, skin.leaders == leaders
+  proved require identical(skin.neutral[..], neutral)
+
+  claim never panics
+  claim result.size == leaders.size and every leader, is_cancelled in result {
+    is_cancelled == have_no_area(neutral, skin.led_by(leader, triangles.size))
+  }
+
+  var fans = List.filled(leaders.size, Fan {})
+  for i, corners in triangles {
+    invariant every leader, fan in fans {
+      identical(fan.area, net_area(neutral, skin.led_by(leader, i)))
+        and identical(fan.squared_side, longest_side_squared(neutral, skin.led_by(leader, i)))
+    }
+
+    origin = neutral[corners[0]].to_f64()
+    (u, v) = (neutral[corners[1]].to_f64() - origin, neutral[corners[2]].to_f64() - origin)
+    area = u.cross(v).scale(0.5)
+    squared_side = max(max(u.length_squared(), v.length_squared()), (v - u).length_squared())
+    visit_leaders(corners, leaders, leader => {
+      fans[leader].area += area
+      fans[leader].squared_side = max(fans[leader].squared_side, squared_side)
+    })
+  }
+
+  fans.map(fan => fan.area.length() <= 1e-5 * fan.squared_side)
+}
+
+// The sum of some triangles' areas as vectors, and the square of their longest side.
+data Fan { area: Vec3<F64> = Vec3.zero(), squared_side: F64 = 0.0 }
+
+// A triangle counts once for a leader, even if two of its corners are joined.
+inline fn visit_leaders(corners: Triangle, leaders: [Size], visit: fn(Size)) {
+  proved require every corner in corners { corner < leaders.size }
+
+  (a, b, c) = (leaders[corners[0]], leaders[corners[1]], leaders[corners[2]])
+  visit(a)
+  if b != a { visit(b) }
+  if c != a and c != b { visit(c) }
 }
 
 // The mean direction of the join's triangles, weighted by their areas.

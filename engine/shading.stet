@@ -16,8 +16,9 @@ const least_span: F32 = 3.046097e-4
 // What a rig with given normals has to know about its neutral mesh.
 pub type Shading {
   pub readonly seams: Seams,
-  // Each vertex's direction at rest. A follower's is left at zero, so that `shade` gives it its
-  // given normal, and `share` only has to write to the joins that have turned.
+  // Each vertex's direction at rest. Where that's zero, `shade` gives the vertex its given normal.
+  // So it's zero where the triangles cancel out, and for a follower too, so that `share` only has
+  // to write to the joins that have turned.
   rest: List<Vec3<F32>>,
 }
   claim @rest.size == @seams.skin.neutral.size
@@ -52,8 +53,13 @@ pub fn Shading.new(
     }
   }
 
+  spec found = rest
+  for vertex, is_cancelled in seams.cancelled {
+    if is_cancelled { rest[vertex] = Vec3.zero() }
+  }
+
   prove every vertex, direction in rest { is_rest_direction(direction, seams.skin, vertex) } by {
-    if seams.skin.leader(vertex) == vertex { faces_right(seams, neutral, vertex, direction) }
+    if seams.skin.leader(vertex) == vertex { faces_right(seams, neutral, vertex, found[vertex]) }
   }
 
   Shading { seams, rest }

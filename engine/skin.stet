@@ -77,33 +77,39 @@ pub spec fn Skin.direction(self, mesh: [Vec3<F32>], vertex: Int) -> Vec3<F32> {
   unit(total_area(mesh, @around(vertex), @around(vertex).size))
 }
 
+pub spec fn Skin.rest_direction(self, vertex: Int) -> Vec3<F32> {
+  if @cancels(vertex) { Vec3.zero() } else { @direction(@neutral, vertex) }
+}
+
 pub spec fn total_area(mesh: [Vec3<F32>], triangles: [Triangle], n: Int) -> Vec3<F32> {
   if not 0 < n <= triangles.size { return Vec3.zero() }
   total_area(mesh, triangles, n - 1) + area(mesh, triangles[n - 1])
 }
 
 // Whether the triangles that make a vertex's direction cancel out at rest, or have no real area.
-pub spec fn Skin.cancels(self, vertex: Int) -> Bool {
-  own = @around(vertex)
-  net_area(@neutral, own, own.size).length() <= 1e-5 * longest_side_squared(@neutral, own, own.size)
+pub spec fn Skin.cancels(self, vertex: Int) -> Bool { have_no_area(@neutral, @around(vertex)) }
+
+pub spec fn have_no_area(mesh: [Vec3<F32>], triangles: [Triangle]) -> Bool {
+  net_area(mesh, triangles).length() <= 1e-5 * longest_side_squared(mesh, triangles)
 }
 
-// These two go over the first `n` triangles, in F64.
-pub spec fn net_area(mesh: [Vec3<F32>], triangles: [Triangle], n: Int) -> Vec3<F64> {
-  if not 0 < n <= triangles.size { return Vec3.zero() }
-  (a, b, c) = corners_of(mesh, triangles[n - 1])
-  net_area(mesh, triangles, n - 1) + (b - a).cross(c - a).scale(0.5)
+pub spec fn net_area(mesh: [Vec3<F32>], triangles: [Triangle]) -> Vec3<F64> {
+  corners = triangles.last() else return Vec3.zero()
+  (u, v) = sides_of(mesh, corners)
+  net_area(mesh, triangles[..triangles.size - 1]) + u.cross(v).scale(0.5)
 }
 
-pub spec fn longest_side_squared(mesh: [Vec3<F32>], triangles: [Triangle], n: Int) -> F64 {
-  if not 0 < n <= triangles.size { return 0.0 }
-  (a, b, c) = corners_of(mesh, triangles[n - 1])
-  own = max((b - a).length_squared(), max((c - a).length_squared(), (c - b).length_squared()))
-  max(longest_side_squared(mesh, triangles, n - 1), own)
+pub spec fn longest_side_squared(mesh: [Vec3<F32>], triangles: [Triangle]) -> F64 {
+  corners = triangles.last() else return 0.0
+  (u, v) = sides_of(mesh, corners)
+  own = max(max(u.length_squared(), v.length_squared()), (v - u).length_squared())
+  max(longest_side_squared(mesh, triangles[..triangles.size - 1]), own)
 }
 
-spec fn corners_of(mesh: [Vec3<F32>], corners: Triangle) -> (Vec3<F64>, Vec3<F64>, Vec3<F64>) {
-  (at(mesh, corners[0]).to_f64(), at(mesh, corners[1]).to_f64(), at(mesh, corners[2]).to_f64())
+// The two sides that start at a triangle's first corner, in F64.
+spec fn sides_of(mesh: [Vec3<F32>], corners: Triangle) -> (Vec3<F64>, Vec3<F64>) {
+  origin = at(mesh, corners[0]).to_f64()
+  (at(mesh, corners[1]).to_f64() - origin, at(mesh, corners[2]).to_f64() - origin)
 }
 
 // Whether every corner of the triangles that make a vertex's direction is in its neutral place.
@@ -115,7 +121,7 @@ pub spec fn Skin.is_still(self, mesh: [Vec3<F32>], vertex: Int) -> Bool {
 
 // Whether this is the normal that a vertex should have when the mesh is at these positions.
 pub spec fn Skin.is_normal(self, normal: Vec3<F32>, mesh: [Vec3<F32>], vertex: Int) -> Bool {
-  follows(normal, at(@given, vertex), @direction(@neutral, vertex), @direction(mesh, vertex))
+  follows(normal, at(@given, vertex), @rest_direction(vertex), @direction(mesh, vertex))
 }
 
 pub spec fn follows(
@@ -176,7 +182,7 @@ pub proof fn a_given_normal_stays_a_unit(
   claim identical(normal, given) or is_unit(normal, 1e-6)
 
   (own, rest, present) =
-    (skin.around(vertex), skin.direction(skin.neutral, vertex), skin.direction(mesh, vertex))
+    (skin.around(vertex), skin.rest_direction(vertex), skin.direction(mesh, vertex))
   if not has_turned(rest, present) { return }
 
   // Turning only keeps a length if both directions are unit vectors.

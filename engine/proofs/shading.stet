@@ -2,7 +2,7 @@ part of shading
 
 spec fn is_rest_direction(direction: Vec3<F32>, skin: Skin, vertex: Int) -> Bool {
   if skin.leader(vertex) == vertex {
-    are_alike(direction, skin.direction(skin.neutral, vertex))
+    are_alike(direction, skin.rest_direction(vertex))
   } else {
     is_zero(direction)
   }
@@ -59,7 +59,7 @@ proof fn turns_into_draft(
   claim is_draft(normal, skin, mesh, vertex)
 
   if skin.leader(vertex) != vertex { return }
-  (wanted_rest, wanted) = (skin.direction(skin.neutral, vertex), skin.direction(mesh, vertex))
+  (wanted_rest, wanted) = (skin.rest_direction(vertex), skin.direction(mesh, vertex))
   alike_directions_turn_alike(normal, at(skin.given, vertex), rest, present, wanted_rest, wanted)
 }
 
@@ -104,8 +104,8 @@ pub proof fn sharing_finishes_drafts(
   claim skin.is_normal(shared(skin, changed, drafts, vertex), mesh, vertex)
 
   prove skin.leader(leader) == leader and skin.given[leader] == skin.given[vertex]
-  (rest, present) = (skin.direction(skin.neutral, leader), skin.direction(mesh, leader))
-  prove identical(rest, skin.direction(skin.neutral, vertex))
+  (rest, present) = (skin.rest_direction(leader), skin.direction(mesh, leader))
+  prove identical(rest, skin.rest_direction(vertex))
   prove identical(present, skin.direction(mesh, vertex))
   alike_turns(skin.given[leader], skin.given[vertex], rest, rest, present, present)
 }

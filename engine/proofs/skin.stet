@@ -84,7 +84,7 @@ pub proof fn a_still_vertex_keeps_its_normal(
   claim skin.is_normal(normal, mesh, vertex) == identical(normal, at(skin.given, vertex))
 
   same_corners_give_same_direction(skin, skin.neutral, mesh, vertex)
-  prove not has_turned(skin.direction(skin.neutral, vertex), skin.direction(mesh, vertex))
+  prove not has_turned(skin.rest_direction(vertex), skin.direction(mesh, vertex))
 }
 
 pub proof fn same_corners_give_same_given_normal(
@@ -101,7 +101,7 @@ pub proof fn same_corners_give_same_given_normal(
   claim are_alike(in_a, in_b)
 
   same_corners_give_same_direction(skin, a, b, vertex)
-  (given, rest) = (at(skin.given, vertex), skin.direction(skin.neutral, vertex))
+  (given, rest) = (at(skin.given, vertex), skin.rest_direction(vertex))
   alike_turns(given, given, rest, rest, skin.direction(a, vertex), skin.direction(b, vertex))
 }
 
@@ -118,7 +118,7 @@ pub proof fn joined_vertices_turn_alike(
 
   claim are_alike(at_a, at_b)
 
-  (rest, present) = (skin.direction(skin.neutral, a), skin.direction(mesh, a))
+  (rest, present) = (skin.rest_direction(a), skin.direction(mesh, a))
   alike_turns(at(skin.given, a), at(skin.given, b), rest, rest, present, present)
 }
 
