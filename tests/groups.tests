@@ -155,3 +155,31 @@ test "a group's error says what's wrong" {
   expect "{GroupError.repeated_slider("oo")}" == "the slider named oo is listed more than once"
   expect "{GroupError.already_grouped("oo")}" == "the slider named oo is already in a group"
 }
+
+// What a control panel shows for a slider.
+fn shown(face: Face, slider: Slider) -> F32 { face.get(slider) else panic("it's the rig's") }
+
+test "a control panel shows what was set, and writing that back moves nothing" {
+  var t = Talker.ungrouped()
+  t.rig.add_group([t.ah, t.oo])
+  sliders = [t.ah, t.oo, t.brow]
+  var face = t.face([(t.ah, 1.0), (t.oo, 1.0), (t.brow, 0.25)])
+  for slider in sliders {
+    face.set(slider, shown(face, slider))
+    expect face.get(t.ah) == 0.5 and face.get(t.oo) == 0.5 and face.get(t.brow) == 0.25
+  }
+
+  expect sliders.map(slider => shown(face, slider)) == [1.0, 1.0, 0.25]
+
+  face.set(t.ah, 0.6)
+  expect shown(face, t.ah) == F32(0.6) and shown(face, t.oo) == 1.0
+  expect_near(face, [(t.ah, 0.375), (t.oo, 0.625)])
+
+  var order = copy sliders[..]
+  for i in 0..2 { order.swap(i, each(i..3)) }
+  var twin = t.face(order.map(slider => (slider, shown(face, slider))))
+  face.set(t.oo, 0.0)
+  twin.set(t.oo, 0.0)
+  expect face.get(t.ah) == F32(0.6) and twin.get(t.ah) == F32(0.6)
+  expect blended(edit face) == blended(edit twin)
+}
