@@ -101,3 +101,12 @@ pub fn sets_can_be_swapped_around_a_blend(
   proof same_settings_give_same_pose(forward, backward)
   proof_only(forward.is_set_like(backward) and forward.is_posed_like(backward))
 }
+
+// A control panel can write back what it shows, in any pose, and the whole face stays as it was.
+pub fn writing_back_changes_nothing(face: Face, slider: Slider) -> ProofOnly<Bool> {
+  claim succeeds and result
+
+  var panel = copy face
+  if face.get(slider) is some(shown) { panel.set(slider, shown) }
+  proof_only(identical(panel, face))
+}
