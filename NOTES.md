@@ -16,7 +16,7 @@ These cover rigs with given normals or groups too. README.md says what those do.
 7. A call that's refused changes nothing.
 8. The number of cores never changes the result.
 9. No mesh, sculpt or pose makes a call panic, or makes a position NaN or infinite.
-10. `set`, `get` and `blend` never touch the heap.
+10. `set`, `get`, `get_setting` and `blend` never touch the heap.
 11. A blend only writes near the shapes that it or the blend before it added.
 12. A Slider only ever reads, sets, groups or adds to a slider with its own name.
 13. Joined vertices always have equal normals, in every pose and at any allowance.
@@ -28,6 +28,8 @@ These cover rigs with given normals or groups too. README.md says what those do.
 18. No slider ever reads more than I set it to, and a group never affects a slider outside it.
 19. A vertex whose triangles cancel or have no real area at rest keeps its given normal, bit for bit,
     in every pose.
+20. A slider's setting is what I last set it to, whatever I do to the others, and setting it to that
+    changes nothing.
 
 ## Other rules
 - A coordinate has to be a number within `max_coordinate` (1e9) of zero, so that F32 can't overflow.

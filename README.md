@@ -47,6 +47,7 @@ fn main() {
 | `rig.add_corrective(a, b, sculpt)` | Adds a fix, given the mesh with both sliders at 1. It applies by the product of their values. |
 | `rig.add_group(sliders)` | Puts sliders in a group, whose values never come to more than 1. |
 | `face.set(slider, value)` | Moves a slider, from 0 to 1. `face.get(slider)` reads it. |
+| `face.get_setting(slider)` | Gives what the slider was last set to, before any scaling by its group. |
 | `face.blend(allowance)` | Updates `face.positions` and `face.normals`, and counts the shapes added and skipped. |
 | `face.blend_in_parallel(allowance)` | Gives the same result, with the help of idle cores. |
 
@@ -54,20 +55,20 @@ The allowance is a distance in the mesh's units, and is 0 unless you give one. H
 covers at the face's distance is a good choice. Bad input fails with a `RigError`, a `NormalError`,
 a `GroupError` or a `PoseError`.
 
-`set`, `get` and `blend` start no threads and never touch the heap, so your function for a frame can
-claim `never allocates`. Choose `blend_in_parallel` if you don't need that claim, your meshes have
-thousands of vertices, and there are cores to spare. With four, it plays the scene below over twice
-as fast.
+`set`, `get`, `get_setting` and `blend` start no threads and never touch the heap, so your function
+for a frame can claim `never allocates`. Choose `blend_in_parallel` if you don't need that claim,
+your meshes have thousands of vertices, and there are cores to spare. With four, it plays the scene
+below over twice as fast.
 
 `set` takes a value above 0 and below 1e-9 as 0, so a slider that you ease toward 0 comes to rest.
-`get` then reads 0, and its shapes count as neither added nor skipped. A value from 1e-9 to 1 is
-kept exactly, unless its group scales it, and one below 0 is refused, however small.
+It then reads 0, its setting is 0, and its shapes count as neither added nor skipped. A value from
+1e-9 to 1 is kept exactly, unless its group scales it, and one below 0 is refused, however small.
 
 A rig accepts a Slider only if it has a slider of the same name at the same place in its order, so
 rigs that add the same names in the same order share their Sliders. Any other fails with
-`:unknown_slider`, ahead of any other error, and `get` gives none for it. Copying a Slider doesn't
-allocate, but dropping the last copy frees its name. So code that claims `never frees` should be
-passed its Sliders, and not look them up or copy them.
+`:unknown_slider`, ahead of any other error, and `get` and `get_setting` give none for it. Copying a
+Slider doesn't allocate, but dropping the last copy frees its name. So code that claims
+`never frees` should be passed its Sliders, and not look them up or copy them.
 
 Give each side of a two-sided surface its own vertices, since triangles that face both ways leave a
 normal with no true direction.
@@ -79,8 +80,8 @@ scaled down by one factor to come to 1, and any that falls below 1e-9 is taken a
 scaled value at once, and in-betweens and correctives go by it too.
 
 A face remembers what you set. With `ah` and `oo` at 1 both read 0.5, and once `oo` is set to 0,
-`ah` reads 1 again. So fade your own copy of a value, since setting a slider to what it reads can
-lower it.
+`ah` reads 1 again. `get_setting` gives 1 for `ah` throughout. Use that in a control panel or to fade
+a slider, since setting one to what `get` reads can lower it.
 
 A group has at least two sliders, and a slider is in at most one group, once. After
 `:unknown_slider`, any other list fails with a `GroupError`: `:too_few_sliders(count)`,
@@ -248,8 +249,10 @@ under "The artist's normals".
 **Sliders**
 - A slider keeps its name, whatever is added to the rig.
 - A Slider only acts on the rig's slider with the same name and the same place in its order. If the
-  rig has none, `get` gives none, and `set`, `add_in_between`, `add_corrective` and `add_group` fail
-  with `:unknown_slider`.
+  rig has none, `get` and `get_setting` give none, and `set`, `add_in_between`, `add_corrective` and
+  `add_group` fail with `:unknown_slider`.
+- `get_setting` gives 0 on a new face, and then what the slider was last set to, or 0 if that was
+  below 1e-9. Other sliders and blends never change it. Setting a slider to it changes nothing.
 - `get` reads the value that a blend uses. Outside a group, that's just what was set, or 0 if it was
   above 0 and below 1e-9.
 - No slider ever reads above 0 and below 1e-9, so a corrective's weight is 0 or at least 1e-19.
@@ -273,9 +276,9 @@ under "The artist's normals".
   bad one.
 - No call panics, apart from the check below, and building a rig and blending always end. Running
   out of memory isn't covered.
-- In a native build, `set`, `get` and `blend` never allocate or free, and nor does their caller in
-  tests/frame.stet. The steps that `blend_in_parallel` runs don't allocate either, but it can't
-  claim that itself, because Stet counts any parallel loop as allocating.
+- In a native build, `set`, `get`, `get_setting` and `blend` never allocate or free, and nor does
+  their caller in tests/frame.stet. The steps that `blend_in_parallel` runs don't allocate either,
+  but it can't claim that itself, because Stet counts any parallel loop as allocating.
 
 In these rules -0 counts as equal to 0, except where one says "bit for bit". The proofs take the
 passes of a parallel loop in order, and the compiler checks that each only writes to its own tile.

@@ -107,6 +107,6 @@ pub fn writing_back_changes_nothing(face: Face, slider: Slider) -> ProofOnly<Boo
   claim succeeds and result
 
   var panel = copy face
-  if face.get(slider) is some(shown) { panel.set(slider, shown) }
+  if face.get_setting(slider) is some(shown) { panel.set(slider, shown) }
   proof_only(identical(panel, face))
 }

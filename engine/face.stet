@@ -80,6 +80,10 @@ pub fn Face.new(rig: Frozen<Rig>) -> Face {
   claim never panics
   claim identical(result.rig, rig) and result.values.all(value => value == 0.0)
   claim result.settings.all(setting => setting == 0.0)
+  claim every slider: Slider {
+    result.get_setting(slider) is none or result.get_setting(slider) == 0.0
+  }
+
   claim result.looks_new()
 
   Face {
@@ -106,6 +110,18 @@ pub fn Face.get(self, slider: Slider) -> F32? {
   @values[slider.index]
 }
 
+// What a slider was last set to, before any scaling by its group, or none if the rig has no such
+// slider. Setting it to that changes nothing.
+pub fn Face.get_setting(self, slider: Slider) -> F32? {
+  claim never panics
+  claim never allocates
+  claim never frees
+  claim identical(result, if @rig.has(slider) { some(@setting(slider.index)) } else { none })
+
+  if not @rig.has(slider) { return none }
+  if @rig.groups.has(slider.index) { @settings[slider.index] } else { @values[slider.index] }
+}
+
 // Sets a slider to a value from 0 to 1, taking one above 0 and below 1e-9 as 0. If it's in a group,
 // that's scaled again at once, from what its sliders were set to. The mesh follows at the next
 // `blend`.
@@ -120,6 +136,11 @@ pub fn Face.set(edit self, slider: Slider, value: F32) fails PoseError {
   claim if succeeds { identical(@setting(slider.index), kept) } else { identical(self, old self) }
   claim every i in 0..@values.size {
     i == slider.index or identical(@setting(i), (old self).setting(i))
+  }
+
+  claim if succeeds { identical(@get_setting(slider), some(kept)) }
+  claim every other: Slider {
+    other == slider or identical(@get_setting(other), (old self).get_setting(other))
   }
 
   claim if succeeds and not @rig.groups.has(slider.index) { identical(@get(slider), some(kept)) }

@@ -27,7 +27,8 @@ fn relax(edit face: Face, sliders: [Slider]) {
   claim never frees
 
   for slider in sliders {
-    face.set(slider, 0.9 * (face.get(slider) else panic("it's the rig's")))
+    if face.get(slider) == 0.0 { continue }
+    face.set(slider, 0.9 * (face.get_setting(slider) else panic("it's the rig's")))
   }
 
   face.blend(allowance: 0.05)

@@ -157,7 +157,9 @@ test "a group's error says what's wrong" {
 }
 
 // What a control panel shows for a slider.
-fn shown(face: Face, slider: Slider) -> F32 { face.get(slider) else panic("it's the rig's") }
+fn shown(face: Face, slider: Slider) -> F32 {
+  face.get_setting(slider) else panic("it's the rig's")
+}
 
 test "a control panel shows what was set, and writing that back moves nothing" {
   var t = Talker.ungrouped()
@@ -182,4 +184,26 @@ test "a control panel shows what was set, and writing that back moves nothing" {
   twin.set(t.oo, 0.0)
   expect face.get(t.ah) == F32(0.6) and twin.get(t.ah) == F32(0.6)
   expect blended(edit face) == blended(edit twin)
+}
+
+test "a setting is 0 until it's set, and is then what `set` kept" {
+  t = Talker()
+  slider = each(t.ah, t.brow)
+  var face = t.face([])
+  expect face.get_setting(slider) == 0.0
+  face.set(slider, 5e-10)
+  expect face.get_setting(slider) == 0.0
+
+  face.set(slider, 1.2e-9)
+  face.set(t.oo, 1.0)
+  face.set(t.ee, each(0.0, 1.0))
+  expect face.set(slider, 1.5) fails :bad_value(_)
+  blend_both_ways(edit face)
+  expect face.get_setting(slider) == F32(1.2e-9)
+}
+
+test "a slider that the rig doesn't know has no setting" {
+  var other = Rig([], [])
+  wink = other.add_slider("wink", [])
+  expect Talker().face([]).get_setting(wink) is none
 }

@@ -104,6 +104,8 @@ test "groups stay within 1, only ever lower a slider, and leave the others alone
     readings = sample.sliders.map(slider => sample.face.get(slider) else panic("it's the rig's"))
     expect readings == sculpts.readings(pose)
     for i, reading in readings {
+      expect sample.face.get_setting(sample.sliders[i])
+        == if pose[i] < 1e-9 { 0.0 } else { pose[i] }
       expect reading <= pose[i]
       expect reading == pose[i] or pose[i] < 1e-9 or groups.any(group => group.has(i))
     }
