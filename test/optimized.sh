@@ -6,7 +6,7 @@ set -eu
 work=$(mktemp -d)
 trap 'rm -rf "$work"' EXIT
 
-for check in real_size cores skipping_saves_time many_faint_shapes cone; do
+for check in real_size cores skipping_saves_time many_faint_shapes cone soft_brushes; do
   stet build "tests/$check.stet" -o "$work/$check" > /dev/null
   "$work/$check"
 done
