@@ -25,6 +25,9 @@ pub spec fn minus(sculpt: [Vec3<F32>], neutral: [Vec3<F32>]) -> [Vec3<F32>] {
   range_list(0, sculpt.size).map(i => at(sculpt, i) - at(neutral, i))
 }
 
+// Whether a coordinate of an offset is too small to keep, in a shape whose longest is `reach` long.
+pub spec fn is_negligible(x: F32, reach: F64) -> Bool { F64(x.abs()) < 1e-12 * reach }
+
 pub spec fn offset(shapes: [Shape], shape: Int, vertex: Int) -> Vec3<F32> {
   if 0 <= shape < shapes.size { at(shapes[shape].offsets, vertex) } else { Vec3.zero() }
 }

@@ -6,7 +6,7 @@ import ./floats { is_alike, is_distance }
 import ./packing { is_packable, packing_lost_bits }
 import ./parts { Coordinates, Parts, Term, coordinate_count }
 import ./patches { Neighbors, Triangle, Vertices, is_marked }
-import ./plain { Shape, are_alike, blended, is_within, is_zero, minus }
+import ./plain { Shape, are_alike, blended, is_negligible, is_within, is_zero, minus }
 import ./shading { Shading }
 import ./skin { Skin }
 import ./tiles { Blocks, block_size, has_vertex, tile_count, tile_size, visit_first_block }
@@ -27,6 +27,12 @@ pub type Runs {
   // A shape's reach covers all of its offsets.
   claim every i, shape in @shapes {
     every offset in shape.offsets { offset.to_f64().length() <= @reaches[i] }
+  }
+  // No blend spends time on a coordinate that's too small to matter.
+  claim every i, shape in @shapes {
+    every offset in shape.offsets {
+      every x in [offset.x, offset.y, offset.z] { x == 0.0 or not is_negligible(x, @reaches[i]) }
+    }
   }
   claim @parts.list.size == 1 + @shapes.size * @parts.tile_count
   claim has_shapes(@parts, @shapes, @vertex_count)

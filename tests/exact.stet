@@ -28,7 +28,7 @@ pub fn blend(sculpts: Sculpts, values: [F32], allowance: F32) -> Blend {
 }
 
 fn shapes(sculpts: Sculpts, values: [F32]) -> List<Shape> {
-  full = sculpts.full.map(sculpt => minus(sculpt, sculpts.neutral))
+  full = sculpts.full.map(sculpt => trimmed(minus(sculpt, sculpts.neutral)))
   var found = List<Shape>()
   for slider, offsets in full {
     found.push(Shape { offsets, weight: fade(sculpts, slider, 1.0, values[slider]) })
@@ -36,12 +36,12 @@ fn shapes(sculpts: Sculpts, values: [F32]) -> List<Shape> {
 
   for pose in sculpts.in_betweens {
     weight = fade(sculpts, pose.slider, pose.at, values[pose.slider])
-    found.push(Shape { offsets: minus(pose.sculpt, sculpts.neutral), weight })
+    found.push(Shape { offsets: trimmed(minus(pose.sculpt, sculpts.neutral)), weight })
   }
 
   for fix in sculpts.correctives {
     both = minus(fix.sculpt, sculpts.neutral)
-    offsets = minus(minus(both, full[min(fix.a, fix.b)]), full[max(fix.a, fix.b)])
+    offsets = trimmed(minus(minus(both, full[min(fix.a, fix.b)]), full[max(fix.a, fix.b)]))
     found.push(Shape { offsets, weight: values[fix.a] * values[fix.b] })
   }
 
@@ -93,6 +93,11 @@ pub fn unit(sum: Vec3<F32>) -> Vec3<F32> {
 
 fn minus(a: [Vec3<F32>], b: [Vec3<F32>]) -> List<Vec3<F32>> {
   List.filled_by(a.size, i => a[i] - b[i])
+}
+
+fn trimmed(offsets: [Vec3<F32>]) -> List<Vec3<F32>> {
+  limit = 1e-12 * longest(offsets)
+  offsets.map(offset => offset.map(x => if F64(x).abs() < limit { 0.0 } else { x }))
 }
 
 fn longest(vectors: [Vec3<F32>]) -> F64 {
