@@ -10,7 +10,8 @@ These cover rigs with given normals or groups too. README.md says what those do.
    exactly, whatever the face did before.
 2. Skipping shapes never moves any vertex by more than my allowance, all of them taken together.
 3. The order in which I set the sliders never changes the result.
-4. The result matches plain blending, apart from rounding.
+4. The result matches plain blending, apart from rounding, and from coordinates of an offset that
+   are under 1e-12 of their shape's longest offset.
 5. A corrective does nothing unless both of its sliders are raised.
 6. The normals that I get belong to the positions that I get.
 7. A call that's refused changes nothing.
@@ -38,6 +39,8 @@ These cover rigs with given normals or groups too. README.md says what those do.
   and below 1. A pair of sliders has at most one corrective.
 - An in-between below 1e-9 is accepted, though `set` can't put its slider exactly there.
 - A corrective is measured against its sliders' full sculpts, so in-betweens don't change it.
+- It's measured against what's kept of them. So it brings back any tiny offsets that they lost and
+  its own sculpt has, unless those are under 1e-12 of its own longest offset too.
 - Two Sliders are equal if they have the same name and place, whichever rigs they came from.
 - A face doesn't see shapes or groups that are added after its rig was frozen.
 - A group's faults are reported in this order: an unknown slider anywhere in the list, a list of

@@ -153,6 +153,10 @@ Each shape is stored as runs of moved vertices, packed without loss, which are a
 Positions and normals are only reworked around the shapes in use. The mesh is taken in tiles of
 1,024 vertices, which `blend_in_parallel` shares among idle cores. `STET_CORES` limits how many.
 
+You needn't trim a soft brush's sculpt that never quite fades to zero. As a shape is added, each
+coordinate of an offset that's under 1e-12 of that shape's longest offset is taken as 0. Nothing
+larger is lost.
+
     stet build bench/scene/main.stet -o tmp/scene && tmp/scene
 
 That plays 600 frames of 40 talking faces. They share four rigs of 25,000 vertices and 500 shapes,
@@ -205,7 +209,8 @@ under "The artist's normals".
 - A position is the neutral vertex plus each shape's offset times its weight. The sum is in F32, in
   the order that you added the shapes to the rig. No position is ever NaN or infinite.
 - A shape's offsets are its sculpt minus the neutral mesh. For a corrective, the offsets of its two
-  sliders' full sculpts are taken away too. Adding a shape never changes an earlier one's offsets.
+  sliders' full sculpts are taken away too. Then just the coordinates under 1e-12 of the longest
+  offset, as measured in F64, become 0. Adding a shape never changes an earlier one's offsets.
 - A corrective's weight is the product of what its two sliders read, so it's zero if either is.
 - A full sculpt or an in-between has a weight of 1 when its slider reads that pose's value. The
   weight falls in a straight line to 0 at the next pose on each side, whichever was added first.
@@ -323,6 +328,8 @@ In scripts, on optimized code with real threads:
 - Threads never change the result, even when faces that share a rig are blended at the same time.
 - The scene in bench/ gives the same counts and checksum by either call. With seams and given
   normals, its first 50 frames do too, and their counts are those of the plain scene.
+- A hundred bumps that never fade to zero take no more than three times as long to blend as they do
+  with offsets under 1e-6 cut to 0.
 - Skipping a face's only shape takes no longer than adding it.
 - `blend_in_parallel` doesn't allocate on each call. The heap is sampled, so a rare allocation could
   be missed, and the runtime may allocate when it starts threads.

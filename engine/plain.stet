@@ -1,6 +1,6 @@
 // Plain blending in F32, which the claims compare the package with. None of it is compiled.
 
-import vectors { Vec3 }
+import vectors { Vec3, vec3 }
 import ./floats { is_alike }
 import ./parts { Term }
 import ./patches { Triangle }
@@ -27,6 +27,20 @@ pub spec fn minus(sculpt: [Vec3<F32>], neutral: [Vec3<F32>]) -> [Vec3<F32>] {
 
 // Whether a coordinate of an offset is too small to keep, in a shape whose longest is `reach` long.
 pub spec fn is_negligible(x: F32, reach: F64) -> Bool { F64(x.abs()) < 1e-12 * reach }
+
+pub spec fn kept(x: F32, reach: F64) -> F32 {
+  if is_negligible(x, reach) { 0.0 } else { x }
+}
+
+pub spec fn trimmed(offsets: [Vec3<F32>], reach: F64) -> [Vec3<F32>] {
+  offsets.map(v => vec3(kept(v.x, reach), kept(v.y, reach), kept(v.z, reach)))
+}
+
+// Whether `reach` is the length of the longest offset.
+pub spec fn is_longest(reach: F64, offsets: [Vec3<F32>]) -> Bool {
+  (every offset in offsets { offset.to_f64().length() <= reach })
+    and (reach == 0.0 or any offset in offsets { offset.to_f64().length() == reach })
+}
 
 pub spec fn offset(shapes: [Shape], shape: Int, vertex: Int) -> Vec3<F32> {
   if 0 <= shape < shapes.size { at(shapes[shape].offsets, vertex) } else { Vec3.zero() }

@@ -206,7 +206,7 @@ pub fn Rig.add_slider(edit self, name: Str, sculpt: [Vec3<F32>]) -> Slider fails
   claim if succeeds {
     @has_one_more(old self)
       and @newest().is_pose(result.index, 1.0)
-      and identical(@newest_offsets(), minus(sculpt, @neutral))
+      and @runs.ends_with(minus(sculpt, @neutral))
   }
 
   if @sliders.has(name) { fail :duplicate_slider(name) }
@@ -233,7 +233,7 @@ pub fn Rig.add_in_between(edit self, slider: Slider, at: F32, sculpt: [Vec3<F32>
   claim if succeeds {
     @has_one_more(old self)
       and @newest().is_pose(slider.index, at)
-      and identical(@newest_offsets(), minus(sculpt, @neutral))
+      and @runs.ends_with(minus(sculpt, @neutral))
   }
 
   if not @has(slider) { fail :unknown_slider }
@@ -260,7 +260,7 @@ pub fn Rig.add_corrective(edit self, a: Slider, b: Slider, sculpt: [Vec3<F32>]) 
   claim if succeeds { @has_one_more(old self) and @newest() == pair }
   claim if succeeds {
     undone = [(old self).undoing(min(a.index, b.index)), (old self).undoing(max(a.index, b.index))]
-    identical(@newest_offsets(), blended(minus(sculpt, @neutral), (old @runs).shapes, undone))
+    @runs.ends_with(blended(minus(sculpt, @neutral), (old @runs).shapes, undone))
   }
 
   if not (@has(a) and @has(b)) { fail :unknown_slider }
@@ -430,12 +430,6 @@ spec fn Rig.newest(self) -> Driver {
   require @drivers.list.size > 0
 
   @drivers.list[@drivers.list.size - 1]
-}
-
-spec fn Rig.newest_offsets(self) -> [Vec3<F32>] {
-  require @runs.shapes.size > 0
-
-  @runs.shapes[@runs.shapes.size - 1].offsets
 }
 
 proof fn offsets_are_small(sculpt: [Vec3<F32>], neutral: [Vec3<F32>]) {

@@ -29,7 +29,7 @@ test "only the moved stretches are kept, in rows of 16 coordinates" {
 test "a small shape on a large mesh takes little room" {
   var dense = List.filled(10_000, Vec3<F32>.zero())
   dense[17].x = 1e-40
-  dense[9_999].z = -1.0
+  dense[9_999].z = -1e-30
   expect runs_of(dense).parts.headers.size == 2
   expect_same_as_dense(dense, 1.0, dense.map(_ => Vec3<F32>.zero()))
 }

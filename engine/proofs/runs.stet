@@ -210,3 +210,113 @@ proof fn root_covers(offset: Vec3<F32>, squared: F64) {
 
   claim offset.to_f64().length() <= squared.sqrt()
 }
+
+// These say whether one of the offsets has this squared length.
+spec fn is_reached(squared: F64, offsets: [Vec3<F32>]) -> Bool {
+  any offset in offsets { identical(offset.to_f64().length_squared(), squared) }
+}
+
+spec fn is_reached_in(squared: F64, offsets: Coordinates) -> Bool {
+  any i in 0..tile_size {
+    identical(vertex_in(offsets, i).to_f64().length_squared(), squared)
+  }
+}
+
+proof fn reaches_from_tile(squared: F64, offsets: Coordinates, mesh: [Vec3<F32>], tile: Int) {
+  require tile >= 0, is_tile_of(offsets, mesh, tile), is_within(mesh, 1e10)
+
+  claim if is_reached_in(squared, offsets) { squared == 0.0 or is_reached(squared, mesh) }
+
+  prove every i in 0..tile_size {
+    if identical(vertex_in(offsets, i).to_f64().length_squared(), squared) {
+      squared == 0.0 or is_reached(squared, mesh)
+    }
+  } by {
+    equal_lengths(vertex_in(offsets, i), plain.at(mesh, tile * tile_size + i))
+  }
+}
+
+spec fn are_marked(offsets: Coordinates, moved: [Vertices]) -> Bool {
+  every c in 0..coordinate_count { offsets[c] == 0.0 or is_marked(moved, c / 3) }
+}
+
+spec fn marks_of(moved: [Vertices], tile: Int) -> [Vertices] {
+  if 0 <= 64 * tile <= moved.size { moved[64 * tile..min(64 * tile + 64, moved.size)] } else { [] }
+}
+
+proof fn marks_tile(moved: [Vertices], offsets: Coordinates, mesh: [Vec3<F32>], tile: Int) {
+  require moved.size == mesh.size.ceil_div(block_size), 0 <= tile < mesh.size.ceil_div(tile_size)
+  require every v in tile * tile_size..mesh.size { is_zero(mesh[v]) or is_marked(moved, v) }
+  require is_tile_of(offsets, mesh, tile)
+
+  claim are_marked(offsets, marks_of(moved, tile))
+}
+
+proof fn has_no_offsets(moved: [Vertices], mesh: [Vec3<F32>], reach: F64, tile: Int) {
+  require moved.size == mesh.size.ceil_div(block_size), 0 <= tile < mesh.size.ceil_div(tile_size)
+  require every v in tile * tile_size..mesh.size { is_zero(mesh[v]) or is_marked(moved, v) }
+  require every vertices in marks_of(moved, tile) { vertices == 0 }
+
+  claim is_tile_of(no_offsets, trimmed(mesh, reach), tile)
+}
+
+proof fn trims_tile(
+  offsets: Coordinates,
+  untrimmed: Coordinates,
+  mesh: [Vec3<F32>],
+  reach: F64,
+  tile: Int,
+) {
+  require is_tile_of(untrimmed, mesh, tile)
+  require every c in 0..coordinate_count { is_alike(offsets[c], kept(untrimmed[c], reach)) }
+
+  claim is_tile_of(offsets, trimmed(mesh, reach), tile)
+}
+
+proof fn remarks_tile(
+  moved: [Vertices],
+  earlier: [Vertices],
+  offsets: Coordinates,
+  mesh: [Vec3<F32>],
+  tile: Int,
+) {
+  spec own = marks_of(moved, tile)
+
+  require moved.size == earlier.size == mesh.size.ceil_div(block_size)
+  require 0 <= tile < mesh.size.ceil_div(tile_size), is_tile_of(offsets, mesh, tile)
+  require every block in 0..moved.size { block / 64 == tile or moved[block] == earlier[block] }
+  require marks(own, offsets, own.size)
+
+  claim every v in 0..mesh.size {
+    if v / tile_size == tile {
+      is_zero(mesh[v]) or is_marked(moved, v)
+    } else {
+      is_marked(moved, v) == is_marked(earlier, v)
+    }
+  } by {
+    if v / tile_size == tile {
+      i = v - tile * tile_size
+      prove is_marked(moved, v) == is_marked(own, i)
+      prove are_alike(vertex_in(offsets, i), mesh[v])
+    }
+  }
+}
+
+proof fn trimming_only_shrinks(mesh: [Vec3<F32>], reach: F64) {
+  require is_within(mesh, 1e10), is_longest(reach, mesh)
+
+  claim is_within(trimmed(mesh, reach), 1e10)
+  claim every v, offset in trimmed(mesh, reach) { is_zero(offset) or not is_zero(mesh[v]) }
+  claim every v, offset in trimmed(mesh, reach) { offset.to_f64().length() <= reach } by {
+    is_no_longer(offset, mesh[v])
+  }
+}
+
+proof fn is_no_longer(part: Vec3<F32>, whole: Vec3<F32>) {
+  require is_within([whole], 1e10)
+  require part.x == 0.0 or identical(part.x, whole.x)
+  require part.y == 0.0 or identical(part.y, whole.y)
+  require part.z == 0.0 or identical(part.z, whole.z)
+
+  claim part.to_f64().length() <= whole.to_f64().length()
+}
