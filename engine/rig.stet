@@ -11,7 +11,7 @@ import ./plain { Shape, blended, is_within, minus }
 import ./runs { Runs, has_joins, is_patched }
 import ./shading { Shading }
 import ./skin { are_given }
-import ./tiles
+import ./tiles { block_size }
 
 // How far from 0 a coordinate may be. This leaves F32 enough room for sums of many offsets, and for
 // the products of those that a normal needs.
@@ -361,13 +361,26 @@ fn check_vertices(vertices: [Vec3<F32>]) fails RigError {
   if vertices.find_where(vertex => not is_in_range(vertex)) is some(i) { fail :bad_vertex(i) }
 }
 
-// This has no early exit, so that it's vectorized.
+// This has no early exit, so that it's vectorized. Each coordinate of a block has its own lane, so
+// that x, y and z needn't be shuffled apart.
 simd fn are_all_in_range(vertices: [Vec3<F32>]) -> Bool {
   claim result == are_in_range(vertices)
 
-  var faults: u32 = 0
-  for vertex in vertices { faults |= u32(not is_in_range(vertex)) }
-  faults == 0
+  var faults = [u32(0); 3 * block_size]
+  blocks = vertices.size / block_size
+  for block in 0..blocks {
+    invariant faults.all(fault => fault == 0) == are_in_range(vertices[..block * block_size])
+
+    for i, vertex in vertices.chunk(block, block_size) {
+      invariant faults.all(fault => fault == 0) == are_in_range(vertices[..block * block_size + i])
+
+      faults[3 * i] |= u32(not vertex.x.abs() <= max_coordinate)
+      faults[3 * i + 1] |= u32(not vertex.y.abs() <= max_coordinate)
+      faults[3 * i + 2] |= u32(not vertex.z.abs() <= max_coordinate)
+    }
+  }
+
+  faults.all(fault => fault == 0) and vertices[blocks * block_size..].all(is_in_range)
 }
 
 inline fn is_in_range(vertex: Vec3<F32>) -> Bool {
