@@ -1,14 +1,16 @@
 // A caller with claims of its own, which use only what the package makes public. `stet prove`
-// checks them.
+// checks them, and slow/separate_caller.sh does so again in a program of its own.
 
 import blendshapes { Face, Rig, Slider }
 
 fn main() {
   var rig = Rig([], [])
   blink = rig.add_slider("blink", [])
+  jaw = rig.add_slider("jaw", [])
   var face = Face(Frozen.of(rig))
   shut(edit face, blink)
   ask_to_shut(edit face, blink)
+  play_frame(edit face, blink, 0.5, jaw, 0.25)
 }
 
 fn shut(edit face: Face, blink: Slider) {
@@ -21,4 +23,17 @@ fn ask_to_shut(edit face: Face, blink: Slider) {
   claim if succeeds { face.get_setting(blink) == some(F32(1)) }
 
   face.set(blink, 1.0)
+}
+
+// A slider keeps any value that it's given, whatever else happens in the frame.
+fn play_frame(edit face: Face, blink: Slider, value: F32, other: Slider, other_value: F32) {
+  require blink != other, value >= 1e-9
+
+  claim if succeeds { face.get(blink) == some(value) }
+  claim if succeeds { face.get_setting(blink) == some(value) }
+
+  face.set(blink, value)
+  face.blend()
+  face.set(other, other_value)
+  face.blend_in_parallel()
 }
