@@ -17,7 +17,7 @@ These cover rigs with given normals or groups too. README.md says what those do.
 7. A call that's refused changes nothing.
 8. The number of cores never changes the result.
 9. No mesh, sculpt or pose makes a call panic, or makes a position NaN or infinite.
-10. `set`, `get`, `get_setting` and `blend` never touch the heap.
+10. `set`, `get`, `get_setting`, `is_grouped` and `blend` never touch the heap.
 11. A blend only writes near the shapes that it or the blend before it added.
 12. A Slider only ever reads, sets, groups or adds to a slider with its own name.
 13. Joined vertices always have equal normals, in every pose and at any allowance.

@@ -48,6 +48,7 @@ fn main() {
 | `rig.add_group(sliders)` | Puts sliders in a group, whose values never come to more than 1. |
 | `face.set(slider, value)` | Moves a slider, from 0 to 1. `face.get(slider)` reads it. |
 | `face.get_setting(slider)` | Gives what the slider was last set to, before any scaling by its group. |
+| `face.is_grouped(slider)` | Says whether the slider is in a group. One that the rig doesn't know is in none. |
 | `face.blend(allowance)` | Updates `face.positions` and `face.normals`, and counts the shapes added and skipped. |
 | `face.blend_in_parallel(allowance)` | Gives the same result, with the help of idle cores. |
 
@@ -55,10 +56,10 @@ The allowance is a distance in the mesh's units, and is 0 unless you give one. H
 covers at the face's distance is a good choice. Bad input fails with a `RigError`, a `NormalError`,
 a `GroupError` or a `PoseError`.
 
-`set`, `get`, `get_setting` and `blend` start no threads and never touch the heap, so your function
-for a frame can claim `never allocates`. Choose `blend_in_parallel` if you don't need that claim,
-your meshes have thousands of vertices, and there are cores to spare. With four, it plays the scene
-below over twice as fast.
+`set`, `get`, `get_setting`, `is_grouped` and `blend` start no threads and never touch the heap, so
+your function for a frame can claim `never allocates`. Choose `blend_in_parallel` if you don't need
+that claim, your meshes have thousands of vertices, and there are cores to spare. With four, it
+plays the scene below over twice as fast.
 
 `set` takes a value above 0 and below 1e-9 as 0, so a slider that you ease toward 0 comes to rest.
 It then reads 0, its setting is 0, and its shapes count as neither added nor skipped. A value from
@@ -82,6 +83,18 @@ scaled value at once, and in-betweens and correctives go by it too.
 A face remembers what you set. With `ah` and `oo` at 1 both read 0.5, and once `oo` is set to 0,
 `ah` reads 1 again. `get_setting` gives 1 for `ah` throughout. Use that in a control panel or to fade
 a slider, since setting one to what `get` reads can lower it.
+
+If a claim of yours says that a slider reads what you set, make it a condition that the slider is in
+no group. A claim about its setting needs no condition.
+
+```stet
+fn shut(edit face: Face, blink: Slider) {
+  claim if succeeds and not face.is_grouped(blink) { face.get(blink) == some(F32(1)) }
+  claim if succeeds { face.get_setting(blink) == some(F32(1)) }
+
+  face.set(blink, 1.0)
+}
+```
 
 A group has at least two sliders, and a slider is in at most one group, once. After
 `:unknown_slider`, any other list fails with a `GroupError`: `:too_few_sliders(count)`,
@@ -266,6 +279,7 @@ under "The artist's normals".
 - A group's sliders read what they were last set to. If those settings come to more than 1, once
   their total is rounded to F32, each is divided by that total. Anything below 1e-9 reads 0. Nothing
   else that the face did before makes a difference.
+- `is_grouped` is true of just the sliders in the face's groups. Any other reads its setting.
 - No slider ever reads more than it was set to.
 - A group's readings never come to more than 1.000001, as added up in F64. If they were scaled, they
   come to at least 0.999999, less 1.1e-9 for each slider. Both hold for up to 100 million sliders.
@@ -281,16 +295,17 @@ under "The artist's normals".
   bad one.
 - No call panics, apart from the check below, and building a rig and blending always end. Running
   out of memory isn't covered.
-- In a native build, `set`, `get`, `get_setting` and `blend` never allocate or free, and nor does
-  their caller in tests/frame.stet. The steps that `blend_in_parallel` runs don't allocate either,
-  but it can't claim that itself, because Stet counts any parallel loop as allocating.
+- In a native build, `set`, `get`, `get_setting`, `is_grouped` and `blend` never allocate or free,
+  and nor does the caller in tests/frame.stet. The steps that `blend_in_parallel` runs don't allocate
+  either, but it can't claim that itself, because Stet counts any parallel loop as allocating.
 
 In these rules -0 counts as equal to 0, except where one says "bit for bit". The proofs take the
 passes of a parallel loop in order, and the compiler checks that each only writes to its own tile.
 The lemmas are in engine/proofs/, engine/allowance.stet and engine/rounding.stet.
 
 The first `stet add` of this package takes a minute or more, and a program's first `stet prove`
-takes some 20 seconds longer, as they go over part of these proofs.
+takes some 20 seconds longer, as they go over part of these proofs. tests/caller.stet has claims of
+a caller's own, and slow/separate_caller.sh proves them in a separate program.
 
 ## What's checked at run time
 As a shape is added, each packed row is read back and compared with its offsets, since the prover

@@ -122,6 +122,18 @@ pub fn Face.get_setting(self, slider: Slider) -> F32? {
   if @rig.groups.has(slider.index) { @settings[slider.index] } else { @values[slider.index] }
 }
 
+// Whether a slider is in a group. One that isn't always reads its setting, and one that the rig
+// doesn't have is in none.
+pub fn Face.is_grouped(self, slider: Slider) -> Bool {
+  claim never panics
+  claim never allocates
+  claim never frees
+  claim result == (@rig.has(slider) and @rig.groups.members.any(group => group.has(slider.index)))
+  claim result or identical(@get(slider), @get_setting(slider))
+
+  @rig.has(slider) and @rig.groups.has(slider.index)
+}
+
 // Sets a slider to a value from 0 to 1, taking one above 0 and below 1e-9 as 0. If it's in a group,
 // that's scaled again at once, from what its sliders were set to. The mesh follows at the next
 // `blend`.
@@ -143,7 +155,7 @@ pub fn Face.set(edit self, slider: Slider, value: F32) fails PoseError {
     other == slider or identical(@get_setting(other), (old self).get_setting(other))
   }
 
-  claim if succeeds and not @rig.groups.has(slider.index) { identical(@get(slider), some(kept)) }
+  claim if succeeds and not @is_grouped(slider) { identical(@get(slider), some(kept)) }
   claim every other: Slider {
     other == slider
       or @rig.groups.group_with(slider.index).has(other.index)

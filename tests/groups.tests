@@ -202,8 +202,18 @@ test "a setting is 0 until it's set, and is then what `set` kept" {
   expect face.get_setting(slider) == F32(1.2e-9)
 }
 
-test "a slider that the rig doesn't know has no setting" {
+test "a slider that the rig doesn't know has no setting, and is in no group" {
   var other = Rig([], [])
-  wink = other.add_slider("wink", [])
-  expect Talker().face([]).get_setting(wink) is none
+  wink = other.add_slider("wink", [])  // It has the same place as ah.
+  face = Talker().face([])
+  expect face.get_setting(wink) is none and not face.is_grouped(wink)
+}
+
+test "a face says which sliders were in a group when its rig was frozen" {
+  var t = Talker.ungrouped()
+  early = t.face([])
+  t.rig.add_group([t.ah, t.ee])
+  sliders = [t.ah, t.oo, t.ee, t.brow]
+  expect sliders.filter(slider => t.face([]).is_grouped(slider)) == [t.ah, t.ee]
+  expect not sliders.any(slider => early.is_grouped(slider))
 }
