@@ -52,6 +52,8 @@ fn main() {
 | `face.blend(allowance)` | Updates `face.positions` and `face.normals`, and counts the shapes added and skipped. |
 | `face.blend_in_parallel(allowance)` | Gives the same result, with the help of idle cores. |
 
+A corrective takes no account of in-betweens, so together they can carry a vertex past every sculpt.
+
 The allowance is a distance in the mesh's units, and is 0 unless you give one. Half of what a pixel
 covers at the face's distance is a good choice. Bad input fails with a `RigError`, a `NormalError`,
 a `GroupError` or a `PoseError`.
@@ -78,7 +80,8 @@ normal with no true direction.
 Mouth shapes that were each sculpted as a whole mouth stretch the lips if they overlap, so group
 them with `rig.add_group([ah, oo, ee])`. When a group's values come to more than 1, they're all
 scaled down by one factor to come to 1, and any that falls below 1e-9 is taken as 0. `get` reads the
-scaled value at once, and in-betweens and correctives go by it too.
+scaled value at once, and in-betweens and correctives go by it too. So grouping two sliders weakens
+their corrective, which only gets a quarter of its weight when both are set to 1.
 
 A face remembers what you set. With `ah` and `oo` at 1 both read 0.5, and once `oo` is set to 0,
 `ah` reads 1 again. `get_setting` gives 1 for `ah` throughout. Use that in a control panel or to fade

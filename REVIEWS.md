@@ -1,4 +1,6 @@
 # Reviews
+Four of the gaps below have since been mended: 1 and 2 of the first review, and 3 and 5 of the
+second.
 
 ## 2027-01-08, at bb999c0
 **No bug was found.**
