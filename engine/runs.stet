@@ -141,7 +141,6 @@ inline fn Runs.measure(
     spec earlier = moved
     edit marks = moved.chunk_up_to(tile, 64)
     mark_moved(edit marks, offsets)
-    proof marks_all(marks, offsets, whole, tile)
     squared_reach = farthest(squared_reach, offsets, marks)
     proof reaches_from_tile(squared_reach, offsets, whole, tile)
     proof covers_tile(moved, earlier, offsets, whole, tile, squared_reach)
@@ -251,9 +250,6 @@ inline fn trim(edit offsets: Coordinates, edit moved: [Vertices], reach: F64) {
         identical(offsets[c], (old offsets)[c])
       }
     }
-
-    invariant marks(moved, offsets, block)
-      and every b in block..moved.size { moved[b] == (old moved)[b] }
 
     if vertices == 0 { continue }
     edit own = offsets.chunk(block, 3 * block_size)

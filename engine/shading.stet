@@ -43,8 +43,6 @@ pub fn Shading.new(
   seams = Seams(neutral, triangles, given)
   var rest = copy directions
   for tile, joins in seams.tiles {
-    invariant are_settled(rest, directions, seams, tile, 0)
-
     for i, join in joins {
       invariant are_settled(rest, directions, seams, tile, i)
 

@@ -194,7 +194,6 @@ proof fn covers_tile(
     is_zero(mesh[v]) or is_marked(moved, v) and mesh[v].to_f64().length_squared() <= squared
   } by {
     i = v - tile * tile_size
-    prove is_marked(moved, v) == is_marked(own, i)
     equal_lengths(vertex_in(offsets, i), mesh[v])
   }
 }
@@ -226,14 +225,6 @@ proof fn reaches_from_tile(squared: F64, offsets: Coordinates, mesh: [Vec3<F32>]
   require tile >= 0, is_tile_of(offsets, mesh, tile), is_within(mesh, 1e10)
 
   claim if is_reached_in(squared, offsets) { squared == 0.0 or is_reached(squared, mesh) }
-
-  prove every i in 0..tile_size {
-    if identical(vertex_in(offsets, i).to_f64().length_squared(), squared) {
-      squared == 0.0 or is_reached(squared, mesh)
-    }
-  } by {
-    equal_lengths(vertex_in(offsets, i), plain.at(mesh, tile * tile_size + i))
-  }
 }
 
 spec fn are_marked(offsets: Coordinates, moved: [Vertices]) -> Bool {
@@ -297,7 +288,6 @@ proof fn remarks_tile(
     if v / tile_size == tile {
       i = v - tile * tile_size
       prove is_marked(moved, v) == is_marked(own, i)
-      prove are_alike(vertex_in(offsets, i), mesh[v])
     }
   }
 }
