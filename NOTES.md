@@ -27,8 +27,8 @@ These cover rigs with given normals or groups too. README.md says what those do.
 16. Time and memory stay in proportion to the mesh, however many vertices are joined at one place.
 17. The values that I read from a group never come to more than 1, apart from rounding.
 18. No slider ever reads more than I set it to, and a group never affects a slider outside it.
-19. A vertex whose triangles cancel or have no real area at rest keeps its given normal, bit for bit,
-    in every pose.
+19. A vertex whose triangles cancel or have no real area at rest keeps its given normal, bit for
+    bit, in every pose.
 20. A slider's setting is what I last set it to, whatever I do to the others, and setting it to that
     changes nothing.
 

@@ -84,8 +84,8 @@ scaled value at once, and in-betweens and correctives go by it too. So grouping 
 their corrective, which only gets a quarter of its weight when both are set to 1.
 
 A face remembers what you set. With `ah` and `oo` at 1 both read 0.5, and once `oo` is set to 0,
-`ah` reads 1 again. `get_setting` gives 1 for `ah` throughout. Use that in a control panel or to fade
-a slider, since setting one to what `get` reads can lower it.
+`ah` reads 1 again. `get_setting` gives 1 for `ah` throughout. Use that in a control panel or to
+fade a slider, since setting one to what `get` reads can lower it.
 
 If a claim of yours says that a slider reads what you set, make it a condition that the slider is in
 no group. A claim about its setting needs no condition.
@@ -144,9 +144,9 @@ vertices joined to it. It has one at rest, and one on the positions that the ble
 shows the given normals, and after a blend each is the first of these that applies:
 
 1. If the vertex's triangles cancel out or have no real area at rest, it's the given normal, bit for
-   bit, in every pose. Add up the areas of the triangles that make its direction, as vectors, so that
-   opposite faces cancel. This applies if what's left is no more than 1e-5 times the square of the
-   longest side among them. Rounding may decide right at that limit.
+   bit, in every pose. Add up the areas of the triangles that make its direction, as vectors, so
+   that opposite faces cancel. This applies if what's left is no more than 1e-5 times the square of
+   the longest side among them. Rounding may decide right at that limit.
 2. If the two directions are equal, or either is zero, it's the given normal, bit for bit.
 3. If they're more than 179 degrees apart, it's the present direction.
 4. Otherwise it's the given normal, turned by the smallest rotation from the rest direction to the
@@ -299,8 +299,9 @@ under "The artist's normals".
 - No call panics, apart from the check below, and building a rig and blending always end. Running
   out of memory isn't covered.
 - In a native build, `set`, `get`, `get_setting`, `is_grouped` and `blend` never allocate or free,
-  and nor does the caller in tests/frame.stet. The steps that `blend_in_parallel` runs don't allocate
-  either, but it can't claim that itself, because Stet counts any parallel loop as allocating.
+  and nor does the caller in tests/frame.stet. The steps that `blend_in_parallel` runs don't
+  allocate either, but it can't claim that itself, because Stet counts any parallel loop as
+  allocating.
 
 In these rules -0 counts as equal to 0, except where one says "bit for bit". The proofs take the
 passes of a parallel loop in order, and the compiler checks that each only writes to its own tile.
@@ -329,8 +330,11 @@ On those rigs with seams and given normals added:
 - Normals match a turn by axis and angle in F64 (tests/shaded.stet). That's to 1e-6 for a small
   turn, growing to about 1e-4 at 179 degrees.
 
-On random thin and two-sided fans of triangles near the origin, a slide turns no given normal by more
-than 10 degrees.
+On random thin and two-sided fans of triangles near the origin, a slide turns no given normal by
+more than 10 degrees.
+
+On sculpts that fade by up to 60 powers of ten, positions and normals equal those of
+tests/exact.stet.
 
 With sliders and an in-between at random magnitudes, no shape gets a weight between 0 and 1e-19.
 That keeps weights well above 1e-38, near which many processors are slow.
