@@ -4,32 +4,28 @@
 None.
 
 ## Rules that must always hold
-These cover rigs with given normals or groups too. README.md says what those do.
-
-1. What `get` reads is what a blend uses. So when every slider reads 0, I get my neutral mesh back
-   exactly, whatever the face did before.
+1. What's at rest comes back bit for bit. When every slider reads 0, I get my neutral mesh and its
+   normals, whatever the face did before. A vertex keeps its given normal while none of the
+   triangles that make its direction has moved, and in every pose if those cancel out or have no
+   real area at rest.
 2. Skipping shapes never moves any vertex by more than my allowance, all of them taken together.
-3. The order in which I set the sliders never changes the result.
-4. The result matches plain blending, apart from rounding, and from coordinates of an offset that
-   are under 1e-12 of their shape's longest offset.
+3. Neither the order in which I set the sliders nor the number of cores ever changes the result.
+4. The result matches plain blending of the values that `get` reads, apart from rounding, and from
+   coordinates of an offset that are under 1e-12 of their shape's longest offset.
 5. A corrective does nothing unless both of its sliders are raised.
-6. The normals that I get belong to the positions that I get.
-7. A call that's refused changes nothing.
-8. The number of cores never changes the result.
-9. No mesh, sculpt or pose makes a call panic, or makes a position NaN or infinite.
-10. `set`, `get`, `get_setting`, `is_grouped` and `blend` never touch the heap.
-11. A blend only writes near the shapes that it or the blend before it added.
-12. A Slider only ever reads, sets, groups or adds to a slider with its own name.
-13. Joined vertices always have equal normals, in every pose and at any allowance.
-14. A vertex keeps its given normal exactly while none of the triangles that make its direction has
-    moved. So at rest I get all of my normals back, bit for bit.
-15. Giving normals never changes a position, or which shapes are skipped.
-16. Time and memory stay in proportion to the mesh, however many vertices are joined at one place.
-17. The values that I read from a group never come to more than 1, apart from rounding.
-18. No slider ever reads more than I set it to, and a group never affects a slider outside it.
-19. A vertex whose triangles cancel or have no real area at rest keeps its given normal, bit for
-    bit, in every pose.
-20. A slider's setting is what I last set it to, whatever I do to the others, and setting it to that
+6. The normals that I get belong to the positions that I get, and joined vertices have equal ones,
+   in every pose and at any allowance. Giving normals never changes a position, or which shapes are
+   skipped.
+7. No mesh, sculpt or pose makes a call panic, or makes a position NaN or infinite. A call that's
+   refused changes nothing.
+8. `set`, `get`, `get_setting`, `is_grouped` and `blend` never touch the heap.
+9. A blend only writes near the shapes that it or the blend before it added. A vertex that's joined
+   to one near a shape is near that shape too, whatever its number.
+10. Time and memory stay in proportion to the mesh, however many vertices are joined at one place.
+11. A Slider only ever reads, sets, groups or adds to a slider with its own name.
+12. A group only ever lowers what its own sliders read, and those values never come to more than 1,
+    apart from rounding. No slider reads more than I set it to.
+13. A slider's setting is what I last set it to, whatever I do to the others, and setting it to that
     changes nothing.
 
 ## Other rules
@@ -66,4 +62,3 @@ These cover rigs with given normals or groups too. README.md says what those do.
 - An empty list of normals is a wrong count, unless the mesh is empty too.
 - Rest and present directions are compared as F32 gives them. So skin that has moved without turning
   may get its given normal scaled to unit length and rounded, and not bit for bit.
-- A vertex that's joined to one near a shape is near that shape too, whatever its number.
