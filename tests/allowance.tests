@@ -70,3 +70,29 @@ test "an allowance can't be negative or NaN" {
   expect face.blend(bad) fails :bad_allowance(_)
   expect face.positions == point(1.0, 0.0, 0.0)
 }
+
+test "an in-between and its slider's full sculpt are each skipped by themselves" {
+  var rig = Rig(point(0.0, 0.0, 0.0), [])
+  blink = rig.add_slider("blink", point(8.0, 0.0, 0.0))
+  rig.add_in_between(blink, 0.5, point(0.0, 2.0, 0.0))
+  var face = Face(Frozen.of(rig))
+  face.set(blink, 0.75)
+
+  (allowance, skipped, expected) = each(
+    (0.0, 0, point(4.0, 1.0, 0.0)),
+    (1.5, 1, point(4.0, 0.0, 0.0)),
+    (5.5, 2, point(0.0, 0.0, 0.0)),
+  )
+
+  expect blend_both_ways(edit face, F32(allowance)) == BlendCounts { added: 2 - skipped, skipped }
+  expect face.positions == expected
+}
+
+test "far from the origin, the room that's kept for rounding can use up an allowance" {
+  (x, skipped) = each((F32(0), 261), (F32(1000), 0))
+  var rig = Rig(point(x, 0.0, 0.0), [])
+  sliders = List.filled_by(261, i => rig.add_slider("{i}", point(x, 1e-5, 0.0)))
+  var face = Face(Frozen.of(rig))
+  for slider in sliders { face.set(slider, 1.0) }
+  expect blend_both_ways(edit face, 0.05) == BlendCounts { added: 261 - skipped, skipped }
+}

@@ -1,4 +1,5 @@
-import blendshapes { Face, Rig }
+import blendshapes { Face, Rig, Slider }
+import vectors { Vec3 }
 import ./blending { blended }
 import ./samples { point }
 
@@ -37,4 +38,35 @@ test "a corrective needs two different sliders that don't have one yet" {
   rig.add_corrective(smile, jaw, sculpt)
   expect rig.add_corrective(smile, jaw, sculpt) fails :duplicate_corrective
   expect rig.add_corrective(jaw, smile, sculpt) fails :duplicate_corrective
+}
+
+// Blink, squint and their corrective each put a lid at x = 8.
+data Lid { rig: Rig, blink: Slider, squint: Slider }
+
+fn Lid.new() -> Lid {
+  shut = point(8.0, 0.0, 0.0)
+  var rig = Rig(point(0.0, 0.0, 0.0), [])
+  (blink, squint) = (rig.add_slider("blink", shut), rig.add_slider("squint", shut))
+  rig.add_corrective(blink, squint, shut)
+  Lid { rig, blink, squint }
+}
+
+fn Lid.squinting(self, blink: F32) -> List<Vec3<F32>> {
+  var face = Face(Frozen.of(@rig))
+  face.set(@blink, blink)
+  face.set(@squint, 1.0)
+  blended(edit face)
+}
+
+test "an in-between can carry a vertex past a corrective's sculpt" {
+  var lid = Lid()
+  expect lid.squinting(blink: 0.5) == point(8.0, 0.0, 0.0)
+  lid.rig.add_in_between(lid.blink, 0.5, point(7.0, 0.0, 0.0))
+  expect lid.squinting(blink: 0.5) == point(11.0, 0.0, 0.0)
+}
+
+test "grouping two sliders weakens their corrective" {
+  var lid = Lid()
+  lid.rig.add_group([lid.blink, lid.squint])
+  expect lid.squinting(blink: 1.0) == point(6.0, 0.0, 0.0)
 }

@@ -47,6 +47,13 @@ test "a normal is turned by up to 179 degrees, and is then the skin's direction"
   expect_near(hinged_to(vec3(cos, 0.0, sin).to_f32()), [3, 4, 5], expected.to_f32())
 }
 
+test "a triangle that spins in its own plane keeps its given normals" {
+  (center, x, y) = (Vec3<F32>.zero(), vec3(F32(1), 0.0, 0.0), vec3(F32(0), 1.0, 0.0))
+  given = List.filled(3, vec3(F32(0.6), 0.0, 0.8))
+  rig = Rig.with_normals([center, x, y], [[0, 1, 2]], given)
+  expect bits(posed(rig, [center, y, vec3(-1.0, 0.0, 0.0)]).normals) == bits(given)
+}
+
 test "with no triangles, every vertex keeps its given normal" {
   tip = each(vec3(F32(0), 0.0, 0.0), vec3(F32(-1), 0.0, 0.1), vec3(F32(-1), 0.0, 0.0))
   face = posed(Rig.with_normals(sheet, [], hard), with_vertex(sheet, 4, tip))

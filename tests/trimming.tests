@@ -1,9 +1,9 @@
 // Tries sculpts whose offsets differ in size by many powers of ten.
 
-import blendshapes { BlendCounts, Rig }
+import blendshapes { BlendCounts, Face, Rig }
 import random { Rng }
 import vectors { Vec3, vec3 }
-import ./blending { blend_both_ways }
+import ./blending { blend_both_ways, blended }
 import ./exact
 import ./plain { Corrective, InBetween, Sculpts }
 import ./samples { Sample, bits, point }
@@ -26,6 +26,21 @@ test "a tiny offset is kept unless its own shape has one that's 1e12 times as lo
 test "the limit is 1e-12 of the longest offset's length, for each coordinate" {
   face = posed(Rig(origins, []), point(3.0, -4.0, 4.99e-12) + point(-5.01e-12, -4.99e-12, 1.0))
   expect face.positions == point(3.0, -4.0, 0.0) + point(-5.01e-12, 0.0, 1.0)
+}
+
+test "a corrective brings back a tiny offset that its slider lost" {
+  tail = point(1e-13, 0.0, 0.0)
+  both = point(1.0, 1.0, 0.0) + tail
+  var rig = Rig(origins, [])
+  a = rig.add_slider("a", point(1.0, 0.0, 0.0) + tail)
+  b = rig.add_slider("b", point(0.0, 1.0, 0.0) + point(0.0, 0.0, 0.0))
+  rig.add_corrective(a, b, both)
+
+  var face = Face(Frozen.of(rig))
+  face.set(a, 1.0)
+  expect blended(edit face) == point(1.0, 0.0, 0.0) + point(0.0, 0.0, 0.0)
+  face.set(b, 1.0)
+  expect blended(edit face) == both
 }
 
 test "any kind of shape loses just the coordinates that are under its limit" (seed: u32) {
