@@ -17,7 +17,9 @@ import ./skin {
   a_still_vertex_keeps_its_normal, same_corners_give_same_given_normal,
 }
 import ./skipping { Skipper }
-import ./tiles { Blocks, block_size, has_vertex, tile_count, tile_size, visit_first_block }
+import ./tiles {
+  Blocks, block_size, blocks_per_tile, has_vertex, tile_count, tile_size, visit_first_block,
+}
 
 part proofs/face
 

@@ -7,7 +7,7 @@ import masks
 import vectors { Vec3, vec3 }
 import ./patches { Triangle, are_within }
 import ./plain
-import ./tiles { Blocks, block_size, tile_count, tile_size, visit_first_block }
+import ./tiles { Blocks, block_size, blocks_per_tile, tile_count, tile_size, visit_first_block }
 
 part proofs/batches, proofs/areas
 
@@ -246,9 +246,9 @@ pub fn Surface.normals(self, positions: [Vec3<F32>]) -> List<Vec3<F32>> {
 fn every_block(size: Size) -> Blocks {
   require 0 < size <= tile_size
 
-  claim every k in 0..64 { has_bit(result, k) == (k * block_size < size) }
+  claim every k in 0..blocks_per_tile { has_bit(result, k) == (k * block_size < size) }
 
-  u64.max_value() >> (64 - size.ceil_div(block_size))
+  u64.max_value() >> (blocks_per_tile - size.ceil_div(block_size))
 }
 
 // Works out the normals of some of a tile's blocks, and leaves the others alone. `positions` is the

@@ -9,7 +9,7 @@ import ./packing {
   Format, Packed, Row, Streams, is_packable, nonzero_count, packing_lost_bits, row_size,
 }
 import ./patches { Vertices, is_marked }
-import ./tiles { Blocks, block_size, tile_size }
+import ./tiles { Blocks, block_size, blocks_per_tile, tile_size }
 
 part proofs/parts
 
@@ -71,7 +71,7 @@ pub inline fn Parts.place_of(self, shape: Size, tile: Size) -> Int {
 
 // Stores the next part. `moved` has each vertex with an offset that isn't zero.
 pub inline fn Parts.push(edit self, offsets: Coordinates, moved: [Vertices]) {
-  proved require moved.size <= 64, offsets.all(is_packable)
+  proved require moved.size <= blocks_per_tile, offsets.all(is_packable)
   proved require every c in 0..coordinate_count { offsets[c] == 0.0 or is_marked(moved, c / 3) }
 
   claim never panics except [packing_lost_bits]
@@ -105,7 +105,9 @@ inline fn push_runs(
   offsets: Coordinates,
   moved: [Vertices],
 ) -> ProofOnly<List<Int>> {
-  proved require are_paired(headers, rows.packed), moved.size <= 64, offsets.all(is_packable)
+  proved require are_paired(headers, rows.packed),
+    moved.size <= blocks_per_tile,
+    offsets.all(is_packable)
   proved require every c in 0..coordinate_count { offsets[c] == 0.0 or is_marked(moved, c / 3) }
 
   claim never panics except [packing_lost_bits]

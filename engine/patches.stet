@@ -1,6 +1,6 @@
 // Finds the part of a mesh whose positions or normals a shape can change.
 
-import ./tiles { Blocks, block_size, has_block, has_vertex }
+import ./tiles { Blocks, block_size, blocks_per_tile, has_block, has_vertex }
 
 part proofs/patches
 
@@ -109,7 +109,7 @@ pub fn Neighbors.patch_around(self, moved: [Vertices]) -> List<Blocks> {
     }
   }
 
-  var patch = List.filled(moved.size.ceil_div(64), u64(0))
+  var patch = List.filled(moved.size.ceil_div(blocks_per_tile), u64(0))
   for block, vertices in moved {
     invariant tiles.is_patch(patch, moved.size)
 
@@ -144,14 +144,14 @@ pub fn Neighbors.patch_around(self, moved: [Vertices]) -> List<Blocks> {
 }
 
 pub inline fn add_if(is_wanted: Bool, edit patch: [Blocks], block: Size) {
-  proved require block < 64 * patch.size
+  proved require block < blocks_per_tile * patch.size
 
   claim never panics
-  claim every b in 0..64 * patch.size {
+  claim every b in 0..blocks_per_tile * patch.size {
     has_block(patch, b) == (has_block(old patch, b) or is_wanted and b == block)
   }
 
-  patch[block / 64] |= u64(is_wanted) << (block % 64)
+  patch[block / blocks_per_tile] |= u64(is_wanted) << (block % blocks_per_tile)
 }
 
 pub spec fn is_marked(moved: [Vertices], vertex: Int) -> Bool {

@@ -1,4 +1,4 @@
-import ./tiles { tile_size, visit_first_block }
+import ./tiles { blocks_per_tile, tile_size, visit_first_block }
 
 // The changed stretches of a strip of 2,050 vertices, when some of them move.
 fn around(vertices: [Int], triangle_count: Size = 2048) -> List<(Int, Int)> {
@@ -8,7 +8,7 @@ fn around(vertices: [Int], triangle_count: Size = 2048) -> List<(Int, Int)> {
 
   for tile, blocks in Neighbors(2050, strip).patch_around(moved) {
     first = tile * tile_size
-    for k in 0..64 {
+    for k in 0..blocks_per_tile {
       if (blocks >> k) & 1 == 0 { continue }
       visit_first_block(u64(1) << k, 2050 - first, (start, size) => {
         found.push((first + start, first + start + size))

@@ -11,7 +11,9 @@ import ./plain {
 }
 import ./shading { Shading }
 import ./skin { Skin }
-import ./tiles { Blocks, block_size, has_vertex, tile_count, tile_size, visit_first_block }
+import ./tiles {
+  Blocks, block_size, blocks_per_tile, has_vertex, tile_count, tile_size, visit_first_block,
+}
 
 part proofs/runs
 
@@ -85,7 +87,7 @@ pub simd fn Runs.store(
 
     proof keeps_shapes(@parts, before, @shapes, @vertex_count)
     spec earlier = moved
-    edit marks = moved.chunk_up_to(tile, 64)
+    edit marks = moved.chunk_up_to(tile, blocks_per_tile)
     if marks.all(vertices => vertices == 0) {
       proof has_no_offsets(moved, whole, reach, tile)
       @parts.push(no_offsets, [])
@@ -139,7 +141,7 @@ inline fn Runs.measure(
     offsets_in(tile, edit offsets, @parts, neutral, sculpt, terms, proof_only(@shapes))
 
     spec earlier = moved
-    edit marks = moved.chunk_up_to(tile, 64)
+    edit marks = moved.chunk_up_to(tile, blocks_per_tile)
     mark_moved(edit marks, offsets)
     squared_reach = farthest(squared_reach, offsets, marks)
     proof reaches_from_tile(squared_reach, offsets, whole, tile)
@@ -225,7 +227,7 @@ inline fn subtract(edit offsets: Coordinates, sculpt: [Vec3<F32>], neutral: [Vec
 }
 
 inline fn mark_moved(edit moved: [Vertices], offsets: Coordinates) {
-  proved require moved.size <= 64
+  proved require moved.size <= blocks_per_tile
 
   claim never panics
   claim marks(moved, offsets, moved.size)
@@ -235,7 +237,7 @@ inline fn mark_moved(edit moved: [Vertices], offsets: Coordinates) {
 
 // Drops a tile's negligible coordinates, and unmarks the vertices that no longer move.
 inline fn trim(edit offsets: Coordinates, edit moved: [Vertices], reach: F64) {
-  proved require moved.size <= 64, are_marked(offsets, moved)
+  proved require moved.size <= blocks_per_tile, are_marked(offsets, moved)
 
   claim never panics
   claim every c in 0..coordinate_count { is_alike(offsets[c], kept((old offsets)[c], reach)) }
@@ -271,7 +273,7 @@ inline fn moved_in(block: [F32]) -> Vertices {
 
 // The largest squared length among the moved vertices' offsets, if it's more than `so_far`.
 inline fn farthest(so_far: F64, offsets: Coordinates, moved: [Vertices]) -> F64 {
-  proved require moved.size <= 64, is_distance(so_far), offsets.all(is_packable)
+  proved require moved.size <= blocks_per_tile, is_distance(so_far), offsets.all(is_packable)
 
   claim never panics
   claim so_far > 3.1e20 or result <= 3.1e20
@@ -327,8 +329,8 @@ pub simd fn Runs.blend(
   claim never panics
   claim never allocates
   claim tiles.are_blocks_of(result, positions.size)
-  claim every k in 0..64 {
-    has_bit(result, k) == is_touched(@shapes, terms, 64 * tile + k)
+  claim every k in 0..blocks_per_tile {
+    has_bit(result, k) == is_touched(@shapes, terms, blocks_per_tile * tile + k)
   }
 
   claim every i, position in positions {
@@ -342,8 +344,8 @@ pub simd fn Runs.blend(
   proof has_places(@parts, @shapes, neutral.size, tile, terms)
   var changed: Blocks = 0
   for i, term in terms {
-    invariant every k in 0..64 {
-      has_bit(changed, k) == is_touched(@shapes, terms[..i], 64 * tile + k)
+    invariant every k in 0..blocks_per_tile {
+      has_bit(changed, k) == is_touched(@shapes, terms[..i], blocks_per_tile * tile + k)
     }
 
     blocks = @parts.list[@parts.place_of(term.shape, tile)].changed

@@ -1,11 +1,12 @@
 // Cuts a mesh into tiles, which are blended one at a time so that the work stays in the nearest
-// cache. A tile is a range of vertex numbers, and is cut in turn into 64 blocks.
+// cache. A tile is a range of vertex numbers, and is cut in turn into blocks.
 
 import masks
 import vectors { Vec3 }
 
 pub const block_size = 16
-pub const tile_size = 64 * block_size
+pub const blocks_per_tile = 64
+pub const tile_size = blocks_per_tile * block_size
 
 // A bit for each of a tile's blocks.
 pub type Blocks = u64
@@ -32,7 +33,8 @@ pub inline fn prefetch_first(blocks: Blocks, vertices: [Vec3<F32>]) -> Blocks {
 
 // A patch is some of a mesh's blocks, as a bit for each in each tile.
 pub spec fn has_block(patch: [Blocks], block: Int) -> Bool {
-  0 <= block < 64 * patch.size and has_bit(patch[block / 64], block % 64)
+  0 <= block < blocks_per_tile * patch.size
+    and has_bit(patch[block / blocks_per_tile], block % blocks_per_tile)
 }
 
 pub spec fn has_vertex(patch: [Blocks], vertex: Int) -> Bool {
@@ -40,8 +42,8 @@ pub spec fn has_vertex(patch: [Blocks], vertex: Int) -> Bool {
 }
 
 pub spec fn is_patch(patch: [Blocks], block_count: Int) -> Bool {
-  patch.size == block_count.ceil_div(64)
-    and every block in block_count..64 * patch.size { not has_block(patch, block) }
+  patch.size == block_count.ceil_div(blocks_per_tile)
+    and every block in block_count..blocks_per_tile * patch.size { not has_block(patch, block) }
 }
 
 // Whether a mesh has this tile, and `size` is how many vertices are in it.
@@ -51,13 +53,13 @@ pub spec fn is_tile(tile: Int, size: Int, vertex_count: Int) -> Bool {
 
 // Whether a tile of `size` vertices has all of these blocks.
 pub spec fn are_blocks_of(blocks: Blocks, size: Int) -> Bool {
-  every k in 0..64 {
+  every k in 0..blocks_per_tile {
     if has_bit(blocks, k) { k * block_size < size }
   }
 }
 
 pub spec fn is_rest_of(left: Blocks, blocks: Blocks) -> Bool {
-  every k in 0..64 {
+  every k in 0..blocks_per_tile {
     if has_bit(left, k) { has_bit(blocks, k) }
   }
 }

@@ -16,7 +16,7 @@ spec fn is_blend_of(
   wanted = blended(rig.neutral, rig.runs.shapes, terms)
   is_at_rest_outside(changed, positions, rig.neutral)
     and tiles.is_patch(changed, positions.size.ceil_div(block_size))
-    and (every block in 0..64 * count {
+    and (every block in 0..blocks_per_tile * count {
       tiles.has_block(changed, block) == runs.is_touched(rig.runs.shapes, terms, block)
     })
     and every i in 0..min(count * tile_size, positions.size) { are_alike(positions[i], wanted[i]) }
@@ -35,8 +35,8 @@ spec fn is_moved(
   wanted = blended(rig.neutral, rig.runs.shapes, terms)
   positions.size == old_positions.size
     and tiles.are_blocks_of(changed, positions.size)
-    and (every k in 0..64 {
-      has_bit(changed, k) == runs.is_touched(rig.runs.shapes, terms, 64 * tile + k)
+    and (every k in 0..blocks_per_tile {
+      has_bit(changed, k) == runs.is_touched(rig.runs.shapes, terms, blocks_per_tile * tile + k)
     })
     and every i, position in positions {
       if has_bit(changed, i / block_size) {
@@ -80,7 +80,7 @@ proof fn moves_next_tile(
   claim is_blend_of(terms, rig, positions, changed, tile + 1)
 
   wanted = blended(rig.neutral, rig.runs.shapes, terms)
-  prove every block in 64 * tile..64 * tile + 64 {
+  prove every block in blocks_per_tile * tile..blocks_per_tile * tile + blocks_per_tile {
     tiles.has_block(changed, block) == runs.is_touched(rig.runs.shapes, terms, block)
   }
 

@@ -164,7 +164,8 @@ spec fn reaches_up_to(squared: F64, offsets: Coordinates, moved: [Vertices], end
 }
 
 proof fn marks_all(moved: [Vertices], offsets: Coordinates, mesh: [Vec3<F32>], tile: Int) {
-  require tile >= 0, moved.size == min(64, mesh.size.ceil_div(block_size) - 64 * tile)
+  require tile >= 0,
+    moved.size == min(blocks_per_tile, mesh.size.ceil_div(block_size) - blocks_per_tile * tile)
   require marks(moved, offsets, moved.size), is_tile_of(offsets, mesh, tile), is_within(mesh, 1e10)
 
   claim offsets.all(is_packable)
@@ -182,9 +183,10 @@ proof fn covers_tile(
   require moved.size == earlier.size == mesh.size.ceil_div(block_size),
     0 <= tile < mesh.size.ceil_div(tile_size)
 
-  spec own = moved[64 * tile..min(64 * tile + 64, moved.size)]
+  spec own =
+    moved[blocks_per_tile * tile..min(blocks_per_tile * tile + blocks_per_tile, moved.size)]
 
-  require moved[..64 * tile] == earlier[..64 * tile],
+  require moved[..blocks_per_tile * tile] == earlier[..blocks_per_tile * tile],
     is_tile_of(offsets, mesh, tile),
     is_within(mesh, 1e10)
   require marks(own, offsets, own.size), reaches_up_to(squared, offsets, own, block_size * own.size)
@@ -232,7 +234,11 @@ spec fn are_marked(offsets: Coordinates, moved: [Vertices]) -> Bool {
 }
 
 spec fn marks_of(moved: [Vertices], tile: Int) -> [Vertices] {
-  if 0 <= 64 * tile <= moved.size { moved[64 * tile..min(64 * tile + 64, moved.size)] } else { [] }
+  if 0 <= blocks_per_tile * tile <= moved.size {
+    moved[blocks_per_tile * tile..min(blocks_per_tile * tile + blocks_per_tile, moved.size)]
+  } else {
+    []
+  }
 }
 
 proof fn marks_tile(moved: [Vertices], offsets: Coordinates, mesh: [Vec3<F32>], tile: Int) {
@@ -275,7 +281,10 @@ proof fn remarks_tile(
 
   require moved.size == earlier.size == mesh.size.ceil_div(block_size)
   require 0 <= tile < mesh.size.ceil_div(tile_size), is_tile_of(offsets, mesh, tile)
-  require every block in 0..moved.size { block / 64 == tile or moved[block] == earlier[block] }
+  require every block in 0..moved.size {
+    block / blocks_per_tile == tile or moved[block] == earlier[block]
+  }
+
   require marks(own, offsets, own.size)
 
   claim every v in 0..mesh.size {
