@@ -5,7 +5,7 @@
 // them grows by two roundings for each shape in use, and by the distance of each that's skipped.
 
 import vectors { Vec3 }
-import ./rounding { along, fits, is_direction, is_modest, is_scale }
+import ./rounding { along, fits, is_at_most_unit, is_modest, is_scale }
 import ./skipping { budget_for, farthest_reach, in_use, left_out, total_distance }
 
 // With more shapes, rounding could carry a vertex well past the scale that its errors are bounded
@@ -120,7 +120,7 @@ proof fn limit_is_near_scale(farthest: F64, n: Int, scale: F64) {
 proof fn term_is_close(d: Vec3<F64>, offset: Vec3<F32>, weight: F32, reach: F64, scale: F64) {
   spec (term, distance) = (offset.scale(weight).to_f64(), F64(weight) * reach)
 
-  require is_scale(scale), is_direction(d), is_term(offset, weight, reach), distance <= scale
+  require is_scale(scale), is_at_most_unit(d), is_term(offset, weight, reach), distance <= scale
 
   claim fits(term, distance + 6.8e-8 * scale)
   claim along(d, term) <= distance + 1.17e-7 * scale and is_modest(along(d, term), scale)
@@ -144,7 +144,7 @@ proof fn floor_adds_little(weight: F32, reach: F64, scale: F64) {
 proof fn follows_its_terms(path: Path, weights: [F32], d: Vec3<F64>, n: Int, scale: F64) {
   spec vertex = path.after(weights, n).to_f64()
 
-  require path.has_scale(scale), is_direction(d), 0 <= n <= path.full.size
+  require path.has_scale(scale), is_at_most_unit(d), 0 <= n <= path.full.size
   require identical(weights, path.full) or identical(weights, path.kept)
   decreases n
 
@@ -213,7 +213,7 @@ proof fn gap_is_bounded(path: Path, d: Vec3<F64>, n: Int, scale: F64) {
   spec skipped = left_out(path.full, path.kept, path.reaches, n)
   spec used = in_use(path.full, path.reaches, n)
 
-  require path.has_scale(scale), is_direction(d), 0 <= n <= path.full.size
+  require path.has_scale(scale), is_at_most_unit(d), 0 <= n <= path.full.size
   decreases n
 
   claim skipped.size <= used.size and skipped.all(distance => 0.0 <= distance <= scale)

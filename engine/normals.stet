@@ -26,38 +26,38 @@ type Table = [F32; table_size]
 // Where a vertex's lanes begin in a Table.
 type Slot = u16 where it <= table_size - 4
 
-// Triangles are skipped or added in groups of this many.
-const group_size = 16
-type Group = [[Slot; 3]; group_size]
+// Triangles are skipped or added in bundles of this many.
+const bundle_size = 16
+type Bundle = [[Slot; 3]; bundle_size]
 
 // The blocks and the loans that some triangles have corners in.
 data Corners { blocks: Blocks = 0, loans: u64 = 0 }
 
 // As many of a tile's triangles as can borrow their corners at once, which is usually all of them.
 data Batch {
-  groups: List<Group> = [],
+  bundles: List<Bundle> = [],
   corners: List<Corners> = [],
   loans: List<[u32; loan_size]> = [],
-  // How many of the tile's groups come before these, and the vertex at each place in the loans.
+  // How many of the tile's bundles come before these, and the vertex at each place in the loans.
   first: ProofOnly<Size>,
   lent: ProofOnly<List<u32>> = proof_only([]),
 }
 
 // A mesh's triangles, as the batches of each tile.
 pub type Surface {
-  tiles: List<List<Batch>>,
+  batches_by_tile: List<List<Batch>>,
   pub readonly vertex_count: ProofOnly<Size>,
   pub readonly triangles: ProofOnly<List<Triangle>>,
 }
-  claim @tiles.size == @vertex_count.ceil_div(tile_size)
-  claim every tile, batches in @tiles {
+  claim @batches_by_tile.size == @vertex_count.ceil_div(tile_size)
+  claim every tile, batches in @batches_by_tile {
     own = Tile {
       number: tile,
       vertex_count: @vertex_count,
       triangles: touching(@triangles, @triangles.size, tile),
     }
 
-    own.is_valid() and are_batches(batches, own, own.triangles.size.ceil_div(group_size))
+    own.is_valid() and are_batches(batches, own, own.triangles.size.ceil_div(bundle_size))
   }
 
 pub fn Surface.new(vertex_count: Size, triangles: [Triangle]) -> Surface {
@@ -66,31 +66,35 @@ pub fn Surface.new(vertex_count: Size, triangles: [Triangle]) -> Surface {
   claim never panics
   claim result.vertex_count == vertex_count and result.triangles == triangles
 
-  var by_tile = List.filled(tile_count(vertex_count), List<Triangle>())
+  var triangles_by_tile = List.filled(tile_count(vertex_count), List<Triangle>())
   for i, corners in triangles {
-    invariant every tile, own in by_tile { own == touching(triangles, i, tile) }
+    invariant every tile, own in triangles_by_tile { own == touching(triangles, i, tile) }
 
     (a, b, c) = (corners[0] / tile_size, corners[1] / tile_size, corners[2] / tile_size)
-    by_tile[a].push(corners)
-    if b != a { by_tile[b].push(corners) }
-    if c != a and c != b { by_tile[c].push(corners) }
+    triangles_by_tile[a].push(corners)
+    if b != a { triangles_by_tile[b].push(corners) }
+    if c != a and c != b { triangles_by_tile[c].push(corners) }
   }
 
-  var tiles = List<List<Batch>>()
-  for tile, own in by_tile {
-    invariant tiles.size == tile and every number, batches in tiles {
+  var batches_by_tile = List<List<Batch>>()
+  for tile, own in triangles_by_tile {
+    invariant batches_by_tile.size == tile and every number, batches in batches_by_tile {
       are_batches(
         batches,
-        Tile { number, vertex_count, triangles: by_tile[number] },
-        by_tile[number].size.ceil_div(group_size),
+        Tile { number, vertex_count, triangles: triangles_by_tile[number] },
+        triangles_by_tile[number].size.ceil_div(bundle_size),
       )
     }
 
     proof touching_is_valid(triangles, triangles.size, vertex_count, tile)
-    tiles.push(in_batches(tile, own, proof_only(vertex_count)))
+    batches_by_tile.push(in_batches(tile, own, proof_only(vertex_count)))
   }
 
-  Surface { tiles, vertex_count: proof_only(vertex_count), triangles: proof_only(triangles) }
+  Surface {
+    batches_by_tile,
+    vertex_count: proof_only(vertex_count),
+    triangles: proof_only(triangles),
+  }
 }
 
 fn in_batches(tile: Size, triangles: [Triangle], vertex_count: ProofOnly<Size>) -> List<Batch> {
@@ -98,20 +102,20 @@ fn in_batches(tile: Size, triangles: [Triangle], vertex_count: ProofOnly<Size>) 
   proved require own.is_valid()
 
   claim never panics
-  claim are_batches(result, own, triangles.size.ceil_div(group_size))
+  claim are_batches(result, own, triangles.size.ceil_div(bundle_size))
 
   var batches = List<Batch>(), borrowed = Map<u32, Size>()
-  for number in 0..triangles.size.ceil_div(group_size) {
+  for number in 0..triangles.size.ceil_div(bundle_size) {
     invariant are_batches(batches, own, number)
 
     // A triangle borrows two corners at most.
-    if batches.is_empty() or borrowed.size + 2 * group_size > max_borrowed {
+    if batches.is_empty() or borrowed.size + 2 * bundle_size > max_borrowed {
       batches.push(Batch { first: proof_only(number) })
       borrowed.clear()
     }
 
-    members = triangles.chunk_up_to(number, group_size)
-    batches[batches.size - 1].add_group(tile, members, edit borrowed, proof_only(own))
+    members = triangles.chunk_up_to(number, bundle_size)
+    batches[batches.size - 1].add_bundle(tile, members, edit borrowed, proof_only(own))
   }
 
   // A copy has no spare capacity.
@@ -119,43 +123,43 @@ fn in_batches(tile: Size, triangles: [Triangle], vertex_count: ProofOnly<Size>) 
 }
 
 // `borrowed` has the place of each vertex in the batch's loans.
-fn Batch.add_group(
+fn Batch.add_bundle(
   edit self,
   tile: Size,
   members: [Triangle],
   edit borrowed: Map<u32, Size>,
   own: ProofOnly<Tile>,
 ) {
-  spec start = group_size * (old self).end()
+  spec start = bundle_size * (old self).end()
   proved require own.is_valid(), own.number == tile, @is_of(own), are_places(borrowed, @lent)
-  proved require start < own.triangles.size, borrowed.size + 2 * group_size <= max_borrowed
-  proved require members == own.triangles[start..min(start + group_size, own.triangles.size)]
+  proved require start < own.triangles.size, borrowed.size + 2 * bundle_size <= max_borrowed
+  proved require members == own.triangles[start..min(start + bundle_size, own.triangles.size)]
 
   claim never panics
   claim @is_of(own) and are_places(borrowed, @lent)
-  claim @first == old @first and @groups.size == old @groups.size + 1
+  claim @first == old @first and @bundles.size == old @bundles.size + 1
 
-  // A short group is filled out with triangles whose areas go to sums that are never read.
-  var group: Group = [[0; 3]; group_size], corners = Corners {}
-  for i in members.size..group_size { group[i] = [u16(4 * (tile_size + i)); 3] }
+  // A short bundle is filled out with triangles whose areas go to sums that are never read.
+  var bundle: Bundle = [[0; 3]; bundle_size], corners = Corners {}
+  for i in members.size..bundle_size { bundle[i] = [u16(4 * (tile_size + i)); 3] }
 
   for i, triangle in members {
-    invariant every j in 0..i { are_slots(group[j], members[j], tile, @lent, corners) }
+    invariant every j in 0..i { are_slots(bundle[j], members[j], tile, @lent, corners) }
 
     spec (lent_before, corners_before) = (@lent, corners)
-    group[i] = slots_for(triangle, tile, edit corners, edit @loans, edit borrowed, edit @lent, own)
-    prove every j in 0..i { are_slots(group[j], members[j], tile, @lent, corners) } by {
-      slots_stay(group[j], members[j], tile, lent_before, corners_before, @lent, corners)
+    bundle[i] = slots_for(triangle, tile, edit corners, edit @loans, edit borrowed, edit @lent, own)
+    prove every j in 0..i { are_slots(bundle[j], members[j], tile, @lent, corners) } by {
+      slots_stay(bundle[j], members[j], tile, lent_before, corners_before, @lent, corners)
     }
   }
 
-  prove every g in 0..@groups.size {
-    is_group(@groups[g], @corners[g], @first + g, own, @lent)
+  prove every b in 0..@bundles.size {
+    is_bundle(@bundles[b], @corners[b], @first + b, own, @lent)
   } by {
-    group_stays(@groups[g], @corners[g], @first + g, own, old @lent, @lent)
+    bundle_stays(@bundles[b], @corners[b], @first + b, own, old @lent, @lent)
   }
 
-  @groups.push(group)
+  @bundles.push(bundle)
   @corners.push(corners)
 }
 
@@ -235,7 +239,7 @@ pub fn Surface.normals(self, positions: [Vec3<F32>]) -> List<Vec3<F32>> {
   claim every i, normal in result { identical(normal, plain.normal(positions, @triangles, i)) }
 
   var normals = List.filled(positions.size, Vec3<F32>.zero())
-  for tile in 0..@tiles.size {
+  for tile in 0..@batches_by_tile.size {
     edit part = normals.chunk_up_to(tile, tile_size)
     @refresh(tile, every_block(part.size), positions, edit part)
   }
@@ -285,11 +289,11 @@ pub simd fn Surface.refresh(
     blocks,
   }
 
-  prove are_batches(@tiles[tile], job.tile, triangles.size.ceil_div(group_size))
+  prove are_batches(@batches_by_tile[tile], job.tile, triangles.size.ceil_div(bundle_size))
 
   var points = [F32(0); table_size], sums = [F32(0); table_size], loaded: Blocks = 0
-  for i, batch in @tiles[tile] {
-    invariant job.is_summed(sums, group_size * groups_before(@tiles[tile], i))
+  for i, batch in @batches_by_tile[tile] {
+    invariant job.is_summed(sums, bundle_size * bundles_before(@batches_by_tile[tile], i))
     invariant are_loaded(points, loaded, own)
 
     needed = batch.corners_around(blocks, proof_only(job.tile))
@@ -315,7 +319,7 @@ pub simd fn Surface.refresh(
     padding_adds_nothing(
       positions,
       triangles,
-      group_size * triangles.size.ceil_div(group_size),
+      bundle_size * triangles.size.ceil_div(bundle_size),
       tile * tile_size + i,
     )
   }
@@ -323,7 +327,7 @@ pub simd fn Surface.refresh(
   normalize(edit normals, blocks, sums)
 }
 
-// The corners of every group that touches one of the blocks.
+// The corners of every bundle that touches one of the blocks.
 inline fn Batch.corners_around(self, blocks: Blocks, tile: ProofOnly<Tile>) -> Corners {
   proved require @is_of(tile)
 
@@ -456,7 +460,7 @@ inline fn load_loan(edit lanes: [F32], vertices: [u32; loan_size], positions: [V
 }
 
 // Adds each triangle's normal to its corners' sums, at a length of twice the triangle's area.
-// Meanwhile it fetches the memory of `normals`, at a block for every two groups.
+// Meanwhile it fetches the memory of `normals`, at a block for every two bundles.
 simd fn Batch.add_areas(
   self,
   blocks: Blocks,
@@ -466,25 +470,25 @@ simd fn Batch.add_areas(
   job: ProofOnly<Job>,
 ) {
   proved require job.blocks == blocks, @is_of(job.tile), job.is_ready(self, points)
-  proved require job.is_summed(sums, group_size * @first)
+  proved require job.is_summed(sums, bundle_size * @first)
 
   claim never panics
-  claim job.is_summed(sums, group_size * @end())
+  claim job.is_summed(sums, bundle_size * @end())
 
   var unfetched = blocks
-  for i, group in @groups {
+  for i, bundle in @bundles {
     if (@corners[i].blocks & blocks) == 0 {
-      proof skips_group(job, group, @corners[i], @first + i, @lent, sums, group_size)
+      proof skips_bundle(job, bundle, @corners[i], @first + i, @lent, sums, bundle_size)
       continue
     }
 
-    @groups.prefetch(i + 4)
+    @bundles.prefetch(i + 4)
     if i % 2 == 0 { unfetched = tiles.prefetch_first(unfetched, normals) }
-    for pair in 0..group_size / 2 {
-      invariant job.is_summed(sums, group_size * (@first + i) + 2 * pair)
+    for pair in 0..bundle_size / 2 {
+      invariant job.is_summed(sums, bundle_size * (@first + i) + 2 * pair)
 
-      spec number = group_size * (@first + i) + 2 * pair
-      (first, second) = (group[2 * pair], group[2 * pair + 1])
+      spec number = bundle_size * (@first + i) + 2 * pair
+      (first, second) = (bundle[2 * pair], bundle[2 * pair + 1])
       prove job.stands_for(number, first, points) and job.stands_for(number + 1, second, points)
       (low, high) = areas_of(first, second, points)
 

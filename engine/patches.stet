@@ -19,7 +19,7 @@ pub type Neighbors {
   pub readonly triangles: ProofOnly<List<Triangle>>,
 }
   claim lead_within(@links) and are_within(@triangles, block_size * @links.size)
-  claim every corners in @triangles { joins(@links, corners) }
+  claim every corners in @triangles { are_corners_linked(@links, corners) }
 
 pub fn Neighbors.new(vertex_count: Size, triangles: [Triangle]) -> Neighbors {
   proved require are_within(triangles, vertex_count)

@@ -17,6 +17,9 @@ import ./tiles { block_size }
 // the products of those that a normal needs.
 pub const max_coordinate: F32 = 1e9
 
+// How far from 1 the length of a given normal may be.
+const length_tolerance = 0.001
+
 // Stands for a slider of any rig that has one with this name at this place in its order. The name
 // is frozen so that copying a Slider doesn't allocate.
 pub type Slider { internal index: Size, internal name: Frozen<Text> }
@@ -48,7 +51,7 @@ pub type Rig {
   claim are_in_range(@neutral) and @runs.vertex_count == @neutral.size
   claim @neutral_normals.size == @neutral.size
   claim 0.0 <= @extent <= 2e9 and every vertex in @neutral { vertex.to_f64().length() <= @extent }
-  claim @neighbors.links.size == @neutral.size.ceil_div(tiles.block_size)
+  claim @neighbors.links.size == @neutral.size.ceil_div(block_size)
   claim if @shading is some(shading) {
     shading.seams.skin.is_of(@neutral, @triangles, @neutral_normals)
       and every shape in @runs.shapes { has_joins(shape, shading.seams.skin) }
@@ -389,7 +392,7 @@ inline fn is_in_range(vertex: Vec3<F32>) -> Bool {
     & (vertex.z.abs() <= max_coordinate)
 }
 
-fn is_unit(normal: Vec3<F32>) -> Bool { (normal.to_f64().length() - 1.0).abs() <= 0.001 }
+fn is_unit(normal: Vec3<F32>) -> Bool { (normal.to_f64().length() - 1.0).abs() <= length_tolerance }
 
 fn longest(vectors: [Vec3<F32>]) -> F64 {
   proved require are_in_range(vectors)

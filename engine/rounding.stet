@@ -18,7 +18,7 @@ pub spec fn fits(v: Vec3<F64>, limit: F64) -> Bool {
 }
 
 // Whether a vector is no longer than 1, apart from rounding.
-pub spec fn is_direction(v: Vec3<F64>) -> Bool {
+pub spec fn is_at_most_unit(v: Vec3<F64>) -> Bool {
   fits(v, 2.0) and v.length_squared() <= 1.000000000001
 }
 
@@ -32,7 +32,7 @@ pub spec fn along(direction: Vec3<F64>, v: Vec3<F64>) -> F64 {
 pub proof fn sum_is_close(d: Vec3<F64>, a: Vec3<F32>, b: Vec3<F32>, p: F64, q: F64, scale: F64) {
   spec (first, second, sum) = (a.to_f64(), b.to_f64(), (a + b).to_f64())
 
-  require is_scale(scale), is_direction(d), fits(first, p), fits(second, q), p + q <= 1.1 * scale
+  require is_scale(scale), is_at_most_unit(d), fits(first, p), fits(second, q), p + q <= 1.1 * scale
 
   claim fits(sum, p + q + 6.7e-8 * scale)
   claim (along(d, sum) - (along(d, first) + along(d, second))).abs() <= 1.15e-7 * scale
@@ -65,7 +65,7 @@ pub proof fn product_is_close(
 ) {
   spec (v, product) = (offset.to_f64(), offset.scale(weight).to_f64())
 
-  require is_scale(scale), is_direction(d), is_length(reach), fits(v, 1e10), v.length() <= reach
+  require is_scale(scale), is_at_most_unit(d), is_length(reach), fits(v, 1e10), v.length() <= reach
   require 0.0 <= weight <= 1.0, F64(weight) * reach <= 1.01 * scale
 
   claim fits(product, F64(weight) * reach + 6.7e-8 * scale)
@@ -87,7 +87,7 @@ pub proof fn product_is_close(
 pub proof fn along_itself(v: Vec3<F64>) {
   require fits(v, 1e18), v.length() >= 1e-25
 
-  claim is_direction(v / v.length())
+  claim is_at_most_unit(v / v.length())
   claim along(v / v.length(), v) >= 0.99999999999 * v.length()
 
   unfold along(v / v.length(), v)
@@ -95,7 +95,7 @@ pub proof fn along_itself(v: Vec3<F64>) {
 
 // This is the Cauchy-Schwarz inequality.
 proof fn along_is_no_longer(d: Vec3<F64>, v: Vec3<F64>, length: F64) {
-  require is_direction(d), fits(v, 1e19), v.length() <= length, is_length(length)
+  require is_at_most_unit(d), fits(v, 1e19), v.length() <= length, is_length(length)
 
   claim along(d, v).abs() <= 1.0000000001 * length
 
@@ -104,7 +104,7 @@ proof fn along_is_no_longer(d: Vec3<F64>, v: Vec3<F64>, length: F64) {
 }
 
 proof fn cosine_is_at_most_one(a: Vec3<F64>, b: Vec3<F64>) {
-  require is_direction(a), is_direction(b)
+  require is_at_most_unit(a), is_at_most_unit(b)
 
   claim a.dot(b).abs() <= 1.000000000002
 
@@ -115,7 +115,7 @@ proof fn cosine_is_at_most_one(a: Vec3<F64>, b: Vec3<F64>) {
 pub proof fn length_covers(v: Vec3<F64>, length: F64) {
   require fits(v, 1e19), v.length() <= length, is_length(length)
 
-  claim is_direction(v / length)
+  claim is_at_most_unit(v / length)
   claim fits(v, 1.00000000001 * length)
 
   prove (v / length).length_squared() <= 1.000000000001
@@ -130,7 +130,7 @@ pub proof fn diagonal(v: Vec3<F64>, limit: F64) {
 }
 
 proof fn along_a_diagonal(d: Vec3<F64>, v: Vec3<F64>, limit: F64) {
-  require is_direction(d), fits(v, limit), 1e-25 <= limit <= 1e18
+  require is_at_most_unit(d), fits(v, limit), 1e-25 <= limit <= 1e18
 
   claim along(d, v).abs() <= 1.7322 * limit
 
@@ -172,7 +172,7 @@ proof fn along_a_multiple(d: Vec3<F64>, v: Vec3<F64>, weight: F64, length: F64) 
 }
 
 proof fn one_rounding_apart(d: Vec3<F64>, a: Vec3<F64>, b: Vec3<F64>, scale: F64) {
-  require is_scale(scale), is_direction(d), fits(a, 2.0 * scale), fits(b, 2.0 * scale)
+  require is_scale(scale), is_at_most_unit(d), fits(a, 2.0 * scale), fits(b, 2.0 * scale)
   require fits(a - b, 6.6e-8 * scale)
 
   claim (along(d, a) - along(d, b)).abs() <= 1.144e-7 * scale

@@ -18,12 +18,12 @@ pub data Join { leader: Size, followers: List<Size>, triangles: List<Triangle> }
 
 // A mesh's joins, by the tile that each one's leader is in.
 pub type Seams {
-  pub readonly tiles: List<List<Join>>,
+  pub readonly joins_by_tile: List<List<Join>>,
   // Whether the triangles that each vertex leads cancel out at rest, or have no real area.
   pub readonly cancelled: List<Bool>,
   pub readonly skin: ProofOnly<Skin>,
 }
-  claim @skin.is_valid() and are_joins(@tiles, @skin, @skin.leaders.size)
+  claim @skin.is_valid() and are_joins(@joins_by_tile, @skin, @skin.leaders.size)
   claim @cancelled.size == @skin.leaders.size and every vertex, is_cancelled in @cancelled {
     if @skin.leader(vertex) == vertex { is_cancelled == @skin.cancels(vertex) }
   }
@@ -40,18 +40,18 @@ pub fn Seams.new(neutral: [Vec3<F32>], triangles: [Triangle], given: [Vec3<F32>]
   followers = followers_by_leader(leaders)
   around = triangles_by_leader(triangles, leaders, followers, proof_only(skin))
 
-  var tiles = List.filled(tile_count(leaders.size), List<Join>())
+  var joins_by_tile = List.filled(tile_count(leaders.size), List<Join>())
   for leader, own in followers {
-    invariant are_joins(tiles, skin, leader)
+    invariant are_joins(joins_by_tile, skin, leader)
 
     if own.is_empty() { continue }
     join = Join { leader, followers: own, triangles: around[leader] }
     prove join.is_of(skin)
-    tiles[leader / tile_size].push(join)
+    joins_by_tile[leader / tile_size].push(join)
   }
 
   cancelled = cancelled_by_leader(neutral, triangles, leaders, proof_only(skin))
-  Seams { tiles, cancelled, skin: proof_only(skin) }
+  Seams { joins_by_tile, cancelled, skin: proof_only(skin) }
 }
 
 // For each vertex, the first one that has an equal position and an equal normal.
@@ -214,10 +214,10 @@ pub fn Seams.widen(self, edit patch: [Blocks], moved: [Vertices]) {
     covers_vertex(self, patch, moved, vertex)
   }
 
-  for tile, joins in @tiles {
+  for tile, joins in @joins_by_tile {
     invariant is_wider(patch, old patch, moved.size)
     invariant every t in 0..tile {
-      every join in @tiles[t] { join.is_covered(patch, moved) }
+      every join in @joins_by_tile[t] { join.is_covered(patch, moved) }
     }
 
     for i, join in joins {

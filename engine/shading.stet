@@ -42,7 +42,7 @@ pub fn Shading.new(
 
   seams = Seams(neutral, triangles, given)
   var rest = copy directions
-  for tile, joins in seams.tiles {
+  for tile, joins in seams.joins_by_tile {
     for i, join in joins {
       invariant are_settled(rest, directions, seams, tile, i)
 
@@ -141,9 +141,9 @@ inline fn direct_leaders(
     }
   }
 
-  for number, join in seams.tiles[tile] {
+  for number, join in seams.joins_by_tile[tile] {
     invariant every i, direction in directions {
-      if has_bit(blocks, i / block_size) and is_led(seams.tiles[tile], number, first + i) {
+      if has_bit(blocks, i / block_size) and is_led(seams.joins_by_tile[tile], number, first + i) {
         identical(direction, skin.direction(positions, first + i))
       } else {
         identical(direction, (old directions)[i])
@@ -171,7 +171,7 @@ pub fn Shading.share(self, changed: [Blocks], given: [Vec3<F32>], edit normals: 
     invariant are_shared(normals, old normals, changed, @seams, tile, 0)
 
     if blocks == 0 { continue }
-    for i, join in @seams.tiles[tile] {
+    for i, join in @seams.joins_by_tile[tile] {
       invariant are_shared(normals, old normals, changed, @seams, tile, i)
 
       if not has_place(blocks, join.leader % tile_size) { continue }
@@ -257,10 +257,10 @@ inline fn turn(given: Vec3<F32>, rest: Vec3<F32>, present: Vec3<F32>) -> Vec3<F3
   unit = turned.scale(1.0 / turned.length())
 
   is_still = (rest.x == present.x) & (rest.y == present.y) & (rest.z == present.z)
-  is_turned = is_direction(rest) & is_direction(present) & (not is_still)
+  is_turned = is_nonzero(rest) & is_nonzero(present) & (not is_still)
   if not is_turned { given } else if span < least_span { present } else { unit }
 }
 
-inline fn is_direction(vector: Vec3<F32>) -> Bool {
+inline fn is_nonzero(vector: Vec3<F32>) -> Bool {
   vector.x.abs() + vector.y.abs() + vector.z.abs() > 0.0
 }

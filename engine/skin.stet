@@ -141,10 +141,10 @@ pub spec fn follows(
 
 // A sum of areas that overflows gives NaN, which is no direction either.
 pub spec fn has_turned(rest: Vec3<F32>, present: Vec3<F32>) -> Bool {
-  rest != present and is_direction(rest) and is_direction(present)
+  rest != present and is_nonzero(rest) and is_nonzero(present)
 }
 
-pub spec fn is_direction(v: Vec3<F32>) -> Bool { v.x.abs() + v.y.abs() + v.z.abs() > 0.0 }
+pub spec fn is_nonzero(v: Vec3<F32>) -> Bool { v.x.abs() + v.y.abs() + v.z.abs() > 0.0 }
 
 // Whether they're more than 179 degrees apart. The limit is (2 sin 0.5°)².
 pub spec fn is_reversed(rest: Vec3<F32>, present: Vec3<F32>) -> Bool {

@@ -80,11 +80,11 @@ spec fn Job.stands_for(self, number: Int, slots: [Slot; 3], points: Table) -> Bo
   }
 }
 
-// Whether the table has the corners of every group that won't be skipped.
+// Whether the table has the corners of every bundle that won't be skipped.
 spec fn Job.is_ready(self, batch: Batch, points: Table) -> Bool {
-  batch.groups.size == batch.corners.size and every g, group in batch.groups {
-    batch.corners[g].blocks & @blocks == 0 or every i, slots in group {
-      @stands_for(group_size * (batch.first + g) + i, slots, points)
+  batch.bundles.size == batch.corners.size and every b, bundle in batch.bundles {
+    batch.corners[b].blocks & @blocks == 0 or every i, slots in bundle {
+      @stands_for(bundle_size * (batch.first + b) + i, slots, points)
     }
   }
 }
@@ -109,13 +109,13 @@ proof fn points_are_ready(job: Job, batch: Batch, needed: Corners, loaded: Block
 
   claim job.is_ready(batch, points)
 
-  prove every g, group in batch.groups {
-    every i, slots in group {
-      batch.corners[g].blocks & job.blocks == 0
-        or job.stands_for(group_size * (batch.first + g) + i, slots, points)
+  prove every b, bundle in batch.bundles {
+    every i, slots in bundle {
+      batch.corners[b].blocks & job.blocks == 0
+        or job.stands_for(bundle_size * (batch.first + b) + i, slots, points)
     }
   } by {
-    prove is_group(group, batch.corners[g], batch.first + g, job.tile, batch.lent)
+    prove is_bundle(bundle, batch.corners[b], batch.first + b, job.tile, batch.lent)
   }
 }
 
@@ -135,25 +135,25 @@ proof fn adds_triangle(
   if number >= job.tile.triangles.size { return }
 }
 
-// A group with no corner in the wanted blocks adds nothing to their sums.
-proof fn skips_group(
+// A bundle with no corner in the wanted blocks adds nothing to their sums.
+proof fn skips_bundle(
   job: Job,
-  group: Group,
+  bundle: Bundle,
   corners: Corners,
   number: Int,
   lent: [u32],
   sums: Table,
   n: Int,
 ) {
-  require is_group(group, corners, number, job.tile, lent), corners.blocks & job.blocks == 0
-  require job.is_summed(sums, group_size * number), 0 <= n <= group_size
+  require is_bundle(bundle, corners, number, job.tile, lent), corners.blocks & job.blocks == 0
+  require job.is_summed(sums, bundle_size * number), 0 <= n <= bundle_size
   decreases n
 
-  claim job.is_summed(sums, group_size * number + n)
+  claim job.is_summed(sums, bundle_size * number + n)
 
   if n == 0 { return }
-  skips_group(job, group, corners, number, lent, sums, n - 1)
-  last = group_size * number + n - 1
+  skips_bundle(job, bundle, corners, number, lent, sums, n - 1)
+  last = bundle_size * number + n - 1
   if last >= job.tile.triangles.size { return }
 }
 

@@ -34,23 +34,23 @@ proof fn touching_is_valid(triangles: [Triangle], n: Int, vertex_count: Int, num
   if n > 0 { touching_is_valid(triangles, n - 1, vertex_count, number) }
 }
 
-// Whether the batches have the tile's first `count` groups, in order.
+// Whether the batches have the tile's first `count` bundles, in order.
 spec fn are_batches(batches: [Batch], tile: Tile, count: Int) -> Bool {
-  groups_before(batches, batches.size) == count and every i, batch in batches {
-    batch.is_of(tile) and batch.first == groups_before(batches, i)
+  bundles_before(batches, batches.size) == count and every i, batch in batches {
+    batch.is_of(tile) and batch.first == bundles_before(batches, i)
   }
 }
 
-spec fn groups_before(batches: [Batch], i: Int) -> Int {
+spec fn bundles_before(batches: [Batch], i: Int) -> Int {
   if 0 < i <= batches.size { batches[i - 1].end() } else { 0 }
 }
 
-spec fn Batch.end(self) -> Int { @first + @groups.size }
+spec fn Batch.end(self) -> Int { @first + @bundles.size }
 
 spec fn Batch.is_of(self, tile: Tile) -> Bool {
-  @groups.size == @corners.size
+  @bundles.size == @corners.size
     and are_loans(@loans, @lent, tile)
-    and every g, group in @groups { is_group(group, @corners[g], @first + g, tile, @lent) }
+    and every b, bundle in @bundles { is_bundle(bundle, @corners[b], @first + b, tile, @lent) }
 }
 
 spec fn are_loans(loans: [[u32; loan_size]], lent: [u32], tile: Tile) -> Bool {
@@ -67,10 +67,10 @@ spec fn are_places(borrowed: Map<u32, Size>, lent: [u32]) -> Bool {
     and every vertex, place in borrowed { place < lent.size and lent[place] == vertex }
 }
 
-spec fn is_group(group: Group, corners: Corners, number: Int, tile: Tile, lent: [u32]) -> Bool {
-  number >= 0 and corners.are_in(tile, lent) and every i, slots in group {
-    if group_size * number + i < tile.triangles.size {
-      are_slots(slots, tile.triangles[group_size * number + i], tile.number, lent, corners)
+spec fn is_bundle(bundle: Bundle, corners: Corners, number: Int, tile: Tile, lent: [u32]) -> Bool {
+  number >= 0 and corners.are_in(tile, lent) and every i, slots in bundle {
+    if bundle_size * number + i < tile.triangles.size {
+      are_slots(slots, tile.triangles[bundle_size * number + i], tile.number, lent, corners)
     } else {
       is_padding(slots)
     }
@@ -136,15 +136,15 @@ proof fn slots_stay(
   claim are_slots(slots, triangle, tile, lent, corners)
 }
 
-proof fn group_stays(
-  group: Group,
+proof fn bundle_stays(
+  bundle: Bundle,
   corners: Corners,
   number: Int,
   tile: Tile,
   old_lent: [u32],
   lent: [u32],
 ) {
-  require old_lent.is_prefix_of(lent), is_group(group, corners, number, tile, old_lent)
+  require old_lent.is_prefix_of(lent), is_bundle(bundle, corners, number, tile, old_lent)
 
-  claim is_group(group, corners, number, tile, lent)
+  claim is_bundle(bundle, corners, number, tile, lent)
 }

@@ -16,7 +16,7 @@ spec fn is_linked(links: [List<Link>], from: u32, to: u32) -> Bool {
       and has_link(links[from / block_size], to / block_size, from % block_size)
 }
 
-spec fn joins(links: [List<Link>], corners: Triangle) -> Bool {
+spec fn are_corners_linked(links: [List<Link>], corners: Triangle) -> Bool {
   every from in corners {
     every to in corners { is_linked(links, from, to) }
   }

@@ -22,19 +22,19 @@ pub spec fn Join.is_of(self, skin: Skin) -> Bool {
 }
 
 // Whether each join is right, and each of the first `n` vertices that has followers leads one.
-spec fn are_joins(tiles: [List<Join>], skin: Skin, n: Int) -> Bool {
-  tiles.size == skin.leaders.size.ceil_div(tile_size)
-    and (every tile, joins in tiles {
+spec fn are_joins(joins_by_tile: [List<Join>], skin: Skin, n: Int) -> Bool {
+  joins_by_tile.size == skin.leaders.size.ceil_div(tile_size)
+    and (every tile, joins in joins_by_tile {
       every join in joins { join.leader / tile_size == tile and join.is_of(skin) }
     })
     and every vertex, leader in skin.leaders {
-      leader == vertex or leader >= n or has_join(tiles, leader)
+      leader == vertex or leader >= n or has_join(joins_by_tile, leader)
     }
 }
 
-pub spec fn has_join(tiles: [List<Join>], leader: Int) -> Bool {
-  0 <= leader < tile_size * tiles.size
-    and any join in tiles[leader / tile_size] { join.leader == leader }
+pub spec fn has_join(joins_by_tile: [List<Join>], leader: Int) -> Bool {
+  0 <= leader < tile_size * joins_by_tile.size
+    and any join in joins_by_tile[leader / tile_size] { join.leader == leader }
 }
 
 proof fn keys_are_exact(a: Vec3<F32>, b: Vec3<F32>) {
@@ -88,7 +88,7 @@ spec fn Join.is_covered(self, patch: [Blocks], moved: [Vertices]) -> Bool {
 
 proof fn covers_vertex(seams: Seams, patch: [Blocks], moved: [Vertices], vertex: Int) {
   require 0 <= vertex < seams.skin.neutral.size, has_triangles(patch, moved, seams.skin.triangles)
-  require every joins in seams.tiles {
+  require every joins in seams.joins_by_tile {
     every join in joins { join.is_covered(patch, moved) }
   }
 
@@ -96,7 +96,8 @@ proof fn covers_vertex(seams: Seams, patch: [Blocks], moved: [Vertices], vertex:
 
   // The vertex is in its leader's join, or else only has its own triangles.
   leader = seams.skin.leader(vertex)
-  if seams.tiles[leader / tile_size].first_where(join => join.leader == leader) is some(join) {
+  if seams.joins_by_tile[leader / tile_size].first_where(join => join.leader == leader)
+      is some(join) {
     prove join.is_of(seams.skin) and join.is_covered(patch, moved)
   } else {
     prove seams.skin.is_alone(vertex)
@@ -110,10 +111,12 @@ pub proof fn faces_right(seams: Seams, mesh: [Vec3<F32>], vertex: Int, found: Ve
   require 0 <= vertex < skin.neutral.size, skin.leader(vertex) == vertex
   require is_within(mesh, plain.farthest)
   require identical(found, skin.direction(mesh, vertex))
-    or not has_join(seams.tiles, vertex)
+    or not has_join(seams.joins_by_tile, vertex)
       and identical(found, plain.normal(mesh, skin.triangles, vertex))
 
   claim are_alike(found, skin.direction(mesh, vertex))
 
-  if not has_join(seams.tiles, vertex) { a_lone_vertex_faces_its_own_way(skin, mesh, vertex) }
+  if not has_join(seams.joins_by_tile, vertex) {
+    a_lone_vertex_faces_its_own_way(skin, mesh, vertex)
+  }
 }

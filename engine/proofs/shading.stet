@@ -15,10 +15,10 @@ spec fn is_led(joins: [Join], n: Int, leader: Int) -> Bool {
 
 // Whether a walk over all of the joins has passed one with this leader, by the `n`th of a tile.
 spec fn is_before(seams: Seams, leader: Int, tile: Int, n: Int) -> Bool {
-  if leader / tile_size == tile and 0 <= tile < seams.tiles.size {
-    is_led(seams.tiles[tile], n, leader)
+  if leader / tile_size == tile and 0 <= tile < seams.joins_by_tile.size {
+    is_led(seams.joins_by_tile[tile], n, leader)
   } else {
-    leader / tile_size < tile and has_join(seams.tiles, leader)
+    leader / tile_size < tile and has_join(seams.joins_by_tile, leader)
   }
 }
 

@@ -47,7 +47,7 @@ pub proof fn alike_turns(
 proof fn alike_sizes(a: Vec3<F32>, b: Vec3<F32>) {
   require are_alike(a, b)
 
-  claim identical(a.length_squared(), b.length_squared()) and is_direction(a) == is_direction(b)
+  claim identical(a.length_squared(), b.length_squared()) and is_nonzero(a) == is_nonzero(b)
 
   prove identical(a.x * a.x, b.x * b.x)
     and identical(a.y * a.y, b.y * b.y)
@@ -227,7 +227,7 @@ proof fn alike_lengths(a: Vec3<F32>, b: Vec3<F32>) {
 }
 
 proof fn a_direction_is_a_unit(sum: Vec3<F32>) {
-  require is_direction(unit(sum))
+  require is_nonzero(unit(sum))
 
   claim is_unit(unit(sum), 1e-6)
 
@@ -245,7 +245,7 @@ proof fn overflow_gives_no_direction(sum: Vec3<F32>, size: F32) {
 
   require not size <= F32.max_value()
 
-  claim not is_direction(scaled.scale(1.0 / scaled.length()))
+  claim not is_nonzero(scaled.scale(1.0 / scaled.length()))
 
   prove scaled.x == 0.0 or scaled.x.is_nan()
   prove scaled.y == 0.0 or scaled.y.is_nan()
