@@ -7,7 +7,9 @@ import masks
 import vectors { Vec3, vec3 }
 import ./patches { Triangle, are_within }
 import ./plain
-import ./tiles { Blocks, block_size, blocks_per_tile, tile_count, tile_size, visit_first_block }
+import ./tiles {
+  Blocks, block_size, blocks_per_tile, tile_count, tile_size, visit_first_block, with_bit,
+}
 
 part proofs/batches, proofs/areas
 
@@ -220,14 +222,6 @@ inline fn lend(
   loans[place / loan_size][place % loan_size] = vertex
   lent = proof_only(if place == lent.size { lent + [vertex] } else { lent })
   place
-}
-
-inline fn with_bit(bits: u64, k: Size) -> u64 {
-  require k < 64
-
-  claim every j in 0..64 { has_bit(result, j) == (has_bit(bits, j) or j == k) }
-
-  bits | (u64(1) << k)
 }
 
 // The normals of a whole mesh.

@@ -72,7 +72,7 @@ pub inline fn Parts.place_of(self, shape: Size, tile: Size) -> Int {
 // Stores the next part. `moved` has each vertex with an offset that isn't zero.
 pub inline fn Parts.push(edit self, offsets: Coordinates, moved: [Vertices]) {
   proved require moved.size <= blocks_per_tile, offsets.all(is_packable)
-  proved require every c in 0..coordinate_count { offsets[c] == 0.0 or is_marked(moved, c / 3) }
+  proved require marks_every_move(moved, offsets)
 
   claim never panics except [packing_lost_bits]
   claim @tile_count == old @tile_count and identical(@offsets, old @offsets + [offsets])
@@ -108,7 +108,7 @@ inline fn push_runs(
   proved require are_paired(headers, rows.packed),
     moved.size <= blocks_per_tile,
     offsets.all(is_packable)
-  proved require every c in 0..coordinate_count { offsets[c] == 0.0 or is_marked(moved, c / 3) }
+  proved require marks_every_move(moved, offsets)
 
   claim never panics except [packing_lost_bits]
   claim has_grown(headers, rows, old headers, old rows)
@@ -302,6 +302,11 @@ inline fn add_row(edit sums: Coordinates, start: Start, offsets: Row, weight: F3
   var total = [F32(0); row_size]
   for k in 0..row_size { total[k] = sums[Int(start) + k] + offsets[k] * weight }
   for k in 0..row_size { sums[Int(start) + k] = total[k] }
+}
+
+// Whether each of a tile's vertices is marked if it has an offset.
+pub spec fn marks_every_move(moved: [Vertices], offsets: Coordinates) -> Bool {
+  every c in 0..coordinate_count { offsets[c] == 0.0 or is_marked(moved, c / 3) }
 }
 
 pub spec fn Parts.place(self, shape: Int, tile: Int) -> Int { 1 + shape * @tile_count + tile }

@@ -4,7 +4,7 @@ import masks
 import vectors { Vec3, vec3 }
 import ./floats { is_alike, is_distance }
 import ./packing { is_packable, packing_lost_bits }
-import ./parts { Coordinates, Parts, Term, coordinate_count }
+import ./parts { Coordinates, Parts, Term, coordinate_count, marks_every_move }
 import ./patches { Neighbors, Triangle, Vertices, is_marked }
 import ./plain {
   Shape, are_alike, blended, is_longest, is_negligible, is_within, is_zero, kept, minus, trimmed,
@@ -13,11 +13,10 @@ import ./shading { Shading }
 import ./skin { Skin }
 import ./tiles {
   Blocks, block_size, blocks_per_tile, has_vertex, tile_count, tile_size, visit_first_block,
+  with_bit,
 }
 
-part proofs/runs
-
-const no_offsets: Coordinates = [0.0; coordinate_count]
+part storing, proofs/runs, proofs/storing
 
 // All of a rig's shapes.
 pub type Runs {
@@ -47,270 +46,6 @@ pub fn Runs.new(vertex_count: Size) -> Runs {
   claim result.vertex_count == vertex_count and result.shapes.size == 0
 
   Runs { vertex_count, parts: Parts(tile_count(vertex_count)) }
-}
-
-// Stores the shape that takes `neutral` to `sculpt`, plus the terms. A soft brush leaves offsets
-// that never quite fade to zero, so any coordinate under 1e-12 of the longest offset is dropped.
-pub simd fn Runs.store(
-  edit self,
-  neutral: [Vec3<F32>],
-  sculpt: [Vec3<F32>],
-  terms: [Term],
-  neighbors: Neighbors,
-  shading: Shading? = none,
-) {
-  spec whole = blended(minus(sculpt, neutral), old @shapes, terms)
-  proved require neutral.size == sculpt.size == @vertex_count, @has_terms(terms)
-  proved require neighbors.links.size == neutral.size.ceil_div(block_size), is_within(whole, 1e10)
-  proved require if shading is some(given) {
-    given.seams.skin.neutral.size == neutral.size
-      and given.seams.skin.triangles == neighbors.triangles
-  }
-
-  claim never panics except [packing_lost_bits]
-  claim @vertex_count == old @vertex_count and @shapes.size == old @shapes.size + 1
-  claim identical(@shapes[..@shapes.size - 1], old @shapes)
-  claim @ends_with(whole)
-  claim is_patched(@shapes[@shapes.size - 1], neighbors.triangles)
-  claim if shading is some(given) { has_joins(@shapes[@shapes.size - 1], given.seams.skin) }
-
-  var moved = List.filled(neutral.size.ceil_div(block_size), u16(0))
-  reach = @measure(neutral, sculpt, terms, edit moved)
-
-  spec (before, wanted) = (@parts, trimmed(whole, reach))
-  proof trimming_only_shrinks(whole, reach)
-  var offsets = [F32(0); coordinate_count]
-  for tile in 0..@parts.tile_count {
-    invariant moved.size == neighbors.links.size and has_tiles(@parts, before, wanted, tile)
-    invariant every v, offset in wanted { is_zero(offset) or is_marked(moved, v) }
-    invariant every v in tile * tile_size..whole.size { is_zero(whole[v]) or is_marked(moved, v) }
-
-    proof keeps_shapes(@parts, before, @shapes, @vertex_count)
-    spec earlier = moved
-    edit marks = moved.chunk_up_to(tile, blocks_per_tile)
-    if marks.all(vertices => vertices == 0) {
-      proof has_no_offsets(moved, whole, reach, tile)
-      @parts.push(no_offsets, [])
-      continue
-    }
-
-    offsets_in(tile, edit offsets, @parts, neutral, sculpt, terms, proof_only(@shapes))
-    spec untrimmed = offsets
-    proof marks_tile(moved, offsets, whole, tile)
-    trim(edit offsets, edit marks, reach)
-    proof trims_tile(offsets, untrimmed, whole, reach, tile)
-    proof marks_all(marks, offsets, wanted, tile)
-    @parts.push(offsets, marks)
-    proof remarks_tile(moved, earlier, offsets, wanted, tile)
-  }
-
-  patch = patch_of(moved, neighbors, shading, proof_only(wanted))
-  spec filled = @parts
-  @parts.set_changed(patch)
-  proof has_new_shape(@parts, filled, before, @shapes, Shape { offsets: wanted, patch })
-
-  @reaches.push(reach)
-  @shapes = proof_only(@shapes + [Shape { offsets: wanted, patch }])
-}
-
-// Returns the length of a new shape's longest offset, and marks the vertices that it moves.
-inline fn Runs.measure(
-  self,
-  neutral: [Vec3<F32>],
-  sculpt: [Vec3<F32>],
-  terms: [Term],
-  edit moved: [Vertices],
-) -> F64 {
-  spec whole = blended(minus(sculpt, neutral), @shapes, terms)
-  proved require neutral.size == sculpt.size == @vertex_count, @has_terms(terms)
-  proved require moved.size == neutral.size.ceil_div(block_size), is_within(whole, 1e10)
-
-  claim never panics
-  claim is_distance(result) and result <= 2e10 and is_longest(result, whole)
-  claim every v, offset in whole { is_zero(offset) or is_marked(moved, v) }
-
-  var offsets = [F32(0); coordinate_count], squared_reach = 0.0
-  for tile in 0..@parts.tile_count {
-    invariant is_distance(squared_reach) and squared_reach <= 3.1e20
-    invariant squared_reach == 0.0 or is_reached(squared_reach, whole)
-    invariant every v in 0..min(tile * tile_size, whole.size) {
-      is_zero(whole[v])
-        or is_marked(moved, v) and whole[v].to_f64().length_squared() <= squared_reach
-    }
-
-    offsets_in(tile, edit offsets, @parts, neutral, sculpt, terms, proof_only(@shapes))
-
-    spec earlier = moved
-    edit marks = moved.chunk_up_to(tile, blocks_per_tile)
-    mark_moved(edit marks, offsets)
-    squared_reach = farthest(squared_reach, offsets, marks)
-    proof reaches_from_tile(squared_reach, offsets, whole, tile)
-    proof covers_tile(moved, earlier, offsets, whole, tile, squared_reach)
-  }
-
-  prove every offset in whole { offset.to_f64().length() <= squared_reach.sqrt() } by {
-    root_covers(offset, squared_reach)
-  }
-
-  squared_reach.sqrt()
-}
-
-// The blocks whose positions or normals a new shape may change.
-fn patch_of(
-  moved: [Vertices],
-  neighbors: Neighbors,
-  shading: Shading?,
-  offsets: ProofOnly<List<Vec3<F32>>>,
-) -> List<Blocks> {
-  proved require moved.size == neighbors.links.size == offsets.size.ceil_div(block_size)
-  proved require every v, offset in offsets { is_zero(offset) or is_marked(moved, v) }
-  proved require if shading is some(given) {
-    given.seams.skin.neutral.size == offsets.size
-      and given.seams.skin.triangles == neighbors.triangles
-  }
-
-  claim never panics
-  claim tiles.is_patch(result, moved.size)
-  claim is_patched(Shape { offsets, patch: result }, neighbors.triangles)
-  claim if shading is some(given) {
-    has_joins(Shape { offsets, patch: result }, given.seams.skin)
-  }
-
-  var patch = neighbors.patch_around(moved)
-  if shading is some(given) { given.seams.widen(edit patch, moved) }
-  patch
-}
-
-// Works out a new shape's offsets in one tile.
-inline fn offsets_in(
-  tile: Size,
-  edit offsets: Coordinates,
-  parts: Parts,
-  neutral: [Vec3<F32>],
-  sculpt: [Vec3<F32>],
-  terms: [Term],
-  shapes: ProofOnly<List<Shape>>,
-) {
-  proved require has_shapes(parts, shapes, neutral.size), are_for(terms, shapes)
-  proved require sculpt.size == neutral.size, tile < parts.tile_count
-
-  claim never panics
-  claim is_tile_of(offsets, blended(minus(sculpt, neutral), shapes, terms), tile)
-
-  subtract(edit offsets, sculpt.chunk_up_to(tile, tile_size), neutral.chunk_up_to(tile, tile_size))
-  spec start = offsets
-  parts.add_terms(tile, terms, edit offsets)
-  prove every c in 0..coordinate_count {
-    is_alike(offsets[c], coordinate(blended(minus(sculpt, neutral), shapes, terms), tile, c))
-  } by {
-    sum_is_blended(parts, shapes, minus(sculpt, neutral), tile, terms, terms.size, c, start[c])
-  }
-}
-
-inline fn subtract(edit offsets: Coordinates, sculpt: [Vec3<F32>], neutral: [Vec3<F32>]) {
-  require sculpt.size == neutral.size, sculpt.size <= tile_size
-
-  claim every c in 0..coordinate_count {
-    identical(
-      offsets[c],
-      if c < 3 * sculpt.size { axis(sculpt[c / 3] - neutral[c / 3], c % 3) } else { 0.0 },
-    )
-  }
-
-  for i, target in sculpt {
-    offsets[3 * i] = target.x - neutral[i].x
-    offsets[3 * i + 1] = target.y - neutral[i].y
-    offsets[3 * i + 2] = target.z - neutral[i].z
-  }
-
-  offsets[3 * sculpt.size..].fill(0.0)
-}
-
-inline fn mark_moved(edit moved: [Vertices], offsets: Coordinates) {
-  proved require moved.size <= blocks_per_tile
-
-  claim never panics
-  claim marks(moved, offsets, moved.size)
-
-  for block, edit vertices in moved { vertices = moved_in(offsets.chunk(block, 3 * block_size)) }
-}
-
-// Drops a tile's negligible coordinates, and unmarks the vertices that no longer move.
-inline fn trim(edit offsets: Coordinates, edit moved: [Vertices], reach: F64) {
-  proved require moved.size <= blocks_per_tile, are_marked(offsets, moved)
-
-  claim never panics
-  claim every c in 0..coordinate_count { is_alike(offsets[c], kept((old offsets)[c], reach)) }
-  claim marks(moved, offsets, moved.size)
-
-  limit = 1e-12 * reach
-  for block, edit vertices in moved {
-    invariant every c in 0..coordinate_count {
-      if c < 3 * block_size * block {
-        is_alike(offsets[c], kept((old offsets)[c], reach))
-      } else {
-        identical(offsets[c], (old offsets)[c])
-      }
-    }
-
-    if vertices == 0 { continue }
-    edit own = offsets.chunk(block, 3 * block_size)
-    for edit x in own {
-      x = if F64(x.abs()) < limit { 0.0 } else { x }
-    }
-
-    vertices = moved_in(own)
-  }
-}
-
-inline fn moved_in(block: [F32]) -> Vertices {
-  require block.size == 3 * block_size
-
-  masks.bitmask_x16(
-    k => (block[3 * k] != 0.0) | (block[3 * k + 1] != 0.0) | (block[3 * k + 2] != 0.0)
-  )
-}
-
-// The largest squared length among the moved vertices' offsets, if it's more than `so_far`.
-inline fn farthest(so_far: F64, offsets: Coordinates, moved: [Vertices]) -> F64 {
-  proved require moved.size <= blocks_per_tile, is_distance(so_far), offsets.all(is_packable)
-
-  claim never panics
-  claim so_far > 3.1e20 or result <= 3.1e20
-  claim identical(result, so_far) or is_reached_in(result, offsets)
-  claim is_distance(result)
-    and result >= so_far
-    and reaches_up_to(result, offsets, moved, block_size * moved.size)
-
-  var squared = so_far
-  for block, vertices in moved {
-    invariant reaches_up_to(squared, offsets, moved, block_size * block)
-    invariant so_far > 3.1e20 or squared <= 3.1e20
-    invariant identical(squared, so_far) or is_reached_in(squared, offsets)
-
-    var left: u64 = vertices
-    spec var from = 0
-    while left != 0 {
-      invariant is_distance(squared) and squared >= so_far
-      invariant so_far > 3.1e20 or squared <= 3.1e20
-      invariant identical(squared, so_far) or is_reached_in(squared, offsets)
-      invariant 0 <= from <= block_size
-        and every k in 0..64 { has_bit(left, k) == (k >= from and has_bit(vertices, k)) }
-      invariant reaches_up_to(squared, offsets, moved, block_size * block + from)
-
-      k = masks.first_set_bit(left)
-      first = 3 * (block * block_size + k)
-      offset = vec3(offsets[first], offsets[first + 1], offsets[first + 2])
-      prove identical(offset, vertex_in(offsets, block * block_size + k))
-      prove is_distance(offset.to_f64().length_squared())
-      prove offset.to_f64().length_squared() <= 3.1e20
-      squared = max(squared, offset.to_f64().length_squared())
-      left = masks.clear_first_set_bit(left)
-      spec from = k + 1
-    }
-  }
-
-  squared
 }
 
 // Blends the blocks of a tile that the terms change, and returns which those are. `neutral` is the

@@ -13,6 +13,14 @@ pub type Blocks = u64
 
 pub fn tile_count(vertex_count: Size) -> Size { vertex_count.ceil_div(tile_size) }
 
+pub inline fn with_bit(bits: u64, k: Size) -> u64 {
+  require k < 64
+
+  claim every j in 0..64 { has_bit(result, j) == (has_bit(bits, j) or j == k) }
+
+  bits | (u64(1) << k)
+}
+
 // Calls `visit` with the first vertex and the size of the first of some blocks, in a tile that has
 // `size` vertices. There are two calls so that the usual one is compiled for a whole block. Callers
 // write the loop over the blocks themselves, since its invariant has to say which are left.
