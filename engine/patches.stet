@@ -118,7 +118,7 @@ pub fn Neighbors.patch_around(self, moved: [Vertices]) -> List<Blocks> {
 
     if vertices == 0 { continue }
     spec before = patch
-    add_if(true, edit patch, block)
+    add_block(edit patch, block)
     for i, link in @links[block] {
       invariant every b in 0..moved.size {
         if has_block(before, b) { has_block(patch, b) }
@@ -126,7 +126,7 @@ pub fn Neighbors.patch_around(self, moved: [Vertices]) -> List<Blocks> {
 
       invariant is_spread(patch, block, vertices, @links[block][..i])
 
-      add_if((link.vertices & vertices) != 0, edit patch, link.block)
+      add_block_if((link.vertices & vertices) != 0, edit patch, link.block)
     }
   }
 
@@ -143,7 +143,19 @@ pub fn Neighbors.patch_around(self, moved: [Vertices]) -> List<Blocks> {
   patch
 }
 
-pub inline fn add_if(is_wanted: Bool, edit patch: [Blocks], block: Size) {
+pub inline fn add_block(edit patch: [Blocks], block: Size) {
+  proved require block < blocks_per_tile * patch.size
+
+  claim never panics
+  claim every b in 0..blocks_per_tile * patch.size {
+    has_block(patch, b) == (has_block(old patch, b) or b == block)
+  }
+
+  patch[block / blocks_per_tile] |= u64(1) << (block % blocks_per_tile)
+}
+
+// Which links a shape uses is hard to predict, so this doesn't branch on it.
+inline fn add_block_if(is_wanted: Bool, edit patch: [Blocks], block: Size) {
   proved require block < blocks_per_tile * patch.size
 
   claim never panics

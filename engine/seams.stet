@@ -2,12 +2,9 @@
 
 import vectors { Vec3 }
 import ./normals { direction }
-import ./patches { Triangle, Vertices, add_if, are_within, is_marked }
+import ./patches { Triangle, Vertices, add_block, are_within, is_marked }
 import ./plain { are_alike, is_within }
-import ./skin {
-  Skin, a_lone_vertex_faces_its_own_way, are_given, are_leaders, have_no_area, longest_side_squared,
-  net_area, total_area,
-}
+import ./skin { Skin, a_lone_vertex_faces_its_own_way, are_given, are_leaders, total_area }
 import ./tiles { Blocks, block_size, has_block, has_vertex, tile_count, tile_size }
 
 part proofs/seams
@@ -17,28 +14,17 @@ part proofs/seams
 pub data Join { leader: Size, followers: List<Size>, triangles: List<Triangle> }
 
 // A mesh's joins, by the tile that each one's leader is in.
-pub type Seams {
-  pub readonly joins_by_tile: List<List<Join>>,
-  // Whether the triangles that each vertex leads cancel out at rest, or have no real area.
-  pub readonly cancelled: List<Bool>,
-  pub readonly skin: ProofOnly<Skin>,
-}
+pub type Seams { pub readonly joins_by_tile: List<List<Join>>, pub readonly skin: ProofOnly<Skin> }
   claim @skin.is_valid() and are_joins(@joins_by_tile, @skin, @skin.leaders.size)
-  claim @cancelled.size == @skin.leaders.size and every vertex, is_cancelled in @cancelled {
-    if @skin.leader(vertex) == vertex { is_cancelled == @skin.cancels(vertex) }
-  }
 
-pub fn Seams.new(neutral: [Vec3<F32>], triangles: [Triangle], given: [Vec3<F32>]) -> Seams {
-  proved require is_within(neutral, 1e9), are_within(triangles, neutral.size)
-  proved require given.size == neutral.size, are_given(given)
+pub fn Seams.new(triangles: [Triangle], leaders: [Size], skin: ProofOnly<Skin>) -> Seams {
+  proved require skin.is_valid(), skin.triangles == triangles, skin.leaders == leaders
 
   claim never panics
-  claim result.skin.is_of(neutral, triangles, given)
+  claim identical(result.skin, skin)
 
-  leaders = leaders_of(neutral, given)
-  spec skin = Skin { neutral, triangles, given, leaders }
   followers = followers_by_leader(leaders)
-  around = triangles_by_leader(triangles, leaders, followers, proof_only(skin))
+  around = triangles_by_leader(triangles, leaders, followers, skin)
 
   var joins_by_tile = List.filled(tile_count(leaders.size), List<Join>())
   for leader, own in followers {
@@ -50,12 +36,11 @@ pub fn Seams.new(neutral: [Vec3<F32>], triangles: [Triangle], given: [Vec3<F32>]
     joins_by_tile[leader / tile_size].push(join)
   }
 
-  cancelled = cancelled_by_leader(neutral, triangles, leaders, proof_only(skin))
-  Seams { joins_by_tile, cancelled, skin: proof_only(skin) }
+  Seams { joins_by_tile, skin }
 }
 
 // For each vertex, the first one that has an equal position and an equal normal.
-fn leaders_of(neutral: [Vec3<F32>], given: [Vec3<F32>]) -> List<Size> {
+pub fn leaders_of(neutral: [Vec3<F32>], given: [Vec3<F32>]) -> List<Size> {
   proved require is_within(neutral, 1e9), given.size == neutral.size, are_given(given)
 
   claim never panics
@@ -126,61 +111,27 @@ fn triangles_by_leader(
       followers[leader].is_empty() or own == skin.led_by(leader, i)
     }
 
-    visit_leaders(corners, leaders, leader => {
+    found = leaders_at(corners, leaders)
+    for k in 0..3 {
+      invariant every leader, own in around {
+        followers[leader].is_empty() or own == skin.led_by(leader, i + times_in(found, k, leader))
+      }
+
+      leader = found[k] else continue
       if not followers[leader].is_empty() { around[leader].push(corners) }
-    })
+    }
   }
 
   around
 }
 
-// Whether so little is left of each leader's areas that rounding would decide its direction. This
-// is in F64, so that its own rounding doesn't add up, however many triangles there are.
-fn cancelled_by_leader(
-  neutral: [Vec3<F32>],
-  triangles: [Triangle],
-  leaders: [Size],
-  skin: ProofOnly<Skin>,
-) -> List<Bool> {
-  proved require skin.is_valid(), skin.triangles == triangles, skin.leaders == leaders
-  proved require identical(skin.neutral[..], neutral)
-
-  claim never panics
-  claim result.size == leaders.size and every leader, is_cancelled in result {
-    is_cancelled == have_no_area(neutral, skin.led_by(leader, triangles.size))
-  }
-
-  var fans = List.filled(leaders.size, Fan {})
-  for i, corners in triangles {
-    invariant every leader, fan in fans {
-      identical(fan.area, net_area(neutral, skin.led_by(leader, i)))
-        and identical(fan.squared_side, longest_side_squared(neutral, skin.led_by(leader, i)))
-    }
-
-    origin = neutral[corners[0]].to_f64()
-    (u, v) = (neutral[corners[1]].to_f64() - origin, neutral[corners[2]].to_f64() - origin)
-    area = u.cross(v).scale(0.5)
-    squared_side = max(max(u.length_squared(), v.length_squared()), (v - u).length_squared())
-    visit_leaders(corners, leaders, leader => {
-      fans[leader].area += area
-      fans[leader].squared_side = max(fans[leader].squared_side, squared_side)
-    })
-  }
-
-  fans.map(fan => fan.area.length() <= 1e-5 * fan.squared_side)
-}
-
-// The sum of some triangles' areas as vectors, and the square of their longest side.
-data Fan { area: Vec3<F64> = Vec3.zero(), squared_side: F64 = 0.0 }
-
-// A triangle counts once for a leader, even if two of its corners are joined.
-inline fn visit_leaders(corners: Triangle, leaders: [Size], visit: fn(Size)) {
+// The leaders of a triangle's corners. It counts once for each, even if two of its corners are
+// joined.
+pub inline fn leaders_at(corners: Triangle, leaders: [Size]) -> [Size?; 3] {
   proved require every corner in corners { corner < leaders.size }
 
   (a, b, c) = (leaders[corners[0]], leaders[corners[1]], leaders[corners[2]])
-  visit(a)
-  if b != a { visit(b) }
-  if c != a and c != b { visit(c) }
+  [some(a), if b != a { some(b) } else { none }, if c != a and c != b { some(c) } else { none }]
 }
 
 // The mean direction of the join's triangles, weighted by their areas.
@@ -246,6 +197,6 @@ fn Join.add_to(self, edit patch: [Blocks], block_count: ProofOnly<Size>) {
   claim never panics
   claim is_wider(patch, old patch, block_count) and @is_in(patch)
 
-  add_if(true, edit patch, @leader / block_size)
-  for follower in @followers { add_if(true, edit patch, follower / block_size) }
+  add_block(edit patch, @leader / block_size)
+  for follower in @followers { add_block(edit patch, follower / block_size) }
 }

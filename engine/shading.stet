@@ -2,9 +2,10 @@
 
 import masks
 import vectors { Vec3 }
+import ./cancelling { zero_cancelled }
 import ./patches { Triangle, are_within }
 import ./plain { are_alike, at, is_within, is_zero }
-import ./seams { Join, Seams, faces_right, has_join }
+import ./seams { Join, Seams, faces_right, has_join, leaders_of }
 import ./skin { Skin, alike_directions_turn_alike, alike_turns, are_given, follows }
 import ./tiles { Blocks, block_size, has_vertex, tile_size, visit_first_block }
 
@@ -40,7 +41,10 @@ pub fn Shading.new(
   claim never panics
   claim result.seams.skin.is_of(neutral, triangles, given)
 
-  seams = Seams(neutral, triangles, given)
+  leaders = leaders_of(neutral, given)
+  spec skin = Skin { neutral, triangles, given, leaders }
+  seams = Seams(triangles, leaders, proof_only(skin))
+
   var rest = copy directions
   for tile, joins in seams.joins_by_tile {
     for i, join in joins {
@@ -52,10 +56,7 @@ pub fn Shading.new(
   }
 
   spec found = rest
-  for vertex, is_cancelled in seams.cancelled {
-    if is_cancelled { rest[vertex] = Vec3.zero() }
-  }
-
+  zero_cancelled(edit rest, neutral, triangles, leaders, proof_only(skin))
   prove every vertex, direction in rest { is_rest_direction(direction, seams.skin, vertex) } by {
     if seams.skin.leader(vertex) == vertex { faces_right(seams, neutral, vertex, found[vertex]) }
   }

@@ -37,6 +37,13 @@ pub spec fn has_join(joins_by_tile: [List<Join>], leader: Int) -> Bool {
     and any join in joins_by_tile[leader / tile_size] { join.leader == leader }
 }
 
+// How often a leader is among the first `k` that `leaders_at` found.
+pub spec fn times_in(found: [Size?; 3], k: Int, leader: Int) -> Int {
+  Int(k > 0 and found[0] == leader)
+    + Int(k > 1 and found[1] == leader)
+    + Int(k > 2 and found[2] == leader)
+}
+
 proof fn keys_are_exact(a: Vec3<F32>, b: Vec3<F32>) {
   require a == a, b == b
 
