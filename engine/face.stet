@@ -1,25 +1,19 @@
 // Holds one character's sliders, and blends its mesh from them.
 
-import masks
-import parallel
 import vectors { Vec3 }
 import ./allowance { Path, distance_between, is_term, most_shapes, path_keeps_to }
+import ./deforming { deform, deform_in_parallel, is_at_rest_outside }
 import ./drivers { zero_if_faint }
-import ./floats
 import ./groups { a_total_only_depends_on_its_own, is_value, one_group_is_enough, total_of }
 import ./parts { Term }
 import ./plain { are_alike, blended, terms_of }
 import ./rig { Rig, Slider }
-import ./runs
-import ./shading { is_draft, shared, sharing_finishes_drafts }
 import ./skin {
-  Skin, a_unit_is_small, a_given_normal_stays_a_unit, is_unit, joined_vertices_turn_alike,
+  a_unit_is_small, a_given_normal_stays_a_unit, is_unit, joined_vertices_turn_alike,
   a_still_vertex_keeps_its_normal, same_corners_give_same_given_normal,
 }
 import ./skipping { Skipper }
-import ./tiles {
-  Blocks, block_size, blocks_per_tile, has_vertex, tile_count, tile_size, visit_first_block,
-}
+import ./tiles { Blocks, block_size, tile_count }
 
 part proofs/face
 
@@ -206,7 +200,7 @@ pub fn Face.blend(edit self, allowance: F32 = 0.0) -> ignorable BlendCounts fail
 
   if not allowance >= 0.0 { fail :bad_allowance(allowance) }
   counts = @choose_terms(allowance)
-  @deform(counts.added)
+  deform(@rig, @terms[..counts.added], edit @changed, edit @positions, edit @normals)
   counts
 }
 
@@ -228,9 +222,15 @@ pub fn Face.blend_in_parallel(edit self, allowance: F32 = 0.0) -> ignorable Blen
 
   if not allowance >= 0.0 { fail :bad_allowance(allowance) }
   counts = @choose_terms(allowance)
+  terms = @terms[..counts.added]
 
   // With no shapes to add, there's too little work to share out.
-  if counts.added == 0 { @deform(0) } else { @deform_in_parallel(counts.added) }
+  if terms.is_empty() {
+    deform(@rig, terms, edit @changed, edit @positions, edit @normals)
+  } else {
+    deform_in_parallel(@rig, terms, edit @changed, edit @positions, edit @normals)
+  }
+
   counts
 }
 
@@ -268,173 +268,6 @@ fn Face.choose_terms(edit self, allowance: F32) -> BlendCounts {
   }
 
   BlendCounts { added, skipped }
-}
-
-// A tile's normals depend on other tiles' positions, so all of the positions come first.
-fn Face.deform(edit self, term_count: Size) {
-  proved require term_count <= @terms.size, @rig.runs.has_terms(@terms[..term_count])
-
-  claim never panics
-  claim is_blend_of(@terms[..term_count], @rig, @positions, @changed, @changed.size)
-
-  terms = @terms[..term_count]
-  for tile, edit changed in @changed {
-    invariant is_blend_of(terms, @rig, @positions, @changed, tile)
-    invariant is_at_rest_outside(@changed, @normals, @rig.neutral_normals)
-
-    spec (positions_before, changed_before) = (@positions, @changed)
-    move_tile(
-      @rig,
-      tile,
-      terms,
-      edit changed,
-      edit @positions.chunk_up_to(tile, tile_size),
-      edit @normals.chunk_up_to(tile, tile_size),
-    )
-    proof moves_next_tile(terms, @rig, @positions, @changed, positions_before, changed_before, tile)
-  }
-
-  proof positions_stay_finite(terms, @rig, @positions, @changed)
-  for tile, changed in @changed {
-    // The other blocks keep their neutral normals, which `normals_belong` shows are still right.
-    invariant are_refreshed(@rig, @positions, @normals, @changed, tile)
-
-    spec before = @normals
-    proof has_own_blocks(@changed, @normals.size, tile)
-    shade_tile(@rig, tile, changed, @positions, edit @normals.chunk_up_to(tile, tile_size))
-    proof refreshes_next_tile(@rig, @positions, @normals, before, @changed, tile)
-  }
-
-  spec drafts = @normals
-  share_normals(@rig, @changed, edit @normals)
-  proof normals_belong(terms, @rig, @positions, drafts, @normals, @changed)
-}
-
-fn Face.deform_in_parallel(edit self, term_count: Size) {
-  proved require term_count <= @terms.size, @rig.runs.has_terms(@terms[..term_count])
-
-  claim never panics
-  claim is_blend_of(@terms[..term_count], @rig, @positions, @changed, @changed.size)
-
-  edit positions = @positions[..]
-  edit normals = @normals[..]
-  edit changed = @changed[..]
-  terms = @terms[..term_count]
-  rig = @rig.value
-  parallel.each_index(changed.size, tile => {
-    invariant is_blend_of(terms, rig, positions, changed, tile)
-    invariant is_at_rest_outside(changed, normals, rig.neutral_normals)
-
-    spec (positions_before, changed_before) = (positions, changed)
-    proof has_own_blocks(changed, positions.size, tile)
-    move_tile(
-      rig,
-      tile,
-      terms,
-      edit changed[tile],
-      edit positions.chunk_up_to(tile, tile_size),
-      edit normals.chunk_up_to(tile, tile_size),
-    )
-    proof moves_next_tile(terms, rig, positions, changed, positions_before, changed_before, tile)
-  })
-
-  proof positions_stay_finite(terms, rig, positions, changed)
-  parallel.each_index(changed.size, tile => {
-    // The other blocks keep their neutral normals, just as in `deform`.
-    invariant are_refreshed(rig, positions, normals, changed, tile)
-
-    spec before = normals
-    proof has_own_blocks(changed, normals.size, tile)
-    shade_tile(rig, tile, changed[tile], positions, edit normals.chunk_up_to(tile, tile_size))
-    proof refreshes_next_tile(rig, positions, normals, before, changed, tile)
-  })
-
-  spec drafts = normals
-  share_normals(rig, changed, edit normals)
-  proof normals_belong(terms, rig, positions, drafts, normals, changed)
-}
-
-// Blends a tile's positions, and puts back the blocks that only the blend before it changed.
-fn move_tile(
-  rig: Rig,
-  tile: Size,
-  terms: [Term],
-  edit changed: Blocks,
-  edit positions: [Vec3<F32>],
-  edit normals: [Vec3<F32>],
-) {
-  proved require rig.runs.has_terms(terms), normals.size == positions.size
-  proved require tiles.is_tile(tile, positions.size, rig.neutral.size)
-  proved require tiles.are_blocks_of(changed, positions.size)
-
-  claim never panics
-  claim never allocates
-  claim is_moved(terms, rig, tile, positions, changed, old positions, old changed)
-  claim is_put_back(rig, tile, normals, changed, old normals, old changed)
-
-  before = replace(edit changed, rig.runs.blend(tile, terms, rig.neutral, edit positions))
-  neutral = rig.neutral.chunk_up_to(tile, tile_size)
-  neutral_normals = rig.neutral_normals.chunk_up_to(tile, tile_size)
-  stale = before & ~changed
-  copy_blocks(stale, edit positions, neutral)
-  copy_blocks(stale, edit normals, neutral_normals)
-}
-
-// Works out the normals of a tile's changed blocks. `positions` is the whole mesh's, and `normals`
-// is just the tile's.
-fn shade_tile(
-  rig: Rig,
-  tile: Size,
-  changed: Blocks,
-  positions: [Vec3<F32>],
-  edit normals: [Vec3<F32>],
-) {
-  proved require positions.size == rig.neutral.size, plain.is_within(positions, plain.farthest)
-  proved require tiles.is_tile(tile, normals.size, positions.size)
-  proved require tiles.are_blocks_of(changed, normals.size)
-
-  claim never panics
-  claim never allocates
-  claim is_shaded(rig, tile, changed, positions, normals, old normals)
-
-  rig.surface.refresh(tile, changed, positions, edit normals)
-  if rig.shading is some(shading) {
-    shading.shade(tile, changed, positions, rig.neutral_normals, edit normals)
-  }
-}
-
-// Joined vertices may be in any tiles, so this comes after all of those.
-fn share_normals(rig: Rig, changed: [Blocks], edit normals: [Vec3<F32>]) {
-  proved require normals.size == rig.neutral.size, changed.size == normals.size.ceil_div(tile_size)
-
-  claim never panics
-  claim never allocates
-  claim is_shared(rig, changed, normals, old normals)
-
-  if rig.shading is some(shading) { shading.share(changed, rig.neutral_normals, edit normals) }
-}
-
-inline fn copy_blocks(blocks: Blocks, edit to: [Vec3<F32>], from: [Vec3<F32>]) {
-  require to.size == from.size, to.size <= tile_size
-  proved require tiles.are_blocks_of(blocks, to.size)
-
-  claim never panics
-  claim every i, vertex in to {
-    identical(vertex, if has_bit(blocks, i / block_size) { from[i] } else { (old to)[i] })
-  }
-
-  var left = blocks
-  while left != 0 {
-    invariant tiles.is_rest_of(left, blocks) and every i, vertex in to {
-      identical(vertex, if tiles.is_done(i, left, blocks) { from[i] } else { (old to)[i] })
-    }
-
-    visit_first_block(left, to.size, (start, size) => {
-      to[start..][..size].copy_from(from[start..][..size])
-    })
-
-    left = masks.clear_first_set_bit(left)
-  }
 }
 
 // Whether it has the neutral mesh and its normals, bit for bit.
