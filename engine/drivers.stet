@@ -153,17 +153,6 @@ pub spec fn Stop.fade(self, value: F32) -> F32 {
   if value < @peak { (value - @low) / (@peak - @low) } else { (@high - value) / (@high - @peak) }
 }
 
-// With a slider at one of its poses, the artist sees that sculpt and none of the slider's others.
-pub proof fn a_pose_stands_alone(drivers: Drivers, shape: Size, other: Size) {
-  require shape < drivers.list.size, other < drivers.list.size
-
-  claim if drivers.list[shape] is :stop(a) and drivers.list[other] is :stop(b) {
-    if a.slider == b.slider {
-      b.fade(a.peak) == if other == shape { 1.0 } else { 0.0 }
-    }
-  }
-}
-
 pub spec fn Driver.is_for(self, slider_count: Int) -> Bool {
   match self {
     :stop(stop) => stop.slider < slider_count

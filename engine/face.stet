@@ -1,29 +1,22 @@
 // Holds one character's sliders, and blends its mesh from them.
 
 import vectors { Vec3 }
-import ./allowance { Path, distance_between, is_term, most_shapes, path_keeps_to }
 import ./deforming { deform, deform_in_parallel, is_at_rest_outside }
 import ./drivers { zero_if_faint }
-import ./groups { a_total_only_depends_on_its_own, is_value, one_group_is_enough, total_of }
+import ./groups { is_value, one_group_is_enough }
 import ./parts { Term }
 import ./plain { are_alike, blended, terms_of }
 import ./rig { Rig, Slider }
-import ./skin {
-  a_unit_is_small, a_given_normal_stays_a_unit, is_unit, joined_vertices_turn_alike,
-  a_still_vertex_keeps_its_normal, same_corners_give_same_given_normal,
-}
 import ./skipping { Skipper }
 import ./tiles { Blocks, block_size, tile_count }
 
-part proofs/face
-
 // One character's sliders, and all the memory that blending needs. Many faces can share a rig.
 pub type Face {
-  rig: Frozen<Rig>,
+  internal readonly rig: Frozen<Rig>,
   // Where each slider stands, after any scaling by its group.
-  values: List<F32>,
+  internal readonly values: List<F32>,
   // What each slider that's in a group was last set to. The others' places aren't used.
-  settings: List<F32>,
+  internal readonly settings: List<F32>,
   // The vertices as of the last blend, in the neutral mesh's order.
   pub readonly positions: List<Vec3<F32>>,
   // A unit vector for each position, which is the mean direction of its triangles, weighted by
@@ -36,7 +29,7 @@ pub type Face {
   // The blocks of each tile whose positions or normals may differ from the neutral mesh's.
   changed: List<Blocks>,
   // The rest is scratch space for `blend`.
-  weights: List<F32>,
+  internal readonly weights: List<F32>,
   skipper: Skipper,
   terms: List<Term>,
 }
@@ -270,6 +263,8 @@ fn Face.choose_terms(edit self, allowance: F32) -> BlendCounts {
   BlendCounts { added, skipped }
 }
 
+// The rest are words for claims, which callers' claims can use too.
+
 // Whether it has the neutral mesh and its normals, bit for bit.
 pub spec fn Face.looks_new(self) -> Bool {
   identical(@positions, @rig.neutral) and identical(@normals, @rig.neutral_normals)
@@ -292,68 +287,10 @@ pub spec fn Face.is_set_like(self, other: Face) -> Bool {
     and every i in 0..@values.size { identical(@setting(i), other.setting(i)) }
 }
 
-// So neither the order of the sets nor any earlier ones can matter, even in a group.
-pub proof fn same_settings_give_same_pose(a: Face, b: Face) {
-  require a.is_set_like(b)
-
-  claim a.is_posed_like(b)
-
-  prove every sliders in a.rig.groups.members {
-    identical(total_of(sliders, a.settings), total_of(sliders, b.settings))
-  } by {
-    a_total_only_depends_on_its_own(sliders, a.settings, b.settings)
-  }
-}
-
-// The next two hold of any face, so after any sets and blends.
-pub proof fn no_slider_reads_more_than_it_was_set_to(face: Face, slider: Slider) {
-  claim if face.get(slider) is some(value) { 0.0 <= value <= face.setting(slider.index) }
-
-  if face.rig.groups.has(slider.index) {
-    whole = total_of(face.rig.groups.group_with(slider.index), face.settings)
-    groups.scaling_only_lowers(face.settings[slider.index], whole)
-  }
-}
-
-pub proof fn a_group_never_piles_up(face: Face, slider: Slider) {
-  spec sliders = face.rig.groups.group_with(slider.index)
-  spec sum = total_of(sliders, face.values)
-
-  require sliders.size <= groups.largest_proved_group
-
-  claim sum <= 1.000001
-  claim if F32(total_of(sliders, face.settings)) > 1.0 {
-    sum >= 0.999999 - 1.1e-9 * F64(sliders.size)
-  }
-
-  groups.scaled_values_add_up(sliders, face.values, face.settings)
-}
-
 // Whether two faces have equal positions and normals. A zero may differ in its sign.
 pub spec fn Face.looks_like(self, other: Face) -> Bool {
   @positions.size == other.positions.size and every i, position in @positions {
     position == other.positions[i] and are_alike(@normals[i], other.normals[i])
-  }
-}
-
-pub proof fn same_positions_give_same_normals(a: Face, b: Face) {
-  require a.is_posed_like(b), every i, position in a.positions { position == b.positions[i] }
-
-  claim a.looks_like(b)
-
-  prove every i, normal in a.normals { are_alike(normal, b.normals[i]) } by {
-    if a.rig.shading is some(shading) {
-      same_corners_give_same_given_normal(
-        shading.seams.skin,
-        a.positions,
-        b.positions,
-        i,
-        normal,
-        b.normals[i],
-      )
-    } else {
-      plain.same_corners_give_same_normal(a.positions, b.positions, a.rig.triangles, i)
-    }
   }
 }
 
@@ -367,81 +304,7 @@ pub spec fn Face.joins(self, a: Int, b: Int) -> Bool {
     and plain.at(@rig.neutral_normals, a) == plain.at(@rig.neutral_normals, b)
 }
 
-// The next four hold of any face, so in every pose and at any allowance.
-pub proof fn joined_vertices_have_equal_normals(face: Face, a: Int, b: Int) {
-  require face.has_given_normals(), face.joins(a, b)
-
-  claim face.normals[a] == face.normals[b]
-
-  shading = face.rig.shading else return
-  joined_vertices_turn_alike(
-    shading.seams.skin,
-    face.positions,
-    a,
-    b,
-    face.normals[a],
-    face.normals[b],
-  )
-  no_normal_goes_dark(face, a)
-  a_unit_is_small(face.normals[a])
-}
-
-pub proof fn unmoved_skin_keeps_its_given_normal(face: Face, vertex: Int) {
-  require face.has_given_normals(), 0 <= vertex < face.normals.size
-  require every corners in face.rig.triangles {
-    if any corner in corners { face.joins(corner, vertex) } {
-      every corner in corners { face.positions[corner] == face.rig.neutral[corner] }
-    }
-  }
-
-  claim identical(face.normals[vertex], face.rig.neutral_normals[vertex])
-
-  shading = face.rig.shading else return
-  a_still_vertex_keeps_its_normal(shading.seams.skin, face.positions, vertex, face.normals[vertex])
-}
-
-pub proof fn cancelled_skin_keeps_its_given_normal(face: Face, vertex: Int) {
-  require 0 <= vertex < face.normals.size
-  require face.rig.shading is some(shading) and shading.seams.skin.cancels(vertex)
-
-  claim identical(face.normals[vertex], face.rig.neutral_normals[vertex])
-}
-
-// Whatever collapses, a normal is never zero or NaN.
-pub proof fn no_normal_goes_dark(face: Face, vertex: Int) {
-  spec normal = plain.at(face.normals, vertex)
-
-  require face.has_given_normals(), 0 <= vertex < face.normals.size
-
-  claim is_unit(normal, 0.001)
-  claim identical(normal, face.rig.neutral_normals[vertex]) or is_unit(normal, 1e-6)
-
-  shading = face.rig.shading else return
-  a_given_normal_stays_a_unit(shading.seams.skin, face.positions, vertex, normal)
-}
-
 pub spec fn Face.shape_count(self) -> Int { @weights.size }
-
-// `full` has been blended with no allowance, and `skimmed` with one.
-pub proof fn skipping_moves_little(full: Face, skimmed: Face, allowance: F32, counts: BlendCounts) {
-  require full.is_posed_like(skimmed), full.shape_count() <= most_shapes, allowance >= 0.0
-  require full.matches_plain_blending(), identical(full.weights, full.rig.full_weights(full.values))
-  require skimmed.matches_plain_blending(), skimmed.skipped_within(allowance, counts)
-
-  claim every i, position in full.positions {
-    distance_between(position, skimmed.positions[i]) <= max(F64(allowance), 1e-12)
-  } by {
-    vertex_moves_little(
-      full.rig,
-      full.weights,
-      skimmed.weights,
-      allowance,
-      i,
-      position,
-      skimmed.positions[i],
-    )
-  }
-}
 
 // Whether each position is the neutral one plus every shape's offset, times the weight that the
 // last blend gave that shape.

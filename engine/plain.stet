@@ -118,26 +118,5 @@ pub spec fn unit(sum: Vec3<F32>) -> Vec3<F32> {
   scaled.scale(1.0 / scaled.length())
 }
 
-// `unit` takes the same steps as the code, so this says what they have to come to.
-pub proof fn a_normal_has_unit_length(sum: Vec3<F32>) {
-  spec size = sum.x.abs() + sum.y.abs() + sum.z.abs()
-
-  require size <= F32.max_value()
-
-  claim if size < F32.smallest_normal() {
-    is_zero(unit(sum))
-  } else {
-    (unit(sum).to_f64().length() - 1.0).abs() <= 1e-6
-  }
-
-  unfold unit(sum)
-  if size < F32.smallest_normal() { return }
-  shares_add_up_to_one(sum.x.abs(), sum.y.abs(), sum.z.abs())
-  share_ignores_sign(sum.x, 1.0 / size)
-  share_ignores_sign(sum.y, 1.0 / size)
-  share_ignores_sign(sum.z, 1.0 / size)
-  normalizes(sum.scale(1.0 / size))
-}
-
 // This is 2^60. Next to it, any offset is lost in rounding, so no blend gets past it.
 pub const farthest: F32 = 1_152_921_504_606_846_976.0

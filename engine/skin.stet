@@ -167,31 +167,3 @@ pub spec fn flipped(v: Vec3<F32>, axis: Vec3<F32>) -> Vec3<F32> {
 }
 
 pub spec fn rescaled(v: Vec3<F32>) -> Vec3<F32> { v.scale(1.0 / v.length()) }
-
-// `follows` takes the same steps as the code, so these say what they have to come to.
-pub proof fn a_given_normal_stays_a_unit(
-  skin: Skin,
-  mesh: [Vec3<F32>],
-  vertex: Int,
-  normal: Vec3<F32>,
-) {
-  spec given = at(skin.given, vertex)
-
-  require is_unit(given, 0.001), skin.is_normal(normal, mesh, vertex)
-
-  claim identical(normal, given) or is_unit(normal, 1e-6)
-
-  (own, rest, present) =
-    (skin.around(vertex), skin.rest_direction(vertex), skin.direction(mesh, vertex))
-  if not has_turned(rest, present) { return }
-
-  // Turning only keeps a length if both directions are unit vectors.
-  a_direction_is_a_unit(total_area(skin.neutral, own, own.size))
-  a_direction_is_a_unit(total_area(mesh, own, own.size))
-  if is_reversed(rest, present) {
-    alike_lengths(normal, present)
-  } else {
-    turning_gives_a_unit(given, rest, present)
-    alike_lengths(normal, turned(given, rest, present))
-  }
-}

@@ -122,6 +122,26 @@ proof fn step_stays_finite(sum: F32, step: F32, weight: F32) {
   claim -farthest <= sum + step * weight <= farthest
 }
 
+pub proof fn unit_has_length_one(sum: Vec3<F32>) {
+  spec size = sum.x.abs() + sum.y.abs() + sum.z.abs()
+
+  require size <= F32.max_value()
+
+  claim if size < F32.smallest_normal() {
+    is_zero(unit(sum))
+  } else {
+    (unit(sum).to_f64().length() - 1.0).abs() <= 1e-6
+  }
+
+  unfold unit(sum)
+  if size < F32.smallest_normal() { return }
+  shares_add_up_to_one(sum.x.abs(), sum.y.abs(), sum.z.abs())
+  share_ignores_sign(sum.x, 1.0 / size)
+  share_ignores_sign(sum.y, 1.0 / size)
+  share_ignores_sign(sum.z, 1.0 / size)
+  normalizes(sum.scale(1.0 / size))
+}
+
 proof fn shares_add_up_to_one(x: F32, y: F32, z: F32) {
   spec factor = 1.0 / (x + y + z)
 

@@ -220,7 +220,34 @@ proof fn a_line_has_no_area(a: Vec3<F32>, b: Vec3<F32>, c: Vec3<F32>) {
   prove is_within([b - a, c - a], 3e18)
 }
 
-proof fn alike_lengths(a: Vec3<F32>, b: Vec3<F32>) {
+pub proof fn a_given_normal_stays_a_unit(
+  skin: Skin,
+  mesh: [Vec3<F32>],
+  vertex: Int,
+  normal: Vec3<F32>,
+) {
+  spec given = at(skin.given, vertex)
+
+  require is_unit(given, 0.001), skin.is_normal(normal, mesh, vertex)
+
+  claim identical(normal, given) or is_unit(normal, 1e-6)
+
+  (own, rest, present) =
+    (skin.around(vertex), skin.rest_direction(vertex), skin.direction(mesh, vertex))
+  if not has_turned(rest, present) { return }
+
+  // Turning only keeps a length if both directions are unit vectors.
+  a_direction_is_a_unit(total_area(skin.neutral, own, own.size))
+  a_direction_is_a_unit(total_area(mesh, own, own.size))
+  if is_reversed(rest, present) {
+    alike_lengths(normal, present)
+  } else {
+    turning_gives_a_unit(given, rest, present)
+    alike_lengths(normal, turned(given, rest, present))
+  }
+}
+
+pub proof fn alike_lengths(a: Vec3<F32>, b: Vec3<F32>) {
   require are_alike(a, b)
 
   claim identical(a.to_f64().length_squared(), b.to_f64().length_squared())
@@ -237,7 +264,7 @@ proof fn a_direction_is_a_unit(sum: Vec3<F32>) {
     return
   }
 
-  plain.a_normal_has_unit_length(sum)
+  plain.unit_has_length_one(sum)
 }
 
 proof fn overflow_gives_no_direction(sum: Vec3<F32>, size: F32) {

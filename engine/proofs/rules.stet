@@ -1,4 +1,59 @@
-part of face
+part of rules
+
+// Neither the order of the sets nor any earlier ones can matter, even in a group.
+pub proof fn same_settings_give_same_pose(a: Face, b: Face) {
+  require a.is_set_like(b)
+
+  claim a.is_posed_like(b)
+
+  prove every sliders in a.rig.groups.members {
+    identical(total_of(sliders, a.settings), total_of(sliders, b.settings))
+  } by {
+    a_total_only_depends_on_its_own(sliders, a.settings, b.settings)
+  }
+}
+
+pub proof fn same_positions_give_same_normals(a: Face, b: Face) {
+  require a.is_posed_like(b), every i, position in a.positions { position == b.positions[i] }
+
+  claim a.looks_like(b)
+
+  prove every i, normal in a.normals { are_alike(normal, b.normals[i]) } by {
+    if a.rig.shading is some(shading) {
+      same_corners_give_same_given_normal(
+        shading.seams.skin,
+        a.positions,
+        b.positions,
+        i,
+        normal,
+        b.normals[i],
+      )
+    } else {
+      plain.same_corners_give_same_normal(a.positions, b.positions, a.rig.triangles, i)
+    }
+  }
+}
+
+// `full` has been blended with no allowance, and `skimmed` with one.
+pub proof fn skipping_moves_little(full: Face, skimmed: Face, allowance: F32, counts: BlendCounts) {
+  require full.is_posed_like(skimmed), full.shape_count() <= most_shapes, allowance >= 0.0
+  require full.matches_plain_blending(), identical(full.weights, full.rig.full_weights(full.values))
+  require skimmed.matches_plain_blending(), skimmed.skipped_within(allowance, counts)
+
+  claim every i, position in full.positions {
+    distance_between(position, skimmed.positions[i]) <= max(F64(allowance), 1e-12)
+  } by {
+    vertex_moves_little(
+      full.rig,
+      full.weights,
+      skimmed.weights,
+      allowance,
+      i,
+      position,
+      skimmed.positions[i],
+    )
+  }
+}
 
 spec fn path_of(rig: Rig, full: [F32], kept: [F32], vertex: Int) -> Path {
   Path {
