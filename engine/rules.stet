@@ -2,7 +2,7 @@
 // rule about a face holds after any sets and blends. Their lemmas are in proofs/rules.stet.
 
 import vectors { Vec3 }
-import ./allowance { Path, distance_between, is_term, most_shapes, path_keeps_to }
+import ./proofs/allowance { Path, distance_between, is_term, most_shapes, path_keeps_to }
 import ./drivers { Drivers }
 import ./face { BlendCounts, Face }
 import ./groups { a_total_only_depends_on_its_own, total_of }

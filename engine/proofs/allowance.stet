@@ -6,7 +6,7 @@
 
 import vectors { Vec3 }
 import ./rounding { along, fits, is_at_most_unit, is_modest, is_scale }
-import ./skipping { budget_for, farthest_reach, in_use, left_out, total_distance }
+import ../skipping { budget_for, farthest_reach, in_use, left_out, total_distance }
 
 // With more shapes, rounding could carry a vertex well past the scale that its errors are bounded
 // by.
