@@ -81,7 +81,7 @@ pub proof fn a_normal_has_unit_length(face: Face, vertex: Int) {
   }
 
   plain.unit_has_length_one(sum)
-  skin.alike_lengths(face.normals[vertex], plain.unit(sum))
+  plain.alike_lengths(face.normals[vertex], plain.unit(sum))
 }
 
 // Given normals

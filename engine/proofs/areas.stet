@@ -131,8 +131,6 @@ proof fn adds_triangle(
   require has_area(sums, before, slots, area_in(points, slots))
 
   claim job.is_summed(sums, number + 1)
-
-  if number >= job.tile.triangles.size { return }
 }
 
 // A bundle with no corner in the wanted blocks adds nothing to their sums.
@@ -153,8 +151,6 @@ proof fn skips_bundle(
 
   if n == 0 { return }
   skips_bundle(job, bundle, corners, number, lent, sums, n - 1)
-  last = bundle_size * number + n - 1
-  if last >= job.tile.triangles.size { return }
 }
 
 proof fn others_add_nothing(mesh: [Vec3<F32>], triangles: [Triangle], n: Int, vertex: Int) {

@@ -49,6 +49,4 @@ proof fn spreads_along(
   require every b in 0..moved.size { is_spread(patch, b, moved[b], links[b]) }
 
   claim if is_marked(moved, from) { has_vertex(patch, to) }
-
-  if not is_marked(moved, from) { return }
 }

@@ -82,6 +82,12 @@ proof fn alike_crosses(a: Vec3<F32>, b: Vec3<F32>, u: Vec3<F32>, v: Vec3<F32>) {
   claim are_alike(a.cross(u), b.cross(v))
 }
 
+pub proof fn alike_lengths(a: Vec3<F32>, b: Vec3<F32>) {
+  require are_alike(a, b)
+
+  claim identical(a.to_f64().length_squared(), b.to_f64().length_squared())
+}
+
 pub proof fn alike_units(a: Vec3<F32>, b: Vec3<F32>) {
   require are_alike(a, b)
 

@@ -240,17 +240,11 @@ pub proof fn a_given_normal_stays_a_unit(
   a_direction_is_a_unit(total_area(skin.neutral, own, own.size))
   a_direction_is_a_unit(total_area(mesh, own, own.size))
   if is_reversed(rest, present) {
-    alike_lengths(normal, present)
+    plain.alike_lengths(normal, present)
   } else {
     turning_gives_a_unit(given, rest, present)
-    alike_lengths(normal, turned(given, rest, present))
+    plain.alike_lengths(normal, turned(given, rest, present))
   }
-}
-
-pub proof fn alike_lengths(a: Vec3<F32>, b: Vec3<F32>) {
-  require are_alike(a, b)
-
-  claim identical(a.to_f64().length_squared(), b.to_f64().length_squared())
 }
 
 proof fn a_direction_is_a_unit(sum: Vec3<F32>) {

@@ -115,7 +115,7 @@ proof fn surveys_next_tile(
   prove every v in start..end {
     is_zero(mesh[v]) or has_vertex(moving, v) and squared_length(mesh[v]) <= longest[v % block_size]
   } by {
-    equal_lengths(vertex_in(offsets, v - start), mesh[v])
+    plain.alike_lengths(vertex_in(offsets, v - start), mesh[v])
   }
 }
 
@@ -130,13 +130,7 @@ proof fn reaches_from_tile(squared: F64, offsets: Coordinates, mesh: [Vec3<F32>]
       squared_length(plain.at(mesh, tile * tile_size + i)),
     )
   } by {
-    equal_lengths(vertex_in(offsets, i), plain.at(mesh, tile * tile_size + i))
-  }
-}
-
-proof fn equal_lengths(a: Vec3<F32>, b: Vec3<F32>) {
-  claim if a == b {
-    identical(a.to_f64().length_squared(), b.to_f64().length_squared())
+    plain.alike_lengths(vertex_in(offsets, i), plain.at(mesh, tile * tile_size + i))
   }
 }
 
