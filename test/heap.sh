@@ -6,7 +6,7 @@ set -eu
 
 work=$(mktemp -d)
 trap 'rm -rf "$work"' EXIT
-stet build tests/heap_load.stet --debug heap -o "$work/load" > /dev/null
+stet build tests/programs/heap_load.stet --debug heap -o "$work/load" > /dev/null
 
 log_size() {
   rm -f "$work"/*.heap

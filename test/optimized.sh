@@ -7,6 +7,6 @@ work=$(mktemp -d)
 trap 'rm -rf "$work"' EXIT
 
 for check in real_size cores skipping_saves_time many_faint_shapes cone soft_brushes; do
-  stet build "tests/$check.stet" -o "$work/$check" > /dev/null
+  stet build "tests/programs/$check.stet" -o "$work/$check" > /dev/null
   "$work/$check"
 done

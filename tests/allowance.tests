@@ -1,6 +1,6 @@
 import blendshapes { BlendCounts, Face, Rig }
-import ./blending { blend_both_ways }
-import ./samples { point }
+import ./helpers/checks { blend_both_ways }
+import ./helpers/meshes { point }
 
 // A face of one vertex at `start`, with a slider at 1 for each of the steps along x.
 fn stepping(start: F32, steps: [F32]) -> Face {

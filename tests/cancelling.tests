@@ -3,10 +3,11 @@
 import blendshapes { Face, Rig, Triangle }
 import random { Rng }
 import vectors { Vec3, vec3 }
-import ./blending { blend_both_ways }
-import ./samples { bits, random_vector }
-import ./shaded { Skin }
-import ./sheets { expect_near, posed, up, with_vertex }
+import ./helpers/checks { blend_both_ways, expect_normals_near, posed }
+import ./helpers/meshes { bits, with_vertex }
+import ./helpers/samples { random_vector }
+import ./helpers/sheets { up }
+import ./models/f64_given_normals { Skin }
 
 // The normals of a mesh that a slider has moved along x.
 fn slid(
@@ -50,7 +51,7 @@ fn turned_sliver(height: F32) -> Face {
 }
 
 test "a sliver's normals only turn if its area is over 1e-5 of its longest side's square" {
-  expect_near(turned_sliver(each(1e-4, 2.01e-5)), [0, 1, 2], vec3(0.0, -1.0, 0.0))
+  expect_normals_near(turned_sliver(each(1e-4, 2.01e-5)), [0, 1, 2], vec3(0.0, -1.0, 0.0))
   expect bits(turned_sliver(each(1e-5, 1.99e-5)).normals) == bits(List.filled(3, up))
 }
 

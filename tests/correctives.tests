@@ -1,7 +1,7 @@
 import blendshapes { Face, Rig, Slider }
 import vectors { Vec3 }
-import ./blending { blended }
-import ./samples { point }
+import ./helpers/checks { blended }
+import ./helpers/meshes { point }
 
 test "a corrective applies by the product of its sliders" {
   var rig = Rig(point(0.0, 0.0, 0.0), [])

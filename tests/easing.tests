@@ -1,9 +1,9 @@
 // Eases sliders toward zero, as a game does to relax a face.
 
 import blendshapes { BlendCounts, Face, Rig }
-import ./blending { blend_both_ways }
-import ./mouths { Mouth, mouth }
-import ./samples { bits, point }
+import ./helpers/checks { blend_both_ways }
+import ./helpers/meshes { bits, point }
+import ./helpers/mouths { Mouth, mouth }
 
 test "a slider that's set below 1e-9 is at rest" {
   a = Mouth.smile_first()

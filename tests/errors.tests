@@ -1,7 +1,7 @@
 // Checks what a refused call says, and which fault it reports when there are several.
 
 import blendshapes { Face, Rig, Slider }
-import ./samples { point }
+import ./helpers/meshes { point }
 
 const origin = point(0.0, 0.0, 0.0)
 

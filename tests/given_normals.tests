@@ -1,10 +1,8 @@
-import blendshapes { Face, NormalError, Rig, RigError }
+import blendshapes { Face, NormalError, Rig }
 import vectors { Vec3, vec3 }
-import ./blending { blend_both_ways }
-import ./samples { bits }
-import ./sheets {
-  expect_kept, expect_near, flat, folded, halves, hard, posed, sheet, up, with_vertex,
-}
+import ./helpers/checks { blend_both_ways, expect_normals_kept, expect_normals_near, posed }
+import ./helpers/meshes { bits, with_vertex }
+import ./helpers/sheets { flat, folded, halves, hard, sheet, up }
 
 test "a hard edge stays hard, and a skipped shape turns no normal" {
   var rig = Rig.with_normals(sheet, halves, hard)
@@ -14,8 +12,8 @@ test "a hard edge stays hard, and a skipped shape turns no normal" {
 
   face.set(fold, 1.0)
   blend_both_ways(edit face)
-  expect_kept(face, [0, 1, 2], hard)
-  expect_near(face, [3, 4, 5], vec3(-0.8, 0.0, 0.6))
+  expect_normals_kept(face, [0, 1, 2], hard)
+  expect_normals_near(face, [3, 4, 5], vec3(-0.8, 0.0, 0.6))
 
   face.set(fold, 0.01)
   expect blend_both_ways(edit face, 0.05).skipped == 1
@@ -37,14 +35,14 @@ test "so does one that was collapsed at rest, or has only stretched" {
 }
 
 test "a normal is turned by up to 179 degrees, and is then the skin's direction" {
-  expect_near(hinged_to(vec3(-1.0, 0.0, 0.1)), [3, 4, 5], vec3(-0.67663, 0.0, -0.73633))
-  expect_near(hinged_to(vec3(-1.0, 0.0, 0.0)), [3, 4, 5], vec3(0.0, 0.0, -1.0))
+  expect_normals_near(hinged_to(vec3(-1.0, 0.0, 0.1)), [3, 4, 5], vec3(-0.67663, 0.0, -0.73633))
+  expect_normals_near(hinged_to(vec3(-1.0, 0.0, 0.0)), [3, 4, 5], vec3(0.0, 0.0, -1.0))
 
   degrees = each(0.001, 45.0, 178.0, 178.999, 179.001, 179.9)
   (sin, cos) = (degrees.to_radians().sin(), degrees.to_radians().cos())
   (across, along) = if degrees < 179.0 { (0.6, 0.8) } else { (0.0, 1.0) }
   expected = vec3(across * cos - along * sin, 0.0, across * sin + along * cos)
-  expect_near(hinged_to(vec3(cos, 0.0, sin).to_f32()), [3, 4, 5], expected.to_f32())
+  expect_normals_near(hinged_to(vec3(cos, 0.0, sin).to_f32()), [3, 4, 5], expected.to_f32())
 }
 
 test "a triangle that spins in its own plane keeps its given normals" {
@@ -64,7 +62,7 @@ test "a normal that's a little long comes back as given, until it's turned" {
   given = with_vertex(flat, 4, vec3(0.0, 0.0, 1.0005))
   rig = Rig.with_normals(sheet, halves, given)
   expect bits(Face(Frozen.of(rig)).normals) == bits(given)
-  expect_near(posed(rig, folded), [4], vec3(-1.0, 0.0, 0.0))
+  expect_normals_near(posed(rig, folded), [4], vec3(-1.0, 0.0, 0.0))
 }
 
 test "there has to be one normal for each vertex" {

@@ -1,7 +1,7 @@
 import blendshapes { BlendCounts, Face, GroupError, Rig, Slider }
 import vectors { vec3 }
-import ./blending { blend_both_ways, blended }
-import ./samples { point }
+import ./helpers/checks { blend_both_ways, blended }
+import ./helpers/meshes { point }
 
 // One vertex, with three mouth shapes and two other sliders.
 data Talker { rig: Rig, ah: Slider, oo: Slider, ee: Slider, brow: Slider, frown: Slider }
@@ -29,7 +29,7 @@ fn Talker.face(self, settings: [(Slider, F32)]) -> Face {
   face
 }
 
-fn expect_near(face: Face, readings: [(Slider, F32)]) {
+fn expect_readings_near(face: Face, readings: [(Slider, F32)]) {
   for (slider, value) in readings {
     expect face.get(slider) is some(reading) and (reading - value).abs() <= 1e-5
   }
@@ -76,7 +76,7 @@ test "a face doesn't see a group that was added after its rig was frozen" {
 test "a group is scaled by one factor, and other sliders aren't" {
   t = Talker()
   var face = t.face([(t.ah, 0.5), (t.oo, 0.5), (t.ee, 0.25), (t.brow, 1.0)])
-  expect_near(face, [(t.ah, 0.4), (t.oo, 0.4), (t.ee, 0.2)])
+  expect_readings_near(face, [(t.ah, 0.4), (t.oo, 0.4), (t.ee, 0.2)])
   expect face.get(t.brow) == 1.0
   expect_vertex(edit face, 3.2, 3.2, -0.4)
 }
@@ -94,7 +94,7 @@ test "each group has its own factor" {
   t.rig.add_group([t.brow, t.frown])
   var face = t.face([(t.ah, 1.0), (t.brow, 1.0), (t.frown, 0.25)])
   expect face.get(t.ah) == 1.0
-  expect_near(face, [(t.brow, 0.8), (t.frown, 0.2)])
+  expect_readings_near(face, [(t.brow, 0.8), (t.frown, 0.2)])
   expect_vertex(edit face, 7.8, 0.0, -1.6)
 }
 
@@ -175,7 +175,7 @@ test "a control panel shows what was set, and writing that back moves nothing" {
 
   face.set(t.ah, 0.6)
   expect shown(face, t.ah) == F32(0.6) and shown(face, t.oo) == 1.0
-  expect_near(face, [(t.ah, 0.375), (t.oo, 0.625)])
+  expect_readings_near(face, [(t.ah, 0.375), (t.oo, 0.625)])
 
   var order = copy sliders[..]
   for i in 0..2 { order.swap(i, each(i..3)) }

@@ -1,6 +1,6 @@
 import blendshapes { Face, Rig }
-import ./blending { blended }
-import ./samples { point }
+import ./helpers/checks { blended }
+import ./helpers/meshes { point }
 
 test "a slider passes through its in-betweens, whichever was added first" {
   var rig = Rig(point(0.0, 0.0, 0.0), [])

@@ -1,7 +1,7 @@
 import blendshapes { Face, Rig, max_coordinate }
 import vectors { Vec3, vec3 }
-import ./blending { blend_both_ways }
-import ./samples { point }
+import ./helpers/checks { blend_both_ways }
+import ./helpers/meshes { point }
 
 // A triangle with two corners on the x axis.
 fn hinged(tip: Vec3<F32>, size: F32 = 1.0) -> List<Vec3<F32>> {

@@ -2,9 +2,9 @@
 
 import blendshapes { Face, Rig, Slider }
 import random { Rng }
-import ./blending { blend_both_ways, blended }
-import ./mouths { Mouth, mouth }
-import ./samples { point }
+import ./helpers/checks { blend_both_ways, blended }
+import ./helpers/meshes { point }
+import ./helpers/mouths { Mouth, mouth }
 
 test "a face refuses a slider that its rig has at another place" {
   (a, b) = (Mouth.smile_first(), Mouth.jaw_first())

@@ -1,8 +1,8 @@
 import blendshapes { Face, Rig }
 import vectors { Vec3, vec3 }
-import ./blending { blend_both_ways }
-import ./samples { bits }
-import ./sheets { expect_kept, expect_near, flat, folded, halves, posed, sheet, up, with_vertex }
+import ./helpers/checks { blend_both_ways, expect_normals_kept, expect_normals_near, posed }
+import ./helpers/meshes { bits, with_vertex }
+import ./helpers/sheets { flat, folded, halves, sheet, up }
 
 const half_folded: Vec3<F32> = vec3(-0.70711, 0.0, 0.70711)
 const left: Vec3<F32> = vec3(-1.0, 0.0, 0.0)
@@ -15,9 +15,9 @@ test "vertices with equal positions and normals share a normal, whatever their n
   rig = Rig.with_normals(sheet[..3] + far + sheet[3..], triangles, given)
 
   face = posed(rig, folded[..3] + far + folded[3..])
-  expect_near(face, [0, 1, gap + 3, gap + 5], half_folded)
-  expect_near(face, [gap + 4], left)
-  expect_kept(face, List.filled_by(gap + 1, i => i + 2), given)
+  expect_normals_near(face, [0, 1, gap + 3, gap + 5], half_folded)
+  expect_normals_near(face, [gap + 4], left)
+  expect_normals_kept(face, List.filled_by(gap + 1, i => i + 2), given)
 }
 
 test "with no normals given, none are joined" {
@@ -35,15 +35,15 @@ fn folded_with_vertex_3_at(x: F32) -> Face {
 
 test "-0 equals 0, in a position and in a normal" {
   face = folded_with_vertex_3_at(-0.0)
-  expect_near(face, [0, 1, 3, 5], vec3(-0.56569, 0.6, 0.56569))
-  expect_near(face, [4], vec3(-0.8, 0.6, 0.0))
+  expect_normals_near(face, [0, 1, 3, 5], vec3(-0.56569, 0.6, 0.56569))
+  expect_normals_near(face, [4], vec3(-0.8, 0.6, 0.0))
 }
 
 test "but there's no tolerance" {
   face = folded_with_vertex_3_at(1e-6)
-  expect_kept(face, [0], signed)
-  expect_near(face, [3, 4], vec3(-0.8, 0.6, 0.0))
-  expect_near(face, [1, 5], vec3(-0.56569, 0.6, 0.56569))
+  expect_normals_kept(face, [0], signed)
+  expect_normals_near(face, [3, 4], vec3(-0.8, 0.6, 0.0))
+  expect_normals_near(face, [1, 5], vec3(-0.56569, 0.6, 0.56569))
 }
 
 test "a joined vertex that hasn't turned keeps the signs of its own zeros" {
@@ -55,19 +55,19 @@ test "joined vertices that are pulled apart go where they're sculpted, and share
   torn = sheet[..3] + [vec3(F32(5), 0.0, 0.0), vec3(F32(5), 0.0, 3.0), vec3(F32(5), 1.0, 0.0)]
   face = posed(Rig.with_normals(sheet, halves, flat), torn)
   expect face.positions == torn
-  expect_near(face, [0, 1, 3, 5], vec3(-0.94868, 0.0, 0.31623))
+  expect_normals_near(face, [0, 1, 3, 5], vec3(-0.94868, 0.0, 0.31623))
 }
 
 test "a triangle counts once, even if two of its corners are joined" {
   // The second triangle opens along x, to the same area as the first.
   rig = Rig.with_normals(with_vertex(sheet, 4, sheet[3]), halves, flat)
-  expect_near(posed(rig, folded), [0, 1, 3, 4, 5], half_folded)
+  expect_normals_near(posed(rig, folded), [0, 1, 3, 4, 5], half_folded)
 }
 
 test "and so does one that opens beside another triangle of the same vertex" {
   square = [sheet[0], sheet[4], sheet[1], sheet[0]]
   rig = Rig.with_normals(square, [[0, 1, 2], [0, 2, 3]], List.filled(4, up))
-  expect_near(posed(rig, with_vertex(square, 3, up)), [0, 3], vec3(0.70711, 0.0, 0.70711))
+  expect_normals_near(posed(rig, with_vertex(square, 3, up)), [0, 3], vec3(0.70711, 0.0, 0.70711))
 }
 
 test "a vertex in no triangle follows those that it's joined to, and comes back to rest" {
@@ -80,7 +80,7 @@ test "a vertex in no triangle follows those that it's joined to, and comes back 
   var face = Face(Frozen.of(rig))
   face.set(fold, 1.0)
   blend_both_ways(edit face)
-  expect_near(face, [0, 1499, 1504, 1506, 3005], left)
+  expect_normals_near(face, [0, 1499, 1504, 1506, 3005], left)
 
   face.set(fold, 0.0)
   blend_both_ways(edit face)

@@ -1,7 +1,7 @@
 import blendshapes { Face, Rig, max_coordinate }
 import vectors { vec3 }
-import ./blending { blend_both_ways, blended }
-import ./samples { bits, point }
+import ./helpers/checks { blend_both_ways, blended }
+import ./helpers/meshes { bits, point }
 
 test "sliders add their shares of their sculpts" {
   var rig = Rig(point(1.0, 1.0, 1.0), [])

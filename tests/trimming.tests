@@ -2,12 +2,12 @@
 
 import blendshapes { BlendCounts, Face, Rig }
 import random { Rng }
-import vectors { Vec3, vec3 }
-import ./blending { blend_both_ways, blended }
-import ./exact
-import ./plain { Corrective, InBetween, Sculpts }
-import ./samples { Sample, bits, point }
-import ./sheets { posed }
+import vectors { Vec3 }
+import ./helpers/checks { blend_both_ways, blended, posed }
+import ./helpers/meshes { bits, point }
+import ./helpers/samples { Sample }
+import ./models/f32_blend
+import ./models/inputs { Corrective, InBetween, Sculpts }
 
 const origins: List<Vec3<F32>> = List.filled(2, Vec3<F32>.zero())
 
@@ -60,7 +60,7 @@ test "any kind of shape loses just the coordinates that are under its limit" (se
   for pose in [[F32(1), 0.0], [F32(0.5), 0.0], [F32(1), 1.0], [F32(0.3), 0.7]] {
     sample.set_all(pose)
     counts = blend_both_ways(edit sample.face)
-    expected = exact.blend(sample.sculpts, pose, 0.0)
+    expected = f32_blend.blend(sample.sculpts, pose, 0.0)
     expect counts == BlendCounts { added: expected.added, skipped: 0 }
     expect sample.face.positions == expected.positions
     expect bits(sample.face.normals) == bits(expected.normals)

@@ -3,15 +3,7 @@
 import blendshapes { Face, Rig, Slider, Triangle }
 import random { Rng }
 import vectors { Vec3, vec3 }
-import ./plain { Corrective, InBetween, Sculpts }
-
-// A mesh of one vertex.
-pub fn point(x: F32, y: F32, z: F32) -> List<Vec3<F32>> { [vec3(x, y, z)] }
-
-// Comparing these is stricter than ==, which takes -0 for 0.
-pub fn bits(vertices: [Vec3<F32>]) -> List<(u32, u32, u32)> {
-  vertices.map(v => (v.x.bits(), v.y.bits(), v.z.bits()))
-}
+import /tests/models/inputs { Corrective, InBetween, Sculpts }
 
 // A face, with the sculpts that it was built from. `size` is about how far a shape moves a vertex.
 pub data Sample { sculpts: Sculpts, size: F32, face: Face, sliders: List<Slider> }

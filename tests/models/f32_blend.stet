@@ -2,7 +2,7 @@
 // one vertex or triangle at a time, and calls nothing of the package's.
 
 import vectors { Vec3 }
-import ./plain { Sculpts }
+import ./inputs { Sculpts }
 
 pub data Blend { positions: List<Vec3<F32>>, normals: List<Vec3<F32>>, added: Int, skipped: Int }
 

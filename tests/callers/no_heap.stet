@@ -2,7 +2,7 @@
 
 import blendshapes { Face, Rig, Slider }
 import vectors { vec3 }
-import ./mouths { Mouth, mouth }
+import /tests/helpers/mouths { Mouth, mouth }
 
 fn main() {
   Mouth { rig, smile, jaw } = Mouth.smile_first()

@@ -3,9 +3,10 @@
 
 import blendshapes { Face, Triangle }
 import random
-import vectors { Vec3, vec3 }
-import ./plain { Sculpts }
-import ./samples { Sample }
+import vectors { vec3 }
+import /tests/helpers/samples { Sample }
+import /tests/models/f64_blend
+import /tests/models/inputs { Sculpts }
 
 const side = 160
 const pose: List<F32> = List.filled(100, F32(0.5))
@@ -16,7 +17,7 @@ fn main() -> u8 {
   soft.set_all(pose)
   trimmed.set_all(pose)
 
-  expected = sculpts.blend(pose)
+  expected = f64_blend.blend(sculpts, pose)
   for is_parallel in [false, true] {
     // A busy machine only ever adds time, so the best of many tries is steady.
     var soft_time = 1h, trimmed_time = 1h

@@ -4,11 +4,12 @@ import blendshapes { BlendCounts, Triangle }
 import random { Rng }
 import vectors { Vec3, vec3 }
 import /bench/scene/head { Head, Numbering }
-import ./blending { blend_both_ways }
-import ./exact
-import ./heads
-import ./plain { Corrective, InBetween, Sculpts }
-import ./samples { Sample, bits }
+import ./helpers/checks { blend_both_ways }
+import ./helpers/heads
+import ./helpers/meshes { bits }
+import ./helpers/samples { Sample }
+import ./models/f32_blend
+import ./models/inputs { Corrective, InBetween, Sculpts }
 
 test "small rigs give the plain version's answers" (seed: u32) {
   var rng = random.new(seed), sample = Sample(edit rng)
@@ -79,7 +80,7 @@ fn expect_same_frames(edit rng: Rng, edit sample: Sample, frames: Int) {
   for frame in 0..frames {
     pose = sample.random_pose(edit rng)
     allowance = if frame == 0 { F32(0) } else { sample.random_allowance(edit rng) }
-    expected = exact.blend(sample.sculpts, pose, allowance)
+    expected = f32_blend.blend(sample.sculpts, pose, allowance)
 
     sample.set_all(pose)
     counts = blend_both_ways(edit sample.face, allowance)

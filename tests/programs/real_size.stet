@@ -4,10 +4,11 @@
 import blendshapes { BlendCounts }
 import random
 import /bench/scene/head { Head, Numbering }
-import ./exact
-import ./heads
-import ./samples { Sample, bits }
-import ./shaded { Skin }
+import /tests/helpers/heads
+import /tests/helpers/meshes { bits }
+import /tests/helpers/samples { Sample }
+import /tests/models/f32_blend
+import /tests/models/f64_given_normals { Skin }
 
 fn main() -> u8 {
   // The first has about 500 shapes, and the second has more vertices than 16 bits can count.
@@ -38,7 +39,7 @@ fn gives_plain_answers(side: Size, slider_count: Size, numbering: Numbering) -> 
   for share in [1.0, 0.02, 0.3, 0.1, 0.0, 0.5] {
     pose = sample.random_pose(edit rng).map(value => if rng.chance(share) { value } else { 0.0 })
     allowance = sample.random_allowance(edit rng)
-    expected = exact.blend(sample.sculpts, pose, allowance)
+    expected = f32_blend.blend(sample.sculpts, pose, allowance)
 
     sample.set_all(pose)
     counts = sample.face.blend_in_parallel(allowance)
@@ -59,7 +60,7 @@ fn is_shaded_plainly(numbering: Numbering) -> Bool {
   for share in [1.0, 0.05, 0.3, 0.1, 0.0, 0.5] {
     pose = sample.random_pose(edit rng).map(value => if rng.chance(share) { value } else { 0.0 })
     allowance = sample.random_allowance(edit rng)
-    expected = exact.blend(sample.sculpts, pose, allowance)
+    expected = f32_blend.blend(sample.sculpts, pose, allowance)
 
     sample.set_all(pose)
     sample.face.blend_in_parallel(allowance)

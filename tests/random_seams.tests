@@ -3,9 +3,10 @@
 import random { Rng }
 import sim
 import vectors { Vec3, vec3 }
-import ./blending { blend_both_ways }
-import ./samples { Sample, bits }
-import ./shaded { Skin }
+import ./helpers/checks { blend_both_ways }
+import ./helpers/meshes { bits }
+import ./helpers/samples { Sample }
+import ./models/f64_given_normals { Skin }
 
 test "small rigs are shaded as the plain version says, on every frame" (seed: u32) {
   var rng = random.new(seed), sample = Sample.any(edit rng)

@@ -3,9 +3,11 @@
 import random { Rng }
 import sim
 import vectors { Vec3 }
-import ./blending { blend_both_ways }
-import ./plain { Sculpts }
-import ./samples { Sample, bits, random_groups }
+import ./helpers/checks { blend_both_ways }
+import ./helpers/meshes { bits }
+import ./helpers/samples { Sample, random_groups }
+import ./models/f64_blend
+import ./models/inputs { Sculpts }
 
 test "with all sliders back at zero, the neutral mesh comes back bit for bit" (seed: u32) {
   var rng = random.new(seed), sample = Sample.any(edit rng)
@@ -54,7 +56,7 @@ test "with many shapes far from the origin, each costs at most one rounding" (se
   added = blend_both_ways(edit sample.face).added
 
   // A corrective's offsets can be several sizes long, and are rounded too.
-  for i, expected in sample.sculpts.blend(pose) {
+  for i, expected in f64_blend.blend(sample.sculpts, pose) {
     rounding = F64(F32.epsilon()) * (expected.length() + 20.0 * F64(sample.size))
     expect (sample.face.positions[i].to_f64() - expected).length() <= F64(added) * rounding
   }
@@ -154,7 +156,7 @@ fn expect_within_allowance(edit rng: Rng, edit sample: Sample) {
 fn expect_plain_positions(sample: Sample, pose: [F32]) {
   // This is a millionth of the mesh's width.
   tolerance = 20e-6 * F64(sample.size)
-  expected = sample.sculpts.blend(pose)
+  expected = f64_blend.blend(sample.sculpts, pose)
   expect sample.face.positions.size == expected.size
   for i, position in sample.face.positions {
     expect (position.to_f64() - expected[i]).length() <= tolerance
@@ -162,7 +164,7 @@ fn expect_plain_positions(sample: Sample, pose: [F32]) {
 }
 
 fn expect_plain_normals(sample: Sample) {
-  for i, facing in plain.facings(sample.face.positions, sample.sculpts.triangles) {
+  for i, facing in f64_blend.facings(sample.face.positions, sample.sculpts.triangles) {
     normal = sample.face.normals[i].to_f64()
     if facing.sum.normalize() is some(expected) {
       // Rounding matters more where triangles are slivers, or nearly cancel out.

@@ -3,7 +3,7 @@
 import random { Rng }
 import vectors { Vec3 }
 import /bench/scene/head { Head, Spot }
-import ./plain { Corrective, InBetween, Sculpts }
+import /tests/models/inputs { Corrective, InBetween, Sculpts }
 
 // Every third slider has an in-between, and each has correctives with the two before it.
 pub fn sculpted(edit rng: Rng, model: Head, slider_count: Size) -> Sculpts {

@@ -2,8 +2,8 @@
 // turns a normal by an axis and an angle in F64, and calls nothing of the package's.
 
 import vectors { Vec3 }
-import ./exact
-import ./samples { bits }
+import /tests/helpers/meshes { bits }
+import ./f32_blend
 
 pub type Skin {
   neutral: List<Vec3<F32>>,
@@ -62,7 +62,7 @@ fn Skin.directions(self, positions: [Vec3<F32>]) -> List<Vec3<F32>> {
     for first in Set.of(corners.map(corner => @firsts[corner])) { sums[first] += area }
   }
 
-  @firsts.map(first => exact.unit(sums[first]))
+  @firsts.map(first => f32_blend.unit(sums[first]))
 }
 
 fn is_right(normal: Vec3<F32>, given: Vec3<F32>, rest: Vec3<F32>, present: Vec3<F32>) -> Bool {

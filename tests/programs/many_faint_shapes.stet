@@ -2,7 +2,7 @@
 // test/optimized.sh.
 
 import blendshapes { Face, Rig }
-import ./samples { point }
+import /tests/helpers/meshes { point }
 
 fn main() -> u8 {
   (fewer, more) = (best_time(25_199), best_time(25_200))
