@@ -1,5 +1,6 @@
 import random { Rng }
 import vectors { vec3 }
+import /tests/helpers/meshes { lifted, strip_triangles, strip_vertices }
 
 const strip_size = 2500
 
@@ -8,21 +9,16 @@ const unwritten: Vec3<F32> = vec3(-7.0, -7.0, -7.0)
 
 // A strip of triangles, with a slider that lifts each of some vertices. It starts again from the
 // same place after each `lap` vertices, and is given normals to join those if there are any.
-fn strip_face(lifted: [Int], lap: Size) -> Face {
-  neutral = List.filled_by(strip_size, i => vec3(F32(i % lap), F32(i % 2), 0.0))
-  triangles = List.filled_by(strip_size - 2, i => [u32(i), u32(i + 1), u32(i + 2)])
+fn strip_face(raised: [Int], lap: Size) -> Face {
+  neutral = strip_vertices(strip_size, lap)
+  triangles = strip_triangles(strip_size)
   var rig = if lap < strip_size {
     Rig.with_normals(neutral, triangles, List.filled(strip_size, vec3(F32(0), 0.0, 1.0)))
   } else {
     Rig(neutral, triangles)
   }
 
-  for i, vertex in lifted {
-    var sculpt = copy neutral
-    sculpt[vertex].z = 1.0
-    _ = rig.add_slider("lift {i}", sculpt)
-  }
-
+  for i, vertex in raised { _ = rig.add_slider("lift {i}", lifted(neutral, vertex)) }
   Face(Frozen.of(rig))
 }
 
@@ -36,8 +32,8 @@ test "or near the vertices that are joined to those" (seed: u32) {
 
 fn expect_nearby_writes(seed: u32, lap: Size) {
   var rng = random.new(seed)
-  lifted = List.filled_by(rng.below(4), _ => rng.below(strip_size))
-  var face = strip_face(lifted, lap), moved_before = List<Int>()
+  raised = List.filled_by(rng.below(4), _ => rng.below(strip_size))
+  var face = strip_face(raised, lap), moved_before = List<Int>()
   for _ in 0..4 {
     for edit value in face.values { value = [F32(0), 0.01, 1.0][rng.below(3)] }
     allowance = [F32(0), 0.1, 10.0][rng.below(3)]
@@ -48,7 +44,7 @@ fn expect_nearby_writes(seed: u32, lap: Size) {
     if rng.chance(0.5) { marked.blend_in_parallel(allowance) } else { marked.blend(allowance) }
 
     face.blend(allowance)
-    moved = lifted.filter(vertex => face.positions[vertex].z != 0.0)
+    moved = raised.filter(vertex => face.positions[vertex].z != 0.0)
     for i in 0..strip_size {
       if marked.positions[i] == unwritten and marked.normals[i] == unwritten { continue }
 

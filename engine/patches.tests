@@ -1,8 +1,9 @@
+import /tests/helpers/meshes { strip_triangles }
 import ./tiles { blocks_per_tile, tile_size, visit_first_block }
 
 // The changed stretches of a strip of 2,050 vertices, when some of them move.
 fn around(vertices: [Int], triangle_count: Size = 2048) -> List<(Int, Int)> {
-  strip = List.filled_by(triangle_count, i => [u32(i), u32(i + 1), u32(i + 2)])
+  strip = strip_triangles(triangle_count + 2)
   var moved = List.filled(129, u16(0)), found = List<(Int, Int)>()
   for vertex in vertices { moved[vertex / 16] |= u16(1) << (vertex % 16) }
 

@@ -1,14 +1,13 @@
 // Compares every number of a blend with the plain version in F32, with no tolerance.
 
-import blendshapes { BlendCounts, Triangle }
+import blendshapes { Triangle }
 import random { Rng }
 import vectors { Vec3, vec3 }
 import /bench/scene/head { Head, Numbering }
 import ./helpers/checks { blend_both_ways }
 import ./helpers/heads
-import ./helpers/meshes { bits }
+import ./helpers/meshes { grid_triangles, strip_triangles }
 import ./helpers/samples { Sample }
-import ./models/f32_blend
 import ./models/inputs { Corrective, InBetween, Sculpts }
 
 test "small rigs give the plain version's answers" (seed: u32) {
@@ -32,16 +31,13 @@ test "so do smooth sculpts of a grid, whether it's numbered in rows or at random
   var numbers = List.filled_by(side * side, i => u32(i))
   if each(false, true) { rng.shuffle(edit numbers) }
 
-  var neutral = List.filled(numbers.size, Vec3<F32>.zero()), triangles = List<Triangle>()
+  var neutral = List.filled(numbers.size, Vec3<F32>.zero())
   for i, number in numbers {
     (x, y) = (F32(i % side) / F32(side) - 0.5, F32(i / side) / F32(side) - 0.5)
     neutral[number] = vec3(x, y, 1.0 - x * x - y * y)
-    if i % side + 1 == side or i / side + 1 == side { continue }
-    triangles.push([number, numbers[i + 1], numbers[i + side]])
-    triangles.push([numbers[i + 1], numbers[i + side + 1], numbers[i + side]])
   }
 
-  var sample = Sample.of(with_bumps(edit rng, neutral, triangles), 0.02)
+  var sample = Sample.of(with_bumps(edit rng, neutral, grid_triangles(side, numbers)), 0.02)
   expect_same_frames(edit rng, edit sample, 4)
 }
 
@@ -69,7 +65,7 @@ test "so does a tangle of triangles, with repeated corners and a vertex that has
 test "so does a rig with hundreds of shapes in use" {
   var rng = random.new(each(0..3))
   neutral = List.filled_by(40, i => vec3(F32(i) / 80.0, F32(i % 2) / 10.0, 0.3))
-  triangles = List.filled_by(38, i => [u32(i), u32(i + 1), u32(i + 2)])
+  triangles = strip_triangles(neutral.size)
   full = List.filled_by(400, _ => bumped(edit rng, neutral))
 
   var sample = Sample.of(Sculpts { neutral, triangles, full }, 0.2)
@@ -80,13 +76,9 @@ fn expect_same_frames(edit rng: Rng, edit sample: Sample, frames: Int) {
   for frame in 0..frames {
     pose = sample.random_pose(edit rng)
     allowance = if frame == 0 { F32(0) } else { sample.random_allowance(edit rng) }
-    expected = f32_blend.blend(sample.sculpts, pose, allowance)
-
     sample.set_all(pose)
     counts = blend_both_ways(edit sample.face, allowance)
-    expect counts == BlendCounts { added: expected.added, skipped: expected.skipped }
-    expect sample.face.positions == expected.positions
-    expect bits(sample.face.normals) == bits(expected.normals)
+    expect sample.difference_from_model(pose, allowance, counts) is none
   }
 }
 

@@ -1,12 +1,11 @@
 // Tries sculpts whose offsets differ in size by many powers of ten.
 
-import blendshapes { BlendCounts, Face, Rig }
+import blendshapes { Face, Rig }
 import random { Rng }
 import vectors { Vec3 }
 import ./helpers/checks { blend_both_ways, blended, posed }
-import ./helpers/meshes { bits, point }
+import ./helpers/meshes { point, strip_triangles }
 import ./helpers/samples { Sample }
-import ./models/f32_blend
 import ./models/inputs { Corrective, InBetween, Sculpts }
 
 const origins: List<Vec3<F32>> = List.filled(2, Vec3<F32>.zero())
@@ -49,7 +48,7 @@ test "any kind of shape loses just the coordinates that are under its limit" (se
   var sample = Sample.of(
     Sculpts {
       neutral: List.filled(count, Vec3<F32>.zero()),
-      triangles: List.filled_by(max(count - 2, 0), i => [u32(i), u32(i + 1), u32(i + 2)]),
+      triangles: strip_triangles(count),
       full: List.filled_by(2, _ => fading(edit rng, count)),
       in_betweens: [InBetween { slider: 0, at: 0.5, sculpt: fading(edit rng, count) }],
       correctives: [Corrective { a: 0, b: 1, sculpt: fading(edit rng, count) }],
@@ -60,10 +59,8 @@ test "any kind of shape loses just the coordinates that are under its limit" (se
   for pose in [[F32(1), 0.0], [F32(0.5), 0.0], [F32(1), 1.0], [F32(0.3), 0.7]] {
     sample.set_all(pose)
     counts = blend_both_ways(edit sample.face)
-    expected = f32_blend.blend(sample.sculpts, pose, 0.0)
-    expect counts == BlendCounts { added: expected.added, skipped: 0 }
-    expect sample.face.positions == expected.positions
-    expect bits(sample.face.normals) == bits(expected.normals)
+    expect counts.skipped == 0
+    expect sample.difference_from_model(pose, 0.0, counts) is none
   }
 }
 

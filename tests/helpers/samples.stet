@@ -1,9 +1,11 @@
 // Makes rigs and poses for the tests.
 
-import blendshapes { Face, Rig, Slider, Triangle }
+import blendshapes { BlendCounts, Face, Rig, Slider, Triangle }
 import random { Rng }
 import vectors { Vec3, vec3 }
+import /tests/models/f32_blend
 import /tests/models/inputs { Corrective, InBetween, Sculpts }
+import ./meshes { bits }
 
 // A face, with the sculpts that it was built from. `size` is about how far a shape moves a vertex.
 pub data Sample { sculpts: Sculpts, size: F32, face: Face, sliders: List<Slider> }
@@ -61,6 +63,22 @@ fn Sample.on(take rig: Rig, take sculpts: Sculpts, size: F32) -> Sample {
 
 pub fn Sample.set_all(edit self, values: [F32]) {
   for i, value in values { @face.set(@sliders[i], value) }
+}
+
+pub type Difference = counts | positions | normals
+
+// Compares a blend that has just given these counts with the model in F32, with no tolerance.
+pub fn Sample.difference_from_model(
+  self,
+  pose: [F32],
+  allowance: F32,
+  counts: BlendCounts,
+) -> Difference? {
+  expected = f32_blend.blend(@sculpts, pose, allowance)
+  if counts != BlendCounts { added: expected.added, skipped: expected.skipped } { return :counts }
+  if @face.positions != expected.positions { return :positions }
+  if bits(@face.normals) != bits(expected.normals) { return :normals }
+  none
 }
 
 pub fn Sample.random_pose(self, edit rng: Rng) -> List<F32> {

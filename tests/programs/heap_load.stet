@@ -2,18 +2,14 @@
 // times, and the size of a list to make after each.
 
 import blendshapes { Face, Rig }
-import vectors { vec3 }
+import /tests/helpers/meshes { lifted, strip_triangles, strip_vertices }
 
 fn main() -> u8 {
   [blends, waste] = Env.args().filter_map(arg => Size.of(try arg.to_int())) else return 2
 
-  neutral = List.filled_by(2100, i => vec3(F32(i), F32(i % 2), 0.0))
-  var rig = Rig(neutral, List.filled_by(2098, i => [u32(i), u32(i + 1), u32(i + 2)]))
-  sliders = [5, 1500, 2090].map(vertex => {
-    var sculpt = copy neutral
-    sculpt[vertex].z = 1.0
-    rig.add_slider("lift {vertex}", sculpt)
-  })
+  neutral = strip_vertices(2100, lap: 2100)
+  var rig = Rig(neutral, strip_triangles(neutral.size))
+  sliders = [5, 1500, 2090].map(vertex => rig.add_slider("lift {vertex}", lifted(neutral, vertex)))
 
   var face = Face(Frozen.of(rig)), total = 0
   for i in 0..blends {

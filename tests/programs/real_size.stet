@@ -1,11 +1,9 @@
 // Compares every number of a blend with the plain version in F32, on heads of real size. It's run
 // by test/optimized.sh.
 
-import blendshapes { BlendCounts }
 import random
 import /bench/scene/head { Head, Numbering }
 import /tests/helpers/heads
-import /tests/helpers/meshes { bits }
 import /tests/helpers/samples { Sample }
 import /tests/models/f32_blend
 import /tests/models/f64_given_normals { Skin }
@@ -39,13 +37,9 @@ fn gives_plain_answers(side: Size, slider_count: Size, numbering: Numbering) -> 
   for share in [1.0, 0.02, 0.3, 0.1, 0.0, 0.5] {
     pose = sample.random_pose(edit rng).map(value => if rng.chance(share) { value } else { 0.0 })
     allowance = sample.random_allowance(edit rng)
-    expected = f32_blend.blend(sample.sculpts, pose, allowance)
-
     sample.set_all(pose)
     counts = sample.face.blend_in_parallel(allowance)
-    if counts != BlendCounts { added: expected.added, skipped: expected.skipped } { return false }
-    if sample.face.positions != expected.positions { return false }
-    if bits(sample.face.normals) != bits(expected.normals) { return false }
+    if sample.difference_from_model(pose, allowance, counts) is not none { return false }
   }
 
   true

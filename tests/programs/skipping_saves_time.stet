@@ -3,6 +3,7 @@
 import blendshapes { Face, Rig }
 import random
 import /bench/scene/head { Head, Spot }
+import /tests/helpers/timing { best_times }
 
 fn main() -> u8 {
   var rng = random.new(1)
@@ -13,19 +14,8 @@ fn main() -> u8 {
 
   var face = Face(Frozen.of(rig))
   face.set(blink, 0.01)
-  (kept, skipped) = (best_time(edit face, 0.0), best_time(edit face, F32.infinity()))
+  var distant = copy face
+  (kept, skipped) = best_times(200, () => { face.blend() }, () => { distant.blend(F32.infinity()) })
   Console.print("a faint blink takes {kept} to add, and {skipped} to skip")
   if skipped <= kept { 0 } else { 1 }
-}
-
-// A busy machine only ever adds time, so the best of many tries is steady.
-fn best_time(edit face: Face, allowance: F32) -> Duration {
-  var best = 1h
-  for _ in 0..200 {
-    start = Clock.monotonic()
-    face.blend(allowance)
-    best = min(best, Clock.monotonic() - start)
-  }
-
-  best
 }

@@ -1,10 +1,12 @@
 // Checks that sculpts which never quite fade to zero are blended nearly as fast as trimmed ones.
 // It's run by test/optimized.sh.
 
-import blendshapes { Face, Triangle }
+import blendshapes { Face }
 import random
 import vectors { vec3 }
+import /tests/helpers/meshes { grid_triangles }
 import /tests/helpers/samples { Sample }
+import /tests/helpers/timing { best_times }
 import /tests/models/f64_blend
 import /tests/models/inputs { Sculpts }
 
@@ -19,12 +21,11 @@ fn main() -> u8 {
 
   expected = f64_blend.blend(sculpts, pose)
   for is_parallel in [false, true] {
-    // A busy machine only ever adds time, so the best of many tries is steady.
-    var soft_time = 1h, trimmed_time = 1h
-    for _ in 0..300 {
-      soft_time = min(soft_time, blend_time(edit soft.face, is_parallel))
-      trimmed_time = min(trimmed_time, blend_time(edit trimmed.face, is_parallel))
-    }
+    (soft_time, trimmed_time) = best_times(
+      300,
+      () => blend(edit soft.face, is_parallel),
+      () => blend(edit trimmed.face, is_parallel),
+    )
 
     Log.line("soft bumps take {soft_time} to blend, and trimmed ones {trimmed_time}")
     if soft_time > trimmed_time * 3 { return 1 }
@@ -40,11 +41,7 @@ fn main() -> u8 {
 fn bumps(cut_under: F64) -> Sculpts {
   neutral =
     List.filled_by(side * side, i => vec3(F32(i % side), F32(i / side), 0.0) / F32(side - 1))
-  var triangles = List<Triangle>()
-  for i in 0..u32(side * (side - 1)) {
-    if i % side == side - 1 { continue }
-    triangles.extend([[i, i + 1, i + side + 1], [i, i + side + 1, i + side]])
-  }
+  triangles = grid_triangles(side, List.filled_by(neutral.size, i => u32(i)))
 
   var rng = random.new(1)
   full = pose.map(_ => {
@@ -58,8 +55,6 @@ fn bumps(cut_under: F64) -> Sculpts {
   Sculpts { neutral, triangles, full }
 }
 
-fn blend_time(edit face: Face, is_parallel: Bool) -> Duration {
-  start = Clock.monotonic()
+fn blend(edit face: Face, is_parallel: Bool) {
   if is_parallel { face.blend_in_parallel() } else { face.blend() }
-  Clock.monotonic() - start
 }
