@@ -26,7 +26,9 @@ test "a blend only writes near the shapes that it or the blend before it added" 
   expect_nearby_writes(seed, lap: strip_size)
 }
 
-test "or near the vertices that are joined to those" (seed: u32) {
+test "with seams, a blend only writes near its shapes and the vertices joined to those" (
+  seed: u32,
+) {
   expect_nearby_writes(seed, lap: 1100)
 }
 

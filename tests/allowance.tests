@@ -1,3 +1,5 @@
+// Checks which shapes an allowance skips, by examples.
+
 import blendshapes { BlendCounts, Face, Rig }
 import ./helpers/checks { blend_both_ways }
 import ./helpers/meshes { point }

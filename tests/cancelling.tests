@@ -37,7 +37,7 @@ test "a two-sided strip keeps its given normals as it slides" {
   expect bits(slid(lash, triangles, given, each(0.5, 1.0))) == bits(given)
 }
 
-test "so does a triangle with no real area" {
+test "a triangle with no real area keeps its given normals as it slides" {
   line: List<Vec3<F32>> = [vec3(0.0, 0.0, 0.0), vec3(0.1, 0.2, 0.3), vec3(0.3, 0.6, 0.9)]
   given = List.filled(3, vec3(F32(1), 0.0, 0.0))
   expect bits(slid(line, [[0, 1, 2]], given, 1.0)) == bits(given)
@@ -65,7 +65,7 @@ test "on any thin or two-sided skin, a slide turns no normal far" (seed: u32) {
   }
 }
 
-test "and in any pose, its normals are as the plain version says" (seed: u32) {
+test "in any pose, thin or two-sided skin has the F64 model's normals" (seed: u32) {
   var rng = random.new(seed)
   scraps = Scraps(edit rng)
   sculpt = scraps.neutral.map(vertex => vertex + random_vector(edit rng, scraps.size))

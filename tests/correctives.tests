@@ -1,3 +1,5 @@
+// Checks correctives by examples, alone and with in-betweens and groups.
+
 import blendshapes { Face, Rig, Slider }
 import vectors { Vec3 }
 import ./helpers/checks { blended }

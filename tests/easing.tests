@@ -19,7 +19,7 @@ test "a slider that's set below 1e-9 is at rest" {
   expect bits(face.normals) == neutral_normals
 }
 
-test "1e-9 is kept, and a negative value is refused however small" {
+test "a slider keeps a value of 1e-9, and refuses a negative one however small" {
   a = Mouth.smile_first()
   var face = Face(Frozen.of(a.rig))
   face.set(a.jaw, 1e-9)

@@ -1,4 +1,4 @@
-// Compares every number of a blend with the plain version in F32, with no tolerance.
+// Compares every number of a blend with the model in F32, with no tolerance.
 
 import blendshapes { Triangle }
 import random { Rng }
@@ -10,22 +10,22 @@ import ./helpers/meshes { grid_triangles, strip_triangles }
 import ./helpers/samples { Sample }
 import ./models/inputs { Corrective, InBetween, Sculpts }
 
-test "small rigs give the plain version's answers" (seed: u32) {
+test "small rigs give the F32 model's answers" (seed: u32) {
   var rng = random.new(seed), sample = Sample(edit rng)
   expect_same_frames(edit rng, edit sample, 3)
 }
 
-test "so do rigs of many sliders, far from the origin" (seed: u32) {
+test "rigs of many sliders, far from the origin, give the F32 model's answers" (seed: u32) {
   var rng = random.new(seed), sample = Sample.crowded(edit rng)
   expect_same_frames(edit rng, edit sample, 3)
 }
 
-test "rigs of thousands of vertices give them too" {
+test "rigs of thousands of vertices give the F32 model's answers" {
   var rng = random.new(each(0..4)), sample = Sample(edit rng, min_vertices: 3000)
   expect_same_frames(edit rng, edit sample, 3)
 }
 
-test "so do smooth sculpts of a grid, whether it's numbered in rows or at random" {
+test "smooth sculpts of a grid give the F32 model's answers, numbered in rows or at random" {
   var rng = random.new(each(0..2))
   side = each(5, 32, 47)
   var numbers = List.filled_by(side * side, i => u32(i))
@@ -41,7 +41,7 @@ test "so do smooth sculpts of a grid, whether it's numbered in rows or at random
   expect_same_frames(edit rng, edit sample, 4)
 }
 
-test "so does a head of 25,000 vertices, however it's numbered" {
+test "a head of 25,000 vertices gives the F32 model's answers, however it's numbered" {
   set_time_limit(120s)
   var rng = random.new(1)
   model = Head(edit rng, 158, each(Numbering.all))
@@ -49,7 +49,7 @@ test "so does a head of 25,000 vertices, however it's numbered" {
   expect_same_frames(edit rng, edit sample, 3)
 }
 
-test "so does a tangle of triangles, with repeated corners and a vertex that has thousands" {
+test "a tangle with repeated corners and a crowded vertex gives the F32 model's answers" {
   var rng = random.new(1)
   count = each(3, 1025, 5000)
   neutral =
@@ -62,7 +62,7 @@ test "so does a tangle of triangles, with repeated corners and a vertex that has
   expect_same_frames(edit rng, edit sample, 3)
 }
 
-test "so does a rig with hundreds of shapes in use" {
+test "a rig with hundreds of shapes in use gives the F32 model's answers" {
   var rng = random.new(each(0..3))
   neutral = List.filled_by(40, i => vec3(F32(i) / 80.0, F32(i % 2) / 10.0, 0.3))
   triangles = strip_triangles(neutral.size)

@@ -1,3 +1,5 @@
+// Checks by examples how a given normal turns, and which ones a rig accepts.
+
 import blendshapes { Face, NormalError, Rig }
 import vectors { Vec3, vec3 }
 import ./helpers/checks { blend_both_ways, expect_normals_kept, expect_normals_near, posed }
@@ -28,7 +30,7 @@ test "a triangle that has collapsed keeps its given normals" {
   expect bits(hinged_to(vec3(0.0, 0.0, 0.0)).normals) == bits(hard)
 }
 
-test "so does one that was collapsed at rest, or has only stretched" {
+test "a triangle that was collapsed at rest, or has only stretched, keeps its given normals" {
   neutral = with_vertex(sheet, 4, each(vec3(F32(0), 0.0, 0.0), vec3(F32(41), 3.0, 0.0)))
   given = with_vertex(hard, 4, vec3(0.6, -0.0, 0.8005))
   expect bits(posed(Rig.with_normals(neutral, halves, given), sheet).normals) == bits(given)
@@ -79,14 +81,14 @@ test "the first normal whose length isn't within 0.001 of 1 is refused" {
   _ = Rig.with_normals(sheet, halves, List.filled(6, up.scale(each(0.999, -1.0009))))
 }
 
-test "faults in the mesh or its triangles come first" {
+test "faults in a mesh or its triangles are reported ahead of those in its normals" {
   normals = each(copy flat[..5], with_vertex(flat, 0, Vec3.zero()))
   expect Rig.with_normals(sheet, [[0, 1, 2], [3, 4, 6]], normals) fails :bad_triangle(1)
   far = with_vertex(sheet, 5, up.scale(2e9))
   expect Rig.with_normals(far, halves, normals) fails :bad_vertex(5)
 }
 
-test "the errors say what's wrong" {
+test "an error about given normals says what's wrong" {
   expect "{NormalError.wrong_normal_count(6)}" == "the mesh needs 6 normals, one for each vertex"
   expect "{NormalError.bad_normal(2)}"
     == "vertex 2 has a normal whose length isn't within 0.001 of 1"

@@ -1,3 +1,5 @@
+// Checks groups and sliders' settings, by examples.
+
 import blendshapes { BlendCounts, Face, GroupError, Rig, Slider }
 import vectors { vec3 }
 import ./helpers/checks { blend_both_ways, blended }
@@ -47,7 +49,7 @@ test "a group that comes to no more than 1 is left alone" {
   expect blended(edit face) == point(2.0, 4.0, 0.0)
 }
 
-test "so is one that only passes 1 because F32 can't hold its values" {
+test "a group that only passes 1 because F32 can't hold its values is left alone" {
   t = Talker()
   for percent in 0..=100 {
     (a, b) = (F32(F64(percent) / 100.0), F32(F64(100 - percent) / 100.0))
@@ -56,7 +58,7 @@ test "so is one that only passes 1 because F32 can't hold its values" {
   }
 }
 
-test "one that comes to more is scaled down, before any blend" {
+test "a group that comes to more than 1 is scaled down, before any blend" {
   t = Talker()
   var face = t.face([(t.ah, 1.0), (t.oo, 1.0)])
   expect face.get(t.ah) == 0.5 and face.get(t.oo) == 0.5 and face.get(t.ee) == 0.0
@@ -81,7 +83,7 @@ test "a group is scaled by one factor, and other sliders aren't" {
   expect_vertex(edit face, 3.2, 3.2, -0.4)
 }
 
-test "in-betweens and correctives go by the scaled values" {
+test "in-betweens and correctives go by a group's scaled values" {
   var t = Talker()
   t.rig.add_in_between(t.ah, 0.5, point(4.0, 0.0, 1.0))
   t.rig.add_corrective(t.ah, t.oo, point(8.0, 8.0, 4.0))

@@ -1,3 +1,5 @@
+// Checks in-betweens, by examples.
+
 import blendshapes { Face, Rig }
 import ./helpers/checks { blended }
 import ./helpers/meshes { point }

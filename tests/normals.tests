@@ -1,3 +1,5 @@
+// Checks by examples the normals of a rig that was given none.
+
 import blendshapes { Face, Rig, max_coordinate }
 import vectors { Vec3, vec3 }
 import ./helpers/checks { blend_both_ways }

@@ -41,7 +41,7 @@ test "neither the order of setting sliders nor earlier blends change a bit" (see
   expect bits(roundabout.face.normals) == bits(direct.face.normals)
 }
 
-test "positions match plain blending" (seed: u32) {
+test "positions match plain blending in F64" (seed: u32) {
   var rng = random.new(seed), sample = Sample(edit rng)
   pose = sample.random_pose(edit rng)
   sample.set_all(pose)
@@ -71,7 +71,7 @@ test "the normals are those of the blended positions, on every frame" (seed: u32
   }
 }
 
-test "a mesh of thousands of vertices matches plain blending too" {
+test "a mesh of thousands of vertices matches plain blending in F64" {
   var rng = random.new(each(0..8)), sample = Sample(edit rng, min_vertices: 3000)
   pose = sample.random_pose(edit rng)
   sample.set_all(pose)
@@ -85,7 +85,7 @@ test "skipping never moves a vertex by more than the allowance, even by rounding
   expect_within_allowance(edit rng, edit sample)
 }
 
-test "nor does it on a mesh that's too small for the proof" (seed: u32) {
+test "skipping keeps to the allowance on a mesh that's too small for the proof" (seed: u32) {
   var rng = random.new(seed)
   size = [F32(1e-44), 1e-42, 1e-38, 1e-30, 1e-20][rng.below(5)]
   var sample = Sample.of_size(edit rng, size)

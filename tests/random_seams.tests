@@ -8,12 +8,12 @@ import ./helpers/meshes { bits }
 import ./helpers/samples { Sample }
 import ./models/f64_given_normals { Skin }
 
-test "small rigs are shaded as the plain version says, on every frame" (seed: u32) {
+test "small rigs with seams have the F64 model's normals, on every frame" (seed: u32) {
   var rng = random.new(seed), sample = Sample.any(edit rng)
   expect_shaded_frames(edit rng, sample)
 }
 
-test "so are rigs whose joins reach across tiles" {
+test "rigs whose joins reach across tiles have the F64 model's normals" {
   set_time_limit(120s)
   var rng = random.new(each(0..6)), sample = Sample(edit rng, min_vertices: 2100)
   expect_shaded_frames(edit rng, sample)

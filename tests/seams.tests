@@ -1,3 +1,5 @@
+// Checks by examples which vertices are joined, and the normals that they share.
+
 import blendshapes { Face, Rig }
 import vectors { Vec3, vec3 }
 import ./helpers/checks { blend_both_ways, expect_normals_kept, expect_normals_near, posed }
@@ -20,7 +22,7 @@ test "vertices with equal positions and normals share a normal, whatever their n
   expect_normals_kept(face, List.filled_by(gap + 1, i => i + 2), given)
 }
 
-test "with no normals given, none are joined" {
+test "with no normals given, no vertices are joined" {
   expect posed(Rig(sheet, halves), folded).normals == List.filled(3, up) + List.filled(3, left)
 }
 
@@ -33,13 +35,13 @@ fn folded_with_vertex_3_at(x: F32) -> Face {
   posed(rig, with_vertex(folded, 3, corner))
 }
 
-test "-0 equals 0, in a position and in a normal" {
+test "vertices are joined if they only differ by -0 and 0, in a position or a normal" {
   face = folded_with_vertex_3_at(-0.0)
   expect_normals_near(face, [0, 1, 3, 5], vec3(-0.56569, 0.6, 0.56569))
   expect_normals_near(face, [4], vec3(-0.8, 0.6, 0.0))
 }
 
-test "but there's no tolerance" {
+test "vertices that are 1e-6 apart aren't joined" {
   face = folded_with_vertex_3_at(1e-6)
   expect_normals_kept(face, [0], signed)
   expect_normals_near(face, [3, 4], vec3(-0.8, 0.6, 0.0))
@@ -64,7 +66,7 @@ test "a triangle counts once, even if two of its corners are joined" {
   expect_normals_near(posed(rig, folded), [0, 1, 3, 4, 5], half_folded)
 }
 
-test "and so does one that opens beside another triangle of the same vertex" {
+test "a triangle with two joined corners counts once beside another of the same vertex" {
   square = [sheet[0], sheet[4], sheet[1], sheet[0]]
   rig = Rig.with_normals(square, [[0, 1, 2], [0, 2, 3]], List.filled(4, up))
   expect_normals_near(posed(rig, with_vertex(square, 3, up)), [0, 3], vec3(0.70711, 0.0, 0.70711))

@@ -1,3 +1,5 @@
+// Checks plain sliders by examples, and the meshes and values that they accept.
+
 import blendshapes { Face, Rig, max_coordinate }
 import vectors { vec3 }
 import ./helpers/checks { blend_both_ways, blended }

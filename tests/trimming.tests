@@ -22,7 +22,7 @@ test "a tiny offset is kept unless its own shape has one that's 1e12 times as lo
   expect sample.face.positions == sculpts[raised]
 }
 
-test "the limit is 1e-12 of the longest offset's length, for each coordinate" {
+test "each coordinate is dropped if it's under 1e-12 of the longest offset's length" {
   face = posed(Rig(origins, []), point(3.0, -4.0, 4.99e-12) + point(-5.01e-12, -4.99e-12, 1.0))
   expect face.positions == point(3.0, -4.0, 0.0) + point(-5.01e-12, 0.0, 1.0)
 }
@@ -42,7 +42,7 @@ test "a corrective brings back a tiny offset that its slider lost" {
   expect blended(edit face) == both
 }
 
-test "any kind of shape loses just the coordinates that are under its limit" (seed: u32) {
+test "any kind of shape loses just the coordinates under 1e-12 of its longest offset" (seed: u32) {
   var rng = random.new(seed)
   count = [1, 20, 20, 2100][rng.below(4)]
   var sample = Sample.of(

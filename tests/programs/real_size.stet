@@ -1,4 +1,4 @@
-// Compares every number of a blend with the plain version in F32, on heads of real size. It's run
+// Compares every number of a blend with the model in F32, on heads of real size. It's run
 // by test/optimized.sh.
 
 import random
