@@ -78,11 +78,11 @@ pub fn deform_in_parallel(
   claim is_deformed(rig, terms, changed, positions, normals)
 
   parallel.each_index(changed.size, tile => {
+    // The proof takes the passes in order, so they keep the invariants of `deform`.
     invariant is_blend_of(terms, rig, positions, changed, tile)
-    invariant is_at_rest_outside(changed, normals, rig.neutral_normals)
+      and is_at_rest_outside(changed, normals, rig.neutral_normals)
 
     spec (positions_before, changed_before) = (positions, changed)
-    proof has_own_blocks(changed, positions.size, tile)
     move_tile(
       rig,
       tile,
@@ -99,10 +99,7 @@ pub fn deform_in_parallel(
     // The other blocks keep their neutral normals, just as in `deform`.
     invariant are_refreshed(rig, positions, normals, changed, tile)
 
-    spec before = normals
-    proof has_own_blocks(changed, normals.size, tile)
     shade_tile(rig, tile, changed[tile], positions, edit normals.chunk_up_to(tile, tile_size))
-    proof refreshes_next_tile(rig, positions, normals, before, changed, tile)
   })
 
   spec drafts = normals

@@ -88,7 +88,6 @@ pub fn Surface.new(vertex_count: Size, triangles: [Triangle]) -> Surface {
       )
     }
 
-    proof touching_is_valid(triangles, triangles.size, vertex_count, tile)
     batches_by_tile.push(in_batches(tile, own, proof_only(vertex_count)))
   }
 
@@ -148,11 +147,7 @@ fn Batch.add_bundle(
   for i, triangle in members {
     invariant every j in 0..i { are_slots(bundle[j], members[j], tile, @lent, corners) }
 
-    spec (lent_before, corners_before) = (@lent, corners)
     bundle[i] = slots_for(triangle, tile, edit corners, edit @loans, edit borrowed, edit @lent, own)
-    prove every j in 0..i { are_slots(bundle[j], members[j], tile, @lent, corners) } by {
-      slots_stay(bundle[j], members[j], tile, lent_before, corners_before, @lent, corners)
-    }
   }
 
   prove every b in 0..@bundles.size {

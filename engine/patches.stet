@@ -111,8 +111,6 @@ pub fn Neighbors.patch_around(self, moved: [Vertices]) -> List<Blocks> {
 
   var patch = List.filled(moved.size.ceil_div(blocks_per_tile), u64(0))
   for block, vertices in moved {
-    invariant tiles.is_patch(patch, moved.size)
-
     // Each block so far is in the patch if it moved, and so are those that its moves are linked to.
     invariant every b in 0..block { is_spread(patch, b, moved[b], @links[b]) }
 

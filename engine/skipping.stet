@@ -264,14 +264,14 @@ inline fn settle(edit rising: [F64]) {
   claim every i in 1..rising.size { rising[i - 1] <= rising[i] }
 
   for i in 1..rising.size {
-    invariant is_permutation(rising, old rising) and rising.all(is_distance)
-
     // This pass alone proves the order, so nothing rests on how well the earlier ones did.
     invariant every j in 1..min(i, rising.size) { rising[j - 1] <= rising[j] }
 
     var at = i
     while at > 0 and rising[at] < rising[at - 1] {
       invariant 0 <= at <= i and is_permutation(rising, old rising) and rising.all(is_distance)
+
+      // The items so far are in order, apart from the one that's being moved.
       invariant every j in 1..=i { j == at or rising[j - 1] <= rising[j] }
       invariant if 0 < at < i { rising[at - 1] <= rising[at + 1] }
 

@@ -76,6 +76,7 @@ inline fn Runs.survey(
 
   var longest: Longest = [0.0; block_size], moving = List.filled(@parts.tile_count, u64(0))
   for tile, edit blocks in moving {
+    // Each offset in the tiles so far is in a moving block, and is covered by `longest`.
     invariant is_surveyed(whole, tile, longest, moving)
 
     offsets_in(tile, edit offsets, @parts, neutral, sculpt, terms, proof_only(@shapes))
@@ -186,7 +187,6 @@ inline fn push_trimmed(
       continue
     }
 
-    proof keeps_shapes(parts, old parts, shapes, neutral.size)
     offsets_in(tile, edit offsets, parts, neutral, sculpt, terms, shapes)
     spec (untrimmed, moved_before) = (offsets, moved)
     edit own = moved.chunk_up_to(tile, blocks_per_tile)

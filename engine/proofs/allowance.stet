@@ -293,9 +293,6 @@ proof fn gap_grows(before: F64, after: F64, distance: F64, count: Int, more: Int
   require 0 <= more <= 1 << 40, (F64(more) * 1e-10 - distance / scale).abs() <= 2e-10
 
   claim after / scale <= F64(count + more + ticks_per_shape) * 1e-10
-
-  prove 0.0 <= distance / scale <= 1.01
-  prove after / scale <= before / scale + distance / scale + 2.33e-7
 }
 
 // In any order, a sum in F64 is about what the ticks come to.
@@ -327,7 +324,6 @@ proof fn total_grows(total: F64, distance: F64, count: Int, n: Int, scale: F64) 
   claim covers(total + distance, count + ticks(distance / scale), n + 1, scale)
 
   prove 0.0 <= distance / scale <= 1.01 and 0.0 <= total / scale <= 6e5
-  prove total <= 7e5 * scale
 }
 
 pub spec fn distance_between(a: Vec3<F32>, b: Vec3<F32>) -> F64 {

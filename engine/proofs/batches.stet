@@ -26,14 +26,6 @@ spec fn touching(triangles: [Triangle], n: Int, tile: Int) -> [Triangle] {
   if touches(triangles[n - 1], tile) { earlier + [triangles[n - 1]] } else { earlier }
 }
 
-proof fn touching_is_valid(triangles: [Triangle], n: Int, vertex_count: Int, number: Int) {
-  require are_within(triangles, vertex_count), number >= 0
-
-  claim Tile { number, vertex_count, triangles: touching(triangles, n, number) }.is_valid()
-
-  if n > 0 { touching_is_valid(triangles, n - 1, vertex_count, number) }
-}
-
 // Whether the batches have the tile's first `count` bundles, in order.
 spec fn are_batches(batches: [Batch], tile: Tile, count: Int) -> Bool {
   bundles_before(batches, batches.size) == count and every i, batch in batches {
@@ -119,21 +111,6 @@ spec fn borrowed_by(corners: Triangle, k: Int, tile: Int) -> Int {
   Int(k > 0 and corners[0] / tile_size != tile)
     + Int(k > 1 and corners[1] / tile_size != tile)
     + Int(k > 2 and corners[2] / tile_size != tile)
-}
-
-proof fn slots_stay(
-  slots: [Slot; 3],
-  triangle: Triangle,
-  tile: Int,
-  old_lent: [u32],
-  old_corners: Corners,
-  lent: [u32],
-  corners: Corners,
-) {
-  require old_lent.is_prefix_of(lent), corners.has_all(old_corners)
-  require are_slots(slots, triangle, tile, old_lent, old_corners)
-
-  claim are_slots(slots, triangle, tile, lent, corners)
 }
 
 proof fn bundle_stays(

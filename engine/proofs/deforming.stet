@@ -77,10 +77,6 @@ proof fn moves_next_tile(
   claim is_blend_of(terms, rig, positions, changed, tile + 1)
 
   wanted = blended(rig.neutral, rig.runs.shapes, terms)
-  prove every block in blocks_per_tile * tile..blocks_per_tile * tile + blocks_per_tile {
-    tiles.has_block(changed, block) == runs.is_touched(rig.runs.shapes, terms, block)
-  }
-
   prove every i in start..end {
     are_alike(positions[i], wanted[i])
       and (has_vertex(changed, i) or identical(positions[i], rig.neutral[i]))
@@ -308,11 +304,6 @@ proof fn stays_still(
   require 0 <= vertex < positions.size, not has_vertex(changed, vertex)
 
   claim skin.is_still(positions, vertex)
-
-  prove every term in terms {
-    runs.has_joins(rig.runs.shapes[term.shape], skin)
-      and not has_vertex(rig.runs.shapes[term.shape].patch, vertex)
-  }
 
   prove every corners in skin.around(vertex) {
     every corner in corners {

@@ -48,10 +48,6 @@ pub proof fn one_group_is_enough(
   prove every group, others in groups.members {
     groups.group_of[slider] == group
       or identical(total_of(others, settings), total_of(others, old_settings))
-  } by {
-    if groups.group_of[slider] != group {
-      a_total_only_depends_on_its_own(others, settings, old_settings)
-    }
   }
 
   prove every i, value in values { is_value(value) } by {

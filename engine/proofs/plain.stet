@@ -61,7 +61,6 @@ pub proof fn alike_areas(a: [Vec3<F32>], b: [Vec3<F32>], corners: Triangle) {
   claim are_alike(area(a, corners), area(b, corners))
 
   alike_vectors(at(a, corners[1]), at(b, corners[1]), at(a, corners[0]), at(b, corners[0]))
-  alike_vectors(at(a, corners[2]), at(b, corners[2]), at(a, corners[0]), at(b, corners[0]))
   alike_crosses(
     at(a, corners[1]) - at(a, corners[0]),
     at(b, corners[1]) - at(b, corners[0]),
@@ -174,5 +173,4 @@ proof fn normalizes(v: Vec3<F32>) {
   claim (v.scale(1.0 / v.length()).to_f64().length() - 1.0).abs() <= 1e-6
 
   prove v.x.abs() <= 1.01 and v.y.abs() <= 1.01 and v.z.abs() <= 1.01
-  prove v.length() >= 0.2
 }

@@ -102,13 +102,7 @@ proof fn covers_vertex(seams: Seams, patch: [Blocks], moved: [Vertices], vertex:
   claim has_vertex(patch, vertex) or are_unmarked(seams.skin.around(vertex), moved)
 
   // The vertex is in its leader's join, or else only has its own triangles.
-  leader = seams.skin.leader(vertex)
-  if seams.joins_by_tile[leader / tile_size].first_where(join => join.leader == leader)
-      is some(join) {
-    prove join.is_of(seams.skin) and join.is_covered(patch, moved)
-  } else {
-    prove seams.skin.is_alone(vertex)
-  }
+  prove has_join(seams.joins_by_tile, seams.skin.leader(vertex)) or seams.skin.is_alone(vertex)
 }
 
 // A leader that has no join in its tile has no followers, so its own triangles give its direction.

@@ -122,6 +122,4 @@ proof fn count_first(rising: [F64], n: Int, x: F64) {
   }
 
   claim rising[..n].count_of(x) <= rising.count_of(x)
-
-  prove every i in n - 1..rising.size { rising[n - 1] <= rising[i] }
 }

@@ -262,12 +262,6 @@ spec fn extends(parts: Parts, before: Parts) -> Bool {
     }
 }
 
-proof fn keeps_shapes(parts: Parts, before: Parts, shapes: [Shape], vertex_count: Int) {
-  require has_shapes(before, shapes, vertex_count), extends(parts, before)
-
-  claim has_shapes(parts, shapes, vertex_count)
-}
-
 proof fn has_new_shape(parts: Parts, filled: Parts, before: Parts, shapes: [Shape], shape: Shape) {
   spec count = shape.offsets.size
 
