@@ -29,36 +29,45 @@ None.
     changes nothing.
 
 ## Other rules
+**Meshes and shapes**
 - A coordinate has to be a number within `max_coordinate` (1e9) of zero, so that F32 can't overflow.
 - Triangles number their corners by u32, so only a mesh's first 2^32 vertices can be in one.
 - Sliders' names are unique. A slider has at most one in-between at each value, which is above 0
-  and below 1. A pair of sliders has at most one corrective.
+  and below 1. A pair of different sliders has at most one corrective.
 - An in-between below 1e-9 is accepted, though `set` can't put its slider exactly there.
-- A corrective is measured against its sliders' full sculpts, so in-betweens don't change it.
-- It's measured against what's kept of them. So it brings back any tiny offsets that they lost and
-  its own sculpt has, unless those are under 1e-12 of its own longest offset too.
-- Two Sliders are equal if they have the same name and place, whichever rigs they came from.
+- A mesh's coordinates are checked before its triangles. A shape's name or sliders are checked
+  before its sculpt's size, and that before its coordinates.
 - A face doesn't see shapes or groups that are added after its rig was frozen.
-- A group's faults are reported in this order: an unknown slider anywhere in the list, a list of
-  fewer than two, and then the first slider that's repeated or is already in a group.
+
+**Sliders and groups**
+- Two Sliders are equal if they have the same name and place in their rigs' order, so rigs that add
+  the same names in the same order share them. One that a rig doesn't know is in no group, and is
+  refused ahead of any other fault.
+- Copying a Slider doesn't allocate, but dropping the last copy frees its name. So code that claims
+  `never frees` should be passed its Sliders, and not look them up or copy them.
+- A value from 1e-9 to 1 is kept exactly, and one below 0 is refused, however small. The shapes of a
+  slider that reads 0 count as neither added nor skipped.
+- A group has at least two sliders, and a slider is in at most one group, once. After an unknown
+  slider, a list fails with `:too_few_sliders`, and then with `:repeated_slider` or
+  `:already_grouped` for the first slider that's either.
 - A group's total is added up in F64 and then rounded to F32. So values such as 0.6 and 0.4, which
   only come to more than 1 because F32 can't hold them, aren't scaled.
 - Values that are scaled to below 1e-9 still count toward the total, and come back when it falls.
-- A new face shows the neutral mesh, and `set` changes nothing visible until the next `blend`.
+
+**Blending**
+- A new face shows the neutral mesh, and an allowance has to be 0 or more.
 - A shape's share of the allowance is its weight times its longest offset, and the smallest shares
   are skipped first. Shares add up even if the shapes move different vertices.
-- A little of the allowance is held back for rounding: about 2.4e-7 of the farthest that a vertex
-  could get from the origin, for each shape in use. So an allowance of 0 skips nothing.
 - While a shape is in use, a coordinate of -0 that it doesn't move may come back as 0.
-- The allowance limits how far vertices move, and not how far normals turn.
-- A vertex's direction is the mean of its triangles' directions, weighted by area. It's zero if they
-  cancel out exactly in F32, have no area that F32 can hold, or don't exist.
-- A triangle counts once toward a direction, even if two of its corners are joined.
+
+**Normals**
+- A direction is zero if its triangles cancel out exactly in F32, have no area that F32 can hold, or
+  don't exist. A triangle counts once toward it, even if two of its corners are joined.
 - A triangle with no area still counts toward the longest side that areas are compared with.
-- On a rig that's given no normals, a vertex's normal is its direction. None are joined, so a seam
-  with split vertices is shaded as a hard edge.
-- A given normal's length is measured in F64. So (0, 0, 1.001) is refused, since the nearest F32 is
-  a little above 1.001.
-- An empty list of normals is a wrong count, unless the mesh is empty too.
+- A rig needs one given normal for each vertex, or it fails with `:wrong_normal_count`. So an empty
+  list is refused, unless the mesh is empty too.
+- A given normal's length has to be within 0.001 of 1, in F64, or it fails with `:bad_normal`. So
+  (0, 0, 1.001) is refused, since the nearest F32 is a little above 1.001.
+- Which vertices are joined is settled when the rig is started, taking -0 for 0.
 - Rest and present directions are compared as F32 gives them. So skin that has moved without turning
   may get its given normal scaled to unit length and rounded, and not bit for bit.

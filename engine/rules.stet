@@ -2,11 +2,11 @@
 // rule about a face holds after any sets and blends. Their lemmas are in proofs/rules.stet.
 
 import vectors { Vec3 }
-import ./proofs/allowance { Path, distance_between, is_term, most_shapes, path_keeps_to }
 import ./drivers { Drivers }
 import ./face { BlendCounts, Face }
 import ./groups { a_total_only_depends_on_its_own, total_of }
 import ./plain { are_alike, blended, is_zero, terms_of }
+import ./proofs/allowance { Path, distance_between, is_term, most_shapes, path_keeps_to }
 import ./rig { Rig, Slider }
 import ./skin {
   a_given_normal_stays_a_unit, a_still_vertex_keeps_its_normal, a_unit_is_small, is_unit,
