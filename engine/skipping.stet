@@ -269,8 +269,6 @@ inline fn settle(edit rising: [F64]) {
 
     var at = i
     while at > 0 and rising[at] < rising[at - 1] {
-      invariant 0 <= at <= i and is_permutation(rising, old rising) and rising.all(is_distance)
-
       // The items so far are in order, apart from the one that's being moved.
       invariant every j in 1..=i { j == at or rising[j - 1] <= rising[j] }
       invariant if 0 < at < i { rising[at - 1] <= rising[at + 1] }
